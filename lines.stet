@@ -1,0 +1,108 @@
+// Takes one line apart into an offset and words, without yet deciding which words are data.
+
+// Stands for any character outside ASCII, so that each character of a line takes one column.
+pub const other_character: u8 = 0x80
+
+const no_break_space = '\u{a0}'
+const byte_order_mark = "\u{feff}"
+
+pub const blanks = ascii_set(" \t")
+pub const hex_digits = ascii_set("0123456789abcdefABCDEF")
+
+// What may come before a row, when it's indented, quoted in an e-mail or kept in a comment.
+const margin = ascii_set(" \t>#/|")
+
+// WinDbg puts a backtick in the middle of an address.
+const offset_digits = ascii_set("0123456789abcdefABCDEF`")
+
+// Splits pasted text into lines of one byte for each character, without margins or trailing blanks.
+pub fn tidy_lines(text: [u8]) -> List<List<u8>> {
+  (text.strip_prefix(byte_order_mark) else text).lines().map(line => tidy(line))
+}
+
+fn tidy(line: [u8]) -> List<u8> {
+  if line.is_ascii() { return copy trimmed(line) }
+  var narrow = List<u8>(), at = 0
+  while at < line.size {
+    // A byte that isn't UTF-8 is a character of some older encoding.
+    (character, size) = line.decode_char(at) else (Char(line[at]), 1)
+    narrow.push(one_byte_for(character))
+    at += size
+  }
+
+  copy trimmed(narrow)
+}
+
+fn one_byte_for(character: Char) -> u8 {
+  if character == no_break_space { return ' ' }  // Web pages use these to keep their columns.
+  if Int(character) < 0x80 { u8(Int(character)) } else { other_character }
+}
+
+fn trimmed(line: [u8]) -> [u8] { line[line.skip(0, margin)..].trim_end() }
+
+// The number at the start of a line, whose base isn't known yet.
+pub data Offset {
+  digits: [u8],
+  // Whether it begins with 0x.
+  has_prefix: Bool,
+  // Whether it ends with a colon or a bar.
+  has_suffix: Bool,
+  // The column after the offset and its punctuation.
+  end: Size,
+}
+
+// Reads an offset such as "0000020", "0x0010:" or "0x401126 <main+4>:".
+pub fn leading_offset(line: [u8]) -> Offset? {
+  claim if result is some(offset) { offset.end <= line.size }
+
+  has_prefix = has_hex_prefix(line)
+  start = if has_prefix { 2 } else { 0 }
+  var end = line.skip(start, offset_digits)
+  digits = line[start..end]
+  if digits.is_empty() { return none }
+
+  if line[end..].starts_with(" <") and line[end..].find_bytes(">:") is some(symbol_size) {
+    end += symbol_size + 1
+  }
+
+  has_suffix = line.get(end) is some(':' | '|')
+  if has_suffix { end += 1 }
+  if end < line.size and not blanks.has(line[end]) { return none }
+  Offset { digits, has_prefix, has_suffix, end }
+}
+
+// Returns none if a digit doesn't belong to the radix, or the number needs more than 64 bits.
+pub fn Offset.value(self, radix: Int) -> u64? {
+  require 2 <= radix <= 16
+
+  if @digits.has('`') { return @digits.replace("`", "").parse_digits_u64(radix) }
+  @digits.parse_digits_u64(radix)
+}
+
+pub fn has_hex_prefix(text: [u8]) -> Bool { text.starts_with("0x") or text.starts_with("0X") }
+
+// The columns from start up to end.
+pub data Span { start: Size, end: Size } where start <= end
+
+pub fn Span.width(self) -> Size { @end - @start }
+
+// Finds the words of a text. A dash on its own or after a digit, as in "07-08", and a bar on its
+// own only separate them.
+pub fn find_words(text: [u8]) -> List<Span> {
+  var spans = List<Span>(), at = text.skip(0, blanks)
+  while at < text.size {
+    start = at
+    at += 1
+    while at < text.size and not blanks.has(text[at]) and not is_joining_dash(text, at) { at += 1 }
+    if not (at == start + 1 and text[start] is '-' | '|') { spans.push(Span { start, end: at }) }
+    if is_joining_dash(text, at) { at += 1 }
+    at = text.skip(at, blanks)
+  }
+
+  spans
+}
+
+// Whether there's a dash at this column that directly follows a digit.
+pub fn is_joining_dash(text: [u8], at: Size) -> Bool {
+  0 < at < text.size and text[at] == '-' and hex_digits.has(text[at - 1])
+}

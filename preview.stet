@@ -1,0 +1,85 @@
+// Checks the text column of a row against the row's bytes.
+import ./lines { blanks, other_character }
+
+// One byte of a row, or none where the dump has something else in its place, such as "??".
+pub type Cell = u8?
+
+// Which byte of a group is printed first: the one at the lowest address for big, and the one at the
+// highest for little.
+pub type ByteOrder = big | little
+
+// Puts a row's cells, as they were printed, in the order of their addresses.
+pub fn in_address_order(printed: [Cell], group_size: Size, order: ByteOrder) -> List<Cell> {
+  require group_size > 0
+
+  var cells = copy printed
+  if order == :little {
+    for start in 0..cells.size by group_size {
+      cells[start..min(start + group_size, cells.size)].reverse()
+    }
+  }
+
+  cells
+}
+
+// What a tool prints around its preview.
+pub table Frame | opener: Str | closer: Str {
+  bare          | ""          | ""
+  bars          | "|"         | "|"
+  angles        | ">"         | "<"
+  brackets      | "["         | "]"
+  left_bar      | "|"         | ""
+}
+
+// Most tools show a space as itself, but tcpdump shows it as a dot.
+pub data Style { frame: Frame, has_dot_for_space: Bool }
+
+// Where the evidence is even, the earlier style is taken.
+pub const styles: List<Style> = Frame.all.flat_map(frame => [
+  Style { frame, has_dot_for_space: false },
+  Style { frame, has_dot_for_space: true },
+])
+
+// Some tools, such as Wireshark, put a space after every eight characters.
+const block_size = 8
+
+// Returns the preview without its frame, or none if it doesn't have this style's frame.
+pub fn Style.unframed(self, preview: [u8]) -> [u8]? {
+  (try preview.strip_prefix(@frame.opener)).strip_suffix(@frame.closer)
+}
+
+// Whether the preview leaves this cell blank.
+pub fn Style.hides(self, cell: Cell) -> Bool { cell is some(' ') and not @has_dot_for_space }
+
+// Whether a preview shows these cells. Pasting often trims spaces or squeezes them together, so a
+// run of blanks may be of any length, and those at either end may be gone.
+pub fn Style.agrees(self, cells: [Cell], preview: [u8]) -> Bool {
+  shown = (@unframed(preview) else return false).trim()
+  var at = 0, needs_blank = false
+  for i, cell in cells {
+    if @hides(cell) {
+      needs_blank = at > 0
+      continue
+    }
+
+    next = shown.skip(at, blanks)
+    has_blank = next > at
+    if has_blank != needs_blank and not (has_blank and i % block_size == 0) { return false }
+    if next == shown.size or not can_show(cell, shown[next]) { return false }
+    at = next + 1
+    needs_blank = false
+  }
+
+  at == shown.size
+}
+
+// Tools differ over the bytes that aren't printable ASCII. Most print a dot, and some print a
+// character from a code page, which we can't check without knowing the page.
+fn can_show(cell: Cell, character: u8) -> Bool {
+  match cell {
+    none => true
+    some('!'..='~') => cell == character
+    some(' ') => character == '.'
+    some(_) => character == '.' or character == other_character
+  }
+}

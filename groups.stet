@@ -1,0 +1,145 @@
+// Reads the groups of digits on one line, and finds where they stop and the preview starts when
+// there are no columns to go by.
+import ./lines { Span, blanks, find_words, has_hex_prefix, hex_digits, is_joining_dash }
+import ./preview { ByteOrder, Cell, in_address_order, styles }
+
+// How a full group is printed. Its size is in bytes.
+pub data GroupShape { size: Size, has_prefix: Bool } where size > 0
+
+// Returns the shape of a word that's a group.
+pub fn GroupShape.of(word: [u8]) -> GroupShape? {
+  has_prefix = has_hex_prefix(word)
+  digit_count = word.size - if has_prefix { 2 } else { 0 }
+  if digit_count <= 0 or digit_count % 2 != 0 { return none }
+  GroupShape { size: digit_count / 2, has_prefix }
+}
+
+pub fn GroupShape.width(self) -> Int {
+  2 * @size + if @has_prefix { 2 } else { 0 }
+}
+
+// The bytes of a word of hexadecimal digits. It may be short, as the last group of a dump often is.
+pub fn GroupShape.digits(self, word: [u8]) -> [u8]? {
+  if has_hex_prefix(word) != @has_prefix { return none }
+  digits = word[if @has_prefix { 2 } else { 0 }..]
+  is_group = 0 < digits.size <= 2 * @size and digits.size % 2 == 0
+  if is_group and digits.skip(0, hex_digits) == digits.size { digits } else { none }
+}
+
+// Debuggers print "??" or "--" for memory that they can't read, and people mistype digits.
+const stand_ins =
+  ascii_set_where(c => c is '0'..='9' | 'a'..='z' | 'A'..='Z' | '?' | '-' | '*' | '.' | '_')
+
+// Adds a word's cells, and returns false if the word is neither a group nor in place of one.
+pub fn GroupShape.read(self, word: [u8], edit cells: List<Cell>) -> Bool {
+  if @digits(word) is some(digits) {
+    for pair in digits.chunks(2) {
+      cells.push(u8(pair.parse_digits(16) else panic("not digits")))
+    }
+  } else if word.size == @width() and word.skip(0, stand_ins) == word.size {
+    cells.grow_by(@size, none)
+  } else {
+    return false
+  }
+
+  true
+}
+
+// Whether a preview shows the printed cells in some style and byte order.
+pub fn could_show(printed: [Cell], group_size: Size, text: [u8]) -> Bool {
+  require group_size > 0
+
+  ByteOrder.all.any(order => {
+    cells = in_address_order(printed, group_size, order)
+    styles.any(style => style.agrees(cells, text))
+  })
+}
+
+// A place where the data could stop, just after a group.
+pub data Cut {
+  group_count: Size,
+  cell_count: Size,
+  // How many of those cells hold a space.
+  space_count: Size,
+  // The column where the text after the group starts, and how much of that text isn't blank.
+  rest_start: Size,
+  rest_visible: Int,
+  // Whether that text stands further off than the groups do from each other.
+  is_set_apart: Bool,
+}
+
+// How many more characters the text after the cut has than a bare preview would.
+pub fn Cut.excess(self) -> Int { @rest_visible - (@cell_count - @space_count) }
+
+// The words at the start of a line's body that could be data. Some may really be preview.
+pub data Stretch {
+  body: [u8],
+  shape: GroupShape,
+  groups: List<Span>,
+  cells: List<Cell>,
+  // One for each group.
+  cuts: List<Cut>,
+}
+
+// The body is what follows the offset. Returns none if it doesn't start with a group.
+pub fn Stretch.read(body: [u8], shape: GroupShape) -> Stretch? {
+  var groups = List<Span>(), cells = List<Cell>(), cuts = List<Cut>()
+  var visible = count_visible(body), passed = 0, space_count = 0, usual_gap = 1
+  for word in find_words(body) {
+    cells_before = cells.size
+    if not shape.read(body[word.start..word.end], edit cells) { break }
+    groups.push(word)
+    space_count += cells[cells_before..].count(cell => cell is some(' '))
+
+    rest_start = body.skip(word.end + Int(is_joining_dash(body, word.end)), blanks)
+    visible -= count_visible(body[passed..rest_start])
+    passed = rest_start
+    gap = rest_start - word.end
+    cuts.push(Cut {
+      group_count: groups.size,
+      cell_count: cells.size,
+      space_count,
+      rest_start,
+      rest_visible: visible,
+      is_set_apart: gap > usual_gap,
+    })
+
+    if groups.size == 1 { usual_gap = gap }
+    if word.width() < shape.width() { break }
+  }
+
+  if groups.is_empty() { none } else { Stretch { body, shape, groups, cells, cuts } }
+}
+
+fn count_visible(text: [u8]) -> Size { text.count(character => not blanks.has(character)) }
+
+pub fn Stretch.rest(self, cut: Cut) -> [u8] { @body[cut.rest_start..] }
+
+pub fn Stretch.last_cut(self) -> Cut { @cuts[@cuts.size - 1] }
+
+// Whether the line has nothing but groups.
+pub fn Stretch.fills_line(self) -> Bool { @last_cut().rest_visible == 0 }
+
+// Finds a cut after which the text is a preview of the groups before it.
+pub fn Stretch.agreeing_cut(self) -> Cut? {
+  for cut in @cuts {
+    // Few cuts leave the right amount of text, which keeps a long line from taking quadratic time.
+    has_right_size = 0 <= cut.excess() <= 2 or 0 <= cut.excess() - cut.space_count <= 2
+    if cut.rest_visible > 0
+        and has_right_size
+        and could_show(@cells[..cut.cell_count], @shape.size, @rest(cut)) {
+      return cut
+    }
+  }
+
+  none
+}
+
+// Picks a cut for a line whose preview disagrees: at a wide gap if there is one, and where the text
+// is nearest to the size of a preview. A tie leaves the doubtful word out of the data.
+pub fn Stretch.likeliest_cut(self, max_groups: Size) -> Cut {
+  require max_groups > 0
+
+  @cuts.first_items(max_groups).min_by(cut => (not cut.is_set_apart, cut.excess().abs()))
+    else panic("a stretch has a group")
+}

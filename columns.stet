@@ -1,0 +1,75 @@
+// Separates a line's data from its preview, once the columns of the dump are known.
+import ./groups { GroupShape, Stretch, could_show }
+import ./lines { Span, blanks, find_words, is_joining_dash }
+import ./preview { Cell }
+
+pub data Columns {
+  group: GroupShape,
+  // Where each group of a full row stands. These count from the end of the offset, so that they
+  // don't depend on a line's indentation or on how many digits its offset has.
+  slots: List<Span>,
+  row_size: Size,
+  has_preview: Bool,
+  // Whether more than one blank stands before the preview. If so, pasting has kept the spacing.
+  has_wide_gutter: Bool,
+} where slots.size > 0
+
+// What a line has after its offset.
+pub data Body {
+  // How many bytes are left blank at the start, by a dump that begins partway along a row.
+  indent: Size = 0,
+  // These are in the order that they were printed.
+  cells: List<Cell>,
+  preview: [u8],
+}
+
+// Returns none if the text doesn't start with a group.
+pub fn Columns.split(self, text: [u8]) -> Body? {
+  aligned = @split_by_slots(text)
+  if aligned is some((body, gutter)) {
+    // The preview isn't consulted here, so nothing in it can be taken for data.
+    if gutter > 1 or (body.preview.is_empty() and not @has_preview) { return body }
+    if could_show(body.cells, @group.size, body.preview) { return body }
+  }
+
+  // The line has lost its spacing, or its preview isn't where the others are.
+  stretch = try Stretch.read(text, @group)
+  if not @has_preview and stretch.fills_line() { return Body { cells: stretch.cells, preview: [] } }
+  cut = stretch.agreeing_cut() else {
+    if aligned is some((body, _)) and body.preview.is_empty() and @has_wide_gutter { return body }
+    if @has_preview { stretch.likeliest_cut(@slots.size) } else { stretch.last_cut() }
+  }
+
+  Body { cells: copy stretch.cells[..cut.cell_count], preview: stretch.rest(cut) }
+}
+
+// Reads a line all of whose words, up to the end of the last slot, stand in slots. Also returns how
+// many blanks come before its preview, or 0 if it has none.
+fn Columns.split_by_slots(self, text: [u8]) -> (Body, Int)? {
+  data_end = min(@slots[@slots.size - 1].end, text.size)
+  var cells = List<Cell>(), indent = 0, next = 0, last_end = 0
+  for word in find_words(text) {
+    if word.start >= data_end { break }
+    if cells.size % @group.size != 0 { return none }  // Only the last group can be short.
+    while next < @slots.size and @slots[next].end <= word.start {
+      if cells.is_empty() { indent += @group.size } else { cells.grow_by(@group.size, none) }
+      next += 1
+    }
+
+    if not stands_in(word, try @slots.get(next)) { return none }
+    if not @group.read(text[word.start..word.end], edit cells) { return none }
+    next += 1
+    last_end = word.end
+  }
+
+  if cells.is_empty() { return none }
+  preview_start = text.skip(max(data_end, last_end + Int(is_joining_dash(text, last_end))), blanks)
+  preview = text[preview_start..]
+  (Body { indent, cells, preview }, if preview.is_empty() { 0 } else { preview_start - last_end })
+}
+
+// A short group is set against one side of its slot, and xxd uses the right for little-endian ones.
+fn stands_in(word: Span, slot: Span) -> Bool {
+  (word.start == slot.start and word.end <= slot.end)
+    or (word.end == slot.end and word.start >= slot.start)
+}

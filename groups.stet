@@ -81,11 +81,15 @@ pub data Stretch {
   cuts: List<Cut>,
 }
 
-// The body is what follows the offset. Returns none if it doesn't start with a group.
-pub fn Stretch.read(body: [u8], shape: GroupShape) -> Stretch? {
+// The body is what follows the offset. Returns none if it doesn't start with a group. If the shape
+// of a full group isn't known yet, the first word is taken for one.
+pub fn Stretch.read(body: [u8], known_shape: GroupShape? = none) -> Stretch? {
+  words = find_words(body)
+  first = try words.first()
+  shape = known_shape else try GroupShape.of(body[first.start..first.end])
   var groups = List<Span>(), cells = List<Cell>(), cuts = List<Cut>()
   var visible = count_visible(body), passed = 0, space_count = 0, usual_gap = 1
-  for word in find_words(body) {
+  for word in words {
     cells_before = cells.size
     if not shape.read(body[word.start..word.end], edit cells) { break }
     groups.push(word)

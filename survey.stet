@@ -2,7 +2,7 @@
 import ./columns { Columns }
 import ./finding { Finding }
 import ./groups { Cut, GroupShape, Stretch }
-import ./lines { Offset, Span, blanks, leading_offset }
+import ./lines { Offset, Span, leading_offset }
 import ./offsets { Base }
 
 // How a dump prints its offsets.
@@ -21,22 +21,13 @@ pub fn survey(lines: [List<u8>]) -> Survey? {
   var poll = Poll {}
   for i, line in lines {
     offset = leading_offset(line) else continue
-    stretch = first_stretch(line[offset.end..]) else continue
+    stretch = Stretch.read(line[offset.end..]) else continue
     vote = judge(stretch, steps_to_next(offset, lines[i + 1..])) else continue
     poll.add(offset, stretch, vote)
   }
 
   poll.result()
 }
-
-// Reads a line's groups, taking its first word for a full one.
-fn first_stretch(body: [u8]) -> Stretch? {
-  start = body.skip(0, before_first_group)
-  Stretch.read(body, try GroupShape.of(body[start..body.skip(start, group_characters)]))
-}
-
-const before_first_group = ascii_set(" \t-|")
-const group_characters = ascii_set("0123456789abcdefABCDEFxX")
 
 // How far it is to the offset on the next line, in each base that they can be read in.
 fn steps_to_next(offset: Offset, later: [List<u8>]) -> List<i128> {
@@ -53,6 +44,7 @@ data Vote {
 }
 
 fn judge(stretch: Stretch, steps: [i128]) -> Vote? {
+  if stretch.cells.all(cell => cell is none) { return none }
   whole = stretch.last_cut()
   agreeing = stretch.agreeing_cut()
 

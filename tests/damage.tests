@@ -1,0 +1,53 @@
+// Dumps that have lost something, or that contradict themselves.
+import hexdump { Conflict, Gap, Mismatch, read }
+import ./helpers { is_only, run }
+
+test "a missing row is a gap" {
+  dump = read("00: 61 62  ab\n02: 63 64  cd\n[snip]\n08: 65  e\n0c:")
+  expect dump.runs == [run(0, "abcd"), run(8, "e")]
+  expect dump.gaps == [Gap { start: 4, end: 8 }, Gap { start: 9, end: 12 }]
+}
+
+test "an unreadable group is a gap, and the groups after it keep their addresses" {
+  dump = read("00: ???? 6364  ??cd\n04: 6S66 6768  efgh")
+  expect dump.runs == [run(2, "cd"), run(6, "gh")]
+  expect dump.gaps == [Gap { start: 0, end: 2 }, Gap { start: 4, end: 6 }]
+  expect dump.mismatches == []
+}
+
+test "a preview that disagrees is reported, and the data is kept" {
+  dump = read("00: 61 62 63  abc\n03: 64 00 66  def\n06: 67        12 34")
+  expect dump.runs == [run(0, "abcd\u{0}fg")]
+  expect dump.mismatches == [Mismatch { line: 2, address: 3 }, Mismatch { line: 3, address: 6 }]
+}
+
+test "a row that was cut off before its preview is a mismatch" {
+  dump = read("00: 61 62 63  abc\n03: 64 65")
+  expect dump.runs == [run(0, "abcde")]
+  expect dump.mismatches == [Mismatch { line: 2, address: 3 }]
+}
+
+test "a last row with a mistyped offset doesn't vanish" {
+  dump = read("0000: 61 62 63  abc\n0O03: 64        d")
+  expect dump.runs == [run(0, "abc")] and dump.unread_lines == [2]
+}
+
+test "rows may be out of order, or pasted twice" {
+  expect is_only(read("02: 63 64  cd\n00: 61 62  ab\n02: 63 64  cd"), 0, "abcd")
+}
+
+test "rows that contradict each other are a conflict" {
+  dump = read("00: 61 62  ab\n02: 63 64  cd\n00: 61 78  ax")
+  expect dump.runs == [run(0, "abcd")]
+  expect dump.conflicts == [Conflict { line: 3, address: 1 }]
+}
+
+test "an end offset that the data runs past is unread" {
+  dump = read("0000 61 62 63\n0003 64 65 66\n0004")
+  expect dump.runs == [run(0, "abcdef")] and dump.unread_lines == [3]
+}
+
+test "a row can reach the last address, but can't go past it" {
+  dump = read("fffffffffffffffe: 61 62  ab\nffffffffffffffff: 62 63  bc")
+  expect dump.runs == [run(0xffff_ffff_ffff_fffe, "ab")] and dump.unread_lines == [2]
+}

@@ -1,6 +1,10 @@
 // Says how each part of a dump's layout came to be known.
 
 // A value is assumed when the dump has no evidence for it, or as much for another.
-pub type Basis = given | inferred | assumed
+pub type Finding<T: Plain> = given(T) | inferred(T) | assumed(T)
 
-pub data Finding<T> { value: T, basis: Basis }
+pub fn Finding.value(self) -> T {
+  match self {
+    :given(value) | :inferred(value) | :assumed(value) => value
+  }
+}

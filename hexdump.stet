@@ -7,21 +7,31 @@ pub module
 
 import ./entries { classify }
 import ./finding
-import ./image { Piece, assemble, gaps_between }
+import ./image { Piece, address_space, assemble, gaps_between }
 import ./lines { tidy_lines }
-import ./notation { find_style }
-import ./rows { outline }
+import ./notation { Notation, find_notation }
+import ./preview
+import ./rows { Outline, outline }
 import ./survey { survey }
 
 pub type Address = image.Address
 pub type Run = image.Run
 pub type Gap = image.Gap
 pub type Conflict = image.Conflict
-pub type Basis = finding.Basis
-pub type Finding<T> = finding.Finding<T>
+pub type ByteOrder = preview.ByteOrder
+pub type Finding<T: Plain> = finding.Finding<T>
 
 // How a dump was printed. Sizes are in bytes.
-pub data Layout { group_size: Size, row_size: Size, has_preview: Finding<Bool> }
+pub data Layout {
+  group_size: Size,
+  row_size: Size,
+  has_preview: Finding<Bool>,
+  // This is none if each group is a single byte.
+  byte_order: Finding<ByteOrder>?,
+}
+
+// What the caller knows about the layout. Whatever is left out is inferred.
+pub data Hints { byte_order: ByteOrder? = none }
 
 // A line whose preview disagrees with its data. The runs have what the data says.
 pub data Mismatch { line: Int, address: Address }
@@ -52,37 +62,55 @@ ReadError is Shown {
 }
 
 // Reads the dump in a text, which may have other lines around it and needn't be valid UTF-8.
-pub fn read(text: [u8]) -> Dump fails ReadError {
+pub fn read(text: [u8], hints: Hints = Hints {}) -> Dump fails ReadError {
   lines = tidy_lines(text)
   found = survey(lines) else fail :no_dump
-  columns = found.columns
+  group_size = found.columns.group.size
   entries = classify(lines, found)
-  placed = outline(entries, :hexadecimal)
-  (start, end) = placed.extent() else fail :no_dump
-  style = find_style(placed.rows)
+  placed = outline(entries, :hexadecimal, group_size)
+  if placed.rows.is_empty() { fail :no_dump }
+  notation = find_notation(placed.rows, hints.byte_order)
+  layout = Layout {
+    group_size,
+    row_size: found.columns.row_size,
+    has_preview: found.has_preview,
+    byte_order: if group_size > 1 { notation.order } else { none },
+  }
 
+  recover(placed, notation, layout)
+}
+
+// Checks each row against its preview, and lays the rows out by address.
+fn recover(placed: Outline, notation: Notation, layout: Layout) -> Dump {
   var pieces = List<Piece>(), mismatches = List<Mismatch>()
+  var unread_lines = copy placed.unread_lines
+  var start = address_space, end = placed.stated_end
   for row in placed.rows {
-    pieces.append(row.pieces(row.printed))
-    is_checked = columns.has_preview or not row.preview.is_empty()
-    if is_checked and not style.agrees(row.printed, row.preview) {
+    cells = row.cells(notation.order.value())
+    pieces.append(row.pieces(cells))
+    start = min(start, row.address)
+    end = max(end, row.address + cells.size)
+
+    is_checked = layout.has_preview.value() or not row.preview.is_empty()
+    if is_checked and not notation.style.agrees(cells, row.preview) {
       mismatches.push(Mismatch { line: row.line, address: row.address })
+    }
+
+    // The bytes past the end offset weren't zeros, so they were kept and the offset is in doubt.
+    if row.padding is some(padding) and cells.size == row.printed.size {
+      unread_lines.push(padding.end_line)
     }
   }
 
   pieces.sort_by(piece => piece.address)
   memory = assemble(pieces)
   Dump {
-    layout: Layout {
-      group_size: columns.group.size,
-      row_size: columns.row_size,
-      has_preview: found.has_preview,
-    },
+    layout,
     gaps: gaps_between(memory.runs, start, end),
     runs: memory.runs,
     mismatches,
     conflicts: memory.conflicts,
-    unread_lines: placed.unread_lines,
+    unread_lines: unread_lines.sorted(),
     ignored_lines: placed.ignored_lines,
   }
 }

@@ -22,18 +22,22 @@ pub fn survey(lines: [List<u8>]) -> Survey? {
   for i, line in lines {
     offset = leading_offset(line) else continue
     stretch = Stretch.read(line[offset.end..]) else continue
-    vote = judge(stretch, steps_to_next(offset, lines[i + 1..])) else continue
+    vote = judge(stretch, steps_to_next(offset, lines[i + 1..], stretch.shape.size)) else continue
     poll.add(offset, stretch, vote)
   }
 
   poll.result()
 }
 
-// How far it is to the offset on the next line, in each base that they can be read in.
-fn steps_to_next(offset: Offset, later: [List<u8>]) -> List<i128> {
+// The sizes that a row could have, given the offset on the next line and any base.
+fn steps_to_next(offset: Offset, later: [List<u8>], group_size: Size) -> List<i128> {
   line = later.first_where(line => not line.is_empty()) else return []
   next = leading_offset(line) else return []
-  Base.all.filter_map(base => base.distance(offset, next))
+  steps = Base.all.filter_map(base => base.distance(offset, next))
+  if next.end < line.size { return steps }
+
+  // The last group before an end offset may be padded.
+  steps + steps.map(step => (step + group_size - 1) / group_size * group_size)
 }
 
 // Where one line's data stops, going by that line and the next offset.
@@ -129,7 +133,7 @@ fn Poll.add(edit self, offset: Offset, stretch: Stretch, vote: Vote) {
 
 fn Poll.preview_finding(self) -> Finding<Bool> {
   value = @bytes_with_preview > 0 and @bytes_with_preview >= @bytes_without_preview
-  Finding { value, basis: if value and not @has_sure_preview { :assumed } else { :inferred } }
+  if value and not @has_sure_preview { :assumed(value) } else { :inferred(value) }
 }
 
 fn Poll.result(self) -> Survey? {
@@ -142,7 +146,7 @@ fn Poll.result(self) -> Survey? {
       group: winner.group,
       slots: winner.slots,
       row_size: winner.row_size,
-      has_preview: has_preview.value,
+      has_preview: has_preview.value(),
       has_wide_gutter: 2 * tally.wide_gutters >= tally.rows,
     },
     offset_shape: OffsetShape {

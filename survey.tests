@@ -6,8 +6,8 @@ fn surveyed(text: Str) -> (Int, Int, Finding<Bool>)? {
   (found.columns.group.size, found.columns.row_size, found.has_preview)
 }
 
-const with_preview = Finding<Bool> { value: true, basis: :inferred }
-const without_preview = Finding<Bool> { value: false, basis: :inferred }
+const with_preview: Finding<Bool> = :inferred(true)
+const without_preview: Finding<Bool> = :inferred(false)
 
 expect surveyed("0000: 6162 6364  abcd\n0004: 6566       ef") == (2, 4, with_preview)
 expect surveyed("0000 - 61 62-63 64   abcd") == (1, 4, with_preview)
@@ -24,8 +24,7 @@ test "the offsets show that data which spells its own preview is data" {
 }
 
 test "a preview is only assumed where a lone row could be all data" {
-  expect surveyed(each("0000: 61 62 ab", "0000: 61 62   ac"))
-    == (1, 2, Finding { value: true, basis: :assumed })
+  expect surveyed(each("0000: 61 62 ab", "0000: 61 62   ac")) == (1, 2, :assumed(true))
 }
 
 test "a damaged first row is outvoted" {

@@ -2,6 +2,8 @@
 import ./columns { Body, Columns }
 import ./groups { could_show }
 import ./lines { Offset, hex_digits, leading_offset }
+import ./offsets { Step }
+import ./preview { Cell }
 import ./survey { Survey }
 
 pub type Kind =
@@ -61,4 +63,41 @@ fn resembles_row(line: [u8], survey: Survey) -> Bool {
   digit_count = first.count(character => hex_digits.has(character))
   has_offset = 2 * digit_count > first.size and first.size >= survey.offset_shape.min_digits
   has_offset and (group_count > 0 or group.digits(second) is not none)
+}
+
+pub fn Entry.offset(self) -> Offset? {
+  match @kind {
+    :row(offset, _) | :end(offset) => offset
+    :damaged | :other_text => none
+  }
+}
+
+// Pairs each row with the next offset, which is the evidence for the base of the offsets.
+pub fn steps_between(entries: [Entry], group_size: Size) -> List<Step> {
+  require group_size > 0
+
+  var steps = List<Step>()
+  for i, entry in entries {
+    :row(from, body) = entry.kind else continue
+    next = entries[i + 1..].first_where(later => later.offset() is not none) else break
+    steps.push(Step {
+      from,
+      to: next.offset() else panic("it was found by its offset"),
+      row_size: body.indent + body.cells.size,
+      max_padding: if next.kind is :end(_) {
+        outer_zeros(body.cells.last_items(group_size))
+      } else {
+        0
+      },
+    })
+  }
+
+  steps
+}
+
+// The most zeros that could pad a group, in either byte order. One of its bytes has to be real.
+fn outer_zeros(group: [Cell]) -> Size {
+  leading = group.find_where(cell => cell is not some(0)) else return max(group.size - 1, 0)
+  last = group.find_last_where(cell => cell is not some(0)) else panic("one was found")
+  max(leading, group.size - 1 - last)
 }

@@ -5,11 +5,12 @@
 
 pub module
 
-import ./entries { classify }
+import ./entries { classify, steps_between }
 import ./finding
 import ./image { Piece, address_space, assemble, gaps_between }
 import ./lines { tidy_lines }
 import ./notation { Notation, find_notation }
+import ./offsets { find_base }
 import ./preview
 import ./rows { Outline, outline }
 import ./survey { survey }
@@ -18,11 +19,13 @@ pub type Address = image.Address
 pub type Run = image.Run
 pub type Gap = image.Gap
 pub type Conflict = image.Conflict
+pub type Base = offsets.Base
 pub type ByteOrder = preview.ByteOrder
 pub type Finding<T: Plain> = finding.Finding<T>
 
 // How a dump was printed. Sizes are in bytes.
 pub data Layout {
+  offset_base: Finding<Base>,
   group_size: Size,
   row_size: Size,
   has_preview: Finding<Bool>,
@@ -31,7 +34,7 @@ pub data Layout {
 }
 
 // What the caller knows about the layout. Whatever is left out is inferred.
-pub data Hints { byte_order: ByteOrder? = none }
+pub data Hints { offset_base: Base? = none, byte_order: ByteOrder? = none }
 
 // A line whose preview disagrees with its data. The runs have what the data says.
 pub data Mismatch { line: Int, address: Address }
@@ -67,10 +70,17 @@ pub fn read(text: [u8], hints: Hints = Hints {}) -> Dump fails ReadError {
   found = survey(lines) else fail :no_dump
   group_size = found.columns.group.size
   entries = classify(lines, found)
-  placed = outline(entries, :hexadecimal, group_size)
+  first = entries.first_where(entry => entry.kind is :row(_, _))?.offset() else fail :no_dump
+  base: Finding<Base> = match hints.offset_base {
+    some(given) => :given(given)
+    none => find_base(first, steps_between(entries, group_size))
+  }
+
+  placed = outline(entries, base.value(), group_size)
   if placed.rows.is_empty() { fail :no_dump }
   notation = find_notation(placed.rows, hints.byte_order)
   layout = Layout {
+    offset_base: base,
     group_size,
     row_size: found.columns.row_size,
     has_preview: found.has_preview,

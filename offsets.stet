@@ -1,4 +1,5 @@
 // Works out what the offsets of a dump mean.
+import ./finding { Finding }
 import ./lines { Offset }
 
 pub table Base | radix: Int {
@@ -8,6 +9,55 @@ pub table Base | radix: Int {
 }
 
 // Returns none if either offset can't be read in this base.
-pub fn Base.distance(self, from: Offset, to: Offset) -> i128? {
-  i128(try to.value(@radix)) - i128(try from.value(@radix))
+pub fn distance(from: Offset, to: Offset, base: Base) -> i128? {
+  i128(try to.value(base.radix)) - i128(try from.value(base.radix))
+}
+
+// A stretch of the dump from a row's offset to the next offset.
+pub data Step {
+  from: Offset,
+  to: Offset,
+  row_size: Size,
+  // How many zeros at the end of the row could be padding.
+  max_padding: Size = 0,
+}
+
+const exact = 2
+const overlap = -2
+const wrong_digits = -3
+
+// How well a step fits a base. One that skips bytes says nothing, since rows can be missing.
+fn Step.score(self, base: Base) -> Int {
+  size = distance(@from, @to, base) else return wrong_digits
+  if size > @row_size { return 0 }
+  if size >= @row_size - @max_padding { exact } else { overlap }
+}
+
+// A base has to outscore the others by more than its handicap to be chosen, and by more than its
+// margin to count as inferred.
+data Odds { handicap: Int, margin: Int }
+
+// od is the one common tool whose offsets aren't hexadecimal. In another tool's dump, rows of 16
+// bytes at 0 and 20 are likelier to have lost a row than to be octal.
+table odds(base: Base, is_like_od: Bool) -> Odds {
+  :octal   | false => Odds { handicap: exact, margin: 2 * exact }
+  :decimal | false => Odds { handicap: 1, margin: 1 }
+  _        | _     => Odds { handicap: 0, margin: 0 }
+}
+
+// Picks the base in which the offsets best keep step with the rows between them.
+pub fn find_base(first: Offset, steps: [Step]) -> Finding<Base> {
+  if first.has_prefix { return :inferred(:hexadecimal) }
+  scores = Base.all.map(base => {
+    for_first = if first.value(base.radix) is none { wrong_digits } else { 0 }
+    for_first + steps.sum(step => step.score(base))
+  })
+
+  is_like_od = first.digits.size == 7 and not first.has_suffix
+  best = Base.all.min_by(base => odds(base, is_like_od).handicap - scores[Int(base)])
+    else panic("there are bases")
+
+  close_score = scores[Int(best)] - odds(best, is_like_od).margin
+  has_rival = Base.all.any(base => base != best and scores[Int(base)] >= close_score)
+  if has_rival { :assumed(best) } else { :inferred(best) }
 }

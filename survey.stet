@@ -3,7 +3,7 @@ import ./columns { Columns }
 import ./finding { Finding }
 import ./groups { Cut, GroupShape, Stretch }
 import ./lines { Offset, Span, leading_offset }
-import ./offsets { Base }
+import ./offsets { Base, distance }
 
 // How a dump prints its offsets.
 pub data OffsetShape { has_prefix: Bool, has_suffix: Bool, min_digits: Size }
@@ -33,7 +33,7 @@ pub fn survey(lines: [List<u8>]) -> Survey? {
 fn steps_to_next(offset: Offset, later: [List<u8>], group_size: Size) -> List<i128> {
   line = later.first_where(line => not line.is_empty()) else return []
   next = leading_offset(line) else return []
-  steps = Base.all.filter_map(base => base.distance(offset, next))
+  steps = Base.all.filter_map(base => distance(offset, next, base))
   if next.end < line.size { return steps }
 
   // The last group before an end offset may be padded.

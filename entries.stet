@@ -10,6 +10,8 @@ pub type Kind =
   | row(Offset, Body)
   // An offset on its own, which says where the dump ends.
   | end(Offset)
+  // An asterisk, which stands for more rows like the one above.
+  | repeat
   // A line that looks like a row, but can't be read as one.
   | damaged
   | other_text
@@ -21,15 +23,19 @@ pub data Entry { line: Int, kind: Kind }
 pub fn classify(lines: [List<u8>], survey: Survey) -> List<Entry> {
   var entries = List<Entry>()
   for i, line in lines {
-    if not line.is_empty() {
-      entries.push(Entry { line: i + 1, kind: kind_of(line, survey) })
-    }
+    if line.is_empty() { continue }
+    kind = kind_of(line, survey)
+
+    // A second mark says nothing that the first didn't.
+    if kind is :repeat and entries.last()?.kind is some(:repeat) { continue }
+    entries.push(Entry { line: i + 1, kind })
   }
 
   entries
 }
 
 fn kind_of(line: [u8], survey: Survey) -> Kind {
+  if line == "*" { return :repeat }
   columns = survey.columns
   if leading_offset(line) is some(offset) {
     is_usual = survey.offset_shape.matches(offset)
@@ -68,7 +74,7 @@ fn resembles_row(line: [u8], survey: Survey) -> Bool {
 pub fn Entry.offset(self) -> Offset? {
   match @kind {
     :row(offset, _) | :end(offset) => offset
-    :damaged | :other_text => none
+    :repeat | :damaged | :other_text => none
   }
 }
 
@@ -84,6 +90,7 @@ pub fn steps_between(entries: [Entry], group_size: Size) -> List<Step> {
       from,
       to: next.offset() else panic("it was found by its offset"),
       row_size: body.indent + body.cells.size,
+      is_repeated: entries[i + 1].kind is :repeat,
       max_padding: if next.kind is :end(_) {
         outer_zeros(body.cells.last_items(group_size))
       } else {

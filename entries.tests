@@ -9,6 +9,7 @@ fn kind_name(line: Str) -> Str {
   match classify(lines, survey(lines) else panic("no rows"))[2].kind {
     :row(_, _) => "row"
     :end(_) => "end"
+    :repeat => "repeat"
     :damaged => "damaged"
     :other_text => "other"
   }
@@ -16,5 +17,6 @@ fn kind_name(line: Str) -> Str {
 
 expect kind_name(each("000008  69", "000008  69 ??  zz", "008  69 6a  ij")) == "row"
 expect kind_name("000008") == "end"
+expect kind_name(each("*", "> *  ")) == "repeat"
 expect kind_name(each("00000O  69  i", "000008  6 6a  ij", "61 62 63 64  abcd")) == "damaged"
 expect kind_name(each("$ xxd a.bin", "add 12 tests", "2027", "Thanks, Ann")) == "other"

@@ -5,6 +5,7 @@
 
 pub module
 
+import system
 import ./entries { classify, steps_between }
 import ./finding
 import ./image { Piece, address_space, assemble, gaps_between }
@@ -54,18 +55,26 @@ pub type Dump {
   pub readonly ignored_lines: List<Int>,
 }
 
-pub type ReadError = no_dump
+pub type ReadError = no_dump | too_large(Size)
 
 ReadError is Shown {
   fn text(self) -> Text {
     match self {
       :no_dump => "the text has no hexadecimal dump"
+      :too_large(max_bytes) => "the dump holds more than max_bytes, which is {max_bytes}"
     }
   }
 }
 
 // Reads the dump in a text, which may have other lines around it and needn't be valid UTF-8.
-pub fn read(text: [u8], hints: Hints = Hints {}) -> Dump fails ReadError {
+//
+// A repeat mark can stand for terabytes, so set max_bytes for text that you don't trust. It's
+// tested before any repeat is expanded.
+pub fn read(
+  text: [u8],
+  hints: Hints = Hints {},
+  max_bytes: Size = system.default_decode_limit,
+) -> Dump fails ReadError {
   lines = tidy_lines(text)
   found = survey(lines) else fail :no_dump
   group_size = found.columns.group.size
@@ -76,9 +85,11 @@ pub fn read(text: [u8], hints: Hints = Hints {}) -> Dump fails ReadError {
     none => find_base(first, steps_between(entries, group_size))
   }
 
-  placed = outline(entries, base.value(), group_size)
+  placed = outline(entries, base.value(), found.columns)
   if placed.rows.is_empty() { fail :no_dump }
   notation = find_notation(placed.rows, hints.byte_order)
+  size = placed.rows.sum(row => row.cells(notation.order.value()).size + row.repeat_size())
+  if size > max_bytes { fail :too_large(max_bytes) }
   layout = Layout {
     offset_base: base,
     group_size,
@@ -99,7 +110,7 @@ fn recover(placed: Outline, notation: Notation, layout: Layout) -> Dump {
     cells = row.cells(notation.order.value())
     pieces.append(row.pieces(cells))
     start = min(start, row.address)
-    end = max(end, row.address + cells.size)
+    end = max(end, row.repeats_until else (row.address + cells.size))
 
     is_checked = layout.has_preview.value() or not row.preview.is_empty()
     if is_checked and not notation.style.agrees(cells, row.preview) {

@@ -18,17 +18,24 @@ pub data Step {
   from: Offset,
   to: Offset,
   row_size: Size,
+  is_repeated: Bool,
   // How many zeros at the end of the row could be padding.
-  max_padding: Size = 0,
-}
+  max_padding: Size,
+} where row_size > 0
 
 const exact = 2
+const whole_rows = 1
 const overlap = -2
 const wrong_digits = -3
 
 // How well a step fits a base. One that skips bytes says nothing, since rows can be missing.
 fn Step.score(self, base: Base) -> Int {
   size = distance(@from, @to, base) else return wrong_digits
+  if @is_repeated {
+    if size <= @row_size { return overlap }
+    return if size % @row_size == 0 { whole_rows } else { 0 }
+  }
+
   if size > @row_size { return 0 }
   if size >= @row_size - @max_padding { exact } else { overlap }
 }

@@ -1,5 +1,5 @@
 // Gives each row of a dump its address.
-import ./columns { Body }
+import ./columns { Body, Columns }
 import ./entries { Entry }
 import ./image { Address, Piece, address_space }
 import ./lines { Offset }
@@ -13,6 +13,8 @@ pub data Row {
   group_size: Size,
   preview: [u8],
   padding: Padding? = none,
+  // If a repeat mark follows the row, this is the offset after the mark.
+  repeats_until: Address? = none,
 } where printed.size > 0 and group_size > 0 and address + printed.size <= address_space
 
 // od and hexdump fill their last group up with zeros, and then print the true end on the next line.
@@ -34,7 +36,8 @@ pub fn ends_in_zeros(cells: [Cell], count: Size) -> Bool {
   count < cells.size and cells.last_items(count).all(cell => cell is some(0))
 }
 
-// The stretches of a row's cells that hold bytes. The cells are in address order.
+// The stretches of a row's cells that hold bytes, and then its repeats. The cells are in address
+// order.
 pub fn Row.pieces(self, cells: [Cell]) -> List<Piece> {
   require cells.size <= @printed.size
 
@@ -48,13 +51,22 @@ pub fn Row.pieces(self, cells: [Cell]) -> List<Piece> {
     address += stretch.size
   }
 
+  if @repeat_size() > 0 {
+    pattern = cells.map(cell => cell else panic("only a whole row is repeated"))
+    pieces.push(Piece { line: @line, address: @printed_end(), size: Int(@repeat_size()), pattern })
+  }
+
   pieces
 }
+
+// How many bytes the repeat mark after this row stands for.
+pub fn Row.repeat_size(self) -> i128 { (@repeats_until else return 0) - @printed_end() }
 
 // The lines of a dump, sorted by what became of them.
 pub data Outline {
   base: Base,
   group_size: Size,
+  row_size: Size,
   rows: List<Row> = [],
   // The furthest of the offsets that stand on their own.
   stated_end: Address = 0,
@@ -62,12 +74,14 @@ pub data Outline {
   ignored_lines: List<Int> = [],
 }
 
-pub fn outline(entries: [Entry], base: Base, group_size: Size) -> Outline {
-  var outline = Outline { base, group_size }
-  for entry in entries {
+pub fn outline(entries: [Entry], base: Base, columns: Columns) -> Outline {
+  var outline = Outline { base, group_size: columns.group.size, row_size: columns.row_size }
+  for i, entry in entries {
     is_read = match entry.kind {
       :row(offset, body) => outline.add_row(entry.line, offset, body)
       :end(offset) => outline.add_end(entry.line, offset)
+      :repeat =>
+        i > 0 and i + 1 < entries.size and outline.add_repeat(entries[i - 1], entries[i + 1])
       :damaged => false
       :other_text => {
         outline.ignored_lines.push(entry.line)
@@ -102,10 +116,22 @@ fn Outline.add_end(edit self, line: Int, offset: Offset) -> Bool {
   end = i128(offset.value(@base.radix) else return false)
   if edit @rows.last() is some(row) and end < row.printed_end() {
     excess = row.printed_end() - end
-    if excess >= row.group_size or row.padding is not none { return false }
+    is_closed = row.padding is not none or row.repeats_until is not none
+    if excess >= row.group_size or is_closed { return false }
     row.padding = Padding { size: Int(excess), end_line: line }
   }
 
   @stated_end = max(@stated_end, end)
+  true
+}
+
+// Takes a repeat mark only if it stands directly between a whole row and a later offset. Otherwise
+// part of what it repeats, or of where it stops, is lost, and filling it would make bytes up.
+fn Outline.add_repeat(edit self, before: Entry, after: Entry) -> Bool {
+  until = i128((after.offset() else return false).value(@base.radix) else return false)
+  edit row = @rows.last() else return false
+  is_whole = row.printed.size == @row_size and not row.printed.has(none)
+  if row.line != before.line or not is_whole or until < row.printed_end() { return false }
+  row.repeats_until = until
   true
 }

@@ -1,0 +1,51 @@
+import hexdump { Gap, read }
+import ./helpers { is_only, run }
+
+test "a mark is filled up to the next row, or to the end offset" {
+  dump = read("00  61 62  |ab|\n*\n06  63 64  |cd|\n*\n*\n0c")
+  expect is_only(dump, 0, "abababcdcdcd")
+}
+
+test "a fill stops at the next offset, even partway through a row" (extra: u8) {
+  dump = read("0x000: 61 62 63  abc\n*\n0x{(3 + Int(extra)).hex(3)}: 7a        z")
+  expect is_only(dump, 0, "abc".repeat(100).first_bytes(3 + Int(extra)) + "z")
+}
+
+test "a repeated row is filled in its byte order" {
+  expect is_only(read("0000 6261  >ab<\n*\n0005"), 0, "ababa")
+}
+
+test "whole repeats are evidence for the base" {
+  dump = read("0000000{" 00".repeat(16)}\n*\n0000064")
+  expect is_only(dump, 0, List.filled(64, u8(0)))
+  expect dump.layout.offset_base == :inferred(:decimal)
+}
+
+test "a mark with no offset after it, or no row before it, is unread" {
+  dump = read("*\n04: 61 62  ab\n*")
+  expect dump.runs == [run(4, "ab")] and dump.unread_lines == [1, 3]
+}
+
+test "a mark isn't filled across a line that may have stood for other rows" {
+  middle = each("*\n[snip]", "[snip]\n*", "*\n0g: 63 64  cd", "0g: 63 64  cd\n*")
+  dump = read("00: 61 62  ab\n{middle}\n0a: 65 66  ef")
+  expect dump.runs == [run(0, "ab"), run(10, "ef")]
+  expect dump.gaps == [Gap { start: 2, end: 10 }] and not dump.unread_lines.is_empty()
+}
+
+test "a row with a byte missing isn't repeated" {
+  dump = read("00: 61 62  ab\n02: {each("63 ??  c?", "63     c")}\n*\n0a: 65 66  ef")
+  expect dump.runs == [run(0, "abc"), run(10, "ef")] and dump.unread_lines == [3]
+}
+
+test "a mark doesn't fill backward" {
+  dump = read("0a: 61 62  ab\n*\n00: 63 64  cd")
+  expect dump.runs == [run(0, "cd"), run(10, "ab")] and dump.unread_lines == [2]
+}
+
+test "max_bytes counts what the marks stand for" {
+  text = "00: 61 62  ab\n*\n0a:"
+  expect is_only(read(text, max_bytes: 10), 0, "ababababab")
+  expect read(text, max_bytes: 9) fails :too_large(9)
+  expect read("00: 61 62  ab\n*\nffffffffffffffff:") fails :too_large(_)
+}

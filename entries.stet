@@ -4,10 +4,10 @@ import ./groups { could_show }
 import ./lines { Offset, hex_digits, leading_offset }
 import ./offsets { Step }
 import ./preview { Cell }
-import ./survey { Survey }
+import ./survey { OffsetShape, Survey }
 
 pub type Kind =
-  | row(Offset, Body)
+  | row(Offset?, Body)
   // An offset on its own, which says where the dump ends.
   | end(Offset)
   // An asterisk, which stands for more rows like the one above.
@@ -36,9 +36,26 @@ pub fn classify(lines: [List<u8>], survey: Survey) -> List<Entry> {
 
 fn kind_of(line: [u8], survey: Survey) -> Kind {
   if line == "*" { return :repeat }
-  columns = survey.columns
+  match survey.offset_shape {
+    some(shape) => kind_with_offset(line, shape, survey.columns)
+    none => kind_without_offset(line, survey.columns)
+  }
+}
+
+fn kind_without_offset(line: [u8], columns: Columns) -> Kind {
+  body = columns.split(line) else return :other_text
+  known = body.cells.count(cell => cell is not none)
+  is_all_data = known == body.cells.size and body.preview.is_empty()
+  if is_all_data or 2 * known > columns.row_size or is_convincing(body, columns) {
+    return :row(none, body)
+  }
+
+  if known > 0 { :damaged } else { :other_text }
+}
+
+fn kind_with_offset(line: [u8], shape: OffsetShape, columns: Columns) -> Kind {
   if leading_offset(line) is some(offset) {
-    is_usual = survey.offset_shape.matches(offset)
+    is_usual = shape.matches(offset)
     if is_usual and offset.end == line.size { return :end(offset) }
 
     // A selection often starts partway through the first offset, so a good row can have an odd one.
@@ -48,7 +65,7 @@ fn kind_of(line: [u8], survey: Survey) -> Kind {
     }
   }
 
-  if resembles_row(line, survey) { :damaged } else { :other_text }
+  if resembles_row(line, shape, columns) { :damaged } else { :other_text }
 }
 
 // Whether a line is a row, to judge by what follows its offset.
@@ -59,21 +76,22 @@ fn is_convincing(body: Body, columns: Columns) -> Bool {
 }
 
 // Whether a line has half a row of groups, or starts with what could be a mistyped offset.
-fn resembles_row(line: [u8], survey: Survey) -> Bool {
-  group = survey.columns.group
+fn resembles_row(line: [u8], shape: OffsetShape, columns: Columns) -> Bool {
+  group = columns.group
   words = line.words().list()
   group_count = words.count(word => word.size == group.width() and group.digits(word) is not none)
-  if 2 * group_count > survey.columns.slots.size { return true }
+  if 2 * group_count > columns.slots.size { return true }
 
   [first, second, ..] = words else return false
   digit_count = first.count(character => hex_digits.has(character))
-  has_offset = 2 * digit_count > first.size and first.size >= survey.offset_shape.min_digits
+  has_offset = 2 * digit_count > first.size and first.size >= shape.min_digits
   has_offset and (group_count > 0 or group.digits(second) is not none)
 }
 
 pub fn Entry.offset(self) -> Offset? {
   match @kind {
-    :row(offset, _) | :end(offset) => offset
+    :row(offset, _) => offset
+    :end(offset) => offset
     :repeat | :damaged | :other_text => none
   }
 }
@@ -84,7 +102,7 @@ pub fn steps_between(entries: [Entry], group_size: Size) -> List<Step> {
 
   var steps = List<Step>()
   for i, entry in entries {
-    :row(from, body) = entry.kind else continue
+    :row(some(from), body) = entry.kind else continue
     next = entries[i + 1..].first_where(later => later.offset() is not none) else break
     steps.push(Step {
       from,

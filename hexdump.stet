@@ -26,7 +26,9 @@ pub type Finding<T: Plain> = finding.Finding<T>
 
 // How a dump was printed. Sizes are in bytes.
 pub data Layout {
-  offset_base: Finding<Base>,
+  has_offsets: Finding<Bool>,
+  // This is none if there are no offsets, and then the addresses start at 0.
+  offset_base: Finding<Base>?,
   group_size: Size,
   row_size: Size,
   has_preview: Finding<Bool>,
@@ -35,7 +37,12 @@ pub data Layout {
 }
 
 // What the caller knows about the layout. Whatever is left out is inferred.
-pub data Hints { offset_base: Base? = none, byte_order: ByteOrder? = none }
+pub data Hints {
+  has_offsets: Bool? = none,
+  offset_base: Base? = none,
+  has_preview: Bool? = none,
+  byte_order: ByteOrder? = none,
+}
 
 // A line whose preview disagrees with its data. The runs have what the data says.
 pub data Mismatch { line: Int, address: Address }
@@ -76,21 +83,21 @@ pub fn read(
   max_bytes: Size = system.default_decode_limit,
 ) -> Dump fails ReadError {
   lines = tidy_lines(text)
-  found = survey(lines) else fail :no_dump
+  found = survey(lines, hints.has_offsets, hints.has_preview) else fail :no_dump
   group_size = found.columns.group.size
   entries = classify(lines, found)
-  first = entries.first_where(entry => entry.kind is :row(_, _))?.offset() else fail :no_dump
-  base: Finding<Base> = match hints.offset_base {
-    some(given) => :given(given)
-    none => find_base(first, steps_between(entries, group_size))
-  }
+  first = entries.first_where(entry => entry.kind is :row(_, _)) else fail :no_dump
+  base = first.offset().map(offset => {
+    find_base(offset, steps_between(entries, group_size), hints.offset_base)
+  })
 
-  placed = outline(entries, base.value(), found.columns)
+  placed = outline(entries, base?.value() else :hexadecimal, found.columns)
   if placed.rows.is_empty() { fail :no_dump }
   notation = find_notation(placed.rows, hints.byte_order)
   size = placed.rows.sum(row => row.cells(notation.order.value()).size + row.repeat_size())
   if size > max_bytes { fail :too_large(max_bytes) }
   layout = Layout {
+    has_offsets: found.has_offsets,
     offset_base: base,
     group_size,
     row_size: found.columns.row_size,

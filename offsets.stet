@@ -53,7 +53,8 @@ table odds(base: Base, is_like_od: Bool) -> Odds {
 }
 
 // Picks the base in which the offsets best keep step with the rows between them.
-pub fn find_base(first: Offset, steps: [Step]) -> Finding<Base> {
+pub fn find_base(first: Offset, steps: [Step], given: Base?) -> Finding<Base> {
+  if given is some(base) { return :given(base) }
   if first.has_prefix { return :inferred(:hexadecimal) }
   scores = Base.all.map(base => {
     for_first = if first.value(base.radix) is none { wrong_digits } else { 0 }

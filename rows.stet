@@ -95,10 +95,16 @@ pub fn outline(entries: [Entry], base: Base, columns: Columns) -> Outline {
   outline
 }
 
-fn Outline.add_row(edit self, line: Int, offset: Offset, body: Body) -> Bool {
+// A row with no offset follows on from the one before it.
+fn Outline.add_row(edit self, line: Int, offset: Offset?, body: Body) -> Bool {
   from body
 
-  address = i128(offset.value(@base.radix) else return false) + body.indent
+  start: i128 = match offset {
+    some(printed) => printed.value(@base.radix) else return false
+    none => @rows.last()?.printed_end() else 0
+  }
+
+  address = start + body.indent
   if address + body.cells.size > address_space { return false }
   @rows.push(Row {
     line,

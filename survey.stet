@@ -14,19 +14,97 @@ pub fn OffsetShape.matches(self, offset: Offset) -> Bool {
     and offset.digits.size >= @min_digits
 }
 
-pub data Survey { columns: Columns, offset_shape: OffsetShape, has_preview: Finding<Bool> }
+pub data Survey {
+  columns: Columns,
+  // This is none if the rows have no offsets.
+  offset_shape: OffsetShape?,
+  has_offsets: Finding<Bool>,
+  has_preview: Finding<Bool>,
+}
 
 // Returns none if no line looks like a row.
-pub fn survey(lines: [List<u8>]) -> Survey? {
-  var poll = Poll {}
-  for i, line in lines {
-    offset = leading_offset(line) else continue
-    stretch = Stretch.read(line[offset.end..]) else continue
-    vote = judge(stretch, steps_to_next(offset, lines[i + 1..], stretch.shape.size)) else continue
-    poll.add(offset, stretch, vote)
+pub fn survey(
+  lines: [List<u8>],
+  given_offsets: Bool? = none,
+  given_preview: Bool? = none,
+) -> Survey? {
+  // The first word of a line may be an offset or a group, so the lines are polled both ways.
+  numbered = poll_with_offsets(lines, given_preview)
+  bare = poll_without_offsets(lines, given_preview)
+  has_offsets: Finding<Bool> = match given_offsets {
+    some(given) => :given(given)
+    none => compare(numbered, bare)
   }
 
-  poll.result()
+  if has_offsets.value() { numbered.result(has_offsets) } else { bare.result(has_offsets) }
+}
+
+fn poll_with_offsets(lines: [List<u8>], given_preview: Bool?) -> Poll {
+  var poll = Poll { given_preview }
+  for i, line in lines {
+    offset = leading_offset(line) else continue
+    body = line[offset.end..]
+    if body.is_empty() { poll.explained += line.size }
+    stretch = Stretch.read(body) else continue
+    steps = steps_to_next(offset, lines[i + 1..], stretch.shape.size)
+    vote = judge(stretch, steps, given_preview) else continue
+    poll.add(offset, stretch, vote)
+    if not could_be_a_byte(offset, stretch) { poll.could_be_bytes = false }
+    if steps.has(vote.cut.cell_count) { poll.rows_in_step += 1 }
+    if steps.any(step => step <= 0) or not (line[0] == '0' or body.starts_with("  ")) {
+      poll.looks_like_offsets = false
+    }
+  }
+
+  poll
+}
+
+// In "48 65 6c", nothing sets the 48 apart as an offset.
+fn could_be_a_byte(offset: Offset, stretch: Stretch) -> Bool {
+  first = stretch.groups[0]
+  gap_after_first = stretch.groups.get(1).map(second => second.start - first.end) else 1
+  offset.digits.size == 2
+    and not offset.has_suffix
+    and stretch.shape == GroupShape { size: 1, has_prefix: offset.has_prefix }
+    and first.start <= gap_after_first
+}
+
+fn poll_without_offsets(lines: [List<u8>], given_preview: Bool?) -> Poll {
+  var poll = Poll { given_preview }
+  for line in lines {
+    stretch = Stretch.read(line) else continue
+    vote = judge(stretch, [], given_preview) else continue
+
+    // With no offset to mark it as a row, a line has to be all data or agree with its preview.
+    is_all_data = vote.cut.rest_visible == 0 and not stretch.cells.has(none)
+    if is_all_data or vote.preview_agrees { poll.add(none, stretch, vote) }
+  }
+
+  poll
+}
+
+// Decides whether there are offsets, by which reading passes more checks or else explains more
+// text.
+fn compare(numbered: Poll, bare: Poll) -> Finding<Bool> {
+  if numbered.rows == 0 {
+    // A number on its own could also be the end offset of an empty dump.
+    is_lone_number = bare.rows == 1 and numbered.explained == bare.explained
+    return if is_lone_number { :assumed(false) } else { :inferred(false) }
+  }
+
+  // A byte can keep in step by chance, so it takes every step to suggest that it's an offset.
+  if numbered.could_be_bytes and numbered.rows_that_agree <= bare.rows_that_agree {
+    is_in_step = numbered.rows_in_step >= max(numbered.rows - 1, 1)
+    return if is_in_step and bare.rows_that_agree == 0 { :assumed(true) } else { :inferred(false) }
+  }
+
+  merit = (numbered.checks_passed(), numbered.explained)
+  other_merit = (bare.checks_passed(), bare.explained)
+  if merit == other_merit {
+    :assumed(numbered.looks_like_offsets)
+  } else {
+    :inferred(merit > other_merit)
+  }
 }
 
 // The sizes that a row could have, given the offset on the next line and any base.
@@ -43,24 +121,26 @@ fn steps_to_next(offset: Offset, later: [List<u8>], group_size: Size) -> List<i1
 // Where one line's data stops, going by that line and the next offset.
 data Vote {
   cut: Cut,
+  preview_agrees: Bool = false,
   // Whether the line could also be read as all data.
   is_doubtful: Bool = false,
 }
 
-fn judge(stretch: Stretch, steps: [i128]) -> Vote? {
+fn judge(stretch: Stretch, steps: [i128], given_preview: Bool?) -> Vote? {
   if stretch.cells.all(cell => cell is none) { return none }
   whole = stretch.last_cut()
+  if given_preview == false and stretch.fills_line() { return Vote { cut: whole } }
   agreeing = stretch.agreeing_cut()
 
   // Data can pass for its own preview, as "33 33 33" does. So where nothing sets a preview apart
   // from the groups, the offsets are heard first.
   if agreeing is some(cut) and (cut.is_set_apart or not stretch.fills_line()) {
-    return Vote { cut }
+    return Vote { cut, preview_agrees: true }
   }
 
   if stretch.fills_line() and steps.has(whole.cell_count) { return Vote { cut: whole } }
   if agreeing is some(cut) {
-    return Vote { cut, is_doubtful: not steps.has(cut.cell_count) }
+    return Vote { cut, preview_agrees: true, is_doubtful: not steps.has(cut.cell_count) }
   }
 
   stepped = stretch.cuts.last_where(cut => {
@@ -100,27 +180,42 @@ data Tally { rows: Int = 0, wide_gutters: Int = 0, min_offset_digits: Size }
 
 // A vote weighs as much as the bytes in its row, so that a full row outvotes a short last one.
 data Poll {
+  given_preview: Bool?,
   tallies: Map<Candidate, Tally> = Map(),
   bytes_with_preview: Int = 0,
   bytes_without_preview: Int = 0,
   has_sure_preview: Bool = false,
+  rows: Int = 0,
+  rows_that_agree: Int = 0,
+  rows_in_step: Int = 0,
+  // How many characters there are in the lines that this reading makes sense of.
+  explained: Int = 0,
+  // Whether the first words all rise, and have a leading zero or a wide gap after them.
+  looks_like_offsets: Bool = true,
+  // Whether they're all printed just as the single bytes after them are.
+  could_be_bytes: Bool = true,
 }
 
-fn Poll.add(edit self, offset: Offset, stretch: Stretch, vote: Vote) {
+fn Poll.add(edit self, offset: Offset?, stretch: Stretch, vote: Vote) {
   cut = vote.cut
   slots = stretch.groups[..cut.group_count]
   candidate = Candidate {
-    has_offset_prefix: offset.has_prefix,
-    has_offset_suffix: offset.has_suffix,
+    has_offset_prefix: offset?.has_prefix == true,
+    has_offset_suffix: offset?.has_suffix == true,
     group: stretch.shape,
     slots,
     row_size: cut.cell_count,
   }
 
-  edit tally = @tallies.get_or_insert(candidate, Tally { min_offset_digits: offset.digits.size })
+  digit_count = offset?.digits.size else 0
+  edit tally = @tallies.get_or_insert(candidate, Tally { min_offset_digits: digit_count })
   tally.rows += 1
-  tally.min_offset_digits = min(tally.min_offset_digits, offset.digits.size)
+  tally.min_offset_digits = min(tally.min_offset_digits, digit_count)
   if cut.rest_start - slots[slots.size - 1].end > 1 { tally.wide_gutters += 1 }
+
+  @rows += 1
+  @explained += (offset?.end else 0) + stretch.body.size
+  if vote.preview_agrees and not vote.is_doubtful { @rows_that_agree += 1 }
 
   // A row of spaces looks the same with a preview as without one, so it isn't counted.
   if cut.rest_visible > 0 {
@@ -131,16 +226,29 @@ fn Poll.add(edit self, offset: Offset, stretch: Stretch, vote: Vote) {
   }
 }
 
+// A few steps in a long dump will fit by chance, so they count only if most of them do. The last
+// row has no step.
+fn Poll.checks_passed(self) -> Int {
+  @rows_that_agree + if 2 * @rows_in_step >= @rows - 1 { @rows_in_step } else { 0 }
+}
+
 fn Poll.preview_finding(self) -> Finding<Bool> {
+  if @given_preview is some(given) { return :given(given) }
   value = @bytes_with_preview > 0 and @bytes_with_preview >= @bytes_without_preview
   if value and not @has_sure_preview { :assumed(value) } else { :inferred(value) }
 }
 
-fn Poll.result(self) -> Survey? {
+fn Poll.result(self, has_offsets: Finding<Bool>) -> Survey? {
   entries = @tallies.entry_list()
   best = try entries.max_by(entry => (entry.value.rows * entry.key.row_size, entry.key.row_size))
   (winner, tally) = (best.key, best.value)
   has_preview = @preview_finding()
+  offset_shape = OffsetShape {
+    has_prefix: winner.has_offset_prefix,
+    has_suffix: winner.has_offset_suffix,
+    min_digits: tally.min_offset_digits,
+  }
+
   Survey {
     columns: Columns {
       group: winner.group,
@@ -149,11 +257,8 @@ fn Poll.result(self) -> Survey? {
       has_preview: has_preview.value(),
       has_wide_gutter: 2 * tally.wide_gutters >= tally.rows,
     },
-    offset_shape: OffsetShape {
-      has_prefix: winner.has_offset_prefix,
-      has_suffix: winner.has_offset_suffix,
-      min_digits: tally.min_offset_digits,
-    },
+    offset_shape: if has_offsets.value() { offset_shape } else { none },
+    has_offsets,
     has_preview,
   }
 }

@@ -99,4 +99,4 @@ test "a dump in a quoted e-mail, with its spaces squeezed" {
   expect dump.ignored_lines == [1, 5]
 }
 
-expect read(each("", "\n", "It crashed on 12 files.", "00000000")) fails :no_dump
+expect read(each("", "\n", "It crashed on 12 files.", "0000000")) fails :no_dump

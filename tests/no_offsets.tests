@@ -1,0 +1,37 @@
+// Dumps whose first column is data, which mustn't be mistaken for offsets.
+import hexdump { Hints, read }
+import ./helpers { is_only, run }
+
+test "bare bytes are read from address 0" {
+  dump = read(each(" 48 65 6c\n 6c 6f", "48656c\n6c6f", "The reply was:\n0x48 0x65 0x6c 0x6c 0x6f"))
+  expect is_only(dump, 0, "Hello")
+  expect dump.layout.has_offsets == :inferred(false) and dump.layout.offset_base is none
+}
+
+test "two digits are an offset if they're set apart, or keep in step with every row" {
+  expect is_only(read("00  aa bb\n02  cc dd"), 0, [0xaa, 0xbb, 0xcc, 0xdd])
+  expect read("00 aa bb\n02 cc dd").layout.has_offsets == :assumed(true)
+  expect read("00 aa bb\n02 cc dd\n07 ee ff").layout.has_offsets == :inferred(false)
+}
+
+test "previews and steps tell an offset from a group of the same width" {
+  expect is_only(read("6548 6c6c  >Hell<\n216f       >o!<"), 0, "Hello!")
+  expect is_only(read("1000 4865 6c6c  Hell"), 0x1000, "Hell")
+  expect is_only(read("1000 4865 6c6c\n1004 6f21"), 0x1000, "Hello!")
+}
+
+test "with neither, it's assumed from how the first column looks" {
+  expect read("0000 4865 6c6c").layout.has_offsets == :assumed(true)
+  expect read(each("4865 6c6c", "00000000")).layout.has_offsets == :assumed(false)
+}
+
+test "hints settle which columns there are" {
+  expect is_only(read("0000 4865", Hints { has_offsets: false }), 0, "\u{0}\u{0}He")
+  expect is_only(read("4865 6c6c", Hints { has_offsets: true }), 0x4865, "ll")
+  expect is_only(read("00: 33 33 33", Hints { has_preview: false }), 0, "333")
+}
+
+test "a repeat mark has no offset to fill up to, so it's unread" {
+  dump = read("61 62\n*\n63")
+  expect dump.runs == [run(0, "abc")] and dump.unread_lines == [2]
+}

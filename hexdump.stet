@@ -11,9 +11,9 @@ import ./finding
 import ./image { Piece, address_space, assemble, gaps_between }
 import ./lines { tidy_lines }
 import ./notation { Notation, find_notation }
-import ./offsets { find_base }
+import ./offsets { Step, find_base }
 import ./preview
-import ./rows { Outline, outline }
+import ./rows { Outline, Row, outline }
 import ./survey { survey }
 
 pub type Address = image.Address
@@ -60,6 +60,47 @@ pub type Dump {
   pub readonly unread_lines: List<Int>,
   // Lines of other text, such as a shell prompt or a sentence.
   pub readonly ignored_lines: List<Int>,
+  // The first assumption in the layout that could have changed the bytes.
+  guess: Doubt?,
+}
+
+// Returns the dump's bytes as one block, if nothing casts doubt on them. Otherwise `runs` has what
+// could be recovered.
+pub fn Dump.bytes(self) -> [u8] fails Doubt {
+  if @guess is some(doubt) { fail doubt }
+  if @unread_lines.first() is some(line) { fail :unread_line(line) }
+  if @conflicts.first() is some(conflict) { fail :conflict(conflict) }
+  if @mismatches.first() is some(mismatch) { fail :mismatch(mismatch) }
+  if @gaps.first() is some(gap) { fail :gap(gap) }
+  [run] = @runs else panic("a dump without gaps has one run")
+  run.bytes
+}
+
+// A reason not to trust a dump's bytes. Each assumption can be settled by one of the Hints.
+pub type Doubt =
+  | assumed_offsets
+  | assumed_preview
+  | assumed_base
+  | assumed_byte_order
+  | unread_line(Int)
+  | conflict(Conflict)
+  | mismatch(Mismatch)
+  | gap(Gap)
+
+Doubt is Shown {
+  fn text(self) -> Text {
+    match self {
+      :assumed_offsets => "nothing shows whether the first column is offsets or data"
+      :assumed_preview => "nothing shows whether the last column is a preview or data"
+      :assumed_base => "nothing shows which base the offsets are in"
+      :assumed_byte_order => "nothing shows the byte order"
+      :unread_line(line) => "line {line} seems to belong to the dump, but couldn't be used"
+      :conflict(conflict) => "line {conflict.line} contradicts another line"
+      :mismatch(mismatch) => "the preview on line {mismatch.line} disagrees with its data"
+      :gap(gap) =>
+        "the dump lacks {gap.end - gap.start} of its bytes, from 0x{u64(gap.start).hex(1)}"
+    }
+  }
 }
 
 pub type ReadError = no_dump | too_large(Size)
@@ -87,10 +128,8 @@ pub fn read(
   group_size = found.columns.group.size
   entries = classify(lines, found)
   first = entries.first_where(entry => entry.kind is :row(_, _)) else fail :no_dump
-  base = first.offset().map(offset => {
-    find_base(offset, steps_between(entries, group_size), hints.offset_base)
-  })
-
+  steps = steps_between(entries, group_size)
+  base = first.offset().map(offset => find_base(offset, steps, hints.offset_base))
   placed = outline(entries, base?.value() else :hexadecimal, found.columns)
   if placed.rows.is_empty() { fail :no_dump }
   notation = find_notation(placed.rows, hints.byte_order)
@@ -105,11 +144,28 @@ pub fn read(
     byte_order: if group_size > 1 { notation.order } else { none },
   }
 
-  recover(placed, notation, layout)
+  recover(placed, notation, layout, first_guess(layout, placed.rows, steps))
+}
+
+// Overlooks a base that would only move the whole dump, and an order in which no group would
+// differ.
+fn first_guess(layout: Layout, rows: [Row], steps: [Step]) -> Doubt? {
+  if layout.has_offsets is :assumed(_) { return :assumed_offsets }
+  if layout.has_preview is :assumed(_) { return :assumed_preview }
+  if layout.offset_base is some(:assumed(_)) and steps.any(step => step.depends_on_base()) {
+    return :assumed_base
+  }
+
+  is_order_assumed = layout.byte_order is some(:assumed(_))
+  if is_order_assumed and rows.any(row => row.cells(:big) != row.cells(:little)) {
+    return :assumed_byte_order
+  }
+
+  none
 }
 
 // Checks each row against its preview, and lays the rows out by address.
-fn recover(placed: Outline, notation: Notation, layout: Layout) -> Dump {
+fn recover(placed: Outline, notation: Notation, layout: Layout, guess: Doubt?) -> Dump {
   var pieces = List<Piece>(), mismatches = List<Mismatch>()
   var unread_lines = copy placed.unread_lines
   var start = address_space, end = placed.stated_end
@@ -140,5 +196,6 @@ fn recover(placed: Outline, notation: Notation, layout: Layout) -> Dump {
     conflicts: memory.conflicts,
     unread_lines: unread_lines.sorted(),
     ignored_lines: placed.ignored_lines,
+    guess,
   }
 }

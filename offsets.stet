@@ -23,6 +23,12 @@ pub data Step {
   max_padding: Size,
 } where row_size > 0
 
+// Whether the step has a different size in two of the bases that it can be read in.
+pub fn Step.depends_on_base(self) -> Bool {
+  sizes = Base.all.filter_map(base => distance(@from, @to, base))
+  sizes.min() != sizes.max()
+}
+
 const exact = 2
 const whole_rows = 1
 const overlap = -2

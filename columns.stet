@@ -26,9 +26,9 @@ pub data Body {
 // Returns none if the text doesn't start with a group.
 pub fn Columns.split(self, text: [u8]) -> Body? {
   aligned = @split_by_slots(text)
-  if aligned is some((body, gutter)) {
+  if aligned is some((body, is_set_apart)) {
     // The preview isn't consulted here, so nothing in it can be taken for data.
-    if gutter > 1 or (body.preview.is_empty() and not @has_preview) { return body }
+    if is_set_apart or (body.preview.is_empty() and not @has_preview) { return body }
     if could_show(body.cells, @group.size, body.preview) { return body }
   }
 
@@ -43,9 +43,9 @@ pub fn Columns.split(self, text: [u8]) -> Body? {
   Body { cells: copy stretch.cells[..cut.cell_count], preview: stretch.rest(cut) }
 }
 
-// Reads a line all of whose words, up to the end of the last slot, stand in slots. Also returns how
-// many blanks come before its preview, or 0 if it has none.
-fn Columns.split_by_slots(self, text: [u8]) -> (Body, Int)? {
+// Reads a line all of whose words, up to the end of the last slot, stand in slots. Also returns
+// whether it has a preview that stands past the slots, after a wide gap.
+fn Columns.split_by_slots(self, text: [u8]) -> (Body, Bool)? {
   data_end = min(@slots[@slots.size - 1].end, text.size)
   var cells = List<Cell>(), indent = 0, next = 0, last_end = 0
   for word in find_words(text) {
@@ -63,9 +63,11 @@ fn Columns.split_by_slots(self, text: [u8]) -> (Body, Int)? {
   }
 
   if cells.is_empty() { return none }
-  preview_start = text.skip(max(data_end, last_end + Int(is_joining_dash(text, last_end))), blanks)
-  preview = text[preview_start..]
-  (Body { indent, cells, preview }, if preview.is_empty() { 0 } else { preview_start - last_end })
+  rest_start = last_end + Int(is_joining_dash(text, last_end))
+  in_column = text.skip(max(data_end, rest_start), blanks)
+  is_set_apart = in_column < text.size and text[..in_column].ends_with("  ")
+  preview_start = if is_set_apart { in_column } else { text.skip(rest_start, blanks) }
+  (Body { indent, cells, preview: text[preview_start..] }, is_set_apart)
 }
 
 // A short group is set against one side of its slot, and xxd uses the right for little-endian ones.

@@ -26,6 +26,8 @@ test "a byte keeps its place when others are blank or unreadable" {
 
 test "a line that has lost its spacing is split by its preview" {
   expect split(" 61 62 ab") == "ab/ab"
+  expect split(" 20 30 30 | 00|") == " 00/| 00|"
+  expect split(" 20 | |") == " /| |"
   expect split(" 61 62 63 64 65 66  abcdef") == "abcdef/abcdef"
   expect split(" 61 62 ac", Columns { ..four_bytes, has_wide_gutter: false }) == "ab/ac"
 }

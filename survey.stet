@@ -176,14 +176,19 @@ data Candidate {
 }
 
 // The lines that are laid out one way.
-data Tally { rows: Int = 0, wide_gutters: Int = 0, min_offset_digits: Size }
+data Tally {
+  rows: Int = 0,
+  // A row of spaces looks the same with a preview as without one, so it's in neither count.
+  with_preview: Int = 0,
+  without_preview: Int = 0,
+  wide_gutters: Int = 0,
+  min_offset_digits: Size,
+}
 
-// A vote weighs as much as the bytes in its row, so that a full row outvotes a short last one.
+// What the lines say, when they're all read with an offset or all without one.
 data Poll {
   given_preview: Bool?,
   tallies: Map<Candidate, Tally> = Map(),
-  bytes_with_preview: Int = 0,
-  bytes_without_preview: Int = 0,
   has_sure_preview: Bool = false,
   rows: Int = 0,
   rows_that_agree: Int = 0,
@@ -212,18 +217,16 @@ fn Poll.add(edit self, offset: Offset?, stretch: Stretch, vote: Vote) {
   tally.rows += 1
   tally.min_offset_digits = min(tally.min_offset_digits, digit_count)
   if cut.rest_start - slots[slots.size - 1].end > 1 { tally.wide_gutters += 1 }
+  if cut.rest_visible > 0 {
+    tally.with_preview += 1
+  } else if cut.space_count < cut.cell_count {
+    tally.without_preview += 1
+  }
 
   @rows += 1
   @explained += (offset?.end else 0) + stretch.body.size
   if vote.preview_agrees and not vote.is_doubtful { @rows_that_agree += 1 }
-
-  // A row of spaces looks the same with a preview as without one, so it isn't counted.
-  if cut.rest_visible > 0 {
-    @bytes_with_preview += cut.cell_count
-    if not vote.is_doubtful { @has_sure_preview = true }
-  } else if cut.space_count < cut.cell_count {
-    @bytes_without_preview += cut.cell_count
-  }
+  if cut.rest_visible > 0 and not vote.is_doubtful { @has_sure_preview = true }
 }
 
 // A few steps in a long dump will fit by chance, so they count only if most of them do. The last
@@ -232,17 +235,31 @@ fn Poll.checks_passed(self) -> Int {
   @rows_that_agree + if 2 * @rows_in_step >= @rows - 1 { @rows_in_step } else { 0 }
 }
 
-fn Poll.preview_finding(self) -> Finding<Bool> {
+// A row's vote weighs as much as its bytes, up to those of a full row.
+fn Poll.preview_finding(self, row_size: Size) -> Finding<Bool> {
   if @given_preview is some(given) { return :given(given) }
-  value = @bytes_with_preview > 0 and @bytes_with_preview >= @bytes_without_preview
+  var in_favor = 0, against = 0
+  for candidate, tally in @tallies {
+    weight = min(candidate.row_size, row_size)
+    in_favor += weight * tally.with_preview
+    against += weight * tally.without_preview
+  }
+
+  value = in_favor > 0 and in_favor >= against
   if value and not @has_sure_preview { :assumed(value) } else { :inferred(value) }
 }
 
 fn Poll.result(self, has_offsets: Finding<Bool>) -> Survey? {
   entries = @tallies.entry_list()
-  best = try entries.max_by(entry => (entry.value.rows * entry.key.row_size, entry.key.row_size))
+
+  // Rows that share a layout outvote a single line of any length. After that it goes by bytes, so
+  // that a full row outvotes a short last one.
+  best = try entries.max_by(entry => {
+    (entry.value.rows > 1, entry.value.rows * entry.key.row_size, entry.key.row_size)
+  })
+
   (winner, tally) = (best.key, best.value)
-  has_preview = @preview_finding()
+  has_preview = @preview_finding(winner.row_size)
   offset_shape = OffsetShape {
     has_prefix: winner.has_offset_prefix,
     has_suffix: winner.has_offset_suffix,

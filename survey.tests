@@ -30,3 +30,7 @@ test "a preview is only assumed where a lone row could be all data" {
 test "a damaged first row is outvoted" {
   expect surveyed("00: 616263  abc\n03: 64 65 66  def\n06: 67 68 69  ghi") == (1, 3, with_preview)
 }
+
+test "one long line doesn't outvote the rows" {
+  expect surveyed("00: 61 62  ab\n02: 63 64  cd\n04:{" 00".repeat(20)}") == (1, 2, with_preview)
+}

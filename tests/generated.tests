@@ -1,0 +1,173 @@
+// The rules in NOTES.md, tried on dumps of generated bytes in generated formats.
+import hexdump { Dump, Gap, Hints, Mismatch, read }
+import ./helpers { is_only, run }
+import ./printer { Chunk, Format, bytes_of, preview_of }
+
+fn squeeze(line: Str) -> Text { line.words().list().join(" ") }
+
+test "an undamaged dump is read exactly, or an assumption is marked" (
+  format: Format,
+  first_row: u16,
+  first: u8,
+  chunks: List<Chunk>,
+  is_squeezed: Bool,
+) {
+  bytes = [first] + bytes_of(chunks)
+  start = Int(first_row) * format.row_size.bytes
+  lines = format.lines(start, bytes)
+  text = if is_squeezed { lines.map(line => squeeze(line)).join("\n") } else { lines.join("\n") }
+
+  dump = read(text)
+  recovered = dump.bytes() catch doubt {
+    expect doubt is :assumed_offsets | :assumed_preview | :assumed_base | :assumed_byte_order
+    hints = Hints {
+      has_offsets: true,
+      offset_base: format.base,
+      has_preview: format.preview != :absent,
+      byte_order: format.order,
+    }
+
+    expect is_only(read(text, hints), start, bytes)
+    return
+  }
+
+  expect recovered == bytes
+  expect dump.runs[0].address == start or dump.layout.offset_base is some(:assumed(_))
+}
+
+// Eight rows' worth of the alphabet, which settles every part of any format that has a preview.
+fn opening(format: Format) -> List<u8> {
+  List.filled_by(8 * format.row_size.bytes, i => u8('a' + i % 26))
+}
+
+fn with_preview(format: Format) -> Format {
+  Format { ..format, preview: if format.preview == :absent { :bare } else { format.preview } }
+}
+
+test "nothing is assumed where the dump has evidence" (any_format: Format, chunks: List<Chunk>) {
+  format = with_preview(any_format)
+  bytes = opening(format) + bytes_of(chunks)
+  dump = read(format.lines(0, bytes).join("\n"))
+  expect is_only(dump, 0, bytes)
+  expect dump.layout.offset_base == :inferred(format.base)
+  expect dump.layout.has_offsets == :inferred(true) and dump.layout.has_preview == :inferred(true)
+  expect dump.layout.group_size == format.group_size.bytes
+  expect dump.layout.row_size == format.row_size.bytes
+  expect dump.layout.byte_order
+    == if format.group_size == :one { none } else { :inferred(format.order) }
+}
+
+test "a byte order that no preview shows is assumed" (format: Format, seeds: List<u8>) {
+  unprintable = ([0, 1] + seeds).flat_map(seed => List.filled_by(8, i => 0x80 | (seed +% u8(i))))
+  order = read(format.lines(0, unprintable).join("\n")).layout.byte_order
+  expect order == if format.group_size == :one { none } else { :assumed(:big) }
+}
+
+test "no preview changes the data of its row" (
+  any_format: Format,
+  first: u8,
+  chunks: List<Chunk>,
+  words: List<u8>,
+) {
+  format = with_preview(any_format)
+  head = opening(format)
+  last_row = ([first] + bytes_of(chunks)).first_items(format.row_size.bytes).list()
+  preview = words.map(word => word.hex(2).repeat(format.group_size.bytes)).join(" ")
+  lines = format.lines(0, head)[..8] + [format.row(head.size, last_row, preview)]
+  expect read(lines.join("\n")).runs == [run(0, head + last_row)]
+}
+
+test "a changed byte is reported on its line, if its preview would differ" (
+  any_format: Format,
+  pick: u16,
+  byte: u8,
+) {
+  format = with_preview(any_format)
+  size = format.row_size.bytes
+  bytes = opening(format)
+  at = Int(pick) % bytes.size
+  start = at - at % size
+  var changed = copy bytes, lines = format.lines(0, bytes)
+  changed[at] = byte
+  lines[at / size] =
+    format.row(start, changed[start..start + size], preview_of(bytes[start..start + size]))
+
+  dump = read(lines.join("\n"))
+  expect dump.runs == [run(0, changed)]
+  expect dump.mismatches
+    == if byte == bytes[at] { [] } else { [Mismatch { line: at / size + 1, address: start }] }
+}
+
+test "a lost row is a gap of just its addresses" (any_format: Format, pick: u8) {
+  format = with_preview(any_format)
+  size = format.row_size.bytes
+  bytes = opening(format)
+  lost = 1 + Int(pick) % 6
+  var lines = format.lines(0, bytes)
+  lines.remove(lost)
+
+  dump = read(lines.join("\n"))
+  (start, end) = (lost * size, (lost + 1) * size)
+  expect dump.gaps == [Gap { start, end }]
+  expect dump.runs == [run(0, bytes[..start]), run(end, bytes[end..])]
+}
+
+// Runs and gaps take turns, with nothing between them.
+fn is_tiled(dump: Dump) -> Bool {
+  runs = dump.runs.map(each_run => (each_run.address, each_run.end(), true))
+  tiles = (runs + dump.gaps.map(gap => (gap.start, gap.end, false))).sorted()
+  tiles.all(tile => tile.0 < tile.1)
+    and List
+      .filled_by(tiles.size - 1, i => tiles[i].1 == tiles[i + 1].0 and tiles[i].2 != tiles[i + 1].2)
+      .all(ok => ok)
+}
+
+fn check_survives(text: [u8]) {
+  dump = read(text, max_bytes: 10_000) catch _ { return }
+  expect is_tiled(dump)
+  expect dump.runs.sum(each_run => each_run.bytes.size) <= 10_000
+  _ = dump.bytes() catch _ { return }
+}
+
+table Token | text: Str {
+  space     | " "
+  newline   | "\n"
+  star      | "*"
+  colon     | ":"
+  dash      | "-"
+  bar       | "|"
+  zero      | "0"
+  prefix    | "0x"
+  digit     | "f"
+  pair      | "61"
+  unknown   | "??"
+  tick      | "`"
+  letter    | "é"
+  top       | "fffffffffffffffe"
+}
+
+type Edit = insert(u16, Token) | replace(u16, u8) | delete(u16, u8)
+
+test "any damage leaves runs and gaps that fit together" (
+  format: Format,
+  chunks: List<Chunk>,
+  edits: List<Edit>,
+) {
+  var text = format.lines(0, bytes_of(chunks).first_items(100)).join("\n").into_bytes()
+  for change in edits {
+    (:insert(pick, _) | :replace(pick, _) | :delete(pick, _)) = change
+    at = Int(pick) % (text.size + 1)
+    match change {
+      :insert(_, token) => text.replace_range(at, at, copy token.text.bytes)
+      :replace(_, byte) => text.replace_range(at, min(at + 1, text.size), [byte])
+      :delete(_, count) => text.remove_range(at, min(at + count % 40, text.size))
+    }
+  }
+
+  check_survives(text)
+}
+
+test "so does any text" (tokens: List<Token>, noise: List<u8>) {
+  check_survives(tokens.map(token => token.text).join(""))
+  check_survives(noise)
+}

@@ -1,7 +1,7 @@
 // Says what each line of a text is, now that the dump's columns are known.
 import ./columns { Body, Columns }
 import ./groups { could_show }
-import ./lines { Offset, hex_digits, leading_offset }
+import ./lines { Offset, find_words, hex_digits, leading_offset }
 import ./offsets { Step }
 import ./preview { Cell }
 import ./survey { OffsetShape, Survey }
@@ -63,6 +63,9 @@ fn kind_with_offset(line: [u8], shape: OffsetShape, columns: Columns) -> Kind {
         and (is_usual or is_convincing(body, columns)) {
       return :row(offset, body)
     }
+
+    // A sentence can start with a number, but hardly with a padded or punctuated one.
+    if is_usual and (line[0] == '0' or offset.has_suffix) { return :damaged }
   }
 
   if resembles_row(line, shape, columns) { :damaged } else { :other_text }
@@ -75,17 +78,30 @@ fn is_convincing(body: Body, columns: Columns) -> Bool {
   could_show(body.cells, columns.group.size, body.preview)
 }
 
-// Whether a line has half a row of groups, or starts with what could be a mistyped offset.
+// Whether a line without a good offset may have been a row. A lost first or last row leaves no gap,
+// so this is all that keeps it from passing for other text.
 fn resembles_row(line: [u8], shape: OffsetShape, columns: Columns) -> Bool {
   group = columns.group
   words = line.words().list()
   group_count = words.count(word => word.size == group.width() and group.digits(word) is not none)
   if 2 * group_count > columns.slots.size { return true }
 
+  // An offset may have run into its data, been wrapped away from it, or been split in two.
+  if line.starts_with("00") and line.skip(0, hex_digits) > 2 { return true }
+  if has_agreeing_preview(line, columns) { return true }
+  if find_words(line).first_items(2).any(word => has_agreeing_preview(line[word.end..], columns)) {
+    return true
+  }
+
   [first, second, ..] = words else return false
   digit_count = first.count(character => hex_digits.has(character))
   has_offset = 2 * digit_count > first.size and first.size >= shape.min_digits
   has_offset and (group_count > 0 or group.digits(second) is not none)
+}
+
+fn has_agreeing_preview(text: [u8], columns: Columns) -> Bool {
+  body = columns.split(text) else return false
+  not body.preview.is_empty() and is_convincing(body, columns)
 }
 
 pub fn Entry.offset(self) -> Offset? {

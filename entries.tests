@@ -19,4 +19,8 @@ expect kind_name(each("000008  69", "000008  69 ??  zz", "008  69 6a  ij")) == "
 expect kind_name("000008") == "end"
 expect kind_name(each("*", "> *  ")) == "repeat"
 expect kind_name(each("00000O  69  i", "000008  6 6a  ij", "61 62 63 64  abcd")) == "damaged"
+
+expect kind_name(each("000008  696a  ij", "000 08  69  i", "*08  69  i", "000008:g9  i", "69  i"))
+  == "damaged"
+
 expect kind_name(each("$ xxd a.bin", "add 12 tests", "2027", "Thanks, Ann")) == "other"

@@ -109,7 +109,7 @@ fn Outline.add_row(edit self, line: Int, offset: Offset?, body: Body) -> Bool {
   @rows.push(Row {
     line,
     address,
-    printed: body.cells,
+    printed: copy body.cells,
     group_size: @group_size,
     preview: body.preview,
   })

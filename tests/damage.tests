@@ -32,6 +32,11 @@ test "a last row with a mistyped offset doesn't vanish" {
   expect dump.runs == [run(0, "abc")] and dump.unread_lines == [2]
 }
 
+test "nor does a last row whose first group is the wrong size" {
+  dump = read("0000: 6162 6364  abcd\n0004: 6da296a    m)j")
+  expect dump.runs == [run(0, "abcd")] and dump.unread_lines == [2]
+}
+
 test "rows may be out of order, or pasted twice" {
   expect is_only(read("02: 63 64  cd\n00: 61 62  ab\n02: 63 64  cd"), 0, "abcd")
 }

@@ -64,9 +64,11 @@ pub data Cut {
   // The column where the text after the group starts, and how much of that text isn't blank.
   rest_start: Size,
   rest_visible: Int,
-  // Whether that text stands further off than the groups do from each other.
-  is_set_apart: Bool,
+  // How much further off that text stands than the line's closest words do from each other.
+  extra_gap: Int,
 }
+
+pub fn Cut.is_set_apart(self) -> Bool { @extra_gap > 0 }
 
 // How many more characters the text after the cut has than a bare preview would.
 pub fn Cut.excess(self) -> Int { @rest_visible - (@cell_count - @space_count) }
@@ -88,7 +90,8 @@ pub fn Stretch.read(body: [u8], known_shape: GroupShape? = none) -> Stretch? {
   first = try words.first()
   shape = known_shape else try GroupShape.of(body[first.start..first.end])
   var groups = List<Span>(), cells = List<Cell>(), cuts = List<Cut>()
-  var visible = count_visible(body), passed = 0, space_count = 0, usual_gap = 1
+  var visible = count_visible(body), passed = 0, space_count = 0
+  usual_gap = narrowest_gap(words)
   for word in words {
     cells_before = cells.size
     if not shape.read(body[word.start..word.end], edit cells) { break }
@@ -98,21 +101,33 @@ pub fn Stretch.read(body: [u8], known_shape: GroupShape? = none) -> Stretch? {
     rest_start = body.skip(word.end + Int(is_joining_dash(body, word.end)), blanks)
     visible -= count_visible(body[passed..rest_start])
     passed = rest_start
-    gap = rest_start - word.end
     cuts.push(Cut {
       group_count: groups.size,
       cell_count: cells.size,
       space_count,
       rest_start,
       rest_visible: visible,
-      is_set_apart: gap > usual_gap,
+      extra_gap: rest_start - word.end - usual_gap,
     })
 
-    if groups.size == 1 { usual_gap = gap }
     if word.width() < shape.width() { break }
   }
 
   if groups.is_empty() { none } else { Stretch { body, shape, groups, cells, cuts } }
+}
+
+// The gap before the first word counts too, if there's an offset there.
+fn narrowest_gap(words: [Span]) -> Int {
+  var narrowest: Int? = none, reached = 0
+  for word in words {
+    if word.start > reached {
+      narrowest = min(word.start - reached, narrowest else word.start)
+    }
+
+    reached = word.end
+  }
+
+  narrowest else 1
 }
 
 fn count_visible(text: [u8]) -> Size { text.count(character => not blanks.has(character)) }
@@ -144,6 +159,6 @@ pub fn Stretch.agreeing_cut(self) -> Cut? {
 pub fn Stretch.likeliest_cut(self, max_groups: Size) -> Cut {
   require max_groups > 0
 
-  @cuts.first_items(max_groups).min_by(cut => (not cut.is_set_apart, cut.excess().abs()))
+  @cuts.first_items(max_groups).min_by(cut => (not cut.is_set_apart(), cut.excess().abs()))
     else panic("a stretch has a group")
 }

@@ -134,7 +134,7 @@ fn judge(stretch: Stretch, steps: [i128], given_preview: Bool?) -> Vote? {
 
   // Data can pass for its own preview, as "33 33 33" does. So where nothing sets a preview apart
   // from the groups, the offsets are heard first.
-  if agreeing is some(cut) and (cut.is_set_apart or not stretch.fills_line()) {
+  if agreeing is some(cut) and (cut.is_set_apart() or not stretch.fills_line()) {
     return Vote { cut, preview_agrees: true }
   }
 
@@ -154,7 +154,12 @@ fn judge(stretch: Stretch, steps: [i128], given_preview: Bool?) -> Vote? {
     return if leaves_room_for_preview(stretch, likeliest) { Vote { cut: likeliest } } else { none }
   }
 
-  could_be_preview = likeliest.is_set_apart
+  // Tools put a blank or two between blocks of groups, but a wider gap pads out a short row.
+  if stretch.cuts.first_where(cut => cut.extra_gap > 2) is some(cut) {
+    return Vote { cut, is_doubtful: true }
+  }
+
+  could_be_preview = likeliest.is_set_apart()
     and likeliest.excess().abs() <= 1
     and stretch.rest(likeliest).size <= likeliest.cell_count
 

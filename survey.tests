@@ -11,6 +11,7 @@ const without_preview: Finding<Bool> = :inferred(false)
 
 expect surveyed("0000: 6162 6364  abcd\n0004: 6566       ef") == (2, 4, with_preview)
 expect surveyed("0000 - 61 62-63 64   abcd") == (1, 4, with_preview)
+expect surveyed("0000000    6548    6c6c") == (2, 4, without_preview)
 expect surveyed("0x10:\t0x61\t0x62\n0x12:\t0x63") == (1, 2, without_preview)
 expect surveyed("0000  00 01 02 03 04 05 06 07  08 09 0a 0b") == (1, 12, without_preview)
 expect surveyed(each("", "It crashed.", "add 12 more tests to the suite")) is none
@@ -24,7 +25,8 @@ test "the offsets show that data which spells its own preview is data" {
 }
 
 test "a preview is only assumed where a lone row could be all data" {
-  expect surveyed(each("0000: 61 62 ab", "0000: 61 62   ac")) == (1, 2, :assumed(true))
+  expect surveyed(each("0000: 61 62 ab", "0000: 61 62   ac", "0000: 61 62      ab cd"))
+    == (1, 2, :assumed(true))
 }
 
 test "a damaged first row is outvoted" {

@@ -8,7 +8,7 @@ pub module
 import system
 import ./entries { classify, steps_between }
 import ./finding
-import ./image { Piece, address_space, assemble, gaps_between }
+import ./image { Piece, address_space, any_gap_has, any_run_has, are_apart, assemble, gaps_between }
 import ./lines { tidy_lines }
 import ./notation { Notation, find_notation }
 import ./offsets { Step, find_base }
@@ -63,10 +63,26 @@ pub type Dump {
   // The first assumption in the layout that could have changed the bytes.
   guess: Doubt?,
 }
+  claim are_apart(@runs)
+
+  // No address is both recovered and missing, and none between two runs goes unreported.
+  claim every address: Int {
+    not (any_run_has(@runs, address) and any_gap_has(@gaps, address))
+  }
+  claim every address: Int {
+    if @runs.size > 0 and @runs[0].address <= address < @runs[@runs.size - 1].address {
+      any_run_has(@runs, address) or any_gap_has(@gaps, address)
+    }
+  }
 
 // Returns the dump's bytes as one block, if nothing casts doubt on them. Otherwise `runs` has what
 // could be recovered.
 pub fn Dump.bytes(self) -> [u8] fails Doubt {
+  claim fails
+    == (@guess is not none
+      or @unread_lines.size + @conflicts.size + @mismatches.size + @gaps.size > 0)
+  claim if succeeds { @runs.size == 1 and result == @runs[0].bytes }
+
   if @guess is some(doubt) { fail doubt }
   if @unread_lines.first() is some(line) { fail :unread_line(line) }
   if @conflicts.first() is some(conflict) { fail :conflict(conflict) }

@@ -25,9 +25,36 @@ pub fn Run.end(self) -> Address { @address + @bytes.size }
 // Joins pieces into runs. Where two of them overlap, the earlier one's bytes are kept.
 pub fn assemble(pieces: [Piece]) -> Image {
   require every i in 1..pieces.size { pieces[i - 1].address <= pieces[i].address }
+  claim are_apart(result.runs)
+
+  // No byte is made up, and no address is lost.
+  claim every run in result.runs {
+    every i, byte in run.bytes {
+      any piece in pieces { piece.says(run.address + i, byte) }
+    }
+  }
+
+  claim every piece in pieces {
+    any run in result.runs { run.spans(piece) }
+  }
 
   var runs = List<Run>(), conflicts = List<Conflict>()
-  for piece in pieces {
+  for at, piece in pieces {
+    invariant are_apart(runs)
+    invariant if runs.size > 0 {
+      at > 0 and runs[runs.size - 1].address <= pieces[at - 1].address
+    }
+
+    invariant every run in runs {
+      every i, byte in run.bytes {
+        any earlier in pieces { earlier.says(run.address + i, byte) }
+      }
+    }
+
+    invariant every earlier in pieces[..at] {
+      any run in runs { run.spans(earlier) }
+    }
+
     if runs.is_empty() or runs[runs.size - 1].end() < piece.address {
       runs.push(Run { address: piece.address, bytes: [] })
     }
@@ -43,6 +70,10 @@ pub fn assemble(pieces: [Piece]) -> Image {
 // Extends the run to the piece's end. Returns the first address where the two already differ.
 fn Run.lay(edit self, piece: Piece) -> Address? {
   require @address <= piece.address <= @end()
+  claim @address == old @address and @end() == max((old self).end(), piece.address + piece.size)
+  claim every i, byte in @bytes {
+    if i < old @bytes.size { byte == (old @bytes)[i] } else { piece.says(@address + i, byte) }
+  }
 
   start = Int(piece.address - @address)
   shared = min(@bytes.size - start, piece.size)
@@ -56,12 +87,48 @@ fn Run.lay(edit self, piece: Piece) -> Address? {
 
 // Returns the stretches between start and end that no run covers.
 pub fn gaps_between(runs: [Run], start: Address, end: Address) -> List<Gap> {
+  proved require are_apart(runs)
+  require every run in runs { start <= run.address and run.end() <= end }
+  claim every address: Int {
+    any_gap_has(result, address) == (start <= address < end and not any_run_has(runs, address))
+  }
+
   var gaps = List<Gap>(), reached = start
-  for run in runs {
+  for at, run in runs {
+    invariant reached == if at == 0 { start } else { runs[at - 1].end() }
+    invariant every address: Int {
+      any_gap_has(gaps, address) == (start <= address < reached and not any_run_has(runs, address))
+    }
+
     if reached < run.address { gaps.push(Gap { start: reached, end: run.address }) }
     reached = run.end()
   }
 
   if reached < end { gaps.push(Gap { start: reached, end }) }
   gaps
+}
+
+// The claims above are written in these terms.
+
+// The runs hold something, are in order, and don't touch.
+pub spec fn are_apart(runs: [Run]) -> Bool {
+  (every run in runs { run.bytes.size > 0 }) and every j in 0..runs.size {
+    every i in 0..j { runs[i].address + runs[i].bytes.size < runs[j].address }
+  }
+}
+
+spec fn Piece.says(self, address: Int, byte: u8) -> Bool {
+  0 <= address - @address < @size and byte == @pattern[(address - @address) % @pattern.size]
+}
+
+spec fn Run.spans(self, piece: Piece) -> Bool {
+  @address <= piece.address and piece.address + piece.size <= @address + @bytes.size
+}
+
+pub spec fn any_run_has(runs: [Run], address: Int) -> Bool {
+  any run in runs { run.address <= address < run.address + run.bytes.size }
+}
+
+pub spec fn any_gap_has(gaps: [Gap], address: Int) -> Bool {
+  any gap in gaps { gap.start <= address < gap.end }
 }

@@ -41,6 +41,15 @@ pub fn ends_in_zeros(cells: [Cell], count: Size) -> Bool {
 pub fn Row.pieces(self, cells: [Cell]) -> List<Piece> {
   require cells.size <= @printed.size
 
+  // The repeats are copies of the row, from its end exactly up to the next offset.
+  claim if @repeats_until is some(until) and until > @address + @printed.size {
+    result.last() is some(fill)
+      and fill.address == @address + @printed.size
+      and fill.address + fill.size == until
+      and fill.pattern.size == cells.size
+      and every i, byte in fill.pattern { cells[i] == some(byte) }
+  }
+
   var pieces = List<Piece>(), address = @address
   for stretch in cells.chunks_by(cell => cell is none) {
     pattern = stretch.filter_map(cell => cell)

@@ -4,6 +4,7 @@
 - Which byte order is assumed when nothing shows it? We take the order that the digits are printed in. That's right for `xxd`, and wrong for a bare `hexdump` or `od -x` on most machines.
 - What if two lines give different bytes for one address, as when two dumps are pasted together? We keep one, and report the other line as a conflict.
 - Should a `*` be filled when its row is incomplete, or when other text (such as "[snip]") stands between it and its row or the next offset? We don't fill it, since that could invent bytes. The stretch is a gap, and the mark is reported as unread.
+- Should there be a default limit on what a `*` expands to? The spec gives none, so there's none, and a three-line text can use up the memory of a caller who doesn't pass `max_bytes`.
 
 ## Rules that must always hold
 1. An undamaged dump gives me back its bytes, at their addresses, or tells me what was assumed.
@@ -12,4 +13,18 @@
 4. No byte is made up. Every address that the dump spans is either in a run or in a gap, and never in both.
 5. I'm told of each line whose preview disagrees with its data.
 6. A byte order without evidence is marked as assumed.
-7. No text crashes the reader, or makes it produce more bytes than I allowed.
+7. No text makes the reader panic, or produce more bytes than I allowed.
+
+## Other rules
+- A text has one layout, which most of its rows share. A row that's laid out differently is read by its preview if it can be, and is reported otherwise.
+- Offsets can be hexadecimal, octal or decimal, up to 64 bits. The data has to be hexadecimal, with its preview on the same line. `od -c` puts characters on a line of their own, and `od` alone prints octal words that can pass for hexadecimal, so neither is supported.
+- If the offsets fit more than one base, hexadecimal is assumed, then octal. Offsets that aren't od's seven bare digits need more evidence to count as octal or decimal.
+- A dump with no offsets starts at address 0. A `*` in one is unread, and the rows after it follow on directly.
+- An offset on its own line ends the dump. Zeros that pad the last group past it are dropped, and are evidence of the byte order. Anything else past it is kept, and the offset is unread.
+- A group such as `??`, `--` or `6g`, or a blank one between two others, is a gap. The groups after it keep their addresses.
+- In a preview, an unprintable byte can be a dot or any character outside ASCII. A space is a space or a dot, whichever most rows use. How many blanks stand together isn't checked.
+- A row that lacks a preview, in a dump that has them, is a mismatch. So is a row with other text after it, in a dump that has none.
+- If a row has lost its spacing and its preview disagrees too, its data is taken to stop where the rest of the line is nearest to a preview's length.
+- Rows can be out of order or repeated. In a conflict, the row that starts at the lower address is kept, and after that the earlier line.
+- `max_bytes` counts each row and each fill, even where they overlap.
+- Blanks, `>`, `#`, `/` and `|` before a row are skipped. Other prefixes, such as a log's timestamps, have to be removed first.

@@ -64,10 +64,19 @@ fn Columns.split_by_slots(self, text: [u8]) -> (Body, Bool)? {
 
   if cells.is_empty() { return none }
   rest_start = last_end + Int(is_joining_dash(text, last_end))
+  rest = text[text.skip(rest_start, blanks)..]
+
+  // A row with no offset loses its indent, which can bring the bar of its preview among the slots.
+  if rest.size > text.size - data_end and could_show(cells, @group.size, rest) {
+    return (Body { indent, cells, preview: rest }, false)
+  }
+
   in_column = text.skip(max(data_end, rest_start), blanks)
   is_set_apart = in_column < text.size and text[..in_column].ends_with("  ")
-  preview_start = if is_set_apart { in_column } else { text.skip(rest_start, blanks) }
-  (Body { indent, cells, preview: text[preview_start..] }, is_set_apart)
+  (
+    Body { indent, cells, preview: if is_set_apart { text[in_column..] } else { rest } },
+    is_set_apart,
+  )
 }
 
 // A short group is set against one side of its slot, and xxd uses the right for little-endian ones.

@@ -113,6 +113,14 @@ pub fn Stretch.read(body: [u8], known_shape: GroupShape? = none) -> Stretch? {
     if word.width() < shape.width() { break }
   }
 
+  // A short last group may be set against the right of its slot, which doesn't set it apart.
+  if cuts.size > 1 and cuts[cuts.size - 1].rest_visible == 0 {
+    edit before_last = cuts[cuts.size - 2]
+    if before_last.extra_gap + before_last.rest_visible == shape.width() {
+      before_last.extra_gap = 0
+    }
+  }
+
   if groups.is_empty() { none } else { Stretch { body, shape, groups, cells, cuts } }
 }
 
@@ -138,6 +146,9 @@ pub fn Stretch.last_cut(self) -> Cut { @cuts[@cuts.size - 1] }
 
 // Whether the line has nothing but groups.
 pub fn Stretch.fills_line(self) -> Bool { @last_cut().rest_visible == 0 }
+
+// Whether the text after a cut plainly isn't more groups.
+pub fn Stretch.stands_out(self, cut: Cut) -> Bool { cut.is_set_apart() or not @fills_line() }
 
 // Finds a cut after which the text is a preview of the groups before it.
 pub fn Stretch.agreeing_cut(self) -> Cut? {

@@ -50,10 +50,10 @@ fn poll_with_offsets(lines: [List<u8>], given_preview: Bool?) -> Poll {
     vote = judge(stretch, steps, given_preview) else continue
     poll.add(offset, stretch, vote)
     if not could_be_a_byte(offset, stretch) { poll.could_be_bytes = false }
-    if steps.has(vote.cut.cell_count) { poll.rows_in_step += 1 }
-    if steps.any(step => step <= 0) or not (line[0] == '0' or body.starts_with("  ")) {
-      poll.looks_like_offsets = false
-    }
+    is_sound = vote.preview_agrees or vote.cut.rest_visible == 0
+    if is_sound and steps.has(vote.cut.cell_count) { poll.rows_in_step += 1 }
+    if steps.any(step => step <= 0) { poll.is_rising = false }
+    if not (line[0] == '0' or body.starts_with("  ")) { poll.looks_like_offsets = false }
   }
 
   poll
@@ -101,7 +101,7 @@ fn compare(numbered: Poll, bare: Poll) -> Finding<Bool> {
   merit = (numbered.checks_passed(), numbered.explained)
   other_merit = (bare.checks_passed(), bare.explained)
   if merit == other_merit {
-    :assumed(numbered.looks_like_offsets)
+    :assumed(numbered.is_rising and numbered.looks_like_offsets)
   } else {
     :inferred(merit > other_merit)
   }
@@ -111,6 +111,9 @@ fn compare(numbered: Poll, bare: Poll) -> Finding<Bool> {
 fn steps_to_next(offset: Offset, later: [List<u8>], group_size: Size) -> List<i128> {
   line = later.first_where(line => not line.is_empty()) else return []
   next = leading_offset(line) else return []
+
+  // Offsets don't get shorter, but a last group does.
+  if next.digits.size < offset.digits.size { return [] }
   steps = Base.all.filter_map(base => distance(offset, next, base))
   if next.end < line.size { return steps }
 
@@ -134,14 +137,16 @@ fn judge(stretch: Stretch, steps: [i128], given_preview: Bool?) -> Vote? {
 
   // Data can pass for its own preview, as "33 33 33" does. So where nothing sets a preview apart
   // from the groups, the offsets are heard first.
-  if agreeing is some(cut) and (cut.is_set_apart() or not stretch.fills_line()) {
-    return Vote { cut, preview_agrees: true }
+  if agreeing is some(cut) and stretch.stands_out(cut) { return Vote { cut, preview_agrees: true } }
+
+  is_whole_in_step = stretch.fills_line() and steps.has(whole.cell_count)
+  if agreeing is some(cut) and steps.has(cut.cell_count) {
+    // Both readings can be in step, each in its own base.
+    return Vote { cut, preview_agrees: true, is_doubtful: is_whole_in_step }
   }
 
-  if stretch.fills_line() and steps.has(whole.cell_count) { return Vote { cut: whole } }
-  if agreeing is some(cut) {
-    return Vote { cut, preview_agrees: true, is_doubtful: not steps.has(cut.cell_count) }
-  }
+  if is_whole_in_step { return Vote { cut: whole } }
+  if agreeing is some(cut) { return Vote { cut, preview_agrees: true, is_doubtful: true } }
 
   stepped = stretch.cuts.last_where(cut => {
     steps.has(cut.cell_count) and (cut == whole or leaves_room_for_preview(stretch, cut))
@@ -200,7 +205,9 @@ data Poll {
   rows_in_step: Int = 0,
   // How many characters there are in the lines that this reading makes sense of.
   explained: Int = 0,
-  // Whether the first words all rise, and have a leading zero or a wide gap after them.
+  // Whether each line's first word is a greater number than the one before.
+  is_rising: Bool = true,
+  // Whether they all have a leading zero or a wide gap after them.
   looks_like_offsets: Bool = true,
   // Whether they're all printed just as the single bytes after them are.
   could_be_bytes: Bool = true,
@@ -230,14 +237,15 @@ fn Poll.add(edit self, offset: Offset?, stretch: Stretch, vote: Vote) {
 
   @rows += 1
   @explained += (offset?.end else 0) + stretch.body.size
-  if vote.preview_agrees and not vote.is_doubtful { @rows_that_agree += 1 }
+  if vote.preview_agrees and stretch.stands_out(cut) { @rows_that_agree += 1 }
   if cut.rest_visible > 0 and not vote.is_doubtful { @has_sure_preview = true }
 }
 
-// A few steps in a long dump will fit by chance, so they count only if most of them do. The last
-// row has no step.
+// A few steps in a long dump will fit by chance, so they count only if most of them do, and a
+// single one only if no other goes backward. The last row has no step.
 fn Poll.checks_passed(self) -> Int {
-  @rows_that_agree + if 2 * @rows_in_step >= @rows - 1 { @rows_in_step } else { 0 }
+  steps_count = 2 * @rows_in_step >= @rows - 1 and (@is_rising or @rows_in_step > 1)
+  @rows_that_agree + if steps_count { @rows_in_step } else { 0 }
 }
 
 // A row's vote weighs as much as its bytes, up to those of a full row.

@@ -36,3 +36,12 @@ test "a damaged first row is outvoted" {
 test "one long line doesn't outvote the rows" {
   expect surveyed("00: 61 62  ab\n02: 63 64  cd\n04:{" 00".repeat(20)}") == (1, 2, with_preview)
 }
+
+test "a short group on the right of its slot isn't set apart as a preview" {
+  expect surveyed("0000: 3333   33") == (2, 2, :assumed(true))
+  expect surveyed("0000: 3333   33\n0003:") == (2, 3, without_preview)
+}
+
+test "offsets that fit both readings of a row, in different bases, settle neither" {
+  expect surveyed("40: 20 20 34 35 20 31 37 20 45 17\n50:") == (1, 8, :assumed(true))
+}

@@ -1,9 +1,7 @@
 // The rules in NOTES.md, tried on dumps of generated bytes in generated formats.
-import hexdump { Dump, Gap, Hints, Mismatch, read }
+import hexdump { Dump, Gap, Mismatch, read }
 import ./helpers { is_only, run }
-import ./printer { Chunk, Format, bytes_of, preview_of }
-
-fn squeeze(line: Str) -> Text { line.words().list().join(" ") }
+import ./printer { Chunk, Format, bytes_of, paste, preview_of }
 
 test "an undamaged dump is read exactly, or an assumption is marked" (
   format: Format,
@@ -13,21 +11,13 @@ test "an undamaged dump is read exactly, or an assumption is marked" (
   is_squeezed: Bool,
 ) {
   bytes = [first] + bytes_of(chunks)
-  start = Int(first_row) * format.row_size.bytes
-  lines = format.lines(start, bytes)
-  text = if is_squeezed { lines.map(line => squeeze(line)).join("\n") } else { lines.join("\n") }
+  start = if format.offsets == :absent { 0 } else { Int(first_row) * format.row_size.bytes }
+  text = paste(format.lines(start, bytes), is_squeezed)
 
   dump = read(text)
   recovered = dump.bytes() catch doubt {
     expect doubt is :assumed_offsets | :assumed_preview | :assumed_base | :assumed_byte_order
-    hints = Hints {
-      has_offsets: true,
-      offset_base: format.base,
-      has_preview: format.preview != :absent,
-      byte_order: format.order,
-    }
-
-    expect is_only(read(text, hints), start, bytes)
+    expect is_only(read(text, format.hints()), start, bytes)
     return
   }
 
@@ -35,18 +25,9 @@ test "an undamaged dump is read exactly, or an assumption is marked" (
   expect dump.runs[0].address == start or dump.layout.offset_base is some(:assumed(_))
 }
 
-// Eight rows' worth of the alphabet, which settles every part of any format that has a preview.
-fn opening(format: Format) -> List<u8> {
-  List.filled_by(8 * format.row_size.bytes, i => u8('a' + i % 26))
-}
-
-fn with_preview(format: Format) -> Format {
-  Format { ..format, preview: if format.preview == :absent { :bare } else { format.preview } }
-}
-
 test "nothing is assumed where the dump has evidence" (any_format: Format, chunks: List<Chunk>) {
-  format = with_preview(any_format)
-  bytes = opening(format) + bytes_of(chunks)
+  format = any_format.with_offsets().with_preview()
+  bytes = format.opening() + bytes_of(chunks)
   dump = read(format.lines(0, bytes).join("\n"))
   expect is_only(dump, 0, bytes)
   expect dump.layout.offset_base == :inferred(format.base)
@@ -69,8 +50,8 @@ test "no preview changes the data of its row" (
   chunks: List<Chunk>,
   words: List<u8>,
 ) {
-  format = with_preview(any_format)
-  head = opening(format)
+  format = any_format.with_offsets().with_preview()
+  head = format.opening()
   last_row = ([first] + bytes_of(chunks)).first_items(format.row_size.bytes).list()
   preview = words.map(word => word.hex(2).repeat(format.group_size.bytes)).join(" ")
   lines = format.lines(0, head)[..8] + [format.row(head.size, last_row, preview)]
@@ -82,9 +63,9 @@ test "a changed byte is reported on its line, if its preview would differ" (
   pick: u16,
   byte: u8,
 ) {
-  format = with_preview(any_format)
+  format = any_format.with_offsets().with_preview()
   size = format.row_size.bytes
-  bytes = opening(format)
+  bytes = format.opening()
   at = Int(pick) % bytes.size
   start = at - at % size
   var changed = copy bytes, lines = format.lines(0, bytes)
@@ -99,9 +80,9 @@ test "a changed byte is reported on its line, if its preview would differ" (
 }
 
 test "a lost row is a gap of just its addresses" (any_format: Format, pick: u8) {
-  format = with_preview(any_format)
+  format = any_format.with_offsets().with_preview()
   size = format.row_size.bytes
-  bytes = opening(format)
+  bytes = format.opening()
   lost = 1 + Int(pick) % 6
   var lines = format.lines(0, bytes)
   lines.remove(lost)

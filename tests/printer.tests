@@ -1,5 +1,5 @@
 // Prints dumps for the generated tests. It shares no code with the reader.
-import hexdump { Base, ByteOrder }
+import hexdump { Base, ByteOrder, Hints }
 
 pub table GroupSize | bytes: Int {
   one               | 1
@@ -21,7 +21,19 @@ pub table Preview | opener: Str | closer: Str {
   angled          | ">"         | "<"
 }
 
+// A closed dump ends with an offset on its own, as od's does, and an open one doesn't.
+pub type Offsets = closed | open | absent
+
+// Four or eight digits can pass for a group.
+pub table OffsetWidth | digits: Int {
+  seven               | 7
+  four                | 4
+  eight               | 8
+}
+
 pub data Format {
+  offsets: Offsets,
+  offset_width: OffsetWidth,
   base: Base,
   has_colon: Bool,
   is_upper_case: Bool,
@@ -29,7 +41,8 @@ pub data Format {
   row_size: RowSize,
   order: ByteOrder,
   preview: Preview,
-  // Whether a row that's the same as the one before it is replaced by an asterisk.
+  // Whether a row that's the same as the one before it is replaced by an asterisk. It takes
+  // offsets to say where the repeats stop.
   has_repeat_marks: Bool,
 }
 
@@ -51,7 +64,8 @@ pub fn preview_of(bytes: [u8]) -> Text {
 }
 
 fn Format.offset(self, address: Int) -> Text {
-  "{address.to_radix(@base.radix, 7)}{if @has_colon { ":" } else { "" }}"
+  if @offsets == :absent { return "" }
+  "{address.to_radix(@base.radix, @offset_width.digits)}{if @has_colon { ":" } else { "" }}"
 }
 
 pub fn Format.row(self, address: Int, bytes: [u8], preview: Str) -> Text {
@@ -69,17 +83,46 @@ pub fn Format.row(self, address: Int, bytes: [u8], preview: Str) -> Text {
   "{line.pad_end(full_size)}  {@preview.opener}{preview}{@preview.closer}"
 }
 
-// The last line is the end offset.
 pub fn Format.lines(self, start: Int, bytes: [u8]) -> List<Text> {
   var lines = List<Text>()
   rows = bytes.chunks(@row_size.bytes).list()
   for i, row in rows {
-    if not (@has_repeat_marks and i > 0 and row == rows[i - 1]) {
+    has_later_offset = @offsets == :closed or (@offsets == :open and i + 1 < rows.size)
+    if not (@has_repeat_marks and has_later_offset and i > 0 and row == rows[i - 1]) {
       lines.push(@row(start + i * @row_size.bytes, row, preview_of(row)))
     } else if lines[lines.size - 1] != "*" {
       lines.push("*")
     }
   }
 
-  lines + [@offset(start + bytes.size)]
+  if @offsets == :closed { lines.push(@offset(start + bytes.size)) }
+  lines
+}
+
+pub fn Format.with_offsets(self) -> Format {
+  Format { ..self, offsets: if @offsets == :absent { :closed } else { @offsets } }
+}
+
+pub fn Format.with_preview(self) -> Format {
+  Format { ..self, preview: if @preview == :absent { :bare } else { @preview } }
+}
+
+// All that a caller could know about the format.
+pub fn Format.hints(self) -> Hints {
+  Hints {
+    has_offsets: @offsets != :absent,
+    offset_base: @base,
+    has_preview: @preview != :absent,
+    byte_order: @order,
+  }
+}
+
+// Eight rows' worth of the alphabet, which settles every part of any format that has a preview.
+pub fn Format.opening(self) -> List<u8> {
+  List.filled_by(8 * @row_size.bytes, i => u8('a' + i % 26))
+}
+
+// Joins lines, and squeezes their blanks if asked to, as a web page does.
+pub fn paste(lines: [Text], is_squeezed: Bool = false) -> Text {
+  lines.map(line => if is_squeezed { line.words().list().join(" ") } else { copy line }).join("\n")
 }

@@ -1,7 +1,26 @@
 // The rules in NOTES.md, tried on dumps of generated bytes in generated formats.
-import hexdump { Dump, Gap, Mismatch, read }
+import hexdump { Doubt, Dump, Gap, Mismatch, read }
 import ./helpers { is_only, run }
 import ./printer { Chunk, Format, bytes_of, paste, preview_of }
+
+// Whether a dump has so little evidence that the reader may have this doubt about it.
+fn may_assume(doubt: Doubt, format: Format, bytes: [u8]) -> Bool {
+  lines = format.lines(0, bytes)
+  rows = lines[..lines.size - Int(format.offsets == :closed)]
+  has_steps = format.offsets != :absent
+    and rows.split_where(line => line == "*").any(stretch => stretch.size >= 4)
+
+  has_frame = format.preview is :barred | :angled
+  starts_blank = bytes.first_items(format.row_size.bytes).all(byte => byte == ' ')
+  match doubt {
+    // In "2000 20  |.  |", the dot could also show the space, as it would in tcpdump.
+    :assumed_offsets => not has_steps and (not has_frame or rows.size == 1)
+    :assumed_preview => not has_frame and (not has_steps or starts_blank)
+    :assumed_base => not has_steps and format.offsets != :absent
+    :assumed_byte_order => format.group_size != :one and not format.shows_order_of(bytes)
+    :unread_line(_) | :conflict(_) | :mismatch(_) | :gap(_) => false
+  }
+}
 
 test "an undamaged dump is read exactly, or an assumption is marked" (
   format: Format,
@@ -16,7 +35,7 @@ test "an undamaged dump is read exactly, or an assumption is marked" (
 
   dump = read(text)
   recovered = dump.bytes() catch doubt {
-    expect doubt is :assumed_offsets | :assumed_preview | :assumed_base | :assumed_byte_order
+    expect may_assume(doubt, format, bytes)
     expect is_only(read(text, format.hints()), start, bytes)
     return
   }

@@ -117,6 +117,14 @@ pub fn Format.hints(self) -> Hints {
   }
 }
 
+// Whether a preview plainly shows the byte order. Blanks don't count, since pasting can lose them.
+pub fn Format.shows_order_of(self, bytes: [u8]) -> Bool {
+  @preview != :absent and bytes.chunks(@group_size.bytes).any(group => {
+    visible = preview_of(group).replace(" ", "")
+    visible.bytes != visible.bytes.reversed()
+  })
+}
+
 // Eight rows' worth of the alphabet, which settles every part of any format that has a preview.
 pub fn Format.opening(self) -> List<u8> {
   List.filled_by(8 * @row_size.bytes, i => u8('a' + i % 26))

@@ -1,7 +1,7 @@
 // Says what each line of a text is, now that the dump's columns are known.
 import ./columns { Body, Columns }
 import ./groups { could_show }
-import ./lines { Offset, find_words, hex_digits, leading_offset }
+import ./lines { Offset, blanks, find_words, hex_digits, leading_offset }
 import ./offsets { Step }
 import ./preview { Cell }
 import ./survey { OffsetShape, Survey }
@@ -18,6 +18,8 @@ pub type Kind =
 
 // Lines are numbered from 1.
 pub data Entry { line: Int, kind: Kind }
+
+const letters_and_digits = ascii_set_where(c => c is '0'..='9' | 'a'..='z' | 'A'..='Z')
 
 // Blank lines get no entry.
 pub fn classify(lines: [List<u8>], survey: Survey) -> List<Entry> {
@@ -43,14 +45,35 @@ fn kind_of(line: [u8], survey: Survey) -> Kind {
 }
 
 fn kind_without_offset(line: [u8], columns: Columns) -> Kind {
-  body = columns.split(line) else return :other_text
-  known = body.cells.count(cell => cell is not none)
-  is_all_data = known == body.cells.size and body.preview.is_empty()
-  if is_all_data or 2 * known > columns.row_size or is_convincing(body, columns) {
-    return :row(none, body)
+  if columns.split(line) is some(body) {
+    known = body.cells.count(cell => cell is not none)
+    if known <= columns.group.size and starts_with_name(line) { return kind_of_text(line, columns) }
+    is_all_data = known == body.cells.size and body.preview.is_empty()
+    if is_all_data or 2 * known > columns.row_size or is_convincing(body, columns) {
+      return :row(none, body)
+    }
+
+    if known > 0 or line.starts_with("??") { return :damaged }
   }
 
-  if known > 0 { :damaged } else { :other_text }
+  kind_of_text(line, columns)
+}
+
+// No tool mixes cases as "Ed" does.
+fn starts_with_name(line: [u8]) -> Bool { line is ['A'..='F', 'a'..='f', ..] }
+
+// A line with more than half a row of digits together may be a row behind a label, such as "data:".
+fn kind_of_text(line: [u8], columns: Columns) -> Kind {
+  var digit_count = 0, at = 0
+  while at < line.size {
+    end = max(line.skip(at, letters_and_digits), at + 1)
+    word = line[at..end].strip_prefix("0x") else line[at..end]
+    digit_count = if word.skip(0, hex_digits) == word.size { digit_count + word.size } else { 0 }
+    if digit_count > columns.row_size { return :damaged }
+    at = line.skip(end, blanks)
+  }
+
+  :other_text
 }
 
 fn kind_with_offset(line: [u8], shape: OffsetShape, columns: Columns) -> Kind {
@@ -72,7 +95,7 @@ fn kind_with_offset(line: [u8], shape: OffsetShape, columns: Columns) -> Kind {
 }
 
 // Whether a line is a row, to judge by what follows its offset.
-fn is_convincing(body: Body, columns: Columns) -> Bool {
+pub fn is_convincing(body: Body, columns: Columns) -> Bool {
   if body.cells.has(none) { return false }
   if body.preview.is_empty() { return body.cells.size == columns.row_size }
   could_show(body.cells, columns.group.size, body.preview)
@@ -95,7 +118,10 @@ fn resembles_row(line: [u8], shape: OffsetShape, columns: Columns) -> Bool {
 
   [first, second, ..] = words else return false
   digit_count = first.count(character => hex_digits.has(character))
-  has_offset = 2 * digit_count > first.size and first.size >= shape.min_digits
+  has_offset = 2 * digit_count > first.size
+    and first.size >= shape.min_digits
+    and first.any(character => character.is_digit())
+
   has_offset and (group_count > 0 or group.digits(second) is not none)
 }
 
@@ -110,6 +136,11 @@ pub fn Entry.offset(self) -> Offset? {
     :end(offset) => offset
     :repeat | :damaged | :other_text => none
   }
+}
+
+// How many cells the line has, if it's a row.
+pub fn Entry.row_size(self) -> Size? {
+  if @kind is :row(_, body) { body.cells.size } else { none }
 }
 
 // Pairs each row with the next offset, which is the evidence for the base of the offsets.

@@ -148,7 +148,9 @@ pub fn Stretch.last_cut(self) -> Cut { @cuts[@cuts.size - 1] }
 pub fn Stretch.fills_line(self) -> Bool { @last_cut().rest_visible == 0 }
 
 // Whether the text after a cut plainly isn't more groups.
-pub fn Stretch.stands_out(self, cut: Cut) -> Bool { cut.is_set_apart() or not @fills_line() }
+pub fn Stretch.stands_out(self, cut: Cut) -> Bool {
+  cut.is_set_apart() or not @fills_line() or @cells[cut.cell_count..].has(none)
+}
 
 // Finds a cut after which the text is a preview of the groups before it.
 pub fn Stretch.agreeing_cut(self) -> Cut? {

@@ -6,6 +6,7 @@
 pub module
 
 import system
+import ./context { mark_doubtful_lines }
 import ./entries { classify, steps_between }
 import ./finding
 import ./image { Piece, address_space, any_gap_has, any_run_has, are_apart, assemble, gaps_between }
@@ -142,7 +143,8 @@ pub fn read(
   lines = tidy_lines(text)
   found = survey(lines, hints.has_offsets, hints.has_preview) else fail :no_dump
   group_size = found.columns.group.size
-  entries = classify(lines, found)
+  var entries = classify(lines, found)
+  mark_doubtful_lines(edit entries, found)
   first = entries.first_where(entry => entry.kind is :row(_, _)) else fail :no_dump
   steps = steps_between(entries, group_size)
   base = first.offset().map(offset => find_base(offset, steps, hints.offset_base))

@@ -59,7 +59,7 @@ pub fn leading_offset(line: [u8]) -> Offset? {
   start = if has_prefix { 2 } else { 0 }
   var end = line.skip(start, offset_digits)
   digits = line[start..end]
-  if digits.is_empty() { return none }
+  if digits.is_empty() or digits[0] == '`' { return none }
 
   if line[end..].starts_with(" <") and line[end..].find_bytes(">:") is some(symbol_size) {
     end += symbol_size + 1

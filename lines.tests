@@ -16,7 +16,9 @@ expect hex_offset("00000010| 41") == 0x10
 expect hex_offset("0x401126 <main+4>:\t0x55") == 0x401126
 expect hex_offset("00007ff6`00001000  4d") == 0x7ff6_0000_1000
 expect hex_offset("ffffffffffffffff") == 0xffff_ffff_ffff_ffff
-expect hex_offset(each("10000000000000000", "adding 12", "12:30", "2027-01-08", "0x", "")) is none
+
+expect hex_offset(each("10000000000000000", "adding 12", "12:30", "2027-01-08", "0x", "```", ""))
+  is none
 
 fn words_of(text: Str) -> List<Str> { find_words(text).map(word => text[word.start..word.end]) }
 

@@ -44,7 +44,9 @@ fn poll_with_offsets(lines: [List<u8>], given_preview: Bool?) -> Poll {
   for i, line in lines {
     offset = leading_offset(line) else continue
     body = line[offset.end..]
-    if body.is_empty() { poll.explained += line.size }
+
+    // A number on its own suits both readings, so it counts here if it does in the other poll.
+    if body.is_empty() and Stretch.read(line) is not none { poll.explained += line.size }
     stretch = Stretch.read(body) else continue
     steps = steps_to_next(offset, lines[i + 1..], stretch.shape.size)
     vote = judge(stretch, steps, given_preview) else continue

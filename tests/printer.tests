@@ -117,6 +117,12 @@ pub fn Format.hints(self) -> Hints {
   }
 }
 
+// Just what a long dump in this format can't show.
+pub fn Format.needed_hints(self) -> Hints {
+  if @preview != :absent or @group_size == :one { return Hints {} }
+  Hints { byte_order: @order, has_offsets: if @offsets == :absent { false } else { none } }
+}
+
 // Whether a preview plainly shows the byte order. Blanks don't count, since pasting can lose them.
 pub fn Format.shows_order_of(self, bytes: [u8]) -> Bool {
   @preview != :absent and bytes.chunks(@group_size.bytes).any(group => {

@@ -1,0 +1,59 @@
+// Finds the damaged lines that only show by where they stand among the rows.
+import ./columns { Columns }
+import ./entries { Entry, is_convincing }
+import ./survey { Survey }
+
+pub fn mark_doubtful_lines(edit entries: [Entry], survey: Survey) {
+  if survey.offset_shape is none { check_sequence(edit entries, survey.columns) }
+}
+
+// With no offsets, a lost row leaves no gap, and a stray word gets an address like any row. So the
+// rows have to stand together, and be of one size if most of them are.
+fn check_sequence(edit entries: [Entry], columns: Columns) {
+  is_even = has_even_rows(entries, columns.row_size)
+  (first, last) = find_extent(entries, columns, is_even) else return
+  for i in 0..entries.size {
+    is_doubtful = match entries[i].row_size() {
+      none => first < i < last
+      some(size) => {
+        is_odd = size > columns.row_size or (size < columns.row_size and i < last)
+        i < first or i > last or (is_even and is_odd)
+      }
+    }
+
+    if is_doubtful { entries[i].kind = :damaged }
+  }
+}
+
+// Bytes that were written out by hand often have a field on each line, of whatever size.
+fn has_even_rows(entries: [Entry], row_size: Size) -> Bool {
+  sizes = entries.filter_map(entry => entry.row_size())
+  odd = sizes.first_items(max(sizes.size - 1, 0)).count(size => size != row_size)
+  sizes.count(size => size == row_size) >= 2 * odd
+}
+
+// The positions of the dump's first and last lines. They take in those that are surely part of it,
+// and the rows that carry straight on from those.
+fn find_extent(entries: [Entry], columns: Columns, is_even: Bool) -> (Int, Int)? {
+  var first = try entries.find_where(entry => is_sure(entry, columns))
+  last_sure = try entries.find_last_where(entry => is_sure(entry, columns))
+
+  // Pasting can put a blank line after every row.
+  spacing = if first < last_sure { entries[first + 1].line - entries[first].line } else { 1 }
+  var last = last_sure
+  while (last == last_sure or not is_even) and carries_on(entries, last + 1, spacing) { last += 1 }
+  while not is_even and carries_on(entries, first, spacing) { first -= 1 }
+  (first, last)
+}
+
+fn is_sure(entry: Entry, columns: Columns) -> Bool {
+  :row(_, body) = entry.kind else return entry.kind is :repeat
+  body.cells.size == columns.row_size or is_convincing(body, columns)
+}
+
+// Whether there's a row at this position that follows another, at most `spacing` lines down.
+fn carries_on(entries: [Entry], at: Int, spacing: Int) -> Bool {
+  0 < at < entries.size
+    and entries[at - 1..at + 1].all(entry => entry.kind is :row(_, _) | :repeat)
+    and entries[at].line - entries[at - 1].line <= spacing
+}

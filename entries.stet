@@ -48,8 +48,9 @@ fn kind_without_offset(line: [u8], columns: Columns) -> Kind {
   if columns.split(line) is some(body) {
     known = body.cells.count(cell => cell is not none)
     if known <= columns.group.size and starts_with_name(line) { return kind_of_text(line, columns) }
-    is_all_data = known == body.cells.size and body.preview.is_empty()
-    if is_all_data or 2 * known > columns.row_size or is_convincing(body, columns) {
+    has_gutter = columns.has_preview and line[..line.size - body.preview.size].ends_with("  ")
+    is_well_formed = known == body.cells.size and (body.preview.is_empty() or has_gutter)
+    if is_well_formed or 2 * known > columns.row_size or is_convincing(body, columns) {
       return :row(none, body)
     }
 

@@ -168,10 +168,18 @@ pub fn Stretch.agreeing_cut(self) -> Cut? {
 }
 
 // Picks a cut for a line whose preview disagrees: at a wide gap if there is one, and where the text
-// is nearest to the size of a preview. A tie leaves the doubtful word out of the data.
+// is nearest to the size of a preview. A tie leaves the doubtful word out of the data, unless it
+// completes the row and shows none of the row's bytes.
 pub fn Stretch.likeliest_cut(self, max_groups: Size) -> Cut {
   require max_groups > 0
 
-  @cuts.first_items(max_groups).min_by(cut => (not cut.is_set_apart(), cut.excess().abs()))
-    else panic("a stretch has a group")
+  best =
+    @cuts.first_items(max_groups).min_by(cut => cut.misfit()) else panic("a stretch has a group")
+
+  full = @cuts.get(max_groups - 1) else return best
+  if best == full or best.misfit() != full.misfit() { return best }
+  word = @body[best.rest_start..full.rest_start].first_items(2)
+  if word.any(character => @cells.has(character)) { best } else { full }
 }
+
+fn Cut.misfit(self) -> (Bool, Int) { (not @is_set_apart(), @excess().abs()) }

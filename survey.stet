@@ -193,7 +193,9 @@ data Tally {
   // A row of spaces looks the same with a preview as without one, so it's in neither count.
   with_preview: Int = 0,
   without_preview: Int = 0,
+  // How many of the previews have more than one blank before them.
   wide_gutters: Int = 0,
+  has_agreeing_row: Bool = false,
   min_offset_digits: Size,
 }
 
@@ -230,16 +232,20 @@ fn Poll.add(edit self, offset: Offset?, stretch: Stretch, vote: Vote) {
   edit tally = @tallies.get_or_insert(candidate, Tally { min_offset_digits: digit_count })
   tally.rows += 1
   tally.min_offset_digits = min(tally.min_offset_digits, digit_count)
-  if cut.rest_start - slots[slots.size - 1].end > 1 { tally.wide_gutters += 1 }
   if cut.rest_visible > 0 {
     tally.with_preview += 1
+    if cut.rest_start - slots[slots.size - 1].end > 1 { tally.wide_gutters += 1 }
   } else if cut.space_count < cut.cell_count {
     tally.without_preview += 1
   }
 
   @rows += 1
   @explained += (offset?.end else 0) + stretch.body.size
-  if vote.preview_agrees and stretch.stands_out(cut) { @rows_that_agree += 1 }
+  if vote.preview_agrees and stretch.stands_out(cut) {
+    @rows_that_agree += 1
+    tally.has_agreeing_row = true
+  }
+
   if cut.rest_visible > 0 and not vote.is_doubtful { @has_sure_preview = true }
 }
 
@@ -250,13 +256,14 @@ fn Poll.checks_passed(self) -> Int {
   @rows_that_agree + if steps_count { @rows_in_step } else { 0 }
 }
 
-// A row's vote weighs as much as its bytes, up to those of a full row.
+// A row's vote weighs as much as its bytes, up to those of a full row. A preview that agrees is no
+// accident, so it has the full weight however short it is.
 fn Poll.preview_finding(self, row_size: Size) -> Finding<Bool> {
   if @given_preview is some(given) { return :given(given) }
   var in_favor = 0, against = 0
   for candidate, tally in @tallies {
     weight = min(candidate.row_size, row_size)
-    in_favor += weight * tally.with_preview
+    in_favor += (if tally.has_agreeing_row { row_size } else { weight }) * tally.with_preview
     against += weight * tally.without_preview
   }
 
@@ -287,7 +294,7 @@ fn Poll.result(self, has_offsets: Finding<Bool>) -> Survey? {
       slots: winner.slots,
       row_size: winner.row_size,
       has_preview: has_preview.value(),
-      has_wide_gutter: 2 * tally.wide_gutters >= tally.rows,
+      has_wide_gutter: 2 * tally.wide_gutters >= tally.with_preview,
     },
     offset_shape: if has_offsets.value() { offset_shape } else { none },
     has_offsets,

@@ -21,6 +21,18 @@ test "a preview that disagrees is reported, and the data is kept" {
   expect dump.mismatches == [Mismatch { line: 2, address: 3 }, Mismatch { line: 3, address: 6 }]
 }
 
+test "a changed row of spaces keeps its last group, though no preview follows it" {
+  gutter = each("  ", " ")
+  dump = read("00: 61 62 63 64{gutter}abcd\n04: 20 20 20 20\n08: 20 5a 20 20\n0c:")
+  expect dump.runs == [run(0, "abcd     Z  ")] and dump.gaps == []
+  expect dump.mismatches == [Mismatch { line: 3, address: 8 }]
+}
+
+test "a short row's preview shows that a changed row of spaces should have one" {
+  expect read("00: 20 5a 20 20\n04: 61           a").mismatches
+    == [Mismatch { line: 1, address: 0 }]
+}
+
 test "a row that was cut off before its preview is a mismatch" {
   dump = read("00: 61 62 63  abc\n03: 64 65")
   expect dump.runs == [run(0, "abcde")]

@@ -77,39 +77,72 @@ test "no preview changes the data of its row" (
   expect read(lines.join("\n")).runs == [run(0, head + last_row)]
 }
 
+// What fills a row.
+type Filling = letters | spaces | spaces_after(u8) | zeros | chunks(List<Chunk>, u8)
+
+fn row_of(filling: Filling, size: Size) -> List<u8> {
+  (start, fill): (List<u8>, u8) = match filling {
+    // The space shows that a dot doesn't stand for one.
+    :letters => (copy "abc efghijklmnopqrstuvwxyz".bytes, '!')
+    :spaces => ([], ' ')
+    :spaces_after(byte) => ([byte], ' ')
+    :zeros => ([], 0)
+    :chunks(chunks, byte) => (bytes_of(chunks), byte)
+  }
+
+  (start + List.filled(size, fill))[..size].list()
+}
+
+// Eight rows, and perhaps part of a ninth. Three are letters, so that two can outvote a damaged
+// one.
+data Sample { usual: Filling, others: [Filling?; 8], letters_at: u8, tail: List<Chunk> }
+
+fn Sample.bytes(self, size: Size) -> List<u8> {
+  require size > 0
+
+  var fillings = @others.map(other => copy (other else @usual))
+  for i in 0..3 { fillings[(i + @letters_at) % 8] = :letters }
+  fillings.flat_map(filling => row_of(filling, size)) + bytes_of(@tail).first_items(size - 1).list()
+}
+
 test "a changed byte is reported on its line, if its preview would differ" (
   any_format: Format,
+  sample: Sample,
   pick: u16,
   byte: u8,
 ) {
-  format = any_format.with_offsets().with_preview()
+  format = Format { ..any_format.with_preview(), has_repeat_marks: false }
   size = format.row_size.bytes
-  bytes = format.opening()
+  bytes = sample.bytes(size)
   at = Int(pick) % bytes.size
   start = at - at % size
+  end = min(start + size, bytes.size)
   var changed = copy bytes, lines = format.lines(0, bytes)
   changed[at] = byte
-  lines[at / size] =
-    format.row(start, changed[start..start + size], preview_of(bytes[start..start + size]))
+  lines[at / size] = format.row(start, changed[start..end], preview_of(bytes[start..end]))
 
-  dump = read(lines.join("\n"))
-  expect dump.runs == [run(0, changed)]
+  dump = read(paste(lines))
+  is_visible = preview_of([byte]) != preview_of([bytes[at]])
+  expect dump.runs == [run(0, changed)] and dump.gaps == []
   expect dump.mismatches
-    == if byte == bytes[at] { [] } else { [Mismatch { line: at / size + 1, address: start }] }
+    == if is_visible { [Mismatch { line: at / size + 1, address: start }] } else { [] }
 }
 
-test "a lost row is a gap of just its addresses" (any_format: Format, pick: u8) {
-  format = any_format.with_offsets().with_preview()
+test "a lost row is a gap of just its addresses" (any_format: Format, sample: Sample, pick: u8) {
+  format = Format { ..any_format.with_offsets(), has_repeat_marks: false }
   size = format.row_size.bytes
-  bytes = format.opening()
-  lost = 1 + Int(pick) % 6
+  bytes = sample.bytes(size)
   var lines = format.lines(0, bytes)
+
+  // This can be the last row, if there's an end offset to miss it by.
+  lost = 1 + Int(pick) % (lines.size - 2)
   lines.remove(lost)
 
-  dump = read(lines.join("\n"))
-  (start, end) = (lost * size, (lost + 1) * size)
+  dump = read(paste(lines), format.needed_hints())
+  (start, end) = (lost * size, min((lost + 1) * size, bytes.size))
   expect dump.gaps == [Gap { start, end }]
-  expect dump.runs == [run(0, bytes[..start]), run(end, bytes[end..])]
+  expect dump.runs
+    == [run(0, bytes[..start]), run(end, bytes[end..])].filter(left => not left.bytes.is_empty())
 }
 
 // Runs and gaps take turns, with nothing between them.

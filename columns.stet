@@ -29,7 +29,7 @@ pub fn Columns.split(self, text: [u8]) -> Body? {
   if aligned is some((body, is_set_apart)) {
     // The preview isn't consulted here, so nothing in it can be taken for data.
     if is_set_apart or (body.preview.is_empty() and not @has_preview) { return body }
-    if could_show(body.cells, @group.size, body.preview) { return body }
+    if @has_preview and could_show(body.cells, @group.size, body.preview) { return body }
   }
 
   // The line has lost its spacing, or its preview isn't where the others are.

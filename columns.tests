@@ -38,6 +38,7 @@ test "the preview doesn't stand in for a group that was deleted" {
 
 test "without a preview, a row can be of any length" {
   expect split(" 33 33 33 33 33 33", Columns { ..four_bytes, has_preview: false }) == "333333/"
+  expect split(" 20 20 33 33 33", Columns { ..four_bytes, has_preview: false }) == "  333/"
 }
 
 type RowSize = Int where 1 <= it <= 4

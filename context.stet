@@ -1,10 +1,58 @@
 // Finds the damaged lines that only show by where they stand among the rows.
 import ./columns { Columns }
-import ./entries { Entry, is_convincing }
+import ./entries { Entry, is_convincing, starts_with_name }
+import ./lines { hex_digits }
 import ./survey { Survey }
 
-pub fn mark_doubtful_lines(edit entries: [Entry], survey: Survey) {
+pub fn mark_doubtful_lines(edit entries: [Entry], lines: [List<u8>], survey: Survey) {
   if survey.offset_shape is none { check_sequence(edit entries, survey.columns) }
+  row_size = survey.columns.row_size
+  for i in 0..entries.size {
+    if entries[i].kind is :other_text
+        and touches_dump(entries, i, row_size)
+        and could_be_remains(lines[entries[i].line - 1], row_size) {
+      entries[i].kind = :damaged
+    }
+  }
+}
+
+// Whether a line is beside the rows, where one more of them could have been.
+fn touches_dump(entries: [Entry], at: Size, row_size: Size) -> Bool {
+  [-1, 1].any(side => {
+    neighbor = entries.get(at + side) else return false
+    if side == 1 and neighbor.offset()?.value(16) == 0 { return false }
+
+    // Beside a full row, a blank line may come between.
+    reach = if neighbor.row_size() == row_size { 2 } else { 1 }
+    neighbor.kind is :row(_, _) | :end(_) and (neighbor.line - entries[at].line).abs() <= reach
+  })
+}
+
+// A mangled first or last row leaves no gap, so it takes less for a line there to be suspected:
+// just digits with a stray character or two, and then nothing but what could be a preview.
+fn could_be_remains(line: [u8], row_size: Size) -> Bool {
+  // A heading can number the columns.
+  if line.words().list().first_items(3).join(" ") == "0 1 2".bytes { return false }
+
+  gutter = find_gutter(line, row_size)
+  front = line[..gutter else line.size]
+  strays =
+    front.count(character => character is not ' ' | '\t' | ':' and not hex_digits.has(character))
+  if gutter is not none or front.any(character => character.is_digit()) { return strays <= 2 }
+
+  // Words such as "data" are mostly digits too.
+  8 * strays <= front.size and not starts_with_name(line)
+}
+
+// Finds a gap that's near enough to the end of the line to stand before a preview. One blank is
+// enough in a line that's unlike prose.
+fn find_gutter(line: [u8], row_size: Size) -> Size? {
+  tail = line.last_items(row_size + 4)  // The gutter and the frame take two columns each.
+  digit_count = line.skip(0, hex_digits)
+  (_, after_word) = line.cut(' ')
+  is_unlike_prose =
+    digit_count >= 8 or after_word?.size == digit_count / 2 or line.last() is some('|' | '<')
+  line.size - tail.size + try tail.find_bytes(if is_unlike_prose { " " } else { "  " })
 }
 
 // With no offsets, a lost row leaves no gap, and a stray word gets an address like any row. So the

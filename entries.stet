@@ -61,7 +61,7 @@ fn kind_without_offset(line: [u8], columns: Columns) -> Kind {
 }
 
 // No tool mixes cases as "Ed" does.
-fn starts_with_name(line: [u8]) -> Bool { line is ['A'..='F', 'a'..='f', ..] }
+pub fn starts_with_name(line: [u8]) -> Bool { line is ['A'..='F', 'a'..='f', ..] }
 
 // A line with more than half a row of digits together may be a row behind a label, such as "data:".
 fn kind_of_text(line: [u8], columns: Columns) -> Kind {
@@ -74,7 +74,7 @@ fn kind_of_text(line: [u8], columns: Columns) -> Kind {
     at = line.skip(end, blanks)
   }
 
-  :other_text
+  if ends_like_row(line, columns) { :damaged } else { :other_text }
 }
 
 fn kind_with_offset(line: [u8], shape: OffsetShape, columns: Columns) -> Kind {
@@ -112,10 +112,7 @@ fn resembles_row(line: [u8], shape: OffsetShape, columns: Columns) -> Bool {
 
   // An offset may have run into its data, been wrapped away from it, or been split in two.
   if line.starts_with("00") and line.skip(0, hex_digits) > 2 { return true }
-  if has_agreeing_preview(line, columns) { return true }
-  if find_words(line).first_items(2).any(word => has_agreeing_preview(line[word.end..], columns)) {
-    return true
-  }
+  if ends_like_row(line, columns) { return true }
 
   [first, second, ..] = words else return false
   digit_count = first.count(character => hex_digits.has(character))
@@ -124,6 +121,12 @@ fn resembles_row(line: [u8], shape: OffsetShape, columns: Columns) -> Bool {
     and first.any(character => character.is_digit())
 
   has_offset and (group_count > 0 or group.digits(second) is not none)
+}
+
+// Whether the line has groups and their preview, perhaps after a word or two.
+fn ends_like_row(line: [u8], columns: Columns) -> Bool {
+  has_agreeing_preview(line, columns)
+    or find_words(line).first_items(2).any(word => has_agreeing_preview(line[word.end..], columns))
 }
 
 fn has_agreeing_preview(text: [u8], columns: Columns) -> Bool {

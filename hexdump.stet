@@ -9,7 +9,7 @@ import system
 import ./context { mark_doubtful_lines }
 import ./entries { classify, steps_between }
 import ./finding
-import ./image { Piece, address_space, any_gap_has, any_run_has, are_apart, assemble, gaps_between }
+import ./image { Piece, any_gap_has, any_run_has, are_apart, assemble, gaps_between }
 import ./lines { tidy_lines }
 import ./notation { Notation, find_notation }
 import ./offsets { Step, find_base }
@@ -144,7 +144,7 @@ pub fn read(
   found = survey(lines, hints.has_offsets, hints.has_preview) else fail :no_dump
   group_size = found.columns.group.size
   var entries = classify(lines, found)
-  mark_doubtful_lines(edit entries, found)
+  mark_doubtful_lines(edit entries, lines, found)
   first = entries.first_where(entry => entry.kind is :row(_, _)) else fail :no_dump
   steps = steps_between(entries, group_size)
   base = first.offset().map(offset => find_base(offset, steps, hints.offset_base))
@@ -186,7 +186,7 @@ fn first_guess(layout: Layout, rows: [Row], steps: [Step]) -> Doubt? {
 fn recover(placed: Outline, notation: Notation, layout: Layout, guess: Doubt?) -> Dump {
   var pieces = List<Piece>(), mismatches = List<Mismatch>()
   var unread_lines = copy placed.unread_lines
-  var start = address_space, end = placed.stated_end
+  var start = placed.stated_start, end = placed.stated_end
   for row in placed.rows {
     cells = row.cells(notation.order.value())
     pieces.append(row.pieces(cells))

@@ -77,7 +77,9 @@ pub data Outline {
   group_size: Size,
   row_size: Size,
   rows: List<Row> = [],
-  // The furthest of the offsets that stand on their own.
+  // The least and greatest of the offsets that stand on their own. One that comes before the first
+  // row may be all that's left of another.
+  stated_start: Address = address_space,
   stated_end: Address = 0,
   unread_lines: List<Int> = [],
   ignored_lines: List<Int> = [],
@@ -126,16 +128,18 @@ fn Outline.add_row(edit self, line: Int, offset: Offset?, body: Body) -> Bool {
   true
 }
 
-// Refuses an offset that says the dump ends before the last group of its last row.
+// Refuses an offset that says the dump ends before the last group of its last row, or before the
+// end of that row's repeats.
 fn Outline.add_end(edit self, line: Int, offset: Offset) -> Bool {
   end = i128(offset.value(@base.radix) else return false)
-  if edit @rows.last() is some(row) and end < row.printed_end() {
+  if edit @rows.last() is some(row) and end < (row.repeats_until else row.printed_end()) {
     excess = row.printed_end() - end
     is_closed = row.padding is not none or row.repeats_until is not none
     if excess >= row.group_size or is_closed { return false }
     row.padding = Padding { size: Int(excess), end_line: line }
   }
 
+  @stated_start = min(@stated_start, end)
   @stated_end = max(@stated_end, end)
   true
 }

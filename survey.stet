@@ -51,7 +51,7 @@ fn poll_with_offsets(lines: [List<u8>], given_preview: Bool?) -> Poll {
     steps = steps_to_next(offset, lines[i + 1..], stretch.shape.size)
     vote = judge(stretch, steps, given_preview) else continue
     poll.add(offset, stretch, vote)
-    if not could_be_a_byte(offset, stretch) { poll.could_be_bytes = false }
+    if could_be_a_byte(offset, stretch) { poll.rows_led_by_a_byte += 1 }
     is_sound = vote.preview_agrees or vote.cut.rest_visible == 0
     if is_sound and steps.has(vote.cut.cell_count) { poll.rows_in_step += 1 }
     if steps.any(step => step <= 0) { poll.is_rising = false }
@@ -95,7 +95,8 @@ fn compare(numbered: Poll, bare: Poll) -> Finding<Bool> {
   }
 
   // A byte can keep in step by chance, so it takes every step to suggest that it's an offset.
-  if numbered.could_be_bytes and numbered.rows_that_agree <= bare.rows_that_agree {
+  could_be_bytes = 2 * numbered.rows_led_by_a_byte > numbered.rows
+  if could_be_bytes and numbered.rows_that_agree <= bare.rows_that_agree {
     is_in_step = numbered.rows_in_step >= max(numbered.rows - 1, 1)
     return if is_in_step and bare.rows_that_agree == 0 { :assumed(true) } else { :inferred(false) }
   }
@@ -213,8 +214,8 @@ data Poll {
   is_rising: Bool = true,
   // Whether they all have a leading zero or a wide gap after them.
   looks_like_offsets: Bool = true,
-  // Whether they're all printed just as the single bytes after them are.
-  could_be_bytes: Bool = true,
+  // How many are printed just as the single bytes after them are.
+  rows_led_by_a_byte: Int = 0,
 }
 
 fn Poll.add(edit self, offset: Offset?, stretch: Stretch, vote: Vote) {

@@ -49,6 +49,22 @@ test "nor does a last row whose first group is the wrong size" {
   expect dump.runs == [run(0, "abcd")] and dump.unread_lines == [2]
 }
 
+test "what's left of a mangled last row is unread" {
+  top = "61 62 63 64 65 66 67 68"
+  expect read("{top}\n{each("6", "6g", "69x6a", "6-9  i", "69. |i|", "69. i")}").unread_lines == [2]
+  expect read("0000 {top}\n{each("0", "008 69", "00 8 69")}").unread_lines == [2]
+  expect read("0000: {top}\n0008: 69\n 6a").unread_lines == [3]
+}
+
+test "a first row that has lost all but its offset is a gap" {
+  expect read("00:\n02: 63 64  cd\n04: 65 66  ef").gaps == [Gap { start: 0, end: 2 }]
+}
+
+test "one broken row doesn't turn a column of bytes into offsets" {
+  dump = read("61 62 63 64\n61 62 63 6\n4 61 62 63\n61 62 63 64\n61 62 63 64")
+  expect dump.layout.has_offsets == :inferred(false)
+}
+
 test "rows may be out of order, or pasted twice" {
   expect is_only(read("02: 63 64  cd\n00: 61 62  ab\n02: 63 64  cd"), 0, "abcd")
 }

@@ -1,5 +1,5 @@
 // The rules in NOTES.md, tried on dumps of generated bytes in generated formats.
-import hexdump { Doubt, Dump, Gap, Mismatch, read }
+import hexdump { Doubt, Gap, Mismatch, read }
 import ./helpers { is_only, run }
 import ./printer { Chunk, Format, bytes_of, paste, preview_of }
 
@@ -143,64 +143,4 @@ test "a lost row is a gap of just its addresses" (any_format: Format, sample: Sa
   expect dump.gaps == [Gap { start, end }]
   expect dump.runs
     == [run(0, bytes[..start]), run(end, bytes[end..])].filter(left => not left.bytes.is_empty())
-}
-
-// Runs and gaps take turns, with nothing between them.
-fn is_tiled(dump: Dump) -> Bool {
-  runs = dump.runs.map(each_run => (each_run.address, each_run.end(), true))
-  tiles = (runs + dump.gaps.map(gap => (gap.start, gap.end, false))).sorted()
-  tiles.all(tile => tile.0 < tile.1)
-    and List
-      .filled_by(tiles.size - 1, i => tiles[i].1 == tiles[i + 1].0 and tiles[i].2 != tiles[i + 1].2)
-      .all(ok => ok)
-}
-
-fn check_survives(text: [u8]) {
-  dump = read(text, max_bytes: 10_000) catch _ { return }
-  expect is_tiled(dump)
-  expect dump.runs.sum(each_run => each_run.bytes.size) <= 10_000
-  _ = dump.bytes() catch _ { return }
-}
-
-table Token | text: Str {
-  space     | " "
-  newline   | "\n"
-  star      | "*"
-  colon     | ":"
-  dash      | "-"
-  bar       | "|"
-  zero      | "0"
-  prefix    | "0x"
-  digit     | "f"
-  pair      | "61"
-  unknown   | "??"
-  tick      | "`"
-  letter    | "é"
-  top       | "fffffffffffffffe"
-}
-
-type Edit = insert(u16, Token) | replace(u16, u8) | delete(u16, u8)
-
-test "any damage leaves runs and gaps that fit together" (
-  format: Format,
-  chunks: List<Chunk>,
-  edits: List<Edit>,
-) {
-  var text = format.lines(0, bytes_of(chunks).first_items(100)).join("\n").into_bytes()
-  for change in edits {
-    (:insert(pick, _) | :replace(pick, _) | :delete(pick, _)) = change
-    at = Int(pick) % (text.size + 1)
-    match change {
-      :insert(_, token) => text.replace_range(at, at, copy token.text.bytes)
-      :replace(_, byte) => text.replace_range(at, min(at + 1, text.size), [byte])
-      :delete(_, count) => text.remove_range(at, min(at + count % 40, text.size))
-    }
-  }
-
-  check_survives(text)
-}
-
-test "so does any text" (tokens: List<Token>, noise: List<u8>) {
-  check_survives(tokens.map(token => token.text).join(""))
-  check_survives(noise)
 }

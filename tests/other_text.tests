@@ -18,6 +18,12 @@ test "with no offsets, a line between two rows may stand for others" {
   expect dump.runs == [run(0, message)] and dump.unread_lines == [2]
 }
 
+test "a heading isn't a mangled row" {
+  heading = each("len=4", "0  1  2  3", "4 bytes:")
+  expect read("{heading}\n0100: 61 62 63 64  abcd").bytes() == "abcd".bytes
+  expect read("2027-01-08\n0000: 61 62 63 64  abcd").bytes() == "abcd".bytes
+}
+
 test "a signature isn't a row" {
   dump = read("Ed wrote:\n{top}\n{bottom}\n{each("\nThanks,\n", "")}Ed")
   expect is_only(dump, 0, message)

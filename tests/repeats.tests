@@ -43,6 +43,10 @@ test "a mark doesn't fill backward" {
   expect dump.runs == [run(0, "cd"), run(10, "ab")] and dump.unread_lines == [2]
 }
 
+test "an end offset that a fill runs past is unread" {
+  expect read("00: 61 62  ab\n*\n0a:\n06:").unread_lines == [4]
+}
+
 test "max_bytes counts what the marks stand for" {
   text = "00: 61 62  ab\n*\n0a:"
   expect is_only(read(text, max_bytes: 10), 0, "ababababab")

@@ -95,13 +95,13 @@ fn find_extent(entries: [Entry], columns: Columns, is_even: Bool) -> (Int, Int)?
 }
 
 fn is_sure(entry: Entry, columns: Columns) -> Bool {
-  :row(_, body) = entry.kind else return entry.kind is :repeat
+  :row(_, body) = entry.kind else return entry.kind is :repeat(_)
   body.cells.size == columns.row_size or is_convincing(body, columns)
 }
 
 // Whether there's a row at this position that follows another, at most `spacing` lines down.
 fn carries_on(entries: [Entry], at: Int, spacing: Int) -> Bool {
   0 < at < entries.size
-    and entries[at - 1..at + 1].all(entry => entry.kind is :row(_, _) | :repeat)
+    and entries[at - 1..at + 1].all(entry => entry.kind is :row(_, _) | :repeat(_))
     and entries[at].line - entries[at - 1].line <= spacing
 }

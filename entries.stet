@@ -10,8 +10,9 @@ pub type Kind =
   | row(Offset?, Body)
   // An offset on its own, which says where the dump ends.
   | end(Offset)
-  // An asterisk, which stands for more rows like the one above.
-  | repeat
+  // An asterisk, which stands for more rows like the one above, and how many of them follow
+  // each other.
+  | repeat(Int)
   // A line that looks like a row, but can't be read as one.
   | damaged
   | other_text
@@ -27,17 +28,18 @@ pub fn classify(lines: [List<u8>], survey: Survey) -> List<Entry> {
   for i, line in lines {
     if line.is_empty() { continue }
     kind = kind_of(line, survey)
-
-    // A second mark says nothing that the first didn't.
-    if kind is :repeat and entries.last()?.kind is some(:repeat) { continue }
-    entries.push(Entry { line: i + 1, kind })
+    if kind is :repeat(_) and entries.last()?.kind is some(:repeat(marks)) {
+      entries[entries.size - 1].kind = :repeat(marks + 1)
+    } else {
+      entries.push(Entry { line: i + 1, kind })
+    }
   }
 
   entries
 }
 
 fn kind_of(line: [u8], survey: Survey) -> Kind {
-  if line == "*" { return :repeat }
+  if line == "*" { return :repeat(1) }
   match survey.offset_shape {
     some(shape) => kind_with_offset(line, shape, survey.columns)
     none => kind_without_offset(line, survey.columns)
@@ -138,7 +140,7 @@ pub fn Entry.offset(self) -> Offset? {
   match @kind {
     :row(offset, _) => offset
     :end(offset) => offset
-    :repeat | :damaged | :other_text => none
+    :repeat(_) | :damaged | :other_text => none
   }
 }
 
@@ -159,7 +161,7 @@ pub fn steps_between(entries: [Entry], group_size: Size) -> List<Step> {
       from,
       to: next.offset() else panic("it was found by its offset"),
       row_size: body.indent + body.cells.size,
-      is_repeated: entries[i + 1].kind is :repeat,
+      is_repeated: entries[i + 1].kind is :repeat(_),
       max_padding: if next.kind is :end(_) {
         outer_zeros(body.cells.last_items(group_size))
       } else {

@@ -9,7 +9,7 @@ fn kind_name(line: Str) -> Str {
   match classify(lines, survey(lines) else panic("no rows"))[2].kind {
     :row(_, _) => "row"
     :end(_) => "end"
-    :repeat => "repeat"
+    :repeat(_) => "repeat"
     :damaged => "damaged"
     :other_text => "other"
   }

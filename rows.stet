@@ -91,8 +91,8 @@ pub fn outline(entries: [Entry], base: Base, columns: Columns) -> Outline {
     is_read = match entry.kind {
       :row(offset, body) => outline.add_row(entry.line, offset, body)
       :end(offset) => outline.add_end(entry.line, offset)
-      :repeat =>
-        i > 0 and i + 1 < entries.size and outline.add_repeat(entries[i - 1], entries[i + 1])
+      :repeat(marks) =>
+        i > 0 and i + 1 < entries.size and outline.add_repeat(entries[i - 1], marks, entries[i + 1])
       :damaged => false
       :other_text => {
         outline.ignored_lines.push(entry.line)
@@ -146,11 +146,14 @@ fn Outline.add_end(edit self, line: Int, offset: Offset) -> Bool {
 
 // Takes a repeat mark only if it stands directly between a whole row and a later offset. Otherwise
 // part of what it repeats, or of where it stops, is lost, and filling it would make bytes up.
-fn Outline.add_repeat(edit self, before: Entry, after: Entry) -> Bool {
+fn Outline.add_repeat(edit self, before: Entry, marks: Int, after: Entry) -> Bool {
   until = i128((after.offset() else return false).value(@base.radix) else return false)
   edit row = @rows.last() else return false
   is_whole = row.printed.size == @row_size and not row.printed.has(none)
   if row.line != before.line or not is_whole or until < row.printed_end() { return false }
+
+  // Unless there's a mark for each row, a different row stood between the marks.
+  if marks > 1 and until - row.printed_end() != i128(marks) * @row_size { return false }
   row.repeats_until = until
   true
 }

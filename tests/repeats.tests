@@ -33,6 +33,12 @@ test "a mark isn't filled across a line that may have stood for other rows" {
   expect dump.gaps == [Gap { start: 2, end: 10 }] and not dump.unread_lines.is_empty()
 }
 
+test "two marks aren't filled if a row could have been lost between them" {
+  dump = read("00: 61 62  ab\n*\n*\n0a:")
+  expect dump.runs == [run(0, "ab")] and dump.unread_lines == [2]
+  expect dump.gaps == [Gap { start: 2, end: 10 }]
+}
+
 test "a row with a byte missing isn't repeated" {
   dump = read("00: 61 62  ab\n02: {each("63 ??  c?", "63     c")}\n*\n0a: 65 66  ef")
   expect dump.runs == [run(0, "abc"), run(10, "ef")] and dump.unread_lines == [3]

@@ -25,6 +25,6 @@
 - In a preview, an unprintable byte can be a dot or any character outside ASCII. A space is a space or a dot, whichever most rows use. How many blanks stand together isn't checked.
 - A row that lacks a preview, in a dump that has them, is a mismatch. So is a row with other text after it, in a dump that has none.
 - If a row has lost its spacing and its preview disagrees too, its data is taken to stop where the rest of the line is nearest to a preview's length.
-- Rows can be out of order or repeated. In a conflict, the row that starts at the lower address is kept, and after that the earlier line.
+- Rows can be out of order or repeated. In a conflict, the row that starts at the lower address is kept, and after that the earlier line. A fill, and the part of a row after a missing byte, each count as a row of their own.
 - `max_bytes` counts each row and each fill, even where they overlap.
 - Blanks, `>`, `#`, `/` and `|` before a row are skipped. Other prefixes, such as a log's timestamps, have to be removed first.

@@ -38,6 +38,25 @@ pub fn assemble(pieces: [Piece]) -> Image {
     any run in result.runs { run.spans(piece) }
   }
 
+  claim every run in result.runs { run.keeps_first_of(pieces) }
+
+  // A piece is a conflict if it differs from what's kept, and only then.
+  claim every piece in pieces { piece.is_kept_or_reported(pieces, result.conflicts) }
+  claim every conflict in result.conflicts {
+    any piece in pieces { conflict.describes(piece, pieces) }
+  }
+
+  // So two lines never disagree unnoticed.
+  claim every one in pieces {
+    every other in pieces {
+      if one.contradicts(other) {
+        any conflict in result.conflicts {
+          conflict.line == one.line or conflict.line == other.line
+        }
+      }
+    }
+  }
+
   var runs = List<Run>(), conflicts = List<Conflict>()
   for at, piece in pieces {
     invariant are_apart(runs)
@@ -55,8 +74,21 @@ pub fn assemble(pieces: [Piece]) -> Image {
       any run in runs { run.spans(earlier) }
     }
 
+    invariant every run in runs { run.keeps_first_of(pieces) }
+    invariant every earlier in pieces[..at] { earlier.is_kept_or_reported(pieces, conflicts) }
+    invariant every conflict in conflicts {
+      any earlier in pieces { conflict.describes(earlier, pieces) }
+    }
+
     if runs.is_empty() or runs[runs.size - 1].end() < piece.address {
       runs.push(Run { address: piece.address, bytes: [] })
+    }
+
+    // No earlier piece reaches past the last run.
+    spec reached = runs[runs.size - 1].end()
+    prove every earlier in pieces[..at] { earlier.address + earlier.size <= reached }
+    prove every address in reached..piece.address + piece.size {
+      first_byte(pieces, address) == piece.byte_at(address)
     }
 
     if runs[runs.size - 1].lay(piece) is some(address) {
@@ -73,6 +105,16 @@ fn Run.lay(edit self, piece: Piece) -> Address? {
   claim @address == old @address and @end() == max((old self).end(), piece.address + piece.size)
   claim every i, byte in @bytes {
     if i < old @bytes.size { byte == (old @bytes)[i] } else { piece.says(@address + i, byte) }
+  }
+
+  claim if result is some(address) {
+    piece.covers(address) and not piece.says(address, @bytes[address - @address])
+  }
+
+  claim every i, byte in @bytes {
+    if piece.address <= @address + i < (result else (piece.address + piece.size)) {
+      piece.says(@address + i, byte)
+    }
   }
 
   start = Int(piece.address - @address)
@@ -119,6 +161,46 @@ pub spec fn are_apart(runs: [Run]) -> Bool {
 
 spec fn Piece.says(self, address: Int, byte: u8) -> Bool {
   0 <= address - @address < @size and byte == @pattern[(address - @address) % @pattern.size]
+}
+
+spec fn Piece.covers(self, address: Int) -> Bool { 0 <= address - @address < @size }
+
+spec fn Piece.byte_at(self, address: Int) -> u8? {
+  if @covers(address) { @pattern[(address - @address) % @pattern.size] } else { none }
+}
+
+spec fn Piece.contradicts(self, other: Piece) -> Bool {
+  any address: Int {
+    @covers(address) and other.covers(address) and @byte_at(address) != other.byte_at(address)
+  }
+}
+
+// What the first piece that covers an address has there.
+spec fn first_byte(pieces: [Piece], address: Int) -> u8? {
+  pieces[try pieces.find_where(piece => piece.covers(address))].byte_at(address)
+}
+
+spec fn Run.keeps_first_of(self, pieces: [Piece]) -> Bool {
+  every address in @address..@address + @bytes.size {
+    first_byte(pieces, address) == @bytes[address - @address]
+  }
+}
+
+spec fn Piece.is_kept_up_to(self, end: Int, pieces: [Piece]) -> Bool {
+  every address in @address..end { @byte_at(address) == first_byte(pieces, address) }
+}
+
+spec fn Piece.is_kept_or_reported(self, pieces: [Piece], conflicts: [Conflict]) -> Bool {
+  @is_kept_up_to(@address + @size, pieces)
+    or any conflict in conflicts { conflict.describes(self, pieces) }
+}
+
+// The conflict has the piece's line, and the first address where another byte was kept.
+spec fn Conflict.describes(self, piece: Piece, pieces: [Piece]) -> Bool {
+  @line == piece.line
+    and piece.covers(@address)
+    and piece.is_kept_up_to(@address, pieces)
+    and piece.byte_at(@address) != first_byte(pieces, @address)
 }
 
 spec fn Run.spans(self, piece: Piece) -> Bool {

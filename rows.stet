@@ -86,8 +86,38 @@ pub data Outline {
 }
 
 pub fn outline(entries: [Entry], base: Base, columns: Columns) -> Outline {
+  require every i in 1..entries.size { entries[i - 1].line < entries[i].line }
+
+  // No line is dropped without a report.
+  claim every i, entry in entries {
+    result.unread_lines.has(entry.line) or result.has_used(entries, i, base)
+  }
+
+  // A row is repeated only if a mark follows it directly, and only up to the offset after that.
+  claim every row in result.rows { row.repeats_as_marked(entries, base, columns.row_size) }
+
+  // A sound mark is never refused.
+  claim every i in 0..entries.size {
+    if is_sound_mark(entries, i, base, columns.row_size) { result.has_used(entries, i, base) }
+  }
+
   var outline = Outline { base, group_size: columns.group.size, row_size: columns.row_size }
   for i, entry in entries {
+    invariant outline.base == base and outline.row_size == columns.row_size
+    invariant every row in outline.rows { row.repeats_as_marked(entries, base, columns.row_size) }
+    invariant every j in 0..i - 1 { entries[j].line < entries[i - 1].line }
+    invariant if i > 0 and row_end(entries[i - 1], base) is some(end) and end <= address_space {
+      outline.rows.last() is some(row) and row.comes_from(entries[i - 1], base)
+    }
+
+    invariant if i > 0 and outline.rows.last() is some(row) { row.line <= entries[i - 1].line }
+    invariant every j in 0..i {
+      outline.has_used(entries, j, base)
+        or (outline.unread_lines.has(entries[j].line)
+          and not is_sound_mark(entries, j, base, columns.row_size))
+    }
+
+    spec earlier = outline
     is_read = match entry.kind {
       :row(offset, body) => outline.add_row(entry.line, offset, body)
       :end(offset) => outline.add_end(entry.line, offset)
@@ -100,6 +130,12 @@ pub fn outline(entries: [Entry], base: Base, columns: Columns) -> Outline {
       }
     }
 
+    prove every j in 0..i {
+      if earlier.has_used(entries, j, base) { outline.has_used(entries, j, base) }
+    }
+
+    prove if is_read { outline.has_used(entries, i, base) }
+    prove if is_sound_mark(entries, i, base, columns.row_size) { is_read }
     if not is_read { outline.unread_lines.push(entry.line) }
   }
 
@@ -156,4 +192,63 @@ fn Outline.add_repeat(edit self, before: Entry, marks: Int, after: Entry) -> Boo
   if marks > 1 and until - row.printed_end() != i128(marks) * @row_size { return false }
   row.repeats_until = until
   true
+}
+
+// The claims above are written in these terms.
+
+spec fn offset_of(entry: Entry, base: Base) -> u64? { (try entry.offset()).value(base.radix) }
+
+// Whether the entry at this position is a mark that repeats the row up to the next entry's offset.
+spec fn Row.is_repeated_by(self, entries: [Entry], at: Int, base: Base) -> Bool {
+  0 < at < entries.size - 1
+    and entries[at - 1].line == @line
+    and entries[at].kind is :repeat(_)
+    and offset_of(entries[at + 1], base) is some(offset)
+    and @repeats_until is some(until)
+    and until == offset
+}
+
+spec fn Row.repeats_as_marked(self, entries: [Entry], base: Base, row_size: Int) -> Bool {
+  until = @repeats_until else return true
+  is_whole = @printed.size == row_size and not @printed.has(none)
+  is_whole
+    and until >= @address + row_size
+    and any at in 0..entries.size { @is_repeated_by(entries, at, base) }
+}
+
+spec fn row_end(entry: Entry, base: Base) -> Int? {
+  :row(_, body) = entry.kind else return none
+  (try offset_of(entry, base)) + body.indent + body.cells.size
+}
+
+// Whether the entry at this position is a single mark, between a whole row and a later offset.
+spec fn is_sound_mark(entries: [Entry], at: Int, base: Base, row_size: Int) -> Bool {
+  0 < at < entries.size - 1
+    and entries[at].kind is :repeat(1)
+    and entries[at - 1].kind is :row(_, body)
+    and body.cells.size == row_size
+    and not body.cells.has(none)
+    and row_end(entries[at - 1], base) is some(end)
+    and offset_of(entries[at + 1], base) is some(offset)
+    and end <= offset
+}
+
+spec fn Row.comes_from(self, entry: Entry, base: Base) -> Bool {
+  :row(offset, body) = entry.kind else return false
+  @line == entry.line
+    and @printed == body.cells
+    and @preview == body.preview
+    and (offset is none
+      or offset_of(entry, base) is some(start) and @address == start + body.indent)
+}
+
+spec fn Outline.has_used(self, entries: [Entry], at: Int, base: Base) -> Bool {
+  entry = entries.get(at) else return false
+  match entry.kind {
+    :row(_, _) => any row in @rows { row.comes_from(entry, base) }
+    :repeat(_) => any row in @rows { row.is_repeated_by(entries, at, base) }
+    :end(_) => offset_of(entry, base) is some(offset) and @stated_start <= offset <= @stated_end
+    :damaged => false
+    :other_text => @ignored_lines.has(entry.line)
+  }
 }

@@ -9,12 +9,12 @@ import system
 import ./context { mark_doubtful_lines }
 import ./entries { classify, steps_between }
 import ./finding
-import ./image { Piece, any_gap_has, any_run_has, are_apart, assemble, gaps_between }
+import ./image { any_gap_has, any_run_has, are_apart, gaps_between }
 import ./lines { tidy_lines }
 import ./notation { Notation, find_notation }
 import ./offsets { Step, find_base }
 import ./preview
-import ./rows { Outline, Row, outline }
+import ./rows { Outline, Row, lay_out, outline }
 import ./survey { survey }
 
 pub type Address = image.Address
@@ -184,14 +184,13 @@ fn first_guess(layout: Layout, rows: [Row], steps: [Step]) -> Doubt? {
 
 // Checks each row against its preview, and lays the rows out by address.
 fn recover(placed: Outline, notation: Notation, layout: Layout, guess: Doubt?) -> Dump {
-  var pieces = List<Piece>(), mismatches = List<Mismatch>()
+  var mismatches = List<Mismatch>()
   var unread_lines = copy placed.unread_lines
   var start = placed.stated_start, end = placed.stated_end
   for row in placed.rows {
     cells = row.cells(notation.order.value())
-    pieces.append(row.pieces(cells))
     start = min(start, row.address)
-    end = max(end, row.repeats_until else (row.address + cells.size))
+    end = max(end, row.end(cells))
 
     is_checked = layout.has_preview.value() or not row.preview.is_empty()
     if is_checked and not notation.style.agrees(cells, row.preview) {
@@ -204,8 +203,7 @@ fn recover(placed: Outline, notation: Notation, layout: Layout, guess: Doubt?) -
     }
   }
 
-  pieces.sort_by(piece => piece.address)
-  memory = assemble(pieces)
+  memory = lay_out(placed.rows, notation.order.value())
   Dump {
     layout,
     gaps: gaps_between(memory.runs, start, end),

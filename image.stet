@@ -163,9 +163,9 @@ spec fn Piece.says(self, address: Int, byte: u8) -> Bool {
   0 <= address - @address < @size and byte == @pattern[(address - @address) % @pattern.size]
 }
 
-spec fn Piece.covers(self, address: Int) -> Bool { 0 <= address - @address < @size }
+pub spec fn Piece.covers(self, address: Int) -> Bool { 0 <= address - @address < @size }
 
-spec fn Piece.byte_at(self, address: Int) -> u8? {
+pub spec fn Piece.byte_at(self, address: Int) -> u8? {
   if @covers(address) { @pattern[(address - @address) % @pattern.size] } else { none }
 }
 
@@ -176,7 +176,7 @@ spec fn Piece.contradicts(self, other: Piece) -> Bool {
 }
 
 // What the first piece that covers an address has there.
-spec fn first_byte(pieces: [Piece], address: Int) -> u8? {
+pub spec fn first_byte(pieces: [Piece], address: Int) -> u8? {
   pieces[try pieces.find_where(piece => piece.covers(address))].byte_at(address)
 }
 
@@ -209,6 +209,10 @@ spec fn Run.spans(self, piece: Piece) -> Bool {
 
 pub spec fn any_run_has(runs: [Run], address: Int) -> Bool {
   any run in runs { run.address <= address < run.address + run.bytes.size }
+}
+
+pub spec fn any_run_says(runs: [Run], address: Int, byte: u8) -> Bool {
+  any run in runs { run.bytes.get(address - run.address) == byte }
 }
 
 pub spec fn any_gap_has(gaps: [Gap], address: Int) -> Bool {

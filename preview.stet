@@ -11,15 +11,38 @@ pub type ByteOrder = big | little
 // Puts a row's cells, as they were printed, in the order of their addresses.
 pub fn in_address_order(printed: [Cell], group_size: Size, order: ByteOrder) -> List<Cell> {
   require group_size > 0
+  claim result == reordered(printed, group_size, order)
 
   var cells = copy printed
   if order == :little {
     for start in 0..cells.size by group_size {
+      invariant start % group_size == 0
+      invariant every i in 0..cells.size {
+        cells[i] == printed[if i < start { mirrored(i, group_size, printed.size) } else { i }]
+      }
+
+      prove every i in start..start + group_size { i / group_size * group_size == start }
       cells[start..min(start + group_size, cells.size)].reverse()
     }
   }
 
   cells
+}
+
+pub spec fn reordered(printed: [Cell], group_size: Int, order: ByteOrder) -> [Cell] {
+  claim result.size == printed.size
+
+  if order == :big { return printed }
+  range_list(0, printed.size).map(i => printed.get(mirrored(i, group_size, printed.size)) else none)
+}
+
+// The position that's as far from the end of its group as this one is from the start.
+spec fn mirrored(at: Int, group_size: Int, row_size: Int) -> Int {
+  claim if 0 <= at < row_size { 0 <= result < row_size }
+
+  if group_size <= 0 { return at }
+  start = at / group_size * group_size
+  min(start + group_size, row_size) - 1 - (at - start)
 }
 
 // What a tool prints around its preview.

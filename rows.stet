@@ -1,10 +1,12 @@
 // Gives each row of a dump its address.
 import ./columns { Body, Columns }
 import ./entries { Entry }
-import ./image { Address, Piece, address_space }
+import ./image {
+  Address, Image, Piece, address_space, any_run_has, any_run_says, are_apart, assemble, first_byte,
+}
 import ./lines { Offset }
 import ./offsets { Base }
-import ./preview { ByteOrder, Cell, in_address_order }
+import ./preview { ByteOrder, Cell, in_address_order, reordered }
 
 pub data Row {
   line: Int,
@@ -24,6 +26,8 @@ pub fn Row.printed_end(self) -> Address { @address + @printed.size }
 
 // The row's cells in address order, without its padding.
 pub fn Row.cells(self, order: ByteOrder) -> List<Cell> {
+  claim result == @content(order)
+
   var cells = in_address_order(@printed, @group_size, order)
   if @padding is some(padding) and ends_in_zeros(cells, padding.size) {
     cells.truncate(cells.size - padding.size)
@@ -41,6 +45,14 @@ pub fn ends_in_zeros(cells: [Cell], count: Size) -> Bool {
 pub fn Row.pieces(self, cells: [Cell]) -> List<Piece> {
   require cells.size <= @printed.size
 
+  // The pieces say just what the row does.
+  claim every piece in result { piece.line == @line and @has_piece(cells, piece) }
+  claim every address: Int {
+    if @byte_at(cells, address) is not none {
+      any piece in result { piece.covers(address) }
+    }
+  }
+
   // The repeats are copies of the row, from its end exactly up to the next offset.
   claim if @repeats_until is some(until) and until > @address + @printed.size {
     result.last() is some(fill)
@@ -50,26 +62,108 @@ pub fn Row.pieces(self, cells: [Cell]) -> List<Piece> {
       and every i, byte in fill.pattern { cells[i] == some(byte) }
   }
 
-  var pieces = List<Piece>(), address = @address
-  for stretch in cells.chunks_by(cell => cell is none) {
-    pattern = stretch.filter_map(cell => cell)
-    if not pattern.is_empty() {
-      pieces.push(Piece { line: @line, address, size: pattern.size, pattern })
+  var pieces = List<Piece>(), start = 0
+  while start < cells.size {
+    invariant every piece in pieces { piece.line == @line and @has_piece(cells, piece) }
+    invariant every address in @address..@address + min(start, cells.size) {
+      if cells[address - @address] is not none {
+        any piece in pieces { piece.covers(address) }
+      }
     }
 
-    address += stretch.size
+    size = cells[start..].find(none) else (cells.size - start)
+    if size > 0 {
+      pattern = bytes_of(cells[start..start + size])
+      pieces.push(Piece { line: @line, address: @address + start, size, pattern })
+    }
+
+    start += size + 1
   }
 
   if @repeat_size() > 0 {
-    pattern = cells.map(cell => cell else panic("only a whole row is repeated"))
+    pattern = bytes_of(cells)
     pieces.push(Piece { line: @line, address: @printed_end(), size: Int(@repeat_size()), pattern })
   }
 
   pieces
 }
 
+fn bytes_of(cells: [Cell]) -> List<u8> { cells.map(cell => cell else panic("a byte is missing")) }
+
+// The first address after the row's cells and its repeats.
+pub fn Row.end(self, cells: [Cell]) -> i128 { @repeats_until else (@address + cells.size) }
+
 // How many bytes the repeat mark after this row stands for.
 pub fn Row.repeat_size(self) -> i128 { (@repeats_until else return 0) - @printed_end() }
+
+// Puts the rows' bytes at their addresses.
+pub fn lay_out(rows: [Row], order: ByteOrder) -> Image {
+  claim are_apart(result.runs)
+
+  // No byte is made up.
+  claim every address: Int, byte: u8 {
+    if any_run_says(result.runs, address, byte) { any_row_says(rows, order, address, byte) }
+  }
+
+  // No address is lost, and no byte is overruled without a report.
+  claim every row in rows {
+    every address: Int {
+      if row.byte_at(row.content(order), address) is some(byte) {
+        any_run_has(result.runs, address)
+          and (any_run_says(result.runs, address, byte)
+            or any conflict in result.conflicts { conflict.line == row.line })
+      }
+    }
+  }
+
+  pieces = sorted_pieces(rows, order)
+  image = assemble(pieces)
+  prove every address: Int {
+    if first_byte(pieces, address) is some(byte) { any_row_says(rows, order, address, byte) }
+  }
+
+  prove every address: Int, byte: u8 {
+    if any_run_says(image.runs, address, byte) { first_byte(pieces, address) == byte }
+  }
+
+  image
+}
+
+fn sorted_pieces(rows: [Row], order: ByteOrder) -> List<Piece> {
+  claim every piece in result {
+    any row in rows { row.has_piece(row.content(order), piece) }
+  }
+
+  claim every row in rows {
+    every address: Int {
+      if row.byte_at(row.content(order), address) is some(byte) {
+        any piece in result { piece.line == row.line and piece.byte_at(address) == byte }
+      }
+    }
+  }
+
+  var pieces = List<Piece>()
+  for at, row in rows {
+    invariant every piece in pieces {
+      any earlier in rows { earlier.has_piece(earlier.content(order), piece) }
+    }
+
+    invariant every earlier in rows[..at] {
+      every address: Int {
+        if earlier.byte_at(earlier.content(order), address) is some(byte) {
+          any piece in pieces {
+            piece.line == earlier.line and piece.byte_at(address) == byte
+          }
+        }
+      }
+    }
+
+    pieces.append(row.pieces(row.cells(order)))
+  }
+
+  pieces.sort_by(piece => piece.address)
+  pieces
+}
 
 // The lines of a dump, sorted by what became of them.
 pub data Outline {
@@ -195,6 +289,36 @@ fn Outline.add_repeat(edit self, before: Entry, marks: Int, after: Entry) -> Boo
 }
 
 // The claims above are written in these terms.
+
+// The row's cells in address order. Only zeros that are past the end offset are left out.
+pub spec fn Row.content(self, order: ByteOrder) -> [Cell] {
+  claim 0 < result.size <= @printed.size
+
+  all = reordered(@printed, @group_size, order)
+  kept = all.size - (@padding?.size else 0)
+  if kept > 0 and every cell in all[kept..] { cell is some(0) } { all[..kept] } else { all }
+}
+
+// What the row says is at an address, given its cells in address order.
+pub spec fn Row.byte_at(self, cells: [Cell], address: Int) -> u8? {
+  repeated = address - @address - @printed.size
+  if repeated < 0 { return try cells.get(address - @address) }
+  if address < (try @repeats_until) and cells.size > 0 {
+    cells[repeated % cells.size]
+  } else {
+    none
+  }
+}
+
+pub spec fn any_row_says(rows: [Row], order: ByteOrder, address: Int, byte: u8) -> Bool {
+  any row in rows { row.byte_at(row.content(order), address) == byte }
+}
+
+pub spec fn Row.has_piece(self, cells: [Cell], piece: Piece) -> Bool {
+  every address: Int {
+    if piece.covers(address) { piece.byte_at(address) == @byte_at(cells, address) }
+  }
+}
 
 spec fn offset_of(entry: Entry, base: Base) -> u64? { (try entry.offset()).value(base.radix) }
 

@@ -9,12 +9,12 @@ import system
 import ./context { mark_doubtful_lines }
 import ./entries { classify, steps_between }
 import ./finding
-import ./image { any_gap_has, any_run_has, are_apart, gaps_between }
+import ./image { any_gap_has, any_run_has, any_run_says, are_apart, gaps_between }
 import ./lines { tidy_lines }
 import ./notation { Notation, find_notation }
 import ./offsets { Step, find_base }
 import ./preview
-import ./rows { Outline, Row, lay_out, outline }
+import ./rows { Outline, Row, any_row_says, lay_out, outline }
 import ./survey { survey }
 
 pub type Address = image.Address
@@ -65,6 +65,7 @@ pub type Dump {
   guess: Doubt?,
 }
   claim are_apart(@runs)
+  claim if @gaps.size == 0 { @runs.size == 1 }
 
   // No address is both recovered and missing, and none between two runs goes unreported.
   claim every address: Int {
@@ -83,6 +84,7 @@ pub fn Dump.bytes(self) -> [u8] fails Doubt {
     == (@guess is not none
       or @unread_lines.size + @conflicts.size + @mismatches.size + @gaps.size > 0)
   claim if succeeds { @runs.size == 1 and result == @runs[0].bytes }
+  claim never panics
 
   if @guess is some(doubt) { fail doubt }
   if @unread_lines.first() is some(line) { fail :unread_line(line) }
@@ -151,7 +153,7 @@ pub fn read(
   placed = outline(entries, base?.value() else :hexadecimal, found.columns)
   if placed.rows.is_empty() { fail :no_dump }
   notation = find_notation(placed.rows, hints.byte_order)
-  size = placed.rows.sum(row => row.cells(notation.order.value()).size + row.repeat_size())
+  size = placed.rows.sum(row => row.size(notation.order.value()) + row.repeat_size())
   if size > max_bytes { fail :too_large(max_bytes) }
   layout = Layout {
     has_offsets: found.has_offsets,
@@ -184,34 +186,62 @@ fn first_guess(layout: Layout, rows: [Row], steps: [Step]) -> Doubt? {
 
 // Checks each row against its preview, and lays the rows out by address.
 fn recover(placed: Outline, notation: Notation, layout: Layout, guess: Doubt?) -> Dump {
-  var mismatches = List<Mismatch>()
-  var unread_lines = copy placed.unread_lines
-  var start = placed.stated_start, end = placed.stated_end
-  for row in placed.rows {
-    cells = row.cells(notation.order.value())
-    start = min(start, row.address)
-    end = max(end, row.end(cells))
+  require placed.rows.size > 0
 
-    is_checked = layout.has_preview.value() or not row.preview.is_empty()
-    if is_checked and not notation.style.agrees(cells, row.preview) {
-      mismatches.push(Mismatch { line: row.line, address: row.address })
+  // Every address that the dump spans is in a run or a gap, even before the first run or after the
+  // last, and no other address is.
+  claim every address: Int {
+    (any_run_has(result.runs, address) or any_gap_has(result.gaps, address))
+      == placed.spans(address, notation.order.value())
+  }
+
+  // With no conflict, the runs have just what the rows say.
+  claim every address: Int, byte: u8 {
+    if result.conflicts.size == 0 {
+      any_run_says(result.runs, address, byte)
+        == any_row_says(placed.rows, notation.order.value(), address, byte)
     }
+  }
+
+  claim every line in placed.unread_lines { result.unread_lines.has(line) }
+  claim result.layout == layout and result.guess == guess
+
+  order = notation.order.value()
+  var unread_lines = copy placed.unread_lines
+  for row in placed.rows {
+    invariant every line in placed.unread_lines { unread_lines.has(line) }
 
     // The bytes past the end offset weren't zeros, so they were kept and the offset is in doubt.
-    if row.padding is some(padding) and cells.size == row.printed.size {
+    if row.padding is some(padding) and row.cells(order).size == row.printed.size {
       unread_lines.push(padding.end_line)
     }
   }
 
-  memory = lay_out(placed.rows, notation.order.value())
+  (start, end) = placed.span(order)
+  memory = lay_out(placed.rows, order)
+  gaps = gaps_between(memory.runs, start, end)
+  prove start < end
+  prove if memory.runs.size == 0 { any_gap_has(gaps, start) }
+  prove if memory.runs.size > 1 { any_gap_has(gaps, memory.runs[0].end()) }
   Dump {
     layout,
-    gaps: gaps_between(memory.runs, start, end),
+    gaps,
     runs: memory.runs,
-    mismatches,
+    mismatches: find_mismatches(placed.rows, notation, layout.has_preview.value()),
     conflicts: memory.conflicts,
     unread_lines: unread_lines.sorted(),
     ignored_lines: placed.ignored_lines,
     guess,
   }
+}
+
+fn find_mismatches(rows: [Row], notation: Notation, has_preview: Bool) -> List<Mismatch> {
+  rows.filter_map(row => {
+    is_checked = has_preview or not row.preview.is_empty()
+    if not is_checked or notation.style.agrees(row.cells(notation.order.value()), row.preview) {
+      return none
+    }
+
+    Mismatch { line: row.line, address: row.address }
+  })
 }

@@ -17,7 +17,10 @@ pub data Row {
   padding: Padding? = none,
   // If a repeat mark follows the row, this is the offset after the mark.
   repeats_until: Address? = none,
-} where printed.size > 0 and group_size > 0 and address + printed.size <= address_space
+}
+  where printed.size > 0
+    and group_size > 0
+    and address + printed.size <= (repeats_until else address_space)
 
 // od and hexdump fill their last group up with zeros, and then print the true end on the next line.
 pub data Padding { size: Size, end_line: Int }
@@ -34,6 +37,13 @@ pub fn Row.cells(self, order: ByteOrder) -> List<Cell> {
   }
 
   cells
+}
+
+// How many cells the row has, without its padding.
+pub fn Row.size(self, order: ByteOrder) -> Size {
+  claim result == @content(order).size
+
+  if @padding is none { @printed.size } else { @cells(order).size }
 }
 
 pub fn ends_in_zeros(cells: [Cell], count: Size) -> Bool {
@@ -89,9 +99,6 @@ pub fn Row.pieces(self, cells: [Cell]) -> List<Piece> {
 }
 
 fn bytes_of(cells: [Cell]) -> List<u8> { cells.map(cell => cell else panic("a byte is missing")) }
-
-// The first address after the row's cells and its repeats.
-pub fn Row.end(self, cells: [Cell]) -> i128 { @repeats_until else (@address + cells.size) }
 
 // How many bytes the repeat mark after this row stands for.
 pub fn Row.repeat_size(self) -> i128 { (@repeats_until else return 0) - @printed_end() }
@@ -236,6 +243,28 @@ pub fn outline(entries: [Entry], base: Base, columns: Columns) -> Outline {
   outline
 }
 
+// The first address that the dump mentions, and the one after its last.
+pub fn Outline.span(self, order: ByteOrder) -> (Address, Address) {
+  claim every address: Int { (result.0 <= address < result.1) == @spans(address, order) }
+  claim every row in @rows { result.0 <= row.address and row.end(order) <= result.1 }
+
+  var start = @stated_start, end = @stated_end
+  for at, row in @rows {
+    invariant start <= @stated_start and @stated_end <= end
+    invariant every earlier in @rows[..at] {
+      start <= earlier.address and earlier.end(order) <= end
+    }
+
+    invariant start == @stated_start or any other in @rows { other.address == start }
+    invariant end == @stated_end or any other in @rows { other.end(order) == end }
+
+    start = min(start, row.address)
+    end = max(end, row.repeats_until else (row.address + row.size(order)))
+  }
+
+  (start, end)
+}
+
 // A row with no offset follows on from the one before it.
 fn Outline.add_row(edit self, line: Int, offset: Offset?, body: Body) -> Bool {
   from body
@@ -318,6 +347,17 @@ pub spec fn Row.has_piece(self, cells: [Cell], piece: Piece) -> Bool {
   every address: Int {
     if piece.covers(address) { piece.byte_at(address) == @byte_at(cells, address) }
   }
+}
+
+spec fn Row.end(self, order: ByteOrder) -> Int {
+  @repeats_until else (@address + @content(order).size)
+}
+
+// Whether the dump has a row or a lone offset at or before this address, and another that's past
+// it.
+pub spec fn Outline.spans(self, address: Int, order: ByteOrder) -> Bool {
+  (@stated_start <= address or any row in @rows { row.address <= address })
+    and (address < @stated_end or any row in @rows { address < row.end(order) })
 }
 
 spec fn offset_of(entry: Entry, base: Base) -> u64? { (try entry.offset()).value(base.radix) }

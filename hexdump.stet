@@ -9,12 +9,12 @@ import system
 import ./context { mark_doubtful_lines }
 import ./entries { classify, steps_between }
 import ./finding
-import ./image { any_gap_has, any_run_has, any_run_says, are_apart, gaps_between }
+import ./image { any_gap_has, any_run_has, any_run_says, are_apart, gaps_between, total_size }
 import ./lines { tidy_lines }
 import ./notation { Notation, find_notation }
 import ./offsets { Step, find_base }
 import ./preview
-import ./rows { Outline, Row, any_row_says, lay_out, outline }
+import ./rows { Outline, Row, any_row_says, expanded_size, lay_out, outline }
 import ./survey { survey }
 
 pub type Address = image.Address
@@ -142,6 +142,8 @@ pub fn read(
   hints: Hints = Hints {},
   max_bytes: Size = system.default_decode_limit,
 ) -> Dump fails ReadError {
+  claim if succeeds { total_size(result.runs) <= max_bytes }
+
   lines = tidy_lines(text)
   found = survey(lines, hints.has_offsets, hints.has_preview) else fail :no_dump
   group_size = found.columns.group.size
@@ -204,6 +206,7 @@ fn recover(placed: Outline, notation: Notation, layout: Layout, guess: Doubt?) -
   }
 
   claim every line in placed.unread_lines { result.unread_lines.has(line) }
+  claim total_size(result.runs) <= expanded_size(placed.rows, notation.order.value())
   claim result.layout == layout and result.guess == guess
 
   order = notation.order.value()

@@ -26,6 +26,7 @@ pub fn Run.end(self) -> Address { @address + @bytes.size }
 pub fn assemble(pieces: [Piece]) -> Image {
   require every i in 1..pieces.size { pieces[i - 1].address <= pieces[i].address }
   claim are_apart(result.runs)
+  claim total_size(result.runs) <= pieces.sum(piece => piece.size)
 
   // No byte is made up, and no address is lost.
   claim every run in result.runs {
@@ -60,6 +61,7 @@ pub fn assemble(pieces: [Piece]) -> Image {
   var runs = List<Run>(), conflicts = List<Conflict>()
   for at, piece in pieces {
     invariant are_apart(runs)
+    invariant total_size(runs) <= pieces[..at].sum(earlier => earlier.size)
     invariant if runs.size > 0 {
       at > 0 and runs[runs.size - 1].address <= pieces[at - 1].address
     }
@@ -93,7 +95,10 @@ pub fn assemble(pieces: [Piece]) -> Image {
 
     if runs[runs.size - 1].lay(piece) is some(address) {
       conflicts.push(Conflict { line: piece.line, address })
+      prove conflicts[conflicts.size - 1].describes(piece, pieces)
     }
+
+    prove piece.is_kept_or_reported(pieces, conflicts)
   }
 
   Image { runs, conflicts }
@@ -206,6 +211,8 @@ spec fn Conflict.describes(self, piece: Piece, pieces: [Piece]) -> Bool {
 spec fn Run.spans(self, piece: Piece) -> Bool {
   @address <= piece.address and piece.address + piece.size <= @address + @bytes.size
 }
+
+pub spec fn total_size(runs: [Run]) -> Int { runs.sum(run => run.bytes.size) }
 
 pub spec fn any_run_has(runs: [Run], address: Int) -> Bool {
   any run in runs { run.address <= address < run.address + run.bytes.size }

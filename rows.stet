@@ -3,6 +3,7 @@ import ./columns { Body, Columns }
 import ./entries { Entry }
 import ./image {
   Address, Image, Piece, address_space, any_run_has, any_run_says, are_apart, assemble, first_byte,
+  total_size,
 }
 import ./lines { Offset }
 import ./offsets { Base }
@@ -55,6 +56,8 @@ pub fn ends_in_zeros(cells: [Cell], count: Size) -> Bool {
 pub fn Row.pieces(self, cells: [Cell]) -> List<Piece> {
   require cells.size <= @printed.size
 
+  claim result.sum(piece => piece.size) <= cells.size + @repeat_size()
+
   // The pieces say just what the row does.
   claim every piece in result { piece.line == @line and @has_piece(cells, piece) }
   claim every address: Int {
@@ -74,6 +77,7 @@ pub fn Row.pieces(self, cells: [Cell]) -> List<Piece> {
 
   var pieces = List<Piece>(), start = 0
   while start < cells.size {
+    invariant pieces.sum(piece => piece.size) <= min(start, cells.size)
     invariant every piece in pieces { piece.line == @line and @has_piece(cells, piece) }
     invariant every address in @address..@address + min(start, cells.size) {
       if cells[address - @address] is not none {
@@ -106,6 +110,7 @@ pub fn Row.repeat_size(self) -> i128 { (@repeats_until else return 0) - @printed
 // Puts the rows' bytes at their addresses.
 pub fn lay_out(rows: [Row], order: ByteOrder) -> Image {
   claim are_apart(result.runs)
+  claim total_size(result.runs) <= expanded_size(rows, order)
 
   // No byte is made up.
   claim every address: Int, byte: u8 {
@@ -137,6 +142,7 @@ pub fn lay_out(rows: [Row], order: ByteOrder) -> Image {
 }
 
 fn sorted_pieces(rows: [Row], order: ByteOrder) -> List<Piece> {
+  claim result.sum(piece => piece.size) <= expanded_size(rows, order)
   claim every piece in result {
     any row in rows { row.has_piece(row.content(order), piece) }
   }
@@ -151,6 +157,7 @@ fn sorted_pieces(rows: [Row], order: ByteOrder) -> List<Piece> {
 
   var pieces = List<Piece>()
   for at, row in rows {
+    invariant pieces.sum(piece => piece.size) <= expanded_size(rows[..at], order)
     invariant every piece in pieces {
       any earlier in rows { earlier.has_piece(earlier.content(order), piece) }
     }
@@ -358,6 +365,10 @@ spec fn Row.end(self, order: ByteOrder) -> Int {
 pub spec fn Outline.spans(self, address: Int, order: ByteOrder) -> Bool {
   (@stated_start <= address or any row in @rows { row.address <= address })
     and (address < @stated_end or any row in @rows { address < row.end(order) })
+}
+
+pub spec fn expanded_size(rows: [Row], order: ByteOrder) -> Int {
+  rows.sum(row => row.content(order).size + row.repeat_size())
 }
 
 spec fn offset_of(entry: Entry, base: Base) -> u64? { (try entry.offset()).value(base.radix) }

@@ -144,3 +144,13 @@ test "a lost row is a gap of just its addresses" (any_format: Format, sample: Sa
   expect dump.runs
     == [run(0, bytes[..start]), run(end, bytes[end..])].filter(left => not left.bytes.is_empty())
 }
+
+test "max_bytes admits a dump of just that size, and no larger" (
+  format: Format,
+  chunks: List<Chunk>,
+) {
+  bytes = format.opening() + bytes_of(chunks)
+  text = paste(format.lines(0, bytes))
+  expect read(text, format.needed_hints(), bytes.size).bytes() == bytes
+  expect read(text, format.needed_hints(), bytes.size - 1) fails :too_large(_)
+}

@@ -11,7 +11,7 @@ import ./entries { classify, steps_between }
 import ./finding
 import ./image { any_gap_has, any_run_has, any_run_says, are_apart, gaps_between, total_size }
 import ./lines { tidy_lines }
-import ./notation { Notation, find_notation }
+import ./notation { Notation, find_notation, is_fairly_marked }
 import ./offsets { Step, find_base }
 import ./preview
 import ./rows { Outline, Row, any_row_says, expanded_size, lay_out, outline }
@@ -66,6 +66,9 @@ pub type Dump {
 }
   claim are_apart(@runs)
   claim if @gaps.size == 0 { @runs.size == 1 }
+  claim if @layout.has_offsets is :assumed(_) or @layout.has_preview is :assumed(_) {
+    @guess is not none
+  }
 
   // No address is both recovered and missing, and none between two runs goes unreported.
   claim every address: Int {
@@ -144,6 +147,12 @@ pub fn read(
 ) -> Dump fails ReadError {
   claim if succeeds { total_size(result.runs) <= max_bytes }
 
+  // The layout has the byte order that the rows are read in, marked as the evidence warrants.
+  claim before recover(placed, notation, layout, _) {
+    is_fairly_marked(notation.order, placed.rows, hints.byte_order)
+      and layout.byte_order == if layout.group_size > 1 { some(notation.order) } else { none }
+  }
+
   lines = tidy_lines(text)
   found = survey(lines, hints.has_offsets, hints.has_preview) else fail :no_dump
   group_size = found.columns.group.size
@@ -166,7 +175,7 @@ pub fn read(
     byte_order: if group_size > 1 { notation.order } else { none },
   }
 
-  recover(placed, notation, layout, first_guess(layout, placed.rows, steps))
+  recover(placed, notation, layout, steps)
 }
 
 // Overlooks a base that would only move the whole dump, and an order in which no group would
@@ -187,7 +196,7 @@ fn first_guess(layout: Layout, rows: [Row], steps: [Step]) -> Doubt? {
 }
 
 // Checks each row against its preview, and lays the rows out by address.
-fn recover(placed: Outline, notation: Notation, layout: Layout, guess: Doubt?) -> Dump {
+fn recover(placed: Outline, notation: Notation, layout: Layout, steps: [Step]) -> Dump {
   require placed.rows.size > 0
 
   // Every address that the dump spans is in a run or a gap, even before the first run or after the
@@ -205,9 +214,15 @@ fn recover(placed: Outline, notation: Notation, layout: Layout, guess: Doubt?) -
     }
   }
 
+  // bytes() refuses an assumed order, unless the other would give the same rows.
+  claim if layout.byte_order is some(:assumed(_)) and result.guess is none {
+    every row in placed.rows { row.content(:big) == row.content(:little) }
+  }
+
+  claim are_mismatches_of(result.mismatches, placed.rows, notation, layout.has_preview.value())
   claim every line in placed.unread_lines { result.unread_lines.has(line) }
   claim total_size(result.runs) <= expanded_size(placed.rows, notation.order.value())
-  claim result.layout == layout and result.guess == guess
+  claim result.layout == layout
 
   order = notation.order.value()
   var unread_lines = copy placed.unread_lines
@@ -234,7 +249,7 @@ fn recover(placed: Outline, notation: Notation, layout: Layout, guess: Doubt?) -
     conflicts: memory.conflicts,
     unread_lines: unread_lines.sorted(),
     ignored_lines: placed.ignored_lines,
-    guess,
+    guess: first_guess(layout, placed.rows, steps),
   }
 }
 
@@ -247,4 +262,22 @@ fn find_mismatches(rows: [Row], notation: Notation, has_preview: Bool) -> List<M
 
     Mismatch { line: row.line, address: row.address }
   })
+}
+
+// Each row that disagrees with its preview is listed, and no other.
+spec fn are_mismatches_of(
+  mismatches: [Mismatch],
+  rows: [Row],
+  notation: Notation,
+  has_preview: Bool,
+) -> Bool {
+  every line: Int, address: Int {
+    (any mismatch in mismatches { mismatch.line == line and mismatch.address == address })
+      == any row in rows {
+        row.line == line
+          and row.address == address
+          and (has_preview or row.preview.size > 0)
+          and not notation.style.agrees(row.content(notation.order.value()), row.preview)
+      }
+  }
 }

@@ -45,6 +45,18 @@ spec fn mirrored(at: Int, group_size: Int, row_size: Int) -> Int {
   min(start + group_size, row_size) - 1 - (at - start)
 }
 
+pub proof fn reordering_keeps_cells(printed: [Cell], group_size: Int) {
+  require group_size > 0
+  claim every cell in printed { reordered(printed, group_size, :little).has(cell) }
+  claim every cell in reordered(printed, group_size, :little) { printed.has(cell) }
+
+  prove every i in 0..printed.size {
+    reordered(printed, group_size, :little)[mirrored(i, group_size, printed.size)] == printed[i]
+  } by {
+    prove mirrored(i, group_size, printed.size) / group_size == i / group_size
+  }
+}
+
 // What a tool prints around its preview.
 pub table Frame | opener: Str | closer: Str {
   bare          | ""          | ""
@@ -77,9 +89,24 @@ pub fn Style.hides(self, cell: Cell) -> Bool { cell is some(' ') and not @has_do
 // Whether a preview shows these cells. Pasting often trims spaces or squeezes them together, so a
 // run of blanks may be of any length, and those at either end may be gone.
 pub fn Style.agrees(self, cells: [Cell], preview: [u8]) -> Bool {
+  // A missing preview agrees only with a row of spaces.
+  claim if preview.size == 0 {
+    result == (@frame == :bare and every cell in cells { @hides(cell) })
+  }
+
+  // Blanks aside, a preview that agrees has the right character for each cell, and no others.
+  claim if result {
+    @unframed(preview) is some(text) and @spells(cells, text.trim())
+  }
+
   shown = (@unframed(preview) else return false).trim()
   var at = 0, needs_blank = false
   for i, cell in cells {
+    invariant at <= shown.size and @spells(cells[..i], shown[..at])
+    invariant if shown.size == 0 {
+      every earlier in cells[..i] { @hides(earlier) }
+    }
+
     if @hides(cell) {
       needs_blank = at > 0
       continue
@@ -89,6 +116,8 @@ pub fn Style.agrees(self, cells: [Cell], preview: [u8]) -> Bool {
     has_blank = next > at
     if has_blank != needs_blank and not (has_blank and i % block_size == 0) { return false }
     if next == shown.size or not can_show(cell, shown[next]) { return false }
+    prove visible(shown[at..next]).size == 0
+    prove visible(shown[..next + 1]) == visible(shown[..at]) + [shown[next]]
     at = next + 1
     needs_blank = false
   }
@@ -104,5 +133,23 @@ fn can_show(cell: Cell, character: u8) -> Bool {
     some('!'..='~') => cell == character
     some(' ') => character == '.'
     some(_) => character == '.' or character == other_character
+  }
+}
+
+spec fn visible(text: [u8]) -> [u8] {
+  text.filter(character => character != ' ' and character != '\t')
+}
+
+spec fn Style.spells(self, cells: [Cell], text: [u8]) -> Bool {
+  drawn = cells.filter(cell => cell is not some(' ') or @has_dot_for_space)
+  characters = visible(text)
+  drawn.size == characters.size and every i in 0..drawn.size {
+    if drawn[i] is some(byte) {
+      if 0x21 <= byte <= 0x7e {
+        characters[i] == byte
+      } else {
+        characters[i] == '.' or characters[i] >= 0x80
+      }
+    }
   }
 }

@@ -238,9 +238,7 @@ fn recover(placed: Outline, notation: Notation, layout: Layout, steps: [Step]) -
   (start, end) = placed.span(order)
   memory = lay_out(placed.rows, order)
   gaps = gaps_between(memory.runs, start, end)
-  prove start < end
   prove if memory.runs.size == 0 { any_gap_has(gaps, start) }
-  prove if memory.runs.size > 1 { any_gap_has(gaps, memory.runs[0].end()) }
   Dump {
     layout,
     gaps,

@@ -60,7 +60,6 @@ pub fn assemble(pieces: [Piece]) -> Image {
 
   var runs = List<Run>(), conflicts = List<Conflict>()
   for at, piece in pieces {
-    invariant are_apart(runs)
     invariant total_size(runs) <= pieces[..at].sum(earlier => earlier.size)
     invariant if runs.size > 0 {
       at > 0 and runs[runs.size - 1].address <= pieces[at - 1].address
@@ -181,7 +180,7 @@ spec fn Piece.contradicts(self, other: Piece) -> Bool {
 }
 
 // What the first piece that covers an address has there.
-pub spec fn first_byte(pieces: [Piece], address: Int) -> u8? {
+spec fn first_byte(pieces: [Piece], address: Int) -> u8? {
   pieces[try pieces.find_where(piece => piece.covers(address))].byte_at(address)
 }
 

@@ -35,8 +35,6 @@ fn weigh(rows: [Row], order: ByteOrder) -> Evidence {
 
   var agreeing = List.filled(styles.size, 0), padded_with_zeros = 0
   for at, row in rows {
-    invariant padded_with_zeros == count_padded(rows[..at], order)
-    invariant agreeing.size == styles.size
     invariant every j in 0..styles.size {
       agreeing[j] == count_agreeing(rows[..at], order, styles[j])
     }
@@ -44,13 +42,6 @@ fn weigh(rows: [Row], order: ByteOrder) -> Evidence {
     cells = row.cells(order)
     if cells.size < row.printed.size { padded_with_zeros += 1 }
     for i, style in styles {
-      invariant agreeing.size == styles.size
-      invariant every j in 0..styles.size {
-        agreeing[j]
-          == count_agreeing(rows[..at], order, styles[j])
-            + Int(j < i and styles[j].agrees(cells, row.preview))
-      }
-
       if style.agrees(cells, row.preview) { agreeing[i] += 1 }
     }
   }

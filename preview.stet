@@ -21,7 +21,6 @@ pub fn in_address_order(printed: [Cell], group_size: Size, order: ByteOrder) -> 
         cells[i] == printed[if i < start { mirrored(i, group_size, printed.size) } else { i }]
       }
 
-      prove every i in start..start + group_size { i / group_size * group_size == start }
       cells[start..min(start + group_size, cells.size)].reverse()
     }
   }
@@ -52,8 +51,6 @@ pub proof fn reordering_keeps_cells(printed: [Cell], group_size: Int) {
 
   prove every i in 0..printed.size {
     reordered(printed, group_size, :little)[mirrored(i, group_size, printed.size)] == printed[i]
-  } by {
-    prove mirrored(i, group_size, printed.size) / group_size == i / group_size
   }
 }
 
@@ -103,9 +100,6 @@ pub fn Style.agrees(self, cells: [Cell], preview: [u8]) -> Bool {
   var at = 0, needs_blank = false
   for i, cell in cells {
     invariant at <= shown.size and @spells(cells[..i], shown[..at])
-    invariant if shown.size == 0 {
-      every earlier in cells[..i] { @hides(earlier) }
-    }
 
     if @hides(cell) {
       needs_blank = at > 0

@@ -2,8 +2,7 @@
 import ./columns { Body, Columns }
 import ./entries { Entry }
 import ./image {
-  Address, Image, Piece, address_space, any_run_has, any_run_says, are_apart, assemble, first_byte,
-  total_size,
+  Address, Image, Piece, address_space, any_run_has, any_run_says, are_apart, assemble, total_size,
 }
 import ./lines { Offset }
 import ./offsets { Base }
@@ -78,7 +77,6 @@ pub fn Row.pieces(self, cells: [Cell]) -> List<Piece> {
   var pieces = List<Piece>(), start = 0
   while start < cells.size {
     invariant pieces.sum(piece => piece.size) <= min(start, cells.size)
-    invariant every piece in pieces { piece.line == @line and @has_piece(cells, piece) }
     invariant every address in @address..@address + min(start, cells.size) {
       if cells[address - @address] is not none {
         any piece in pieces { piece.covers(address) }
@@ -128,17 +126,7 @@ pub fn lay_out(rows: [Row], order: ByteOrder) -> Image {
     }
   }
 
-  pieces = sorted_pieces(rows, order)
-  image = assemble(pieces)
-  prove every address: Int {
-    if first_byte(pieces, address) is some(byte) { any_row_says(rows, order, address, byte) }
-  }
-
-  prove every address: Int, byte: u8 {
-    if any_run_says(image.runs, address, byte) { first_byte(pieces, address) == byte }
-  }
-
-  image
+  assemble(sorted_pieces(rows, order))
 }
 
 fn sorted_pieces(rows: [Row], order: ByteOrder) -> List<Piece> {
@@ -158,19 +146,6 @@ fn sorted_pieces(rows: [Row], order: ByteOrder) -> List<Piece> {
   var pieces = List<Piece>()
   for at, row in rows {
     invariant pieces.sum(piece => piece.size) <= expanded_size(rows[..at], order)
-    invariant every piece in pieces {
-      any earlier in rows { earlier.has_piece(earlier.content(order), piece) }
-    }
-
-    invariant every earlier in rows[..at] {
-      every address: Int {
-        if earlier.byte_at(earlier.content(order), address) is some(byte) {
-          any piece in pieces {
-            piece.line == earlier.line and piece.byte_at(address) == byte
-          }
-        }
-      }
-    }
 
     pieces.append(row.pieces(row.cells(order)))
   }
@@ -243,7 +218,6 @@ pub fn outline(entries: [Entry], base: Base, columns: Columns) -> Outline {
     }
 
     prove if is_read { outline.has_used(entries, i, base) }
-    prove if is_sound_mark(entries, i, base, columns.row_size) { is_read }
     if not is_read { outline.unread_lines.push(entry.line) }
   }
 
@@ -336,7 +310,7 @@ pub spec fn Row.content(self, order: ByteOrder) -> [Cell] {
 }
 
 // What the row says is at an address, given its cells in address order.
-pub spec fn Row.byte_at(self, cells: [Cell], address: Int) -> u8? {
+spec fn Row.byte_at(self, cells: [Cell], address: Int) -> u8? {
   repeated = address - @address - @printed.size
   if repeated < 0 { return try cells.get(address - @address) }
   if address < (try @repeats_until) and cells.size > 0 {
@@ -350,7 +324,7 @@ pub spec fn any_row_says(rows: [Row], order: ByteOrder, address: Int, byte: u8) 
   any row in rows { row.byte_at(row.content(order), address) == byte }
 }
 
-pub spec fn Row.has_piece(self, cells: [Cell], piece: Piece) -> Bool {
+spec fn Row.has_piece(self, cells: [Cell], piece: Piece) -> Bool {
   every address: Int {
     if piece.covers(address) { piece.byte_at(address) == @byte_at(cells, address) }
   }

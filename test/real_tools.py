@@ -27,12 +27,15 @@ def sample(rng):
     return b"".join(parts)
 
 
-def check(demo, path, command, data, squeeze=False):
+def check(demo, path, command, data, squeeze=False, quote=False):
     with open(path, "wb") as file:
         file.write(data)
     dump = subprocess.run(command.split() + [path], check=True, capture_output=True).stdout
     if squeeze:
         dump = b"\n".join(b" ".join(line.split()) for line in dump.splitlines())
+    if quote:
+        quoted = b"".join(b"> " + line + b"\n" for line in dump.splitlines())
+        dump = b"Ann wrote:\n> ```\n" + quoted + b"> ```\n\nThanks,\nEd\n"
     result = subprocess.run([demo, "--bytes"], input=dump, capture_output=True)
     if result.returncode != 0 or result.stdout != data:
         sys.exit(f"{command} wasn't read back: {result.stderr.decode()}\n{dump[-2000:].decode()}")
@@ -46,7 +49,7 @@ def main():
         subprocess.run(["stet", "build", "demo/main.stet", "-o", demo], check=True)
         for command in commands:
             for attempt in range(20):
-                check(demo, path, command, sample(rng), squeeze=attempt % 2 == 1)
+                check(demo, path, command, sample(rng), squeeze=attempt % 2 == 1, quote=attempt >= 10)
         check(demo, path, "od -tx1z", rng.randbytes(4 << 20) + bytes(64 << 20) + b"end")
 
 

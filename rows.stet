@@ -164,6 +164,8 @@ pub data Outline {
   // row may be all that's left of another.
   stated_start: Address = address_space,
   stated_end: Address = 0,
+  // The address of the highest row since the last of those.
+  highest_row: Address? = none,
   unread_lines: List<Int> = [],
   ignored_lines: List<Int> = [],
 }
@@ -265,13 +267,15 @@ fn Outline.add_row(edit self, line: Int, offset: Offset?, body: Body) -> Bool {
     preview: body.preview,
   })
 
+  @highest_row = max(@highest_row else 0, address)
   true
 }
 
-// Refuses an offset that says the dump ends before the last group of its last row, or before the
-// end of that row's repeats.
+// Refuses an offset that says the dump ends before one of its rows, before the last group of its
+// last row, or before the end of that row's repeats.
 fn Outline.add_end(edit self, line: Int, offset: Offset) -> Bool {
   end = i128(offset.value(@base.radix) else return false)
+  if @highest_row is some(address) and end <= address { return false }
   if edit @rows.last() is some(row) and end < (row.repeats_until else row.printed_end()) {
     excess = row.printed_end() - end
     is_closed = row.padding is not none or row.repeats_until is not none
@@ -279,6 +283,7 @@ fn Outline.add_end(edit self, line: Int, offset: Offset) -> Bool {
     row.padding = Padding { size: Int(excess), end_line: line }
   }
 
+  @highest_row = none
   @stated_start = min(@stated_start, end)
   @stated_end = max(@stated_end, end)
   true

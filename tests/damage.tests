@@ -80,6 +80,11 @@ test "an end offset that the data runs past is unread" {
   expect dump.runs == [run(0, "abcdef")] and dump.unread_lines == [3]
 }
 
+test "so is one that an earlier row lies past" {
+  expect read("06: 61 62  ab\n02: 63 64  cd\n04: 65 66  ef\n06:").unread_lines == [4]
+  expect is_only(read("02: 63 64  cd\n04:\n00: 61 62  ab\n02:"), 0, "abcd")
+}
+
 test "a row can reach the last address, but can't go past it" {
   dump = read("fffffffffffffffe: 61 62  ab\nffffffffffffffff: 62 63  bc")
   expect dump.runs == [run(0xffff_ffff_ffff_fffe, "ab")] and dump.unread_lines == [2]

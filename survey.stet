@@ -50,10 +50,8 @@ fn poll_with_offsets(lines: [List<u8>], given_preview: Bool?) -> Poll {
     stretch = Stretch.read(body) else continue
     steps = steps_to_next(offset, lines[i + 1..], stretch.shape.size)
     vote = judge(stretch, steps, given_preview) else continue
-    poll.add(offset, stretch, vote)
+    poll.add(offset, stretch, vote, steps.has(vote.cut.cell_count))
     if could_be_a_byte(offset, stretch) { poll.rows_led_by_a_byte += 1 }
-    is_sound = vote.preview_agrees or vote.cut.rest_visible == 0
-    if is_sound and steps.has(vote.cut.cell_count) { poll.rows_in_step += 1 }
     if steps.any(step => step <= 0) { poll.is_rising = false }
     if not (line[0] == '0' or body.starts_with("  ")) { poll.looks_like_offsets = false }
   }
@@ -105,6 +103,8 @@ fn compare(numbered: Poll, bare: Poll) -> Finding<Bool> {
   other_merit = (bare.checks_passed(), bare.explained)
   if merit == other_merit {
     :assumed(numbered.is_rising and numbered.looks_like_offsets)
+  } else if numbered.rests_on_one_step() and other_merit == (0, numbered.explained) {
+    :assumed(true)
   } else {
     :inferred(merit > other_merit)
   }
@@ -197,6 +197,8 @@ data Tally {
   // How many of the previews have more than one blank before them.
   wide_gutters: Int = 0,
   has_agreeing_row: Bool = false,
+  // Whether a preview or an offset leaves no doubt about where one of the rows stops.
+  is_confirmed: Bool = false,
   min_offset_digits: Size,
 }
 
@@ -204,7 +206,6 @@ data Tally {
 data Poll {
   given_preview: Bool?,
   tallies: Map<Candidate, Tally> = Map(),
-  has_sure_preview: Bool = false,
   rows: Int = 0,
   rows_that_agree: Int = 0,
   rows_in_step: Int = 0,
@@ -218,7 +219,7 @@ data Poll {
   rows_led_by_a_byte: Int = 0,
 }
 
-fn Poll.add(edit self, offset: Offset?, stretch: Stretch, vote: Vote) {
+fn Poll.add(edit self, offset: Offset?, stretch: Stretch, vote: Vote, is_in_step: Bool = false) {
   cut = vote.cut
   slots = stretch.groups[..cut.group_count]
   candidate = Candidate {
@@ -247,7 +248,8 @@ fn Poll.add(edit self, offset: Offset?, stretch: Stretch, vote: Vote) {
     tally.has_agreeing_row = true
   }
 
-  if cut.rest_visible > 0 and not vote.is_doubtful { @has_sure_preview = true }
+  if is_in_step and (vote.preview_agrees or cut.rest_visible == 0) { @rows_in_step += 1 }
+  if (is_in_step or cut.rest_visible > 0) and not vote.is_doubtful { tally.is_confirmed = true }
 }
 
 // A few steps in a long dump will fit by chance, so they count only if most of them do, and a
@@ -255,6 +257,11 @@ fn Poll.add(edit self, offset: Offset?, stretch: Stretch, vote: Vote) {
 fn Poll.checks_passed(self) -> Int {
   steps_count = 2 * @rows_in_step >= @rows - 1 and (@is_rising or @rows_in_step > 1)
   @rows_that_agree + if steps_count { @rows_in_step } else { 0 }
+}
+
+// Two groups of text can be just a row apart, as 2020 and 2026 are.
+fn Poll.rests_on_one_step(self) -> Bool {
+  @rows_in_step == 1 and @rows_that_agree == 0 and not @looks_like_offsets
 }
 
 // A row's vote weighs as much as its bytes, up to those of a full row. A preview that agrees is no
@@ -269,7 +276,8 @@ fn Poll.preview_finding(self, row_size: Size) -> Finding<Bool> {
   }
 
   value = in_favor > 0 and in_favor >= against
-  if value and not @has_sure_preview { :assumed(value) } else { :inferred(value) }
+  is_sure = @tallies.any((_, tally) => tally.with_preview > 0 and tally.is_confirmed)
+  if value and not is_sure { :assumed(value) } else { :inferred(value) }
 }
 
 fn Poll.result(self, has_offsets: Finding<Bool>) -> Survey? {

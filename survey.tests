@@ -45,3 +45,8 @@ test "a short group on the right of its slot isn't set apart as a preview" {
 test "offsets that fit both readings of a row, in different bases, settle neither" {
   expect surveyed("40: 20 20 34 35 20 31 37 20 45 17\n50:") == (1, 8, :assumed(true))
 }
+
+test "another row can settle it" {
+  expect surveyed("40: 20 20 34 35 20 31 37 20 45 17\n50:{" 20".repeat(8)}\n60:")
+    == (1, 8, with_preview)
+}

@@ -13,8 +13,9 @@ fn may_assume(doubt: Doubt, format: Format, bytes: [u8]) -> Bool {
   has_frame = format.preview is :barred | :angled
   starts_blank = bytes.first_items(format.row_size.bytes).all(byte => byte == ' ')
   match doubt {
-    // In "2000 20  |.  |", the dot could also show the space, as it would in tcpdump.
-    :assumed_offsets => not has_steps and (not has_frame or rows.size == 1)
+    // In "2000 20  |.  |", the dot could also show the space, as it would in tcpdump. And a preview
+    // doesn't show whether it covers a first column of spaces.
+    :assumed_offsets => not has_steps and (not has_frame or rows.size == 1 or bytes[0] == ' ')
     :assumed_preview => not has_frame and (not has_steps or starts_blank)
     :assumed_base => not has_steps and format.offsets != :absent
     :assumed_byte_order => format.group_size != :one and not format.shows_order_of(bytes)

@@ -39,6 +39,7 @@ test "a repeat mark has no offset to fill up to, so it's unread" {
 test "data that keeps in step or spells its own preview by chance isn't taken for offsets" {
   threes = "{"20 ".repeat(7)}33 33 20 20 20 33 33 33 33\n33"
   expect read("00{" 20".repeat(15)}\n".repeat(2) + threes).layout.has_offsets == :inferred(false)
+  expect read("2020 2020 2020 2020\n2026 26").bytes() fails :assumed_offsets
   expect read("3333 3333\n3333 3333\n3335 6363").layout.has_offsets == :assumed(false)
   expect read("{"00000000 ".repeat(8)}\n{each("20", "00000020")}").bytes() fails :assumed_offsets
 }

@@ -178,6 +178,9 @@ pub fn outline(entries: [Entry], base: Base, columns: Columns) -> Outline {
     result.unread_lines.has(entry.line) or result.has_used(entries, i, base)
   }
 
+  // Nor is a row or an offset made up.
+  claim result.comes_from(entries, base)
+
   // A row is repeated only if a mark follows it directly, and only up to the offset after that.
   claim every row in result.rows { row.repeats_as_marked(entries, base, columns.row_size) }
 
@@ -188,6 +191,7 @@ pub fn outline(entries: [Entry], base: Base, columns: Columns) -> Outline {
 
   var outline = Outline { base, group_size: columns.group.size, row_size: columns.row_size }
   for i, entry in entries {
+    invariant outline.comes_from(entries, base)
     invariant outline.base == base and outline.row_size == columns.row_size
     invariant every row in outline.rows { row.repeats_as_marked(entries, base, columns.row_size) }
     invariant every j in 0..i - 1 { entries[j].line < entries[i - 1].line }
@@ -394,6 +398,20 @@ spec fn Row.comes_from(self, entry: Entry, base: Base) -> Bool {
     and @preview == body.preview
     and (offset is none
       or offset_of(entry, base) is some(start) and @address == start + body.indent)
+}
+
+spec fn has_lone_offset(entries: [Entry], address: Int, base: Base) -> Bool {
+  any entry in entries {
+    entry.kind is :end(_) and offset_of(entry, base) is some(offset) and offset == address
+  }
+}
+
+spec fn Outline.comes_from(self, entries: [Entry], base: Base) -> Bool {
+  (@stated_start == address_space or has_lone_offset(entries, @stated_start, base))
+    and (@stated_end == 0 or has_lone_offset(entries, @stated_end, base))
+    and every row in @rows {
+      any entry in entries { row.comes_from(entry, base) }
+    }
 }
 
 spec fn Outline.has_used(self, entries: [Entry], at: Int, base: Base) -> Bool {

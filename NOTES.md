@@ -5,6 +5,7 @@
 - What if two lines give different bytes for one address, as when two dumps are pasted together? We keep one, and report the other line as a conflict.
 - Should a `*` be filled when its row is incomplete, or when other text (such as "[snip]") stands between it and its row or the next offset? We don't fill it, since that could invent bytes. The stretch is a gap, and the mark is reported as unread.
 - Should there be a default limit on what a `*` expands to? The spec gives none, so there's none, and a three-line text can use up the memory of a caller who doesn't pass `max_bytes`.
+- With no offsets, is a line of text between two rows a comment, or does it stand for lost rows? We can't tell, so it's unread and `bytes()` fails. The runs have the rows joined.
 
 ## Rules that must always hold
 1. An undamaged dump gives me back its bytes, at their addresses, or tells me what was assumed.
@@ -19,11 +20,15 @@
 - A text has one layout, which most of its rows share. A row that's laid out differently is read by its preview if it can be, and is reported otherwise.
 - Offsets can be hexadecimal, octal or decimal, up to 64 bits. The data has to be hexadecimal, with its preview on the same line. `od -c` puts characters on a line of their own, and `od` alone prints octal words that can pass for hexadecimal, so neither is supported.
 - If the offsets fit more than one base, hexadecimal is assumed, then octal. Offsets that aren't od's seven bare digits need more evidence to count as octal or decimal.
-- A dump with no offsets starts at address 0. A `*` in one is unread, and the rows after it follow on directly.
-- An offset on its own line ends the dump. Zeros that pad the last group past it are dropped, and are evidence of the byte order. Anything else past it is kept, and the offset is unread.
+- A dump with no offsets starts at address 0. A `*` or other text between its rows is unread, and the rows after that follow on directly.
+- With no offsets, these are unread too: a line with more than half a row of digits behind a label such as `data:`; a short row that stands apart from the rest, unless its preview agrees; and any row of an odd size but a short last one, if there are at least twice as many full rows. Otherwise rows can be of any size.
+- A capitalized word, such as "Ed", isn't a row.
+- A line beside the rows that's nearly all digits, even a date or a version, is unread, since it may be what's left of a row. That doesn't apply above offset 0.
+- Several `*` together are filled only if there's one for each row. Otherwise a row was lost between them, and they're unread.
+- An offset on its own line ends the dump. Zeros that pad the last group past it are dropped, and are evidence of the byte order. Anything else past it is kept, and the offset is unread. One that comes before the first row starts the dump, and the addresses up to that row are a gap.
 - A group such as `??`, `--` or `6g`, or a blank one between two others, is a gap. The groups after it keep their addresses.
 - In a preview, an unprintable byte can be a dot or any character outside ASCII. A space is a space or a dot, whichever most rows use. How many blanks stand together isn't checked.
-- A row that lacks a preview, in a dump that has them, is a mismatch. So is a row with other text after it, in a dump that has none.
+- A row that lacks a preview, in a dump that has them, is a mismatch. So is a row with other text after it, in a dump that has none, unless that text is its preview.
 - If a row has lost its spacing and its preview disagrees too, its data is taken to stop where the rest of the line is nearest to a preview's length.
 - Rows can be out of order or repeated. In a conflict, the row that starts at the lower address is kept, and after that the earlier line. A fill, and the part of a row after a missing byte, each count as a row of their own.
 - `max_bytes` counts each row and each fill, even where they overlap.

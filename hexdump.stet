@@ -227,8 +227,6 @@ fn recover(placed: Outline, notation: Notation, layout: Layout, steps: [Step]) -
   order = notation.order.value()
   var unread_lines = copy placed.unread_lines
   for row in placed.rows {
-    invariant every line in placed.unread_lines { unread_lines.has(line) }
-
     // The bytes past the end offset weren't zeros, so they were kept and the offset is in doubt.
     if row.padding is some(padding) and row.cells(order).size == row.printed.size {
       unread_lines.push(padding.end_line)

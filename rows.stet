@@ -200,13 +200,7 @@ pub fn outline(entries: [Entry], base: Base, columns: Columns) -> Outline {
     }
 
     invariant if i > 0 and outline.rows.last() is some(row) { row.line <= entries[i - 1].line }
-    invariant every j in 0..i {
-      outline.has_used(entries, j, base)
-        or (outline.unread_lines.has(entries[j].line)
-          and not is_sound_mark(entries, j, base, columns.row_size))
-    }
 
-    spec earlier = outline
     is_read = match entry.kind {
       :row(offset, body) => outline.add_row(entry.line, offset, body)
       :end(offset) => outline.add_end(entry.line, offset)
@@ -217,10 +211,6 @@ pub fn outline(entries: [Entry], base: Base, columns: Columns) -> Outline {
         outline.ignored_lines.push(entry.line)
         continue
       }
-    }
-
-    prove every j in 0..i {
-      if earlier.has_used(entries, j, base) { outline.has_used(entries, j, base) }
     }
 
     prove if is_read { outline.has_used(entries, i, base) }

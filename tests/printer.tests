@@ -83,6 +83,12 @@ pub fn Format.row(self, address: Int, bytes: [u8], preview: Str) -> Text {
   "{line.pad_end(full_size)}  {@preview.opener}{preview}{@preview.closer}"
 }
 
+// A row whose preview stands this many blanks after its last group, however short the row is.
+pub fn Format.unpadded_row(self, address: Int, bytes: [u8], gutter: Size, preview: Str) -> Text {
+  groups = Format { ..self, preview: :absent }.row(address, bytes, "")
+  "{groups}{" ".repeat(gutter)}{@preview.opener}{preview}{@preview.closer}"
+}
+
 pub fn Format.lines(self, start: Int, bytes: [u8]) -> List<Text> {
   var lines = List<Text>()
   rows = bytes.chunks(@row_size.bytes).list()

@@ -1,5 +1,5 @@
 // Separates a line's data from its preview, once the columns of the dump are known.
-import ./groups { GroupShape, Stretch, could_show }
+import ./groups { Cut, GroupShape, Stretch, could_show }
 import ./lines { Span, blanks, find_words, is_joining_dash }
 import ./preview { Cell }
 
@@ -27,8 +27,9 @@ pub data Body {
 pub fn Columns.split(self, text: [u8]) -> Body? {
   aligned = @split_by_slots(text)
   if aligned is some((body, is_set_apart)) {
-    // The preview isn't consulted here, so nothing in it can be taken for data.
-    if is_set_apart or (body.preview.is_empty() and not @has_preview) { return body }
+    // Nothing past the slots can be taken for data here.
+    if is_set_apart { return @split_unpadded(text, body) else body }
+    if body.preview.is_empty() and not @has_preview { return body }
     if @has_preview and could_show(body.cells, @group.size, body.preview) { return body }
   }
 
@@ -40,7 +41,24 @@ pub fn Columns.split(self, text: [u8]) -> Body? {
     if @has_preview { stretch.likeliest_cut(@slots.size) } else { stretch.last_cut() }
   }
 
+  body_at(stretch, cut)
+}
+
+fn body_at(stretch: Stretch, cut: Cut) -> Body {
   Body { cells: copy stretch.cells[..cut.cell_count], preview: stretch.rest(cut) }
+}
+
+// If a short row isn't padded, its preview starts among the slots, and two blanks in it can pass
+// for the gutter. Such a line hasn't been squeezed, so its preview has one column for each byte.
+fn Columns.split_unpadded(self, text: [u8], aligned: Body) -> Body? {
+  if aligned.preview.size >= aligned.cells.size { return none }
+  stretch = try Stretch.read(text, @group)
+  cut = try stretch.agreeing_cut()
+  if aligned.preview.size < stretch.rest(cut).size <= cut.cell_count {
+    body_at(stretch, cut)
+  } else {
+    none
+  }
 }
 
 // Reads a line all of whose words, up to the end of the last slot, stand in slots. Also returns

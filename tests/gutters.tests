@@ -1,6 +1,6 @@
 // Rows whose spacing doesn't show where the data stops and the preview starts.
-import hexdump { read }
-import ./helpers { is_only }
+import hexdump { Mismatch, read }
+import ./helpers { is_only, run }
 import ./printer { Format, paste, preview_of }
 
 const two_rows = "00: 61 62 63 64 65 66 67 68 abcdefgh\n08: 61 62 63 64 65 66 67 68 abcdefgh\n"
@@ -35,4 +35,10 @@ test "a preview that follows its data directly is never read as data" (
 
     expect is_only(read(paste(lines)), 0, bytes)
   }
+}
+
+test "a preview isn't read as data to make the row agree with it" {
+  dump = read(two_rows + "10: 20 20 20 20 20 20 20 20 41 A")
+  expect dump.runs == [run(0, letters + " ".repeat(8))]
+  expect dump.bytes() fails :mismatch(Mismatch { line: 3, address: 16 })
 }

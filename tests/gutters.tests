@@ -42,3 +42,28 @@ test "a preview isn't read as data to make the row agree with it" {
   expect dump.runs == [run(0, letters + " ".repeat(8))]
   expect dump.bytes() fails :mismatch(Mismatch { line: 3, address: 16 })
 }
+
+test "no text that fits in the preview column lengthens a full row" (
+  any_format: Format,
+  gutter: Blanks,
+  start: [u8; 2],
+  extra: [u8; 8],
+) {
+  format = any_format.with_offsets().with_preview()
+  size = format.row_size.bytes
+  head = format.opening()
+  var row = start[..each(0..=2)].list()
+  row.grow_to(size, ' ')
+
+  // This is how the line would go on if the row had one more group.
+  group = extra[..format.group_size.bytes].list()
+  preview = "{group.map(byte => byte.hex(2)).join("")} {preview_of(row).trim()} {preview_of(group)}"
+  line = Format { ..format, preview: :bare }.unpadded_row(
+    head.size,
+    row,
+    gutter,
+    preview.first_bytes(size),
+  )
+  dump = read(paste(format.lines(0, head)[..8] + [line]))
+  expect dump.runs.all(found => found.end() <= head.size + size)
+}

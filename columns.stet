@@ -41,7 +41,10 @@ pub fn Columns.split(self, text: [u8]) -> Body? {
     if @has_preview { stretch.likeliest_cut(@slots.size) } else { stretch.last_cut() }
   }
 
-  body_at(stretch, cut)
+  // A row goes on past the slots only if the text there is too long to be its preview.
+  in_slots = stretch.cuts[min(cut.group_count, @slots.size) - 1]
+  could_be_preview = @has_preview and stretch.rest(in_slots).size <= @row_size
+  body_at(stretch, if could_be_preview { in_slots } else { cut })
 }
 
 fn body_at(stretch: Stretch, cut: Cut) -> Body {

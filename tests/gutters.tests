@@ -67,3 +67,10 @@ test "no text that fits in the preview column lengthens a full row" (
   dump = read(paste(format.lines(0, head)[..8] + [line]))
   expect dump.runs.all(found => found.end() <= head.size + size)
 }
+
+test "a full row keeps its data when its preview is wrong or lost" {
+  preview = each(" 2b0defg", " 2Z", "")
+  dump = read(two_rows + "10: 32 5a 30 64 65 66 67 20{preview}\n18: 21 !")
+  expect dump.runs == [run(0, letters + "2Z0defg !")]
+  expect dump.mismatches == [Mismatch { line: 3, address: 16 }]
+}

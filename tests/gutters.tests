@@ -1,7 +1,7 @@
 // Rows whose spacing doesn't show where the data stops and the preview starts.
 import hexdump { Mismatch, read }
 import ./helpers { is_only, run }
-import ./printer { Format, paste, preview_of }
+import ./printer { Chunk, Format, bytes_of, paste, preview_of }
 
 const two_rows = "00: 61 62 63 64 65 66 67 68 abcdefgh\n08: 61 62 63 64 65 66 67 68 abcdefgh\n"
 const letters = "abcdefghabcdefgh"
@@ -73,4 +73,36 @@ test "a full row keeps its data when its preview is wrong or lost" {
   dump = read(two_rows + "10: 32 5a 30 64 65 66 67 20{preview}\n18: 21 !")
   expect dump.runs == [run(0, letters + "2Z0defg !")]
   expect dump.mismatches == [Mismatch { line: 3, address: 16 }]
+}
+
+type Damage = cut_off(u8) | replaced([(u8, Blanks); 11])
+
+test "no preview changes the data of a row that has an offset after it" (
+  any_format: Format,
+  gutter: Blanks,
+  chunks: List<Chunk>,
+  damage: Damage,
+  is_squeezed: Bool,
+) {
+  format = Format { ..any_format.with_preview(), offsets: :closed }
+  head = format.opening()
+
+  // No digit shows an "x". Without one, "33 33 33" could be a good row of two bytes.
+  tail = concat(["x", bytes_of(chunks).first_items(each(format.row_size.bytes - 2, 100))])
+  row = tail.first_items(format.row_size.bytes)
+  preview: Text = match damage {
+    :cut_off(pick) => preview_of(row[..Int(pick) % row.size])
+    :replaced(words) => lookalike(format, words).first_bytes(row.size)
+  }
+
+  var lines = format.lines(0, head + tail)
+  lines[8] = format.unpadded_row(head.size, row, gutter, preview)
+  dump = read(paste(lines, is_squeezed))
+  expect dump.runs == [run(0, head + tail)] and dump.gaps == []
+  expect dump.mismatches
+    == if preview.trim() == preview_of(row).trim() {
+      []
+    } else {
+      [Mismatch { line: 9, address: head.size }]
+    }
 }

@@ -21,6 +21,8 @@ pub data Body {
   // These are in the order that they were printed.
   cells: List<Cell>,
   preview: [u8],
+  // Whether the preview disagrees, and the spacing leaves it in doubt where the data stops.
+  is_guessed: Bool = false,
 }
 
 // Returns none if the text doesn't start with a group.
@@ -28,7 +30,7 @@ pub fn Columns.split(self, text: [u8]) -> Body? {
   aligned = @split_by_slots(text)
   if aligned is some((body, is_set_apart)) {
     // Nothing past the slots can be taken for data here.
-    if is_set_apart { return @split_unpadded(text, body) else body }
+    if is_set_apart { return @check_gutter(text, body) }
     if body.preview.is_empty() and not @has_preview { return body }
     if @has_preview and could_show(body.cells, @group.size, body.preview) { return body }
   }
@@ -37,8 +39,12 @@ pub fn Columns.split(self, text: [u8]) -> Body? {
   stretch = try Stretch.read(text, @group)
   if not @has_preview and stretch.fills_line() { return Body { cells: stretch.cells, preview: [] } }
   cut = stretch.agreeing_cut() else {
-    if aligned is some((body, _)) and body.preview.is_empty() and @has_wide_gutter { return body }
-    if @has_preview { stretch.likeliest_cut(@slots.size) } else { stretch.last_cut() }
+    if not @has_preview { return body_at(stretch, stretch.last_cut()) }
+    if aligned is some((body, _)) and body.preview.is_empty() and @has_wide_gutter {
+      return Body { ..body, is_guessed: true }
+    }
+
+    return Body { ..body_at(stretch, stretch.likeliest_cut(@slots.size)), is_guessed: true }
   }
 
   // A row goes on past the slots only if the text there is too long to be its preview.
@@ -47,21 +53,36 @@ pub fn Columns.split(self, text: [u8]) -> Body? {
   body_at(stretch, if could_be_preview { in_slots } else { cut })
 }
 
+// Splits a line after the group that holds its last byte, if that's among the slots.
+pub fn Columns.split_at(self, text: [u8], size: i128) -> Body? {
+  from text
+
+  stretch = try Stretch.read(text, @group)
+  body_at(
+    stretch,
+    try stretch.cuts.first_items(@slots.size).first_where(cut => cut.cell_count >= size),
+  )
+}
+
 fn body_at(stretch: Stretch, cut: Cut) -> Body {
   Body { cells: copy stretch.cells[..cut.cell_count], preview: stretch.rest(cut) }
 }
 
 // If a short row isn't padded, its preview starts among the slots, and two blanks in it can pass
 // for the gutter. Such a line hasn't been squeezed, so its preview has one column for each byte.
-fn Columns.split_unpadded(self, text: [u8], aligned: Body) -> Body? {
-  if aligned.preview.size >= aligned.cells.size { return none }
-  stretch = try Stretch.read(text, @group)
-  cut = try stretch.agreeing_cut()
-  if aligned.preview.size < stretch.rest(cut).size <= cut.cell_count {
-    body_at(stretch, cut)
-  } else {
-    none
+fn Columns.check_gutter(self, text: [u8], take aligned: Body) -> Body {
+  size = aligned.cells.size
+  if aligned.preview.size >= size or could_show(aligned.cells, @group.size, aligned.preview) {
+    return aligned
   }
+
+  if Stretch.read(text, @group) is some(stretch)
+      and stretch.agreeing_cut() is some(cut)
+      and aligned.preview.size < stretch.rest(cut).size <= cut.cell_count {
+    return body_at(stretch, cut)
+  }
+
+  Body { ..aligned, is_guessed: size == @row_size }
 }
 
 // Reads a line all of whose words, up to the end of the last slot, stand in slots. Also returns

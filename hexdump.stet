@@ -6,7 +6,7 @@
 pub module
 
 import system
-import ./context { mark_doubtful_lines }
+import ./context { mark_doubtful_lines, settle_guesses }
 import ./entries { classify, steps_between }
 import ./finding
 import ./image { any_gap_has, any_run_has, any_run_says, are_apart, gaps_between, total_size }
@@ -161,6 +161,10 @@ pub fn read(
   first = entries.first_where(entry => entry.kind is :row(_, _)) else fail :no_dump
   steps = steps_between(entries, group_size)
   base = first.offset().map(offset => find_base(offset, steps, hints.offset_base))
+  if base is some(known) {
+    settle_guesses(edit entries, lines, found.columns, known.value())
+  }
+
   placed = outline(entries, base?.value() else :hexadecimal, found.columns)
   if placed.rows.is_empty() { fail :no_dump }
   notation = find_notation(placed.rows, hints.byte_order)

@@ -1,6 +1,7 @@
 // Undamaged dumps that have few full rows, since they show small stretches of memory.
-import hexdump { Hints, read }
+import hexdump { Hints, Run, read }
 import ./helpers { run }
+import ./printer { Chunk, Format, bytes_of, paste }
 
 test "two short stretches don't set the width of a longer one" {
   dump = read("""
@@ -16,4 +17,24 @@ test "two short stretches don't set the width of a longer one" {
 test "nor do they set the size of its groups" {
   dump = read("0x00: 61\n0x10: 62\n0x20: 6364 6566", Hints { byte_order: :big })
   expect dump.runs == [run(0, "a"), run(0x10, "b"), run(0x20, "cdef")]
+}
+
+test "stretches of any sizes come back at their addresses" (
+  any_format: Format,
+  usual_size: u8,
+  other_sizes: [u8?; 4],
+  chunks: List<Chunk>,
+  is_squeezed: Bool,
+) {
+  format = any_format.with_offsets()
+  content = concat(["x", bytes_of(chunks), format.opening()])
+  var runs = List<Run>(), lines = List<Text>()
+  for i, other_size in other_sizes {
+    bytes = content[..1 + Int(other_size else usual_size) % (3 * format.row_size.bytes)]
+    runs.push(run(256 * i, bytes))
+    lines.append(format.lines(256 * i, bytes))
+  }
+
+  dump = read(paste(lines, is_squeezed), format.hints())
+  expect dump.runs == runs and dump.mismatches == [] and dump.unread_lines == []
 }

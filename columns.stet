@@ -122,7 +122,7 @@ fn Columns.split_by_slots(self, text: [u8]) -> (Body, Bool)? {
 }
 
 // A short group is set against one side of its slot, and xxd uses the right for little-endian ones.
-fn stands_in(word: Span, slot: Span) -> Bool {
+pub fn stands_in(word: Span, slot: Span) -> Bool {
   (word.start == slot.start and word.end <= slot.end)
     or (word.end == slot.end and word.start >= slot.start)
 }

@@ -1,5 +1,5 @@
 // Infers the columns of a dump. Each line that could be a row votes for the way that it's laid out.
-import ./columns { Columns }
+import ./columns { Columns, stands_in }
 import ./finding { Finding }
 import ./groups { Cut, GroupShape, Stretch }
 import ./lines { Offset, Span, leading_offset }
@@ -48,9 +48,13 @@ fn poll_with_offsets(lines: [List<u8>], given_preview: Bool?) -> Poll {
     // A number on its own suits both readings, so it counts here if it does in the other poll.
     if body.is_empty() and Stretch.read(line) is not none { poll.explained += line.size }
     stretch = Stretch.read(body) else continue
-    steps = steps_to_next(offset, lines[i + 1..], stretch.shape.size)
+    next_line: [u8] = lines[i + 1..].first_where(later => not later.is_empty()) else []
+    steps = steps_to_next(offset, next_line, stretch.shape.size)
     vote = judge(stretch, steps, given_preview) else continue
-    poll.add(offset, stretch, vote, steps.has(vote.cut.cell_count))
+    is_in_step = steps.has(vote.cut.cell_count)
+    is_before_end = leading_offset(next_line)?.end == next_line.size
+    is_full = next_line == "*" or (is_in_step and not is_before_end)
+    poll.add(offset, stretch, vote, is_in_step, is_full)
     if could_be_a_byte(offset, stretch) { poll.rows_led_by_a_byte += 1 }
     if steps.any(step => step <= 0) { poll.is_rising = false }
     if not (line[0] == '0' or body.starts_with("  ")) { poll.looks_like_offsets = false }
@@ -111,8 +115,7 @@ fn compare(numbered: Poll, bare: Poll) -> Finding<Bool> {
 }
 
 // The sizes that a row could have, given the offset on the next line and any base.
-fn steps_to_next(offset: Offset, later: [List<u8>], group_size: Size) -> List<i128> {
-  line = later.first_where(line => not line.is_empty()) else return []
+fn steps_to_next(offset: Offset, line: [u8], group_size: Size) -> List<i128> {
   next = leading_offset(line) else return []
 
   // Offsets don't get shorter, but a last group does.
@@ -188,6 +191,18 @@ data Candidate {
   row_size: Size,
 }
 
+// Whether a row that's laid out this way could be a short row of the other layout.
+fn Candidate.is_start_of(self, other: Candidate) -> Bool {
+  if @row_size >= other.row_size or @slots.size > other.slots.size { return false }
+  for i, slot in @slots {
+    if not stands_in(slot, other.slots[i]) { return false }
+  }
+
+  @has_offset_prefix == other.has_offset_prefix
+    and @has_offset_suffix == other.has_offset_suffix
+    and @group.has_prefix == other.group.has_prefix
+}
+
 // The lines that are laid out one way.
 data Tally {
   rows: Int = 0,
@@ -197,6 +212,8 @@ data Tally {
   // How many of the previews have more than one blank before them.
   wide_gutters: Int = 0,
   has_agreeing_row: Bool = false,
+  // Whether another row or a repeat mark carries straight on from one of the rows.
+  has_full_row: Bool = false,
   // Whether a preview or an offset leaves no doubt about where one of the rows stops.
   is_confirmed: Bool = false,
   min_offset_digits: Size,
@@ -219,7 +236,14 @@ data Poll {
   rows_led_by_a_byte: Int = 0,
 }
 
-fn Poll.add(edit self, offset: Offset?, stretch: Stretch, vote: Vote, is_in_step: Bool = false) {
+fn Poll.add(
+  edit self,
+  offset: Offset?,
+  stretch: Stretch,
+  vote: Vote,
+  is_in_step: Bool = false,
+  is_full: Bool = false,
+) {
   cut = vote.cut
   slots = stretch.groups[..cut.group_count]
   candidate = Candidate {
@@ -233,6 +257,7 @@ fn Poll.add(edit self, offset: Offset?, stretch: Stretch, vote: Vote, is_in_step
   digit_count = offset?.digits.size else 0
   edit tally = @tallies.get_or_insert(candidate, Tally { min_offset_digits: digit_count })
   tally.rows += 1
+  if is_full { tally.has_full_row = true }
   tally.min_offset_digits = min(tally.min_offset_digits, digit_count)
   if cut.rest_visible > 0 {
     tally.with_preview += 1
@@ -289,12 +314,22 @@ fn Poll.result(self, has_offsets: Finding<Bool>) -> Survey? {
     (entry.value.rows > 1, entry.value.rows * entry.key.row_size, entry.key.row_size)
   })
 
-  (winner, tally) = (best.key, best.value)
+  // Each stretch of memory can end in a short row, so those can outnumber the full ones. A line
+  // that's longer only because its preview passed for data isn't a fuller row.
+  fuller = entries.filter(entry => {
+    has_offsets.value()
+      and not best.value.has_full_row
+      and best.key.is_start_of(entry.key)
+      and (entry.value.without_preview == 0 or best.value.with_preview == 0)
+  })
+
+  fullest = fuller.max_by(entry => entry.key.row_size) else best
+  (winner, tally) = (fullest.key, fullest.value)
   has_preview = @preview_finding(winner.row_size)
   offset_shape = OffsetShape {
     has_prefix: winner.has_offset_prefix,
     has_suffix: winner.has_offset_suffix,
-    min_digits: tally.min_offset_digits,
+    min_digits: min(tally.min_offset_digits, best.value.min_offset_digits),
   }
 
   Survey {

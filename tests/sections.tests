@@ -1,6 +1,6 @@
 // Undamaged dumps that have few full rows, since they show small stretches of memory.
 import hexdump { Hints, Run, read }
-import ./helpers { run }
+import ./helpers { is_only, run }
 import ./printer { Chunk, Format, bytes_of, paste }
 
 test "two short stretches don't set the width of a longer one" {
@@ -37,4 +37,13 @@ test "stretches of any sizes come back at their addresses" (
 
   dump = read(paste(lines, is_squeezed), format.hints())
   expect dump.runs == runs and dump.mismatches == [] and dump.unread_lines == []
+}
+
+test "a stretch that starts partway along a row needs no full row to place it" {
+  dump = read("""
+    1000     62 63 64   bcd
+    1004  65           e
+    """)
+
+  expect is_only(dump, 0x1001, "bcde")
 }

@@ -1,7 +1,7 @@
 // Undamaged dumps that have few full rows, since they show small stretches of memory.
 import hexdump { Hints, Run, read }
 import ./helpers { is_only, run }
-import ./printer { Chunk, Format, bytes_of, paste }
+import ./printer { Chunk, Format, bytes_of, paste, preview_of }
 
 test "two short stretches don't set the width of a longer one" {
   dump = read("""
@@ -46,4 +46,27 @@ test "a stretch that starts partway along a row needs no full row to place it" {
     """)
 
   expect is_only(dump, 0x1001, "bcde")
+}
+
+test "a stretch can start at any group of a row, and end anywhere after that row" (
+  any_format: Format,
+  skipped_groups: u8,
+  extra: u8,
+  chunks: List<Chunk>,
+) {
+  format = any_format.with_offsets()
+  (size, group_size) = (format.row_size.bytes, format.group_size.bytes)
+  indent = Int(skipped_groups) * group_size % size
+  top = format.opening()[..size - indent].list()
+  rest = (bytes_of(chunks) + format.opening())[..1 + Int(extra) % (2 * size)].list()
+
+  // The skipped groups are printed as "ff", and then blanked out.
+  first_line = format.row(
+    0,
+    List.filled(indent, u8(0xff)) + top,
+    " ".repeat(indent) + preview_of(top),
+  ).replace(if format.is_upper_case { "FF" } else { "ff" }, "  ")
+
+  dump = read(paste([first_line] + format.lines(size, rest)), format.hints())
+  expect is_only(dump, indent, top + rest)
 }

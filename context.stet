@@ -1,7 +1,8 @@
 // Revises what each line was taken for, by where it stands among the rows.
-import ./columns { Columns }
+import ./columns { Body, Columns }
 import ./entries { Entry, is_convincing, starts_with_name }
-import ./lines { Offset, hex_digits }
+import ./groups { GroupShape }
+import ./lines { Offset, blanks, hex_digits }
 import ./offsets { Base, distance }
 import ./survey { Survey }
 
@@ -127,4 +128,29 @@ fn size_before(next: Entry, offset: Offset, columns: Columns, base: Base) -> i12
   if next.kind is :repeat(_) { return columns.row_size }
   size = try distance(offset, try next.offset(), base)
   if size > 0 { size } else { none }
+}
+
+// A dump that starts partway along a row may have no full row to give the columns. Then the next
+// row shows how many groups were left blank, if its offset bears that out.
+pub fn find_indents(edit entries: [Entry], lines: [List<u8>], group: GroupShape) {
+  for i in 0..entries.size - 1 {
+    :row(some(offset), body) = entries[i].kind else continue
+    :row(some(next_offset), _) = entries[i + 1].kind else continue
+    shift = data_start(lines[entries[i].line - 1], offset)
+      - data_start(lines[entries[i + 1].line - 1], next_offset)
+
+    // The next row's group may be short, and set against the right of its slot.
+    indent = (shift + group.width() - 2) / (group.width() + 1) * group.size
+    if indent > body.indent
+        and Base.all.any(base => distance(offset, next_offset, base) == indent + body.cells.size) {
+      entries[i].kind = :row(offset, Body { ..body, indent })
+    }
+  }
+}
+
+// How many columns stand between a row's offset and its first group.
+fn data_start(line: [u8], offset: Offset) -> Int {
+  body = line[offset.end..]
+  at = body.skip(0, blanks)
+  if body[at..] is ['-' | '|', ' ', ..] { body.skip(at + 1, blanks) } else { at }
 }

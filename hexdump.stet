@@ -6,7 +6,7 @@
 pub module
 
 import system
-import ./context { mark_doubtful_lines, settle_guesses }
+import ./context { find_indents, mark_doubtful_lines, settle_guesses }
 import ./entries { classify, steps_between }
 import ./finding
 import ./image { any_gap_has, any_run_has, any_run_says, are_apart, gaps_between, total_size }
@@ -158,6 +158,7 @@ pub fn read(
   group_size = found.columns.group.size
   var entries = classify(lines, found)
   mark_doubtful_lines(edit entries, lines, found)
+  find_indents(edit entries, lines, found.columns.group)
   first = entries.first_where(entry => entry.kind is :row(_, _)) else fail :no_dump
   steps = steps_between(entries, group_size)
   base = first.offset().map(offset => find_base(offset, steps, hints.offset_base))

@@ -84,6 +84,15 @@ test "gdb, with symbols and no preview" {
   expect is_only(dump, 0xffff_ffff_8100_0008, "Hello")
 }
 
+test "gdb, with demangled C++ symbols" {
+  dump = read("""
+    0x4050 <Box<int>::data>:\t0x48\t0x65\t0x6c\t0x6c\t0x6f\t0x2c\t0x20\t0x77
+    0x4058 <Box<int>::data+8>:\t0x6f\t0x72\t0x6c\t0x64\t0x21\t0x20\t0x61\t0x62
+    """)
+
+  expect is_only(dump, 0x4050, "Hello, world! ab")
+}
+
 test "a dump that starts partway along a row" {
   dump = read("""
     1000        61 62    ab

@@ -20,6 +20,20 @@ expect hex_offset("ffffffffffffffff") == 0xffff_ffff_ffff_ffff
 expect hex_offset(each("10000000000000000", "adding 12", "12:30", "2027-01-08", "0x", "```", ""))
   is none
 
+table SymbolPart | text: Str {
+  word           | "Box"
+  scope          | "::get"
+  template       | "<int, char>"
+  operator       | "operator>>"
+  signature      | "(int) const"
+  displacement   | "+12"
+}
+
+test "an offset takes in the whole of any symbol" (parts: List<SymbolPart>) {
+  label = "0x4050 <{parts.map(part => part.text).join("")}>:"
+  expect leading_offset(label + each("", "\t0x48", " 3e 3a  >:"))?.end == label.size
+}
+
 fn words_of(text: Str) -> List<Str> { find_words(text).map(word => text[word.start..word.end]) }
 
 expect words_of(" - 06 07-08 | 09\t-- 0a-  x-y") == ["06", "07", "08", "09", "--", "0a", "x-y"]

@@ -61,14 +61,23 @@ pub fn leading_offset(line: [u8]) -> Offset? {
   digits = line[start..end]
   if digits.is_empty() or digits[0] == '`' { return none }
 
-  if line[end..].starts_with(" <") and line[end..].find_bytes(">:") is some(symbol_size) {
-    end += symbol_size + 1
-  }
-
+  end += symbol_size(line[end..])
   has_suffix = line.get(end) is some(':' | '|')
   if has_suffix { end += 1 }
   if end < line.size and not blanks.has(line[end]) { return none }
   Offset { digits, has_prefix, has_suffix, end }
+}
+
+// The size of a symbol such as " <Box<int>::data+8>" that has a colon after it, or else 0.
+fn symbol_size(text: [u8]) -> Size {
+  claim result <= text.size
+
+  if not text.starts_with(" <") { return 0 }
+  for at in 0..text.size {
+    if text[at..].starts_with(">:") and not text[at..].starts_with(">::") { return at + 1 }
+  }
+
+  0
 }
 
 // Returns none if a digit doesn't belong to the radix, or the number needs more than 64 bits.

@@ -47,3 +47,7 @@ test "data that keeps in step or spells its own preview by chance isn't taken fo
 test "a short little-endian last row keeps its preview when it loses its indent" {
   expect is_only(read(" 64636261 68676665  |abcdefgh|\n     2020           |  |"), 0, "abcdefgh  ")
 }
+
+test "a first row of unreadable bytes isn't other text" {
+  expect read("-- -- -- --\n61 62 63 64\n65 66 67 68").bytes() fails :unread_line(1)
+}

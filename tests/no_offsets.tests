@@ -1,6 +1,7 @@
 // Dumps whose first column is data, which mustn't be mistaken for offsets.
 import hexdump { Hints, read }
 import ./helpers { is_only, run }
+import ./printer { Format, paste }
 
 test "bare bytes are read from address 0" {
   dump = read(each(" 48 65 6c\n 6c 6f", "48656c\n6c6f", "The reply was:\n0x48 0x65 0x6c 0x6c 0x6f"))
@@ -50,4 +51,15 @@ test "a short little-endian last row keeps its preview when it loses its indent"
 
 test "a first row of unreadable bytes isn't other text" {
   expect read("-- -- -- --\n61 62 63 64\n65 66 67 68").bytes() fails :unread_line(1)
+}
+
+test "a row of unreadable bytes is missed, wherever it stands" (format: Format, pick: u8) {
+  at = Int(pick) % 8
+  size = format.row_size.bytes
+  var lines = format.lines(0, format.opening())
+  lines[at] = format.row(at * size, List.filled(size, u8(0xff)), ".".repeat(size))
+    .lower_ascii()
+    .replace("f", each("?", "-", "x", "X", "*", ".", "_"))
+
+  expect read(paste(lines), format.needed_hints()).bytes() fails :unread_line(_) | :gap(_)
 }

@@ -56,10 +56,17 @@ fn kind_without_offset(line: [u8], columns: Columns) -> Kind {
       return :row(none, body)
     }
 
-    if known > 0 or line.starts_with("??") { return :damaged }
+    if known > 0 or line.starts_with("??") or is_blotted_out(line, columns) { return :damaged }
   }
 
   kind_of_text(line, columns)
+}
+
+// Whether the line starts with groups such as "-- --" or "xx xx". One "--" could start a signature.
+fn is_blotted_out(line: [u8], columns: Columns) -> Bool {
+  count = min(columns.slots.size, 2)
+  blot = List.filled(columns.group.width(), line[0])
+  line.words().list().first_items(count).count(word => word == blot) == count
 }
 
 // No tool mixes cases as "Ed" does.

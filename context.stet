@@ -143,7 +143,7 @@ pub fn find_indents(edit entries: [Entry], lines: [List<u8>], group: GroupShape)
     indent = (shift + group.width() - 2) / (group.width() + 1) * group.size
     if indent > body.indent
         and Base.all.any(base => distance(offset, next_offset, base) == indent + body.cells.size) {
-      entries[i].kind = :row(offset, Body { ..body, indent })
+      if edit entries[i].kind is :row(_, indented) { indented.indent = indent }
     }
   }
 }

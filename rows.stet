@@ -181,6 +181,11 @@ pub fn outline(entries: [Entry], base: Base, columns: Columns) -> Outline {
   // Nor is a row or an offset made up.
   claim result.comes_from(entries, base)
 
+  // The byte order applies to the dump's groups, and only what's past an end offset can be padding.
+  claim every row in result.rows {
+    row.group_size == columns.group.size and row.is_padded_as_marked(entries, base)
+  }
+
   // A row is repeated only if a mark follows it directly, and only up to the offset after that.
   claim every row in result.rows { row.repeats_as_marked(entries, base, columns.row_size) }
 
@@ -194,6 +199,11 @@ pub fn outline(entries: [Entry], base: Base, columns: Columns) -> Outline {
     invariant outline.comes_from(entries, base)
     invariant outline.base == base and outline.row_size == columns.row_size
     invariant every row in outline.rows { row.repeats_as_marked(entries, base, columns.row_size) }
+    invariant outline.group_size == columns.group.size
+    invariant every row in outline.rows {
+      row.group_size == columns.group.size and row.is_padded_as_marked(entries, base)
+    }
+
     invariant every j in 0..i - 1 { entries[j].line < entries[i - 1].line }
     invariant if i > 0 and row_end(entries[i - 1], base) is some(end) and end <= address_space {
       outline.rows.last() is some(row) and row.comes_from(entries[i - 1], base)
@@ -394,6 +404,12 @@ spec fn has_lone_offset(entries: [Entry], address: Int, base: Base) -> Bool {
   any entry in entries {
     entry.kind is :end(_) and offset_of(entry, base) is some(offset) and offset == address
   }
+}
+
+spec fn Row.is_padded_as_marked(self, entries: [Entry], base: Base) -> Bool {
+  padding = @padding else return true
+  0 < padding.size < @group_size
+    and has_lone_offset(entries, @address + @printed.size - padding.size, base)
 }
 
 spec fn Outline.comes_from(self, entries: [Entry], base: Base) -> Bool {

@@ -135,12 +135,13 @@ fn size_before(next: Entry, offset: Offset, columns: Columns, base: Base) -> i12
 pub fn find_indents(edit entries: [Entry], lines: [List<u8>], group: GroupShape) {
   for i in 0..entries.size - 1 {
     :row(some(offset), body) = entries[i].kind else continue
-    :row(some(next_offset), _) = entries[i + 1].kind else continue
+    :row(some(next_offset), next) = entries[i + 1].kind else continue
     shift = data_start(lines[entries[i].line - 1], offset)
       - data_start(lines[entries[i + 1].line - 1], next_offset)
 
     // The next row's group may be short, and set against the right of its slot.
-    indent = (shift + group.width() - 2) / (group.width() + 1) * group.size
+    missing_digits = 2 * max(group.size - next.cells.size, 0)
+    indent = (shift + missing_digits) / (group.width() + 1) * group.size
     if indent > body.indent
         and Base.all.any(base => distance(offset, next_offset, base) == indent + body.cells.size) {
       if edit entries[i].kind is :row(_, indented) { indented.indent = indent }

@@ -320,6 +320,7 @@ fn Poll.result(self, has_offsets: Finding<Bool>) -> Survey? {
     has_offsets.value()
       and not best.value.has_full_row
       and best.key.is_start_of(entry.key)
+      and entry.value.min_offset_digits >= best.value.min_offset_digits
       and (entry.value.without_preview == 0 or best.value.with_preview == 0)
   })
 
@@ -329,7 +330,7 @@ fn Poll.result(self, has_offsets: Finding<Bool>) -> Survey? {
   offset_shape = OffsetShape {
     has_prefix: winner.has_offset_prefix,
     has_suffix: winner.has_offset_suffix,
-    min_digits: min(tally.min_offset_digits, best.value.min_offset_digits),
+    min_digits: best.value.min_offset_digits,
   }
 
   Survey {

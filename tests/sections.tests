@@ -70,3 +70,13 @@ test "a stretch can start at any group of a row, and end anywhere after that row
   dump = read(paste([first_line] + format.lines(size, rest)), format.hints())
   expect is_only(dump, indent, top + rest)
 }
+
+test "a few stray blanks don't move a row" {
+  dump = read("0000000    61616161 61616161 61616161 61616161\n0000020 62626262\n0000024")
+  expect is_only(dump, 0, "a".repeat(16) + "bbbb")
+}
+
+test "the tail of a broken row isn't a fuller row" {
+  dump = read("0000: 61\n0010: 62\n0020: 63\n64: 65 66")
+  expect dump.runs.size == 3 and dump.unread_lines == [4]
+}

@@ -6,6 +6,9 @@
 - Should a `*` be filled when its row is incomplete, or when other text (such as "[snip]") stands between it and its row or the next offset? We don't fill it, since that could invent bytes. The stretch is a gap, and the mark is reported as unread.
 - Should there be a default limit on what a `*` expands to? The spec gives none, so there's none, and a three-line text can use up the memory of a caller who doesn't pass `max_bytes`.
 - With no offsets, is a line of text between two rows a comment, or does it stand for lost rows? We can't tell, so it's unread and `bytes()` fails. The runs have the rows joined.
+- What if a row's preview disagrees, its spacing doesn't show where the data stops, and no offset follows it? We guess, and report a mismatch. The guess can drop data, or read preview as data against rule 2. The row could be left unread instead.
+- Should a preview show that a last group was padded? `od -An -tx2z` of an odd number of bytes has no end offset to say so. We keep the zeros and refuse the row, or find no dump if it's the only one. Trusting the preview would drop real zeros whenever a preview was cut short.
+- Does a `*` that stands for whole rows in just one base show that base? With od's seven digits we say so, and a row at `0000000`, a `*` and `0000064` are 64 bytes. That's wrong for a hexadecimal tool that folds a short last row into its `*`. The base could be marked as assumed instead.
 
 ## Rules that must always hold
 1. An undamaged dump gives me back its bytes, at their addresses, or tells me what was assumed.
@@ -17,19 +20,20 @@
 7. No text makes the reader panic, or produce more bytes than I allowed.
 
 ## Other rules
-- A text has one layout, which most of its rows share. A row that's laid out differently is read by its preview if it can be, and is reported otherwise.
+- A text has one layout, which most of its rows share. If each of those could be the short last row of a stretch, the longest row sets the width. A row that's laid out differently is read by its preview if it can be, and is reported otherwise.
 - Offsets can be hexadecimal, octal or decimal, up to 64 bits. The data has to be hexadecimal, with its preview on the same line. `od -c` puts characters on a line of their own, and `od` alone prints octal words that can pass for hexadecimal, so neither is supported.
 - If the offsets fit more than one base, hexadecimal is assumed, then octal. Offsets that aren't od's seven bare digits need more evidence to count as octal or decimal.
 - A dump with no offsets starts at address 0. A `*` or other text between its rows is unread, and the rows after that follow on directly.
-- With no offsets, these are unread too: a line with more than half a row of digits behind a label such as `data:`; a short row that stands apart from the rest, unless its preview agrees; and any row of an odd size but a short last one, if there are at least twice as many full rows. Otherwise rows can be of any size.
+- With no offsets, these are unread too: a row of placeholders such as `-- --` or `xx xx`; a line with more than half a row of digits behind a label such as `data:`; a short row that stands apart from the rest, unless its preview agrees; and any row of an odd size but a short last one, if there are at least twice as many full rows. Otherwise rows can be of any size.
 - A capitalized word, such as "Ed", isn't a row.
 - A line beside the rows that's nearly all digits, even a date or a version, is unread, since it may be what's left of a row. That doesn't apply above offset 0.
 - Several `*` together are filled only if there's one for each row. Otherwise a row was lost between them, and they're unread.
 - An offset on its own line ends the dump. Zeros that pad the last group past it are dropped, and are evidence of the byte order. Anything else past it is kept, and the offset is unread. One that comes before the first row starts the dump, and the addresses up to that row are a gap.
-- A group such as `??`, `--` or `6g`, or a blank one between two others, is a gap. The groups after it keep their addresses.
+- A group such as `??`, `--` or `6g`, or a blank one between two others, is a gap. The groups after it keep their addresses. Its row is a mismatch too if the preview has a blank there.
+- A dump can start partway along a row, if that row has kept its spacing and isn't the only one.
 - In a preview, an unprintable byte can be a dot or any character outside ASCII. A space is a space or a dot, whichever most rows use. How many blanks stand together isn't checked.
 - A row that lacks a preview, in a dump that has them, is a mismatch. So is a row with other text after it, in a dump that has none, unless that text is its preview.
-- If a row has lost its spacing and its preview disagrees too, its data is taken to stop where the rest of the line is nearest to a preview's length.
+- If a row has lost its spacing and its preview disagrees too, its data stops at the offset on the next line, or at a full row before a `*`. Failing that, it's taken to stop where the rest of the line is nearest to a preview's length.
 - Rows can be out of order or repeated. In a conflict, the row that starts at the lower address is kept, and after that the earlier line. A fill, and the part of a row after a missing byte, each count as a row of their own.
 - `max_bytes` counts each row and each fill, even where they overlap.
 - Blanks, `>`, `#`, `/` and `|` before a row are skipped. Other prefixes, such as a log's timestamps, have to be removed first.

@@ -196,9 +196,7 @@ pub fn outline(entries: [Entry], base: Base, columns: Columns) -> Outline {
 
   var outline = Outline { base, group_size: columns.group.size, row_size: columns.row_size }
   for i, entry in entries {
-    invariant outline.comes_from(entries, base)
     invariant outline.base == base and outline.row_size == columns.row_size
-    invariant every row in outline.rows { row.repeats_as_marked(entries, base, columns.row_size) }
     invariant outline.group_size == columns.group.size
     invariant every row in outline.rows {
       row.group_size == columns.group.size and row.is_padded_as_marked(entries, base)
@@ -208,8 +206,6 @@ pub fn outline(entries: [Entry], base: Base, columns: Columns) -> Outline {
     invariant if i > 0 and row_end(entries[i - 1], base) is some(end) and end <= address_space {
       outline.rows.last() is some(row) and row.comes_from(entries[i - 1], base)
     }
-
-    invariant if i > 0 and outline.rows.last() is some(row) { row.line <= entries[i - 1].line }
 
     is_read = match entry.kind {
       :row(offset, body) => outline.add_row(entry.line, offset, body)

@@ -1,6 +1,7 @@
 // A row whose preview disagrees or is missing is read only if something shows where its data stops.
 import hexdump { Dump, Mismatch, read }
 import ./helpers { run }
+import ./printer { Blanks, Chunk, Format, bytes_of, lookalike, paste, preview_of }
 
 const squeezed = """
   00000000 47 45 54 20 2f 69 6e 64 65 78 2e 68 74 6d 6c 20 GET /index.html
@@ -42,4 +43,83 @@ test "the next offset shows where the data stops" {
 
 test "so does the frame" {
   expect reads_row(read("{framed}\n00000020 61 5a 20 63 64 |ab cd|"), request, "aZ cd")
+}
+
+// Prints the opening and one more row, which has this preview. With no gutter, that row is padded.
+fn lines_ending_in(format: Format, gutter: Blanks?, row: [u8], preview: Str) -> List<Text> {
+  size = format.row_size.bytes
+  bytes = concat([format.opening(), row])
+  var lines = Format { ..format, has_repeat_marks: false }.lines(0, bytes)
+  for i, part in bytes.chunks(size).list() {
+    shown: Text = if i < 8 { preview_of(part) } else { preview }
+    lines[i] = match gutter {
+      some(blanks) => format.unpadded_row(i * size, part, blanks, shown)
+      none => format.row(i * size, part, shown)
+    }
+  }
+
+  lines
+}
+
+// A damaged row is read whole or not at all, and it's read if its end is plain to see.
+fn check_last_row(format: Format, lines: [Text], row: [u8], is_padded: Bool, is_squeezed: Bool) {
+  dump = read(paste(lines, is_squeezed))
+  is_shown = format.offsets == :closed
+    or (format.offsets == :open and format.preview != :bare)
+    or (is_padded and not is_squeezed and lines[8].contains("  z"))
+
+  if is_shown or dump.unread_lines == [] {
+    expect reads_row(dump, format.opening(), row)
+    expect is_shown or format.preview != :bare or not is_squeezed
+  } else {
+    expect leaves_row(dump, format.opening())
+  }
+}
+
+type Damage = cut_off(u8) | first_changed | replaced([(u8, Blanks); 11])
+
+test "whatever became of its preview, a last row gives its own bytes or none" (
+  any_format: Format,
+  gutter: Blanks?,
+  chunks: List<Chunk>,
+  damage: Damage,
+  is_squeezed: Bool,
+) {
+  format = any_format.with_preview()
+
+  // No digit shows an "x". Without one, "33 33 33" could be a good row of two bytes.
+  content = concat(["x", bytes_of(chunks), format.opening()])
+  for size in 1..=format.row_size.bytes {
+    row = content[..size]
+    preview: Text = match damage {
+      :cut_off(pick) => preview_of(row[..Int(pick) % row.trim_chars(" ").size])
+      :first_changed => "z{preview_of(row[1..])}"
+      :replaced(words) => lookalike(format, words).first_bytes(size)
+    }
+
+    lines = lines_ending_in(format, gutter, row, preview)
+    check_last_row(format, lines, row, gutter is none, is_squeezed)
+  }
+}
+
+test "a remark never brings the preview before it into the data" (
+  any_format: Format,
+  gutter: Blanks?,
+  words: [(u8, Blanks); 11],
+  blanks: Blanks,
+  remark_size: u8,
+  is_squeezed: Bool,
+) {
+  format = any_format.with_preview()
+  remark = "{" ".repeat(blanks)}({"n".repeat(Int(remark_size) % 40)})"
+  for size in 1..=format.row_size.bytes {
+    row = lookalike(format, words).bytes[..size].list()
+    var lines = lines_ending_in(format, gutter, row, preview_of(row))
+
+    // The remark is typed after the dump is pasted.
+    lines = lines.map(line => paste([line], is_squeezed))
+    lines[8].add(remark)
+    dump = read(paste(lines))
+    expect reads_row(dump, format.opening(), row) or leaves_row(dump, format.opening())
+  }
 }

@@ -1,22 +1,13 @@
 // Rows whose spacing doesn't show where the data stops and the preview starts.
 import hexdump { Mismatch, read }
 import ./helpers { is_only, run }
-import ./printer { Chunk, Format, bytes_of, paste, preview_of }
+import ./printer { Blanks, Chunk, Format, bytes_of, lookalike, paste, preview_of }
 
 const two_rows = "00: 61 62 63 64 65 66 67 68 abcdefgh\n08: 61 62 63 64 65 66 67 68 abcdefgh\n"
 const letters = "abcdefghabcdefgh"
 
 test "two blanks in the preview of an unpadded row aren't its gutter" {
   expect is_only(read(two_rows + "10: 61 62 20 20 63 64 65 ab  cde"), 0, letters + "ab  cde")
-}
-
-type Blanks = Int where 1 <= it <= 4
-
-// Text that's made of words like the format's groups, with blanks after each.
-fn lookalike(format: Format, words: [(u8, Blanks)]) -> Text {
-  words
-    .map(((byte, blanks)) => byte.hex(2).repeat(format.group_size.bytes) + " ".repeat(blanks))
-    .join("")
 }
 
 test "a preview that follows its data directly is never read as data" (

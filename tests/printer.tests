@@ -59,6 +59,15 @@ pub fn bytes_of(chunks: [Chunk]) -> List<u8> {
   })
 }
 
+pub type Blanks = Int where 1 <= it <= 4
+
+// Text that's made of words like the format's groups, with blanks after each.
+pub fn lookalike(format: Format, words: [(u8, Blanks)]) -> Text {
+  words
+    .map(((byte, blanks)) => byte.hex(2).repeat(format.group_size.bytes) + " ".repeat(blanks))
+    .join("")
+}
+
 pub fn preview_of(bytes: [u8]) -> Text {
   bytes.map(byte => if 0x20 <= byte < 0x7f { byte } else { '.' }).utf8_lossy()
 }

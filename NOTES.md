@@ -6,13 +6,12 @@
 - Should a `*` be filled when its row is incomplete, or when other text (such as "[snip]") stands between it and its row or the next offset? We don't fill it, since that could invent bytes. The stretch is a gap, and the mark is reported as unread.
 - Should there be a default limit on what a `*` expands to? The spec gives none, so there's none, and a three-line text can use up the memory of a caller who doesn't pass `max_bytes`.
 - With no offsets, is a line of text between two rows a comment, or does it stand for lost rows? We can't tell, so it's unread and `bytes()` fails. The runs have the rows joined.
-- What if a row's preview disagrees, its spacing doesn't show where the data stops, and no offset follows it? We guess, and report a mismatch. The guess can drop data, or read preview as data against rule 2. The row could be left unread instead.
 - Should a preview show that a last group was padded? `od -An -tx2z` of an odd number of bytes has no end offset to say so. We keep the zeros and refuse the row, or find no dump if it's the only one. Trusting the preview would drop real zeros whenever a preview was cut short.
 - Does a `*` that stands for whole rows in just one base show that base? With od's seven digits we say so, and a row at `0000000`, a `*` and `0000064` are 64 bytes. That's wrong for a hexadecimal tool that folds a short last row into its `*`. The base could be marked as assumed instead.
 
 ## Rules that must always hold
 1. An undamaged dump gives me back its bytes, at their addresses, or tells me what was assumed.
-2. Preview text is never read as data once the columns are established, however much it looks like hexadecimal.
+2. Preview text is never read as data once the columns are established, however much it looks like hexadecimal, even on a damaged row.
 3. A repeat mark fills exactly up to the next offset.
 4. No byte is made up. Every address that the dump spans is either in a run or in a gap, and never in both.
 5. I'm told of each line whose preview disagrees with its data.
@@ -32,8 +31,11 @@
 - A group such as `??`, `--` or `6g`, or a blank one between two others, is a gap. The groups after it keep their addresses. Its row is a mismatch too if the preview has a blank there.
 - A dump can start partway along a row, if that row has kept its spacing and isn't the only one.
 - In a preview, an unprintable byte can be a dot or any character outside ASCII. A space is a space or a dot, whichever most rows use. How many blanks stand together isn't checked.
-- A row that lacks a preview, in a dump that has them, is a mismatch. So is a row with other text after it, in a dump that has none, unless that text is its preview.
-- If a row has lost its spacing and its preview disagrees too, its data stops at the offset on the next line, or at a full row before a `*`. Failing that, it's taken to stop where the rest of the line is nearest to a preview's length.
+- A row with other text after it, in a dump that has no previews, is a mismatch, unless that text is its preview.
+- In a dump that has previews, a row whose preview disagrees or is missing is a mismatch if something shows where its data stops, and is unread otherwise. If no row is left, there's no dump. These show it:
+  - The opening of the frame that the dump's previews have. It outranks the rest.
+  - A gap that's wider than those between the row's groups, unless it could as well be inside the preview, or between the preview and a remark. Where more than one blank stands before the previews, so does the end of a line whose groups are all in their columns. Filling the columns isn't enough with one blank.
+  - The next offset, if only other text comes between and the row has a group that ends there, but for zeros before a closing offset. A `*` directly after the row stands for a full row's size, even with no offsets. Where these differ from the spacing they outrank it, unless that would take in what could be the preview, or drop groups from a row that has text in the preview's column.
 - Rows can be out of order or repeated. In a conflict, the row that starts at the lower address is kept, and after that the earlier line. A fill, and the part of a row after a missing byte, each count as a row of their own.
 - `max_bytes` counts each row and each fill, even where they overlap.
 - Blanks, `>`, `#`, `/` and `|` before a row are skipped. Other prefixes, such as a log's timestamps, have to be removed first.

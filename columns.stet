@@ -10,9 +10,12 @@ pub data Columns {
   slots: List<Span>,
   row_size: Size,
   has_preview: Bool,
-  // Whether more than one blank stands before the preview. If so, pasting has kept the spacing.
-  has_wide_gutter: Bool,
+  // How many blanks stand before the preview of a full row. It's 2 if none of those has one.
+  gutter: Size,
 } where slots.size > 0
+
+// If so, pasting has kept the spacing.
+pub fn Columns.has_wide_gutter(self) -> Bool { @gutter > 1 }
 
 // What a line has after its offset.
 pub data Body {
@@ -21,11 +24,12 @@ pub data Body {
   // These are in the order that they were printed.
   cells: List<Cell>,
   preview: [u8],
-  // Whether the preview disagrees, and the spacing leaves it in doubt where the data stops.
-  is_guessed: Bool = false,
 }
 
-// Returns none if the text doesn't start with a group.
+pub fn Columns.data_end(self) -> Size { @slots[@slots.size - 1].end }
+
+// Returns none if the text doesn't start with a group. If no preview agrees, the split is only a
+// guess, which salvage replaces.
 pub fn Columns.split(self, text: [u8]) -> Body? {
   aligned = @split_by_slots(text)
   if aligned is some((body, is_set_apart)) {
@@ -40,11 +44,8 @@ pub fn Columns.split(self, text: [u8]) -> Body? {
   if not @has_preview and stretch.fills_line() { return Body { cells: stretch.cells, preview: [] } }
   cut = stretch.agreeing_cut() else {
     if not @has_preview { return body_at(stretch, stretch.last_cut()) }
-    if aligned is some((body, _)) and body.preview.is_empty() and @has_wide_gutter {
-      return Body { ..body, is_guessed: true }
-    }
-
-    return Body { ..body_at(stretch, stretch.likeliest_cut(@slots.size)), is_guessed: true }
+    if aligned is some((body, _)) and body.preview.is_empty() and @has_wide_gutter() { return body }
+    return body_at(stretch, stretch.likeliest_cut(@slots.size))
   }
 
   // A row goes on past the slots only if the text there is too long to be its preview.
@@ -53,18 +54,7 @@ pub fn Columns.split(self, text: [u8]) -> Body? {
   body_at(stretch, if could_be_preview { in_slots } else { cut })
 }
 
-// Splits a line after the group that holds its last byte, if that's among the slots.
-pub fn Columns.split_at(self, text: [u8], size: i128) -> Body? {
-  from text
-
-  stretch = try Stretch.read(text, @group)
-  body_at(
-    stretch,
-    try stretch.cuts.first_items(@slots.size).first_where(cut => cut.cell_count >= size),
-  )
-}
-
-fn body_at(stretch: Stretch, cut: Cut) -> Body {
+pub fn body_at(stretch: Stretch, cut: Cut) -> Body {
   Body { cells: copy stretch.cells[..cut.cell_count], preview: stretch.rest(cut) }
 }
 
@@ -82,13 +72,13 @@ fn Columns.check_gutter(self, text: [u8], take aligned: Body) -> Body {
     return body_at(stretch, cut)
   }
 
-  Body { ..aligned, is_guessed: size == @row_size }
+  aligned
 }
 
 // Reads a line all of whose words, up to the end of the last slot, stand in slots. Also returns
 // whether it has a preview that stands past the slots, after a wide gap.
-fn Columns.split_by_slots(self, text: [u8]) -> (Body, Bool)? {
-  data_end = min(@slots[@slots.size - 1].end, text.size)
+pub fn Columns.split_by_slots(self, text: [u8]) -> (Body, Bool)? {
+  data_end = min(@data_end(), text.size)
   var cells = List<Cell>(), indent = 0, next = 0, last_end = 0
   for word in find_words(text) {
     if word.start >= data_end { break }

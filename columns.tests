@@ -4,7 +4,7 @@ const four_bytes = Columns {
   slots: List.filled_by(4, i => Span { start: 1 + 3 * i, end: 3 + 3 * i }),
   row_size: 4,
   has_preview: true,
-  has_wide_gutter: true,
+  gutter: 2,
 }
 
 // Shows a split as data/preview, with _ for each byte of indent and ? for each missing one.
@@ -29,7 +29,7 @@ test "a line that has lost its spacing is split by its preview" {
   expect split(" 20 30 30 | 00|") == " 00/| 00|"
   expect split(" 20 | |") == " /| |"
   expect split(" 61 62 63 64 65 66  abcdef") == "abcdef/abcdef"
-  expect split(" 61 62 ac", Columns { ..four_bytes, has_wide_gutter: false }) == "ab/ac"
+  expect split(" 61 62 ac", Columns { ..four_bytes, gutter: 1 }) == "ab/ac"
 }
 
 test "the preview doesn't stand in for a group that was deleted" {

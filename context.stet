@@ -1,5 +1,5 @@
 // Revises what each line was taken for, by where it stands among the rows.
-import ./columns { Body, Columns }
+import ./columns { Columns }
 import ./entries { Entry, is_convincing, starts_with_name }
 import ./groups { GroupShape }
 import ./lines { Offset, blanks, hex_digits }
@@ -106,28 +106,6 @@ fn carries_on(entries: [Entry], at: Int, spacing: Int) -> Bool {
   0 < at < entries.size
     and entries[at - 1..at + 1].all(entry => entry.kind is :row(_, _) | :repeat(_))
     and entries[at].line - entries[at - 1].line <= spacing
-}
-
-// Where the end of a row's data was guessed, the line after it may say how long the row is.
-pub fn settle_guesses(edit entries: [Entry], lines: [List<u8>], columns: Columns, base: Base) {
-  from lines
-
-  for i in 0..entries.size - 1 {
-    line = lines[entries[i].line - 1]
-    if entries[i].kind is :row(some(offset), guess)
-        and guess.is_guessed
-        and size_before(entries[i + 1], offset, columns, base) is some(size)
-        and size != guess.indent + guess.cells.size
-        and columns.split_at(line[offset.end..], size) is some(body) {
-      entries[i].kind = :row(offset, body)
-    }
-  }
-}
-
-fn size_before(next: Entry, offset: Offset, columns: Columns, base: Base) -> i128? {
-  if next.kind is :repeat(_) { return columns.row_size }
-  size = try distance(offset, try next.offset(), base)
-  if size > 0 { size } else { none }
 }
 
 // A dump that starts partway along a row may have no full row to give the columns. Then the next

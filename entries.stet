@@ -181,7 +181,7 @@ pub fn steps_between(entries: [Entry], group_size: Size) -> List<Step> {
 }
 
 // The most zeros that could pad a group, in either byte order. One of its bytes has to be real.
-fn outer_zeros(group: [Cell]) -> Size {
+pub fn outer_zeros(group: [Cell]) -> Size {
   leading = group.find_where(cell => cell is not some(0)) else return max(group.size - 1, 0)
   last = group.find_last_where(cell => cell is not some(0)) else panic("one was found")
   max(leading, group.size - 1 - last)

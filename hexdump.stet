@@ -6,7 +6,7 @@
 pub module
 
 import system
-import ./context { find_indents, mark_doubtful_lines, settle_guesses }
+import ./context { find_indents, mark_doubtful_lines }
 import ./entries { classify, steps_between }
 import ./finding
 import ./image { any_gap_has, any_run_has, any_run_says, are_apart, gaps_between, total_size }
@@ -15,6 +15,7 @@ import ./notation { Notation, find_notation, is_fairly_marked }
 import ./offsets { Step, find_base }
 import ./preview
 import ./rows { Outline, Row, any_row_says, expanded_size, lay_out, outline }
+import ./salvage { salvage_rows }
 import ./survey { survey }
 
 pub type Address = image.Address
@@ -162,13 +163,17 @@ pub fn read(
   first = entries.first_where(entry => entry.kind is :row(_, _)) else fail :no_dump
   steps = steps_between(entries, group_size)
   base = first.offset().map(offset => find_base(offset, steps, hints.offset_base))
-  if base is some(known) {
-    settle_guesses(edit entries, lines, found.columns, known.value())
+  var placed = outline(entries, base?.value() else :hexadecimal, found.columns)
+  var notation = find_notation(placed.rows, hints.byte_order)
+  mismatches = find_mismatches(placed.rows, notation, found.columns.has_preview)
+  if found.columns.has_preview and not mismatches.is_empty() {
+    mismatched_lines = Set.of(mismatches.map(mismatch => mismatch.line))
+    salvage_rows(edit entries, mismatched_lines, lines, found.columns, placed, notation)
+    placed = outline(entries, placed.base, found.columns)
+    notation = find_notation(placed.rows, hints.byte_order)
   }
 
-  placed = outline(entries, base?.value() else :hexadecimal, found.columns)
   if placed.rows.is_empty() { fail :no_dump }
-  notation = find_notation(placed.rows, hints.byte_order)
   size = placed.rows.sum(row => row.size(notation.order.value()) + row.repeat_size())
   if size > max_bytes { fail :too_large(max_bytes) }
   layout = Layout {

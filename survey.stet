@@ -209,8 +209,8 @@ data Tally {
   // A row of spaces looks the same with a preview as without one, so it's in neither count.
   with_preview: Int = 0,
   without_preview: Int = 0,
-  // How many of the previews have more than one blank before them.
-  wide_gutters: Int = 0,
+  // The fewest blanks before one of the previews. There are more if it starts with a space.
+  gutter: Size? = none,
   has_agreeing_row: Bool = false,
   // Whether another row or a repeat mark carries straight on from one of the rows.
   has_full_row: Bool = false,
@@ -261,7 +261,8 @@ fn Poll.add(
   tally.min_offset_digits = min(tally.min_offset_digits, digit_count)
   if cut.rest_visible > 0 {
     tally.with_preview += 1
-    if cut.rest_start - slots[slots.size - 1].end > 1 { tally.wide_gutters += 1 }
+    gutter = cut.rest_start - slots[slots.size - 1].end
+    tally.gutter = min(gutter, tally.gutter else gutter)
   } else if cut.space_count < cut.cell_count {
     tally.without_preview += 1
   }
@@ -339,7 +340,7 @@ fn Poll.result(self, has_offsets: Finding<Bool>) -> Survey? {
       slots: winner.slots,
       row_size: winner.row_size,
       has_preview: has_preview.value(),
-      has_wide_gutter: 2 * tally.wide_gutters >= tally.with_preview,
+      gutter: tally.gutter else 2,
     },
     offset_shape: if has_offsets.value() { offset_shape } else { none },
     has_offsets,

@@ -45,6 +45,79 @@ test "so does the frame" {
   expect reads_row(read("{framed}\n00000020 61 5a 20 63 64 |ab cd|"), request, "aZ cd")
 }
 
+test "a frame shows nothing if the row lacks it, or the other rows do" {
+  expect leaves_row(
+    read("{framed}\n00000020 {each("61 62 ab", "33 33 33", "61 5a >ab<")}"),
+    request,
+  )
+  expect leaves_row(read("{squeezed}\n00000020 61 5a |ab|"), request)
+}
+
+test "a dump has a frame even if none of its previews agrees" {
+  expect reads_row(read("00: 61 5a 20 63 64 |ab cd|"), "", "aZ cd")
+}
+
+test "a bar between blocks doesn't open the frame" {
+  text = "00: 61 62 | 63 64 |abcd|\n04: 61 62 | 63 64 |abcd|\n08: 61 62 | 63 |abz|"
+  expect reads_row(read(text), "abcdabcd", "abc")
+}
+
+test "a row's own spacing shows where its data stops" {
+  gap = " ".repeat(each(2, 3, 31))
+  preview = each("ab ce", "xyz", "ab cd (end)")
+  expect reads_row(read("{squeezed}\n00000020 61 62 20 63 64 20{gap}{preview}"), request, "ab cd ")
+}
+
+test "a gap inside the preview or after it doesn't" {
+  rest = each("ab  c", "ab cd  (end)", "ab ce   <-- wrong")
+  expect leaves_row(read("{squeezed}\n00000020 61 62 20 63 64 20 {rest}"), request)
+}
+
+test "a preview that starts with a space doesn't widen the dump's gutter" {
+  text = "00: 20 61 62 63  abc\n04: 61 62 63 64 abcd\n08: 61 62 ac"
+  expect leaves_row(read(text), " abcabcd")
+}
+
+test "a repeat mark shows that a row is full, even with no offsets" {
+  rows = "61 62 63 64 abcd\n61 62 63 64 abcd\n61 62 63 65 abcd"
+  expect leaves_row(read(rows), "abcdabcd")
+  expect read("{rows}\n*").runs == [run(0, "abcdabcdabce")]
+  dump = read("00: 61 62 ab\n02: 61 62 ab\n04: 61 63 ab\n*\n08:")
+  expect dump.runs == [run(0, "ababacac")] and dump.mismatches.size == 1
+}
+
+test "an offset shows nothing unless the row could stop there" {
+  after = each("00000030", "00000020", "00000030 21 !", "*\n00000040")
+  dump = read("{squeezed}\n00000020 61 62 20 63 64 20 ab cd (end)\n{after}")
+  expect dump.runs[0] == run(0, request) and dump.mismatches == [] and dump.unread_lines.has(3)
+  expect leaves_row(read("00: 6162 6364 abcd\n04: 6162 6364 abcd\n08: 6162 abce\n0b:"), "abcdabcd")
+}
+
+test "other text can stand before the next offset" {
+  dump = read("{squeezed}\n00000020 63 61 66 65\nand then\n00000024")
+  expect reads_row(dump, request, "cafe")
+}
+
+test "an offset doesn't lengthen a row whose frame or spacing shows its end" {
+  text =
+    each("{framed}\n00000020 61 5a 20 63 64 | ab cd|", "{squeezed}\n00000020 61 5a 20 63 64  ab cd")
+  expect reads_row(read("{text}\n00000026"), request, "aZ cd")
+}
+
+test "a preview in the wrong byte order disagrees like any other" {
+  text = "00: 6162 6364 abcd\n04: 6162 6364 abcd\n08: 6162 6364 badc"
+  expect leaves_row(read(text), "abcdabcd")
+}
+
+test "the groups before a broken one are kept if the row has its frame or its gutter" {
+  (gutter, bar) = each(("  ", ""), (" ", "|"))
+  rows = ["00: 61 62 63 64", "04: 61 62 63 64", "08: 61 62 6 64"]
+  text = rows.map(row => "{row}{gutter}{bar}abcd{bar}").join("\n")
+  expect reads_row(read(text), "abcdabcd", "ab")
+}
+
+expect read("00: 61 62 63 xyz") fails :no_dump
+
 // Prints the opening and one more row, which has this preview. With no gutter, that row is padded.
 fn lines_ending_in(format: Format, gutter: Blanks?, row: [u8], preview: Str) -> List<Text> {
   size = format.row_size.bytes

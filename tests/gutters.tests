@@ -29,7 +29,9 @@ test "a preview that follows its data directly is never read as data" (
 }
 
 test "a preview isn't read as data to make the row agree with it" {
-  dump = read(two_rows + "10: 20 20 20 20 20 20 20 20 41 A")
+  text = two_rows + "10: 20 20 20 20 20 20 20 20 41 A"
+  expect read(text).runs == [run(0, letters)] and read(text).unread_lines == [3]
+  dump = read(text + "\n18:")
   expect dump.runs == [run(0, letters + " ".repeat(8))]
   expect dump.bytes() fails :mismatch(Mismatch { line: 3, address: 16 })
 }

@@ -11,7 +11,8 @@ COMMANDS = [
     "xxd", "xxd -a", "xxd -u -g1", "xxd -g0", "xxd -g3", "xxd -c 7", "xxd -c 64", "xxd -d",
     "xxd -e", "xxd -e -g2", "xxd -e -g8", "xxd -o 4099",
     "hexdump -C", "hexdump -Cv", "od -tx1", "od -tx1z", "od -Ad -tx1", "od -Ax -tx2z", "od -tx4z",
-    "od -tx8z --endian=big", "od -An -v -tx1", "od -An -v -tx1z", "objdump -s -b binary",
+    "od -tx8z --endian=big", "od -An -v -tx1", "od -An -v -tx1z", "od -An -v -tx2z",
+    "od -An -v -tx4z", "od -An -v -tx8z --endian=big", "objdump -s -b binary",
 ]
 
 

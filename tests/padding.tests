@@ -1,6 +1,7 @@
 // With no closing offset, a preview that has both ends of its frame shows a last group's padding.
 import hexdump { Mismatch, read }
-import ./helpers { run }
+import ./helpers { is_only, run }
+import ./printer { Chunk, Format, Preview, bytes_of, paste, preview_of }
 
 test "a first group that starts with a space isn't taken for an offset" {
   dump = read(" eb20 2e43 d794 e2e6 a7f6 0086            > .C........<")
@@ -26,4 +27,77 @@ test "a closing offset outranks the preview, and half a frame or none drops noth
   dump = read(first_row + last_groups + each(">s is!<\n0000026", ">s is!", "s is!<", "s is!"))
   expect dump.runs == [run(0, "hello world, this is!\u{0}")]
   expect dump.mismatches == [Mismatch { line: 2, address: 16 }]
+}
+
+fn framed(format: Format) -> Format {
+  preview: Preview = if format.preview == :barred { :barred } else { :angled }
+  Format { ..format, preview, has_repeat_marks: false }
+}
+
+// Prints a dump whose last group is filled up with zeros, as od's is.
+fn padded_lines(format: Format, bytes: [u8]) -> List<Text> {
+  start = (bytes.size - 1) / format.row_size.bytes * format.row_size.bytes
+  var lines = format.lines(0, bytes), row = bytes[start..].list()
+  row.grow_to(row.size.round_up(format.group_size.bytes), 0)
+  lines[start / format.row_size.bytes] = format.row(start, row, preview_of(bytes[start..]))
+  lines
+}
+
+test "a padded dump of any size is read exactly, or an assumption is marked" (
+  any_format: Format,
+  chunks: List<Chunk>,
+  is_squeezed: Bool,
+) {
+  format = framed(any_format)
+  content = concat([each("", " ", "  "), bytes_of(chunks), format.opening()])
+  for size in 1..=format.row_size.bytes + format.group_size.bytes {
+    bytes = content[..size]
+    text = paste(padded_lines(format, bytes), is_squeezed)
+    expect is_only(read(text, format.hints()), 0, bytes)
+    recovered = read(text).bytes() catch doubt {
+      expect doubt is :assumed_offsets | :assumed_base | :assumed_byte_order
+      continue
+    }
+
+    expect recovered == bytes and read(text).runs[0].address == 0
+  }
+}
+
+test "a padded row shows the columns and the byte order, as any row does" (
+  any_format: Format,
+  extra: u8,
+) {
+  format = Format { ..framed(any_format), offsets: :absent }
+  bytes = concat([each("", " "), format.opening()])[..3 + Int(extra) % format.row_size.bytes].list()
+  expect read(paste(padded_lines(format, bytes))).bytes() == bytes
+}
+
+test "a preview that lost characters hides only zeros at the end of the dump's last group" (
+  any_format: Format,
+  chunks: List<Chunk>,
+  zeros: u8,
+  lost: u8,
+) {
+  format = framed(any_format)
+  (row_size, group_size) = (format.row_size.bytes, format.group_size.bytes)
+  content = concat(["x", bytes_of(chunks).first_items(20), "y", List.filled(zeros % 10, u8(0))])
+  row = content.last_items(row_size)
+  shown = row[..row.size - 1 - Int(lost) % min(row.size, 9)]
+  head = format.opening()
+  var lines = format.lines(0, concat([head, row]))
+  lines[8] = format.row(head.size, row, preview_of(shown))
+  is_last = row.size < row_size or each(true, false)
+  later = if is_last { "" } else { "z" }
+  if not is_last {
+    lines = lines[..9] + format.lines(head.size + row_size, later)
+  }
+
+  dump = read(paste(lines))
+  is_padding = is_last
+    and format.offsets != :closed
+    and row[shown.size..].all(byte => byte == 0)
+    and shown.size > (row.size - 1) / group_size * group_size
+
+  expect dump.runs == [run(0, concat([head, if is_padding { shown } else { row }, later]))]
+  expect dump.mismatches.size == Int(not is_padding)
 }

@@ -6,7 +6,6 @@
 - Should a `*` be filled when its row is incomplete, or when other text (such as "[snip]") stands between it and its row or the next offset? We don't fill it, since that could invent bytes. The stretch is a gap, and the mark is reported as unread.
 - Should there be a default limit on what a `*` expands to? The spec gives none, so there's none, and a three-line text can use up the memory of a caller who doesn't pass `max_bytes`.
 - With no offsets, is a line of text between two rows a comment, or does it stand for lost rows? We can't tell, so it's unread and `bytes()` fails. The runs have the rows joined.
-- Should a preview show that a last group was padded? `od -An -tx2z` of an odd number of bytes has no end offset to say so. We keep the zeros and refuse the row, or find no dump if it's the only one. Trusting the preview would drop real zeros whenever a preview was cut short.
 - Does a `*` that stands for whole rows in just one base show that base? With od's seven digits we say so, and a row at `0000000`, a `*` and `0000064` are 64 bytes. That's wrong for a hexadecimal tool that folds a short last row into its `*`. The base could be marked as assumed instead.
 
 ## Rules that must always hold
@@ -17,6 +16,7 @@
 5. I'm told of each line whose preview disagrees with its data.
 6. A byte order without evidence is marked as assumed.
 7. No text makes the reader panic, or produce more bytes than I allowed.
+8. Nothing is dropped as padding but zeros in a last group, where a closing offset or a whole framed preview shows it.
 
 ## Other rules
 - A text has one layout, which most of its rows share. If each of those could be the short last row of a stretch, the longest row sets the width. A row that's laid out differently is read by its preview if it can be, and is reported otherwise.
@@ -28,6 +28,8 @@
 - A line beside the rows that's nearly all digits, even a date or a version, is unread, since it may be what's left of a row. That doesn't apply above offset 0.
 - Several `*` together are filled only if there's one for each row. Otherwise a row was lost between them, and they're unread.
 - An offset on its own line ends the dump. Zeros that pad the last group past it are dropped, and are evidence of the byte order. Anything else past it is kept, and the offset is unread. One that comes before the first row starts the dump, and the addresses up to that row are a gap.
+- If nothing but other text follows the last row, and its preview has both ends of the dump's frame and agrees only without some zeros at the end of the last group, those are padding. The end is in the dump's byte order, and one byte of the group stays. The row counts as any other whose preview agrees.
+- Where such padding lets a row agree both with an offset and without one, the blanks just inside its frame settle it, or else it's assumed.
 - A group such as `??`, `--` or `6g`, or a blank one between two others, is a gap. The groups after it keep their addresses. Its row is a mismatch too if the preview has a blank there.
 - A dump can start partway along a row, if that row has kept its spacing and isn't the only one.
 - In a preview, an unprintable byte can be a dot or any character outside ASCII. A space is a space or a dot, whichever most rows use. How many blanks stand together isn't checked.

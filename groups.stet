@@ -1,6 +1,8 @@
 // Reads the groups of digits on one line, and finds where they stop and the preview starts when
 // there are no columns to go by.
-import ./lines { Span, blanks, find_words, has_hex_prefix, hex_digits, is_joining_dash }
+import ./lines {
+  Span, blanks, count_visible, find_words, has_hex_prefix, hex_digits, is_joining_dash,
+}
 import ./preview { ByteOrder, Cell, in_address_order, styles }
 
 // How a full group is printed. Its size is in bytes.
@@ -45,13 +47,13 @@ pub fn GroupShape.read(self, word: [u8], edit cells: List<Cell>) -> Bool {
   true
 }
 
-// Whether a preview shows the printed cells in some style and byte order.
+// Whether a preview shows the printed cells in some style and byte order, but for any padding.
 pub fn could_show(printed: [Cell], group_size: Size, text: [u8]) -> Bool {
   require group_size > 0
 
   ByteOrder.all.any(order => {
     cells = in_address_order(printed, group_size, order)
-    styles.any(style => style.agrees(cells, text))
+    styles.any(style => style.agrees_if_last(cells, group_size, text))
   })
 }
 
@@ -138,8 +140,6 @@ fn narrowest_gap(words: [Span]) -> Int {
   narrowest else 1
 }
 
-fn count_visible(text: [u8]) -> Size { text.count(character => not blanks.has(character)) }
-
 pub fn Stretch.rest(self, cut: Cut) -> [u8] { @body[cut.rest_start..] }
 
 pub fn Stretch.last_cut(self) -> Cut { @cuts[@cuts.size - 1] }
@@ -154,9 +154,10 @@ pub fn Stretch.stands_out(self, cut: Cut) -> Bool {
 
 // Finds a cut after which the text is a preview of the groups before it.
 pub fn Stretch.agreeing_cut(self) -> Cut? {
+  least = min(3 - @shape.size, 0)  // A framed preview may show just one byte of the last group.
   for cut in @cuts {
     // Few cuts leave the right amount of text, which keeps a long line from taking quadratic time.
-    has_right_size = 0 <= cut.excess() <= 2 or 0 <= cut.excess() - cut.space_count <= 2
+    has_right_size = least <= cut.excess() <= 2 or least <= cut.excess() - cut.space_count <= 2
     if cut.rest_visible > 0
         and has_right_size
         and could_show(@cells[..cut.cell_count], @shape.size, @rest(cut)) {
@@ -165,6 +166,26 @@ pub fn Stretch.agreeing_cut(self) -> Cut? {
   }
 
   none
+}
+
+// How well a line agrees with its preview.
+pub data Fit { needs_padding: Bool = true, keeps_margins: Bool = false }
+
+pub fn Stretch.fit(self) -> Fit? {
+  cut = try @agreeing_cut()
+  var fit = Fit {}
+  for order in ByteOrder.all {
+    cells = in_address_order(@cells[..cut.cell_count], @shape.size, order)
+    for style in styles {
+      padding = style.padding(cells, @shape.size, @rest(cut)) else 0
+      shown = cells[..cells.size - padding]
+      if not style.agrees(shown, @rest(cut)) { continue }
+      if padding == 0 { fit.needs_padding = false }
+      if style.keeps_margins(shown, @rest(cut)) { fit.keeps_margins = true }
+    }
+  }
+
+  fit
 }
 
 // Picks a cut for a line whose preview disagrees: at a wide gap if there is one, and where the text

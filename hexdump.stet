@@ -6,8 +6,9 @@
 pub module
 
 import system
+import ./columns { Columns }
 import ./context { find_indents, mark_doubtful_lines }
-import ./entries { classify, steps_between }
+import ./entries { Entry, classify, steps_between }
 import ./finding
 import ./image { any_gap_has, any_run_has, any_run_says, are_apart, gaps_between, total_size }
 import ./lines { tidy_lines }
@@ -150,7 +151,7 @@ pub fn read(
 
   // The layout has the byte order that the rows are read in, marked as the evidence warrants.
   claim before recover(placed, notation, layout, _) {
-    is_fairly_marked(notation.order, placed.rows, hints.byte_order)
+    last place(_, _, _, hints.byte_order) returned (placed, notation)
       and layout.byte_order == if layout.group_size > 1 { some(notation.order) } else { none }
   }
 
@@ -163,14 +164,13 @@ pub fn read(
   first = entries.first_where(entry => entry.kind is :row(_, _)) else fail :no_dump
   steps = steps_between(entries, group_size)
   base = first.offset().map(offset => find_base(offset, steps, hints.offset_base))
-  var placed = outline(entries, base?.value() else :hexadecimal, found.columns)
-  var notation = find_notation(placed.rows, hints.byte_order)
+  var (placed, notation) =
+    place(entries, base?.value() else :hexadecimal, found.columns, hints.byte_order)
   mismatches = find_mismatches(placed.rows, notation, found.columns.has_preview)
   if found.columns.has_preview and not mismatches.is_empty() {
     mismatched_lines = Set.of(mismatches.map(mismatch => mismatch.line))
     salvage_rows(edit entries, mismatched_lines, lines, found.columns, placed, notation)
-    placed = outline(entries, placed.base, found.columns)
-    notation = find_notation(placed.rows, hints.byte_order)
+    (placed, notation) = place(entries, placed.base, found.columns, hints.byte_order)
   }
 
   if placed.rows.is_empty() { fail :no_dump }
@@ -186,6 +186,24 @@ pub fn read(
   }
 
   recover(placed, notation, layout, steps)
+}
+
+// Gives the rows their addresses, and finds how to read them.
+fn place(
+  entries: [Entry],
+  base: Base,
+  columns: Columns,
+  given_order: ByteOrder?,
+) -> (Outline, Notation) {
+  spec unpadded = outline(entries, base, columns)
+
+  claim is_fairly_marked(result.1.order, unpadded.rows, given_order)
+  claim result.0.is_padded_from(unpadded, result.1.order.value(), result.1.style)
+
+  var placed = outline(entries, base, columns)
+  notation = find_notation(placed.rows, given_order)
+  placed.pad_by_preview(notation.order.value(), notation.style)
+  (placed, notation)
 }
 
 // Overlooks a base that would only move the whole dump, and an order in which no group would
@@ -238,8 +256,8 @@ fn recover(placed: Outline, notation: Notation, layout: Layout, steps: [Step]) -
   var unread_lines = copy placed.unread_lines
   for row in placed.rows {
     // The bytes past the end offset weren't zeros, so they were kept and the offset is in doubt.
-    if row.padding is some(padding) and row.cells(order).size == row.printed.size {
-      unread_lines.push(padding.end_line)
+    if row.padding?.end_line is some(end_line) and row.cells(order).size == row.printed.size {
+      unread_lines.push(end_line)
     }
   }
 

@@ -88,6 +88,8 @@ pub fn Offset.value(self, radix: Int) -> u64? {
   @digits.parse_digits_u64(radix)
 }
 
+pub fn count_visible(text: [u8]) -> Size { text.count(character => not blanks.has(character)) }
+
 pub fn has_hex_prefix(text: [u8]) -> Bool { text.starts_with("0x") or text.starts_with("0X") }
 
 // The columns from start up to end.

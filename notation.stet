@@ -42,7 +42,7 @@ fn weigh(rows: [Row], order: ByteOrder) -> Evidence {
     cells = row.cells(order)
     if cells.size < row.printed.size { padded_with_zeros += 1 }
     for i, style in styles {
-      if style.agrees(cells, row.preview) { agreeing[i] += 1 }
+      if row.supports(cells, style) { agreeing[i] += 1 }
     }
   }
 
@@ -78,7 +78,7 @@ spec fn checks_passed(rows: [Row], order: ByteOrder, style: Style) -> Int {
 }
 
 spec fn count_agreeing(rows: [Row], order: ByteOrder, style: Style) -> Int {
-  rows.count(row => style.agrees(row.content(order), row.preview))
+  rows.count(row => row.supports(row.content(order), style))
 }
 
 spec fn count_padded(rows: [Row], order: ByteOrder) -> Int {

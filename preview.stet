@@ -1,5 +1,5 @@
 // Checks the text column of a row against the row's bytes.
-import ./lines { blanks, other_character }
+import ./lines { blanks, count_visible, other_character }
 
 // One byte of a row, or none where the dump has something else in its place, such as "??".
 pub type Cell = u8?
@@ -119,6 +119,45 @@ pub fn Style.agrees(self, cells: [Cell], preview: [u8]) -> Bool {
   at == shown.size
 }
 
+// How many zeros at the end of the last group a preview leaves out, if it agrees without them. Only
+// one that has both ends of its frame is known not to have been cut short.
+pub fn Style.padding(self, cells: [Cell], group_size: Size, preview: [u8]) -> Size? {
+  require group_size > 0
+  claim if result is some(size) { @shows_padding(cells, group_size, preview, size) }
+
+  if @frame.closer == "" or cells.last() is not some(some(0)) { return none }
+  shown = try @unframed(preview)
+
+  // A blank at either end is a space, which mustn't take up a dot that stands for a real zero.
+  if @has_dot_for_space and shown != shown.trim() { return none }
+  size = cells.count(cell => not @hides(cell)) - count_visible(shown)
+  is_padding = 0 < size <= (cells.size - 1) % group_size
+    and ends_in_zeros(cells, size)
+    and @agrees(cells[..cells.size - size], preview)
+
+  if is_padding { size } else { none }
+}
+
+// Whether a preview shows these cells, in a row that could be the last of its dump.
+pub fn Style.agrees_if_last(self, cells: [Cell], group_size: Size, preview: [u8]) -> Bool {
+  require group_size > 0
+
+  @agrees(cells, preview) or @padding(cells, group_size, preview) is not none
+}
+
+// Whether the blanks at the ends of a framed preview are those of the cells. Pasting can squeeze
+// them, but the frame keeps it from trimming them.
+pub fn Style.keeps_margins(self, cells: [Cell], preview: [u8]) -> Bool {
+  shown = @unframed(preview) else return false
+  spaces = cells.find_where(cell => not @hides(cell)) else cells.size
+  min(spaces, 1) <= shown.skip(0, blanks) <= spaces
+    and shown.ends_with(" ") == cells.last_items(1).any(cell => @hides(cell))
+}
+
+pub fn ends_in_zeros(cells: [Cell], count: Size) -> Bool {
+  count < cells.size and cells.last_items(count).all(cell => cell is some(0))
+}
+
 // Tools differ over the bytes that aren't printable ASCII. Most print a dot, and some print a
 // character from a code page, which we can't check without knowing the page.
 fn can_show(cell: Cell, character: u8) -> Bool {
@@ -128,6 +167,24 @@ fn can_show(cell: Cell, character: u8) -> Bool {
     some(' ') => character == '.'
     some(_) => character == '.' or character == other_character
   }
+}
+
+// These many cells are zeros that leave a byte of the last group, and the preview has a whole frame
+// around the others.
+pub spec fn Style.shows_padding(
+  self,
+  cells: [Cell],
+  group_size: Int,
+  preview: [u8],
+  size: Int,
+) -> Bool {
+  kept = cells.size - size
+  group_size > 0
+    and (cells.size - 1) / group_size * group_size < kept < cells.size
+    and kept > 0
+    and (every cell in cells[kept..] { cell is some(0) })
+    and @frame is :bars | :angles | :brackets
+    and @agrees(cells[..kept], preview)
 }
 
 spec fn visible(text: [u8]) -> [u8] {

@@ -6,7 +6,7 @@ import ./image {
 }
 import ./lines { Offset }
 import ./offsets { Base }
-import ./preview { ByteOrder, Cell, in_address_order, reordered }
+import ./preview { ByteOrder, Cell, Style, ends_in_zeros, in_address_order, reordered }
 
 pub data Row {
   line: Int,
@@ -14,6 +14,8 @@ pub data Row {
   printed: List<Cell>,
   group_size: Size,
   preview: [u8],
+  // Whether nothing but other text follows the row, not even an end offset.
+  is_last: Bool = false,
   padding: Padding? = none,
   // If a repeat mark follows the row, this is the offset after the mark.
   repeats_until: Address? = none,
@@ -23,7 +25,8 @@ pub data Row {
     and address + printed.size <= (repeats_until else address_space)
 
 // od and hexdump fill their last group up with zeros, and then print the true end on the next line.
-pub data Padding { size: Size, end_line: Int }
+// If there's no such line, a preview may show the padding.
+pub data Padding { size: Size, end_line: Int? }
 
 pub fn Row.printed_end(self) -> Address { @address + @printed.size }
 
@@ -46,8 +49,14 @@ pub fn Row.size(self, order: ByteOrder) -> Size {
   if @padding is none { @printed.size } else { @cells(order).size }
 }
 
-pub fn ends_in_zeros(cells: [Cell], count: Size) -> Bool {
-  count < cells.size and cells.last_items(count).all(cell => cell is some(0))
+// Whether the preview agrees with the row's cells, which are in one of the byte orders, or will
+// once the padding that it shows is dropped.
+pub fn Row.supports(self, cells: [Cell], style: Style) -> Bool {
+  if @is_last {
+    style.agrees_if_last(cells, @group_size, @preview)
+  } else {
+    style.agrees(cells, @preview)
+  }
 }
 
 // The stretches of a row's cells that hold bytes, and then its repeats. The cells are in address
@@ -186,6 +195,13 @@ pub fn outline(entries: [Entry], base: Base, columns: Columns) -> Outline {
     row.group_size == columns.group.size and row.is_padded_as_marked(entries, base)
   }
 
+  // A row is the last only if no other row, mark or offset follows it.
+  claim every row in result.rows {
+    if row.is_last {
+      any i in 0..entries.size { entries[i].line == row.line and ends_dump(entries, i) }
+    }
+  }
+
   // A row is repeated only if a mark follows it directly, and only up to the offset after that.
   claim every row in result.rows { row.repeats_as_marked(entries, base, columns.row_size) }
 
@@ -208,7 +224,7 @@ pub fn outline(entries: [Entry], base: Base, columns: Columns) -> Outline {
     }
 
     is_read = match entry.kind {
-      :row(offset, body) => outline.add_row(entry.line, offset, body)
+      :row(offset, body) => outline.add_row(entry.line, offset, body, ends_dump(entries, i))
       :end(offset) => outline.add_end(entry.line, offset)
       :repeat(marks) =>
         i > 0 and i + 1 < entries.size and outline.add_repeat(entries[i - 1], marks, entries[i + 1])
@@ -224,6 +240,21 @@ pub fn outline(entries: [Entry], base: Base, columns: Columns) -> Outline {
   }
 
   outline
+}
+
+fn ends_dump(entries: [Entry], at: Size) -> Bool {
+  entries[at + 1..].all(later => later.kind is :other_text)
+}
+
+// Drops the padding that the preview of the dump's last row shows.
+pub fn Outline.pad_by_preview(edit self, order: ByteOrder, style: Style) {
+  claim @is_padded_from(old self, order, style)
+
+  edit row = @rows.last() else return
+  if not row.is_last { return }
+  cells = in_address_order(row.printed, row.group_size, order)
+  size = style.padding(cells, row.group_size, row.preview) else return
+  row.padding = Padding { size, end_line: none }
 }
 
 // The first address that the dump mentions, and the one after its last.
@@ -249,7 +280,7 @@ pub fn Outline.span(self, order: ByteOrder) -> (Address, Address) {
 }
 
 // A row with no offset follows on from the one before it.
-fn Outline.add_row(edit self, line: Int, offset: Offset?, body: Body) -> Bool {
+fn Outline.add_row(edit self, line: Int, offset: Offset?, body: Body, is_last: Bool) -> Bool {
   from body
 
   start: i128 = match offset {
@@ -265,6 +296,7 @@ fn Outline.add_row(edit self, line: Int, offset: Offset?, body: Body) -> Bool {
     printed: copy body.cells,
     group_size: @group_size,
     preview: body.preview,
+    is_last,
   })
 
   @highest_row = max(@highest_row else 0, address)
@@ -406,6 +438,24 @@ spec fn Row.is_padded_as_marked(self, entries: [Entry], base: Base) -> Bool {
   padding = @padding else return true
   0 < padding.size < @group_size
     and has_lone_offset(entries, @address + @printed.size - padding.size, base)
+}
+
+// Whether nothing differs but for padding that the preview of the dump's last row shows.
+pub spec fn Outline.is_padded_from(self, before: Outline, order: ByteOrder, style: Style) -> Bool {
+  identical(self, Outline { ..before, rows: @rows })
+    and @rows.size == before.rows.size
+    and every i, row in before.rows {
+      identical(@rows[i], row)
+        or (row.is_last
+          and @rows[i].padding is some(padding)
+          and identical(@rows[i], Row { ..row, padding })
+          and style.shows_padding(
+            reordered(row.printed, row.group_size, order),
+            row.group_size,
+            row.preview,
+            padding.size,
+          ))
+    }
 }
 
 spec fn Outline.comes_from(self, entries: [Entry], base: Base) -> Bool {

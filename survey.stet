@@ -1,7 +1,7 @@
 // Infers the columns of a dump. Each line that could be a row votes for the way that it's laid out.
 import ./columns { Columns, stands_in }
 import ./finding { Finding }
-import ./groups { Cut, GroupShape, Stretch }
+import ./groups { Cut, Fit, GroupShape, Stretch }
 import ./lines { Offset, Span, leading_offset }
 import ./offsets { Base, distance }
 
@@ -106,13 +106,25 @@ fn compare(numbered: Poll, bare: Poll) -> Finding<Bool> {
   merit = (numbered.checks_passed(), numbered.explained)
   other_merit = (bare.checks_passed(), bare.explained)
   if merit == other_merit {
-    :assumed(numbered.is_rising and numbered.looks_like_offsets)
+    compare_margins(numbered, bare)
+      else :assumed(numbered.is_rising and numbered.looks_like_offsets)
   } else if numbered.rests_on_one_step() and other_merit == (0, numbered.explained) {
     :assumed(true)
   } else {
     :inferred(merit > other_merit)
   }
 }
+
+// A first group that holds a space can be traded for zeros at the end of the row, so that the row
+// agrees both ways. Then only the blanks inside its frame can tell the readings apart.
+fn compare_margins(numbered: Poll, bare: Poll) -> Finding<Bool>? {
+  (with_offset, without) = (try numbered.last_fit(), try bare.last_fit())
+  is_padded = with_offset.needs_padding or without.needs_padding
+  if not is_padded or with_offset.keeps_margins == without.keeps_margins { return none }
+  :inferred(with_offset.keeps_margins)
+}
+
+fn Poll.last_fit(self) -> Fit? { (try Stretch.read(@last_agreeing_body)).fit() }
 
 // The sizes that a row could have, given the offset on the next line and any base.
 fn steps_to_next(offset: Offset, line: [u8], group_size: Size) -> List<i128> {
@@ -225,6 +237,7 @@ data Poll {
   tallies: Map<Candidate, Tally> = Map(),
   rows: Int = 0,
   rows_that_agree: Int = 0,
+  last_agreeing_body: [u8] = [],
   rows_in_step: Int = 0,
   // How many characters there are in the lines that this reading makes sense of.
   explained: Int = 0,
@@ -244,13 +257,15 @@ fn Poll.add(
   is_in_step: Bool = false,
   is_full: Bool = false,
 ) {
+  from stretch
+
   cut = vote.cut
   slots = stretch.groups[..cut.group_count]
   candidate = Candidate {
     has_offset_prefix: offset?.has_prefix == true,
     has_offset_suffix: offset?.has_suffix == true,
     group: stretch.shape,
-    slots,
+    slots: copy slots,
     row_size: cut.cell_count,
   }
 
@@ -271,6 +286,7 @@ fn Poll.add(
   @explained += (offset?.end else 0) + stretch.body.size
   if vote.preview_agrees and stretch.stands_out(cut) {
     @rows_that_agree += 1
+    @last_agreeing_body = stretch.body
     tally.has_agreeing_row = true
   }
 

@@ -29,6 +29,30 @@ test "a closing offset outranks the preview, and half a frame or none drops noth
   expect dump.mismatches == [Mismatch { line: 2, address: 16 }]
 }
 
+test "an offset that holds a 20 isn't traded for zeros" {
+  dump = read("0020 0000 0000  >....<")
+  expect dump.layout.has_offsets == :inferred(true) and dump.runs == [run(0x20, [0, 0, 0, 0])]
+
+  // These blanks suit neither reading.
+  expect read("0020 0000 0000  | .... |").layout.has_offsets == :assumed(true)
+}
+
+test "a space isn't traded for a zero to suit the other byte order" {
+  expect read("00: 2061 0000  > a..<").bytes() == " a\u{0}\u{0}".bytes
+}
+
+test "a padded row is one vote for its order, and drops nothing in the other" {
+  expect read("00: 6162 6364  >abcd<\n04: 6665 0067  >efg<").layout.byte_order == :assumed(:big)
+  dump = read("00: 6162 6364  >abcd<\n04: 6162 6364  >abcd<\n08: 6665 0000  >ef.<")
+  expect dump.runs == [run(0, "abcdabcdfe\u{0}\u{0}")] and dump.mismatches.size == 1
+}
+
+test "other text can follow the last row, but a repeat mark or a damaged row can't" {
+  rows = "00: 6162 6364  >abcd<\n04: 6566 6700  >efg<"
+  expect read("{rows}\nThanks,\nEd").bytes() == "abcdefg".bytes
+  expect read("{rows}\n{each("*", "0g: 6869  >hi<")}").runs == [run(0, "abcdefg\u{0}")]
+}
+
 fn framed(format: Format) -> Format {
   preview: Preview = if format.preview == :barred { :barred } else { :angled }
   Format { ..format, preview, has_repeat_marks: false }

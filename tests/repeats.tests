@@ -1,4 +1,4 @@
-import hexdump { Gap, read }
+import hexdump { Gap, Hints, read }
 import ./helpers { is_only, run }
 
 test "a mark is filled up to the next row, or to the end offset" {
@@ -15,10 +15,14 @@ test "a repeated row is filled in its byte order" {
   expect is_only(read("0000 6261  >ab<\n*\n0005"), 0, "ababa")
 }
 
-test "whole repeats are evidence for the base" {
-  dump = read("0000000{" 00".repeat(16)}\n*\n0000064")
+test "whole repeats suggest that the offsets are decimal, but don't show it" {
+  text = "0000000{" 00".repeat(16)}\n*\n0000064"
+  dump = read(text)
   expect is_only(dump, 0, List.filled(64, u8(0)))
-  expect dump.layout.offset_base == :inferred(:decimal)
+  expect dump.layout.offset_base == :assumed(:decimal)
+  expect dump.bytes() fails :assumed_base
+  expect read(text, Hints { offset_base: :hexadecimal }).bytes() == List.filled(100, u8(0))
+  expect read(text, Hints { offset_base: :decimal }).bytes() == List.filled(64, u8(0))
 }
 
 test "a mark with no offset after it, or no row before it, is unread" {

@@ -1,5 +1,6 @@
 import hexdump { Gap, Hints, read }
 import ./helpers { is_only, run }
+import ./printer { Format, paste }
 
 test "a mark is filled up to the next row, or to the end offset" {
   dump = read("00  61 62  |ab|\n*\n06  63 64  |cd|\n*\n*\n0c")
@@ -23,6 +24,36 @@ test "whole repeats suggest that the offsets are decimal, but don't show it" {
   expect dump.bytes() fails :assumed_base
   expect read(text, Hints { offset_base: :hexadecimal }).bytes() == List.filled(100, u8(0))
   expect read(text, Hints { offset_base: :decimal }).bytes() == List.filled(64, u8(0))
+}
+
+test "a hexadecimal dump that folds a short last row gives its bytes, or assumes its base" (
+  any_format: Format,
+  first_row: u8,
+  repeated_rows: u8,
+) {
+  format = Format { ..any_format, offsets: :closed, base: :hexadecimal, has_repeat_marks: true }
+  row_size = format.row_size.bytes
+  row = format.opening()[..row_size].list()
+  start = Int(first_row) * row_size
+  for extra in 1..=row_size {
+    bytes = List.filled_by((1 + Int(repeated_rows)) * row_size + extra, i => row[i % row_size])
+    lines = format.lines(start, bytes)
+    dump = read(paste([lines[0], "*", lines[lines.size - 1]]), Hints {
+      ..format.hints(),
+      offset_base: none,
+    })
+
+    recovered = dump.bytes() catch :assumed_base { continue }
+    expect recovered == bytes and dump.runs[0].address == start
+  }
+}
+
+test "whole repeats still show the other bases, and a step between rows shows decimal" {
+  zeros = " 00".repeat(16)
+  expect read("0000000{zeros}\n*\n0000090").layout.offset_base == :inferred(:hexadecimal)
+  expect read("0000000{" 00".repeat(24)}\n*\n0000110").layout.offset_base == :inferred(:octal)
+  expect read("0000000{zeros}\n0000016{zeros}\n*\n0000064").layout.offset_base
+    == :inferred(:decimal)
 }
 
 test "a mark with no offset after it, or no row before it, is unread" {

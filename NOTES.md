@@ -6,7 +6,6 @@
 - Should a `*` be filled when its row is incomplete, or when other text (such as "[snip]") stands between it and its row or the next offset? We don't fill it, since that could invent bytes. The stretch is a gap, and the mark is reported as unread.
 - Should there be a default limit on what a `*` expands to? The spec gives none, so there's none, and a three-line text can use up the memory of a caller who doesn't pass `max_bytes`.
 - With no offsets, is a line of text between two rows a comment, or does it stand for lost rows? We can't tell, so it's unread and `bytes()` fails. The runs have the rows joined.
-- Does a `*` that stands for whole rows in just one base show that base? With od's seven digits we say so, and a row at `0000000`, a `*` and `0000064` are 64 bytes. That's wrong for a hexadecimal tool that folds a short last row into its `*`. The base could be marked as assumed instead.
 
 ## Rules that must always hold
 1. An undamaged dump gives me back its bytes, at their addresses, or tells me what was assumed.
@@ -22,6 +21,7 @@
 - A text has one layout, which most of its rows share. If each of those could be the short last row of a stretch, the longest row sets the width. A row that's laid out differently is read by its preview if it can be, and is reported otherwise.
 - Offsets can be hexadecimal, octal or decimal, up to 64 bits. The data has to be hexadecimal, with its preview on the same line. `od -c` puts characters on a line of their own, and `od` alone prints octal words that can pass for hexadecimal, so neither is supported.
 - If the offsets fit more than one base, hexadecimal is assumed, then octal. Offsets that aren't od's seven bare digits need more evidence to count as octal or decimal.
+- That a `*` stands for whole rows can show that offsets are hexadecimal or octal. If it's all that points to decimal, decimal is assumed.
 - A dump with no offsets starts at address 0. A `*` or other text between its rows is unread, and the rows after that follow on directly.
 - With no offsets, these are unread too: a row of placeholders such as `-- --` or `xx xx`; a line with more than half a row of digits behind a label such as `data:`; a short row that stands apart from the rest, unless its preview agrees; and any row of an odd size but a short last one, if there are at least twice as many full rows. Otherwise rows can be of any size.
 - A capitalized word, such as "Ed", isn't a row.

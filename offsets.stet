@@ -35,11 +35,11 @@ const overlap = -2
 const wrong_digits = -3
 
 // How well a step fits a base. One that skips bytes says nothing, since rows can be missing.
-fn Step.score(self, base: Base) -> Int {
+fn Step.score(self, base: Base, for_whole_rows: Int) -> Int {
   size = distance(@from, @to, base) else return wrong_digits
   if @is_repeated {
     if size <= @row_size { return overlap }
-    return if size % @row_size == 0 { whole_rows } else { 0 }
+    return if size % @row_size == 0 { for_whole_rows } else { 0 }
   }
 
   if size > @row_size { return 0 }
@@ -62,16 +62,26 @@ table odds(base: Base, is_like_od: Bool) -> Odds {
 pub fn find_base(first: Offset, steps: [Step], given: Base?) -> Finding<Base> {
   if given is some(base) { return :given(base) }
   if first.has_prefix { return :inferred(:hexadecimal) }
-  scores = Base.all.map(base => {
-    for_first = if first.value(base.radix) is none { wrong_digits } else { 0 }
-    for_first + steps.sum(step => step.score(base))
-  })
-
+  scores = score_bases(first, steps, whole_rows)
   is_like_od = first.digits.size == 7 and not first.has_suffix
   best = Base.all.min_by(base => odds(base, is_like_od).handicap - scores[Int(base)])
     else panic("there are bases")
 
-  close_score = scores[Int(best)] - odds(best, is_like_od).margin
-  has_rival = Base.all.any(base => base != best and scores[Int(base)] >= close_score)
-  if has_rival { :assumed(best) } else { :inferred(best) }
+  // A hexadecimal tool may fold a short last row into its mark, and so give whole rows in decimal.
+  margin = odds(best, is_like_od).margin
+  is_in_doubt = has_rival(scores, best, margin)
+    or (best == :decimal and has_rival(score_bases(first, steps, 0), best, margin))
+
+  if is_in_doubt { :assumed(best) } else { :inferred(best) }
+}
+
+fn score_bases(first: Offset, steps: [Step], for_whole_rows: Int) -> List<Int> {
+  Base.all.map(base => {
+    for_first = if first.value(base.radix) is none { wrong_digits } else { 0 }
+    for_first + steps.sum(step => step.score(base, for_whole_rows))
+  })
+}
+
+fn has_rival(scores: [Int], best: Base, margin: Int) -> Bool {
+  Base.all.any(base => base != best and scores[Int(base)] >= scores[Int(best)] - margin)
 }

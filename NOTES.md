@@ -1,11 +1,7 @@
 # Notes
 
 ## Open questions about the spec
-- Which byte order is assumed when nothing shows it? We take the order that the digits are printed in. That's right for `xxd`, and wrong for a bare `hexdump` or `od -x` on most machines.
-- What if two lines give different bytes for one address, as when two dumps are pasted together? We keep one, and report the other line as a conflict.
-- Should a `*` be filled when its row is incomplete, or when other text (such as "[snip]") stands between it and its row or the next offset? We don't fill it, since that could invent bytes. The stretch is a gap, and the mark is reported as unread.
-- Should there be a default limit on what a `*` expands to? The spec gives none, so there's none, and a three-line text can use up the memory of a caller who doesn't pass `max_bytes`.
-- With no offsets, is a line of text between two rows a comment, or does it stand for lost rows? We can't tell, so it's unread and `bytes()` fails. The runs have the rows joined.
+None.
 
 ## Rules that must always hold
 1. An undamaged dump gives me back its bytes, at their addresses, or tells me what was assumed.
@@ -22,10 +18,12 @@
 - Offsets can be hexadecimal, octal or decimal, up to 64 bits. The data has to be hexadecimal, with its preview on the same line. `od -c` puts characters on a line of their own, and `od` alone prints octal words that can pass for hexadecimal, so neither is supported.
 - If the offsets fit more than one base, hexadecimal is assumed, then octal. Offsets that aren't od's seven bare digits need more evidence to count as octal or decimal.
 - That a `*` stands for whole rows can show that offsets are hexadecimal or octal. If it's all that points to decimal, decimal is assumed.
-- A dump with no offsets starts at address 0. A `*` or other text between its rows is unread, and the rows after that follow on directly.
+- If nothing shows the byte order, the one that the digits are printed in is assumed. That's right for `xxd`, and wrong for a bare `hexdump` or `od -x` on most machines.
+- A dump with no offsets starts at address 0. A `*` or other text between its rows, even a comment, is unread, and the rows after that follow on directly.
 - With no offsets, these are unread too: a row of placeholders such as `-- --` or `xx xx`; a line with more than half a row of digits behind a label such as `data:`; a short row that stands apart from the rest, unless its preview agrees; and any row of an odd size but a short last one, if there are at least twice as many full rows. Otherwise rows can be of any size.
 - A capitalized word, such as "Ed", isn't a row.
 - A line beside the rows that's nearly all digits, even a date or a version, is unread, since it may be what's left of a row. That doesn't apply above offset 0.
+- A `*` isn't filled if its row is incomplete, or if other text stands between it and its row or the next offset. The stretch is a gap, and the mark is unread.
 - Several `*` together are filled only if there's one for each row. Otherwise a row was lost between them, and they're unread.
 - An offset on its own line ends the dump. Zeros that pad the last group past it are dropped, and are evidence of the byte order. Anything else past it is kept, and the offset is unread. One that comes before the first row starts the dump, and the addresses up to that row are a gap.
 - If nothing but other text follows the last row, and its preview has both ends of the dump's frame and agrees only without some zeros at the end of the last group, those are padding. The end is in the dump's byte order, and one byte of the group stays. The row counts as any other whose preview agrees.
@@ -38,6 +36,6 @@
   - The opening of the frame that the dump's previews have. It outranks the rest.
   - A gap that's wider than those between the row's groups, unless it could as well be inside the preview, or between the preview and a remark. Where more than one blank stands before the previews, so does the end of a line whose groups are all in their columns. Filling the columns isn't enough with one blank.
   - The next offset, if only other text comes between and the row has a group that ends there, but for zeros before a closing offset. A `*` directly after the row stands for a full row's size, even with no offsets. Where these differ from the spacing they outrank it, unless that would take in what could be the preview, or drop groups from a row that has text in the preview's column.
-- Rows can be out of order or repeated. In a conflict, the row that starts at the lower address is kept, and after that the earlier line. A fill, and the part of a row after a missing byte, each count as a row of their own.
-- `max_bytes` counts each row and each fill, even where they overlap.
+- Rows can be out of order or repeated. If two lines give different bytes for one address, one is kept and the other is reported as a conflict. The row that starts at the lower address is kept, and after that the earlier line. A fill, and the part of a row after a missing byte, each count as a row of their own.
+- `max_bytes` has no default, so without it a `*` can expand to any size. It counts each row and each fill, even where they overlap.
 - Blanks, `>`, `#`, `/` and `|` before a row are skipped. Other prefixes, such as a log's timestamps, have to be removed first.

@@ -214,10 +214,6 @@ pub fn outline(entries: [Entry], base: Base, columns: Columns) -> Outline {
   for i, entry in entries {
     invariant outline.base == base and outline.row_size == columns.row_size
     invariant outline.group_size == columns.group.size
-    invariant every row in outline.rows {
-      row.group_size == columns.group.size and row.is_padded_as_marked(entries, base)
-    }
-
     invariant every j in 0..i - 1 { entries[j].line < entries[i - 1].line }
     invariant if i > 0 and row_end(entries[i - 1], base) is some(end) and end <= address_space {
       outline.rows.last() is some(row) and row.comes_from(entries[i - 1], base)

@@ -52,6 +52,12 @@ pub fn Row.size(self, order: ByteOrder) -> Size {
 // Whether the preview agrees with the row's cells, which are in one of the byte orders, or will
 // once the padding that it shows is dropped.
 pub fn Row.supports(self, cells: [Cell], style: Style) -> Bool {
+  claim if style.agrees(cells, @preview) { result }
+  claim if result and not style.agrees(cells, @preview) {
+    @is_last
+      and any size in 0..cells.size { style.shows_padding(cells, @group_size, @preview, size) }
+  }
+
   if @is_last {
     style.agrees_if_last(cells, @group_size, @preview)
   } else {
@@ -239,6 +245,8 @@ pub fn outline(entries: [Entry], base: Base, columns: Columns) -> Outline {
 }
 
 fn ends_dump(entries: [Entry], at: Size) -> Bool {
+  claim result == every i in at + 1..entries.size { entries[i].kind is :other_text }
+
   entries[at + 1..].all(later => later.kind is :other_text)
 }
 

@@ -245,6 +245,7 @@ pub fn outline(entries: [Entry], base: Base, columns: Columns) -> Outline {
 }
 
 fn ends_dump(entries: [Entry], at: Size) -> Bool {
+  require at < entries.size
   claim result == every i in at + 1..entries.size { entries[i].kind is :other_text }
 
   entries[at + 1..].all(later => later.kind is :other_text)

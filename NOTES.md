@@ -1,7 +1,7 @@
 # Notes
 
 ## Open questions about the spec
-None.
+- `read_all` is to take time in proportion to the text, and each dump is to list the other text between its lines. If many dumps all span the same other text, those lists together are larger than the text. I kept the lists, so such a line costs time once for each dump that spans it. Should they be shared or left out instead?
 
 ## Rules that must always hold
 1. An undamaged dump gives me back its bytes, at their addresses, or tells me what was assumed.
@@ -10,8 +10,10 @@ None.
 4. No byte is made up. Every address that the dump spans is either in a run or in a gap, and never in both.
 5. I'm told of each line whose preview disagrees with its data.
 6. A byte order without evidence is marked as assumed.
-7. No text makes the reader panic, or produce more bytes than I allowed.
+7. No text makes the reader panic, or produce more bytes than I allowed. For `read_all`, that's all the dumps together.
 8. Nothing is dropped as padding but zeros in a last group, where a closing offset or a whole framed preview shows it.
+9. No line gives bytes to two dumps. Each dump of a log has the runs, gaps and doubts that `read` gives for its own lines and the other text among them, once its prefixes are removed.
+10. No part of a prefix ends up in my bytes or addresses, and a preview that looks like a row is never read as one.
 
 ## Other rules
 - A text has one layout, which most of its rows share. If each of those could be the short last row of a stretch, the longest row sets the width. A row that's laid out differently is read by its preview if it can be, and is reported otherwise.
@@ -38,4 +40,10 @@ None.
   - The next offset, if only other text comes between and the row has a group that ends there, but for zeros before a closing offset. A `*` directly after the row stands for a full row's size, even with no offsets. Where these differ from the spacing they outrank it, unless that would take in what could be the preview, or drop groups from a row that has text in the preview's column.
 - Rows can be out of order or repeated. If two lines give different bytes for one address, one is kept and the other is reported as a conflict. The row that starts at the lower address is kept, and after that the earlier line. A fill, and the part of a row after a missing byte, each count as a row of their own.
 - `max_bytes` has no default, so without it a `*` can expand to any size. It counts each row and each fill, even where they overlap.
-- Blanks, `>`, `#`, `/` and `|` before a row are skipped. Other prefixes, such as a log's timestamps, have to be removed first.
+- Blanks, `>`, `#`, `/` and `|` before a row are skipped. Only `read_all` reads behind other prefixes, such as a log's timestamps.
+
+## Other rules of `read_all`
+- A row with an offset, a `*` or a closing offset may have a prefix. A dump behind one needs a preview that agrees, or a row whose size the next offset bears out. Where nothing shows where a prefix ends, its lines make no dump.
+- Prefixes are from one source if they differ only in decimal numbers, English names of months and days, and blanks. To a dump, the lines of another source's dump aren't there.
+- Within a source, a row starts a new dump after a closing offset, at or below the offset of the dump's first row, or under other text that ends in a colon unless its offset carries straight on.
+- A leftover is a line that no dump uses or has as unread, with four or more groups of one even width that have only blanks between them.

@@ -156,12 +156,22 @@ pub fn read(
   }
 
   lines = tidy_lines(text)
-  found = survey(lines, hints.has_offsets, hints.has_preview) else fail :no_dump
+  draft = Draft.of(lines, hints) else fail :no_dump
+  if draft.size() > max_bytes { fail :too_large(max_bytes) }
+  recover(draft.placed, draft.notation, draft.layout, draft.steps)
+}
+
+// A dump whose rows have been read and placed, but whose repeats haven't been expanded.
+internal data Draft { placed: Outline, notation: Notation, layout: Layout, steps: List<Step> }
+
+// Returns none if the lines have no row.
+internal fn Draft.of(lines: [List<u8>], hints: Hints) -> Draft? {
+  found = try survey(lines, hints.has_offsets, hints.has_preview)
   group_size = found.columns.group.size
   var entries = classify(lines, found)
   mark_doubtful_lines(edit entries, lines, found)
   find_indents(edit entries, lines, found.columns.group)
-  first = entries.first_where(entry => entry.kind is :row(_, _)) else fail :no_dump
+  first = try entries.first_where(entry => entry.kind is :row(_, _))
   steps = steps_between(entries, group_size)
   base = first.offset().map(offset => find_base(offset, steps, hints.offset_base))
   var (placed, notation) =
@@ -173,9 +183,7 @@ pub fn read(
     (placed, notation) = place(entries, placed.base, found.columns, hints.byte_order)
   }
 
-  if placed.rows.is_empty() { fail :no_dump }
-  size = placed.rows.sum(row => row.size(notation.order.value()) + row.repeat_size())
-  if size > max_bytes { fail :too_large(max_bytes) }
+  if placed.rows.is_empty() { return none }
   layout = Layout {
     has_offsets: found.has_offsets,
     offset_base: base,
@@ -185,7 +193,12 @@ pub fn read(
     byte_order: if group_size > 1 { notation.order } else { none },
   }
 
-  recover(placed, notation, layout, steps)
+  Draft { placed, notation, layout, steps }
+}
+
+// How many bytes count against max_bytes.
+fn Draft.size(self) -> i128 {
+  @placed.rows.sum(row => row.size(@notation.order.value()) + row.repeat_size())
 }
 
 // Gives the rows their addresses, and finds how to read them.

@@ -144,6 +144,9 @@ pub fn Stretch.rest(self, cut: Cut) -> [u8] { @body[cut.rest_start..] }
 
 pub fn Stretch.last_cut(self) -> Cut { @cuts[@cuts.size - 1] }
 
+// How many of the groups are of the full size, and have nothing but digits.
+pub fn Stretch.full_groups(self) -> Size { @cells.count(cell => cell is not none) / @shape.size }
+
 // Whether the line has nothing but groups.
 pub fn Stretch.fills_line(self) -> Bool { @last_cut().rest_visible == 0 }
 

@@ -88,6 +88,13 @@ pub fn Offset.value(self, radix: Int) -> u64? {
   @digits.parse_digits_u64(radix)
 }
 
+// Whether this could come after the other offset in one dump. Offsets never get shorter.
+pub fn Offset.is_printed_like(self, earlier: Offset) -> Bool {
+  @has_prefix == earlier.has_prefix
+    and @has_suffix == earlier.has_suffix
+    and @digits.size >= earlier.digits.size
+}
+
 pub fn count_visible(text: [u8]) -> Size { text.count(character => not blanks.has(character)) }
 
 pub fn has_hex_prefix(text: [u8]) -> Bool { text.starts_with("0x") or text.starts_with("0X") }

@@ -190,7 +190,7 @@ fn judge(stretch: Stretch, steps: [i128], given_preview: Bool?) -> Vote? {
 }
 
 // A preview has a character for each byte, and may have a frame and a space between its blocks.
-fn leaves_room_for_preview(stretch: Stretch, cut: Cut) -> Bool {
+pub fn leaves_room_for_preview(stretch: Stretch, cut: Cut) -> Bool {
   stretch.rest(cut).size <= cut.cell_count + 2 + (cut.cell_count - 1) / 8
 }
 

@@ -1,0 +1,156 @@
+// Says what each line of a log is, before it's known which dump has the line or what its layout is.
+import ./groups { Stretch }
+import ./lines { Offset, leading_offset }
+import ./survey { leaves_room_for_preview, survey }
+
+pub type Role =
+  | numbered_row
+  // A row with no offset.
+  | bare_row
+  | lone_offset
+  | mark
+  // Other text that ends in a colon.
+  | heading
+  | other_text
+  | blank
+
+// Lines are numbered from 1, and their text has been tidied.
+pub data Line { number: Int, text: List<u8>, role: Role = :other_text }
+
+pub fn Line.offset(self) -> Offset? {
+  if @role is :numbered_row | :lone_offset { leading_offset(@text) } else { none }
+}
+
+pub fn assign_roles(edit lines: [Line], given_offsets: Bool?) {
+  for i, role in find_roles(lines, given_offsets) { lines[i].role = role }
+}
+
+fn find_roles(lines: [Line], given_offsets: Bool?) -> List<Role> {
+  var roles = List<Role>(), block = Block { end: 0, has_offsets: none }
+
+  // The offset of the last numbered row, and whether more rows of its dump are to be expected.
+  var usual: Offset? = none, is_running = false
+  for at, line in lines {
+    is_usual = has_offset_like(line.text, usual)
+    is_expected = is_usual and is_running
+    role: Role = if not could_be_bare(line.text) {
+      plain_role(line, is_usual)
+    } else if is_expected and leading_groups(line.text) == 1 {
+      numbered_role(line.text)
+    } else {
+      if at >= block.end { block = find_block(lines, at, is_expected, given_offsets) }
+      match block.has_offsets {
+        some(true) => numbered_role(line.text)
+        some(false) => :bare_row
+        none => plain_role(line, is_usual)
+      }
+    }
+
+    if role == :numbered_row { (usual, is_running) = (leading_offset(line.text), true) }
+    if role is :heading | :lone_offset { is_running = false }
+    roles.push(role)
+  }
+
+  drop_stray_words(edit roles, lines)
+  roles
+}
+
+fn has_offset_like(text: [u8], other: Offset?) -> Bool {
+  leading_offset(text) is some(offset)
+    and other is some(usual)
+    and offset.is_printed_like(usual)
+    and offset.digits.size == usual.digits.size
+}
+
+// The role of a line whose first word isn't data.
+fn plain_role(line: Line, has_usual_offset: Bool) -> Role {
+  text = line.text
+  if text.is_empty() { return :blank }
+  if text == "*" { return :mark }
+  if leading_offset(text) is some(offset) {
+    if offset.end < text.size {
+      if starts_row(text, offset, has_usual_offset) { return :numbered_row }
+    } else if text.any(character => character.is_digit()) {  // "feed:" is a heading.
+      if has_usual_offset or offset.digits.size >= 4 or text[0] == '0' { return :lone_offset }
+    }
+  }
+
+  if text.ends_with(":") { :heading } else { :other_text }
+}
+
+// A sentence can start with a number, and would cut a dump in two if it passed for a row.
+fn starts_row(text: [u8], offset: Offset, is_usual: Bool) -> Bool {
+  body = text[offset.end..]
+  groups = leading_groups(body)
+  is_marked = text[0] == '0' or offset.has_suffix
+  if is_usual and (is_marked or groups > 0) { return true }
+  if groups > 1 { return is_marked or ends_as_row(body) }
+  groups == 1 and (text[0] == '0' or offset.digits.size >= 4) and ends_as_row(body)
+}
+
+fn numbered_role(text: [u8]) -> Role {
+  offset = leading_offset(text) else return :bare_row
+  if offset.end == text.size { :lone_offset } else { :numbered_row }
+}
+
+// Whether the line could be a row with no offset.
+fn could_be_bare(text: [u8]) -> Bool {
+  stretch = Stretch.read(text) else return false
+  groups = stretch.full_groups()
+  groups >= 4
+    or (groups >= 2 and leaves_room_for_preview(stretch, stretch.last_cut()))
+    or (stretch.fills_line() and not stretch.cells.has(none))
+    or (groups > 0 and stretch.agreeing_cut() is not none)
+}
+
+fn leading_groups(text: [u8]) -> Size { Stretch.read(text)?.full_groups() else 0 }
+
+// Whether the text is groups, and then no more than a preview.
+fn ends_as_row(text: [u8]) -> Bool {
+  Stretch.read(text) is some(stretch) and leaves_room_for_preview(stretch, stretch.last_cut())
+}
+
+// Lines whose first words could be either offsets or data, up to the position `end`. has_offsets is
+// none if they're rows in neither reading.
+data Block { end: Size, has_offsets: Bool? }
+
+// Has a line vote with those like it below, as far as they could be of one dump.
+fn find_block(lines: [Line], start: Size, expects_offsets: Bool, given_offsets: Bool?) -> Block {
+  shape = Stretch.read(lines[start].text)?.shape
+  var voters = List<List<u8>>(), end = start, has_long_row = false
+  for line in lines[start..] {
+    if not could_be_bare(line.text) {
+      if plain_role(line, false) is :heading | :numbered_row { break }
+      if line.text == "*" { voters.push(line.text) }
+      end += 1
+      continue
+    }
+
+    stretch = Stretch.read(line.text) else panic("a row starts with a group")
+    is_last = has_long_row and stretch.groups.size == 1
+    if stretch.shape != shape and not is_last { break }
+    voters.push(line.text)
+    end += 1
+    if is_last { break }
+    has_long_row = stretch.groups.size > 1
+  }
+
+  has_offsets = survey(voters, given_offsets).map(found => match found.has_offsets {
+    :assumed(value) => value or expects_offsets
+    :given(value) | :inferred(value) => value
+  })
+
+  Block { end, has_offsets }
+}
+
+// A word such as "42" or "face" in the midst of other text isn't a dump.
+fn drop_stray_words(edit roles: [Role], lines: [Line]) {
+  filled = List.filled_by(lines.size, i => i).filter(i => roles[i] != :blank)
+  for i, at in filled {
+    if roles[at] != :bare_row or filled.size == 1 { continue }
+    is_short_word = lines[at].text.size < 8 and lines[at].text.words().count() == 1
+    is_introduced = filled.get(i - 1) is some(above) and roles[above] is :bare_row | :heading
+    is_continued = filled.get(i + 1) is some(below) and roles[below] == :bare_row
+    if is_short_word and not is_introduced and not is_continued { roles[at] = :other_text }
+  }
+}

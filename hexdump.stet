@@ -9,6 +9,7 @@ import system
 import ./columns { Columns }
 import ./context { find_indents, mark_doubtful_lines }
 import ./entries { Entry, classify, steps_between }
+import ./excerpts { Excerpt, LogLines }
 import ./finding
 import ./image { any_gap_has, any_run_has, any_run_says, are_apart, gaps_between, total_size }
 import ./lines { tidy_lines }
@@ -159,6 +160,44 @@ pub fn read(
   draft = Draft.of(lines, hints) else fail :no_dump
   if draft.size() > max_bytes { fail :too_large(max_bytes) }
   recover(draft.placed, draft.notation, draft.layout, draft.steps)
+}
+
+// One of the dumps in a text. All its line numbers are those of the whole text, and it has only the
+// ignored lines that are between its first and last.
+pub data FoundDump { dump: Dump, first_line: Int, last_line: Int }
+
+pub data AllDumps {
+  // These are in order of their first lines.
+  dumps: List<FoundDump>,
+}
+
+// Reads every dump in a text, each with its own layout. The hints apply to each of them, and
+// max_bytes to all of them together. It fails only with :too_large.
+pub fn read_all(
+  text: [u8],
+  hints: Hints = Hints {},
+  max_bytes: Size = system.default_decode_limit,
+) -> AllDumps fails ReadError {
+  log = LogLines.new(text, hints)
+  var dumps = List<FoundDump>(), size: i128 = 0
+  for site in log.find_dumps(hints) {
+    excerpt = log.excerpt(site)
+    draft = excerpt.draft(hints) else continue
+    size += draft.size()
+    if size > max_bytes { fail :too_large(max_bytes) }
+    dumps.push(locate(recover(draft.placed, draft.notation, draft.layout, draft.steps), excerpt))
+  }
+
+  AllDumps { dumps }
+}
+
+// Gives the dump of an excerpt the line numbers of the whole text.
+fn locate(take dump: Dump, excerpt: Excerpt) -> FoundDump {
+  for edit mismatch in dump.mismatches { mismatch.line = excerpt.number(mismatch.line) }
+  for edit conflict in dump.conflicts { conflict.line = excerpt.number(conflict.line) }
+  for edit line in dump.unread_lines { line = excerpt.number(line) }
+  for edit line in dump.ignored_lines { line = excerpt.number(line) }
+  FoundDump { dump, first_line: excerpt.number(1), last_line: excerpt.number(excerpt.lines.size) }
 }
 
 // A dump whose rows have been read and placed, but whose repeats haven't been expanded.

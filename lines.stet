@@ -88,6 +88,17 @@ pub fn Offset.value(self, radix: Int) -> u64? {
   @digits.parse_digits_u64(radix)
 }
 
+// A key that puts offsets of one base in order, whichever base that is.
+pub fn Offset.rank(self) -> (Int, List<u8>) {
+  digits = @digits.replace("`", "").trim_start_chars("0").lower_ascii()
+  (digits.size, digits)
+}
+
+// Whether the offset could be a word such as "feed" or "decade".
+pub fn Offset.could_be_word(self) -> Bool {
+  not @has_prefix and @digits.size < 8 and @digits.all(digit => digit.is_letter())
+}
+
 // Whether this could come after the other offset in one dump. Offsets never get shorter.
 pub fn Offset.is_printed_like(self, earlier: Offset) -> Bool {
   @has_prefix == earlier.has_prefix

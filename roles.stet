@@ -14,8 +14,16 @@ pub type Role =
   | other_text
   | blank
 
+pub fn Role.could_be_in_dump(self) -> Bool { self is not :heading | :other_text | :blank }
+
 // Lines are numbered from 1, and their text has been tidied.
-pub data Line { number: Int, text: List<u8>, role: Role = :other_text }
+pub data Line {
+  number: Int,
+  text: List<u8>,
+  role: Role = :other_text,
+  // Whether the nearest line above that isn't blank is a heading.
+  is_under_heading: Bool = false,
+}
 
 pub fn Line.offset(self) -> Offset? {
   if @role is :numbered_row | :lone_offset { leading_offset(@text) } else { none }
@@ -60,6 +68,7 @@ fn has_offset_like(text: [u8], other: Offset?) -> Bool {
     and other is some(usual)
     and offset.is_printed_like(usual)
     and offset.digits.size == usual.digits.size
+    and (not offset.could_be_word() or offset.digits[0] == usual.digits[0])
 }
 
 // The role of a line whose first word isn't data.
@@ -70,8 +79,9 @@ fn plain_role(line: Line, has_usual_offset: Bool) -> Role {
   if leading_offset(text) is some(offset) {
     if offset.end < text.size {
       if starts_row(text, offset, has_usual_offset) { return :numbered_row }
-    } else if text.any(character => character.is_digit()) {  // "feed:" is a heading.
-      if has_usual_offset or offset.digits.size >= 4 or text[0] == '0' { return :lone_offset }
+    } else {
+      could_be_offset = (offset.digits.size >= 4 or text[0] == '0') and not offset.could_be_word()
+      if has_usual_offset or could_be_offset { return :lone_offset }
     }
   }
 

@@ -1,4 +1,5 @@
-import hexdump { Address, Dump, Run }
+import codec
+import hexdump { Address, Dump, FoundDump, Hints, Run, read_all }
 
 pub fn run(address: Address, bytes: [u8]) -> Run { Run { address, bytes: copy bytes } }
 
@@ -12,4 +13,18 @@ pub fn is_undamaged(dump: Dump) -> Bool {
 // Whether a dump is exactly one run, with no damage reported.
 pub fn is_only(dump: Dump, address: Address, bytes: [u8]) -> Bool {
   dump.runs == [run(address, bytes)] and is_undamaged(dump)
+}
+
+// Describes each dump of a text, as in "2-3 @40 ok": its lines, its address unless that's 0, and
+// its bytes or the reason that they're refused. Bytes that aren't ASCII are shown in hexadecimal.
+pub fn listing(text: [u8], hints: Hints = Hints {}) -> List<Text> {
+  read_all(text, hints, max_bytes: 1 << 20).dumps.map(found => describe(found))
+}
+
+fn describe(found: FoundDump) -> Text {
+  var place = "{found.first_line}-{found.last_line}"
+  address = found.dump.runs[0].address
+  if address != 0 { place.add(" @{u64(address).hex(1)}") }
+  bytes = found.dump.bytes() catch doubt { return "{place} {doubt}" }
+  "{place} {if bytes.is_ascii() { bytes.utf8_lossy() } else { codec.hex(bytes) }}"
 }

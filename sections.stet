@@ -1,0 +1,85 @@
+// Cuts a log's lines where one dump ends and another starts.
+import ./hexdump { Draft, Hints }
+import ./lines { Offset }
+import ./roles { Line }
+
+// The positions of a dump's lines, from its first row or offset up to the line after its last.
+pub data Section {
+  start: Size,
+  end: Size,
+  numbered_rows: List<Size> = [],
+  // Whether its first rows have no offsets.
+  starts_bare: Bool = false,
+  is_closed: Bool = false,
+}
+
+pub fn Section.has_rows(self) -> Bool { @starts_bare or not @numbered_rows.is_empty() }
+
+pub fn find_sections(lines: [Line], hints: Hints) -> List<Section> {
+  var sections = List<Section>()
+  for at, line in lines {
+    if line.role is not :numbered_row | :bare_row | :lone_offset { continue }
+    if sections.last() is some(current) and not current.is_closed {
+      if line.role == :lone_offset and not current.could_end_at(line, lines) { continue }
+      if not current.stops_before(line, lines, hints) {
+        sections[sections.size - 1].add(at, line)
+        continue
+      }
+    }
+
+    var section = Section { start: at, end: at }
+    section.add(at, line)
+    sections.push(section)
+  }
+
+  sections
+}
+
+fn Section.add(edit self, at: Size, line: Line) {
+  @end = at + 1
+  if line.role == :lone_offset {
+    @is_closed = @has_rows()
+  } else if @offset_of(line) is not none {
+    @numbered_rows.push(at)
+  } else if @numbered_rows.is_empty() {
+    @starts_bare = true
+  }
+}
+
+// A number on its own means nothing to a dump whose offsets look different.
+fn Section.could_end_at(self, line: Line, lines: [Line]) -> Bool {
+  last = @numbered_rows.last() else return not @starts_bare
+  line.offset() is some(offset)
+    and lines[last].offset() is some(usual)
+    and offset.is_printed_like(usual)
+}
+
+// Whether a line starts another dump, though this one has had no closing offset.
+fn Section.stops_before(self, line: Line, lines: [Line], hints: Hints) -> Bool {
+  offset = @offset_of(line) else return line.is_under_heading or not @has_rows()
+
+  // A dump with no offsets starts at 0.
+  first = lines[@numbered_rows.first() else @start].offset()
+  offset.rank() <= (first?.rank() else (0, []))
+    or (line.is_under_heading and not @carries_on_to(line, lines, hints))
+}
+
+// Among rows that have no offsets, two groups that have run together can pass for one.
+fn Section.offset_of(self, line: Line) -> Offset? {
+  from line
+
+  offset = try line.offset()
+  if @starts_bare and @numbered_rows.is_empty() and not offset.has_suffix { none } else { offset }
+}
+
+// This many rows show any base. To read the whole dump at each heading would take quadratic time.
+const rows_to_show_base = 4
+
+fn Section.carries_on_to(self, line: Line, lines: [Line], hints: Hints) -> Bool {
+  offset = line.offset() else return false
+  var sample = @numbered_rows.last_items(rows_to_show_base).map(at => copy lines[at].text)
+  sample.push(line.text)
+  draft = Draft.of(sample, hints) else return false
+  address = offset.value(draft.placed.base.radix) else return false
+  draft.placed.rows.any(row => row.line == sample.size - 1 and row.printed_end() == address)
+}

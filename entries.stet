@@ -1,7 +1,7 @@
 // Says what each line of a text is, now that the dump's columns are known.
 import ./columns { Body, Columns }
 import ./groups { could_show }
-import ./lines { Offset, blanks, find_words, hex_digits, leading_offset }
+import ./lines { Offset, blanks, find_words, hex_digits, leading_offset, letters_and_digits }
 import ./offsets { Step }
 import ./preview { Cell }
 import ./survey { OffsetShape, Survey }
@@ -19,8 +19,6 @@ pub type Kind =
 
 // Lines are numbered from 1.
 pub data Entry { line: Int, kind: Kind }
-
-const letters_and_digits = ascii_set_where(c => c is '0'..='9' | 'a'..='z' | 'A'..='Z')
 
 // Blank lines get no entry.
 pub fn classify(lines: [List<u8>], survey: Survey) -> List<Entry> {

@@ -1,5 +1,6 @@
 // Picks out the lines of each dump in a log, so that each can be read as a text of its own.
 import ./hexdump { Draft, Hints }
+import ./leftovers { has_data }
 import ./lines { tidy_lines }
 import ./roles { Line, assign_roles }
 import ./sections { find_sections }
@@ -15,6 +16,12 @@ pub data Excerpt {
 pub fn Excerpt.number(self, line: Int) -> Int { @numbers[line - 1] }
 
 pub fn Excerpt.draft(self, hints: Hints) -> Draft? { Draft.of(@lines, hints) }
+
+// The numbers of the lines that a draft of this excerpt doesn't ignore.
+pub fn Excerpt.lines_heeded_by(self, draft: Draft) -> List<Int> {
+  ignored = Set.of(draft.placed.ignored_lines.map(line => @number(line)))
+  @numbers.filter(number => not ignored.has(number))
+}
 
 // The positions of a dump's lines, from start up to end.
 pub data Site { start: Size, end: Size }
@@ -50,10 +57,10 @@ pub fn LogLines.find_dumps(self, hints: Hints) -> List<Site> {
 fn LogLines.try_reading(self, site: Site, hints: Hints) -> Site? {
   excerpt = @excerpt(site)
   draft = try excerpt.draft(hints)
-  ignored = Set.of(draft.placed.ignored_lines.map(line => excerpt.number(line)))
+  heeded = Set.of(excerpt.lines_heeded_by(draft))
   own = List
     .filled_by(site.end - site.start, i => site.start + i)
-    .filter(at => @lines[at].role.could_be_in_dump() and not ignored.has(@lines[at].number))
+    .filter(at => @lines[at].role.could_be_in_dump() and heeded.has(@lines[at].number))
 
   Site { start: try own.first(), end: (try own.last()) + 1 }
 }
@@ -61,4 +68,10 @@ fn LogLines.try_reading(self, site: Site, hints: Hints) -> Site? {
 pub fn LogLines.excerpt(self, site: Site) -> Excerpt {
   lines = @lines[site.start..site.end]
   Excerpt { lines: lines.map(line => copy line.text), numbers: lines.map(line => line.number) }
+}
+
+pub fn LogLines.leftovers(self, accounted_for: Set<Int>) -> List<Int> {
+  @lines.filter_map(line => {
+    if not accounted_for.has(line.number) and has_data(line.text) { line.number } else { none }
+  })
 }

@@ -16,6 +16,12 @@ pub fn GroupShape.of(word: [u8]) -> GroupShape? {
   GroupShape { size: digit_count / 2, has_prefix }
 }
 
+// The same, for a word that has nothing but digits.
+pub fn GroupShape.of_digits(word: [u8]) -> GroupShape? {
+  shape = try GroupShape.of(word)
+  if shape.digits(word) is none { none } else { shape }
+}
+
 pub fn GroupShape.width(self) -> Int {
   2 * @size + if @has_prefix { 2 } else { 0 }
 }

@@ -169,6 +169,8 @@ pub data FoundDump { dump: Dump, first_line: Int, last_line: Int }
 pub data AllDumps {
   // These are in order of their first lines.
   dumps: List<FoundDump>,
+  // Lines that no dump uses or has as unread, but that have four or more groups of digits together.
+  leftovers: List<Int>,
 }
 
 // Reads every dump in a text, each with its own layout. The hints apply to each of them, and
@@ -179,16 +181,17 @@ pub fn read_all(
   max_bytes: Size = system.default_decode_limit,
 ) -> AllDumps fails ReadError {
   log = LogLines.new(text, hints)
-  var dumps = List<FoundDump>(), size: i128 = 0
+  var dumps = List<FoundDump>(), size: i128 = 0, accounted_for = Set<Int>()
   for site in log.find_dumps(hints) {
     excerpt = log.excerpt(site)
     draft = excerpt.draft(hints) else continue
     size += draft.size()
     if size > max_bytes { fail :too_large(max_bytes) }
+    accounted_for.extend(excerpt.lines_heeded_by(draft))
     dumps.push(locate(recover(draft.placed, draft.notation, draft.layout, draft.steps), excerpt))
   }
 
-  AllDumps { dumps }
+  AllDumps { dumps, leftovers: log.leftovers(accounted_for) }
 }
 
 // Gives the dump of an excerpt the line numbers of the whole text.

@@ -8,6 +8,7 @@ const byte_order_mark = "\u{feff}"
 
 pub const blanks = ascii_set(" \t")
 pub const hex_digits = ascii_set("0123456789abcdefABCDEF")
+pub const letters_and_digits = ascii_set_where(c => c is '0'..='9' | 'a'..='z' | 'A'..='Z')
 
 // What may come before a row, when it's indented, quoted in an e-mail or kept in a comment.
 const margin = ascii_set(" \t>#/|")

@@ -47,10 +47,22 @@ fn mark_lines_under_headings(edit lines: [Line]) {
 
 // Returns the dumps in order of their first lines.
 pub fn LogLines.find_dumps(self, hints: Hints) -> List<Site> {
-  find_sections(@lines, hints).filter_map(section => {
-    if not section.has_rows() { return none }
-    @try_reading(Site { start: section.start, end: section.end }, hints)
-  })
+  sections = find_sections(@lines, hints)
+  var sites = List<Site>(), reached = 0
+  for i, section in sections {
+    widest = Site {
+      start: section.widest_start(@lines, reached),
+      end: section.widest_end(@lines, sections.get(i + 1)?.start else @lines.size),
+    }
+
+    reached = section.end
+    if section.has_rows() and @try_reading(widest, hints) is some(site) {
+      sites.push(site)
+      reached = max(reached, site.end)
+    }
+  }
+
+  sites
 }
 
 // Narrows a site to the lines that its dump doesn't ignore. Returns none if it has no dump.

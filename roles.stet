@@ -1,14 +1,20 @@
 // Says what each line of a log is, before it's known which dump has the line or what its layout is.
 import ./groups { Stretch }
-import ./lines { Offset, leading_offset }
+import ./leftovers { has_data }
+import ./lines { Offset, blanks, leading_offset }
+import ./remains { is_mistyped_offset, is_mostly_groups, starts_like_row }
 import ./survey { leaves_room_for_preview, survey }
 
 pub type Role =
   | numbered_row
   // A row with no offset.
   | bare_row
+  // A row whose offset has been mistyped.
+  | damaged_row
   | lone_offset
   | mark
+  // What may be left of a row, which only a dump beside it can say.
+  | remains
   // Other text that ends in a colon.
   | heading
   | other_text
@@ -60,6 +66,14 @@ fn find_roles(lines: [Line], given_offsets: Bool?) -> List<Role> {
   }
 
   drop_stray_words(edit roles, lines)
+
+  // With no offsets, nothing else would show that a first row was lost behind a label.
+  for at in 1..roles.size {
+    if roles[at] == :bare_row and roles[at - 1] == :other_text and has_data(lines[at - 1].text) {
+      roles[at - 1] = :remains
+    }
+  }
+
   roles
 }
 
@@ -85,7 +99,10 @@ fn plain_role(line: Line, has_usual_offset: Bool) -> Role {
     }
   }
 
-  if text.ends_with(":") { :heading } else { :other_text }
+  (word, rest) = text.cut_in(blanks)
+  if is_mistyped_offset(word) and rest is some(body) and ends_as_row(body) { return :damaged_row }
+  if text.ends_with(":") and not is_mostly_groups(text) { return :heading }
+  if starts_like_row(text) { :remains } else { :other_text }
 }
 
 // A sentence can start with a number, and would cut a dump in two if it passed for a row.
@@ -99,7 +116,7 @@ fn starts_row(text: [u8], offset: Offset, is_usual: Bool) -> Bool {
 }
 
 fn numbered_role(text: [u8]) -> Role {
-  offset = leading_offset(text) else return :bare_row
+  offset = leading_offset(text) else return :damaged_row
   if offset.end == text.size { :lone_offset } else { :numbered_row }
 }
 
@@ -117,7 +134,8 @@ fn leading_groups(text: [u8]) -> Size { Stretch.read(text)?.full_groups() else 0
 
 // Whether the text is groups, and then no more than a preview.
 fn ends_as_row(text: [u8]) -> Bool {
-  Stretch.read(text) is some(stretch) and leaves_room_for_preview(stretch, stretch.last_cut())
+  stretch = Stretch.read(text) else return false
+  stretch.full_groups() > 0 and leaves_room_for_preview(stretch, stretch.last_cut())
 }
 
 // Lines whose first words could be either offsets or data, up to the position `end`. has_offsets is
@@ -161,6 +179,6 @@ fn drop_stray_words(edit roles: [Role], lines: [Line]) {
     is_short_word = lines[at].text.size < 8 and lines[at].text.words().count() == 1
     is_introduced = filled.get(i - 1) is some(above) and roles[above] is :bare_row | :heading
     is_continued = filled.get(i + 1) is some(below) and roles[below] == :bare_row
-    if is_short_word and not is_introduced and not is_continued { roles[at] = :other_text }
+    if is_short_word and not is_introduced and not is_continued { roles[at] = :remains }
   }
 }

@@ -5,7 +5,7 @@ fn roles_of(text: Str, given_offsets: Bool? = none) -> List<Role> {
 }
 
 test "an offset that's unlike its groups needs no other line to show it" {
-  expect roles_of("sent:\n0000: 68 3a  h:\n*\n\n0010:\ndone")
+  expect roles_of("sent:\n0000: 68 3a  h:\n*\n\n0010:\nall done")
     == [:heading, :numbered_row, :mark, :blank, :lone_offset, :other_text]
 }
 
@@ -26,6 +26,6 @@ test "a short row and a closing offset go by the rows above, and the rows after 
 
 test "numbers and words that could be hexadecimal aren't rows" {
   line = each("1: be careful", "200 12 ms", "2027 01 08 was a Friday", "42", "face")
-  expect roles_of("well\n{line}") == [:other_text, :other_text]
+  expect roles_of("oh well\n{line}") == [:other_text, :remains]
   expect roles_of(each("feed:", "1:", "16 bytes:")) == [:heading]
 }

@@ -18,7 +18,7 @@ pub fn Section.has_rows(self) -> Bool { @starts_bare or not @numbered_rows.is_em
 pub fn find_sections(lines: [Line], hints: Hints) -> List<Section> {
   var sections = List<Section>()
   for at, line in lines {
-    if line.role is not :numbered_row | :bare_row | :lone_offset { continue }
+    if line.role is not :numbered_row | :bare_row | :damaged_row | :lone_offset { continue }
     if sections.last() is some(current) and not current.is_closed {
       if line.role == :lone_offset and not current.could_end_at(line, lines) { continue }
       if not current.stops_before(line, lines, hints) {
@@ -83,3 +83,24 @@ fn Section.carries_on_to(self, line: Line, lines: [Line], hints: Hints) -> Bool 
   address = offset.value(draft.placed.base.radix) else return false
   draft.placed.rows.any(row => row.line == sample.size - 1 and row.printed_end() == address)
 }
+
+// Where the lines start that may be left of rows above the first. None are above offset 0.
+pub fn Section.widest_start(self, lines: [Line], limit: Size) -> Size {
+  if lines[@start].offset()?.value(16) == 0 { return @start }
+  var start = @start
+  while start > limit and not lines[start].is_under_heading and could_adjoin(lines[start - 1]) {
+    start -= 1
+  }
+
+  start
+}
+
+// Where those end that may be left of rows below the last.
+pub fn Section.widest_end(self, lines: [Line], limit: Size) -> Size {
+  if @is_closed { return @end }
+  var end = @end
+  while end < limit and not lines[end].is_under_heading and could_adjoin(lines[end]) { end += 1 }
+  end
+}
+
+fn could_adjoin(line: Line) -> Bool { line.role.could_be_in_dump() or line.role == :blank }

@@ -1,0 +1,105 @@
+// Says which prefixes are from one source, and finds those of known sources in other lines.
+import ./lines { blanks }
+
+const digits = ascii_set("0123456789")
+const letters = ascii_set_where(c => c is 'a'..='z' | 'A'..='Z')
+const no_break_space = "\u{a0}"
+
+const names_in_dates: Set<List<u8>> = Set.of(
+  """
+    jan january feb february mar march apr april may jun june jul july aug august sep sept september
+    oct october nov november dec december
+    mon monday tue tues tuesday wed wednesday thu thur thurs thursday fri friday sat saturday
+    sun sunday
+    """.words()
+    .map(name => copy name.bytes)
+)
+
+// No other digit is left in a pattern, so these can't be confused with its text.
+const any_number: u8 = '0'
+const any_name: u8 = '1'
+
+// A text without its blanks, and with one symbol for each number and each month or day. Prefixes
+// are from one source if they have the same symbols.
+pub data Pattern {
+  symbols: List<u8> = [],
+  // The position in the text after each symbol.
+  ends: List<Size> = [],
+}
+
+pub fn Pattern.of(text: [u8]) -> Pattern {
+  var pattern = Pattern {}, at = skip_blanks(text, 0)
+  while at < text.size {
+    end = max(text.skip(at, digits), max(text.skip(at, letters), at + 1))
+    if text[at].is_digit() {
+      pattern.add(any_number, end)
+    } else if text[at].is_letter() and names_in_dates.has(text[at..end].lower_ascii()) {
+      pattern.add(any_name, end)
+    } else {
+      for i in at..end { pattern.add(text[i], i + 1) }
+    }
+
+    at = skip_blanks(text, end)
+  }
+
+  pattern
+}
+
+fn Pattern.add(edit self, symbol: u8, end: Size) {
+  @symbols.push(symbol)
+  @ends.push(end)
+}
+
+pub fn skip_blanks(text: [u8], from: Size) -> Size {
+  var at = text.skip(from, blanks)
+  while text[at..].starts_with(no_break_space) { at = text.skip(at + no_break_space.size, blanks) }
+  at
+}
+
+// The first `size` bytes of a line are a prefix from this source.
+pub data Prefix { source: Size, size: Size }
+
+// Lines with no prefix are a source too.
+pub const no_prefix = Prefix { source: 0, size: 0 }
+
+// A tree of patterns, so that a line is matched against all of them in one pass. Its root is
+// node 0.
+pub type Sources {
+  children: Map<(Size, u8), Size>,
+  // The source of each node that ends a pattern.
+  by_node: Map<Size, Size>,
+}
+
+pub fn Sources.new() -> Sources {
+  Sources { children: Map(), by_node: Map.of_pairs([(0, no_prefix.source)]) }
+}
+
+pub fn Sources.count(self) -> Size { @by_node.size }
+
+// Makes the source of a prefix known, if it isn't yet.
+pub fn Sources.add(edit self, prefix: [u8]) -> Prefix {
+  pattern = Pattern.of(prefix)
+  var node: Size = 0
+  for symbol in pattern.symbols {
+    node = @children.get_or_insert((node, symbol), @children.size + 1)
+  }
+
+  Prefix { source: @by_node.get_or_insert(node, @by_node.size), size: pattern.ends.last() else 0 }
+}
+
+// The prefixes of known sources that a line starts with, shortest first.
+pub fn Sources.prefixes_of(self, line: [u8]) -> List<Prefix> {
+  var prefixes = List<Prefix>(), node: Size = 0
+  pattern = Pattern.of(line)
+  for i, symbol in pattern.symbols {
+    node = @children.get((node, symbol)) else break
+    size = pattern.ends[i]
+    ends_word = not (line[size - 1].is_digit() or line[size - 1].is_letter())
+      or size == line.size
+      or skip_blanks(line, size) > size
+
+    if ends_word and @by_node.get(node) is some(source) { prefixes.push(Prefix { source, size }) }
+  }
+
+  prefixes
+}

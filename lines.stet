@@ -14,7 +14,7 @@ pub const letters_and_digits = ascii_set_where(c => c is '0'..='9' | 'a'..='z' |
 const margin = ascii_set(" \t>#/|")
 
 // WinDbg puts a backtick in the middle of an address.
-const offset_digits = ascii_set("0123456789abcdefABCDEF`")
+pub const offset_digits = ascii_set("0123456789abcdefABCDEF`")
 
 // Splits pasted text into lines of one byte for each character, without margins or trailing blanks.
 pub fn tidy_lines(text: [u8]) -> List<List<u8>> {

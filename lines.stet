@@ -21,17 +21,32 @@ pub fn tidy_lines(text: [u8]) -> List<List<u8>> {
   (text.strip_prefix(byte_order_mark) else text).lines().map(line => tidy(line))
 }
 
-fn tidy(line: [u8]) -> List<u8> {
+pub fn tidy(line: [u8]) -> List<u8> {
   if line.is_ascii() { return copy trimmed(line) }
   var narrow = List<u8>(), at = 0
   while at < line.size {
-    // A byte that isn't UTF-8 is a character of some older encoding.
-    (character, size) = line.decode_char(at) else (Char(line[at]), 1)
+    (character, size) = character_at(line, at)
     narrow.push(one_byte_for(character))
     at += size
   }
 
   copy trimmed(narrow)
+}
+
+// Where a line has the character that's at this column once it's tidied.
+pub fn position_of(line: [u8], column: Size) -> Size {
+  var at: Size = 0, passed = 0
+  loop {
+    (character, size) = character_at(line, at)
+    if passed > 0 or not margin.has(one_byte_for(character)) { passed += 1 }
+    if passed > column { return at }
+    at += size
+  }
+}
+
+// A byte that isn't UTF-8 is a character of some older encoding.
+fn character_at(line: [u8], at: Size) -> (Char, Size) {
+  line.decode_char(at) else (Char(line[at]), 1)
 }
 
 fn one_byte_for(character: Char) -> u8 {

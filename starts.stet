@@ -170,10 +170,13 @@ fn Signs.of(
   likeliest = stretch.likeliest_cut(stretch.cuts.size)
   cut = agreeing else if stretch.stands_out(likeliest) { likeliest } else { stretch.last_cut() }
   known = stretch.cells.count(cell => cell is not none)
+
+  // A preview agrees just as well without a first group of spaces.
+  could_be_spaces = not offset.has_suffix and offset.digits.chunks(2).all(pair => pair == "20")
   Signs {
     group_size: stretch.shape.size,
     sizes: [cut.cell_count, stretch.cells.size],
-    has_agreeing_preview: agreeing is not none,
+    has_agreeing_preview: agreeing is not none and not could_be_spaces,
     is_plain: is_padded or is_unlike_number(offset, before),
     is_substantial: is_padded or (offset.digits.size > 1 and known > 1),
     is_like_group,
@@ -185,9 +188,7 @@ fn Signs.of(
 
 // Whether an offset with no leading zero is unlike what a prefix may end in, such as "pid 1234:".
 fn is_unlike_number(offset: Offset, before: [u8]) -> Bool {
-  // A preview agrees just as well without a first group of spaces.
-  could_be_spaces = not offset.has_suffix and offset.digits.chunks(2).all(pair => pair == "20")
-  if offset.digits.size < 2 or offset.could_be_word() or could_be_spaces { return false }
+  if offset.digits.size < 2 or offset.could_be_word() { return false }
   offset.digits.size >= 7
     or (offset.digits.size >= 4 and offset.digits.ends_with("0"))
     or (offset.has_suffix and before.last() is not some('a'..='z' | '0'..='9'))

@@ -1,0 +1,178 @@
+// Finds where each line's prefix ends. Previews and offsets show that for some rows, and the other
+// lines go by the sources of those.
+import ./lines { Offset, leading_offset, position_of, tidy }
+import ./offsets { Base, distance }
+import ./sources { Pattern, Prefix, Sources, no_prefix }
+import ./starts { Item, Signs, find_starts }
+
+pub type Split =
+  // The line's preview, or the offsets around it, show that a row, mark or offset starts there.
+  | shown(Prefix)
+  | presumed(Prefix)
+  // The line belongs to no source.
+  | unclear
+
+// Returns a split for each line, and how many sources there are.
+pub fn find_prefixes(lines: [[u8]]) -> (List<Split>, Size) {
+  tidied = lines.map(line => tidy(line))
+  var evidence = Evidence {}, sources = Sources.new()
+  readings = List.filled_by(lines.size, i => evidence.add_line(lines[i], tidied[i]))
+  var splits = List.filled_by(lines.size, i => evidence.split(lines[i], readings[i], edit sources))
+  var source_above = no_prefix.source
+  for i, line in lines {
+    if line.trim() == "/*" {
+      splits[i] = :unclear  // It would pass for a mark.
+    } else if splits[i] is :presumed(_) {
+      splits[i] = :presumed(presumed_prefix(line, sources, source_above))
+    }
+
+    if splits[i] is :shown(prefix) | :presumed(prefix) { source_above = prefix.source }
+  }
+
+  (splits, sources.count())
+}
+
+// Picks the longest known prefix. But a number or a `*` at its end could as well start a row or be
+// a mark, so that takes a line above from the same source.
+fn presumed_prefix(line: [u8], sources: Sources, source_above: Size) -> Prefix {
+  var best = no_prefix
+  for prefix in sources.prefixes_of(line) {
+    added = tidy(line[best.size..prefix.size])
+    is_doubtful = added == "*"
+      or (not added.is_empty() and added.words().all(word => leading_offset(word) is not none))
+
+    if not is_doubtful or prefix.source == source_above { best = prefix }
+  }
+
+  best
+}
+
+// Lines behind like prefixes, each of whose offsets carries on from the row before.
+data Chain {
+  first: Signs,
+  last: Signs,
+  last_offset: Offset,
+  // Whether a mark follows the last row.
+  is_repeated: Bool = false,
+  agreeing_previews: Int,
+  steps: Int = 0,
+}
+
+fn Chain.checks_passed(self) -> Int { @agreeing_previews + @steps }
+
+// Returns false if the item doesn't carry on from the chain.
+fn Chain.extend(edit self, item: Item) -> Bool {
+  from item
+
+  match item {
+    :mark => @is_repeated = true
+    :lone_offset(offset) => {
+      if not @leads_to(offset, @last.group_size - 1) { return false }
+      @steps += 1
+    }
+    :row(offset, signs) => {
+      if not @leads_to(offset, 0) { return false }
+      (@last, @last_offset, @is_repeated) = (signs, offset, false)
+      @agreeing_previews += Int(signs.has_agreeing_preview)
+      @steps += 1
+    }
+  }
+
+  true
+}
+
+fn Chain.leads_to(self, offset: Offset, max_padding: Int) -> Bool {
+  offset.is_printed_like(@last_offset) and Base.all.any(base => {
+    step = distance(@last_offset, offset, base) else return false
+    step > 0 and @last.sizes.any(size => {
+      if @is_repeated { step % size == 0 } else { size - max_padding <= step <= size }
+    })
+  })
+}
+
+// One way to split a line, and the chain that the line is then in.
+data Reading { column: Size, prefix_size: Size, chain: Size }
+
+data Evidence {
+  chains: List<Chain> = [],
+  // The latest chain behind each pattern of prefix.
+  latest: Map<List<u8>, Size> = Map(),
+  // Of the offsets at each column that stand among groups, how many more pass a check than don't.
+  leads: Map<Size, Int> = Map(),
+}
+
+fn Evidence.add_line(edit self, line: [u8], tidied: [u8]) -> List<Reading> {
+  from tidied
+
+  var readings = List<Reading>()
+  for start in find_starts(tidied) {
+    prefix_size = if start.column == 0 { 0 } else { position_of(line, start.column) }
+    chain = @link(Pattern.of(line[..prefix_size]).symbols, start.item)
+    if chain is some(id) {
+      readings.push(Reading { column: start.column, prefix_size, chain: id })
+    }
+
+    if start.item is :row(_, signs) and signs.is_among_groups {
+      is_in_step = chain is some(id) and @chains[id].steps > 0
+      @leads.get_or_insert(start.column, 0) += if is_in_step or signs.has_agreeing_preview {
+        1
+      } else {
+        -1
+      }
+    }
+  }
+
+  readings
+}
+
+// Adds an item to the latest chain behind its prefix, or starts a chain with it if it's fit to.
+fn Evidence.link(edit self, take pattern: List<u8>, item: Item) -> Size? {
+  from item
+
+  if @latest.get(pattern) is some(id) and @chains[id].extend(item) { return id }
+  :row(offset, signs) = item else return none
+  if signs.could_be_preview or not (signs.has_agreeing_preview or steps_could_show(signs)) {
+    return none
+  }
+
+  @latest[pattern] = @chains.size
+  @chains.push(Chain {
+    first: signs,
+    last: signs,
+    last_offset: offset,
+    agreeing_previews: Int(signs.has_agreeing_preview),
+  })
+
+  @chains.size - 1
+}
+
+fn steps_could_show(signs: Signs) -> Bool { signs.is_substantial and not signs.is_likely_data }
+
+// Takes the reading that passes the most checks, or the leftmost of those.
+fn Evidence.split(self, line: [u8], readings: [Reading], edit sources: Sources) -> Split {
+  shown = readings.filter(reading => @shows(reading))
+  best = shown.min_by(reading => -@chains[reading.chain].checks_passed())
+    else return :presumed(no_prefix)
+
+  chain = @chains[best.chain]
+  is_sure = best.column == 0
+    or chain.agreeing_previews > 0
+    or (chain.first.is_plain and not chain.first.is_like_group)
+
+  as_good = readings.count(other => @chains[other.chain].checks_passed() >= chain.checks_passed())
+  if is_sure or as_good == 1 { :shown(sources.add(line[..best.prefix_size])) } else { :unclear }
+}
+
+// Whether a reading passes more checks than it could by chance.
+fn Evidence.shows(self, reading: Reading) -> Bool {
+  chain = @chains[reading.chain]
+  if chain.agreeing_previews > 0 and chain.steps > 0 { return true }
+
+  // A few of the groups in a long dump will keep in step, or fit a preview that was cut short.
+  if chain.first.is_among_groups and @leads.get(reading.column) is some(lead) and lead < 0 {
+    return false
+  }
+
+  if chain.steps > 0 { return steps_could_show(chain.first) }
+  chain.agreeing_previews > 0 and chain.first.is_plain and not chain.first.is_likely_data
+}

@@ -1,0 +1,31 @@
+// Each line's prefix, with "!" after one that's shown, or "?" if it's unclear.
+fn prefixes(text: Str) -> Text {
+  lines = text.bytes.lines()
+  splits = find_prefixes(lines).0
+  List
+    .filled_by(lines.size, i => match splits[i] {
+      :shown(prefix) => "{lines[i][..prefix.size].utf8_lossy()}!"
+      :presumed(prefix) => lines[i][..prefix.size].utf8_lossy()
+      :unclear => "?"
+    })
+    .join(",")
+}
+
+test prefixes {
+  "é 1: 00: 61  a\né 2: sent:\nother"              => "é 1:!,é 2:,"
+  "> 00: 61  a\n> rx 00: 61  a"                    => "!,> rx!"
+  "rx 00: 01 02\ntx 00: 01 02\nrx 02: 03"          => "rx!,,rx!"
+  "rx 00: 01 02\nrx *\nrx 08:"                     => "rx!,rx!,rx!"
+  "/*\n * 00: 61  a\n *\n */"                      => "?, *!, *, *"
+  "attempt 1: 10\nattempt 2: 20"                   => ","
+  "7 00: 61  a\n8 bad\n\n12 34 56"                 => "7!,8,,"
+  "1234 0000 6162 6364\n1234 0004 6566\n1234 0006" => "1234!,1234!,1234!"
+  "rx 100 0000 6162 6364\nrx 106 0004 6566 6768"   => "?,?"
+}
+
+test "groups that keep in step by chance, or fit what's left of a preview, don't end a prefix" {
+  expect prefixes("0000: 00 11 22 33\n0000: 03 11 22 33") == ","
+  expect prefixes("20 20 48 65    He\n20 22 48 65   \"He") == ","
+  expect prefixes("7ff0: 00 00 00 00  ...") == ""
+  expect prefixes("1234 0000 6162 6364\n1234 0004 6566 6768\n1234 6162 6364 6566") == ",,"
+}

@@ -8,7 +8,7 @@ pub module
 import system
 import ./columns { Columns }
 import ./context { find_indents, mark_doubtful_lines }
-import ./entries { Entry, classify, steps_between }
+import ./entries { Entry, bar_lines, classify, steps_between }
 import ./excerpts { Excerpt, LogLines }
 import ./finding
 import ./image { any_gap_has, any_run_has, any_run_says, are_apart, gaps_between, total_size }
@@ -164,7 +164,13 @@ pub fn read(
 
 // One of the dumps in a text. All its line numbers are those of the whole text, and it has only the
 // ignored lines that are between its first and last.
-pub data FoundDump { dump: Dump, first_line: Int, last_line: Int }
+pub data FoundDump {
+  dump: Dump,
+  first_line: Int,
+  last_line: Int,
+  // What stands before the first row, without outer blanks. It's empty if there's no prefix.
+  prefix: List<u8>,
+}
 
 pub data AllDumps {
   // These are in order of their first lines.
@@ -173,8 +179,11 @@ pub data AllDumps {
   leftovers: List<Int>,
 }
 
-// Reads every dump in a text, each with its own layout. The hints apply to each of them, and
-// max_bytes to all of them together. It fails only with :too_large.
+// Reads every dump in a text, each with its own layout. Their rows may stand behind prefixes, such
+// as a log's timestamps, and those of different sources may interleave.
+//
+// The hints apply to each dump, and max_bytes to all of them together. It fails only with
+// :too_large.
 pub fn read_all(
   text: [u8],
   hints: Hints = Hints {},
@@ -182,35 +191,42 @@ pub fn read_all(
 ) -> AllDumps fails ReadError {
   log = LogLines.new(text, hints)
   var dumps = List<FoundDump>(), size: i128 = 0, accounted_for = Set<Int>()
-  for site in log.find_dumps(hints) {
+  for site in log.sites {
     excerpt = log.excerpt(site)
-    draft = excerpt.draft(hints) else continue
+    draft = site.draft(excerpt, hints) else continue
     size += draft.size()
     if size > max_bytes { fail :too_large(max_bytes) }
     accounted_for.extend(excerpt.lines_heeded_by(draft))
-    dumps.push(locate(recover(draft.placed, draft.notation, draft.layout, draft.steps), excerpt))
+    dump = recover(draft.placed, draft.notation, draft.layout, draft.steps)
+    dumps.push(locate(dump, excerpt, log.prefix(site)))
   }
 
   AllDumps { dumps, leftovers: log.leftovers(accounted_for) }
 }
 
 // Gives the dump of an excerpt the line numbers of the whole text.
-fn locate(take dump: Dump, excerpt: Excerpt) -> FoundDump {
+fn locate(take dump: Dump, excerpt: Excerpt, take prefix: List<u8>) -> FoundDump {
   for edit mismatch in dump.mismatches { mismatch.line = excerpt.number(mismatch.line) }
   for edit conflict in dump.conflicts { conflict.line = excerpt.number(conflict.line) }
   for edit line in dump.unread_lines { line = excerpt.number(line) }
   for edit line in dump.ignored_lines { line = excerpt.number(line) }
-  FoundDump { dump, first_line: excerpt.number(1), last_line: excerpt.number(excerpt.lines.size) }
+  FoundDump {
+    dump,
+    first_line: excerpt.number(1),
+    last_line: excerpt.number(excerpt.lines.size),
+    prefix,
+  }
 }
 
 // A dump whose rows have been read and placed, but whose repeats haven't been expanded.
 internal data Draft { placed: Outline, notation: Notation, layout: Layout, steps: List<Step> }
 
-// Returns none if the lines have no row.
-internal fn Draft.of(lines: [List<u8>], hints: Hints) -> Draft? {
+// Returns none if the lines have no row. It uses none of those whose numbers are barred.
+internal fn Draft.of(lines: [List<u8>], hints: Hints, barred: Set<Int> = Set()) -> Draft? {
   found = try survey(lines, hints.has_offsets, hints.has_preview)
   group_size = found.columns.group.size
   var entries = classify(lines, found)
+  bar_lines(edit entries, barred)
   mark_doubtful_lines(edit entries, lines, found)
   find_indents(edit entries, lines, found.columns.group)
   first = try entries.first_where(entry => entry.kind is :row(_, _))

@@ -17,8 +17,10 @@ const margin = ascii_set(" \t>#/|")
 pub const offset_digits = ascii_set("0123456789abcdefABCDEF`")
 
 // Splits pasted text into lines of one byte for each character, without margins or trailing blanks.
-pub fn tidy_lines(text: [u8]) -> List<List<u8>> {
-  (text.strip_prefix(byte_order_mark) else text).lines().map(line => tidy(line))
+pub fn tidy_lines(text: [u8]) -> List<List<u8>> { split_lines(text).map(line => tidy(line)) }
+
+pub fn split_lines(text: [u8]) -> List<[u8]> {
+  (text.strip_prefix(byte_order_mark) else text).lines()
 }
 
 pub fn tidy(line: [u8]) -> List<u8> {

@@ -46,6 +46,9 @@ fn Step.score(self, base: Base, for_whole_rows: Int) -> Int {
   if size >= @row_size - @max_padding { exact } else { overlap }
 }
 
+// Whether the next offset is just a row further on, or some whole rows after a mark.
+pub fn Step.bears_out_row(self, base: Base) -> Bool { @score(base, whole_rows) > 0 }
+
 // A base has to outscore the others by more than its handicap to be chosen, and by more than its
 // margin to count as inferred.
 data Odds { handicap: Int, margin: Int }

@@ -22,10 +22,16 @@ pub type Role =
 
 pub fn Role.could_be_in_dump(self) -> Bool { self is not :heading | :other_text | :blank }
 
-// Lines are numbered from 1, and their text has been tidied.
+pub fn Role.could_be_text(self) -> Bool { self is :remains | :heading | :other_text }
+
+// Lines are numbered from 1.
 pub data Line {
   number: Int,
+  prefix_size: Size = 0,
+  // What follows the prefix, tidied.
   text: List<u8>,
+  // Whether a preview, or the offsets around it, show that it's part of a dump with offsets.
+  is_borne_out: Bool = false,
   role: Role = :other_text,
   // Whether the nearest line above that isn't blank is a heading.
   is_under_heading: Bool = false,
@@ -35,6 +41,10 @@ pub fn Line.offset(self) -> Offset? {
   if @role is :numbered_row | :lone_offset { leading_offset(@text) } else { none }
 }
 
+// With no offset, nothing shows where a prefix ends and the data starts.
+pub fn Line.is_barred(self) -> Bool { @role == :bare_row and @prefix_size > 0 }
+
+// The lines are those of one source.
 pub fn assign_roles(edit lines: [Line], given_offsets: Bool?) {
   for i, role in find_roles(lines, given_offsets) { lines[i].role = role }
 }
@@ -90,6 +100,7 @@ fn plain_role(line: Line, has_usual_offset: Bool) -> Role {
   text = line.text
   if text.is_empty() { return :blank }
   if text == "*" { return :mark }
+  if line.is_borne_out { return numbered_role(text) }
   if leading_offset(text) is some(offset) {
     if offset.end < text.size {
       if starts_row(text, offset, has_usual_offset) { return :numbered_row }
@@ -163,8 +174,10 @@ fn find_block(lines: [Line], start: Size, expects_offsets: Bool, given_offsets: 
     has_long_row = stretch.groups.size > 1
   }
 
+  // To the survey, the offsets of several short dumps don't seem to rise.
+  is_borne_out = 2 * lines[start..end].count(line => line.is_borne_out) > voters.size
   has_offsets = survey(voters, given_offsets).map(found => match found.has_offsets {
-    :assumed(value) => value or expects_offsets
+    :assumed(value) => value or expects_offsets or is_borne_out
     :given(value) | :inferred(value) => value
   })
 

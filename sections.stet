@@ -1,4 +1,4 @@
-// Cuts a log's lines where one dump ends and another starts.
+// Cuts the lines of one source where one dump ends and another starts.
 import ./hexdump { Draft, Hints }
 import ./lines { Offset }
 import ./roles { Line }
@@ -19,6 +19,7 @@ pub fn find_sections(lines: [Line], hints: Hints) -> List<Section> {
   var sections = List<Section>()
   for at, line in lines {
     if line.role is not :numbered_row | :bare_row | :damaged_row | :lone_offset { continue }
+    if line.is_barred() { continue }
     if sections.last() is some(current) and not current.is_closed {
       if line.role == :lone_offset and not current.could_end_at(line, lines) { continue }
       if not current.stops_before(line, lines, hints) {
@@ -69,7 +70,8 @@ fn Section.offset_of(self, line: Line) -> Offset? {
   from line
 
   offset = try line.offset()
-  if @starts_bare and @numbered_rows.is_empty() and not offset.has_suffix { none } else { offset }
+  is_sure = offset.has_suffix or line.is_borne_out
+  if @starts_bare and @numbered_rows.is_empty() and not is_sure { none } else { offset }
 }
 
 // This many rows show any base. To read the whole dump at each heading would take quadratic time.

@@ -1,0 +1,114 @@
+// Dumps behind prefixes, from one source or several.
+import hexdump { Gap, Hints, Mismatch, read_all }
+import ./helpers { listing, run }
+
+fn prefixes(text: [u8]) -> List<Text> {
+  read_all(text).dumps.map(found => found.prefix.utf8_lossy())
+}
+
+test "dmesg, with two sources interleaved" {
+  text = """
+    [    9.999998] eth0 rx: 00000000: 68 65 6c 6c 6f 20 77 6f  hello wo
+    [    9.999999] eth0 tx: 00000000: 63 61 66 65 20 31 32 33  cafe 123
+    [   10.000001] usb 1-1: new device number 12
+    [   10.000002] eth0 rx: 00000008: 72 6c 64                 rld
+    [   10.000003] eth0 tx: 00000008: 34 0a                    4.
+    """
+
+  expect listing(text) == ["1-4 hello world", "2-5 cafe 1234\n"]
+  expect prefixes(text) == ["[    9.999998] eth0 rx:", "[    9.999999] eth0 tx:"]
+  all = read_all(text)
+  expect all.dumps.all(found => found.dump.ignored_lines == [3]) and all.leftovers == []
+}
+
+test "a mark and a closing offset have prefixes too" {
+  [a, b, c] = each(
+    ["Jan 31 23:59:59 app[12]: ", "Feb  1 00:00:00 app[12]: ", "Feb  1 00:00:01 app[12]: "],
+    [" * "; 3],
+    ["+"; 3],
+    ["2027-01-08 10:00:00.120 DEBUG "; 3],
+  )
+
+  text = """
+    {a}00000000  00 00 00 00 00 00 00 00  |........|
+    {a}*
+    {b}00000018  65 6e 64                 |end|
+    {b}0000001b
+    {c}00000040  6f 6b                    |ok|
+    """
+
+  expect listing(text) == ["1-4 {"\u{0}".repeat(24)}end", "5-5 @40 ok"]
+  expect prefixes(text) == [a.trim(), c.trim()] and read_all(text).leftovers == []
+  expect read_all(text, max_bytes: 29).dumps.map(found => found.dump.bytes().size) == [27, 2]
+  expect read_all(text, max_bytes: 28) fails :too_large(28)
+}
+
+test "logcat, where damage in one dump doesn't spoil the next" {
+  text = """
+    01-08 10:00:00.123  1234  1234 D Net : 0000: 70 69 6e 67  |ping|
+    01-08 10:00:00.125  1234  1234 D Net : 0008: 5a 62        |ab|
+    01-08 10:00:01.001  1234  1234 D Net : 0000: 70 69 6e 67  |ping|
+    01-08 10:00:01.002  1234  1234 D Net : 0004: 20 32        | 2|
+    """
+
+  expect listing(text) == ["1-2 the preview on line 2 disagrees with its data", "3-4 ping 2"]
+  all = read_all(text)
+  damaged = all.dumps[0].dump
+  expect damaged.runs == [run(0, "ping"), run(8, "Zb")] and all.leftovers == []
+  expect damaged.gaps == [Gap { start: 4, end: 8 }]
+  expect damaged.mismatches == [Mismatch { line: 2, address: 8 }]
+}
+
+test "behind a prefix, a dump needs offsets and evidence" {
+  top = """
+    2027-01-08 10:00:00 INFO retrying after 10 20 40 seconds
+    2027-01-08 10:00:01 WARN code: 48 89 e5 41 57 41 56 53
+    """
+
+  text = """
+    {top}
+    2027-01-08 10:00:02 DEBUG spi 0000: de ad be ef
+    2027-01-08 10:00:02 DEBUG spi 0004: 01 02
+    2027-01-08 10:00:03 DEBUG uart 0000: 11 22 33 44
+    """
+
+  expect listing(text) == ["3-4 deadbeef0102"] and read_all(text).leftovers == [2, 5]
+  expect listing(top) == [] and read_all(top).leftovers == [2]
+  expect listing(text, Hints { has_offsets: false }) == []
+}
+
+test "the evidence of one dump doesn't serve for the next" {
+  rows = each("0000: 11 22 33 44", "got:\nspi 11 22 33 44  .\"3D")
+  text = "spi 0000: 6f 6b  ok\nspi {rows}"
+  expect listing(text) == ["1-1 ok"] and read_all(text).leftovers == [text.lines().size]
+}
+
+test "another source's dump doesn't stop a mark, but other text does" {
+  (top, bottom) = ("rx 00: 61 62  ab\nrx *", "rx 06:")
+  expect listing("{top}\n{each("tx ", "")}00: 63  c\n{bottom}") == ["1-4 ababab", "3-3 c"]
+  between = each("link is down", "rx link is down", "tx 00: 63")
+  expect read_all("{top}\n{between}\n{bottom}").dumps[0].dump.runs == [run(0, "ab")]
+}
+
+test "a mark or a row without the prefix is unread" {
+  [found] = read_all("rx 00: 61 62  ab\n{each("*", "02: 63 64 xyz")}\nrx 04: 65  e").dumps
+    else panic("there's one")
+
+  expect found.dump.runs == [run(0, "ab"), run(4, "e")] and found.dump.unread_lines == [2]
+}
+
+test "a heading counts behind any prefix, and for every source below it" {
+  heading = each("rx again:", "kernel: again:", "again:")
+  expect listing("rx 00: 61  a\ntx 00: 62  b\n{heading}\nrx 08: 63  c\ntx 08: 64  d")
+    == ["1-1 a", "2-2 b", "4-4 @8 c", "5-5 @8 d"]
+}
+
+test "a line with nothing but the prefix is blank, even if that's an asterisk" {
+  text = "00: 7a  z\n/*\n * 00: 61 62  ab\n *\n * 04: 63 64  cd\n */"
+  expect listing(text) == ["1-1 z", "3-5 the dump lacks 2 of its bytes, from 0x2"]
+}
+
+test "what read skips is no prefix by itself, but can be part of one" {
+  text = "> 00: 61  a\n// 01: 62  b\n > é\u{a0}rx> 00: 63  c"
+  expect listing(text) == ["1-2 ab", "3-3 c"] and prefixes(text) == ["", "> é\u{a0}rx>"]
+}

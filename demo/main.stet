@@ -1,7 +1,8 @@
 // Reads a pasted dump from standard input, and says what it holds. With --bytes, it writes the
-// recovered bytes instead, or fails if anything casts doubt on them.
+// recovered bytes instead, or fails if anything casts doubt on them. With --all, it reports every
+// dump in a log.
 import codec
-import hexdump { Dump, Layout }
+import hexdump { AllDumps, Dump, Layout }
 import io
 import system { Stdout }
 
@@ -10,15 +11,37 @@ const max_bytes = 1 << 30
 
 fn main() -> u8 {
   args = Env.args()
+  if args.size == 1 and args[0] == "--all" {
+    Stdout.write(report_all(hexdump.read_all(io.read_stdin(), max_bytes: max_bytes)))
+    return 0
+  }
+
   wants_bytes = args.size == 1 and args[0] == "--bytes"
   if not args.is_empty() and not wants_bytes {
-    Log.line("usage: demo [--bytes] < DUMP")
+    Log.line("usage: demo [--bytes | --all] < DUMP")
     return 2
   }
 
   dump = hexdump.read(io.read_stdin(), max_bytes: max_bytes)
   if wants_bytes { Stdout.write(dump.bytes()) } else { Stdout.write(report(dump)) }
   0
+}
+
+fn report_all(all: AllDumps) -> Text {
+  var text = if all.dumps.is_empty() { "no dumps\n" } else { "" }
+  for found in all.dumps {
+    text.add("lines {found.first_line} to {found.last_line}, ")
+    if found.prefix.is_empty() {
+      text.add("no prefix")
+    } else {
+      text.add("prefix {codec.escape_bytes(found.prefix)}")
+    }
+
+    text.add("\n{report(found.dump)}\n")
+  }
+
+  for line in all.leftovers { text.add("line {line}: leftover\n") }
+  text
 }
 
 fn report(dump: Dump) -> Text {

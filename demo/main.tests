@@ -13,3 +13,19 @@ test "the sample has a gap and a retyped row" {
     "line 9: the preview disagrees",
   ]
 }
+
+const log: [u8] = embed "log.txt"
+
+test "--all reports each dump with its lines and prefix, and then the leftovers" {
+  lines = report_all(hexdump.read_all(log)).lines()
+  expect lines.filter(line => line.starts_with("line") or line.starts_with("run")) == [
+    "lines 1 to 4, prefix [    9.999998] eth0 rx:",
+    "run at 0x0, 11 bytes: hello world",
+    "lines 2 to 5, prefix [    9.999999] eth0 tx:",
+    `run at 0x0, 10 bytes: cafe 1234\n`,
+    "line 6: leftover",
+  ]
+}
+
+expect report_all(hexdump.read_all("00: 61  a")).starts_with("lines 1 to 1, no prefix\n")
+expect report_all(hexdump.read_all("")) == "no dumps\n"

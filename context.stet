@@ -1,6 +1,6 @@
 // Revises what each line was taken for, by where it stands among the rows.
 import ./columns { Columns }
-import ./entries { Entry, is_convincing, starts_with_name }
+import ./entries { Entry, is_convincing, kind_of, starts_with_name }
 import ./groups { GroupShape }
 import ./lines { Offset, blanks, hex_digits }
 import ./offsets { Base, distance }
@@ -15,6 +15,27 @@ pub fn mark_doubtful_lines(edit entries: [Entry], lines: [List<u8>], survey: Sur
         and could_be_remains(lines[entries[i].line - 1], row_size) {
       entries[i].kind = :damaged
     }
+  }
+}
+
+// Where a line that can't be used counts as unread, and not as other text.
+pub type Suspicion = anywhere | beside_rows | nowhere
+
+pub fn suspicion_of(line: [u8], survey: Survey) -> Suspicion {
+  if kind_of(line, survey) is not :other_text { return :anywhere }
+  if could_be_remains(line, survey.columns.row_size) { :beside_rows } else { :nowhere }
+}
+
+pub fn mark_suspects(edit entries: [Entry], suspicions: Map<Int, Suspicion>, row_size: Size) {
+  for i in 0..entries.size {
+    suspicion = suspicions.get(entries[i].line) else continue
+    is_unread = match suspicion {
+      :anywhere => true
+      :beside_rows => touches_dump(entries, i, row_size)
+      :nowhere => false
+    }
+
+    if is_unread { entries[i].kind = :damaged }
   }
 }
 

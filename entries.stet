@@ -36,14 +36,7 @@ pub fn classify(lines: [List<u8>], survey: Survey) -> List<Entry> {
   entries
 }
 
-// Makes these lines unread, unless they're other text.
-pub fn bar_lines(edit entries: [Entry], barred: Set<Int>) {
-  for edit entry in entries {
-    if barred.has(entry.line) and entry.kind is not :other_text { entry.kind = :damaged }
-  }
-}
-
-fn kind_of(line: [u8], survey: Survey) -> Kind {
+pub fn kind_of(line: [u8], survey: Survey) -> Kind {
   if line == "*" { return :repeat(1) }
   match survey.offset_shape {
     some(shape) => kind_with_offset(line, shape, survey.columns)

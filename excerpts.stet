@@ -1,204 +1,101 @@
-// Picks out the lines of each dump in a log, so that each can be read as a text of its own.
+// One dump of a log, as a text of its own: its lines without their prefixes, and the other text
+// among them.
+import ./context { Suspicion, suspicion_of }
 import ./hexdump { Draft, Hints }
-import ./leftovers { has_data }
-import ./lines { split_lines, tidy }
-import ./prefixes { find_prefixes }
-import ./roles { Line, assign_roles }
-import ./sections { find_sections }
-import ./sources { no_prefix, skip_blanks }
+import ./survey { Survey, survey }
 
-// A dump's lines without their prefixes, and the other text among them.
+// Takes the place of a line that mustn't vote on the layout or give bytes, whatever it looks like.
+const stand_in = "text"
+
 pub data Excerpt {
   lines: List<List<u8>> = [],
   // The number that each of those has in the log.
   numbers: List<Int> = [],
-  // The lines of the excerpt that the dump can't use, whatever they look like.
-  barred: Set<Int> = Set(),
+  // The excerpt's lines that aren't from the dump's source, and what's suspected of them.
+  strangers: List<Int> = [],
+  suspicions: Map<Int, Suspicion> = Map(),
+  // The real text of those that are from its source, but can't be used.
+  barred: Map<Int, List<u8>> = Map(),
+  // The log's lines that the excerpt leaves out, but that its dump has to list.
+  more_unread: List<Int> = [],
+  more_ignored: List<Int> = [],
 }
 
-fn Excerpt.add(edit self, number: Int, take text: List<u8>, is_barred: Bool) {
+pub fn Excerpt.add(edit self, number: Int, text: [u8]) {
   @lines.push(text)
   @numbers.push(number)
-  if is_barred { @barred.add(@lines.size) }
+}
+
+pub fn Excerpt.add_stranger(edit self, number: Int) {
+  @add(number, stand_in)
+  @strangers.push(@lines.size)
+}
+
+pub fn Excerpt.add_barred(edit self, number: Int, text: [u8]) {
+  @add(number, stand_in)
+  @barred[@lines.size] = text
 }
 
 // Turns the number of a line in the excerpt into its number in the log.
 pub fn Excerpt.number(self, line: Int) -> Int { @numbers[line - 1] }
 
+pub fn Excerpt.first_line(self) -> Int { @number(1) }
+
+pub fn Excerpt.last_line(self) -> Int { @number(@numbers.size) }
+
+// Joins some lines of the excerpt with some of the log. Both are in order, and so is the result.
+pub fn Excerpt.merge(self, lines: [Int], others: [Int]) -> List<Int> {
+  var merged = List<Int>()
+  merged.reserve(lines.size + others.size)
+  for line in lines {
+    merged.extend(between(others, merged.last() else 0, @number(line)))
+    merged.push(@number(line))
+  }
+
+  merged.extend(between(others, merged.last() else 0, @last_line()))
+  merged
+}
+
+pub fn Excerpt.survey(self, hints: Hints) -> Survey? {
+  survey(@lines, hints.has_offsets, hints.has_preview)
+}
+
+pub fn Excerpt.draft(self, hints: Hints) -> Draft? {
+  layout = try @survey(hints)
+  var suspicions = copy @suspicions
+  for line, text in @barred { suspicions[line] = suspicion_of(text, layout) }
+  Draft.of(@lines, layout, hints, suspicions)
+}
+
 // The numbers of the lines that a draft of this excerpt doesn't ignore.
 pub fn Excerpt.lines_heeded_by(self, draft: Draft) -> List<Int> {
   ignored = Set.of(draft.placed.ignored_lines.map(line => @number(line)))
-  @numbers.filter(number => not ignored.has(number))
+  @numbers.filter(number => not ignored.has(number)) + @more_unread
 }
 
-// The positions of a dump's lines among those of its source, from start up to end.
-pub data Site { source: Size, start: Size, end: Size }
-
-// Returns none if the site's excerpt has no dump, or one that can't be trusted behind a prefix.
-pub fn Site.draft(self, excerpt: Excerpt, hints: Hints) -> Draft? {
-  draft = try Draft.of(excerpt.lines, hints, excerpt.barred)
-  if @source == no_prefix.source or has_evidence(draft) { draft } else { none }
+// What the dumps of one layout make of a log's other text. Its lines are judged in order.
+pub data Verdicts {
+  last_judged: Int = 0,
+  unread: List<Int> = [],
+  ignored: List<Int> = [],
+  // Those of the ignored that are unread if they stand beside a row.
+  remains: Set<Int> = Set(),
 }
 
-fn has_evidence(draft: Draft) -> Bool {
-  (order, style) = (draft.notation.order.value(), draft.notation.style)
-  draft.layout.has_offsets.value()
-    and (draft.steps.any(step => step.bears_out_row(draft.placed.base))
-      or draft.placed.rows.any(row => {
-        not row.preview.is_empty() and style.agrees(row.cells(order), row.preview)
-      }))
+pub fn Verdicts.judge(edit self, number: Int, text: [u8], layout: Survey) {
+  suspicion = suspicion_of(text, layout)
+  if suspicion == :anywhere { @unread.push(number) } else { @ignored.push(number) }
+  if suspicion == :beside_rows { @remains.add(number) }
+  @last_judged = number
 }
 
-pub type LogLines {
-  printed: List<[u8]>,
-  sources: List<List<Line>>,
-  // These two have line numbers, in order.
-  blank_lines: List<Int>,
-  other_text: List<Int>,
-  // The dumps, in order of their first lines.
-  pub readonly sites: List<Site> = [],
-}
-
-pub fn LogLines.new(text: [u8], hints: Hints) -> LogLines {
-  printed = split_lines(text)
-  var sources = sort_by_source(printed)
-  for edit lines in sources { assign_roles(edit lines, hints.has_offsets) }
-  blank_lines =
-    sources[no_prefix.source].filter(line => line.role == :blank).map(line => line.number)
-
-  // Until the dumps are known, each line that's like a row counts as another source's.
-  var is_other_text = List.filled(printed.size, true)
-  for lines in sources {
-    for line in lines { is_other_text[line.number - 1] = line.role.could_be_text() }
-  }
-
-  var log = LogLines { printed, sources, blank_lines, other_text: numbers_where(is_other_text) }
-  log.mark_lines_under_headings()
-  log.find_dumps(hints)
-  log
-}
-
-fn sort_by_source(printed: [[u8]]) -> List<List<Line>> {
-  (splits, source_count) = find_prefixes(printed)
-  var sources = List.filled(source_count, List<Line>())
-  for i, split in splits {
-    (:shown(prefix) | :presumed(prefix)) = split else continue
-    sources[prefix.source].push(Line {
-      number: i + 1,
-      prefix_size: prefix.size,
-      text: tidy(printed[i][prefix.size..]),
-      is_borne_out: split is :shown(_),
-    })
-  }
-
-  sources
-}
-
-fn numbers_where(flags: [Bool]) -> List<Int> {
-  List.filled_by(flags.size, i => i + 1).filter(number => flags[number - 1])
+pub fn Verdicts.on(self, number: Int) -> Suspicion {
+  if not between(@unread, number - 1, number + 1).is_empty() { return :anywhere }
+  if @remains.has(number) { :beside_rows } else { :nowhere }
 }
 
 // The numbers in a sorted list that lie between two others.
-fn between(numbers: [Int], above: Int, below: Int) -> [Int] {
-  numbers[numbers.partition_point(n => n <= above)..numbers.partition_point(n => n < below)]
-}
-
-// A heading can have any prefix, and the rows of other sources don't come between it and a line.
-fn LogLines.mark_lines_under_headings(edit self) {
-  var headings = Set<Int>()
-  for lines in @sources {
-    headings.extend(lines.filter(line => line.role == :heading).map(line => line.number))
-  }
-
-  for edit lines in @sources {
-    var previous = 0
-    for edit line in lines {
-      if line.role == :blank { continue }
-      nearest = between(@other_text, previous, line.number).last() else previous
-      line.is_under_heading = headings.has(nearest)
-      previous = line.number
-    }
-  }
-}
-
-// Finds the sites, and makes other text of each line that none of their dumps has.
-fn LogLines.find_dumps(edit self, hints: Hints) {
-  var sites = List<Site>(), is_other_text = List.filled(@printed.size, true)
-  for number in @blank_lines { is_other_text[number - 1] = false }
-  for source, lines in @sources {
-    sections = find_sections(lines, hints)
-    var reached = 0
-    for i, section in sections {
-      core = Site { source, start: section.start, end: section.end }
-      widest = Site {
-        source,
-        start: section.widest_start(lines, reached),
-        end: section.widest_end(lines, sections.get(i + 1)?.start else lines.size),
-      }
-
-      reached = section.end
-      if not section.has_rows() { continue }
-      own = @own_lines(widest, hints) else @own_lines(core, hints) else continue
-      for at in own { is_other_text[lines[at].number - 1] = false }
-      site = Site { source, start: own[0], end: own[own.size - 1] + 1 }
-      sites.push(site)
-      reached = max(reached, site.end)
-    }
-  }
-
-  @sites = sites.sorted_by(site => @sources[site.source][site.start].number)
-  @other_text = numbers_where(is_other_text)
-}
-
-// The positions of the lines that a site's dump uses, or has as damaged rows. Returns none if it
-// has no dump. One line of other text stands in for the rest, since a site can span the whole log.
-fn LogLines.own_lines(self, site: Site, hints: Hints) -> List<Int>? {
-  lines = @sources[site.source]
-  excerpt = @excerpt(site, is_abridged: true)
-  heeded = Set.of(excerpt.lines_heeded_by(try site.draft(excerpt, hints)))
-  own = List
-    .filled_by(site.end - site.start, i => site.start + i)
-    .filter(at => lines[at].role.could_be_in_dump() and heeded.has(lines[at].number))
-
-  if own.is_empty() { none } else { own }
-}
-
-pub fn LogLines.excerpt(self, site: Site, is_abridged: Bool = false) -> Excerpt {
-  var excerpt = Excerpt {}
-  for line in @sources[site.source][site.start..site.end] {
-    previous = excerpt.numbers.last() else (line.number - 1)
-    others = between(@other_text, previous, line.number)
-    for number in if is_abridged { others.first_items(1) } else { others } {
-      @add_blank_lines(edit excerpt, number)
-      excerpt.add(number, tidy(@printed[number - 1]), is_barred: true)
-    }
-
-    @add_blank_lines(edit excerpt, line.number)
-    excerpt.add(line.number, line.text, line.is_barred())
-  }
-
-  excerpt
-}
-
-// The source with no prefix has the blank lines among its own. To a dump with offsets, which any
-// other source's is, two of them are as good as more.
-fn LogLines.add_blank_lines(self, edit excerpt: Excerpt, next: Int) {
-  previous = excerpt.numbers.last() else return
-  for number in between(@blank_lines, previous, next).first_items(2) {
-    excerpt.add(number, [], is_barred: false)
-  }
-}
-
-// The prefix of a dump's first row.
-pub fn LogLines.prefix(self, site: Site) -> List<u8> {
-  lines = @sources[site.source][site.start..site.end]
-  first = lines.first_where(line => line.role is :numbered_row | :damaged_row) else lines[0]
-  prefix = @printed[first.number - 1][..first.prefix_size]
-  copy prefix[skip_blanks(prefix, 0)..]
-}
-
-pub fn LogLines.leftovers(self, accounted_for: Set<Int>) -> List<Int> {
-  numbers_where(List.filled_by(@printed.size, i => {
-    not accounted_for.has(i + 1) and has_data(tidy(@printed[i]))
-  }))
+pub fn between(numbers: [Int], above: Int, below: Int) -> [Int] {
+  later = numbers[numbers.partition_point(number => number <= above)..]
+  later[..later.partition_point(number => number < below)]
 }

@@ -7,18 +7,19 @@ pub module
 
 import system
 import ./columns { Columns }
-import ./context { find_indents, mark_doubtful_lines }
-import ./entries { Entry, bar_lines, classify, steps_between }
-import ./excerpts { Excerpt, LogLines }
+import ./context { Suspicion, find_indents, mark_doubtful_lines, mark_suspects }
+import ./entries { Entry, classify, steps_between }
+import ./excerpts { Excerpt, Verdicts }
 import ./finding
 import ./image { any_gap_has, any_run_has, any_run_says, are_apart, gaps_between, total_size }
 import ./lines { tidy_lines }
+import ./log { LogLines }
 import ./notation { Notation, find_notation, is_fairly_marked }
 import ./offsets { Step, find_base }
 import ./preview
 import ./rows { Outline, Row, any_row_says, expanded_size, lay_out, outline }
 import ./salvage { salvage_rows }
-import ./survey { survey }
+import ./survey { Survey, survey }
 
 pub type Address = image.Address
 pub type Run = image.Run
@@ -157,7 +158,8 @@ pub fn read(
   }
 
   lines = tidy_lines(text)
-  draft = Draft.of(lines, hints) else fail :no_dump
+  found = survey(lines, hints.has_offsets, hints.has_preview) else fail :no_dump
+  draft = Draft.of(lines, found, hints) else fail :no_dump
   if draft.size() > max_bytes { fail :too_large(max_bytes) }
   recover(draft.placed, draft.notation, draft.layout, draft.steps)
 }
@@ -191,8 +193,9 @@ pub fn read_all(
 ) -> AllDumps fails ReadError {
   log = LogLines.new(text, hints)
   var dumps = List<FoundDump>(), size: i128 = 0, accounted_for = Set<Int>()
+  var verdicts = Map<Survey, Verdicts>()
   for site in log.sites {
-    excerpt = log.excerpt(site)
+    excerpt = log.excerpt(site, hints, edit verdicts)
     draft = site.draft(excerpt, hints) else continue
     size += draft.size()
     if size > max_bytes { fail :too_large(max_bytes) }
@@ -208,25 +211,26 @@ pub fn read_all(
 fn locate(take dump: Dump, excerpt: Excerpt, take prefix: List<u8>) -> FoundDump {
   for edit mismatch in dump.mismatches { mismatch.line = excerpt.number(mismatch.line) }
   for edit conflict in dump.conflicts { conflict.line = excerpt.number(conflict.line) }
-  for edit line in dump.unread_lines { line = excerpt.number(line) }
-  for edit line in dump.ignored_lines { line = excerpt.number(line) }
-  FoundDump {
-    dump,
-    first_line: excerpt.number(1),
-    last_line: excerpt.number(excerpt.lines.size),
-    prefix,
-  }
+  dump.unread_lines = excerpt.merge(dump.unread_lines, excerpt.more_unread)
+  dump.ignored_lines = excerpt.merge(dump.ignored_lines, excerpt.more_ignored)
+  FoundDump { dump, first_line: excerpt.first_line(), last_line: excerpt.last_line(), prefix }
 }
 
 // A dump whose rows have been read and placed, but whose repeats haven't been expanded.
 internal data Draft { placed: Outline, notation: Notation, layout: Layout, steps: List<Step> }
 
-// Returns none if the lines have no row. It uses none of those whose numbers are barred.
-internal fn Draft.of(lines: [List<u8>], hints: Hints, barred: Set<Int> = Set()) -> Draft? {
-  found = try survey(lines, hints.has_offsets, hints.has_preview)
+// Returns none if the lines have no row.
+internal fn Draft.of(
+  lines: [List<u8>],
+  found: Survey,
+  hints: Hints,
+  suspicions: Map<Int, Suspicion> = Map(),
+) -> Draft? {
+  from lines, found
+
   group_size = found.columns.group.size
   var entries = classify(lines, found)
-  bar_lines(edit entries, barred)
+  mark_suspects(edit entries, suspicions, found.columns.row_size)
   mark_doubtful_lines(edit entries, lines, found)
   find_indents(edit entries, lines, found.columns.group)
   first = try entries.first_where(entry => entry.kind is :row(_, _))

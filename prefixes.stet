@@ -35,9 +35,10 @@ pub fn find_prefixes(lines: [[u8]]) -> (List<Split>, Size) {
 // Picks the longest known prefix. But a number or a `*` at its end could as well start a row or be
 // a mark, so that takes a line above from the same source.
 fn presumed_prefix(line: [u8], sources: Sources, source_above: Size) -> Prefix {
-  var best = no_prefix
+  var best = no_prefix, reached: Size = 0
   for prefix in sources.prefixes_of(line) {
-    added = tidy(line[best.size..prefix.size])
+    added = tidy(line[reached..prefix.size])
+    reached = prefix.size
     is_doubtful = added == "*"
       or (not added.is_empty() and added.words().all(word => leading_offset(word) is not none))
 

@@ -112,3 +112,11 @@ test "what read skips is no prefix by itself, but can be part of one" {
   text = "> 00: 61  a\n// 01: 62  b\n > é\u{a0}rx> 00: 63  c"
   expect listing(text) == ["1-2 ab", "3-3 c"] and prefixes(text) == ["", "> é\u{a0}rx>"]
 }
+
+test "each dump judges the other text by its own layout, and by where it stands" {
+  between = "1.2\nup\nit is 01 02\n1.2\nit is 03 04\ndown\nout"
+  text = "rx 00: 61 62  ab\ntx 00: 6162  ab\n{between}\nrx 02: 63  c\ntx 02: 63  c"
+  [rx, tx] = read_all(text).dumps else panic("there are two")
+  expect rx.dump.unread_lines == [3, 5, 7] and rx.dump.ignored_lines == [4, 6, 8, 9]
+  expect tx.dump.unread_lines == [3] and tx.dump.ignored_lines == [4, 5, 6, 7, 8, 9]
+}

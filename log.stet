@@ -1,0 +1,217 @@
+// Picks out the lines of each dump in a log, so that each can be read as a text of its own.
+import ./excerpts { Excerpt, Verdicts, between }
+import ./hexdump { Draft, Hints }
+import ./leftovers { has_data }
+import ./lines { split_lines, tidy }
+import ./prefixes { find_prefixes }
+import ./roles { Line, assign_roles }
+import ./sections { find_sections }
+import ./sources { no_prefix, skip_blanks }
+import ./survey { Survey }
+
+// The positions of a dump's lines among those of its source, from start up to end.
+pub data Site { source: Size, start: Size, end: Size }
+
+// Returns none if the site's excerpt has no dump, or one that can't be trusted behind a prefix.
+pub fn Site.draft(self, excerpt: Excerpt, hints: Hints) -> Draft? {
+  draft = try excerpt.draft(hints)
+  if @source == no_prefix.source or has_evidence(draft) { draft } else { none }
+}
+
+fn has_evidence(draft: Draft) -> Bool {
+  (order, style) = (draft.notation.order.value(), draft.notation.style)
+  draft.layout.has_offsets.value()
+    and (draft.steps.any(step => step.bears_out_row(draft.placed.base))
+      or draft.placed.rows.any(row => {
+        not row.preview.is_empty() and style.agrees(row.cells(order), row.preview)
+      }))
+}
+
+pub type LogLines {
+  printed: List<[u8]>,
+  sources: List<List<Line>>,
+  // These two have line numbers, in order.
+  blank_lines: List<Int>,
+  other_text: List<Int>,
+  // The dumps, in order of their first lines.
+  pub readonly sites: List<Site> = [],
+}
+
+pub fn LogLines.new(text: [u8], hints: Hints) -> LogLines {
+  printed = split_lines(text)
+  var sources = sort_by_source(printed)
+  for edit lines in sources { assign_roles(edit lines, hints.has_offsets) }
+  blank_lines =
+    sources[no_prefix.source].filter(line => line.role == :blank).map(line => line.number)
+
+  // Until the dumps are known, each line that's like a row counts as another source's.
+  var is_other_text = List.filled(printed.size, true)
+  for lines in sources {
+    for line in lines { is_other_text[line.number - 1] = line.role.could_be_text() }
+  }
+
+  var log = LogLines { printed, sources, blank_lines, other_text: numbers_where(is_other_text) }
+  log.mark_lines_under_headings()
+  log.find_dumps(hints)
+  log
+}
+
+fn sort_by_source(printed: [[u8]]) -> List<List<Line>> {
+  (splits, source_count) = find_prefixes(printed)
+  var sources = List.filled(source_count, List<Line>())
+  for i, split in splits {
+    (:shown(prefix) | :presumed(prefix)) = split else continue
+    sources[prefix.source].push(Line {
+      number: i + 1,
+      prefix_size: prefix.size,
+      text: tidy(printed[i][prefix.size..]),
+      is_borne_out: split is :shown(_),
+    })
+  }
+
+  sources
+}
+
+fn numbers_where(flags: [Bool]) -> List<Int> {
+  List.filled_by(flags.size, i => i + 1).filter(number => flags[number - 1])
+}
+
+// A heading can have any prefix, and the rows of other sources don't come between it and a line.
+fn LogLines.mark_lines_under_headings(edit self) {
+  var headings = Set<Int>()
+  for lines in @sources {
+    headings.extend(lines.filter(line => line.role == :heading).map(line => line.number))
+  }
+
+  for edit lines in @sources {
+    var previous = 0
+    for edit line in lines {
+      if line.role == :blank { continue }
+      nearest = between(@other_text, previous, line.number).last() else previous
+      line.is_under_heading = headings.has(nearest)
+      previous = line.number
+    }
+  }
+}
+
+// Finds the sites, and makes other text of each line that none of their dumps has.
+fn LogLines.find_dumps(edit self, hints: Hints) {
+  var sites = List<Site>(), is_other_text = List.filled(@printed.size, true)
+  for number in @blank_lines { is_other_text[number - 1] = false }
+  for source, lines in @sources {
+    sections = find_sections(lines, hints)
+    var reached = 0
+    for i, section in sections {
+      core = Site { source, start: section.start, end: section.end }
+      widest = Site {
+        source,
+        start: section.widest_start(lines, reached),
+        end: section.widest_end(lines, sections.get(i + 1)?.start else lines.size),
+      }
+
+      reached = section.end
+      if not section.has_rows() { continue }
+      own = @own_lines(widest, hints) else @own_lines(core, hints) else continue
+      for at in own { is_other_text[lines[at].number - 1] = false }
+      site = Site { source, start: own[0], end: own[own.size - 1] + 1 }
+      sites.push(site)
+      reached = max(reached, site.end)
+    }
+  }
+
+  @sites = sites.sorted_by(site => @sources[site.source][site.start].number)
+  @other_text = numbers_where(is_other_text)
+}
+
+// The positions of the lines that a site's dump uses, or has as damaged rows. Returns none if it
+// has no dump.
+fn LogLines.own_lines(self, site: Site, hints: Hints) -> List<Int>? {
+  lines = @sources[site.source]
+  excerpt = @abridged(site)
+  heeded = Set.of(excerpt.lines_heeded_by(try site.draft(excerpt, hints)))
+  own = List
+    .filled_by(site.end - site.start, i => site.start + i)
+    .filter(at => lines[at].role.could_be_in_dump() and heeded.has(lines[at].number))
+
+  if own.is_empty() { none } else { own }
+}
+
+// Takes the sites in order. Any number of dumps can span the same other text, so those that have
+// one layout share their verdicts on it, and an excerpt has only the lines that could affect its
+// rows.
+pub fn LogLines.excerpt(
+  self,
+  site: Site,
+  hints: Hints,
+  edit by_layout: Map<Survey, Verdicts>,
+) -> Excerpt {
+  abridged = @abridged(site)
+  if abridged.strangers.is_empty() { return abridged }
+  layout = abridged.survey(hints) else return abridged
+  edit verdicts = by_layout.get_or_insert(layout, Verdicts {})
+  (first, last) = (abridged.first_line(), abridged.last_line())
+  for number in between(@other_text, max(first, verdicts.last_judged), last) {
+    verdicts.judge(number, tidy(@printed[number - 1]), layout)
+  }
+
+  // The dumps with no prefix don't overlap, and may lack offsets, so that each line matters.
+  var unread = List<Int>(), ignored = List<Int>()
+  var excerpt = @gather(site, others => {
+    if site.source == no_prefix.source or others.size <= 2 { return copy others }
+    (top, bottom) = (others[0], others[others.size - 1])
+    damaged = between(verdicts.unread, top, bottom)
+    unread.extend(damaged[min(damaged.size, 1)..])
+    ignored.extend(between(verdicts.ignored, top, bottom))
+    [top] + damaged.first_items(1).list() + [bottom]
+  })
+
+  for line in excerpt.strangers { excerpt.suspicions[line] = verdicts.on(excerpt.number(line)) }
+  Excerpt { ..excerpt, more_unread: unread, more_ignored: ignored }
+}
+
+// One line stands for each stretch of other text, and is ignored.
+fn LogLines.abridged(self, site: Site) -> Excerpt {
+  @gather(site, others => copy others.first_items(1))
+}
+
+// Of the other text between two lines of the source, the excerpt gets the lines that are picked.
+fn LogLines.gather(self, site: Site, pick: fn([Int]) -> List<Int>) -> Excerpt {
+  var excerpt = Excerpt {}
+  for line in @sources[site.source][site.start..site.end] {
+    previous = excerpt.numbers.last() else line.number
+    for number in pick(between(@other_text, previous, line.number)) {
+      @add_blank_lines(edit excerpt, number)
+      excerpt.add_stranger(number)
+    }
+
+    @add_blank_lines(edit excerpt, line.number)
+    if line.is_barred() {
+      excerpt.add_barred(line.number, line.text)
+    } else {
+      excerpt.add(line.number, line.text)
+    }
+  }
+
+  excerpt
+}
+
+// The source with no prefix has the blank lines among its own. To a dump with offsets, which any
+// other source's is, two of them are as good as more.
+fn LogLines.add_blank_lines(self, edit excerpt: Excerpt, next: Int) {
+  previous = excerpt.numbers.last() else return
+  for number in between(@blank_lines, previous, next).first_items(2) { excerpt.add(number, []) }
+}
+
+// The prefix of a dump's first row.
+pub fn LogLines.prefix(self, site: Site) -> List<u8> {
+  lines = @sources[site.source][site.start..site.end]
+  first = lines.first_where(line => line.role is :numbered_row | :damaged_row) else lines[0]
+  prefix = @printed[first.number - 1][..first.prefix_size]
+  copy prefix[skip_blanks(prefix, 0)..]
+}
+
+pub fn LogLines.leftovers(self, accounted_for: Set<Int>) -> List<Int> {
+  numbers_where(List.filled_by(@printed.size, i => {
+    not accounted_for.has(i + 1) and has_data(tidy(@printed[i]))
+  }))
+}

@@ -1,7 +1,9 @@
 // Finds where each line's prefix ends. Previews and offsets show that for some rows, and the other
 // lines go by the sources of those.
+import ./groups { GroupShape }
 import ./lines { Offset, leading_offset, position_of, tidy }
 import ./offsets { Base, distance }
+import ./remains { could_begin_offset }
 import ./sources { Pattern, Prefix, Sources, no_prefix }
 import ./starts { Item, Signs, find_starts }
 
@@ -22,6 +24,9 @@ pub fn find_prefixes(lines: [[u8]]) -> (List<Split>, Size) {
   for i, line in lines {
     if line.trim() == "/*" {
       splits[i] = :unclear  // It would pass for a mark.
+    } else if prefix_of_broken_row(lines, splits, i) is some(prefix)
+        and readings[i].all(reading => evidence.chains[reading.chain].steps == 0) {
+      splits[i] = :presumed(prefix)
     } else if splits[i] is :presumed(_) {
       splits[i] = :presumed(presumed_prefix(line, sources, source_above))
     }
@@ -32,20 +37,43 @@ pub fn find_prefixes(lines: [[u8]]) -> (List<Split>, Size) {
   (splits, sources.count())
 }
 
+// A stray character in an offset, as in "0000 0010:", seems to put its row behind a longer prefix
+// than the row beside it has. Returns that row's prefix.
+fn prefix_of_broken_row(lines: [[u8]], splits: [Split], at: Size) -> Prefix? {
+  :shown(longer) = splits[at] else return none
+  for beside in [at - 1, at + 1] {
+    some(:shown(prefix)) = splits.get(beside) else continue
+    if prefix.source == longer.source or prefix.size >= longer.size { continue }
+    (line, other) = (lines[at], lines[beside])
+    if could_begin_offset(tidy(line[prefix.size..longer.size]), tidy(other[prefix.size..]))
+        and Pattern.of(line[..prefix.size]).symbols == Pattern.of(other[..prefix.size]).symbols {
+      return prefix
+    }
+  }
+
+  none
+}
+
 // Picks the longest known prefix. But a number or a `*` at its end could as well start a row or be
 // a mark, so that takes a line above from the same source.
 fn presumed_prefix(line: [u8], sources: Sources, source_above: Size) -> Prefix {
   var best = no_prefix, reached: Size = 0
   for prefix in sources.prefixes_of(line) {
-    added = tidy(line[reached..prefix.size])
+    is_doubtful = could_start_row(tidy(line[reached..prefix.size]), line[prefix.size..])
     reached = prefix.size
-    is_doubtful = added == "*"
-      or (not added.is_empty() and added.words().all(word => leading_offset(word) is not none))
-
     if not is_doubtful or prefix.source == source_above { best = prefix }
   }
 
   best
+}
+
+fn could_start_row(end_of_prefix: [u8], rest: [u8]) -> Bool {
+  next = rest.words().first()
+  if end_of_prefix == "*" { return next is none }
+  could_go_on = if next is some(word) { GroupShape.of_digits(word) is not none } else { true }
+  not end_of_prefix.is_empty()
+    and end_of_prefix.words().all(word => leading_offset(word) is not none)
+    and (could_go_on or end_of_prefix[0] == '0')
 }
 
 // Lines behind like prefixes, each of whose offsets carries on from the row before.
@@ -98,7 +126,7 @@ data Evidence {
   chains: List<Chain> = [],
   // The latest chain behind each pattern of prefix.
   latest: Map<List<u8>, Size> = Map(),
-  // Of the offsets at each column that stand among groups, how many more pass a check than don't.
+  // Of the offsets at each column that need a majority, how many more pass a check than don't.
   leads: Map<Size, Int> = Map(),
 }
 
@@ -113,7 +141,7 @@ fn Evidence.add_line(edit self, line: [u8], tidied: [u8]) -> List<Reading> {
       readings.push(Reading { column: start.column, prefix_size, chain: id })
     }
 
-    if start.item is :row(_, signs) and signs.is_among_groups {
+    if start.item is :row(_, signs) and signs.needs_majority {
       is_in_step = chain is some(id) and @chains[id].steps > 0
       @leads.get_or_insert(start.column, 0) += if is_in_step or signs.has_agreeing_preview {
         1
@@ -160,7 +188,7 @@ fn Evidence.split(self, line: [u8], readings: [Reading], edit sources: Sources) 
     or chain.agreeing_previews > 0
     or (chain.first.is_plain and not chain.first.is_like_group)
 
-  as_good = readings.count(other => @chains[other.chain].checks_passed() >= chain.checks_passed())
+  as_good = readings.count(other => @chains[other.chain].steps >= chain.steps)
   if is_sure or as_good == 1 { :shown(sources.add(line[..best.prefix_size])) } else { :unclear }
 }
 
@@ -170,7 +198,7 @@ fn Evidence.shows(self, reading: Reading) -> Bool {
   if chain.agreeing_previews > 0 and chain.steps > 0 { return true }
 
   // A few of the groups in a long dump will keep in step, or fit a preview that was cut short.
-  if chain.first.is_among_groups and @leads.get(reading.column) is some(lead) and lead < 0 {
+  if chain.first.needs_majority and @leads.get(reading.column) is some(lead) and lead < 0 {
     return false
   }
 

@@ -2,7 +2,7 @@
 import ./groups { Stretch }
 import ./leftovers { has_data }
 import ./lines { Offset, blanks, leading_offset }
-import ./remains { is_mistyped_offset, is_mostly_groups, starts_like_row }
+import ./remains { is_heading, is_mistyped_offset, starts_like_row }
 import ./survey { leaves_room_for_preview, survey }
 
 pub type Role =
@@ -112,7 +112,7 @@ fn plain_role(line: Line, has_usual_offset: Bool) -> Role {
 
   (word, rest) = text.cut_in(blanks)
   if is_mistyped_offset(word) and rest is some(body) and ends_as_row(body) { return :damaged_row }
-  if text.ends_with(":") and not is_mostly_groups(text) { return :heading }
+  if is_heading(text) { return :heading }
   if starts_like_row(text) { :remains } else { :other_text }
 }
 
@@ -122,6 +122,12 @@ fn starts_row(text: [u8], offset: Offset, is_usual: Bool) -> Bool {
   groups = leading_groups(body)
   is_marked = text[0] == '0' or offset.has_suffix
   if is_usual and (is_marked or groups > 0) { return true }
+
+  // A line's number, or a time in seconds or milliseconds, may be the prefix of a row.
+  could_be_prefix =
+    offset.digits.size is 1..=3 | 10 | 13 and offset.digits.all(digit => digit.is_digit())
+
+  if could_be_prefix and not is_marked { return false }
   if groups > 1 { return is_marked or ends_as_row(body) }
   groups == 1 and (text[0] == '0' or offset.digits.size >= 4) and ends_as_row(body)
 }
@@ -139,6 +145,10 @@ fn could_be_bare(text: [u8]) -> Bool {
     or (groups >= 2 and leaves_room_for_preview(stretch, stretch.last_cut()))
     or (stretch.fills_line() and not stretch.cells.has(none))
     or (groups > 0 and stretch.agreeing_cut() is not none)
+}
+
+fn is_all_data(text: [u8]) -> Bool {
+  Stretch.read(text) is some(stretch) and stretch.fills_line() and not stretch.cells.has(none)
 }
 
 fn leading_groups(text: [u8]) -> Size { Stretch.read(text)?.full_groups() else 0 }
@@ -178,7 +188,13 @@ fn find_block(lines: [Line], start: Size, expects_offsets: Bool, given_offsets: 
   is_borne_out = 2 * lines[start..end].count(line => line.is_borne_out) > voters.size
   has_offsets = survey(voters, given_offsets).map(found => match found.has_offsets {
     :assumed(value) => value or expects_offsets or is_borne_out
-    :given(value) | :inferred(value) => value
+    // One bad group is enough to tip a vote that has nothing else to go by.
+    :inferred(value) => value
+      and (expects_offsets
+        or is_borne_out
+        or found.columns.has_preview
+        or voters.all(voter => voter == "*".bytes or is_all_data(voter)))
+    :given(value) => value
   })
 
   Block { end, has_offsets }

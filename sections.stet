@@ -24,24 +24,25 @@ pub fn find_sections(lines: [Line], hints: Hints) -> List<Section> {
     if sections.last() is some(current) and not current.is_closed {
       if line.role == :lone_offset and not current.could_end_at(line, lines) { continue }
       if not current.stops_before(line, lines, hints) {
-        sections[sections.size - 1].add(at, line)
+        sections[sections.size - 1].add(at, lines)
         continue
       }
     }
 
     var section = Section { start: at, end: at }
-    section.add(at, line)
+    section.add(at, lines)
     sections.push(section)
   }
 
   sections
 }
 
-fn Section.add(edit self, at: Size, line: Line) {
+fn Section.add(edit self, at: Size, lines: [Line]) {
+  line = lines[at]
   @end = at + 1
   if line.role == :lone_offset {
     @is_closed = @has_rows()
-  } else if @offset_of(line) is not none {
+  } else if @offset_of(line, lines) is not none {
     @numbered_rows.push(at)
   } else if @numbered_rows.is_empty() {
     @starts_bare = true
@@ -58,7 +59,7 @@ fn Section.could_end_at(self, line: Line, lines: [Line]) -> Bool {
 
 // Whether a line starts another dump, though this one has had no closing offset.
 fn Section.stops_before(self, line: Line, lines: [Line], hints: Hints) -> Bool {
-  offset = @offset_of(line) else return line.is_under_heading or not @has_rows()
+  offset = @offset_of(line, lines) else return line.is_under_heading or not @has_rows()
 
   // A dump with no offsets starts at 0.
   first = lines[@numbered_rows.first() else @start].offset()
@@ -66,13 +67,20 @@ fn Section.stops_before(self, line: Line, lines: [Line], hints: Hints) -> Bool {
     or (line.is_under_heading and not @carries_on_to(line, lines, hints))
 }
 
-// Among rows that have no offsets, two groups that have run together can pass for one.
-fn Section.offset_of(self, line: Line) -> Offset? {
+// Returns none for an offset that's likelier to be damage: two groups that have run together among
+// rows that have no offsets, or one that has lost digits and is now of a width that no tool prints.
+fn Section.offset_of(self, line: Line, lines: [Line]) -> Offset? {
   from line
 
   offset = try line.offset()
-  is_sure = offset.has_suffix or line.is_borne_out
-  if @starts_bare and @numbered_rows.is_empty() and not is_sure { none } else { offset }
+  is_doubtful = match @numbered_rows.last() {
+    none => @starts_bare and not offset.has_suffix
+    some(at) => offset.digits.size is 1 | 3 | 5
+      and lines[at].offset() is some(usual)
+      and offset.digits.size < usual.digits.size
+  }
+
+  if is_doubtful and not line.is_borne_out { none } else { offset }
 }
 
 // This many rows show any base. To read the whole dump at each heading would take quadratic time.

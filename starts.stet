@@ -23,8 +23,8 @@ pub data Signs {
   is_substantial: Bool,
   // Whether the offset could be one of the groups.
   is_like_group: Bool,
-  // Whether it could, and the word before it could too.
-  is_among_groups: Bool,
+  // Whether it's so like one that most such lines have to pass a check for any of them to count.
+  needs_majority: Bool,
   // Whether it's likelier to be a group of a row that starts further left.
   is_likely_data: Bool,
   // Whether the row could be in the preview of groups further left.
@@ -35,20 +35,20 @@ pub data Signs {
 pub fn find_starts(line: [u8]) -> List<Start> {
   words = find_words(line)
   preview = earliest_preview(line)
-  var starts = List<Start>(), outer: Span? = none
+  var starts = List<Start>(), row_spans = List<Span>()
   for column in offsets_before_groups(line, words) {
     offset = leading_offset(line[column..]) else continue
     stretch = Stretch.read(line[column + offset.end..]) else continue
     if stretch.full_groups() == 0 { continue }
-    if outer is some(row) and row.end <= column { outer = none }
-    signs = Signs.of(line, column, offset, stretch, outer?.start, preview)
+    outer = row_spans.filter(row => column < row.end).map(row => row.start)
+    signs = Signs.of(line, column, offset, stretch, outer, preview)
     starts.push(Start { column, item: :row(offset, signs) })
 
     // Nothing in the data or the preview of so plain a row is worth weighing.
     is_whole = signs.has_agreeing_preview or (stretch.fills_line() and stretch.groups.size > 2)
     if is_whole and line[column] == '0' and not signs.is_like_group { return starts }
     data_end = column + offset.end + stretch.groups[stretch.groups.size - 1].end
-    outer = outer else Span { start: column, end: data_end }
+    row_spans.push(Span { start: column, end: data_end })
   }
 
   if line.size > 1 and line.ends_with("*") {
@@ -115,11 +115,8 @@ fn belongs_to_prefix(before: [u8], number: [u8]) -> Bool {
     return joint is '+' | '-' and number.size == 4 and follows_digit
   }
 
-  // grep puts a colon directly before a line, but an offset is wider than a port or a time's field.
-  if joint is ':' | '=' {
-    return number.size < if number[0] == '0' { 4 } else { 7 }
-  }
-
+  // grep puts a colon directly before a line, but an offset is wider than a field of a time.
+  if joint is ':' | '=' { return number.size < 4 }
   joint is '.' | ',' | '-' | '+' | '_' | '/'
 }
 
@@ -133,11 +130,10 @@ fn earliest_preview(line: [u8]) -> Size {
     rest_size = line.size - next
     if GroupShape.of_digits(word) is not none {
       follows_offset = previous.starts_with("0") and leading_offset(previous) is not none
-      if previous.size == word.size or follows_offset { room += word.size }
+      previous_digits = previous.size - previous.trim_end_chars(letters_and_digits).size
+      if previous_digits == word.size or follows_offset { room += word.size }
       if room > 0 and rest_size <= room + 2 { return next }
-      if rest_size <= word.size and Stretch.read(line[at..])?.agreeing_cut() is not none {
-        return next
-      }
+      if rest_size <= word.size and agrees_as_data(line[at..]) { return next }
     }
 
     (at, previous) = (next, word)
@@ -146,13 +142,15 @@ fn earliest_preview(line: [u8]) -> Size {
   line.size
 }
 
-// `outer` is the column of a row that has the offset among its groups.
+fn agrees_as_data(text: [u8]) -> Bool { Stretch.read(text)?.agreeing_cut() is not none }
+
+// `outer` has the columns of the rows that have the offset among their groups.
 fn Signs.of(
   line: [u8],
   column: Size,
   offset: Offset,
   stretch: Stretch,
-  outer: Size?,
+  outer: [Size],
   preview: Size,
 ) -> Signs {
   before = line[..column].trim_end()
@@ -163,8 +161,9 @@ fn Signs.of(
 
   word_before = before[(before.find_last_where(character => blanks.has(character)) else -1) + 1..]
   is_among_groups = is_like_group and GroupShape.of_digits(word_before) == shape
-  is_in_row =
-    is_like_group and outer is some(start) and (line[start] == '0' or offset.digits.size == 2)
+  is_in_row = is_like_group
+    and outer.first() is some(start)
+    and (line[start] == '0' or offset.digits.size == 2)
 
   agreeing = stretch.agreeing_cut()
   likeliest = stretch.likeliest_cut(stretch.cuts.size)
@@ -173,23 +172,30 @@ fn Signs.of(
 
   // A preview agrees just as well without a first group of spaces.
   could_be_spaces = not offset.has_suffix and offset.digits.chunks(2).all(pair => pair == "20")
+  could_be_all_data = is_like_group
+    and (not stretch.stands_out(cut)
+      or agrees_as_data(line[column..])
+      or outer.any(start => agrees_as_data(line[start..])))
+
+  could_be_byte = is_like_group and offset.digits.size == 2
   Signs {
     group_size: stretch.shape.size,
     sizes: [cut.cell_count, stretch.cells.size],
-    has_agreeing_preview: agreeing is not none and not could_be_spaces,
-    is_plain: is_padded or is_unlike_number(offset, before),
-    is_substantial: is_padded or (offset.digits.size > 1 and known > 1),
+    has_agreeing_preview: agreeing is not none and not could_be_spaces and not could_be_all_data,
+    is_plain: (is_padded and offset.end > 1) or is_unlike_number(offset, line[..column]),
+    is_substantial: is_padded or (offset.digits.size > 1 and known > 1 and not could_be_byte),
     is_like_group,
-    is_among_groups,
+    needs_majority: is_among_groups or could_be_byte,
     is_likely_data: is_in_row or (is_among_groups and not is_padded),
-    could_be_preview: column >= preview,
+    could_be_preview: column + offset.end + stretch.groups[0].start >= preview,
   }
 }
 
 // Whether an offset with no leading zero is unlike what a prefix may end in, such as "pid 1234:".
 fn is_unlike_number(offset: Offset, before: [u8]) -> Bool {
   if offset.digits.size < 2 or offset.could_be_word() { return false }
-  offset.digits.size >= 7
-    or (offset.digits.size >= 4 and offset.digits.ends_with("0"))
-    or (offset.has_suffix and before.last() is not some('a'..='z' | '0'..='9'))
+  if offset.digits.size >= 7 { return true }
+  if before.last() is some(':' | '=') { return false }  // It could be a port or a setting.
+  (offset.digits.size >= 4 and offset.digits.ends_with("0"))
+    or (offset.has_suffix and before.trim_end().last() is not some('a'..='z' | '0'..='9'))
 }

@@ -21,12 +21,11 @@ test offsets {
   "10:00:00: 6869  hi"                             => ""
   "10:00:00.0120 6869  hi"                         => ""
   "10:00:00 +0100 6869  hi"                        => ""
-  "10.0.0.1:8080 6869  hi"                         => ""
   "i2c-0: 6869  hi"                                => ""
 }
 
 test "a count, a year, an id or a word isn't plainly an offset" {
-  number = each("len 4:", "rx 12:", "10:00:00 2027", "pid 1234:", "I feed:")
+  number = each("len 4:", "rx 12:", "10:00:00 2027", "pid 1234:", "I feed:", "::1:8080")
   expect offsets_in("{number} 68 69  hi", signs => signs.is_plain) == ""
   offset = each("rx 00", "rx 7ff0", "app: 44:", "rx c0de1234")
   expect offsets_in("{offset} 68 69  hi", signs => signs.is_plain) != ""

@@ -10,7 +10,15 @@ fn unread(line: Int) -> Text {
 }
 
 test "a mangled last row is unread" {
-  last = each("0O04: 65  e", "0004: 6da296a", "00 04: 65", "0004:65 66", "????: 65 66 67 68", "*")
+  last = each(
+    "0O04: 65  e",
+    "0004: 6da296a",
+    "00 04: 65",
+    "0004:65 66",
+    "000: 65 66",
+    "????: 65 66 67 68",
+    "*",
+  )
   expect listing("{first}\n{last}\n{first}") == ["1-2 {unread(2)}", "3-3 abcd"]
 }
 
@@ -43,3 +51,20 @@ test "a log's other lines don't count against the dump beside them" {
 }
 
 expect listing("12 bytes\n{second}\n\nThanks,\nEd") == ["2-2 @4 efgh"]
+
+test "a stray character in an offset doesn't make a prefix of the digits before it" {
+  prefix = each("", "rx: ")
+  last = each("0?04: 65 66  ef", "00 04: 65 66  ef")
+  expect listing("{prefix}{first}\n{prefix}{last}") == ["1-2 {unread(2)}"]
+}
+
+test "a mangled closing offset is no heading" {
+  expect listing("{first}\n{each("00O4:", "00 04:", "004:")}") == ["1-2 {unread(2)}"]
+}
+
+test "a bad group doesn't take a last row that has no offset out of its dump" {
+  row = "61 62 63 64 65 66 67 68"
+  expect listing("{row}\n{row}\n{each("caO", "O")} 59 27 b8 33 20") == ["1-3 {unread(3)}"]
+  all = read_all("5468 6520 6b2? 6272\n666f 7820 6a75 6d70\n43c6 977a")
+  expect all.dumps.map(found => found.last_line) == [3]
+}

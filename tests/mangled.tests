@@ -1,5 +1,5 @@
 // Generated dumps with random edits to their text.
-import hexdump { Dump, read }
+import hexdump { Dump, read, read_all }
 import random
 import ./printer { Chunk, Format, bytes_of, paste, preview_of }
 
@@ -13,7 +13,14 @@ fn is_tiled(dump: Dump) -> Bool {
       .all(ok => ok)
 }
 
+fn check_log_survives(text: [u8]) {
+  all = read_all(text, max_bytes: 10_000) catch :too_large(_) { return }
+  expect all.dumps.all(found => is_tiled(found.dump) and found.first_line <= found.last_line)
+  expect all.dumps.sum(found => found.dump.runs.sum(each_run => each_run.bytes.size)) <= 10_000
+}
+
 fn check_survives(text: [u8]) {
+  check_log_survives(concat([text, "\n", text.replace("\n", "\n7 é: ")]))
   dump = read(text, max_bytes: 10_000) catch _ { return }
   expect is_tiled(dump)
   expect dump.runs.sum(each_run => each_run.bytes.size) <= 10_000

@@ -120,3 +120,27 @@ test "each dump judges the other text by its own layout, and by where it stands"
   expect rx.dump.unread_lines == [3, 5, 7] and rx.dump.ignored_lines == [4, 6, 8, 9]
   expect tx.dump.unread_lines == [3] and tx.dump.ignored_lines == [4, 5, 6, 7, 8, 9]
 }
+
+test "no part of a prefix, or of a row that has no offset, passes for an offset" {
+  text = each(
+    "1799402401 00000000  42c53301",
+    "     1\t0000  4444 a7",
+    "10:00:00 68 65 6c 6c  hell\n10:00:04 6f 20 77 6f  o wo",
+    "rx: 17 49 73 66\nrx: 20 10",
+    "pid 1234 20 32 30 20 30 30 20 30   20 00 0\npid 1234 30 20 36 30 20           0 60",
+    "rx: 31382030 6620c714 18 0f ..",
+    "rx: 30 20 30 30 20 30 30 20  0 00 00\nrx: 30 30 20 30 30 20 30 30  00 00 00\nrx: 36 30 20  60",
+  )
+
+  expect listing(text) == []
+}
+
+test "an offset that could be a port, or data that could be a row, is settled by the next offset" {
+  expect listing("a.log:1:9170: 33 33 33 33\na.log:2:9174:") == ["1-2 @9170 3333"]
+}
+
+test "a damaged row keeps a prefix of just an asterisk or a number, between another source's rows" {
+  prefix = each(" * ", "12 ")
+  text = "{prefix}00: 61  a\nrx 00: 62  b\n{prefix}0O: 61  a\nrx 01: 63  c"
+  expect read_all(text).dumps.map(found => copy found.dump.unread_lines) == [[3], []]
+}

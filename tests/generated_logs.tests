@@ -1,0 +1,179 @@
+// The rules for read_all, tried on generated logs. `read` is the model for each dump.
+import hexdump { Dump, read, read_all }
+import ./printer { Chunk, Format, bytes_of, paste, preview_of }
+
+type Logger = plain | dmesg | syslog | logcat | iso | diff | comment | grep | numbered | epoch | pid
+
+// The prefix of a line, which changes as time goes on.
+fn Logger.prefix(self, line: Int) -> Text {
+  time = "10:{(line / 15 % 60).zero_pad(2)}:{(4 * line % 60).zero_pad(2)}"
+  match self {
+    :plain => ""
+    :dmesg => "[{"{line}".pad_start(5)}.{(16 * line).zero_pad(6)}] eth0 rx: "
+    :syslog => "{if line < 3 { "Jan 31" } else { "Feb  1" }} {time} café[12]: "
+    :logcat => "01-08 {time}.123  1234  1234 D Net : "
+    :iso => "2027-01-08 {time} "
+    :diff => "+"
+    :comment => " * "
+    :grep => "a.log:{line}:"
+    :numbered => "{"{line}".pad_start(6)}\t"
+    :epoch => "{1799402400 + line} dead beef cafe: "
+    :pid => "worker 1234 "
+  }
+}
+
+fn Logger.log(self, lines: [Text]) -> Text {
+  paste(List.filled_by(lines.size, i => @prefix(i + 1) + lines[i]))
+}
+
+fn verdict(dump: Dump) -> Text {
+  _ = dump.bytes() catch doubt {
+    return "{doubt}".bytes.filter(c => not c.is_digit()).utf8_lossy()
+  }
+
+  "accepted"
+}
+
+// The model has read the lines of the log that have these numbers.
+fn check_same(dump: Dump, model: Dump, numbers: [Int]) {
+  expect dump.layout == model.layout and dump.runs == model.runs and dump.gaps == model.gaps
+  expect verdict(dump) == verdict(model)
+  expect dump.unread_lines == model.unread_lines.map(line => numbers[line - 1])
+  expect dump.ignored_lines == model.ignored_lines.map(line => numbers[line - 1])
+  expect dump.mismatches.map(one => one.line) == model.mismatches.map(one => numbers[one.line - 1])
+  expect dump.conflicts.map(one => one.line) == model.conflicts.map(one => numbers[one.line - 1])
+}
+
+test "an undamaged dump is read as read does, unless it's too short to show its prefix's end" (
+  any_format: Format,
+  logger: Logger,
+  first_row: u16,
+  first: u8,
+  chunks: List<Chunk>,
+  is_squeezed: Bool,
+) {
+  format = if logger == :plain { any_format } else { any_format.with_offsets() }
+  lines = format.lines(Int(first_row) * format.row_size.bytes, [first] + bytes_of(chunks))
+    .map(line => paste([line], is_squeezed))
+
+  all = read_all(logger.log(lines))
+  if all.dumps.is_empty() {
+    expect logger != :plain and lines.split_where(line => line == "*").all(rows => rows.size < 4)
+    return
+  }
+
+  expect all.dumps.map(found => (found.first_line, found.last_line)) == [(1, lines.size)]
+  expect all.dumps[0].prefix == logger.prefix(1).trim().bytes and all.leftovers == []
+  check_same(all.dumps[0].dump, read(paste(lines)), List.filled_by(lines.size, i => i + 1))
+}
+
+type Damage = lost | changed | contradicted | mistyped_offset | broken_group
+
+// Eight rows or more at address 0, of which the third may be damaged.
+data Sample { format: Format, tail: [Chunk; 2], damage: Damage? }
+
+fn Sample.lines(self) -> List<Text> {
+  format = Format { ..@format.with_offsets(), has_colon: true }
+  size = format.row_size.bytes
+  var lines = format.lines(0, format.opening() + bytes_of(@tail).first_items(4 * size).list())
+  other = List.filled(size, u8('Z'))
+  match @damage {
+    none => {}
+    some(:lost) => { lines.remove(2) }
+    some(:changed) => lines[2] = format.row(2 * size, other, "z".repeat(size))
+    some(:contradicted) => lines.insert(2, format.row(2 * size, other, preview_of(other)))
+    some(:mistyped_offset) => lines[2] = lines[2].replace_first("00", "0O")
+    some(:broken_group) => lines[2] = lines[2].replace_first(" ", " 7")
+  }
+
+  lines
+}
+
+table Remark | text: Str {
+  blank      | ""
+  kernel     | "[   10.000001] usb 1-1: new device number 12"
+  code       | "kernel: code: 48 89 e5 41 57 41 56 53"
+  version    | "1.2"
+  sentence   | "and then it hung"
+}
+
+type Turn = line_of(u8) | remark(Remark)
+
+test "interleaved dumps are each read as read does, with the other text among their lines" (
+  first_logger: Logger,
+  samples: [[Sample; 2]; 3],
+  turns: [Turn; 60],
+) {
+  // Each source's lines, from last to first, and which dump has each.
+  var queues = List.filled_by(
+    3,
+    source => [0, 1]
+      .flat_map(i => {
+        samples[source][i].lines().map(line => (2 * source + i, copy line))
+      })
+      .reversed(),
+  )
+
+  var log = List<Text>(), stripped = List<(Int?, Text)>()
+  for turn in turns.list() + List.filled_by(120, i => Turn.line_of(u8(i))) {
+    match turn {
+      // A version beside a dump with no prefix could be what's left of one more row.
+      :remark(remark) => for text in if remark == :version {
+        ["(", remark.text, ")"].list()
+      } else {
+        [remark.text].list()
+      } {
+        log.push(text)
+        stripped.push((none, copy text))
+      }
+      :line_of(pick) => if queues[pick % 3].pop() is some((owner, line)) {
+        logger = Logger.all[(Int(first_logger) + pick % 3) % Logger.all.size]
+        log.push(logger.prefix(log.size + 1) + line)
+        stripped.push((owner, line))
+      }
+    }
+  }
+
+  dumps = read_all(paste(log)).dumps
+  expect dumps.size == 6 and dumps.is_sorted_by(found => found.first_line)
+  for found in dumps {
+    owner = stripped[found.first_line - 1].0
+    expect stripped.find_where(line => line.0 == owner) == found.first_line - 1
+    expect stripped.find_last_where(line => line.0 == owner) == found.last_line - 1
+    numbers = List
+      .filled_by(found.last_line - found.first_line + 1, i => found.first_line + i)
+      .filter(number => stripped[number - 1].0 is none or stripped[number - 1].0 == owner)
+    check_same(found.dump, read(paste(numbers.map(number => copy stripped[number - 1].1))), numbers)
+  }
+}
+
+test "rows without offsets give no bytes behind a prefix of words" (
+  any_format: Format,
+  chunks: List<Chunk>,
+) {
+  logger = each(Logger.dmesg, Logger.syslog, Logger.logcat, Logger.iso, Logger.diff, Logger.pid)
+  format = Format { ..any_format, offsets: :absent }
+  expect read_all(logger.log(format.lines(0, format.opening() + bytes_of(chunks)))).dumps.is_empty()
+}
+
+test "a preview that looks like a row isn't read as one, even if it's all that agrees" (
+  any_format: Format,
+  logger: Logger,
+  is_changed: Bool,
+  is_squeezed: Bool,
+) {
+  format = Format { ..any_format.with_offsets().with_preview(), has_repeat_marks: false }
+  size = format.row_size.bytes
+  previews = ["00: 41 A", "01: 42 B"].map(row => row.pad_start(size))
+  rows = previews.map(row => if is_changed { row.replace("4", "x") } else { copy row })
+  bytes = concat([format.opening(), rows[0], rows[1]])
+  var lines = format.lines(0, bytes)
+  for i in 0..2 {
+    lines[8 + i] = format.row((8 + i) * size, rows[i], previews[i])
+  }
+
+  lines = lines.map(line => paste([line], is_squeezed))
+  dumps = read_all(logger.log(lines)).dumps
+  expect dumps.size == 1 and bytes.starts_with(dumps[0].dump.runs[0].bytes)
+  check_same(dumps[0].dump, read(paste(lines)), List.filled_by(lines.size, i => i + 1))
+}

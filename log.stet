@@ -51,8 +51,11 @@ pub fn LogLines.new(text: [u8], hints: Hints) -> LogLines {
   }
 
   var log = LogLines { printed, sources, blank_lines, other_text: numbers_where(is_other_text) }
-  log.mark_lines_under_headings()
+  _ = log.mark_lines_under_headings()
   log.find_dumps(hints)
+
+  // Rows that made no dump are other text after all, and may stand between a heading and a line.
+  if log.mark_lines_under_headings() { log.find_dumps(hints) }
   log
 }
 
@@ -77,8 +80,9 @@ fn numbers_where(flags: [Bool]) -> List<Int> {
 }
 
 // A heading can have any prefix, and the rows of other sources don't come between it and a line.
-fn LogLines.mark_lines_under_headings(edit self) {
-  var headings = Set<Int>()
+// Returns whether any line changed.
+fn LogLines.mark_lines_under_headings(edit self) -> Bool {
+  var headings = Set<Int>(), has_changed = false
   for lines in @sources {
     headings.extend(lines.filter(line => line.role == :heading).map(line => line.number))
   }
@@ -88,10 +92,13 @@ fn LogLines.mark_lines_under_headings(edit self) {
     for edit line in lines {
       if line.role == :blank { continue }
       nearest = between(@other_text, previous, line.number).last() else previous
+      if line.is_under_heading != headings.has(nearest) { has_changed = true }
       line.is_under_heading = headings.has(nearest)
       previous = line.number
     }
   }
+
+  has_changed
 }
 
 // Finds the sites, and makes other text of each line that none of their dumps has.

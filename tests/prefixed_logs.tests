@@ -144,3 +144,7 @@ test "a damaged row keeps a prefix of just an asterisk or a number, between anot
   text = "{prefix}00: 61  a\nrx 00: 62  b\n{prefix}0O: 61  a\nrx 01: 63  c"
   expect read_all(text).dumps.map(found => copy found.dump.unread_lines) == [[3], []]
 }
+
+test "a row that makes no dump is other text, and so comes between a heading and a row" {
+  expect read_all("rx 00: 61  a\nagain:\ntx 00: 62\nrx 08: 63  c").dumps.size == 1
+}

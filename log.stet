@@ -3,7 +3,7 @@ import ./excerpts { Excerpt, Verdicts, between }
 import ./hexdump { Draft, Hints }
 import ./leftovers { has_data }
 import ./lines { split_lines, tidy }
-import ./prefixes { find_prefixes }
+import ./prefixes { Split, find_prefixes }
 import ./roles { Line, assign_roles }
 import ./sections { find_sections }
 import ./sources { no_prefix, skip_blanks }
@@ -39,7 +39,7 @@ pub type LogLines {
 
 pub fn LogLines.new(text: [u8], hints: Hints) -> LogLines {
   printed = split_lines(text)
-  var sources = sort_by_source(printed)
+  var sources = sort_by_source(printed, hints)
   for edit lines in sources { assign_roles(edit lines, hints.has_offsets) }
   blank_lines =
     sources[no_prefix.source].filter(line => line.role == :blank).map(line => line.number)
@@ -59,8 +59,13 @@ pub fn LogLines.new(text: [u8], hints: Hints) -> LogLines {
   log
 }
 
-fn sort_by_source(printed: [[u8]]) -> List<List<Line>> {
-  (splits, source_count) = find_prefixes(printed)
+fn sort_by_source(printed: [[u8]], hints: Hints) -> List<List<Line>> {
+  (splits, source_count) = if hints.has_offsets == false {
+    (List.filled(printed.size, Split.presumed(no_prefix)), 1)
+  } else {
+    find_prefixes(printed)
+  }
+
   var sources = List.filled(source_count, List<Line>())
   for i, split in splits {
     (:shown(prefix) | :presumed(prefix)) = split else continue

@@ -196,6 +196,7 @@ fn is_unlike_number(offset: Offset, before: [u8]) -> Bool {
   if offset.digits.size < 2 or offset.could_be_word() { return false }
   if offset.digits.size >= 7 { return true }
   if before.last() is some(':' | '=') { return false }  // It could be a port or a setting.
-  (offset.digits.size >= 4 and offset.digits.ends_with("0"))
+  is_like_address = offset.digits.ends_with("0") or offset.digits.any(digit => digit.is_letter())
+  (offset.digits.size >= 4 and is_like_address)
     or (offset.has_suffix and before.trim_end().last() is not some('a'..='z' | '0'..='9'))
 }

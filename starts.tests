@@ -27,7 +27,7 @@ test offsets {
 test "a count, a year, an id or a word isn't plainly an offset" {
   number = each("len 4:", "rx 12:", "10:00:00 2027", "pid 1234:", "I feed:", "::1:8080")
   expect offsets_in("{number} 68 69  hi", signs => signs.is_plain) == ""
-  offset = each("rx 00", "rx 7ff0", "app: 44:", "rx c0de1234")
+  offset = each("rx 00", "rx 7ff4", "rx 1230", "app: 44:", "rx c0de1234")
   expect offsets_in("{offset} 68 69  hi", signs => signs.is_plain) != ""
 }
 

@@ -148,3 +148,10 @@ test "a damaged row keeps a prefix of just an asterisk or a number, between anot
 test "a row that makes no dump is other text, and so comes between a heading and a row" {
   expect read_all("rx 00: 61  a\nagain:\ntx 00: 62\nrx 08: 63  c").dumps.size == 1
 }
+
+test "if I say that there are no offsets, no group is taken for a prefix" {
+  text = "3132 0000 6162 6364\n3132 0004 6566 6768"
+  expect prefixes(text) == ["3132"]
+  expect listing(text, Hints { has_offsets: false, byte_order: :big })
+    == ["1-2 12\u{0}\u{0}abcd12\u{0}\u{4}efgh"]
+}

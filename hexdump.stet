@@ -191,17 +191,31 @@ pub fn read_all(
   hints: Hints = Hints {},
   max_bytes: Size = system.default_decode_limit,
 ) -> AllDumps fails ReadError {
+  claim if succeeds {
+    result.dumps.sum(found => total_size(found.dump.runs)) <= max_bytes
+  }
+
+  claim if fails { fails :too_large(max_bytes) }
+  claim before recover(placed, notation, layout, _) {
+    last place(_, _, _, hints.byte_order) returned (placed, notation)
+      and layout.byte_order == if layout.group_size > 1 { some(notation.order) } else { none }
+  }
+
   log = LogLines.new(text, hints)
   var dumps = List<FoundDump>(), size: i128 = 0, accounted_for = Set<Int>()
   var verdicts = Map<Survey, Verdicts>()
   for site in log.sites {
+    invariant dumps.sum(found => total_size(found.dump.runs)) <= size <= max_bytes
+
     excerpt = log.excerpt(site, hints, edit verdicts)
     draft = site.draft(excerpt, hints) else continue
     size += draft.size()
     if size > max_bytes { fail :too_large(max_bytes) }
     accounted_for.extend(excerpt.lines_heeded_by(draft))
     dump = recover(draft.placed, draft.notation, draft.layout, draft.steps)
-    dumps.push(locate(dump, excerpt, log.prefix(site)))
+    located = locate(dump, excerpt, log.prefix(site))
+    prove dumps.sum(found => total_size(found.dump.runs)) + total_size(located.dump.runs) <= size
+    dumps.push(located)
   }
 
   AllDumps { dumps, leftovers: log.leftovers(accounted_for) }
@@ -209,6 +223,13 @@ pub fn read_all(
 
 // Gives the dump of an excerpt the line numbers of the whole text.
 fn locate(take dump: Dump, excerpt: Excerpt, take prefix: List<u8>) -> FoundDump {
+  // The dump keeps its bytes, and each of its doubts.
+  claim identical(result.dump.runs, (old dump).runs) and result.dump.gaps == (old dump).gaps
+  claim result.dump.layout == (old dump).layout and result.dump.guess == (old dump).guess
+  claim result.dump.mismatches.size == (old dump).mismatches.size
+  claim result.dump.conflicts.size == (old dump).conflicts.size
+  claim result.dump.unread_lines.size >= (old dump).unread_lines.size
+
   for edit mismatch in dump.mismatches { mismatch.line = excerpt.number(mismatch.line) }
   for edit conflict in dump.conflicts { conflict.line = excerpt.number(conflict.line) }
   dump.unread_lines = excerpt.merge(dump.unread_lines, excerpt.more_unread)
@@ -260,6 +281,8 @@ internal fn Draft.of(
 
 // How many bytes count against max_bytes.
 fn Draft.size(self) -> i128 {
+  claim result == expanded_size(@placed.rows, @notation.order.value())
+
   @placed.rows.sum(row => row.size(@notation.order.value()) + row.repeat_size())
 }
 

@@ -17,8 +17,14 @@ pub data Section {
 pub fn Section.has_rows(self) -> Bool { @starts_bare or not @numbered_rows.is_empty() }
 
 pub fn find_sections(lines: [Line], hints: Hints) -> List<Section> {
+  // No line is in two sections.
+  claim every section in result { section.start < section.end <= lines.size }
+  claim every i in 1..result.size { result[i - 1].end <= result[i].start }
+
   var sections = List<Section>()
   for at, line in lines {
+    invariant every section in sections { section.start < section.end <= at }
+
     if line.role is not :numbered_row | :bare_row | :damaged_row | :lone_offset { continue }
     if line.is_barred() { continue }
     if sections.last() is some(current) and not current.is_closed {

@@ -124,6 +124,11 @@ pub fn Offset.is_printed_like(self, earlier: Offset) -> Bool {
     and @digits.size >= earlier.digits.size
 }
 
+// Whether a word could be a time since 1970, in seconds or milliseconds.
+pub fn is_like_time(word: [u8]) -> Bool {
+  word.size is 10 | 13 and word.all(character => character.is_digit())
+}
+
 pub fn count_visible(text: [u8]) -> Size { text.count(character => not blanks.has(character)) }
 
 pub fn has_hex_prefix(text: [u8]) -> Bool { text.starts_with("0x") or text.starts_with("0X") }

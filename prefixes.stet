@@ -1,7 +1,7 @@
 // Finds where each line's prefix ends. Previews and offsets show that for some rows, and the other
 // lines go by the sources of those.
 import ./groups { GroupShape }
-import ./lines { Offset, leading_offset, position_of, tidy }
+import ./lines { Offset, is_like_time, leading_offset, position_of, tidy }
 import ./offsets { Base, distance }
 import ./remains { could_begin_offset }
 import ./sources { Pattern, Prefix, Sources, no_prefix }
@@ -70,7 +70,12 @@ fn presumed_prefix(line: [u8], sources: Sources, source_above: Size) -> Prefix {
 fn could_start_row(end_of_prefix: [u8], rest: [u8]) -> Bool {
   next = rest.words().first()
   if end_of_prefix == "*" { return next is none }
-  could_go_on = if next is some(word) { GroupShape.of_digits(word) is not none } else { true }
+  could_go_on = if next is some(word) {
+    GroupShape.of_digits(word) is not none
+  } else {
+    not is_like_time(end_of_prefix)
+  }
+
   not end_of_prefix.is_empty()
     and end_of_prefix.words().all(word => leading_offset(word) is not none)
     and (could_go_on or end_of_prefix[0] == '0')

@@ -1,7 +1,7 @@
 // Says what each line of a log is, before it's known which dump has the line or what its layout is.
 import ./groups { Stretch }
 import ./leftovers { has_data }
-import ./lines { Offset, blanks, leading_offset }
+import ./lines { Offset, blanks, is_like_time, leading_offset }
 import ./remains { is_heading, is_mistyped_offset, starts_like_row }
 import ./survey { leaves_room_for_preview, survey }
 
@@ -123,10 +123,8 @@ fn starts_row(text: [u8], offset: Offset, is_usual: Bool) -> Bool {
   is_marked = text[0] == '0' or offset.has_suffix
   if is_usual and (is_marked or groups > 0) { return true }
 
-  // A line's number, or a time in seconds or milliseconds, may be the prefix of a row.
-  could_be_prefix =
-    offset.digits.size is 1..=3 | 10 | 13 and offset.digits.all(digit => digit.is_digit())
-
+  // A line's number or a time may be the prefix of a row.
+  could_be_prefix = is_like_time(offset.digits) or offset.value(10) is some(0..=999)
   if could_be_prefix and not is_marked { return false }
   if groups > 1 { return is_marked or ends_as_row(body) }
   groups == 1 and (text[0] == '0' or offset.digits.size >= 4) and ends_as_row(body)

@@ -155,3 +155,7 @@ test "if I say that there are no offsets, no group is taken for a prefix" {
   expect listing(text, Hints { has_offsets: false, byte_order: :big })
     == ["1-2 12\u{0}\u{0}abcd12\u{0}\u{4}efgh"]
 }
+
+test "a time with nothing after it isn't a row" {
+  expect listing("1799402401\n1799402402 00: 61  a") == ["2-2 a"]
+}

@@ -9,6 +9,9 @@ pub data Section {
   start: Size,
   end: Size,
   numbered_rows: List<Size> = [],
+  // These are kept, since each later line is compared with them. With no offsets, it starts at 0.
+  first_rank: (Int, List<u8>) = (0, []),
+  last_offset: Offset? = none,
   // Whether its first rows have no offsets.
   starts_bare: Bool = false,
   is_closed: Bool = false,
@@ -28,27 +31,31 @@ pub fn find_sections(lines: [Line], hints: Hints) -> List<Section> {
     if line.role is not :numbered_row | :bare_row | :damaged_row | :lone_offset { continue }
     if line.is_barred() { continue }
     if sections.last() is some(current) and not current.is_closed {
-      if line.role == :lone_offset and not current.could_end_at(line, lines) { continue }
+      if line.role == :lone_offset and not current.could_end_at(line) { continue }
       if not current.stops_before(line, lines, hints) {
-        sections[sections.size - 1].add(at, lines)
+        sections[sections.size - 1].add(at, line)
         continue
       }
     }
 
     var section = Section { start: at, end: at }
-    section.add(at, lines)
+    section.add(at, line)
     sections.push(section)
   }
 
   sections
 }
 
-fn Section.add(edit self, at: Size, lines: [Line]) {
-  line = lines[at]
+fn Section.add(edit self, at: Size, line: Line) {
+  from line
+
   @end = at + 1
   if line.role == :lone_offset {
     @is_closed = @has_rows()
-  } else if @offset_of(line, lines) is not none {
+    if not @is_closed and line.offset() is some(offset) { @first_rank = offset.rank() }
+  } else if @offset_of(line) is some(offset) {
+    if @numbered_rows.is_empty() { @first_rank = offset.rank() }
+    @last_offset = offset
     @numbered_rows.push(at)
   } else if @numbered_rows.is_empty() {
     @starts_bare = true
@@ -56,34 +63,26 @@ fn Section.add(edit self, at: Size, lines: [Line]) {
 }
 
 // A number on its own means nothing to a dump whose offsets look different.
-fn Section.could_end_at(self, line: Line, lines: [Line]) -> Bool {
-  last = @numbered_rows.last() else return not @starts_bare
-  line.offset() is some(offset)
-    and lines[last].offset() is some(usual)
-    and offset.is_printed_like(usual)
+fn Section.could_end_at(self, line: Line) -> Bool {
+  usual = @last_offset else return not @starts_bare
+  line.offset() is some(offset) and offset.is_printed_like(usual)
 }
 
 // Whether a line starts another dump, though this one has had no closing offset.
 fn Section.stops_before(self, line: Line, lines: [Line], hints: Hints) -> Bool {
-  offset = @offset_of(line, lines) else return line.is_under_heading or not @has_rows()
-
-  // A dump with no offsets starts at 0.
-  first = lines[@numbered_rows.first() else @start].offset()
-  offset.rank() <= (first?.rank() else (0, []))
-    or (line.is_under_heading and not @carries_on_to(line, lines, hints))
+  offset = @offset_of(line) else return line.is_under_heading or not @has_rows()
+  offset.rank() <= @first_rank or (line.is_under_heading and not @carries_on_to(line, lines, hints))
 }
 
 // Returns none for an offset that's likelier to be damage: two groups that have run together among
 // rows that have no offsets, or one that has lost digits and is now of a width that no tool prints.
-fn Section.offset_of(self, line: Line, lines: [Line]) -> Offset? {
+fn Section.offset_of(self, line: Line) -> Offset? {
   from line
 
   offset = try line.offset()
-  is_doubtful = match @numbered_rows.last() {
+  is_doubtful = match @last_offset {
     none => @starts_bare and not offset.has_suffix
-    some(at) => offset.digits.size is 1 | 3 | 5
-      and lines[at].offset() is some(usual)
-      and offset.digits.size < usual.digits.size
+    some(usual) => offset.digits.size is 1 | 3 | 5 and offset.digits.size < usual.digits.size
   }
 
   if is_doubtful and not line.is_borne_out { none } else { offset }

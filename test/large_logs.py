@@ -44,6 +44,8 @@ def main():
         check(demo, "long lines", sources_around(long_lines, 10_000), {abc: 10_000})
         headings = "".join(f"more:\nrx {2 * i:08x}: 61 61  aa\n" for i in range(50_000))
         check(demo, "many headings", headings, {f"100,000 bytes: {'a' * 16}...": 1})
+        rows = "0" * 1_000_000 + "".join(f"{2 * i:08x}: 61 61  aa\n" for i in range(50_000))
+        check(demo, "a long offset", rows, {f"100,000 bytes: {'a' * 16}...": 1})
 
 
 main()

@@ -1,7 +1,9 @@
 # Notes
 
 ## Open questions about the spec
-- `read_all` is to take time in proportion to the text, and each dump is to list the other text between its lines. If many dumps all span the same other text, those lists together are larger than the text. I kept the lists, so such a line costs time once for each dump that spans it. Should they be shared or left out instead?
+- `read_all` is to take time in proportion to the text, and each dump is to list the other text between its lines. If many dumps span the same other text, those lists together outgrow the text. I kept the lists. Such a line is judged once for each layout that spans it, and its number is copied to each dump. Should the lists be shared or left out instead?
+- `read` has a line as unread if it starts with a date and has a word like a group, as `2027-01-08 10:00:00 INFO retrying after 10 seconds` does. Other text is to count as it does for `read`, so such a line between two rows makes `bytes()` refuse their dump. Should `read_all` ignore it?
+- A preview that agrees is evidence, but in `pid 1234: 68 69  hi` the number could as well end the prefix. I let rule 10 win, so that line alone makes no dump. Is that too strict?
 
 ## Rules that must always hold
 1. An undamaged dump gives me back its bytes, at their addresses, or tells me what was assumed.
@@ -47,3 +49,15 @@
 - Prefixes are from one source if they differ only in decimal numbers, English names of months and days, and blanks. To a dump, the lines of another source's dump aren't there.
 - Within a source, a row starts a new dump after a closing offset, at or below the offset of the dump's first row, or under other text that ends in a colon unless its offset carries straight on.
 - A leftover is a line that no dump uses or has as unread, with four or more groups of one even width that have only blanks between them.
+- A `*` that stands for whole rows bears out the size of the row above it.
+- A preview alone shows where a prefix ends only if the offset is unlike an ordinary number or a word. It has a leading zero, or seven digits, or four with a letter or a final 0, or a colon after it and neither a small letter nor a digit before it. Otherwise the next offset has to bear the row out. One that could be a group of a row further left may need both. Once a source is known, its other lines go by it.
+- Digits that are joined to a word, a time or an address, as in `eth0` or `10:00:00.120`, are never an offset.
+- Names of months and days can be whole or short, in any case. A prefix with a number and one with none there are from different sources.
+- A dump's source also has its prefix removed from other text. A line with nothing but that prefix is blank to it. `/*` is other text.
+- Text that ends in a colon starts a dump whatever its own prefix is, unless it's mostly groups or nearly an offset. Under it, a closing offset has to carry straight on too.
+- A dump with no offsets starts at 0, so a row with offset 0 starts another.
+- An offset on its own that closes no dump starts the one below, if it's lower than that dump's first row. Otherwise it's other text.
+- A damaged row or a `*` directly above or below a dump is one of its lines, if it has the same prefix and `read` would have it as unread. That doesn't apply above offset 0, or below a closing offset. A row behind a label counts only above rows that have no offsets.
+- Among a dump's rows, a `*` or a row that lacks the prefix and is in no other dump is unread. A row with no offset behind the prefix gives no bytes either.
+- A word of fewer than eight digits, such as `42`, is a dump only beside another row, under text that ends in a colon, or if no other line lacks a prefix.
+- In a leftover, a group may have `0x` before it, and the first and last may touch punctuation. A field of a time isn't a group.

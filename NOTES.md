@@ -1,9 +1,9 @@
 # Notes
 
 ## Open questions about the spec
-- `read_all` is to take time in proportion to the text, and each dump is to list the other text between its lines. If many dumps span the same other text, those lists together outgrow the text. I kept the lists. Such a line is judged once for each layout that spans it, and its number is copied to each dump. Should the lists be shared or left out instead?
-- `read` has a line as unread if it starts with a date and has a word like a group, as `2027-01-08 10:00:00 INFO retrying after 10 seconds` does. Other text is to count as it does for `read`, so such a line between two rows makes `bytes()` refuse their dump. Should `read_all` ignore it?
-- A preview that agrees is evidence, but in `pid 1234: 68 69  hi` the number could as well end the prefix. I let rule 10 win, so that line alone makes no dump. Is that too strict?
+- `00 01 02 03` is a ruler, and also a good row of a dump with no offsets. Rule 1 outranks the ticket, so it stays a row among such rows, and where it has no dump to be the ruler of. So does `00 01 02 03 04` above the offset `04`. With no offsets, `data: 00 01 02 03` stays unread. Should any of these be passed over, at the risk of losing bytes?
+- A ruler is to count as a blank line, but a blank line can set a mangled row apart from its dump, and adding a ruler mustn't change a doubt. So in a dump with offsets, a ruler takes up no line at all. Is that what you meant?
+- A message between the last row and a closing offset, or beside a `*`, isn't between two rows that carry straight on, so it can still cost a dump. Should it be ignored too?
 
 ## Rules that must always hold
 1. An undamaged dump gives me back its bytes, at their addresses, or tells me what was assumed.
@@ -43,6 +43,14 @@
 - Rows can be out of order or repeated. If two lines give different bytes for one address, one is kept and the other is reported as a conflict. The row that starts at the lower address is kept, and after that the earlier line. A fill, and the part of a row after a missing byte, each count as a row of their own.
 - `max_bytes` has no default, so without it a `*` can expand to any size. It counts each row and each fill, even where they overlap.
 - Blanks, `>`, `#`, `/` and `|` before a row are skipped. Only `read_all` reads behind other prefixes, such as a log's timestamps.
+- Other text that starts with a timestamp is ignored if it stands between two rows whose offsets carry straight on, and lacks the four groups that make a leftover. A timestamp is a date in numbers, a time of day with or without a date, or seconds since 1970 or since boot, and may be in brackets.
+
+## Other rules of rulers
+- A ruler has four or more numbers of one or two digits, which count up from 0 in hexadecimal or decimal, by one or by the size of the dump's groups. With no rows to go by, that size can be 2, 4 or 8. A dash or a bar may stand between the numbers, and a caption on either side.
+- It counts as a blank line, but is listed as ignored wherever other text would be, even by another source's dump. It's never a leftover or a heading, and its captions say nothing of the layout.
+- What stands before the numbers is no caption if it's like an offset, even a mistyped one, or has a row's groups. A word such as `face` is one only if the offsets around it are printed differently.
+- What stands after them is no caption if it's their preview, starts with what could be one more of them, or has two numbers together. One that starts as `0123` does is always a caption.
+- In a log, a line with no prefix that could be a row or a ruler is a ruler if it's next to a line with an offset, or is indented past the nearest offset above or below. It stays a row if a row with no offset is as near, and is indented as far.
 
 ## Other rules of `read_all`
 - A row with an offset, a `*` or a closing offset may have a prefix. A dump behind one needs a preview that agrees, or a row whose size the next offset bears out. Where nothing shows where a prefix ends, its lines make no dump.
@@ -50,10 +58,10 @@
 - Within a source, a row starts a new dump after a closing offset, at or below the offset of the dump's first row, or under other text that ends in a colon unless its offset carries straight on.
 - A leftover is a line that no dump uses or has as unread, with four or more groups of one even width that have only blanks between them.
 - A `*` that stands for whole rows bears out the size of the row above it.
-- A preview alone shows where a prefix ends only if the offset is unlike an ordinary number or a word. It has a leading zero, or seven digits, or four with a letter or a final 0, or a colon after it and neither a small letter nor a digit before it. Otherwise the next offset has to bear the row out. One that could be a group of a row further left may need both. Once a source is known, its other lines go by it.
+- A preview alone shows where a prefix ends only if the offset is unlike an ordinary number or a word. It has a leading zero, or seven digits, or four with a letter or a final 0, or a colon after it and neither a small letter nor a digit before it. Otherwise the next offset has to bear the row out. One that could be a group of a row further left may need both. So a lone `pid 1234: 68 69  hi` makes no dump. Once a source is known, its other lines go by it.
 - Digits that are joined to a word, a time or an address, as in `eth0` or `10:00:00.120`, are never an offset.
 - Names of months and days can be whole or short, in any case. A prefix with a number and one with none there are from different sources.
-- A dump's source also has its prefix removed from other text. A line with nothing but that prefix is blank to it. `/*` is other text.
+- A dump's source also has its prefix removed from other text, though a timestamp there still counts as the start of that text. A line with nothing but that prefix is blank to it. `/*` is other text.
 - Text that ends in a colon starts a dump whatever its own prefix is, unless it's mostly groups or nearly an offset. Under it, a closing offset has to carry straight on too.
 - A dump with no offsets starts at 0, so a row with offset 0 starts another.
 - An offset on its own that closes no dump starts the one below, if it's lower than that dump's first row. Otherwise it's other text.

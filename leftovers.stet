@@ -22,7 +22,7 @@ pub fn has_data(line: [u8]) -> Bool {
 }
 
 // Whether this column joins two fields of a time or a decimal number, neither of which is a group.
-fn joins_numbers(line: [u8], at: Int) -> Bool {
+pub fn joins_numbers(line: [u8], at: Int) -> Bool {
   line.slice(at - 1, at + 2) is some([before, ':' | '.', after])
     and before.is_digit()
     and after.is_digit()

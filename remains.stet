@@ -46,7 +46,7 @@ pub fn could_begin_offset(word: [u8], like: [u8]) -> Bool {
   word.first() == like.first() and word.words().count() == 1 and count_strays(word) <= 1
 }
 
-fn count_strays(word: [u8]) -> Size {
+pub fn count_strays(word: [u8]) -> Size {
   digits_of(word).count(character => not hex_digits.has(character))
 }
 

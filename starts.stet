@@ -122,7 +122,7 @@ fn belongs_to_prefix(before: [u8], number: [u8]) -> Bool {
 
 // The first column from which the rest of a line could be the preview of groups before it. That
 // allows two characters for a byte, since a damaged row may have lost some of its groups.
-fn earliest_preview(line: [u8]) -> Size {
+pub fn earliest_preview(line: [u8]) -> Size {
   var at: Size = 0, room = 0, previous: [u8] = []
   while at < line.size {
     word = line[at..].cut_in(blanks).0
@@ -142,7 +142,7 @@ fn earliest_preview(line: [u8]) -> Size {
   line.size
 }
 
-fn agrees_as_data(text: [u8]) -> Bool { Stretch.read(text)?.agreeing_cut() is not none }
+pub fn agrees_as_data(text: [u8]) -> Bool { Stretch.read(text)?.agreeing_cut() is not none }
 
 // `outer` has the columns of the rows that have the offset among their groups.
 fn Signs.of(
@@ -192,7 +192,7 @@ fn Signs.of(
 }
 
 // Whether an offset with no leading zero is unlike what a prefix may end in, such as "pid 1234:".
-fn is_unlike_number(offset: Offset, before: [u8]) -> Bool {
+pub fn is_unlike_number(offset: Offset, before: [u8]) -> Bool {
   if offset.digits.size < 2 or offset.could_be_word() { return false }
   if offset.digits.size >= 7 { return true }
   if before.last() is some(':' | '=') { return false }  // It could be a port or a setting.

@@ -1,17 +1,23 @@
 // Revises what each line was taken for, by where it stands among the rows.
 import ./columns { Columns }
 import ./entries { Entry, is_convincing, kind_of, starts_with_name }
+import ./excerpts { between }
 import ./groups { GroupShape }
 import ./lines { Offset, blanks, hex_digits }
 import ./offsets { Base, distance }
 import ./survey { Survey }
 
-pub fn mark_doubtful_lines(edit entries: [Entry], lines: [List<u8>], survey: Survey) {
+pub fn mark_doubtful_lines(
+  edit entries: [Entry],
+  lines: [List<u8>],
+  survey: Survey,
+  rulers: [Int],
+) {
   if survey.offset_shape is none { check_sequence(edit entries, survey.columns) }
   row_size = survey.columns.row_size
   for i in 0..entries.size {
     if entries[i].kind is :other_text
-        and touches_dump(entries, i, row_size)
+        and touches_dump(entries, i, row_size, rulers)
         and could_be_remains(lines[entries[i].line - 1], row_size) {
       entries[i].kind = :damaged
     }
@@ -26,12 +32,17 @@ pub fn suspicion_of(line: [u8], survey: Survey) -> Suspicion {
   if could_be_remains(line, survey.columns.row_size) { :beside_rows } else { :nowhere }
 }
 
-pub fn mark_suspects(edit entries: [Entry], suspicions: Map<Int, Suspicion>, row_size: Size) {
+pub fn mark_suspects(
+  edit entries: [Entry],
+  suspicions: Map<Int, Suspicion>,
+  row_size: Size,
+  rulers: [Int],
+) {
   for i in 0..entries.size {
     suspicion = suspicions.get(entries[i].line) else continue
     is_unread = match suspicion {
       :anywhere => true
-      :beside_rows => touches_dump(entries, i, row_size)
+      :beside_rows => touches_dump(entries, i, row_size, rulers)
       :nowhere => false
     }
 
@@ -40,14 +51,18 @@ pub fn mark_suspects(edit entries: [Entry], suspicions: Map<Int, Suspicion>, row
 }
 
 // Whether a line is beside the rows, where one more of them could have been.
-fn touches_dump(entries: [Entry], at: Size, row_size: Size) -> Bool {
+fn touches_dump(entries: [Entry], at: Size, row_size: Size, rulers: [Int]) -> Bool {
   [-1, 1].any(side => {
     neighbor = entries.get(at + side) else return false
     if side == 1 and neighbor.offset()?.value(16) == 0 { return false }
 
     // Beside a full row, a blank line may come between.
     reach = if neighbor.row_size() == row_size { 2 } else { 1 }
-    neighbor.kind is :row(_, _) | :end(_) and (neighbor.line - entries[at].line).abs() <= reach
+    (top, bottom) = (min(neighbor.line, entries[at].line), max(neighbor.line, entries[at].line))
+
+    // Adding a ruler to a dump with offsets mustn't clear it of a doubt.
+    added = if neighbor.offset() is none { 0 } else { between(rulers, top, bottom).size }
+    neighbor.kind is :row(_, _) | :end(_) and bottom - top - added <= reach
   })
 }
 

@@ -8,7 +8,7 @@ import ./remains { count_strays, is_mistyped_offset }
 import ./starts { agrees_as_data, earliest_preview, find_starts, is_unlike_number }
 
 const min_numbers = 4
-const dividers = ascii_set(" \t|-")
+pub const dividers = ascii_set(" \t|-")
 
 // `size` numbers that stand in the columns from start up to end.
 pub data Count { start: Size, end: Size, size: Size, step: Int, has_only_pairs: Bool }

@@ -18,8 +18,9 @@ import ./notation { Notation, find_notation, is_fairly_marked }
 import ./offsets { Step, find_base }
 import ./preview
 import ./rows { Outline, Row, any_row_says, expanded_size, lay_out, outline }
+import ./rulers { survey_without_rulers }
 import ./salvage { salvage_rows }
-import ./survey { Survey, survey }
+import ./survey { Survey }
 
 pub type Address = image.Address
 pub type Run = image.Run
@@ -63,7 +64,7 @@ pub type Dump {
   pub readonly conflicts: List<Conflict>,
   // Lines that seem to belong to the dump, but couldn't be used.
   pub readonly unread_lines: List<Int>,
-  // Lines of other text, such as a shell prompt or a sentence.
+  // Lines of other text, such as a shell prompt or a sentence, and rulers that number the columns.
   pub readonly ignored_lines: List<Int>,
   // The first assumption in the layout that could have changed the bytes.
   guess: Doubt?,
@@ -157,11 +158,13 @@ pub fn read(
       and layout.byte_order == if layout.group_size > 1 { some(notation.order) } else { none }
   }
 
-  lines = tidy_lines(text)
-  found = survey(lines, hints.has_offsets, hints.has_preview) else fail :no_dump
-  draft = Draft.of(lines, found, hints) else fail :no_dump
+  var lines = tidy_lines(text)
+  (rulers, some(found)) = survey_without_rulers(edit lines, hints) else fail :no_dump
+  draft = Draft.of(lines, found, hints, rulers: rulers) else fail :no_dump
   if draft.size() > max_bytes { fail :too_large(max_bytes) }
-  recover(draft.placed, draft.notation, draft.layout, draft.steps)
+  var dump = recover(draft.placed, draft.notation, draft.layout, draft.steps)
+  dump.ignored_lines = (dump.ignored_lines + rulers).sorted()
+  dump
 }
 
 // One of the dumps in a text. All its line numbers are those of the whole text, and it has only the
@@ -240,19 +243,20 @@ fn locate(take dump: Dump, excerpt: Excerpt, take prefix: List<u8>) -> FoundDump
 // A dump whose rows have been read and placed, but whose repeats haven't been expanded.
 internal data Draft { placed: Outline, notation: Notation, layout: Layout, steps: List<Step> }
 
-// Returns none if the lines have no row.
+// Returns none if the lines have no row. `rulers` has the numbers of those that were made blank.
 internal fn Draft.of(
   lines: [List<u8>],
   found: Survey,
   hints: Hints,
   suspicions: Map<Int, Suspicion> = Map(),
+  rulers: [Int] = [],
 ) -> Draft? {
   from lines, found
 
   group_size = found.columns.group.size
   var entries = classify(lines, found)
-  mark_suspects(edit entries, suspicions, found.columns.row_size)
-  mark_doubtful_lines(edit entries, lines, found)
+  mark_suspects(edit entries, suspicions, found.columns.row_size, rulers)
+  mark_doubtful_lines(edit entries, lines, found, rulers)
   find_indents(edit entries, lines, found.columns.group)
   first = try entries.first_where(entry => entry.kind is :row(_, _))
   steps = steps_between(entries, group_size)

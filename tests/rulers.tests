@@ -1,0 +1,106 @@
+// Rulers that number a dump's columns are passed over, and rows that look like them aren't.
+import hexdump { Dump, read }
+import ./helpers { is_only }
+
+// Expects the text to give these bytes, with these lines ignored.
+fn check_gives(text: Str, address: Int, bytes: [u8], ignored: [Int]) {
+  dump = read(text)
+  expect dump.bytes() == bytes and is_only(dump, address, bytes)
+  expect dump.ignored_lines == ignored
+}
+
+test "a ruler with captions" {
+  text = """
+    Offset(h) 00 01 02 03 04 05 06 07  Decoded text
+
+    00000000  68 65 6C 6C 6F 20 77 6F  hello wo
+    00000008  72 6C 64                 rld
+    """
+
+  check_gives(text, 0, "hello world", [1])
+}
+
+test "a ruler with none, unless its count goes wrong" {
+  text = """
+               00 01 02 03 04 05 06 07
+    00000100   68 65 6C 6C 6F 20 77 6F  hello wo
+    00000108   72 6C 64                 rld
+    """
+
+  check_gives(text, 0x100, "hello world", [1])
+  wrong = text.replace("01 02 03 04 05 06 07", each("01 02 03 04 05 07 06", "02 04 06 08 0a 0c 0e"))
+  expect read(wrong).unread_lines == [1]
+}
+
+test "a ruler doesn't stop a mark from filling" {
+  text = """
+    00000000  00 00 00 00 00 00 00 00  |........|
+    *
+              00 01 02 03 04 05 06 07  01234567
+    00000018  65 6e 64                 |end|
+    0000001b
+    """
+
+  check_gives(text, 0, "{"\u{0}".repeat(24)}end", [3])
+}
+
+test "a ruler in decimal" {
+  text = """
+    Offset(d) 00 01 02 03 04 05 06 07 08 09 10 11
+    00000000  68 65 6C 6C 6F 20 77 6F 72 6C 64 2C  hello world,
+    00000012  20 68 69                              hi
+    """
+
+  check_gives(text, 0, "hello world, hi", [1])
+}
+
+test "a ruler that counts by the size of a group" {
+  text = """
+    Offset(h) 00   02   04   06
+    00000000  6865 6C6C 6F20 776F  hello wo
+    00000008  726C 64              rld
+    """
+
+  check_gives(text, 0, "hello world", [1])
+}
+
+test "a caption is no evidence of the layout" {
+  rows = "0010: 61 62 63 64"
+  ruler = each("Offset(d) 00 01 02 03  Text", "dec 00 01 02 03", "face 0 1 2 3")
+  expect read("{ruler}\n{ruler}\n{rows}").layout == read(rows).layout
+  check_gives("{ruler}\n{rows}", 0x10, "abcd", [1])
+}
+
+test "a ruler makes no dump" {
+  expect read(each("Offset(h) 00 01 02 03", "00 01 02 03  0123", "0 1 2 3")) fails :no_dump
+}
+
+test "a ruler doesn't set a mangled row apart from its dump" {
+  expect read("0000: 61 62 63 64\n0004: 65\n      00 01 02 03\n1.2").unread_lines == [4]
+}
+
+test "with no offsets, a ruler that can't be a row is passed over" {
+  ruler = each(" 0  1  2  3", "00 01 02 03  0123", "Offset 00 01 02 03")
+  check_gives("{ruler}\n61 62 63 64  abcd\n{ruler}\n65 66 67 68  efgh", 0, "abcdefgh", [1, 3])
+  check_gives("00   02   04   06\n6162 6364 6566 6768  abcdefgh", 0, "abcdefgh", [1])
+}
+
+test "but a row that counts up keeps its bytes" {
+  check_gives("00 01 02 03", 0, [0, 1, 2, 3], [])
+  check_gives("00 01 02 03\n04", 0, [0, 1, 2, 3, 4], [])
+  check_gives("09 09 09 09\n00 02 04 06\n00 01 02 03", 0, [9, 9, 9, 9, 0, 2, 4, 6, 0, 1, 2, 3], [])
+}
+
+test "or is reported, if it's damaged" {
+  expect read("data: 00 01 02 03\n04 05 06 07").unread_lines == [1]
+  expect read("00 01 02 03  |abcd|\n65 66 67 68  |efgh|").bytes() fails :mismatch(_)
+  expect read("00 01 02 03  ....\n0004: 65 66 67 68  efgh").unread_lines == [1]
+}
+
+test "so does one whose offset could be a caption, or the first number" {
+  check_gives("face: 00 01 02 03", 0xface, [0, 1, 2, 3], [])
+  check_gives("fffc  00 01 02 03\n10000  04", 0xfffc, [0, 1, 2, 3, 4], [])
+  check_gives("fff8: 09 09 09 09\nfffc: 00 01 02 03", 0xfff8, [9, 9, 9, 9, 0, 1, 2, 3], [])
+  check_gives("00  01 02 03 04\n04  05", 0, [1, 2, 3, 4, 5], [])
+  check_gives("00  01 02 03 04\n*\n08  05\n09", 0, [1, 2, 3, 4, 1, 2, 3, 4, 5], [])
+}

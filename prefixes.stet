@@ -1,5 +1,6 @@
 // Finds where each line's prefix ends. Previews and offsets show that for some rows, and the other
 // lines go by the sources of those.
+import ./counts { Count, count_of_ruler, find_count }
 import ./groups { GroupShape }
 import ./lines { Offset, is_like_time, leading_offset, position_of, tidy }
 import ./offsets { Base, distance }
@@ -18,13 +19,33 @@ pub type Split =
 pub fn find_prefixes(lines: [[u8]]) -> (List<Split>, Size) {
   tidied = lines.map(line => tidy(line))
   var evidence = Evidence {}, sources = Sources.new()
-  readings = List.filled_by(lines.size, i => evidence.add_line(lines[i], tidied[i]))
-  var splits = List.filled_by(lines.size, i => evidence.split(lines[i], readings[i], edit sources))
-  var source_above = no_prefix.source
+  var counts = Map<Size, Count>(), readings = List<List<Reading>>()
   for i, line in lines {
+    count = find_count(tidied[i])
+    if count is some(found) { counts[i] = found }
+    readings.push(evidence.add_line(line, tidied[i], count))
+  }
+
+  var splits = List.filled_by(lines.size, i => evidence.split(lines[i], readings[i], edit sources))
+  var rulers = Set<Int>()
+  for i, count in counts {
+    if splits[i] is :shown(_)
+        and readings[i].any(reading => not evidence.chains[reading.chain].has_only_counts) {
+      continue
+    }
+
+    splits[i] = :presumed(prefix_of_ruler(lines, splits, i, count, sources) else continue)
+    rulers.add(i)
+  }
+
+  // To the other lines, the rulers aren't there.
+  others = List.filled_by(lines.size, i => i).filter(i => not rulers.has(i))
+  var source_above = no_prefix.source
+  for at, i in others {
+    line = lines[i]
     if line.trim() == "/*" {
       splits[i] = :unclear  // It would pass for a mark.
-    } else if prefix_of_broken_row(lines, splits, i) is some(prefix)
+    } else if prefix_of_broken_row(lines, splits, i, around(others, at, 1)) is some(prefix)
         and readings[i].all(reading => evidence.chains[reading.chain].steps == 0) {
       splits[i] = :presumed(prefix)
     } else if splits[i] is :presumed(_) {
@@ -37,12 +58,40 @@ pub fn find_prefixes(lines: [[u8]]) -> (List<Split>, Size) {
   (splits, sources.count())
 }
 
+// The item at a position, and up to so many on each side of it.
+fn around<T>(items: [T], at: Size, reach: Size) -> [T] {
+  items[max(at - reach, 0)..min(at + reach + 1, items.size)]
+}
+
+// Returns the longest known prefix before a count, if the rest of the line is shaped like a ruler.
+fn prefix_of_ruler(
+  lines: [[u8]],
+  splits: [Split],
+  at: Size,
+  count: Count,
+  sources: Sources,
+) -> Prefix? {
+  line = lines[at]
+  var best = no_prefix
+  for prefix in sources.prefixes_of(line[..position_of(line, count.start)]) {
+    // A padded number is likelier to be an offset, unless the rows nearby have one in their prefix.
+    is_doubtful = leading_offset(tidy(line[best.size..prefix.size]))?.digits.first() == '0'
+    if not is_doubtful
+        or around(splits, at, 2)
+          .any(split => split is :shown(near) and near.source == prefix.source) {
+      best = prefix
+    }
+  }
+
+  if count_of_ruler(tidy(line[best.size..])) is none { none } else { best }
+}
+
 // A stray character in an offset, as in "0000 0010:", seems to put its row behind a longer prefix
 // than the row beside it has. Returns that row's prefix.
-fn prefix_of_broken_row(lines: [[u8]], splits: [Split], at: Size) -> Prefix? {
+fn prefix_of_broken_row(lines: [[u8]], splits: [Split], at: Size, nearby: [Int]) -> Prefix? {
   :shown(longer) = splits[at] else return none
-  for beside in [at - 1, at + 1] {
-    some(:shown(prefix)) = splits.get(beside) else continue
+  for beside in nearby {
+    :shown(prefix) = splits[beside] else continue
     if prefix.source == longer.source or prefix.size >= longer.size { continue }
     (line, other) = (lines[at], lines[beside])
     if could_begin_offset(tidy(line[prefix.size..longer.size]), tidy(other[prefix.size..]))
@@ -90,6 +139,8 @@ data Chain {
   is_repeated: Bool = false,
   agreeing_previews: Int,
   steps: Int = 0,
+  // If so, its offsets may be the numbers of lines that have rulers.
+  has_only_counts: Bool = true,
 }
 
 fn Chain.checks_passed(self) -> Int { @agreeing_previews + @steps }
@@ -131,22 +182,28 @@ data Evidence {
   chains: List<Chain> = [],
   // The latest chain behind each pattern of prefix.
   latest: Map<List<u8>, Size> = Map(),
+  // One that starts with what could be a ruler, and so is the latest only if the next item extends
+  // it.
+  tentative: Map<List<u8>, Size> = Map(),
   // Of the offsets at each column that need a majority, how many more pass a check than don't.
   leads: Map<Size, Int> = Map(),
 }
 
-fn Evidence.add_line(edit self, line: [u8], tidied: [u8]) -> List<Reading> {
+fn Evidence.add_line(edit self, line: [u8], tidied: [u8], count: Count?) -> List<Reading> {
   from tidied
 
   var readings = List<Reading>()
   for start in find_starts(tidied) {
+    if count is some(found) and start.column > found.start { break }
+    could_be_ruler = start.column == count?.start
     prefix_size = if start.column == 0 { 0 } else { position_of(line, start.column) }
-    chain = @link(Pattern.of(line[..prefix_size]).symbols, start.item)
+    chain = @link(Pattern.of(line[..prefix_size]).symbols, start.item, could_be_ruler)
     if chain is some(id) {
       readings.push(Reading { column: start.column, prefix_size, chain: id })
+      if count is none and start.item is not :mark { @chains[id].has_only_counts = false }
     }
 
-    if start.item is :row(_, signs) and signs.needs_majority {
+    if start.item is :row(_, signs) and signs.needs_majority and not could_be_ruler {
       is_in_step = chain is some(id) and @chains[id].steps > 0
       @leads.get_or_insert(start.column, 0) += if is_in_step or signs.has_agreeing_preview {
         1
@@ -160,16 +217,23 @@ fn Evidence.add_line(edit self, line: [u8], tidied: [u8]) -> List<Reading> {
 }
 
 // Adds an item to the latest chain behind its prefix, or starts a chain with it if it's fit to.
-fn Evidence.link(edit self, take pattern: List<u8>, item: Item) -> Size? {
+fn Evidence.link(edit self, take pattern: List<u8>, item: Item, is_tentative: Bool) -> Size? {
   from item
 
+  waiting = @tentative.swap_remove(pattern)
   if @latest.get(pattern) is some(id) and @chains[id].extend(item) { return id }
+  if waiting is some(id) and @chains[id].extend(item) {
+    @latest[pattern] = id
+    return id
+  }
+
   :row(offset, signs) = item else return none
   if signs.could_be_preview or not (signs.has_agreeing_preview or steps_could_show(signs)) {
     return none
   }
 
-  @latest[pattern] = @chains.size
+  edit by_pattern = if is_tentative { @tentative } else { @latest }
+  by_pattern[pattern] = @chains.size
   @chains.push(Chain {
     first: signs,
     last: signs,

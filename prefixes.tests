@@ -29,3 +29,20 @@ test "groups that keep in step by chance, or fit what's left of a preview, don't
   expect prefixes("7ff0: 00 00 00 00  ...") == ""
   expect prefixes("1234 0000 6162 6364\n1234 0004 6566 6768\n1234 6162 6364 6566") == ",,"
 }
+
+test "a ruler doesn't come between the rows that show a prefix" {
+  expect prefixes("rx 00 61 62 63 64\nrx 00 01 02 03\nrx 04 65")
+    == prefixes("rx 00 61 62 63 64\nrx\nrx 04 65")
+  expect prefixes("rx 0000: 61 62 63 64\nrx  00 01 02 03\nrx 0004: 65") == "rx!,rx,rx!"
+  expect prefixes("rx 0000: 61  a\nrx 0 1 2 3\nrx 00 01: 62  b") == "rx!,rx,rx"
+}
+
+test "a number before a count is a prefix, unless it's likelier to be an offset" {
+  expect prefixes("11 00 01 02 03\n12 00: 61  a\n15 00 01 02 03") == "11,12!,15"
+  expect prefixes("01 00 01 02 03\n02 00: 61  a\n00 01 02 03") == "01,02!,"
+  expect prefixes("7 00: 61  a\n1000 00 01 02 03\n1004 04 05") == "7!,!,!"
+}
+
+test "a count is a row if the next offset bears that out" {
+  expect prefixes("rx 00  01 02 03 04\nrx 04  05 06") == "rx!,rx!"
+}

@@ -2,7 +2,8 @@
 // among them.
 import ./context { Suspicion, suspicion_of }
 import ./hexdump { Draft, Hints }
-import ./survey { Survey, survey }
+import ./rulers { survey_without_rulers }
+import ./survey { Survey }
 
 // Takes the place of a line that mustn't vote on the layout or give bytes, whatever it looks like.
 const stand_in = "text"
@@ -16,7 +17,10 @@ pub data Excerpt {
   suspicions: Map<Int, Suspicion> = Map(),
   // The real text of those that are from its source, but can't be used.
   barred: Map<Int, List<u8>> = Map(),
-  // The log's lines that the excerpt leaves out, but that its dump has to list.
+  // The survey sets these two, and makes the rulers blank.
+  layout: Survey? = none,
+  rulers: List<Int> = [],
+  // The log's lines that the excerpt leaves out or blank, but that its dump has to list.
   more_unread: List<Int> = [],
   more_ignored: List<Int> = [],
 }
@@ -56,15 +60,23 @@ pub fn Excerpt.merge(self, lines: [Int], others: [Int]) -> List<Int> {
   merged
 }
 
-pub fn Excerpt.survey(self, hints: Hints) -> Survey? {
-  survey(@lines, hints.has_offsets, hints.has_preview)
+pub fn Excerpt.survey(edit self, hints: Hints) {
+  (@rulers, @layout) = survey_without_rulers(edit @lines, hints)
+}
+
+// Has the dump list its own rulers, and those of other sources among its lines.
+pub fn Excerpt.list_rulers(edit self, in_log: [Int]) {
+  others =
+    between(in_log, @first_line(), @last_line()).filter(number => not is_among(@numbers, number))
+  if @rulers.is_empty() and others.is_empty() { return }
+  @more_ignored = @merge(@rulers, (@more_ignored + others).sorted())
 }
 
 pub fn Excerpt.draft(self, hints: Hints) -> Draft? {
-  layout = try @survey(hints)
+  layout = try @layout
   var suspicions = copy @suspicions
   for line, text in @barred { suspicions[line] = suspicion_of(text, layout) }
-  Draft.of(@lines, layout, hints, suspicions)
+  Draft.of(@lines, layout, hints, suspicions, @rulers)
 }
 
 // The numbers of the lines that a draft of this excerpt doesn't ignore.
@@ -90,8 +102,12 @@ pub fn Verdicts.judge(edit self, number: Int, text: [u8], layout: Survey) {
 }
 
 pub fn Verdicts.on(self, number: Int) -> Suspicion {
-  if not between(@unread, number - 1, number + 1).is_empty() { return :anywhere }
+  if is_among(@unread, number) { return :anywhere }
   if @remains.has(number) { :beside_rows } else { :nowhere }
+}
+
+pub fn is_among(sorted: [Int], number: Int) -> Bool {
+  not between(sorted, number - 1, number + 1).is_empty()
 }
 
 // The numbers in a sorted list that lie between two others.

@@ -181,6 +181,7 @@ pub data AllDumps {
   // These are in order of their first lines.
   dumps: List<FoundDump>,
   // Lines that no dump uses or has as unread, but that have four or more groups of digits together.
+  // A ruler is never one.
   leftovers: List<Int>,
 }
 

@@ -1,10 +1,11 @@
 // Picks out the lines of each dump in a log, so that each can be read as a text of its own.
-import ./excerpts { Excerpt, Verdicts, between }
+import ./excerpts { Excerpt, Verdicts, between, is_among }
 import ./hexdump { Draft, Hints }
 import ./leftovers { has_data }
 import ./lines { split_lines, tidy }
+import ./log_rulers { assign_roles_without_rulers }
 import ./prefixes { Split, find_prefixes }
-import ./roles { Line, assign_roles }
+import ./roles { Line }
 import ./sections { find_sections }
 import ./sources { no_prefix, skip_blanks }
 import ./survey { Survey }
@@ -30,9 +31,12 @@ fn has_evidence(draft: Draft) -> Bool {
 pub type LogLines {
   printed: List<[u8]>,
   sources: List<List<Line>>,
-  // These two have line numbers, in order.
+  // These have line numbers, in order.
   blank_lines: List<Int>,
   other_text: List<Int>,
+  like_rulers: List<Int>,
+  // Those of the last that no dump has as a row.
+  rulers: List<Int> = [],
   // The dumps, in order of their first lines.
   pub readonly sites: List<Site> = [],
 }
@@ -40,9 +44,10 @@ pub type LogLines {
 pub fn LogLines.new(text: [u8], hints: Hints) -> LogLines {
   printed = split_lines(text)
   var sources = sort_by_source(printed, hints)
-  for edit lines in sources { assign_roles(edit lines, hints.has_offsets) }
-  blank_lines =
-    sources[no_prefix.source].filter(line => line.role == :blank).map(line => line.number)
+  like_rulers = assign_roles_without_rulers(edit sources, printed, hints.has_offsets)
+  blank_lines = sources[no_prefix.source]
+    .filter(line => line.role == :blank and not is_among(like_rulers, line.number))
+    .map(line => line.number)
 
   // Until the dumps are known, each line that's like a row counts as another source's.
   var is_other_text = List.filled(printed.size, true)
@@ -50,7 +55,14 @@ pub fn LogLines.new(text: [u8], hints: Hints) -> LogLines {
     for line in lines { is_other_text[line.number - 1] = line.role.could_be_text() }
   }
 
-  var log = LogLines { printed, sources, blank_lines, other_text: numbers_where(is_other_text) }
+  var log = LogLines {
+    printed,
+    sources,
+    blank_lines,
+    other_text: numbers_where(is_other_text),
+    like_rulers,
+  }
+
   _ = log.mark_lines_under_headings()
   log.find_dumps(hints)
 
@@ -132,6 +144,8 @@ fn LogLines.find_dumps(edit self, hints: Hints) {
   }
 
   @sites = sites.sorted_by(site => @sources[site.source][site.start].number)
+  @rulers = @like_rulers.filter(number => is_other_text[number - 1])
+  for number in @rulers { is_other_text[number - 1] = false }
   @other_text = numbers_where(is_other_text)
 }
 
@@ -139,8 +153,9 @@ fn LogLines.find_dumps(edit self, hints: Hints) {
 // has no dump.
 fn LogLines.own_lines(self, site: Site, hints: Hints) -> List<Int>? {
   lines = @sources[site.source]
-  excerpt = @abridged(site)
-  heeded = Set.of(excerpt.lines_heeded_by(try site.draft(excerpt, hints)))
+  excerpt = @abridged(site, hints)
+  var heeded = Set.of(excerpt.lines_heeded_by(try site.draft(excerpt, hints)))
+  for line in excerpt.rulers { _ = heeded.swap_remove(excerpt.number(line)) }
   own = List
     .filled_by(site.end - site.start, i => site.start + i)
     .filter(at => lines[at].role.could_be_in_dump() and heeded.has(lines[at].number))
@@ -157,9 +172,20 @@ pub fn LogLines.excerpt(
   hints: Hints,
   edit by_layout: Map<Survey, Verdicts>,
 ) -> Excerpt {
-  abridged = @abridged(site)
+  var excerpt = @with_verdicts(site, hints, edit by_layout)
+  excerpt.list_rulers(@rulers)
+  excerpt
+}
+
+fn LogLines.with_verdicts(
+  self,
+  site: Site,
+  hints: Hints,
+  edit by_layout: Map<Survey, Verdicts>,
+) -> Excerpt {
+  abridged = @abridged(site, hints)
   if abridged.strangers.is_empty() { return abridged }
-  layout = abridged.survey(hints) else return abridged
+  layout = abridged.layout else return abridged
   edit verdicts = by_layout.get_or_insert(layout, Verdicts {})
   (first, last) = (abridged.first_line(), abridged.last_line())
   for number in between(@other_text, max(first, verdicts.last_judged), last) {
@@ -168,7 +194,7 @@ pub fn LogLines.excerpt(
 
   // The dumps with no prefix don't overlap, and may lack offsets, so that each line matters.
   var unread = List<Int>(), ignored = List<Int>()
-  var excerpt = @gather(site, others => {
+  var excerpt = @gather(site, hints, others => {
     if site.source == no_prefix.source or others.size <= 2 { return copy others }
     (top, bottom) = (others[0], others[others.size - 1])
     damaged = between(verdicts.unread, top, bottom)
@@ -182,12 +208,12 @@ pub fn LogLines.excerpt(
 }
 
 // One line stands for each stretch of other text, and is ignored.
-fn LogLines.abridged(self, site: Site) -> Excerpt {
-  @gather(site, others => copy others.first_items(1))
+fn LogLines.abridged(self, site: Site, hints: Hints) -> Excerpt {
+  @gather(site, hints, others => copy others.first_items(1))
 }
 
 // Of the other text between two lines of the source, the excerpt gets the lines that are picked.
-fn LogLines.gather(self, site: Site, pick: fn([Int]) -> List<Int>) -> Excerpt {
+fn LogLines.gather(self, site: Site, hints: Hints, pick: fn([Int]) -> List<Int>) -> Excerpt {
   var excerpt = Excerpt {}
   for line in @sources[site.source][site.start..site.end] {
     previous = excerpt.numbers.last() else line.number
@@ -199,11 +225,14 @@ fn LogLines.gather(self, site: Site, pick: fn([Int]) -> List<Int>) -> Excerpt {
     @add_blank_lines(edit excerpt, line.number)
     if line.is_barred() {
       excerpt.add_barred(line.number, line.text)
+    } else if line.role == :blank {
+      excerpt.add(line.number, line.text_in(@printed))
     } else {
       excerpt.add(line.number, line.text)
     }
   }
 
+  excerpt.survey(hints)
   excerpt
 }
 
@@ -224,6 +253,6 @@ pub fn LogLines.prefix(self, site: Site) -> List<u8> {
 
 pub fn LogLines.leftovers(self, accounted_for: Set<Int>) -> List<Int> {
   numbers_where(List.filled_by(@printed.size, i => {
-    not accounted_for.has(i + 1) and has_data(tidy(@printed[i]))
+    not accounted_for.has(i + 1) and has_data(tidy(@printed[i])) and not is_among(@rulers, i + 1)
   }))
 }

@@ -1,7 +1,7 @@
 // Says what each line of a log is, before it's known which dump has the line or what its layout is.
 import ./groups { Stretch }
 import ./leftovers { has_data }
-import ./lines { Offset, blanks, is_like_time, leading_offset }
+import ./lines { Offset, blanks, is_like_time, leading_offset, tidy }
 import ./remains { is_heading, is_mistyped_offset, starts_like_row }
 import ./survey { leaves_room_for_preview, survey }
 
@@ -28,13 +28,18 @@ pub fn Role.could_be_text(self) -> Bool { self is :remains | :heading | :other_t
 pub data Line {
   number: Int,
   prefix_size: Size = 0,
-  // What follows the prefix, tidied.
+  // What follows the prefix, tidied. A ruler's is empty.
   text: List<u8>,
   // Whether a preview, or the offsets around it, show that it's part of a dump with offsets.
   is_borne_out: Bool = false,
   role: Role = :other_text,
   // Whether the nearest line above that isn't blank is a heading.
   is_under_heading: Bool = false,
+}
+
+// What follows the prefix in the log's own lines, even if it's a ruler.
+pub fn Line.text_in(self, printed: [[u8]]) -> List<u8> {
+  tidy(printed[@number - 1][@prefix_size..])
 }
 
 pub fn Line.offset(self) -> Offset? {

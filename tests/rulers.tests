@@ -1,12 +1,19 @@
 // Rulers that number a dump's columns are passed over, and rows that look like them aren't.
-import hexdump { Dump, read }
-import ./helpers { is_only }
+import hexdump { read, read_all }
+import ./helpers { is_only, listing }
 
-// Expects the text to give these bytes, with these lines ignored.
+// Expects both calls to give these bytes, with these lines ignored.
 fn check_gives(text: Str, address: Int, bytes: [u8], ignored: [Int]) {
   dump = read(text)
   expect dump.bytes() == bytes and is_only(dump, address, bytes)
   expect dump.ignored_lines == ignored
+
+  all = read_all(text)
+  expect all.dumps.size == 1 and all.leftovers == []
+  found = all.dumps[0]
+  expect found.dump.bytes() == bytes and is_only(found.dump, address, bytes)
+  expect found.dump.ignored_lines
+    == ignored.filter(line => found.first_line < line < found.last_line)
 }
 
 test "a ruler with captions" {
@@ -18,6 +25,7 @@ test "a ruler with captions" {
     """
 
   check_gives(text, 0, "hello world", [1])
+  expect listing(text) == ["3-4 hello world"]
 }
 
 test "a ruler with none, unless its count goes wrong" {
@@ -28,8 +36,9 @@ test "a ruler with none, unless its count goes wrong" {
     """
 
   check_gives(text, 0x100, "hello world", [1])
+  expect listing(text) == ["2-3 @100 hello world"]
   wrong = text.replace("01 02 03 04 05 06 07", each("01 02 03 04 05 07 06", "02 04 06 08 0a 0c 0e"))
-  expect read(wrong).unread_lines == [1]
+  expect read(wrong).unread_lines == [1] and read_all(wrong).dumps[0].dump.unread_lines == [1]
 }
 
 test "a ruler doesn't stop a mark from filling" {
@@ -76,7 +85,8 @@ test "a ruler makes no dump" {
 }
 
 test "a ruler doesn't set a mangled row apart from its dump" {
-  expect read("0000: 61 62 63 64\n0004: 65\n      00 01 02 03\n1.2").unread_lines == [4]
+  text = "0000: 61 62 63 64\n0004: 65\n      00 01 02 03\n1.2"
+  expect read(text).unread_lines == [4] and read_all(text).dumps[0].dump.unread_lines == [4]
 }
 
 test "with no offsets, a ruler that can't be a row is passed over" {
@@ -92,7 +102,8 @@ test "but a row that counts up keeps its bytes" {
 }
 
 test "or is reported, if it's damaged" {
-  expect read("data: 00 01 02 03\n04 05 06 07").unread_lines == [1]
+  labeled = "data: 00 01 02 03\n04 05 06 07"
+  expect read(labeled).unread_lines == [1] and read_all(labeled).dumps[0].dump.unread_lines == [1]
   expect read("00 01 02 03  |abcd|\n65 66 67 68  |efgh|").bytes() fails :mismatch(_)
   expect read("00 01 02 03  ....\n0004: 65 66 67 68  efgh").unread_lines == [1]
 }
@@ -103,4 +114,63 @@ test "so does one whose offset could be a caption, or the first number" {
   check_gives("fff8: 09 09 09 09\nfffc: 00 01 02 03", 0xfff8, [9, 9, 9, 9, 0, 1, 2, 3], [])
   check_gives("00  01 02 03 04\n04  05", 0, [1, 2, 3, 4, 5], [])
   check_gives("00  01 02 03 04\n*\n08  05\n09", 0, [1, 2, 3, 4, 1, 2, 3, 4, 5], [])
+}
+
+test "rulers behind a prefix" {
+  text = """
+    [    3.100000] eeprom:        0  1  2  3  4  5  6  7
+    [    3.100001] eeprom: 0040: 68 65 6c 6c 6f 20 77 6f  hello wo
+    [    3.100002] eeprom:       00 01 02 03 04 05 06 07
+    [    3.100003] eeprom: 0048: 72 6c 64                 rld
+    """
+
+  all = read_all(text)
+  expect listing(text) == ["2-4 @40 hello world"]
+  expect all.dumps[0].dump.ignored_lines == [3] and all.leftovers == []
+}
+
+test "a ruler doesn't come between a heading and its dump" {
+  text = """
+    boot:
+              00 01 02 03
+    00000000: 70 69 6e 67  |ping|
+    config:
+              00 01 02 03
+    00000040: 70 6f 6e 67  |pong|
+    """
+
+  expect listing(text) == ["3-3 ping", "6-6 @40 pong"] and read_all(text).leftovers == []
+}
+
+test "nor is it a heading itself" {
+  expect read_all("0000: 61  a\n0 1 2 3  text:\n0008: 62  b").dumps.size == 1
+}
+
+test "a ruler that has no dump isn't a leftover" {
+  all = read_all("up\n{each("Offset(h)", "10:00:00 spi:")} {each("00 01 02 03", "00 04 08 0c")}")
+  expect all.dumps.is_empty() and all.leftovers == []
+  expect read_all("code: {each("00 11 22 33", "00 01 02 03 05")}").leftovers == [1]
+}
+
+test "each dump lists the rulers among its lines, whatever their prefix" {
+  ruler = "{each("rx", "tx", "other", "")} 00 01 02 03"
+  text = "rx 00: 61 62 63 64  abcd\ntx 00: 65  e\nrx *\n{ruler}\nrx 08:\ntx 01: 66  f"
+  all = read_all(text)
+  expect listing(text) == ["1-5 abcdabcd", "2-6 ef"]
+  expect all.dumps.all(found => found.dump.ignored_lines == [4]) and all.leftovers == []
+}
+
+test "a row that counts up keeps its bytes near a dump with offsets" {
+  (row, ping) = ("00 01 02 03", "0000: 70 69 6e 67  ping")
+  expect listing("key:\n  {row}\n{each("sent:", "$ xxd a")}\n{ping}")
+    == ["2-2 \u{0}\u{1}\u{2}\u{3}", "4-4 ping"]
+  expect listing("ff ff ff ff\n{row}\n{ping}") == ["1-2 ffffffff00010203", "3-3 ping"]
+  expect listing("{ping}\n0004:\n{row}\nff") == ["1-2 ping", "3-4 00010203ff"]
+}
+
+test "but is that dump's ruler if it's nearer to it, or stands over its groups" {
+  (ruler, ping) = ("00 01 02 03", "0000: 70 69 6e 67  ping")
+  middle = each("\n{ruler}", "      {ruler}\npage one")
+  expect listing("ff ff ff ff\n{middle}\n{ping}") == ["1-1 ffffffff", "4-4 ping"]
+  expect listing("{ruler}\n-----------\n{ping}") == ["3-3 ping"]
 }

@@ -69,7 +69,8 @@ pub fn Excerpt.list_rulers(edit self, in_log: [Int]) {
   others =
     between(in_log, @first_line(), @last_line()).filter(number => not is_among(@numbers, number))
   if @rulers.is_empty() and others.is_empty() { return }
-  @more_ignored = @merge(@rulers, (@more_ignored + others).sorted())
+  @more_ignored.append(@merge(@rulers, others))
+  @more_ignored.sort()
 }
 
 pub fn Excerpt.draft(self, hints: Hints) -> Draft? {

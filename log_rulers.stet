@@ -100,7 +100,7 @@ fn Spot.allows_step(self, candidate: Candidate) -> Bool {
   is_beside_row = @neighbors.any(line => line.role is :numbered_row | :bare_row)
   (candidate.is_common() and not is_beside_row) or @rows.any(row => {
     stretch = Stretch.read(row.text[(row.offset()?.end else 0)..]) else return candidate.is_common()
-    candidate.could_number(stretch.shape.size, stretch.groups.size)
+    candidate.could_number(stretch.shape.size, stretch.full_groups())
   })
 }
 

@@ -28,12 +28,8 @@ pub fn find_prefixes(lines: [[u8]]) -> (List<Split>, Size) {
 
   var splits = List.filled_by(lines.size, i => evidence.split(lines[i], readings[i], edit sources))
   var rulers = Set<Int>()
+  evidence.drop_rows(edit counts, readings)
   for i, count in counts {
-    if splits[i] is :shown(_)
-        and readings[i].any(reading => not evidence.chains[reading.chain].has_only_counts) {
-      continue
-    }
-
     splits[i] = :presumed(prefix_of_ruler(lines, splits, i, count, sources) else continue)
     rulers.add(i)
   }
@@ -139,8 +135,6 @@ data Chain {
   is_repeated: Bool = false,
   agreeing_previews: Int,
   steps: Int = 0,
-  // If so, its offsets may be the numbers of lines that have rulers.
-  has_only_counts: Bool = true,
 }
 
 fn Chain.checks_passed(self) -> Int { @agreeing_previews + @steps }
@@ -200,7 +194,6 @@ fn Evidence.add_line(edit self, line: [u8], tidied: [u8], count: Count?) -> List
     chain = @link(Pattern.of(line[..prefix_size]).symbols, start.item, could_be_ruler)
     if chain is some(id) {
       readings.push(Reading { column: start.column, prefix_size, chain: id })
-      if count is none and start.item is not :mark { @chains[id].has_only_counts = false }
     }
 
     if start.item is :row(_, signs) and signs.needs_majority and not could_be_ruler {
@@ -247,11 +240,25 @@ fn Evidence.link(edit self, take pattern: List<u8>, item: Item, is_tentative: Bo
 fn steps_could_show(signs: Signs) -> Bool { signs.is_substantial and not signs.is_likely_data }
 
 // Takes the reading that passes the most checks, or the leftmost of those.
-fn Evidence.split(self, line: [u8], readings: [Reading], edit sources: Sources) -> Split {
+fn Evidence.best(self, readings: [Reading]) -> Reading? {
   shown = readings.filter(reading => @shows(reading))
-  best = shown.min_by(reading => -@chains[reading.chain].checks_passed())
-    else return :presumed(no_prefix)
+  shown.min_by(reading => -@chains[reading.chain].checks_passed())
+}
 
+// Drops the counts that another line shows to be rows. It can't be another count, since the numbers
+// in the prefixes of two rulers can keep in step.
+fn Evidence.drop_rows(self, edit counts: Map<Size, Count>, readings: [List<Reading>]) {
+  if counts.is_empty() { return }
+  var has_other_line = List.filled(@chains.size, false)
+  for i, of_line in readings {
+    if not counts.has(i) and @best(of_line) is some(best) { has_other_line[best.chain] = true }
+  }
+
+  counts.retain((i, _) => not (@best(readings[i]) is some(best) and has_other_line[best.chain]))
+}
+
+fn Evidence.split(self, line: [u8], readings: [Reading], edit sources: Sources) -> Split {
+  best = @best(readings) else return :presumed(no_prefix)
   chain = @chains[best.chain]
   is_sure = best.column == 0
     or chain.agreeing_previews > 0

@@ -2,7 +2,18 @@
 import hexdump { Dump, read, read_all }
 import ./printer { Chunk, Format, bytes_of, paste, preview_of }
 
-type Logger = plain | dmesg | syslog | logcat | iso | diff | comment | grep | numbered | epoch | pid
+pub type Logger =
+  | plain
+  | dmesg
+  | syslog
+  | logcat
+  | iso
+  | diff
+  | comment
+  | grep
+  | numbered
+  | epoch
+  | pid
 
 // The prefix of a line, which changes as time goes on.
 fn Logger.prefix(self, line: Int) -> Text {
@@ -22,11 +33,11 @@ fn Logger.prefix(self, line: Int) -> Text {
   }
 }
 
-fn Logger.log(self, lines: [Text]) -> Text {
+pub fn Logger.log(self, lines: [Text]) -> Text {
   paste(List.filled_by(lines.size, i => @prefix(i + 1) + lines[i]))
 }
 
-fn verdict(dump: Dump) -> Text {
+pub fn verdict(dump: Dump) -> Text {
   _ = dump.bytes() catch doubt {
     return "{doubt}".bytes.filter(c => not c.is_digit()).utf8_lossy()
   }
@@ -67,12 +78,12 @@ test "an undamaged dump is read as read does, unless it's too short to show its 
   check_same(all.dumps[0].dump, read(paste(lines)), List.filled_by(lines.size, i => i + 1))
 }
 
-type Damage = lost | changed | contradicted | mistyped_offset | broken_group
+pub type Damage = lost | changed | contradicted | mistyped_offset | broken_group
 
 // Eight rows or more at address 0, of which the third may be damaged.
-data Sample { format: Format, tail: [Chunk; 2], damage: Damage? }
+pub data Sample { format: Format, tail: [Chunk; 2], damage: Damage? }
 
-fn Sample.lines(self) -> List<Text> {
+pub fn Sample.lines(self) -> List<Text> {
   format = Format { ..@format.with_offsets(), has_colon: true }
   size = format.row_size.bytes
   var lines = format.lines(0, format.opening() + bytes_of(@tail).first_items(4 * size).list())

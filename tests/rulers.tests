@@ -174,3 +174,14 @@ test "but is that dump's ruler if it's nearer to it, or stands over its groups" 
   expect listing("ff ff ff ff\n{middle}\n{ping}") == ["1-1 ffffffff", "4-4 ping"]
   expect listing("{ruler}\n-----------\n{ping}") == ["3-3 ping"]
 }
+
+test "the times before two rulers aren't offsets, even if they keep in step" {
+  lines = ["0 1 2 3", "00: 61 62", "02: 63 64", "04: 65 66", "0 1 2 3", "06: 67 68"]
+  text = List.filled_by(lines.size, i => "{1799402401 + i} dead beef cafe: {lines[i]}").join("\n")
+  expect listing(text) == ["2-6 abcdefgh"]
+}
+
+test "a short row whose preview is like a group doesn't set the size that a ruler counts by" {
+  text = "rx 00: 64636261 68676665  abcdefgh\nrx 08:     3030           00\nrx 00 04 08 0c\nrx 0a:"
+  expect listing(text) == ["1-4 abcdefgh00"]
+}

@@ -1,0 +1,106 @@
+// The rules for rulers, tried on generated dumps. The model is the same dump without its rulers.
+import hexdump { Dump, read, read_all }
+import ./generated_logs { Logger, Sample, verdict }
+import ./helpers { is_only }
+import ./printer { Format, paste }
+
+table Captions | before: Str  | after: Str {
+  absent       | ""           | ""
+  editor       | "Offset(h)"  | "Decoded text"
+  decimal      | "Offset(d)"  | ""
+  debugger     | "- offset -" | "0123456789ABCDEF"
+  digits       | ""           | "01234567"
+  colons       | "Addr:"      | "text:"
+}
+
+data Ruler {
+  captions: Captions,
+  counts_groups: Bool,
+  is_decimal: Bool,
+  is_upper_case: Bool,
+  is_padded: Bool,
+}
+
+fn Ruler.line(self, format: Format) -> Text {
+  step = if @counts_groups { format.group_size.bytes } else { 1 }
+  numbers = List.filled_by(max(format.row_size.bytes / step, 4), i => {
+    digits = (i * step).to_radix(if @is_decimal { 10 } else { 16 }, 1 + Int(@is_padded))
+    (if @is_upper_case { digits.upper_ascii() } else { digits }).pad_end(2 * step)
+  })
+
+  "{@captions.before.pad_end(10)} {numbers.join(" ")}  {@captions.after}"
+}
+
+// Returns the lines with the rulers among them, and the numbers that the old lines now have.
+fn with_rulers(lines: [Text], format: Format, rulers: [(u8, Ruler)]) -> (List<Text>, List<Int>) {
+  var all = lines.map(line => (copy line, true))
+  for (pick, ruler) in rulers {
+    all.insert(Int(pick) % (all.size + 1), (ruler.line(format), false))
+  }
+
+  (all.map(line => copy line.0), List.filled_by(all.size, i => i + 1).filter(n => all[n - 1].1))
+}
+
+// Of the lines from first to last, those that the model lacks have to be ignored.
+fn check_unchanged(dump: Dump, model: Dump, numbers: [Int], first: Int, last: Int) {
+  expect dump.layout == model.layout and dump.runs == model.runs and dump.gaps == model.gaps
+  expect verdict(dump) == verdict(model)
+  expect dump.unread_lines == model.unread_lines.map(line => numbers[line - 1])
+  expect dump.mismatches.map(one => one.line) == model.mismatches.map(one => numbers[one.line - 1])
+  expect dump.conflicts.map(one => one.line) == model.conflicts.map(one => numbers[one.line - 1])
+  rulers = List.filled_by(last - first + 1, i => first + i).filter(line => not numbers.has(line))
+  expect dump.ignored_lines
+    == (model.ignored_lines.map(line => numbers[line - 1]) + rulers).sorted()
+}
+
+test "adding rulers to a dump with offsets changes only its line numbers, in both calls" (
+  sample: Sample,
+  lost_from_top: u8,
+  rulers: [(u8, Ruler); 3],
+  logger: Logger,
+  is_squeezed: Bool,
+) {
+  plain = sample.lines()[lost_from_top % 7..].map(line => paste([line], is_squeezed))
+  (ruled, numbers) = with_rulers(plain, sample.format, rulers)
+  lines = ruled.map(line => paste([line], is_squeezed))
+  check_unchanged(read(paste(lines)), read(paste(plain)), numbers, 1, lines.size)
+
+  (all, models) = (read_all(logger.log(lines)), read_all(logger.log(plain)))
+  expect all.leftovers == models.leftovers.map(line => numbers[line - 1])
+  expect all.dumps.size == models.dumps.size
+  for i, model in models.dumps {
+    (first, last) = (numbers[model.first_line - 1], numbers[model.last_line - 1])
+    expect all.dumps[i].first_line == first and all.dumps[i].last_line == last
+    check_unchanged(all.dumps[i].dump, model.dump, numbers, first, last)
+  }
+}
+
+// Rows that a reader could take for rulers.
+type Lookalike = counts | counts_from_one | counts_by_two | ends_in_count | spells_ruler | letters
+
+fn Lookalike.bytes(self, size: Size) -> List<u8> {
+  List.filled_by(size, i => match self {
+    :counts => u8(i)
+    :counts_from_one => u8(i + 1)
+    :counts_by_two => u8(2 * i)
+    :ends_in_count => if i < size - 4 { 0xff } else { u8(i + 4 - size) }
+    :spells_ruler => "0 1 2 3".pad_start(size)[i]
+    :letters => u8('a' + i % 26)
+  })
+}
+
+test "no row is lost for looking like a ruler" (
+  format: Format,
+  ends: [[Lookalike; 2]; 2],
+  any_logger: Logger,
+  is_squeezed: Bool,
+) {
+  parts = ends.map(rows => rows.flat_map(row => row.bytes(format.row_size.bytes)))
+  bytes = parts[0] + format.opening() + parts[1]
+  lines = format.lines(0, bytes).map(line => paste([line], is_squeezed))
+  expect is_only(read(paste(lines), format.needed_hints()), 0, bytes)
+
+  logger = if format.offsets == :absent { Logger.plain } else { any_logger }
+  dumps = read_all(logger.log(lines), format.needed_hints()).dumps
+  expect dumps.size == 1 and is_only(dumps[0].dump, 0, bytes)
+}

@@ -14,6 +14,7 @@ import ./finding
 import ./image { any_gap_has, any_run_has, any_run_says, are_apart, gaps_between, total_size }
 import ./lines { tidy_lines }
 import ./log { LogLines }
+import ./messages { carries_on_across, find_messages }
 import ./notation { Notation, find_notation, is_fairly_marked }
 import ./offsets { Step, find_base }
 import ./preview
@@ -244,20 +245,46 @@ fn locate(take dump: Dump, excerpt: Excerpt, take prefix: List<u8>) -> FoundDump
 // A dump whose rows have been read and placed, but whose repeats haven't been expanded.
 internal data Draft { placed: Outline, notation: Notation, layout: Layout, steps: List<Step> }
 
-// Returns none if the lines have no row. `rulers` has the numbers of those that were made blank.
+// Returns none if the lines have no row. `rulers` has the numbers of those that were made blank,
+// and `known_messages` those of messages whose timestamps were removed.
 internal fn Draft.of(
   lines: [List<u8>],
   found: Survey,
   hints: Hints,
   suspicions: Map<Int, Suspicion> = Map(),
   rulers: [Int] = [],
+  known_messages: Set<Int> = Set(),
 ) -> Draft? {
   from lines, found
 
-  group_size = found.columns.group.size
   var entries = classify(lines, found)
   mark_suspects(edit entries, suspicions, found.columns.row_size, rulers)
   mark_doubtful_lines(edit entries, lines, found, rulers)
+
+  // The rows have to be placed, as if the messages were ignored, to show which of them can be.
+  messages = find_messages(entries, lines, found, known_messages)
+  if not messages.is_empty() {
+    var lenient = copy entries
+    for at in messages { lenient[at].kind = :other_text }
+    if Draft.of_entries(lenient, lines, found, hints) is some(trial) {
+      harmless = messages.filter(at => carries_on_across(trial.placed.rows, entries[at].line))
+      if harmless.size == messages.size { return trial }
+      for at in harmless { entries[at].kind = :other_text }
+    }
+  }
+
+  Draft.of_entries(entries, lines, found, hints)
+}
+
+fn Draft.of_entries(
+  take entries: List<Entry>,
+  lines: [List<u8>],
+  found: Survey,
+  hints: Hints,
+) -> Draft? {
+  from entries, lines, found
+
+  group_size = found.columns.group.size
   find_indents(edit entries, lines, found.columns.group)
   first = try entries.first_where(entry => entry.kind is :row(_, _))
   steps = steps_between(entries, group_size)

@@ -1,11 +1,11 @@
 // Says which prefixes are from one source, and finds those of known sources in other lines.
 import ./lines { blanks }
 
-const digits = ascii_set("0123456789")
-const letters = ascii_set_where(c => c is 'a'..='z' | 'A'..='Z')
+pub const digits = ascii_set("0123456789")
+pub const letters = ascii_set_where(c => c is 'a'..='z' | 'A'..='Z')
 const no_break_space = "\u{a0}"
 
-const names_in_dates: Set<List<u8>> = Set.of(
+pub const names_in_dates: Set<List<u8>> = Set.of(
   """
     jan january feb february mar march apr april may jun june jul july aug august sep sept september
     oct october nov november dec december

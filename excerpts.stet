@@ -2,6 +2,7 @@
 // among them.
 import ./context { Suspicion, suspicion_of }
 import ./hexdump { Draft, Hints }
+import ./messages { carries_on_across, is_message }
 import ./rulers { survey_without_rulers }
 import ./survey { Survey }
 
@@ -17,12 +18,16 @@ pub data Excerpt {
   suspicions: Map<Int, Suspicion> = Map(),
   // The real text of those that are from its source, but can't be used.
   barred: Map<Int, List<u8>> = Map(),
+  // Those that are messages in the log, whatever text they have here.
+  messages: Set<Int> = Set(),
   // The survey sets these two, and makes the rulers blank.
   layout: Survey? = none,
   rulers: List<Int> = [],
   // The log's lines that the excerpt leaves out or blank, but that its dump has to list.
   more_unread: List<Int> = [],
   more_ignored: List<Int> = [],
+  // These join one or the other, once the rows are placed.
+  more_messages: List<Int> = [],
 }
 
 pub fn Excerpt.add(edit self, number: Int, text: [u8]) {
@@ -77,13 +82,36 @@ pub fn Excerpt.draft(self, hints: Hints) -> Draft? {
   layout = try @layout
   var suspicions = copy @suspicions
   for line, text in @barred { suspicions[line] = suspicion_of(text, layout) }
-  Draft.of(@lines, layout, hints, suspicions, @rulers)
+  Draft.of(@lines, layout, hints, suspicions, @rulers, @messages)
 }
 
-// The numbers of the lines that a draft of this excerpt doesn't ignore.
+// The numbers of the log's lines that a dump has to list, besides those in its draft.
+pub data Omitted { unread: List<Int>, ignored: List<Int> }
+
+pub fn Excerpt.omitted(self, draft: Draft) -> Omitted {
+  var unread = copy @more_unread, ignored = copy @more_ignored
+  for number in @more_messages {
+    // The excerpt has the first line of each stretch of other text.
+    line_above = @numbers.partition_point(other => other < number)
+    if carries_on_across(draft.placed.rows, line_above) {
+      ignored.push(number)
+    } else {
+      unread.push(number)
+    }
+  }
+
+  if not @more_messages.is_empty() {
+    unread.sort()
+    ignored.sort()
+  }
+
+  Omitted { unread, ignored }
+}
+
+// The numbers of the excerpt's lines that a draft of it doesn't ignore.
 pub fn Excerpt.lines_heeded_by(self, draft: Draft) -> List<Int> {
   ignored = Set.of(draft.placed.ignored_lines.map(line => @number(line)))
-  @numbers.filter(number => not ignored.has(number)) + @more_unread
+  @numbers.filter(number => not ignored.has(number))
 }
 
 // What the dumps of one layout make of a log's other text. Its lines are judged in order.
@@ -91,19 +119,31 @@ pub data Verdicts {
   last_judged: Int = 0,
   unread: List<Int> = [],
   ignored: List<Int> = [],
+  // Messages that are unread, unless the rows around them carry straight on.
+  unread_at_gap: List<Int> = [],
   // Those of the ignored that are unread if they stand beside a row.
   remains: Set<Int> = Set(),
+  // The messages that are under any suspicion.
+  messages: Set<Int> = Set(),
 }
 
 pub fn Verdicts.judge(edit self, number: Int, text: [u8], layout: Survey) {
   suspicion = suspicion_of(text, layout)
-  if suspicion == :anywhere { @unread.push(number) } else { @ignored.push(number) }
+  if suspicion != :nowhere and is_message(text) { @messages.add(number) }
+  if suspicion != :anywhere {
+    @ignored.push(number)
+  } else if @messages.has(number) {
+    @unread_at_gap.push(number)
+  } else {
+    @unread.push(number)
+  }
+
   if suspicion == :beside_rows { @remains.add(number) }
   @last_judged = number
 }
 
 pub fn Verdicts.on(self, number: Int) -> Suspicion {
-  if is_among(@unread, number) { return :anywhere }
+  if is_among(@unread, number) or is_among(@unread_at_gap, number) { return :anywhere }
   if @remains.has(number) { :beside_rows } else { :nowhere }
 }
 

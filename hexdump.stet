@@ -9,7 +9,7 @@ import system
 import ./columns { Columns }
 import ./context { Suspicion, find_indents, mark_doubtful_lines, mark_suspects }
 import ./entries { Entry, classify, steps_between }
-import ./excerpts { Excerpt, Verdicts }
+import ./excerpts { Excerpt, Omitted, Verdicts }
 import ./finding
 import ./image { any_gap_has, any_run_has, any_run_says, are_apart, gaps_between, total_size }
 import ./lines { tidy_lines }
@@ -216,9 +216,10 @@ pub fn read_all(
     draft = site.draft(excerpt, hints) else continue
     size += draft.size()
     if size > max_bytes { fail :too_large(max_bytes) }
-    accounted_for.extend(excerpt.lines_heeded_by(draft))
+    omitted = excerpt.omitted(draft)
+    accounted_for.extend(excerpt.lines_heeded_by(draft) + omitted.unread)
     dump = recover(draft.placed, draft.notation, draft.layout, draft.steps)
-    located = locate(dump, excerpt, log.prefix(site))
+    located = locate(dump, excerpt, omitted, log.prefix(site))
     prove dumps.sum(found => total_size(found.dump.runs)) + total_size(located.dump.runs) <= size
     dumps.push(located)
   }
@@ -227,7 +228,7 @@ pub fn read_all(
 }
 
 // Gives the dump of an excerpt the line numbers of the whole text.
-fn locate(take dump: Dump, excerpt: Excerpt, take prefix: List<u8>) -> FoundDump {
+fn locate(take dump: Dump, excerpt: Excerpt, omitted: Omitted, take prefix: List<u8>) -> FoundDump {
   // The dump keeps its bytes, and each of its doubts.
   claim identical(result.dump.runs, (old dump).runs) and result.dump.gaps == (old dump).gaps
   claim result.dump.layout == (old dump).layout and result.dump.guess == (old dump).guess
@@ -237,8 +238,8 @@ fn locate(take dump: Dump, excerpt: Excerpt, take prefix: List<u8>) -> FoundDump
 
   for edit mismatch in dump.mismatches { mismatch.line = excerpt.number(mismatch.line) }
   for edit conflict in dump.conflicts { conflict.line = excerpt.number(conflict.line) }
-  dump.unread_lines = excerpt.merge(dump.unread_lines, excerpt.more_unread)
-  dump.ignored_lines = excerpt.merge(dump.ignored_lines, excerpt.more_ignored)
+  dump.unread_lines = excerpt.merge(dump.unread_lines, omitted.unread)
+  dump.ignored_lines = excerpt.merge(dump.ignored_lines, omitted.ignored)
   FoundDump { dump, first_line: excerpt.first_line(), last_line: excerpt.last_line(), prefix }
 }
 

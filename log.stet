@@ -4,6 +4,7 @@ import ./hexdump { Draft, Hints }
 import ./leftovers { has_data }
 import ./lines { split_lines, tidy }
 import ./log_rulers { assign_roles_without_rulers }
+import ./messages { is_message }
 import ./prefixes { Split, find_prefixes }
 import ./roles { Line }
 import ./sections { find_sections }
@@ -193,18 +194,24 @@ fn LogLines.with_verdicts(
   }
 
   // The dumps with no prefix don't overlap, and may lack offsets, so that each line matters.
-  var unread = List<Int>(), ignored = List<Int>()
+  var unread = List<Int>(), ignored = List<Int>(), messages = List<Int>()
   var excerpt = @gather(site, hints, others => {
     if site.source == no_prefix.source or others.size <= 2 { return copy others }
     (top, bottom) = (others[0], others[others.size - 1])
     damaged = between(verdicts.unread, top, bottom)
     unread.extend(damaged[min(damaged.size, 1)..])
+    doubtful = between(verdicts.unread_at_gap, top, bottom)
+    messages.extend(doubtful[min(doubtful.size, 1)..])
     ignored.extend(between(verdicts.ignored, top, bottom))
-    [top] + damaged.first_items(1).list() + [bottom]
+    ([top, bottom] + damaged.first_items(1).list() + doubtful.first_items(1).list()).sorted()
   })
 
-  for line in excerpt.strangers { excerpt.suspicions[line] = verdicts.on(excerpt.number(line)) }
-  Excerpt { ..excerpt, more_unread: unread, more_ignored: ignored }
+  for line in excerpt.strangers {
+    excerpt.suspicions[line] = verdicts.on(excerpt.number(line))
+    if verdicts.messages.has(excerpt.number(line)) { excerpt.messages.add(line) }
+  }
+
+  Excerpt { ..excerpt, more_unread: unread, more_ignored: ignored, more_messages: messages }
 }
 
 // One line stands for each stretch of other text, and is ignored.
@@ -229,6 +236,10 @@ fn LogLines.gather(self, site: Site, hints: Hints, pick: fn([Int]) -> List<Int>)
       excerpt.add(line.number, line.text_in(@printed))
     } else {
       excerpt.add(line.number, line.text)
+    }
+
+    if line.role.could_be_text() and is_message(tidy(@printed[line.number - 1])) {
+      excerpt.messages.add(excerpt.lines.size)
     }
   }
 

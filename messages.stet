@@ -72,7 +72,7 @@ pub fn find_messages(
     is_dumps_own = (entry.offset() is some(offset)
       and offset.digits.size == shape.min_digits
       and not offset.could_be_word())
-    if entry.kind is :other_text or is_dumps_own { continue }
+    if entry.kind is :other_text | :end(_) or is_dumps_own { continue }
     if not (known.has(entry.line) or is_message(lines[entry.line - 1])) { continue }
     if not (entry.kind is :row(_, body) and is_convincing(body, survey.columns)) {
       positions.push(at)

@@ -46,6 +46,13 @@ def main():
         check(demo, "many headings", headings, {f"100,000 bytes: {'a' * 16}...": 1})
         rows = "0" * 1_000_000 + "".join(f"{2 * i:08x}: 61 61  aa\n" for i in range(50_000))
         check(demo, "a long offset", rows, {f"100,000 bytes: {'a' * 16}...": 1})
+        ruler = "      00 01 02 03\n"
+        pages = "".join(f"{ruler}{4 * i:08x}: 61 61 61 61\n" for i in range(50_000))
+        check(demo, "many rulers", ruler * 100_000 + pages, {f"200,000 bytes: {'a' * 16}...": 1})
+        shared = "Offset 0 1 2 3\n10:00:00 tried 10 20 40\n" * 2000
+        check(demo, "shared rulers and messages", sources_around(shared, 2000), {abc: 2000})
+        counts = "".join(f"rx x {words * 100_000}\n" for words in ["0 1 2 ", "0 1 2 3 x ", "0-"])
+        check(demo, "long counts", sources_around(counts, 1000), {abc: 1000})
 
 
 main()

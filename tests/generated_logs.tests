@@ -188,3 +188,20 @@ test "a preview that looks like a row isn't read as one, even if it's all that a
   expect dumps.size == 1 and bytes.starts_with(dumps[0].dump.runs[0].bytes)
   check_same(dumps[0].dump, read(paste(lines)), List.filled_by(lines.size, i => i + 1))
 }
+
+test "a message between two rows of an undamaged dump is ignored" (
+  any_format: Format,
+  logger: Logger,
+  pick: u8,
+) {
+  format = any_format.with_offsets()
+  stamp = each(Logger.dmesg, Logger.syslog, Logger.logcat, Logger.iso, Logger.epoch)
+  at = 1 + Int(pick) % 7
+  var lines = logger.log(format.lines(0, format.opening())).lines().map(line => copy line)
+  lines.insert(at, "{stamp.prefix(at)}retrying after 10 20 40 seconds, or 1000 ms")
+
+  all = read_all(paste(lines), format.hints())
+  expect all.dumps.size == 1 and all.leftovers == []
+  expect all.dumps[0].dump.bytes() == format.opening()
+  expect all.dumps[0].dump.ignored_lines == [at + 1]
+}

@@ -17,6 +17,7 @@ pub data Count { start: Size, end: Size, size: Size, step: Int, has_only_pairs: 
 pub fn find_count(line: [u8]) -> Count? {
   for start, character in line {
     if character != '0' or (start > 0 and letters_and_digits.has(line[start - 1])) { continue }
+    if line[start..].starts_with("00 00") { continue }  // This saves time on rows of zeros.
     hexadecimal = count_from(line, start, 16)
     if hexadecimal.size < 2 or joins_numbers(line, start - 1) { continue }
     decimal = count_from(line, start, 10)

@@ -158,3 +158,8 @@ pub fn find_words(text: [u8]) -> List<Span> {
 pub fn is_joining_dash(text: [u8], at: Size) -> Bool {
   0 < at < text.size and text[at] == '-' and hex_digits.has(text[at - 1])
 }
+
+// The item at a position, and up to so many on each side of it.
+pub fn around<T>(items: [T], at: Size, reach: Size) -> [T] {
+  items[max(at - reach, 0)..min(at + reach + 1, items.size)]
+}

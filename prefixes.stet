@@ -2,7 +2,7 @@
 // lines go by the sources of those.
 import ./counts { Count, count_of_ruler, find_count }
 import ./groups { GroupShape }
-import ./lines { Offset, is_like_time, leading_offset, position_of, tidy }
+import ./lines { Offset, around, is_like_time, leading_offset, position_of, tidy }
 import ./offsets { Base, distance }
 import ./remains { could_begin_offset }
 import ./sources { Pattern, Prefix, Sources, no_prefix }
@@ -52,11 +52,6 @@ pub fn find_prefixes(lines: [[u8]]) -> (List<Split>, Size) {
   }
 
   (splits, sources.count())
-}
-
-// The item at a position, and up to so many on each side of it.
-fn around<T>(items: [T], at: Size, reach: Size) -> [T] {
-  items[max(at - reach, 0)..min(at + reach + 1, items.size)]
 }
 
 // Returns the longest known prefix before a count, if the rest of the line is shaped like a ruler.

@@ -4,7 +4,7 @@ import ./counts { Count, count_of_ruler, dividers }
 import ./excerpts { between }
 import ./groups { GroupShape }
 import ./hexdump { Hints }
-import ./lines { Offset, leading_offset }
+import ./lines { Offset, around, find_words, leading_offset }
 import ./offsets { Base }
 import ./survey { Survey, survey }
 
@@ -15,7 +15,9 @@ pub data Candidate { at: Size, step: Int, could_be_row: Bool }
 pub fn find_candidates(lines: [[u8]]) -> List<Candidate> {
   var counts = Map<Size, Count>()
   for at, line in lines {
-    if count_of_ruler(line) is some(count) { counts[at] = count }
+    if count_of_ruler(line) is some(count) and not is_among_like_rows(lines, at, count) {
+      counts[at] = count
+    }
   }
 
   if counts.is_empty() { return [] }
@@ -43,6 +45,18 @@ pub fn find_candidates(lines: [[u8]]) -> List<Candidate> {
   }
 
   candidates
+}
+
+const rows_to_show_layout = 4
+
+// Whether the rows near a count are all spaced just as it is. A long dump with no offsets would
+// otherwise be surveyed twice, to find that such a line is one of its rows.
+fn is_among_like_rows(lines: [[u8]], at: Size, count: Count) -> Bool {
+  line = lines[at]
+  if count.start > 0 or count.end < line.size or not count.has_only_pairs { return false }
+  rows = around(lines, at, rows_to_show_layout).filter(near => offset_of_row(near) is not none)
+  rows.all(row => row.size == line.size and find_words(row) == find_words(line))
+    and rows.count(row => count_of_ruler(row) is none) >= rows_to_show_layout
 }
 
 // The offset of a line that could be a row or a closing offset.

@@ -2,10 +2,10 @@
 import ./entries { starts_with_name }
 import ./groups { GroupShape }
 import ./leftovers { has_data, joins_numbers }
-import ./lines { blanks, hex_digits, leading_offset, letters_and_digits }
+import ./lines { Span, blanks, hex_digits, leading_offset, letters_and_digits }
 import ./preview { styles }
 import ./remains { count_strays, is_mistyped_offset }
-import ./starts { agrees_as_data, earliest_preview, find_starts, is_unlike_number }
+import ./starts { agrees_as_data, earliest_preview, find_starts, is_unlike_number, offset_start }
 
 const min_numbers = 4
 pub const dividers = ascii_set(" \t|-")
@@ -65,6 +65,9 @@ fn Count.ends_as_ruler(self, line: [u8]) -> Bool {
   caption = @after(line)
   if caption.is_empty() or numbers_preview(caption) { return true }
 
+  // Such bytes are shown as dots, even by a preview that's damaged.
+  if 2 * caption.count(character => character == '.') >= caption.size { return false }
+
   // The first number may be a group or an offset.
   if [@start, line.skip(@start, hex_digits)].any(start => agrees_as_data(line[start..])) {
     return false
@@ -112,7 +115,8 @@ fn starts_as_row(caption: [u8]) -> Bool {
 
 // Whether a caption ends in an offset, or in a number as wide as the first of the count.
 fn ends_as_offset(caption: [u8], width: Size) -> Bool {
-  column = (caption.find_last_where(character => blanks.has(character)) else -1) + 1
+  start = (caption.find_last_where(character => blanks.has(character)) else -1) + 1
+  column = offset_start(caption, Span { start, end: caption.size }) else start
   word = caption[column..]
   offset = leading_offset(word) else {
     is_nearly_number = count_strays(word) == 1 and word.count(digit => digit.is_digit()) >= 3

@@ -40,10 +40,23 @@ test "a count that goes wrong has no caption" {
 }
 
 test "a row whose bytes count up is no ruler, even if it's damaged" {
-  before = each("0000:", "7ff0", "8:", "0x4050 <a+8>:", "0O10:", "1O00", "rx 0010:", "0000: ??")
+  before = each(
+    "0000:",
+    "7ff0",
+    "8:",
+    "0x4050 <a+8>:",
+    "0O10:",
+    "1O00",
+    "rx 0010:",
+    "+44",
+    "a.log:3:0010",
+    "rx 0x10 <a>:",
+    "0000: ??",
+  )
   expect counted("{before} 00 01 02 03") is none
   expect counted(each("00: 01 02 03 04", "00| 01 02 03 04")) is none
-  expect counted(each("00 01 02 03  |....|", "00  01 02 03 04  ....")) is none
+  expect counted(each("00 01 02 03  |....|", "00 01 02 03  |..O.|", "00  01 02 03 04  ...."))
+    is none
 }
 
 test "nor is a row whose preview counts up" {

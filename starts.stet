@@ -90,7 +90,7 @@ fn offsets_before_groups(line: [u8], words: [Span]) -> List<Size> {
 }
 
 // Where an offset starts that ends with this word, which may be the symbol after its digits.
-fn offset_start(line: [u8], word: Span) -> Size? {
+pub fn offset_start(line: [u8], word: Span) -> Size? {
   has_suffix = line[word.end - 1] is ':' | '|'
   end = if line[..word.end].ends_with(">:") {
     try line[..word.end].find_last_bytes(" <")

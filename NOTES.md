@@ -50,6 +50,7 @@
 - It counts as a blank line, but is listed as ignored wherever other text would be, even by another source's dump. It's never a leftover or a heading, and its captions say nothing of the layout.
 - What stands before the numbers is no caption if it's like an offset, even a mistyped one, or has a row's groups. A word such as `face` is one only if the offsets around it are printed differently.
 - What stands after them is no caption if it's their preview, is at least half dots, starts with what could be one more of them, or has two numbers together. One that starts as `0123` does is always a caption.
+- In a dump of single bytes with no offsets, numbers of two digits are a row, even if one has lost a digit. It takes a caption that's unlike a label or a preview to make them a ruler.
 - In a log, a line with no prefix that could be a row or a ruler is a ruler if it's next to a line with an offset, or is indented past the nearest offset above or below. It stays a row if a row with no offset is as near, and is indented as far.
 
 ## Other rules of `read_all`

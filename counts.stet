@@ -11,7 +11,7 @@ const min_numbers = 4
 pub const dividers = ascii_set(" \t|-")
 
 // `size` numbers that stand in the columns from start up to end.
-pub data Count { start: Size, end: Size, size: Size, step: Int, has_only_pairs: Bool }
+pub data Count { start: Size, end: Size, size: Size, step: Int, single_digits: Size }
 
 // Finds a count that has nothing after it but a caption. Anything may stand before it.
 pub fn find_count(line: [u8]) -> Count? {
@@ -39,7 +39,7 @@ pub fn count_of_ruler(line: [u8]) -> Count? {
 fn count_from(line: [u8], start: Size, radix: Int) -> Count {
   require 2 <= radix <= 16
 
-  var count = Count { start, end: start, size: 0, step: 1, has_only_pairs: true }, at = start
+  var count = Count { start, end: start, size: 0, step: 1, single_digits: 0 }, at = start
   loop {
     end = line.skip(at, letters_and_digits)
     if end - at > 2 { return count }
@@ -48,7 +48,7 @@ fn count_from(line: [u8], start: Size, radix: Int) -> Count {
     if value != count.size * count.step { return count }
     count.size += 1
     count.end = end
-    if end - at < 2 { count.has_only_pairs = false }
+    if end - at < 2 { count.single_digits += 1 }
 
     // A bar directly after the first number makes an offset of it.
     if count.size == 1 and line.get(end) == '|' { return count }
@@ -92,7 +92,7 @@ fn could_be_number(word: [u8]) -> Bool {
 
 // A caption may include a log's prefix, so it can have numbers of other kinds than a row has.
 fn Count.starts_as_ruler(self, line: [u8]) -> Bool {
-  caption = @before(line)
+  caption = @before(line).strip_suffix(" :")?.trim_end() else @before(line)
   if caption.is_empty() { return true }
   first_number = line[@start..line.skip(@start, hex_digits)]
   not (starts_as_row(caption)
@@ -110,7 +110,7 @@ fn Count.could_be_in_preview(self, line: [u8]) -> Bool {
 fn starts_as_row(caption: [u8]) -> Bool {
   offset = leading_offset(caption) else return false
   next = caption[offset.end..].words().first() else return not offset.could_be_word()
-  not starts_with_name(caption) and (GroupShape.of_digits(next) is not none or next.size == 2)
+  not starts_with_name(caption) and (GroupShape.of_digits(next) is not none or next.size <= 2)
 }
 
 // Whether a caption ends in an offset, or in a number as wide as the first of the count.
@@ -129,11 +129,11 @@ fn ends_as_offset(caption: [u8], width: Size) -> Bool {
 }
 
 // Whether the line could as well be a row of single bytes with no offset. It may be behind a label
-// such as "data:", or have a preview that disagrees.
+// such as "data:", have lost a digit, or have a preview that disagrees.
 pub fn Count.could_be_row(self, line: [u8]) -> Bool {
   rest = line[@end..].trim()
   is_like_preview = rest.has('.') or styles.any(style => style.unframed(rest)?.size == @size)
-  @has_only_pairs
+  @single_digits <= 1
     and @before(line).last() is none | some(':' | '=' | '[')
     and (@after(line).is_empty() or (is_like_preview and not numbers_preview(@after(line))))
 }

@@ -52,6 +52,8 @@ test "a row whose bytes count up is no ruler, even if it's damaged" {
     "a.log:3:0010",
     "rx 0x10 <a>:",
     "0000: ??",
+    "0000: 7",
+    "100a :",
   )
   expect counted("{before} 00 01 02 03") is none
   expect counted(each("00: 01 02 03 04", "00| 01 02 03 04")) is none
@@ -69,5 +71,5 @@ fn could_be_row(line: Str) -> Bool {
   (count_of_ruler(line) else panic("no count")).could_be_row(line)
 }
 
-expect could_be_row(each("00 01 02 03", "data: 00 01 02 03", "00 01 02 03  |abcd|"))
+expect could_be_row(each("00 01 02 03", "data: 00 01 02 03", "00  1 02 03", "00 01 02 03  |abcd|"))
 expect not could_be_row(each("0 1 2 3", "Offset 00 01 02 03", "00 01 02 03  0123"))

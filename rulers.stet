@@ -53,7 +53,7 @@ const rows_to_show_layout = 4
 // otherwise be surveyed twice, to find that such a line is one of its rows.
 fn is_among_like_rows(lines: [[u8]], at: Size, count: Count) -> Bool {
   line = lines[at]
-  if count.start > 0 or count.end < line.size or not count.has_only_pairs { return false }
+  if count.start > 0 or count.end < line.size or count.single_digits > 0 { return false }
   rows = around(lines, at, rows_to_show_layout).filter(near => offset_of_row(near) is not none)
   rows.all(row => row.size == line.size and find_words(row) == find_words(line))
     and rows.count(row => count_of_ruler(row) is none) >= rows_to_show_layout

@@ -57,7 +57,11 @@ fn count_from(line: [u8], start: Size, radix: Int) -> Count {
   }
 }
 
-pub fn Count.before(self, line: [u8]) -> [u8] { line[..@start].trim_end_chars(dividers) }
+pub fn Count.before(self, line: [u8]) -> [u8] {
+  require @start <= line.size
+
+  line[..@start].trim_end_chars(dividers)
+}
 
 fn Count.after(self, line: [u8]) -> [u8] { line[@end..].trim_start_chars(dividers) }
 
@@ -131,6 +135,8 @@ fn ends_as_offset(caption: [u8], width: Size) -> Bool {
 // Whether the line could as well be a row of single bytes with no offset. It may be behind a label
 // such as "data:", have lost a digit, or have a preview that disagrees.
 pub fn Count.could_be_row(self, line: [u8]) -> Bool {
+  require @start <= @end <= line.size
+
   rest = line[@end..].trim()
   is_like_preview = rest.has('.') or styles.any(style => style.unframed(rest)?.size == @size)
   @single_digits <= 1

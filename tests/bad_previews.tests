@@ -1,6 +1,6 @@
 // A row whose preview disagrees or is missing is read only if something shows where its data stops.
 import hexdump { Dump, Mismatch, read }
-import ./helpers { run }
+import ./helpers { is_only, run }
 import ./printer { Blanks, Chunk, Format, bytes_of, lookalike, paste, preview_of }
 
 const squeezed = """
@@ -149,6 +149,20 @@ fn check_last_row(format: Format, lines: [Text], row: [u8], is_padded: Bool, is_
   }
 }
 
+// A framed preview that has lost just the dots of its last group's final zeros leaves a good dump,
+// in which those are padding. Spaces before them don't show.
+fn padding_shown(format: Format, row: [u8], preview_size: Size) -> Size {
+  lost = row[preview_size..].trim_start_chars(" ")
+  is_padding = format.offsets != :closed
+    and format.preview != :bare
+    and lost.all(byte => byte == 0)
+    and lost.size <= (row.size - 1) % format.group_size.bytes
+
+  if is_padding { lost.size } else { 0 }
+}
+
+expect read("6162 6364  |abcd|\n6162 6364  |abcd|\n7800       |x|").bytes() == "abcdabcdx".bytes
+
 type Damage = cut_off(u8) | first_changed | replaced([(u8, Blanks); 11])
 
 test "whatever became of its preview, a last row gives its own bytes or none" (
@@ -171,7 +185,13 @@ test "whatever became of its preview, a last row gives its own bytes or none" (
     }
 
     lines = lines_ending_in(format, gutter, row, preview)
-    check_last_row(format, lines, row, gutter is none, is_squeezed)
+    padding = if damage is :cut_off(_) { padding_shown(format, row, preview.size) } else { 0 }
+    if padding > 0 {
+      kept = concat([format.opening(), row[..size - padding]])
+      expect is_only(read(paste(lines, is_squeezed)), 0, kept)
+    } else {
+      check_last_row(format, lines, row, gutter is none, is_squeezed)
+    }
   }
 }
 

@@ -63,7 +63,7 @@ pub fn Count.before(self, line: [u8]) -> [u8] {
   line[..@start].trim_end_chars(dividers)
 }
 
-fn Count.after(self, line: [u8]) -> [u8] { line[@end..].trim_start_chars(dividers) }
+fn Count.after(self, line: [u8]) -> [u8] { line[@end..].trim_start_chars(dividers).trim_end() }
 
 fn Count.ends_as_ruler(self, line: [u8]) -> Bool {
   caption = @after(line)

@@ -15,6 +15,8 @@ test counted {
   "00 01 02 03 04 05 06 07 08 09 0a 11"       => none
 }
 
+expect counted("0 1 2 3 \n") == (4, 1)
+
 test "a ruler can have a caption on either side, and a prefix" {
   before = each(
     "",

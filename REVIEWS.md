@@ -78,3 +78,82 @@ Data goes unreported, or a good dump is refused:
 
 Cost:
 - **`max_bytes` doesn't limit the memory of `read_all`.** A 400 KB log took 500 MB, and half of it took a quarter of that. It had 8,000 sources with two rows of two bytes each, and 8,000 lines of `ok` between the first rows and the second. Each dump lists all those lines.
+
+## 2027-01-08, at 8e1ea90
+I looked where the review above didn't, with about 450,000 texts made from known bytes. They were in 29 layouts that I wrote to resemble those of gdb, WinDbg, Wireshark, tcpdump, curl, the kernel and others. I gave them true hints, put them behind 29 prefixes, paired unlike layouts, dumped dumps, added remarks and 26 forms of timestamp, and squeezed, wrapped, joined and cut their rows. I also tried about 150 texts by hand, including real gdb sessions, diffs and listings.
+
+Nothing panicked, and 24 kinds of large input all took linear time. No undamaged dump on its own passed `bytes()` with wrong bytes, with or without true hints.
+
+### Bugs, worst first
+
+**1. A prefix becomes an address, an offset becomes a byte, and `bytes()` accepts them.**
+```
+[ 3.100001] port 0: 10  66 6f 78 20 6a 75 6d 70  |fox jump|
+[ 3.100001] port 0: 18  73 20 6f 76 65 72 20 74  |s over t|
+[ 3.100001] port 0: 20  68 65 20 6c 61 7a 79 20  |he lazy |
+```
+- Right: one dump of 24 bytes at 0x10, as with `port 1:` (NOTES.md, rules 1, 4 and 10). Every row has an offset in step, and a preview that agrees.
+- Got, from `read_all`: two dumps that both pass. The second has the prefix `[ 3.100001] port`, and the nine bytes " he lazy " at address 0.
+- `conn 0x7f3a10:` does the same, even in a dump of 5,000 rows. So does the offset `2020` before groups of two bytes.
+
+**2. A good row vanishes if its address has three digits and a nearby dump's has more.** This is from gdb:
+```
+(gdb) x/8xb 0x4000
+0x4000:  0x48  0x83  0xec  0x08  0x48  0x8b  0x05  0xad
+(gdb) x/2xw 0x318
+0x318:  0x62696c2f  0x6c2f3436
+```
+- Right: `read_all` has two dumps, since 0x318 is below the first offset. `read` has line 4 as unread, since a row that's laid out differently is read or reported (NOTES.md). Both do that with `0x1318`.
+- Got, from both calls: only the eight bytes at 0x4000, and `bytes()` passes. `read` ignores line 4, and `read_all` lists it nowhere.
+- With `x/8xb 0x318`, `read_all` joins the two into one dump, and refuses it for a gap of 15,584 bytes.
+
+**3. A remark makes a whole row other text, and `bytes()` accepts the rest.** This is `objdump -s` of "12 apples and pears", with a remark added:
+```
+ 2000 31322061 70706c65 7320616e 64207065  12 apples and pe  <-- here
+ 2010 617273                               ars
+```
+- Right: 19 bytes at 0x2000 with line 1 as a mismatch, as for "The quick brown fox" (rule 5). The row's offset and data are intact, and the next offset shows where it stops.
+- Got, from both calls: "ars" at 0x2010, and `bytes()` passes. `read` ignores line 1, and `read_all` has it as a leftover.
+
+**4. A remark makes a preview into data, which replaces the bytes of a good row.** This is from xxd:
+```
+00000000: 3230 3237 2020 2020 2020 2020 2020 2020  2027              <-- here
+00000010: 746f 7461 6c20 6973 2031 3520 4555 522e  total is 15 EUR.
+00000020: 0a                                       .
+```
+- Right: the 33 bytes as printed, with line 1 as a mismatch (rule 2). The gutter, the next offset and the row below all show where the data stops. README.md's exception is for a preview that's unlike its row, and this one is exact.
+- Got, from both calls: rows of 18 bytes. The preview `2027` is stored as `20 27` at 0x10, so the run has " 'tal" for "total", and the undamaged line 2 is a conflict. `bytes()` refuses it.
+
+**5. Timestamped messages take the place of the dump that they interrupt.**
+```
+00000000: 5468 6520 7175 6963 6b20 6272 6f77 6e20  The quick brown
+1799402400 12 ms
+1799402402 15 ms
+00000010: 666f 78                                  fox
+```
+- Right: "The quick brown fox", with lines 2 and 3 ignored, as line 2 is on its own (README.md, "Rulers and messages"). Unlike in bug 4 of the first review, there's no prefix, and no number as wide as the offsets.
+- Got, from both calls: the byte 0x12 at 0x1799402400, and 0x15 at 0x1799402402. Both real rows are unread, so the runs have none of their bytes. Fifty such messages do that to a dump of six rows.
+
+**6. Some dates in numbers aren't taken for timestamps.**
+```
+0000: 70 69 6e 67  |ping|
+1/8/2027 retrying after 10 seconds
+0004: 20 32        | 2|
+```
+- Right: "ping 2", with line 2 ignored. NOTES.md says that a date in numbers is a timestamp.
+- Got, from both calls: line 2 is unread, and `bytes()` refuses the dump. Between rows of `hexdump -C`, so are `01/08/27`, `2027-1-8` and `20270108-100000`, though `01/08/2027` is ignored.
+
+### For the owner
+These follow the written rules, or are gaps that README.md or NOTES.md names. I saw each one.
+
+`bytes()` passes on wrong or partial bytes:
+- **The two sides of a stream are mixed, if only an indent tells them apart,** as in Wireshark's "Follow Stream". With "ping" at 0, an indented "pong" at 0, and then "QUIT" at 4, `read_all` gives "ping" and "pongQUIT".
+- **A whole row can be a prefix, and is then no leftover.** If a line break is lost, as in `0000: 70 69 6e 67  |ping| 0004: 70 6f 6e 67  |pong|`, `read_all` loses "ping". Of `diff -y` of two dumps, it loses the whole left side, and makes a dump of each row on the right.
+- **Another source's heading hides a lost row.** `spi: 0004:` ⏎ `net: waiting for:` ⏎ `spi: 000c:`, with rows of four bytes, gives two passing dumps and no gap. Such a heading also cuts an undamaged dump at its `*`, and the second part passes.
+- **A dump is cut in two where its prefix changes** from `11:59:59 AM` to `12:00:00 PM`, or from `/*` to ` *` in a comment.
+- **Older OpenSSL's last line, `1020 - <SPACES/NULS>`, is ignored,** so the bytes that it stands for are lost unreported. With a leading zero, as in `0020`, it's unread.
+
+Data goes unreported, or text is taken for a dump:
+- **Bytes with commas or colons between them** are neither a dump nor a leftover. `xxd -i` and `openssl genpkey -text` print those.
+- **A single xxd row with `  <-- here` after its preview** gives `:no_dump`.
+- **`ls -l` makes dumps in `read_all`,** where dates such as `May 11  2023` and `May 13  2023` keep in step. `bytes()` refused all that I saw.

@@ -1,5 +1,5 @@
 import codec
-import hexdump { Address, Dump, FoundDump, Hints, Run, read_all }
+import hexdump { Address, Dump, FoundDump, Hints, Run, read, read_all }
 
 pub fn run(address: Address, bytes: [u8]) -> Run { Run { address, bytes: copy bytes } }
 
@@ -13,6 +13,13 @@ pub fn is_undamaged(dump: Dump) -> Bool {
 // Whether a dump is exactly one run, with no damage reported.
 pub fn is_only(dump: Dump, address: Address, bytes: [u8]) -> Bool {
   dump.runs == [run(address, bytes)] and is_undamaged(dump)
+}
+
+// What `read` and `read_all` make of a text that's one dump, with no prefix and no leftovers.
+pub fn both_calls(text: [u8], hints: Hints = Hints {}) -> List<Dump> {
+  all = read_all(text, hints)
+  expect all.dumps.size == 1 and all.dumps[0].prefix.is_empty() and all.leftovers == []
+  [read(text, hints), all.dumps[0].dump]
 }
 
 // Describes each dump of a text, as in "2-3 @40 ok": its lines, its address unless that's 0, and

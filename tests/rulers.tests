@@ -1,6 +1,7 @@
 // Rulers that number a dump's columns are passed over, and rows that look like them aren't.
-import hexdump { read, read_all }
-import ./helpers { is_only, listing }
+import codec
+import hexdump { Mismatch, read, read_all }
+import ./helpers { both_calls, is_only, listing, run }
 
 // Expects both calls to give these bytes, with these lines ignored.
 fn check_gives(text: Str, address: Int, bytes: [u8], ignored: [Int]) {
@@ -184,4 +185,33 @@ test "the times before two rulers aren't offsets, even if they keep in step" {
 test "a short row whose preview is like a group doesn't set the size that a ruler counts by" {
   text = "rx 00: 64636261 68676665  abcdefgh\nrx 08:     3030           00\nrx 00 04 08 0c\nrx 0a:"
   expect listing(text) == ["1-4 abcdefgh00"]
+}
+
+test "a key that counts up doesn't lose its first row to a label" {
+  text = "Key   00 01 02 03 04 05 06 {each("07", "ff")}\n      08 09 0a 0b 0c 0d 0e 0f"
+  for dump in both_calls(text) {
+    expect dump.runs == [run(0, [8, 9, 10, 11, 12, 13, 14, 15])] and dump.unread_lines == [1]
+    expect dump.bytes() fails :unread_line(1)
+  }
+}
+
+test "nor a middle row to a word after it" {
+  text = """
+    de ad be ef 11 22 33 44
+    00 01 02 03 04 05 06 07  payload
+    ca fe ba be 55 66 77 88
+    """
+
+  bytes = codec.from_hex("deadbeef112233440001020304050607cafebabe55667788") else panic("not hex")
+  for dump in both_calls(text) {
+    expect dump.runs == [run(0, bytes)] and dump.gaps == []
+    expect dump.mismatches == [Mismatch { line: 2, address: 8 }]
+    expect dump.bytes() fails :mismatch(_)
+  }
+}
+
+test "a key that counts up is a leftover, if it numbers no dump" {
+  below = each("", "\n2027001", "\n10:00:01 link up\n10:00:02 rx: 0000: 70 69 6e 67  |ping|")
+  all = read_all("10:00:00 key: 00 01 02 03 04 05 06 07{below}")
+  expect all.dumps.size == below.count("ping") and all.leftovers == [1]
 }

@@ -1,5 +1,5 @@
 // The rules for rulers, tried on generated dumps. The model is the same dump without its rulers.
-import hexdump { Dump, read, read_all }
+import hexdump { Dump, Hints, read, read_all }
 import ./generated_logs { Logger, Sample, verdict }
 import ./helpers { is_only }
 import ./printer { Format, paste }
@@ -103,4 +103,53 @@ test "no row is lost for looking like a ruler" (
   logger = if format.offsets == :absent { Logger.plain } else { any_logger }
   dumps = read_all(logger.log(lines), format.needed_hints()).dumps
   expect dumps.size == 1 and is_only(dumps[0].dump, 0, bytes)
+}
+
+table Label | text: Str {
+  absent    | ""
+  word      | "Key"
+  colon     | "key:"
+  editor    | "Offset(h)"
+  logged    | "10:00:00 spi key ="
+}
+
+table Note | text: Str {
+  absent   | ""
+  word     | "payload"
+  arrow    | "<-- the IV"
+  editor   | "Decoded text"
+}
+
+// All that a dump says but for its bytes, and how many of those it has.
+fn findings(dump: Dump) -> Text {
+  sizes = dump.runs.map(run => run.bytes.size)
+  "{verdict(dump)} {sizes} {dump.mismatches} {dump.unread_lines} {dump.ignored_lines}"
+}
+
+fn findings_of_both_calls(lines: [Text], hints: Hints) -> List<Text> {
+  alone = findings(read(paste(lines), hints)) catch error { "{error}" }
+  all = read_all(paste(lines), hints)
+  [alone, "{all.leftovers}"] + all.dumps.map(found => findings(found.dump))
+}
+
+test "with no offsets, a line is judged the same whether or not its bytes count up" (
+  any_format: Format,
+  rows: u8,
+  pick: u8,
+  label: Label,
+  note: Note,
+  is_decimal: Bool,
+) {
+  format = Format { ..any_format, offsets: :absent }
+  size = format.row_size.bytes
+  others = format.lines(0, format.opening()).first_items(Int(rows) % 5)
+  [counting, other] = [size - 1, 77].map(last => {
+    numbers = List.filled_by(size, i => if i < size - 1 { i } else { last })
+    digits = numbers.map(number => number.to_radix(if is_decimal { 10 } else { 16 }, 2))
+    var lines = copy others
+    lines.insert(Int(pick) % (lines.size + 1), "{label.text} {digits.join(" ")}  {note.text}")
+    findings_of_both_calls(lines, format.needed_hints())
+  }) else panic("there are two")
+
+  expect counting == other
 }

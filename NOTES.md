@@ -1,9 +1,7 @@
 # Notes
 
 ## Open questions about the spec
-- `00 01 02 03` is a ruler, and also a good row of a dump with no offsets. Rule 1 outranks the ticket, so it stays a row among such rows, and where it has no dump to be the ruler of. So does `00 01 02 03 04` above the offset `04`. With no offsets, `data: 00 01 02 03` stays unread. Should any of these be passed over, at the risk of losing bytes?
-- A ruler is to count as a blank line, but a blank line can set a mangled row apart from its dump, and adding a ruler mustn't change a doubt. So in a dump with offsets, a ruler takes up no line at all. Is that what you meant?
-- A message between the last row and a closing offset, or beside a `*`, isn't between two rows that carry straight on, so it can still cost a dump. Should it be ignored too?
+None.
 
 ## Rules that must always hold
 1. An undamaged dump gives me back its bytes, at their addresses, or tells me what was assumed.
@@ -43,15 +41,17 @@
 - Rows can be out of order or repeated. If two lines give different bytes for one address, one is kept and the other is reported as a conflict. The row that starts at the lower address is kept, and after that the earlier line. A fill, and the part of a row after a missing byte, each count as a row of their own.
 - `max_bytes` has no default, so without it a `*` can expand to any size. It counts each row and each fill, even where they overlap.
 - Blanks, `>`, `#`, `/` and `|` before a row are skipped. Only `read_all` reads behind other prefixes, such as a log's timestamps.
-- Other text that starts with a timestamp is ignored if it stands between two rows whose offsets carry straight on, and lacks the four groups that make a leftover. A timestamp is a date in numbers, a time of day with or without a date, or seconds since 1970 or since boot, and may be in brackets.
+- Other text that starts with a timestamp is ignored if it stands between two rows whose offsets carry straight on, and lacks the four groups that make a leftover. Before a closing offset or beside a `*`, it's judged as any other text is. A timestamp is a date in numbers, a time of day with or without a date, or seconds since 1970 or since boot, and may be in brackets.
 
 ## Other rules of rulers
 - A ruler has four or more numbers of one or two digits, which count up from 0 in hexadecimal or decimal, by one or by the size of the dump's groups. With no rows to go by, that size can be 2, 4 or 8. A dash or a bar may stand between the numbers, and a caption on either side.
-- It counts as a blank line, but is listed as ignored wherever other text would be, even by another source's dump. It's never a leftover or a heading, and its captions say nothing of the layout.
+- Two-digit numbers that count up by one are a ruler only where they number a dump that has offsets, or a caption that starts `0123` follows them. Otherwise the line is judged as it would be with any other bytes.
+- A line that's both a ruler and a good row keeps its bytes, as `00 01 02 03 04` does above the offset `04`.
+- In a dump with offsets, a ruler takes up no line. Elsewhere it counts as a blank one. It's listed as ignored wherever other text would be, even by another source's dump. It's never a leftover or a heading, and its captions say nothing of the layout.
 - What stands before the numbers is no caption if it's like an offset, even a mistyped one, or has a row's groups. A word such as `face` is one only if the offsets around it are printed differently.
 - What stands after them is no caption if it's their preview, is at least half dots, starts with what could be one more of them, or has two numbers together. One that starts as `0123` does is always a caption.
-- In a dump of single bytes with no offsets, numbers of two digits are a row, even if one has lost a digit. It takes a caption that's unlike a label or a preview to make them a ruler.
-- In a log, a line with no prefix that could be a row or a ruler is a ruler if it's next to a line with an offset, or is indented past the nearest offset above or below. It stays a row if a row with no offset is as near, and is indented as far.
+- In a dump of single bytes with no offsets, other counts of two digits are a row too, even if one number has lost a digit. It takes a caption that's unlike a label or a preview to make those a ruler.
+- In a log, a line that could be a row numbers a dump if it's among that dump's lines or next to them, is indented past the nearest offset above or below, or has its first number over that row's first group. Beside a dump, it stays a row if a row with no offset is as near and is indented as far. For a line with a caption before it, that row has to be below.
 
 ## Other rules of `read_all`
 - A row with an offset, a `*` or a closing offset may have a prefix. A dump behind one needs a preview that agrees, or a row whose size the next offset bears out. Where nothing shows where a prefix ends, its lines make no dump.

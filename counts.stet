@@ -85,8 +85,11 @@ fn Count.ends_as_ruler(self, line: [u8]) -> Bool {
 
 // Whether a caption numbers the columns of the preview, as "0123456789ABCDEF" does.
 fn numbers_preview(caption: [u8]) -> Bool {
-  digits = caption[Int(not letters_and_digits.has(caption[0]))..]
-  ["0123", "0246", "048"].any(start => digits.starts_with(start))
+  ["0123", "0246", "048"].any(start => unframed(caption).starts_with(start))
+}
+
+fn unframed(caption: [u8]) -> [u8] {
+  caption[caption.first_items(1).count(character => not letters_and_digits.has(character))..]
 }
 
 // Whether a word could be one more of a count's numbers, mistyped or blotted out.
@@ -130,6 +133,14 @@ fn ends_as_offset(caption: [u8], width: Size) -> Bool {
   (word.size == width and not offset.has_suffix)
     or (word[0] == '0' and offset.digits.size > 1)
     or is_unlike_number(offset, caption[..column])
+}
+
+// Whether the numbers could be bytes that count up, as a test key's do, whatever stands beside
+// them.
+pub fn Count.could_be_key(self, line: [u8]) -> Bool {
+  require @end <= line.size
+
+  @step == 1 and @single_digits == 0 and not unframed(@after(line)).starts_with("0123")
 }
 
 // Whether the line could as well be a row of single bytes with no offset. It may be behind a label

@@ -3,7 +3,7 @@ import ./excerpts { Excerpt, Verdicts, between, is_among }
 import ./hexdump { Draft, Hints }
 import ./leftovers { has_data }
 import ./lines { split_lines, tidy }
-import ./log_rulers { assign_roles_without_rulers }
+import ./log_rulers { Ruler, assign_roles_without_rulers }
 import ./messages { is_message }
 import ./prefixes { Split, find_prefixes }
 import ./roles { Line }
@@ -35,9 +35,9 @@ pub type LogLines {
   // These have line numbers, in order.
   blank_lines: List<Int>,
   other_text: List<Int>,
-  like_rulers: List<Int>,
-  // Those of the last that no dump has as a row.
   rulers: List<Int> = [],
+  // The lines that may be rulers, until the dumps are known.
+  like_rulers: List<Ruler>,
   // The dumps, in order of their first lines.
   pub readonly sites: List<Site> = [],
 }
@@ -46,8 +46,9 @@ pub fn LogLines.new(text: [u8], hints: Hints) -> LogLines {
   printed = split_lines(text)
   var sources = sort_by_source(printed, hints)
   like_rulers = assign_roles_without_rulers(edit sources, printed, hints.has_offsets)
+  ruler_lines = like_rulers.map(ruler => ruler.number)
   blank_lines = sources[no_prefix.source]
-    .filter(line => line.role == :blank and not is_among(like_rulers, line.number))
+    .filter(line => line.role == :blank and not is_among(ruler_lines, line.number))
     .map(line => line.number)
 
   // Until the dumps are known, each line that's like a row counts as another source's.
@@ -145,9 +146,27 @@ fn LogLines.find_dumps(edit self, hints: Hints) {
   }
 
   @sites = sites.sorted_by(site => @sources[site.source][site.start].number)
-  @rulers = @like_rulers.filter(number => is_other_text[number - 1])
+  is_spanned = @spanned_by_offsets()
+  @rulers = @like_rulers
+    .filter(ruler => is_other_text[ruler.number - 1] and ruler.holds(is_spanned))
+    .map(ruler => ruler.number)
+
   for number in @rulers { is_other_text[number - 1] = false }
   @other_text = numbers_where(is_other_text)
+}
+
+// Which lines are between the first and last of a dump that has offsets.
+fn LogLines.spanned_by_offsets(self) -> List<Bool> {
+  var is_spanned = List.filled(@printed.size, false), reached = 0
+  for site in @sites {
+    lines = @sources[site.source][site.start..site.end]
+    if not lines.any(line => line.role == :numbered_row) { continue }
+    last = lines[lines.size - 1].number
+    for at in max(lines[0].number - 1, reached)..last { is_spanned[at] = true }
+    reached = max(reached, last)
+  }
+
+  is_spanned
 }
 
 // The positions of the lines that a site's dump uses, or has as damaged rows. Returns none if it

@@ -2,17 +2,28 @@
 // With no layout to go by, that takes the nearest rows. Each dump then judges those among its own
 // lines again, as `read` does.
 import ./groups { Stretch }
-import ./lines { letters_and_digits, position_of }
+import ./lines { blanks, letters_and_digits, position_of }
 import ./roles { Line, assign_roles }
 import ./rulers { Candidate, find_candidates }
 
-// Makes the rulers blank, and gives every line its role. Returns, in order, the numbers of the
-// lines that are rulers unless a dump has them as rows.
+// A line that's a ruler, unless a dump has it as a row.
+pub data Ruler {
+  number: Int,
+  // If it could be a key, a dump with offsets has to span one of these lines.
+  witnesses: List<Int>?,
+}
+
+// `is_spanned` says which of the log's lines are between the first and last of such a dump.
+pub fn Ruler.holds(self, is_spanned: [Bool]) -> Bool {
+  (@witnesses else return true).any(number => is_spanned[number - 1])
+}
+
+// Makes the rulers blank, and gives every line its role. Returns the rulers in order.
 pub fn assign_roles_without_rulers(
   edit sources: [List<Line>],
   printed: [[u8]],
   given_offsets: Bool?,
-) -> List<Int> {
+) -> List<Ruler> {
   candidates = sources.map(lines => find_candidates(lines.map(line => line.text[..])))
   for source, edit lines in sources {
     for candidate in candidates[source] { lines[candidate.at].text = [] }
@@ -27,7 +38,7 @@ pub fn assign_roles_without_rulers(
     assign_roles(edit lines, given_offsets)
   }
 
-  rulers.sorted()
+  rulers.sorted_by(ruler => ruler.number)
 }
 
 // Also returns the positions, by source, of the lines that mustn't stay blank.
@@ -35,8 +46,8 @@ fn weigh(
   sources: [List<Line>],
   candidates: [List<Candidate>],
   printed: [[u8]],
-) -> (List<Int>, Map<Size, List<Size>>) {
-  var rulers = List<Int>(), doubted = Map<Size, List<Size>>()
+) -> (List<Ruler>, Map<Size, List<Size>>) {
+  var rulers = List<Ruler>(), doubted = Map<Size, List<Size>>()
   whole_log = Landmarks.of(sources)
   for source, lines in sources {
     if candidates[source].is_empty() { continue }
@@ -45,8 +56,11 @@ fn weigh(
       line = lines[candidate.at]
       spot = Spot.of(line.number, own, whole_log)
       has_good_step = spot.allows_step(candidate)
-      is_row = candidate.could_be_row and line.prefix_size == 0 and not spot.is_for_ruler(printed)
-      if has_good_step { rulers.push(line.number) }
+      numbered = spot.numbered_line(line, candidate, printed)
+      witnesses = if candidate.could_be_key { some(spot.witnesses(numbered)) } else { none }
+      if has_good_step { rulers.push(Ruler { number: line.number, witnesses }) }
+      could_be_data = candidate.could_be_row or candidate.could_be_key
+      is_row = could_be_data and line.prefix_size == 0 and numbered is none
       if is_row or not has_good_step { doubted.get_or_insert(source, []).push(candidate.at) }
     }
   }
@@ -104,21 +118,44 @@ fn Spot.allows_step(self, candidate: Candidate) -> Bool {
   })
 }
 
-// Whether a line that could be a row with no offset belongs with rows that have offsets.
-fn Spot.is_for_ruler(self, printed: [[u8]]) -> Bool {
+// Returns a line with an offset that the candidate belongs with, or none if it's likelier to be
+// data.
+fn Spot.numbered_line(self, line: Line, candidate: Candidate, printed: [[u8]]) -> Int? {
   indent = indent_of(printed, @number)
+
+  // A label stands before the first of its rows.
+  has_label = candidate.start > 0 and not candidate.could_be_row
   closest = @own_neighbors
     .filter(
-      line => has_offset(line)
-        or (is_row_of_bytes(line) and indent_of(printed, line.number) >= indent)
+      near => has_offset(near)
+        or (is_row_of_bytes(near)
+          and indent_of(printed, near.number) >= indent
+          and not (has_label and near.number < @number))
     )
-    .min_by(line => ((line.number - @number).abs(), has_offset(line)))
+    .min_by(near => ((near.number - @number).abs(), has_offset(near)))
 
-  if closest is some(line) { return has_offset(line) }
-  @neighbors.any(line => has_offset(line))
-    or @rows.any(
-      row => row.offset() is some(offset) and indent > indent_of(printed, row.number) + offset.end
-    )
+  if closest is some(near) {
+    return if has_offset(near) { near.number } else { none }
+  }
+
+  if @neighbors.first_where(near => has_offset(near)) is some(near) { return near.number }
+  first_number = position_in(printed, line, candidate.start)
+  @rows.first_where(row => {
+    offset = row.offset() else return false
+    indent > indent_of(printed, row.number) + offset.end
+      or first_number == position_in(printed, row, row.text.skip(offset.end, blanks))
+  })?.number
+}
+
+// A mangled line may turn out to be a dump's first or last row.
+fn Spot.witnesses(self, numbered: Int?) -> List<Int> {
+  remains = @own_neighbors.filter(near => near.role == :remains)
+  [@number, numbered else @number] + remains.map(near => near.number)
+}
+
+// Where a line of the log has the character that's at this column of its text.
+fn position_in(printed: [[u8]], line: Line, column: Size) -> Size {
+  line.prefix_size + position_of(printed[line.number - 1][line.prefix_size..], column)
 }
 
 fn indent_of(printed: [[u8]], number: Int) -> Size { position_of(printed[number - 1], 0) }

@@ -9,7 +9,15 @@ import ./offsets { Base }
 import ./survey { Survey, survey }
 
 // A line that's a ruler, unless the layout of its dump says otherwise. `at` is its position.
-pub data Candidate { at: Size, step: Int, could_be_row: Bool }
+pub data Candidate {
+  at: Size,
+  // The column of its first number.
+  start: Size,
+  step: Int,
+  could_be_row: Bool,
+  // If so, it's a ruler only of a dump that has offsets.
+  could_be_key: Bool,
+}
 
 // The lines are those of one source, without their prefixes.
 pub fn find_candidates(lines: [[u8]]) -> List<Candidate> {
@@ -41,7 +49,13 @@ pub fn find_candidates(lines: [[u8]]) -> List<Candidate> {
     }
 
     if has_offset { continue }
-    candidates.push(Candidate { at, step: count.step, could_be_row: count.could_be_row(line) })
+    candidates.push(Candidate {
+      at,
+      start: count.start,
+      step: count.step,
+      could_be_row: count.could_be_row(line),
+      could_be_key: count.could_be_key(line),
+    })
   }
 
   candidates
@@ -99,6 +113,7 @@ pub fn Candidate.is_common(self) -> Bool { @step is 1 | 2 | 4 | 8 }
 
 // The layout is that of the other lines, if they have a row.
 fn Candidate.is_ruler_of(self, layout: Survey?) -> Bool {
+  if @could_be_key { return layout?.has_offsets.value() == true }
   found = layout else return not @could_be_row
   columns = found.columns
   has_such_rows = not found.has_offsets.value()

@@ -31,6 +31,16 @@ fn Ruler.line(self, format: Format) -> Text {
   "{@captions.before.pad_end(10)} {numbers.join(" ")}  {@captions.after}"
 }
 
+// Its line, if that's two-digit numbers that count up by one, with no caption that starts "0123".
+fn Ruler.as_key(self, format: Format) -> Text? {
+  is_by_one = not @counts_groups or format.group_size == :one
+  if @is_padded and is_by_one and not @captions.after.starts_with("0123") {
+    @line(format)
+  } else {
+    none
+  }
+}
+
 // Returns the lines with the rulers among them, and the numbers that the old lines now have.
 fn with_rulers(lines: [Text], format: Format, rulers: [(u8, Ruler)]) -> (List<Text>, List<Int>) {
   var all = lines.map(line => (copy line, true))
@@ -66,7 +76,12 @@ test "adding rulers to a dump with offsets changes only its line numbers, in bot
   check_unchanged(read(paste(lines)), read(paste(plain)), numbers, 1, lines.size)
 
   (all, models) = (read_all(logger.log(lines)), read_all(logger.log(plain)))
-  expect all.leftovers == models.leftovers.map(line => numbers[line - 1])
+
+  // Where the log leaves rows out of a dump, a ruler that could be a key may have none to number.
+  has_lost_rows = models.dumps.sum(model => model.last_line - model.first_line + 1) < plain.size
+  keys = rulers.filter_map(((_, ruler)) => ruler.as_key(sample.format))
+  expect all.leftovers.filter(line => not (has_lost_rows and keys.has(ruled[line - 1])))
+    == models.leftovers.map(line => numbers[line - 1])
   expect all.dumps.size == models.dumps.size
   for i, model in models.dumps {
     (first, last) = (numbers[model.first_line - 1], numbers[model.last_line - 1])

@@ -91,7 +91,7 @@ test "a ruler doesn't set a mangled row apart from its dump" {
 }
 
 test "with no offsets, a ruler that can't be a row is passed over" {
-  ruler = each(" 0  1  2  3", "00 01 02 03  0123", "Offset 00 01 02 03")
+  ruler = each(" 0  1  2  3", "00 01 02 03  0123", "Offset 00 01 02 03  |0123|")
   check_gives("{ruler}\n61 62 63 64  abcd\n{ruler}\n65 66 67 68  efgh", 0, "abcdefgh", [1, 3])
   check_gives("00   02   04   06\n6162 6364 6566 6768  abcdefgh", 0, "abcdefgh", [1])
 }
@@ -105,6 +105,7 @@ test "but a row that counts up keeps its bytes" {
 test "or is reported, if it's damaged" {
   labeled = "data: 00 01 02 03\n04 05 06 07"
   expect read(labeled).unread_lines == [1] and read_all(labeled).dumps[0].dump.unread_lines == [1]
+  expect read("Offset 00 01 02 03\n61 62 63 64  abcd").unread_lines == [1]
   expect read("00 01 02 03  |abcd|\n65 66 67 68  |efgh|").bytes() fails :mismatch(_)
   expect read("00 01 02 03  ....\n0004: 65 66 67 68  efgh").unread_lines == [1]
 }
@@ -147,10 +148,12 @@ test "nor is it a heading itself" {
   expect read_all("0000: 61  a\n0 1 2 3  text:\n0008: 62  b").dumps.size == 1
 }
 
-test "a ruler that has no dump isn't a leftover" {
-  all = read_all("up\n{each("Offset(h)", "10:00:00 spi:")} {each("00 01 02 03", "00 04 08 0c")}")
+test "a ruler that has no dump isn't a leftover, unless it could be a key" {
+  numbers = each("00 01 02 03  0123", "0 1 2 3", "00 04 08 0c")
+  all = read_all("up\n{each("Offset(h)", "10:00:00 spi:")} {numbers}")
   expect all.dumps.is_empty() and all.leftovers == []
   expect read_all("code: {each("00 11 22 33", "00 01 02 03 05")}").leftovers == [1]
+  expect read_all("up\n{each("Offset(h)", "10:00:00 spi:")} 00 01 02 03").leftovers == [2]
 }
 
 test "each dump lists the rulers among its lines, whatever their prefix" {
@@ -214,4 +217,16 @@ test "a key that counts up is a leftover, if it numbers no dump" {
   below = each("", "\n2027001", "\n10:00:01 link up\n10:00:02 rx: 0000: 70 69 6e 67  |ping|")
   all = read_all("10:00:00 key: 00 01 02 03 04 05 06 07{below}")
   expect all.dumps.size == below.count("ping") and all.leftovers == [1]
+}
+
+test "a ruler with captions numbers a dump that's beside it, around it or under its numbers" {
+  (ruler, ping) = ("Addr: 00 01 02 03  Text", "0010: 70 69 6e 67  ping")
+  text = each(
+    "ff ff ff ff\nAddr 00 01 02 03\n{ping}",
+    "{ruler}\n000c: 7 69 6e 67  ping\n{ping}",
+    "{ping}\npage two\n{ruler.replace(":", "ess")}\nstill here\n0014: 21  !",
+    "{ruler}\nsent:\n{ping}",
+  )
+
+  expect read_all(text).leftovers == [] and read_all(text).dumps.last()?.dump.runs.size == 1
 }

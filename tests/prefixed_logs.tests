@@ -159,3 +159,15 @@ test "if I say that there are no offsets, no group is taken for a prefix" {
 test "a time with nothing after it isn't a row" {
   expect listing("1799402401\n1799402402 00: 61  a") == ["2-2 a"]
 }
+
+test "a number at the end of a prefix isn't an offset, even before the offset 20" {
+  prefix = "[ 3.100001] {each("port 0:", "port 1:", "conn 0x7f3a10:")}"
+  text = """
+    {prefix} 10  66 6f 78 20 6a 75 6d 70  |fox jump|
+    {prefix} 18  73 20 6f 76 65 72 20 74  |s over t|
+    {prefix} 20  68 65 20 6c 61 7a 79 20  |he lazy |
+    """
+
+  expect listing(text) == ["1-3 @10 fox jumps over the lazy "]
+  expect prefixes(text) == [copy prefix] and read_all(text).leftovers == []
+}

@@ -1,0 +1,51 @@
+// Where a prefix ends, tried on numbers that could be on either side of it.
+import hexdump { read_all }
+import ./helpers { is_only }
+import ./printer { Chunk, Format, bytes_of, paste }
+
+table Ending | text: Str {
+  zero       | "0:"
+  one        | "1:"
+  padded     | "007"
+  address    | "0x7f3a10:"
+  byte       | "00"
+  space      | "20"
+  group      | "0000"
+  two_zeros  | "0 0:"
+}
+
+// Offsets that a preview wouldn't show, or would show as its frame, if they were data.
+table Unseen | address: Int | digits: Int {
+  space      | 0x20         | 2
+  bar        | 0x7c         | 2
+  spaces     | 0x2020       | 4
+  wide       | 0x20202020   | 8
+}
+
+test "rows that carry straight on behind a prefix are one dump, whatever number it ends in" (
+  any_format: Format,
+  ending: Ending,
+  unseen: Unseen,
+  rows_before: u8,
+  chunks: List<Chunk>,
+  is_squeezed: Bool,
+) {
+  format = Format {
+    ..any_format.with_offsets().with_preview(),
+    offset_width: :eight,
+    base: :hexadecimal,
+  }
+
+  size = format.row_size.bytes
+  start = unseen.address - Int(rows_before) % 2 * size
+  bytes = concat([format.opening()[..size], "x", bytes_of(chunks).first_items(2 * size)])
+  prefix = "[ 3.100001] port {ending.text}"
+  lines = format.lines(start, bytes).map(line => {
+    row = if line == "*" { line[..] } else { line[8 - unseen.digits..] }
+    paste(["{prefix} {row}"], is_squeezed)
+  })
+
+  all = read_all(paste(lines), format.hints())
+  expect all.dumps.size == 1 and all.leftovers == []
+  expect all.dumps[0].prefix == prefix.bytes and is_only(all.dumps[0].dump, start, bytes)
+}

@@ -162,19 +162,26 @@ pub fn Stretch.stands_out(self, cut: Cut) -> Bool {
 }
 
 // Finds a cut after which the text is a preview of the groups before it.
-pub fn Stretch.agreeing_cut(self) -> Cut? {
-  least = min(3 - @shape.size, 0)  // A framed preview may show just one byte of the last group.
-  for cut in @cuts {
-    // Few cuts leave the right amount of text, which keeps a long line from taking quadratic time.
-    has_right_size = least <= cut.excess() <= 2 or least <= cut.excess() - cut.space_count <= 2
-    if cut.rest_visible > 0
-        and has_right_size
-        and could_show(@cells[..cut.cell_count], @shape.size, @rest(cut)) {
-      return cut
-    }
-  }
+pub fn Stretch.agreeing_cut(self) -> Cut? { @cuts.first_where(cut => @agrees_at(cut, 0, 0)) }
 
-  none
+// Whether the first group could be an offset, since the others have their preview or are spaces.
+pub fn Stretch.agrees_without_first_group(self) -> Bool {
+  (first, last) = (@cuts[0], @last_cut())
+  @cuts[1..].any(cut => @agrees_at(cut, first.cell_count, first.space_count))
+    or (@fills_line()
+      and 0 < last.cell_count - first.cell_count == last.space_count - first.space_count)
+}
+
+// The same for one cut, leaving out so many cells at the start, of which so many are spaces.
+fn Stretch.agrees_at(self, cut: Cut, skipped: Size, skipped_spaces: Size) -> Bool {
+  least = min(3 - @shape.size, 0)  // A framed preview may show just one byte of the last group.
+
+  // Few cuts leave the right amount of text, which keeps a long line from taking quadratic time.
+  excess = cut.excess() + skipped - skipped_spaces
+  has_right_size = least <= excess <= 2 or least <= excess - (cut.space_count - skipped_spaces) <= 2
+  cut.rest_visible > 0
+    and has_right_size
+    and could_show(@cells[skipped..cut.cell_count], @shape.size, @rest(cut))
 }
 
 // How well a line agrees with its preview.

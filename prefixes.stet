@@ -27,6 +27,12 @@ pub fn find_prefixes(lines: [[u8]]) -> (List<Split>, Size) {
   }
 
   var splits = List.filled_by(lines.size, i => evidence.split(lines[i], readings[i], edit sources))
+  for i, line in lines {
+    if evidence.longer_prefix(line, readings[i], sources) is some(prefix) {
+      splits[i] = :shown(prefix)
+    }
+  }
+
   var rulers = Set<Int>()
   evidence.drop_rows(edit counts, readings)
   for i, count in counts {
@@ -129,10 +135,20 @@ data Chain {
   // Whether a mark follows the last row.
   is_repeated: Bool = false,
   agreeing_previews: Int,
+  fitting_previews: Int,
+  // Whether each row's preview fits or is blank.
+  all_fit: Bool,
   steps: Int = 0,
 }
 
-fn Chain.checks_passed(self) -> Int { @agreeing_previews + @steps }
+// A preview that could show its offset as a byte counts too, once the offsets keep in step.
+fn Chain.previews(self) -> Int {
+  if @steps > 0 and @all_fit { @fitting_previews } else { @agreeing_previews }
+}
+
+fn Chain.checks_passed(self) -> Int { @previews() + @steps }
+
+fn fits(signs: Signs) -> Bool { signs.has_fitting_preview or signs.is_blank }
 
 // Returns false if the item doesn't carry on from the chain.
 fn Chain.extend(edit self, item: Item) -> Bool {
@@ -148,6 +164,8 @@ fn Chain.extend(edit self, item: Item) -> Bool {
       if not @leads_to(offset, 0) { return false }
       (@last, @last_offset, @is_repeated) = (signs, offset, false)
       @agreeing_previews += Int(signs.has_agreeing_preview)
+      @fitting_previews += Int(signs.has_fitting_preview)
+      if not fits(signs) { @all_fit = false }
       @steps += 1
     }
   }
@@ -216,9 +234,7 @@ fn Evidence.link(edit self, take pattern: List<u8>, item: Item, is_tentative: Bo
   }
 
   :row(offset, signs) = item else return none
-  if signs.could_be_preview or not (signs.has_agreeing_preview or steps_could_show(signs)) {
-    return none
-  }
+  if signs.could_be_preview or not (fits(signs) or steps_could_show(signs)) { return none }
 
   edit by_pattern = if is_tentative { @tentative } else { @latest }
   by_pattern[pattern] = @chains.size
@@ -227,6 +243,8 @@ fn Evidence.link(edit self, take pattern: List<u8>, item: Item, is_tentative: Bo
     last: signs,
     last_offset: offset,
     agreeing_previews: Int(signs.has_agreeing_preview),
+    fitting_previews: Int(signs.has_fitting_preview),
+    all_fit: fits(signs),
   })
 
   @chains.size - 1
@@ -256,17 +274,28 @@ fn Evidence.split(self, line: [u8], readings: [Reading], edit sources: Sources) 
   best = @best(readings) else return :presumed(no_prefix)
   chain = @chains[best.chain]
   is_sure = best.column == 0
-    or chain.agreeing_previews > 0
+    or chain.previews() > 0
     or (chain.first.is_plain and not chain.first.is_like_group)
 
   as_good = readings.count(other => @chains[other.chain].steps >= chain.steps)
   if is_sure or as_good == 1 { :shown(sources.add(line[..best.prefix_size])) } else { :unclear }
 }
 
+// A lone row may agree with its preview both behind "port" and behind "port 0:". Returns the longer
+// prefix, if other lines have shown its source.
+fn Evidence.longer_prefix(self, line: [u8], readings: [Reading], sources: Sources) -> Prefix? {
+  best = try @best(readings)
+  chain = @chains[best.chain]
+  if chain.steps > 0 or not chain.first.could_end_prefix { return none }
+  next = try readings.first_where(reading => reading.column > best.column)
+  known = try sources.prefixes_of(line[..next.prefix_size]).last()
+  if known.size > best.prefix_size { known } else { none }
+}
+
 // Whether a reading passes more checks than it could by chance.
 fn Evidence.shows(self, reading: Reading) -> Bool {
   chain = @chains[reading.chain]
-  if chain.agreeing_previews > 0 and chain.steps > 0 { return true }
+  if chain.previews() > 0 and chain.steps > 0 { return true }
 
   // A few of the groups in a long dump will keep in step, or fit a preview that was cut short.
   if chain.first.needs_majority and @leads.get(reading.column) is some(lead) and lead < 0 {

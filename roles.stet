@@ -49,6 +49,9 @@ pub fn Line.offset(self) -> Offset? {
 // With no offset, nothing shows where a prefix ends and the data starts.
 pub fn Line.is_barred(self) -> Bool { @role == :bare_row and @prefix_size > 0 }
 
+// Only a row's offset can show where its prefix ends.
+fn Line.shows_prefix(self) -> Bool { @is_borne_out and @prefix_size > 0 }
+
 // The lines are those of one source.
 pub fn assign_roles(edit lines: [Line], given_offsets: Bool?) {
   for i, role in find_roles(lines, given_offsets) { lines[i].role = role }
@@ -64,7 +67,7 @@ fn find_roles(lines: [Line], given_offsets: Bool?) -> List<Role> {
     is_expected = is_usual and is_running
     role: Role = if not could_be_bare(line.text) {
       plain_role(line, is_usual)
-    } else if is_expected and leading_groups(line.text) == 1 {
+    } else if is_expected and (leading_groups(line.text) == 1 or line.shows_prefix()) {
       numbered_role(line.text)
     } else {
       if at >= block.end { block = find_block(lines, at, is_expected, given_offsets) }

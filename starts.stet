@@ -1,6 +1,6 @@
 // Finds the places in a line where a row, a mark or a closing offset could start, behind any
 // prefix.
-import ./groups { GroupShape, Stretch }
+import ./groups { Cut, GroupShape, Stretch }
 import ./leftovers { groups_of_data }
 import ./lines {
   Offset, Span, blanks, find_words, leading_offset, letters_and_digits, offset_digits,
@@ -17,6 +17,12 @@ pub data Signs {
   // How many bytes the row has if it has a preview, and if all its groups are data.
   sizes: [Size; 2],
   has_agreeing_preview: Bool,
+  // Whether the preview agrees at all, even if it does as well with the offset as data.
+  has_fitting_preview: Bool,
+  // Whether the row has nothing but spaces, so that there may be no preview to see.
+  is_blank: Bool,
+  // Whether the offset could be the end of a prefix, and the first group the real offset.
+  could_end_prefix: Bool,
   // Whether the offset is unlike a count, a year or a process id.
   is_plain: Bool,
   // Whether the row is more than two numbers that a log could have, as in "attempt 7 10".
@@ -46,7 +52,10 @@ pub fn find_starts(line: [u8]) -> List<Start> {
 
     // Nothing in the data or the preview of so plain a row is worth weighing.
     is_whole = signs.has_agreeing_preview or (stretch.fills_line() and stretch.groups.size > 2)
-    if is_whole and line[column] == '0' and not signs.is_like_group { return starts }
+    if is_whole and line[column] == '0' and not (signs.is_like_group or signs.could_end_prefix) {
+      return starts
+    }
+
     data_end = column + offset.end + stretch.groups[stretch.groups.size - 1].end
     row_spans.push(Span { start: column, end: data_end })
   }
@@ -177,11 +186,22 @@ fn Signs.of(
       or agrees_as_data(line[column..])
       or outer.any(start => agrees_as_data(line[start..])))
 
+  // A preview that shows the first group doesn't agree without it.
+  could_end_prefix = (agreeing is none
+      or stretch.cuts[0].space_count > 0
+      or stretch.cells[0] == '|')
+    and stretch.agrees_without_first_group()
+
+  ends_prefix = could_end_prefix and sets_first_group_apart(stretch, cut)
   could_be_byte = is_like_group and offset.digits.size == 2
   Signs {
     group_size: stretch.shape.size,
     sizes: [cut.cell_count, stretch.cells.size],
-    has_agreeing_preview: agreeing is not none and not could_be_spaces and not could_be_all_data,
+    has_agreeing_preview: agreeing is not none
+      and not (could_be_spaces or could_be_all_data or ends_prefix),
+    has_fitting_preview: agreeing is not none,
+    is_blank: stretch.fills_line() and stretch.last_cut().space_count == stretch.cells.size,
+    could_end_prefix,
     is_plain: (is_padded and offset.end > 1) or is_unlike_number(offset, line[..column]),
     is_substantial: is_padded or (offset.digits.size > 1 and known > 1 and not could_be_byte),
     is_like_group,
@@ -189,6 +209,14 @@ fn Signs.of(
     is_likely_data: is_in_row or (is_among_groups and not is_padded),
     could_be_preview: column + offset.end + stretch.groups[0].start >= preview,
   }
+}
+
+// Whether the first group stands further off than the others, or has no blank inside the frame to
+// show for it.
+fn sets_first_group_apart(stretch: Stretch, cut: Cut) -> Bool {
+  is_framed = cut.excess() > 0 and stretch.cells[0] == ' '
+  (is_framed and stretch.rest(cut).get(1) != ' ')
+    or (cut.group_count > 2 and stretch.cuts[0].extra_gap > stretch.cuts[1].extra_gap)
 }
 
 // Whether an offset with no leading zero is unlike what a prefix may end in, such as "pid 1234:".

@@ -171,3 +171,10 @@ test "a number at the end of a prefix isn't an offset, even before the offset 20
   expect listing(text) == ["1-3 @10 fox jumps over the lazy "]
   expect prefixes(text) == [copy prefix] and read_all(text).leftovers == []
 }
+
+test "a lone row at 20 goes by its source, or makes no dump if 20 is plainly not its first byte" {
+  expect listing("port 0: 00 61  a\nport 0: 01 62  b\nand:\nport 0: 20  63 64  cd")
+    == ["1-2 ab", "4-4 @20 nothing shows whether the first column is offsets or data"]
+  expect listing("port 0: 20{each("  61 62 63  abc", " 61 62 63  |abc|")}") == []
+  expect listing("port 0: 20 61 62 63  {each(" abc", "| abc|")}") == ["1-1  abc"]
+}

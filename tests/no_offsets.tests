@@ -1,6 +1,6 @@
 // Dumps whose first column is data, which mustn't be mistaken for offsets.
 import hexdump { Hints, read }
-import ./helpers { is_only, run }
+import ./helpers { both_calls, is_only, listing, run }
 import ./printer { Format, paste }
 
 test "bare bytes are read from address 0" {
@@ -62,4 +62,27 @@ test "a row of unreadable bytes is missed, wherever it stands" (format: Format, 
     .replace("f", each("?", "-", "x", "X", "*", ".", "_"))
 
   expect read(paste(lines), format.needed_hints()).bytes() fails :unread_line(_) | :gap(_)
+}
+
+test "the first groups of a table aren't a prefix, if its previews agree" {
+  text = """
+     4449 3158 0001 0002 0003 0004 0005 0006  >IDX1............<
+     0007 0008 0009 000a 000b 000c 000d 000e  >................<
+     000f 0010                                >....<
+    """
+
+  numbers = List.filled_by(16, i => i + 1).flat_map(number => [u8(number), 0].list())
+  expect listing(text).size == 1 and listing(text)[0].starts_with("1-3 ")
+  for dump in both_calls(text) {
+    expect is_only(dump, 0, concat(["IDX1", numbers])) and dump.bytes().size == 36
+  }
+}
+
+test "nor if it has none" {
+  text = " 31584449 00000001 00000003 00000005\n 00000007 00000009 0000000b 0000000d"
+  numbers = [1, 3, 5, 7, 9, 11, 13].flat_map(number => [u8(number), 0, 0, 0].list())
+  for dump in both_calls(text, Hints { byte_order: :little }) {
+    expect is_only(dump, 0, concat(["IDX1", numbers]))
+    expect dump.layout.has_offsets == :assumed(false) and dump.bytes() fails :assumed_offsets
+  }
 }

@@ -1,7 +1,7 @@
 // Where a prefix ends, tried on numbers that could be on either side of it.
 import hexdump { read_all }
 import ./helpers { is_only }
-import ./printer { Chunk, Format, bytes_of, paste }
+import ./printer { Chunk, Format, Table, bytes_of, paste }
 
 table Ending | text: Str {
   zero       | "0:"
@@ -48,4 +48,25 @@ test "rows that carry straight on behind a prefix are one dump, whatever number 
   all = read_all(paste(lines), format.hints())
   expect all.dumps.size == 1 and all.leftovers == []
   expect all.dumps[0].prefix == prefix.bytes and is_only(all.dumps[0].dump, start, bytes)
+}
+
+test "no part of a table's rows is a prefix, whichever of its columns keep in step" (
+  any_format: Format,
+  numbers: Table,
+  count: u8,
+  first_row: u16,
+  loses_row: Bool,
+) {
+  format = Format {
+    ..any_format,
+    has_repeat_marks: false,
+    offsets: each(any_format.offsets, :absent),
+  }
+
+  for step in 1..=8 {
+    bytes = numbers.bytes(format, 1 + Int(count) % 24, step)
+    var lines = format.lines(Int(first_row) * format.row_size.bytes, bytes)
+    if loses_row and lines.size > 2 { lines.remove(1) }
+    expect read_all(paste(lines)).dumps.all(found => found.prefix.is_empty())
+  }
 }

@@ -59,6 +59,19 @@ pub fn bytes_of(chunks: [Chunk]) -> List<u8> {
   })
 }
 
+// Numbers that are a group wide and go up evenly, perhaps under a tag such as a file has.
+pub data Table { has_tag: Bool, first: u8 }
+
+pub fn Table.bytes(self, format: Format, count: Size, step: Size) -> List<u8> {
+  size = format.group_size.bytes
+  numbers = List.filled_by(count, i => {
+    bytes = u64(Int(@first) + i * step).le_bytes()[..size].list()
+    if format.order == :little { bytes } else { bytes.reversed() }
+  })
+
+  concat([if @has_tag { "IDX1IDX2"[..size] } else { "" }, numbers.flat_map(bytes => copy bytes)])
+}
+
 pub type Blanks = Int where 1 <= it <= 4
 
 // Text that's made of words like the format's groups, with blanks after each.

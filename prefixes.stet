@@ -6,7 +6,7 @@ import ./lines { Offset, around, is_like_time, leading_offset, position_of, tidy
 import ./offsets { Base, distance }
 import ./remains { could_begin_offset }
 import ./sources { Pattern, Prefix, Sources, no_prefix }
-import ./starts { Item, Signs, find_starts }
+import ./starts { Item, Signs, WholeLine, find_starts }
 
 pub type Split =
   // The line's preview, or the offsets around it, show that a row, mark or offset starts there.
@@ -138,6 +138,8 @@ data Chain {
   fitting_previews: Int,
   // Whether each row's preview fits or is blank.
   all_fit: Bool,
+  // Whether its lines are rows of one dump as they stand, with no prefix.
+  has_whole_lines: Bool,
   steps: Int = 0,
 }
 
@@ -155,13 +157,15 @@ fn Chain.extend(edit self, item: Item) -> Bool {
   from item
 
   match item {
-    :mark => @is_repeated = true
+    :mark => (@is_repeated, @has_whole_lines) = (true, false)
     :lone_offset(offset) => {
       if not @leads_to(offset, @last.group_size - 1) { return false }
+      if @last.whole_line?.is_like_group != true { @has_whole_lines = false }
       @steps += 1
     }
     :row(offset, signs) => {
       if not @leads_to(offset, 0) { return false }
+      if not could_follow(@last.whole_line, signs.whole_line) { @has_whole_lines = false }
       (@last, @last_offset, @is_repeated) = (signs, offset, false)
       @agreeing_previews += Int(signs.has_agreeing_preview)
       @fitting_previews += Int(signs.has_fitting_preview)
@@ -180,6 +184,18 @@ fn Chain.leads_to(self, offset: Offset, max_padding: Int) -> Bool {
       if @is_repeated { step % size == 0 } else { size - max_padding <= step <= size }
     })
   })
+}
+
+// Rows with no offsets always can. Otherwise the offsets are whole rows apart, which the numbers of
+// a log's lines seldom are.
+fn could_follow(above: WholeLine?, below: WholeLine?) -> Bool {
+  (some(top), some(bottom)) = (above, below) else return false
+  (top.is_like_group and bottom.is_like_group)
+    or (not is_like_time(top.first_word.digits) and Base.all.any(base => {
+      distance(top.first_word, bottom.first_word, base) is some(step)
+        and step > 0
+        and step % top.size == 0
+    }))
 }
 
 // One way to split a line, and the chain that the line is then in.
@@ -245,6 +261,7 @@ fn Evidence.link(edit self, take pattern: List<u8>, item: Item, is_tentative: Bo
     agreeing_previews: Int(signs.has_agreeing_preview),
     fitting_previews: Int(signs.has_fitting_preview),
     all_fit: fits(signs),
+    has_whole_lines: signs.whole_line is not none,
   })
 
   @chains.size - 1
@@ -295,6 +312,9 @@ fn Evidence.longer_prefix(self, line: [u8], readings: [Reading], sources: Source
 // Whether a reading passes more checks than it could by chance.
 fn Evidence.shows(self, reading: Reading) -> Bool {
   chain = @chains[reading.chain]
+
+  // Any column of a table of numbers may keep in step.
+  if chain.has_whole_lines and chain.agreeing_previews == 0 { return false }
   if chain.previews() > 0 and chain.steps > 0 { return true }
 
   // A few of the groups in a long dump will keep in step, or fit a preview that was cut short.

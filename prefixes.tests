@@ -19,7 +19,11 @@ test prefixes {
   "/*\n * 00: 61  a\n *\n */"                      => "?, *!, *, *"
   "attempt 1: 10\nattempt 2: 20"                   => ","
   "7 00: 61  a\n8 bad\n\n12 34 56"                 => "7!,8,,"
-  "1234 0000 6162 6364\n1234 0004 6566\n1234 0006" => "1234!,1234!,1234!"
+  "123 0000 6162 6364\n123 0004 6566\n123 0006"    => "123!,123!,123!"
+  "1234 0000 6162 6364\n1234 0004 6566\n1234 0006" => ",,"
+  "1234 0000 6162 6364\n1234 *\n1234 0008 6566"    => "1234!,1234!,1234!"
+  "1000: 0000 6162 6364\n1012: 0004 6566 6768"     => ","
+  "1000: 0000 6162 6364\n1001: 0004 6566 6768"     => "1000:!,1001:!"
   "rx 100 0000 6162 6364\nrx 106 0004 6566 6768"   => "?,?"
 }
 

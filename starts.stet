@@ -35,19 +35,24 @@ pub data Signs {
   is_likely_data: Bool,
   // Whether the row could be in the preview of groups further left.
   could_be_preview: Bool,
+  // The row that the whole line is, if that has this one's offset and data among its groups.
+  whole_line: WholeLine?,
 }
+
+// A line read with no prefix. Its first word is an offset, or one more group if it's like them.
+pub data WholeLine { first_word: Offset, is_like_group: Bool, size: Size, data_end: Size }
 
 // Returns them from left to right.
 pub fn find_starts(line: [u8]) -> List<Start> {
   words = find_words(line)
   preview = earliest_preview(line)
-  var starts = List<Start>(), row_spans = List<Span>()
+  var starts = List<Start>(), row_spans = List<Span>(), whole_line: WholeLine? = none
   for column in offsets_before_groups(line, words) {
     offset = leading_offset(line[column..]) else continue
     stretch = Stretch.read(line[column + offset.end..]) else continue
     if stretch.full_groups() == 0 { continue }
     outer = row_spans.filter(row => column < row.end).map(row => row.start)
-    signs = Signs.of(line, column, offset, stretch, outer, preview)
+    signs = Signs.of(line, column, offset, stretch, outer, preview, whole_line)
     starts.push(Start { column, item: :row(offset, signs) })
 
     // Nothing in the data or the preview of so plain a row is worth weighing.
@@ -58,6 +63,14 @@ pub fn find_starts(line: [u8]) -> List<Start> {
 
     data_end = column + offset.end + stretch.groups[stretch.groups.size - 1].end
     row_spans.push(Span { start: column, end: data_end })
+    if column == 0 {
+      whole_line = WholeLine {
+        first_word: offset,
+        is_like_group: signs.is_like_group,
+        size: signs.sizes[0],
+        data_end,
+      }
+    }
   }
 
   if line.size > 1 and line.ends_with("*") {
@@ -161,7 +174,10 @@ fn Signs.of(
   stretch: Stretch,
   outer: [Size],
   preview: Size,
+  whole_line: WholeLine?,
 ) -> Signs {
+  from whole_line
+
   before = line[..column].trim_end()
   is_padded = line[column] == '0'
   shape = GroupShape.of_digits(line[column..column + offset.end])
@@ -193,6 +209,7 @@ fn Signs.of(
     and stretch.agrees_without_first_group()
 
   ends_prefix = could_end_prefix and sets_first_group_apart(stretch, cut)
+  data_end = column + offset.end + stretch.groups[cut.group_count - 1].end
   could_be_byte = is_like_group and offset.digits.size == 2
   Signs {
     group_size: stretch.shape.size,
@@ -208,6 +225,7 @@ fn Signs.of(
     needs_majority: is_among_groups or could_be_byte,
     is_likely_data: is_in_row or (is_among_groups and not is_padded),
     could_be_preview: column + offset.end + stretch.groups[0].start >= preview,
+    whole_line: if whole_line is some(whole) and data_end <= whole.data_end { whole } else { none },
   }
 }
 

@@ -149,9 +149,12 @@ test "a row that makes no dump is other text, and so comes between a heading and
   expect read_all("rx 00: 61  a\nagain:\ntx 00: 62\nrx 08: 63  c").dumps.size == 1
 }
 
-test "if I say that there are no offsets, no group is taken for a prefix" {
+test "a group is a prefix only if previews leave it out, and there may be offsets" {
   text = "3132 0000 6162 6364\n3132 0004 6566 6768"
-  expect prefixes(text) == ["3132"]
+  expect prefixes(text) == [""]
+  with_previews = "3132 0000 6162 6364  |abcd|\n3132 0004 6566 6768  |efgh|"
+  expect prefixes(with_previews) == ["3132"]
+  expect listing(with_previews, Hints { has_offsets: false }) == []
   expect listing(text, Hints { has_offsets: false, byte_order: :big })
     == ["1-2 12\u{0}\u{0}abcd12\u{0}\u{4}efgh"]
 }

@@ -86,3 +86,15 @@ test "nor if it has none" {
     expect dump.layout.has_offsets == :assumed(false) and dump.bytes() fails :assumed_offsets
   }
 }
+
+test "a short last row doesn't show that there are offsets" {
+  text = " 00000064 00000068 0000006c 00000070\n 00000074"
+  for dump in both_calls(text, each(Hints {}, Hints { byte_order: :little })) {
+    expect dump.layout.has_offsets is :assumed(_) and dump.bytes() fails :assumed_offsets
+  }
+
+  numbers = [100, 104, 108, 112, 116].flat_map(number => [u8(number), 0, 0, 0].list())
+  for dump in both_calls(text, Hints { byte_order: :little, has_offsets: false }) {
+    expect is_only(dump, 0, numbers) and dump.bytes() == numbers
+  }
+}

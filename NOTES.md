@@ -21,6 +21,7 @@ None.
 - If the offsets fit more than one base, hexadecimal is assumed, then octal. Offsets that aren't od's seven bare digits need more evidence to count as octal or decimal.
 - That a `*` stands for whole rows can show that offsets are hexadecimal or octal. If it's all that points to decimal, decimal is assumed.
 - If nothing shows the byte order, the one that the digits are printed in is assumed. That's right for `xxd`, and wrong for a bare `hexdump` or `od -x` on most machines.
+- A word on its own that's printed just like the groups above it could be a closing offset or a short last row, so it's no evidence that there are offsets. It can still tip the choice, which is then marked as assumed.
 - A dump with no offsets starts at address 0. A `*` or other text between its rows, even a comment, is unread, and the rows after that follow on directly.
 - With no offsets, these are unread too: a row of placeholders such as `-- --` or `xx xx`; a line with more than half a row of digits behind a label such as `data:`; a short row that stands apart from the rest, unless its preview agrees; and any row of an odd size but a short last one, if there are at least twice as many full rows. Otherwise rows can be of any size.
 - A capitalized word, such as "Ed", isn't a row.

@@ -33,7 +33,7 @@ pub fn survey(
   bare = poll_without_offsets(lines, given_preview)
   has_offsets: Finding<Bool> = match given_offsets {
     some(given) => :given(given)
-    none => compare(numbered, bare)
+    none => find_offsets(numbered, bare)
   }
 
   if has_offsets.value() { numbered.result(has_offsets) } else { bare.result(has_offsets) }
@@ -55,6 +55,10 @@ fn poll_with_offsets(lines: [List<u8>], given_preview: Bool?) -> Poll {
     is_before_end = leading_offset(next_line)?.end == next_line.size
     is_full = next_line == "*" or (is_in_step and not is_before_end)
     poll.add(offset, stretch, vote, is_in_step, is_full)
+    if is_in_step and vote.is_sound() and GroupShape.of_digits(next_line) == stretch.shape {
+      poll.steps_to_a_group += 1
+    }
+
     if could_be_a_byte(offset, stretch) { poll.rows_led_by_a_byte += 1 }
     if steps.any(step => step <= 0) { poll.is_rising = false }
     if not (line[0] == '0' or body.starts_with("  ")) { poll.looks_like_offsets = false }
@@ -85,6 +89,15 @@ fn poll_without_offsets(lines: [List<u8>], given_preview: Bool?) -> Poll {
   }
 
   poll
+}
+
+// A word on its own that's printed as a group could be a closing offset or a short last row. The
+// step to it may tip the choice, but something else has to show that there are offsets.
+fn find_offsets(numbered: Poll, bare: Poll) -> Finding<Bool> {
+  finding = compare(numbered, bare)
+  if numbered.steps_to_a_group == 0 { return finding }
+  without = Poll { ..numbered, rows_in_step: numbered.rows_in_step - numbered.steps_to_a_group }
+  if compare(without, bare) == finding { finding } else { :assumed(finding.value()) }
 }
 
 // Decides whether there are offsets, by which reading passes more checks or else explains more
@@ -146,6 +159,9 @@ data Vote {
   // Whether the line could also be read as all data.
   is_doubtful: Bool = false,
 }
+
+// Whether nothing in the line is left unexplained.
+fn Vote.is_sound(self) -> Bool { @preview_agrees or @cut.rest_visible == 0 }
 
 fn judge(stretch: Stretch, steps: [i128], given_preview: Bool?) -> Vote? {
   if stretch.cells.all(cell => cell is none) { return none }
@@ -239,6 +255,8 @@ data Poll {
   rows_that_agree: Int = 0,
   last_agreeing_body: [u8] = [],
   rows_in_step: Int = 0,
+  // How many of those lead to a word on its own that's printed as their groups are.
+  steps_to_a_group: Int = 0,
   // How many characters there are in the lines that this reading makes sense of.
   explained: Int = 0,
   // Whether each line's first word is a greater number than the one before.
@@ -290,7 +308,7 @@ fn Poll.add(
     tally.has_agreeing_row = true
   }
 
-  if is_in_step and (vote.preview_agrees or cut.rest_visible == 0) { @rows_in_step += 1 }
+  if is_in_step and vote.is_sound() { @rows_in_step += 1 }
   if (is_in_step or cut.rest_visible > 0) and not vote.is_doubtful { tally.is_confirmed = true }
 }
 

@@ -98,3 +98,14 @@ test "a short last row doesn't show that there are offsets" {
     expect is_only(dump, 0, numbers) and dump.bytes() == numbers
   }
 }
+
+test "but it's a closing offset if it's unlike the groups, or something else shows offsets" {
+  text = each(
+    "0000 6162 6364\n00004",
+    "0000: 6162 6364\n0004:",
+    "0000 6162 6364  abcd\n0004",
+    "0000 6162\n0002 6364\n0004",
+  )
+
+  for dump in both_calls(text, Hints { byte_order: :big }) { expect dump.bytes() == "abcd".bytes }
+}

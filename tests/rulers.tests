@@ -115,7 +115,10 @@ test "so does one whose offset could be a caption, or the first number" {
   check_gives("fffc  00 01 02 03\n10000  04", 0xfffc, [0, 1, 2, 3, 4], [])
   check_gives("fff8: 09 09 09 09\nfffc: 00 01 02 03", 0xfff8, [9, 9, 9, 9, 0, 1, 2, 3], [])
   check_gives("00  01 02 03 04\n04  05", 0, [1, 2, 3, 4, 5], [])
-  check_gives("00  01 02 03 04\n*\n08  05\n09", 0, [1, 2, 3, 4, 1, 2, 3, 4, 5], [])
+  for dump in both_calls("00  01 02 03 04\n*\n08  05\n09") {
+    expect is_only(dump, 0, [1, 2, 3, 4, 1, 2, 3, 4, 5]) and dump.ignored_lines == []
+    expect dump.layout.has_offsets == :assumed(true)
+  }
 }
 
 test "rulers behind a prefix" {

@@ -1,5 +1,5 @@
 import hexdump { Base, Gap, Hints, read }
-import ./helpers { is_only }
+import ./helpers { both_calls, is_only, run }
 
 // Rows of sixteen "a"s at these offsets.
 fn rows_at(offsets: [Str]) -> Text {
@@ -46,4 +46,20 @@ test "a given base is used, and an offset that isn't in it is unread" {
   dump = read(rows_at(["0020", "0048"]), Hints { offset_base: :octal })
   expect dump.runs[0].address == 16 and dump.unread_lines == [2]
   expect dump.layout.offset_base == :given(:octal)
+}
+
+test "a gap after a short row isn't closed up by reading the offsets as decimal" {
+  text = """
+    00000000: 5468 6520 7175 6963 6b20                 The quick
+    00000010: 666f 7820 6a75 6d70 7320 6f76 6572 2074  fox jumps over t
+    """.replace("quick", "quick ")
+
+  for dump in both_calls(text) {
+    expect dump.runs == [run(0, "The quick "), run(0x10, "fox jumps over t")]
+    expect dump.gaps == [Gap { start: 0xa, end: 0x10 }] and dump.bytes() fails _
+  }
+
+  for dump in both_calls(text, Hints { offset_base: :decimal }) {
+    expect is_only(dump, 0, "The quick fox jumps over t") and dump.bytes().size == 26
+  }
 }

@@ -1,6 +1,6 @@
 // Undamaged dumps that have few full rows, since they show small stretches of memory.
 import hexdump { Hints, Run, read }
-import ./helpers { is_only, run }
+import ./helpers { both_calls, is_only, run }
 import ./printer { Chunk, Format, bytes_of, paste, preview_of }
 
 test "two short stretches don't set the width of a longer one" {
@@ -79,4 +79,33 @@ test "a few stray blanks don't move a row" {
 test "the tail of a broken row isn't a fuller row" {
   dump = read("0000: 61\n0010: 62\n0020: 63\n64: 65 66")
   expect dump.runs.size == 3 and dump.unread_lines == [4]
+}
+
+test "short pieces a row apart keep their gaps, though another base would close them" (
+  any_format: Format,
+  pieces: u8,
+  last_size: u8,
+  chunks: List<Chunk>,
+  is_squeezed: Bool,
+) {
+  format = Format { ..any_format, offsets: :open, base: :hexadecimal, row_size: :usual }
+
+  // With its spaces squeezed away, a longer row's last groups could be a short row's preview.
+  middle = bytes_of(chunks).filter(byte => not (is_squeezed and byte == ' '))
+  content = concat(["The ", middle, format.opening()])
+
+  // From 0 to 10 is eight bytes in octal, and ten in decimal.
+  size = each(8, 10)
+
+  // Something has to show that a row is short: the blanks before its preview, or a row with more
+  // whole groups. Part of a group could be other text.
+  is_padded = format.preview != :absent and not is_squeezed
+  longer = (16 - Int(last_size) % (16 - size)).round_up(format.group_size.bytes)
+  end = if is_padded { 1 + Int(last_size) % 16 } else { longer }
+  count = 1 + Int(pieces) % 4
+  runs = List.filled_by(count + 1, i => run(16 * i, content[..if i < count { size } else { end }]))
+  text = paste(runs.flat_map(piece => format.lines(Int(piece.address), piece.bytes)), is_squeezed)
+  for dump in both_calls(text, Hints { ..format.hints(), offset_base: none }) {
+    expect dump.runs == runs and dump.gaps.size == count and dump.bytes() fails _
+  }
 }

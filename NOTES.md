@@ -19,6 +19,7 @@ None.
 - A text has one layout, which most of its rows share. If each of those could be the short last row of a stretch, the longest row sets the width. A row that's laid out differently is read by its preview if it can be, and is reported otherwise.
 - Offsets can be hexadecimal, octal or decimal, up to 64 bits. The data has to be hexadecimal, with its preview on the same line. `od -c` puts characters on a line of their own, and `od` alone prints octal words that can pass for hexadecimal, so neither is supported.
 - If the offsets fit more than one base, hexadecimal is assumed, then octal. Offsets that aren't od's seven bare digits need more evidence to count as octal or decimal.
+- The step from a short row to the next row is no evidence that offsets are decimal or octal. A row is short if a sound one is longer, or if the blanks before its preview have room for the bytes up to the next offset in hexadecimal.
 - That a `*` stands for whole rows can show that offsets are hexadecimal or octal. If it's all that points to decimal, decimal is assumed.
 - If nothing shows the byte order, the one that the digits are printed in is assumed. That's right for `xxd`, and wrong for a bare `hexdump` or `od -x` on most machines.
 - A word on its own that's printed just like the groups above it could be a closing offset or a short last row, so it's no evidence that there are offsets. It can still tip the choice, which is then marked as assumed.

@@ -17,6 +17,12 @@ pub data Columns {
 // If so, pasting has kept the spacing.
 pub fn Columns.has_wide_gutter(self) -> Bool { @gutter > 1 }
 
+// The blanks before the preview, and the extra ones before a last group that's set to the right.
+pub fn Columns.spare_blanks(self) -> Int {
+  [.., before, last] = @slots else return @gutter
+  @gutter + last.start - before.end - 1
+}
+
 // What a line has after its offset.
 pub data Body {
   // How many bytes are left blank at the start, by a dump that begins partway along a row.

@@ -2,7 +2,7 @@
 import ./columns { Body, Columns }
 import ./groups { could_show }
 import ./lines { Offset, blanks, find_words, hex_digits, leading_offset, letters_and_digits }
-import ./offsets { Step }
+import ./offsets { Step, distance }
 import ./preview { Cell }
 import ./survey { OffsetShape, Survey }
 
@@ -155,20 +155,23 @@ pub fn Entry.row_size(self) -> Size? {
 }
 
 // Pairs each row with the next offset, which is the evidence for the base of the offsets.
-pub fn steps_between(entries: [Entry], group_size: Size) -> List<Step> {
-  require group_size > 0
-
+pub fn steps_between(entries: [Entry], columns: Columns) -> List<Step> {
+  full_size = full_row_size(entries, columns)
   var steps = List<Step>()
   for i, entry in entries {
     :row(some(from), body) = entry.kind else continue
     next = entries[i + 1..].first_where(later => later.offset() is not none) else break
+    to = next.offset() else panic("it was found by its offset")
+    row_size = body.indent + body.cells.size
+    is_short = row_size < full_size or is_padded_out(from, body, to, columns)
     steps.push(Step {
       from,
-      to: next.offset() else panic("it was found by its offset"),
-      row_size: body.indent + body.cells.size,
+      to,
+      row_size,
+      is_after_short_row: is_short and next.kind is :row(_, _),
       is_repeated: entries[i + 1].kind is :repeat(_),
       max_padding: if next.kind is :end(_) {
-        outer_zeros(body.cells.last_items(group_size))
+        outer_zeros(body.cells.last_items(columns.group.size))
       } else {
         0
       },
@@ -176,6 +179,33 @@ pub fn steps_between(entries: [Entry], group_size: Size) -> List<Step> {
   }
 
   steps
+}
+
+// Short rows that keep in step set the columns, so a full row may be longer than those. But so may
+// a damaged one, unless it's borne out by its preview or in hexadecimal, or is the last.
+fn full_row_size(entries: [Entry], columns: Columns) -> Size {
+  var size = columns.row_size
+  for i, entry in entries {
+    :row(some(from), body) = entry.kind else continue
+    if body.cells.size <= size { continue }
+    next = entries[i + 1..].first_where(later => later.offset() is not none)?.offset()
+    is_in_step = next.map(to => distance(from, to, :hexadecimal) == body.cells.size) else true
+    if is_convincing(body, columns) or (body.preview.is_empty() and is_in_step) {
+      size = body.cells.size
+    }
+  }
+
+  size
+}
+
+// Even the longest rows are short if the blanks before their previews have room for all the bytes
+// that lie between two of them in hexadecimal.
+fn is_padded_out(from: Offset, body: Body, to: Offset, columns: Columns) -> Bool {
+  missing = (distance(from, to, :hexadecimal) else return false) - body.indent - body.cells.size
+
+  // In either byte order, a preview starts with blanks for the groups that are all spaces.
+  spaces = body.cells.find_where(cell => cell is not some(' ')) else body.cells.size
+  0 < 2 * missing < columns.spare_blanks() - (spaces - spaces % columns.group.size)
 }
 
 // The most zeros that could pad a group, in either byte order. One of its bytes has to be real.

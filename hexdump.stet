@@ -288,7 +288,7 @@ fn Draft.of_entries(
   group_size = found.columns.group.size
   find_indents(edit entries, lines, found.columns.group)
   first = try entries.first_where(entry => entry.kind is :row(_, _))
-  steps = steps_between(entries, group_size)
+  steps = steps_between(entries, found.columns)
   base = first.offset().map(offset => find_base(offset, steps, hints.offset_base))
   var (placed, notation) =
     place(entries, base?.value() else :hexadecimal, found.columns, hints.byte_order)

@@ -19,6 +19,8 @@ pub data Step {
   to: Offset,
   row_size: Size,
   is_repeated: Bool,
+  // Whether it leads from a short row to another row, as it does between two pieces of a file.
+  is_after_short_row: Bool,
   // How many zeros at the end of the row could be padding.
   max_padding: Size,
 } where row_size > 0
@@ -44,6 +46,12 @@ fn Step.score(self, base: Base, for_whole_rows: Int) -> Int {
 
   if size > @row_size { return 0 }
   if size >= @row_size - @max_padding { exact } else { overlap }
+}
+
+// A short row may have a gap after it, which would close in a smaller base.
+fn Step.evidence(self, base: Base, for_whole_rows: Int) -> Int {
+  score = @score(base, for_whole_rows)
+  if @is_after_short_row { min(score, @score(:hexadecimal, for_whole_rows)) } else { score }
 }
 
 // Whether the next offset is just a row further on, or some whole rows after a mark.
@@ -81,7 +89,7 @@ pub fn find_base(first: Offset, steps: [Step], given: Base?) -> Finding<Base> {
 fn score_bases(first: Offset, steps: [Step], for_whole_rows: Int) -> List<Int> {
   Base.all.map(base => {
     for_first = if first.value(base.radix) is none { wrong_digits } else { 0 }
-    for_first + steps.sum(step => step.score(base, for_whole_rows))
+    for_first + steps.sum(step => step.evidence(base, for_whole_rows))
   })
 }
 

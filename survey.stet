@@ -219,6 +219,8 @@ data Candidate {
   row_size: Size,
 }
 
+fn Candidate.data_end(self) -> Size { @slots[@slots.size - 1].end }
+
 // Whether a row that's laid out this way could be a short row of the other layout.
 fn Candidate.is_start_of(self, other: Candidate) -> Bool {
   if @row_size >= other.row_size or @slots.size > other.slots.size { return false }
@@ -350,10 +352,12 @@ fn Poll.result(self, has_offsets: Finding<Bool>) -> Survey? {
   })
 
   // Each stretch of memory can end in a short row, so those can outnumber the full ones. A line
-  // that's longer only because its preview passed for data isn't a fuller row.
+  // that's longer only because its preview passed for data isn't a fuller row. Short rows can keep
+  // in step in the wrong base, but then a fuller one fits in the blanks before their previews.
+  preview_start = best.key.data_end() + (best.value.gutter else 0)
   fuller = entries.filter(entry => {
     has_offsets.value()
-      and not best.value.has_full_row
+      and (not best.value.has_full_row or entry.key.data_end() < preview_start)
       and best.key.is_start_of(entry.key)
       and entry.value.min_offset_digits >= best.value.min_offset_digits
       and (entry.value.without_preview == 0 or best.value.with_preview == 0)

@@ -63,3 +63,20 @@ test "a gap after a short row isn't closed up by reading the offsets as decimal"
     expect is_only(dump, 0, "The quick fox jumps over t") and dump.bytes().size == 26
   }
 }
+
+test "full rows and closing offsets still show a base" {
+  (ten, four) = (" 61".repeat(10), " 61".repeat(4))
+  text = each(
+    "0000:{ten}\n0010:{four}",
+    "0000:{ten}  aaaaaaaaaa\n0010:{four}                    aaaa",
+    "0000:{" 20".repeat(9)} 61           a\n0010:{four}                    aaaa",
+    "0006:{four}\n0010:\n0010:{ten}",
+  )
+
+  expect read(text).layout.offset_base == :inferred(:decimal) and read(text).runs.size == 1
+}
+
+test "and a row that damage has lengthened doesn't make the others short" {
+  text = rows_at(["0000000", "0000020", "0000040", "0000060"]).replace("0000020", "0000020 62")
+  expect read(text).layout.offset_base == :inferred(:octal)
+}

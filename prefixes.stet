@@ -136,6 +136,7 @@ data Chain {
   is_repeated: Bool = false,
   agreeing_previews: Int,
   fitting_previews: Int,
+  rows_that_need_no_offset: Int,
   // Whether each row's preview fits or is blank.
   all_fit: Bool,
   // Whether its lines are rows of one dump as they stand, with no prefix.
@@ -143,9 +144,11 @@ data Chain {
   steps: Int = 0,
 }
 
-// A preview that could show its offset as a byte counts too, once the offsets keep in step.
+// A preview that could show its offset as a byte counts too, once the offsets keep in step, unless
+// that goes for every line.
 fn Chain.previews(self) -> Int {
-  if @steps > 0 and @all_fit { @fitting_previews } else { @agreeing_previews }
+  is_borne_out = @steps > 0 and @all_fit and @rows_that_need_no_offset <= @steps
+  if is_borne_out { @fitting_previews } else { @agreeing_previews }
 }
 
 fn Chain.checks_passed(self) -> Int { @previews() + @steps }
@@ -169,6 +172,7 @@ fn Chain.extend(edit self, item: Item) -> Bool {
       (@last, @last_offset, @is_repeated) = (signs, offset, false)
       @agreeing_previews += Int(signs.has_agreeing_preview)
       @fitting_previews += Int(signs.has_fitting_preview)
+      @rows_that_need_no_offset += Int(signs.agrees_with_no_offset)
       if not fits(signs) { @all_fit = false }
       @steps += 1
     }
@@ -260,6 +264,7 @@ fn Evidence.link(edit self, take pattern: List<u8>, item: Item, is_tentative: Bo
     last_offset: offset,
     agreeing_previews: Int(signs.has_agreeing_preview),
     fitting_previews: Int(signs.has_fitting_preview),
+    rows_that_need_no_offset: Int(signs.agrees_with_no_offset),
     all_fit: fits(signs),
     has_whole_lines: signs.whole_line is not none,
   })

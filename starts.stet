@@ -17,8 +17,9 @@ pub data Signs {
   // How many bytes the row has if it has a preview, and if all its groups are data.
   sizes: [Size; 2],
   has_agreeing_preview: Bool,
-  // Whether the preview agrees at all, even if it does as well with the offset as data.
+  // Whether the preview agrees at all, and whether it does as well with the offset as data.
   has_fitting_preview: Bool,
+  agrees_with_no_offset: Bool,
   // Whether the row has nothing but spaces, so that there may be no preview to see.
   is_blank: Bool,
   // Whether the offset could be the end of a prefix, and the first group the real offset.
@@ -197,10 +198,11 @@ fn Signs.of(
 
   // A preview agrees just as well without a first group of spaces.
   could_be_spaces = not offset.has_suffix and offset.digits.chunks(2).all(pair => pair == "20")
-  could_be_all_data = is_like_group
-    and (not stretch.stands_out(cut)
-      or agrees_as_data(line[column..])
-      or outer.any(start => agrees_as_data(line[start..])))
+  agrees_with_no_offset = is_like_group
+    and agreeing is not none
+    and (agrees_as_data(line[column..]) or outer.any(start => agrees_as_data(line[start..])))
+
+  could_be_all_data = agrees_with_no_offset or (is_like_group and not stretch.stands_out(cut))
 
   // A preview that shows the first group doesn't agree without it.
   could_end_prefix = (agreeing is none
@@ -217,6 +219,7 @@ fn Signs.of(
     has_agreeing_preview: agreeing is not none
       and not (could_be_spaces or could_be_all_data or ends_prefix),
     has_fitting_preview: agreeing is not none,
+    agrees_with_no_offset,
     is_blank: stretch.fills_line() and stretch.last_cut().space_count == stretch.cells.size,
     could_end_prefix,
     is_plain: (is_padded and offset.end > 1) or is_unlike_number(offset, line[..column]),

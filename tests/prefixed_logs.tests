@@ -129,6 +129,8 @@ test "no part of a prefix, or of a row that has no offset, passes for an offset"
     "rx: 17 49 73 66\nrx: 20 10",
     "pid 1234 20 32 30 20 30 30 20 30   20 00 0\npid 1234 30 20 36 30 20           0 60",
     "rx: 31382030 6620c714 18 0f ..",
+    "+ 2020 2020 2020 2020 2020 2020 2020 3920                 9\n"
+      + "+ 5232 3030 3020 2030 3030 3020 2030 3030  2R00 00 00 00 00",
     "rx: 30 20 30 30 20 30 30 20  0 00 00\nrx: 30 30 20 30 30 20 30 30  00 00 00\nrx: 36 30 20  60",
   )
 

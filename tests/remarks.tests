@@ -1,6 +1,8 @@
 // A remark after a correct preview makes its row a mismatch, and costs no bytes.
-import hexdump { Mismatch }
+import hexdump { Dump, Mismatch, read, read_all }
+import ./generated_logs { Logger }
 import ./helpers { both_calls, run }
+import ./printer { Blanks, Chunk, Format, bytes_of, lookalike, paste }
 
 test "a remark doesn't cost a row whose preview starts like a group" {
   text = """
@@ -26,4 +28,57 @@ test "nor does it make such a preview into data" {
     expect dump.runs == [run(0, "{"2027".pad_end(16)}total is 15 EUR.\n")] and dump.conflicts == []
     expect dump.mismatches == [Mismatch { line: 1, address: 0 }]
   }
+}
+
+table Remark | text: Str {
+  arrow      | "<-- here"
+  sentence   | "(this is where the length goes wrong, I think, since it should be 12)"
+  label      | "bad length:"
+  numbers    | "12 3456 or so"
+}
+
+// What a row holds. Its preview may look like the groups of the dump, or like shorter ones.
+type Filling = words([(u8, Blanks); 11]) | number(u8) | chunks([Chunk; 2])
+
+fn Filling.bytes(self, format: Format) -> List<u8> {
+  start = match self {
+    :words(words) => copy lookalike(format, words).bytes
+    :number(byte) => copy "{byte.hex(2)} apples ".bytes
+    :chunks(chunks) => concat(["x", bytes_of(chunks)])
+  }
+
+  (start + format.opening())[..format.row_size.bytes].list()
+}
+
+test "a remark on a row that has an offset after it changes no run, in either call" (
+  any_format: Format,
+  fillings: [Filling; 3],
+  size: u8,
+  pick: u8,
+  remark: Remark,
+  blanks: Blanks,
+  logger: Logger,
+  is_squeezed: Bool,
+) {
+  format = any_format.with_offsets().with_preview()
+  row_size = format.row_size.bytes
+  least = if format.offsets == :closed { 1 } else { row_size + 1 }
+  bytes = fillings.flat_map(filling => filling.bytes(format))[..least + Int(size) % (2 * row_size)]
+  plain = format.lines(0x2000, bytes).map(line => paste([line], is_squeezed))
+  at = Int(pick) % (plain.size - 1)
+  if plain[at] == "*" { return }
+  var lines = copy plain
+  lines[at] = "{lines[at].trim_end()}{" ".repeat(blanks)}{remark.text}"
+
+  // A dump of a row or two may not show its layout even with no remark.
+  if read(paste(plain)).runs[0].bytes != bytes { return }
+  check_remarked(read(paste(lines)), read(paste(plain)), at + 1)
+  [model] = read_all(logger.log(plain)).dumps else return
+  [found] = read_all(logger.log(lines)).dumps else panic("the log should have one dump")
+  check_remarked(found.dump, model.dump, at + 1)
+}
+
+fn check_remarked(dump: Dump, model: Dump, line: Int) {
+  expect dump.runs == model.runs and dump.gaps == model.gaps and dump.conflicts == []
+  expect dump.mismatches.map(mismatch => mismatch.line) == [line] and dump.unread_lines == []
 }

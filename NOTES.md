@@ -14,6 +14,8 @@ None.
 8. Nothing is dropped as padding but zeros in a last group, where a closing offset or a whole framed preview shows it.
 9. No line gives bytes to two dumps. Each dump of a log has the runs, gaps and doubts that `read` gives for its own lines and the other text among them, once its prefixes are removed.
 10. No part of a prefix ends up in my bytes or addresses, and a preview that looks like a row is never read as one.
+11. Within the limits that README.md gives, an undamaged dump is never accepted with wrong or partial bytes, by either call, even if its bytes count up or are a table of numbers.
+12. A remark never turns a correct preview into data where the next offset shows the row's end.
 
 ## Other rules
 - A text has one layout, which most of its rows share. If each of those could be the short last row of a stretch, the longest row sets the width. A row that's laid out differently is read by its preview if it can be, and is reported otherwise.
@@ -35,6 +37,7 @@ None.
 - A group such as `??`, `--` or `6g`, or a blank one between two others, is a gap. The groups after it keep their addresses. Its row is a mismatch too if the preview has a blank there.
 - A dump can start partway along a row, if that row has kept its spacing and isn't the only one.
 - In a preview, an unprintable byte can be a dot or any character outside ASCII. A space is a space or a dot, whichever most rows use. How many blanks stand together isn't checked.
+- Where the next offset shows where a row's data stops, a remark after its correct preview makes it a mismatch and changes no run, whatever the preview looks like. The preview still counts as evidence of the layout and the byte order. Other text or a `*` may stand before that offset. A letter, digit or dot that touches a preview with no closing frame is no remark.
 - A row with other text after it, in a dump that has no previews, is a mismatch, unless that text is its preview.
 - In a dump that has previews, a row whose preview disagrees or is missing is a mismatch if something shows where its data stops, and is unread otherwise. If no row is left, there's no dump. These show it:
   - The opening of the frame that the dump's previews have. It outranks the rest.

@@ -3,7 +3,7 @@
 import ./context { Suspicion, suspicion_of }
 import ./hexdump { Draft, Hints }
 import ./messages { carries_on_across, is_message }
-import ./rulers { survey_without_rulers }
+import ./rulers { Cleared, clear_and_survey }
 import ./survey { Survey }
 
 // Takes the place of a line that mustn't vote on the layout or give bytes, whatever it looks like.
@@ -20,9 +20,10 @@ pub data Excerpt {
   barred: Map<Int, List<u8>> = Map(),
   // Those that are messages in the log, whatever text they have here.
   messages: Set<Int> = Set(),
-  // The survey sets these two, and makes the rulers blank.
+  // The survey sets these three. It makes the rulers blank, and cuts off the remarks.
   layout: Survey? = none,
   rulers: List<Int> = [],
+  remarks: Set<Int> = Set(),
   // The log's lines that the excerpt leaves out or blank, but that its dump has to list.
   more_unread: List<Int> = [],
   more_ignored: List<Int> = [],
@@ -66,7 +67,8 @@ pub fn Excerpt.merge(self, lines: [Int], others: [Int]) -> List<Int> {
 }
 
 pub fn Excerpt.survey(edit self, hints: Hints) {
-  (@rulers, @layout) = survey_without_rulers(edit @lines, hints)
+  Cleared { layout, rulers, remarks } = clear_and_survey(edit @lines, hints)
+  (@layout, @rulers, @remarks) = (layout, rulers, remarks)
 }
 
 // Has the dump list its own rulers, and those of other sources among its lines.

@@ -156,6 +156,11 @@ pub fn Stretch.full_groups(self) -> Size { @cells.count(cell => cell is not none
 // Whether the line has nothing but groups.
 pub fn Stretch.fills_line(self) -> Bool { @last_cut().rest_visible == 0 }
 
+// Whether the line has nothing but groups and any preview of them.
+pub fn Stretch.is_good_row(self) -> Bool {
+  (@fills_line() and not @cells.has(none)) or @agreeing_cut() is not none
+}
+
 // Whether the text after a cut plainly isn't more groups.
 pub fn Stretch.stands_out(self, cut: Cut) -> Bool {
   cut.is_set_apart() or not @fills_line() or @cells[cut.cell_count..].has(none)

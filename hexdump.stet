@@ -19,7 +19,7 @@ import ./notation { Notation, find_notation, is_fairly_marked }
 import ./offsets { Step, find_base }
 import ./preview
 import ./rows { Outline, Row, any_row_says, expanded_size, lay_out, outline }
-import ./rulers { survey_without_rulers }
+import ./rulers { Cleared, clear_and_survey }
 import ./salvage { salvage_rows }
 import ./survey { Survey }
 
@@ -51,7 +51,8 @@ pub data Hints {
   byte_order: ByteOrder? = none,
 }
 
-// A line whose preview disagrees with its data. The runs have what the data says.
+// A line whose preview disagrees with its data, or has a remark after it. The runs have what the
+// data says.
 pub data Mismatch { line: Int, address: Address }
 
 // What was recovered from a text. Its lines are numbered from 1.
@@ -154,16 +155,18 @@ pub fn read(
   claim if succeeds { total_size(result.runs) <= max_bytes }
 
   // The layout has the byte order that the rows are read in, marked as the evidence warrants.
-  claim before recover(placed, notation, layout, _) {
+  claim before recover(placed, notation, layout, _, _) {
     last place(_, _, _, hints.byte_order) returned (placed, notation)
       and layout.byte_order == if layout.group_size > 1 { some(notation.order) } else { none }
   }
 
   var lines = tidy_lines(text)
-  (rulers, some(found)) = survey_without_rulers(edit lines, hints) else fail :no_dump
+  Cleared { layout: some(found), rulers, remarks } =
+    clear_and_survey(edit lines, hints) else fail :no_dump
+
   draft = Draft.of(lines, found, hints, rulers: rulers) else fail :no_dump
   if draft.size() > max_bytes { fail :too_large(max_bytes) }
-  var dump = recover(draft.placed, draft.notation, draft.layout, draft.steps)
+  var dump = recover(draft.placed, draft.notation, draft.layout, draft.steps, remarks)
   dump.ignored_lines = (dump.ignored_lines + rulers).sorted()
   dump
 }
@@ -201,7 +204,7 @@ pub fn read_all(
   }
 
   claim if fails { fails :too_large(max_bytes) }
-  claim before recover(placed, notation, layout, _) {
+  claim before recover(placed, notation, layout, _, _) {
     last place(_, _, _, hints.byte_order) returned (placed, notation)
       and layout.byte_order == if layout.group_size > 1 { some(notation.order) } else { none }
   }
@@ -218,7 +221,7 @@ pub fn read_all(
     if size > max_bytes { fail :too_large(max_bytes) }
     omitted = excerpt.omitted(draft)
     accounted_for.extend(excerpt.lines_heeded_by(draft) + omitted.unread)
-    dump = recover(draft.placed, draft.notation, draft.layout, draft.steps)
+    dump = recover(draft.placed, draft.notation, draft.layout, draft.steps, excerpt.remarks)
     located = locate(dump, excerpt, omitted, log.prefix(site))
     prove dumps.sum(found => total_size(found.dump.runs)) + total_size(located.dump.runs) <= size
     dumps.push(located)
@@ -292,7 +295,7 @@ fn Draft.of_entries(
   base = first.offset().map(offset => find_base(offset, steps, hints.offset_base))
   var (placed, notation) =
     place(entries, base?.value() else :hexadecimal, found.columns, hints.byte_order)
-  mismatches = find_mismatches(placed.rows, notation, found.columns.has_preview)
+  mismatches = find_mismatches(placed.rows, notation, found.columns.has_preview, Set())
   if found.columns.has_preview and not mismatches.is_empty() {
     mismatched_lines = Set.of(mismatches.map(mismatch => mismatch.line))
     salvage_rows(edit entries, mismatched_lines, lines, found.columns, placed, notation)
@@ -354,8 +357,15 @@ fn first_guess(layout: Layout, rows: [Row], steps: [Step]) -> Doubt? {
   none
 }
 
-// Checks each row against its preview, and lays the rows out by address.
-fn recover(placed: Outline, notation: Notation, layout: Layout, steps: [Step]) -> Dump {
+// Checks each row against its preview, and lays the rows out by address. `remarks` has the lines
+// whose previews had one after them.
+fn recover(
+  placed: Outline,
+  notation: Notation,
+  layout: Layout,
+  steps: [Step],
+  remarks: Set<Int>,
+) -> Dump {
   require placed.rows.size > 0
 
   // Every address that the dump spans is in a run or a gap, even before the first run or after the
@@ -378,7 +388,13 @@ fn recover(placed: Outline, notation: Notation, layout: Layout, steps: [Step]) -
     every row in placed.rows { row.content(:big) == row.content(:little) }
   }
 
-  claim are_mismatches_of(result.mismatches, placed.rows, notation, layout.has_preview.value())
+  claim are_mismatches_of(
+    result.mismatches,
+    placed.rows,
+    notation,
+    layout.has_preview.value(),
+    remarks,
+  )
   claim every line in placed.unread_lines { result.unread_lines.has(line) }
   claim total_size(result.runs) <= expanded_size(placed.rows, notation.order.value())
   claim result.layout == layout
@@ -400,7 +416,7 @@ fn recover(placed: Outline, notation: Notation, layout: Layout, steps: [Step]) -
     layout,
     gaps,
     runs: memory.runs,
-    mismatches: find_mismatches(placed.rows, notation, layout.has_preview.value()),
+    mismatches: find_mismatches(placed.rows, notation, layout.has_preview.value(), remarks),
     conflicts: memory.conflicts,
     unread_lines: unread_lines.sorted(),
     ignored_lines: placed.ignored_lines,
@@ -408,31 +424,36 @@ fn recover(placed: Outline, notation: Notation, layout: Layout, steps: [Step]) -
   }
 }
 
-fn find_mismatches(rows: [Row], notation: Notation, has_preview: Bool) -> List<Mismatch> {
+fn find_mismatches(
+  rows: [Row],
+  notation: Notation,
+  has_preview: Bool,
+  remarks: Set<Int>,
+) -> List<Mismatch> {
   rows.filter_map(row => {
     is_checked = has_preview or not row.preview.is_empty()
-    if not is_checked or notation.style.agrees(row.cells(notation.order.value()), row.preview) {
-      return none
-    }
-
+    passes = not is_checked or notation.style.agrees(row.cells(notation.order.value()), row.preview)
+    if passes and not remarks.has(row.line) { return none }
     Mismatch { line: row.line, address: row.address }
   })
 }
 
-// Each row that disagrees with its preview is listed, and no other.
+// Each row that disagrees with its preview or had a remark is listed, and no other.
 spec fn are_mismatches_of(
   mismatches: [Mismatch],
   rows: [Row],
   notation: Notation,
   has_preview: Bool,
+  remarks: Set<Int>,
 ) -> Bool {
   every line: Int, address: Int {
     (any mismatch in mismatches { mismatch.line == line and mismatch.address == address })
       == any row in rows {
         row.line == line
           and row.address == address
-          and (has_preview or row.preview.size > 0)
-          and not notation.style.agrees(row.content(notation.order.value()), row.preview)
+          and (remarks.has(line)
+            or ((has_preview or row.preview.size > 0)
+              and not notation.style.agrees(row.content(notation.order.value()), row.preview)))
       }
   }
 }

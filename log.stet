@@ -3,6 +3,7 @@ import ./excerpts { Excerpt, Verdicts, between, is_among }
 import ./hexdump { Draft, Hints }
 import ./leftovers { has_data }
 import ./lines { split_lines, tidy }
+import ./log_remarks { find_remarks }
 import ./log_rulers { Ruler, assign_roles_without_rulers }
 import ./messages { is_message }
 import ./prefixes { Split, find_prefixes }
@@ -74,19 +75,29 @@ pub fn LogLines.new(text: [u8], hints: Hints) -> LogLines {
 }
 
 fn sort_by_source(printed: [[u8]], hints: Hints) -> List<List<Line>> {
-  (splits, source_count) = if hints.has_offsets == false {
-    (List.filled(printed.size, Split.presumed(no_prefix)), 1)
-  } else {
-    find_prefixes(printed)
+  if hints.has_offsets == false {
+    return to_sources(printed, printed, List.filled(printed.size, Split.presumed(no_prefix)), 1)
   }
 
-  var sources = List.filled(source_count, List<Line>())
+  (splits, source_count) = find_prefixes(printed)
+  remarks = if hints.has_preview == false { [] } else { find_remarks(printed, splits) }
+  if remarks.is_empty() { return to_sources(printed, printed, splits, source_count) }
+  var cleared = copy printed
+  for remark in remarks { cleared[remark.at] = printed[remark.at][..remark.row_end] }
+  (new_splits, new_count) = find_prefixes(cleared)
+  to_sources(printed, cleared, new_splits, new_count)
+}
+
+// The splits are those of the lines that have been cleared of remarks.
+fn to_sources(printed: [[u8]], cleared: [[u8]], splits: [Split], count: Size) -> List<List<Line>> {
+  var sources = List.filled(count, List<Line>())
   for i, split in splits {
     (:shown(prefix) | :presumed(prefix)) = split else continue
     sources[prefix.source].push(Line {
       number: i + 1,
       prefix_size: prefix.size,
-      text: tidy(printed[i][prefix.size..]),
+      text: tidy(cleared[i][prefix.size..]),
+      has_lost_remark: cleared[i].size < printed[i].size,
       is_borne_out: split is :shown(_),
     })
   }
@@ -251,7 +262,7 @@ fn LogLines.gather(self, site: Site, hints: Hints, pick: fn([Int]) -> List<Int>)
     @add_blank_lines(edit excerpt, line.number)
     if line.is_barred() {
       excerpt.add_barred(line.number, line.text)
-    } else if line.role == :blank {
+    } else if line.role == :blank or line.has_lost_remark {
       excerpt.add(line.number, line.text_in(@printed))
     } else {
       excerpt.add(line.number, line.text)

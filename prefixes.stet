@@ -306,6 +306,7 @@ fn Evidence.split(self, line: [u8], readings: [Reading], edit sources: Sources) 
 // A lone row may agree with its preview both behind "port" and behind "port 0:". Returns the longer
 // prefix, if other lines have shown its source.
 fn Evidence.longer_prefix(self, line: [u8], readings: [Reading], sources: Sources) -> Prefix? {
+  if readings.size < 2 { return none }
   best = try @best(readings)
   chain = @chains[best.chain]
   if chain.steps > 0 or not chain.first.could_end_prefix { return none }

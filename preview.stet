@@ -160,7 +160,7 @@ pub fn ends_in_zeros(cells: [Cell], count: Size) -> Bool {
 
 // Tools differ over the bytes that aren't printable ASCII. Most print a dot, and some print a
 // character from a code page, which we can't check without knowing the page.
-fn can_show(cell: Cell, character: u8) -> Bool {
+pub fn can_show(cell: Cell, character: u8) -> Bool {
   match cell {
     none => true
     some('!'..='~') => cell == character

@@ -28,8 +28,9 @@ pub fn Role.could_be_text(self) -> Bool { self is :remains | :heading | :other_t
 pub data Line {
   number: Int,
   prefix_size: Size = 0,
-  // What follows the prefix, tidied. A ruler's is empty.
+  // What follows the prefix, tidied. A ruler's is empty, and a row's may have lost a remark.
   text: List<u8>,
+  has_lost_remark: Bool = false,
   // Whether a preview, or the offsets around it, show that it's part of a dump with offsets.
   is_borne_out: Bool = false,
   role: Role = :other_text,
@@ -37,7 +38,7 @@ pub data Line {
   is_under_heading: Bool = false,
 }
 
-// What follows the prefix in the log's own lines, even if it's a ruler.
+// What follows the prefix in the log's own lines, even if it's a ruler or has a remark.
 pub fn Line.text_in(self, printed: [[u8]]) -> List<u8> {
   tidy(printed[@number - 1][@prefix_size..])
 }

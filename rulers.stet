@@ -6,7 +6,7 @@ import ./groups { GroupShape }
 import ./hexdump { Hints }
 import ./lines { Offset, around, find_words, leading_offset }
 import ./offsets { Base }
-import ./survey { Survey, survey }
+import ./survey { Survey, survey_with_remarks }
 
 // A line that's a ruler, unless the layout of its dump says otherwise. `at` is its position.
 pub data Candidate {
@@ -122,11 +122,15 @@ fn Candidate.is_ruler_of(self, layout: Survey?) -> Bool {
   @could_number(columns.group.size, columns.slots.size) and not (@could_be_row and has_such_rows)
 }
 
-// Makes each ruler a blank line. Returns their line numbers, and the layout of what's left.
-pub fn survey_without_rulers(edit lines: List<List<u8>>, hints: Hints) -> (List<Int>, Survey?) {
+// A text's layout, and the numbers of the lines that are rulers or have remarks.
+pub data Cleared { layout: Survey? = none, rulers: List<Int> = [], remarks: Set<Int> = Set() }
+
+// Makes each ruler a blank line, cuts off each remark, and surveys what's left.
+pub fn clear_and_survey(edit lines: List<List<u8>>, hints: Hints) -> Cleared {
   candidates = find_candidates(lines.map(line => line[..]))
   texts = candidates.map(candidate => replace(edit lines[candidate.at], []))
-  var layout = survey(lines, hints.has_offsets, hints.has_preview), rulers = List<Int>()
+  var (layout, remarks) = survey_with_remarks(lines, hints.has_offsets, hints.has_preview)
+  var rulers = List<Int>()
   for i, candidate in candidates {
     if candidate.is_ruler_of(layout) {
       rulers.push(candidate.at + 1)
@@ -135,6 +139,10 @@ pub fn survey_without_rulers(edit lines: List<List<u8>>, hints: Hints) -> (List<
     }
   }
 
-  if rulers.size < candidates.size { layout = survey(lines, hints.has_offsets, hints.has_preview) }
-  (rulers, layout)
+  if rulers.size < candidates.size {
+    (layout, remarks) = survey_with_remarks(lines, hints.has_offsets, hints.has_preview)
+  }
+
+  for remark in remarks { lines[remark.at].truncate(remark.row_end) }
+  Cleared { layout, rulers, remarks: Set.of(remarks.map(remark => remark.at + 1)) }
 }

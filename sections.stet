@@ -2,7 +2,7 @@
 import ./hexdump { Draft, Hints }
 import ./lines { Offset }
 import ./roles { Line }
-import ./survey { survey }
+import ./rulers { clear_and_survey }
 
 // The positions of a dump's lines, from its first row or offset up to the line after its last.
 pub data Section {
@@ -95,7 +95,8 @@ fn Section.carries_on_to(self, line: Line, lines: [Line], hints: Hints) -> Bool 
   offset = line.offset() else return false
   var sample = @numbered_rows.last_items(rows_to_show_base).map(at => copy lines[at].text)
   sample.push(line.text)
-  layout = survey(sample, true, hints.has_preview) else return false
+  layout =
+    clear_and_survey(edit sample, Hints { ..hints, has_offsets: true }).layout else return false
   draft = Draft.of(sample, layout, hints) else return false
   address = offset.value(draft.placed.base.radix) else return false
   draft.placed.rows.any(row => row.line == sample.size - 1 and row.printed_end() == address)

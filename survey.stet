@@ -4,6 +4,7 @@ import ./finding { Finding }
 import ./groups { Cut, Fit, GroupShape, Stretch }
 import ./lines { Offset, Span, leading_offset }
 import ./offsets { Base, distance }
+import ./remarks { Remark, end_before_remark, find_next }
 
 // How a dump prints its offsets.
 pub data OffsetShape { has_prefix: Bool, has_suffix: Bool, min_digits: Size }
@@ -28,6 +29,15 @@ pub fn survey(
   given_offsets: Bool? = none,
   given_preview: Bool? = none,
 ) -> Survey? {
+  survey_with_remarks(lines, given_offsets, given_preview).0
+}
+
+// Also returns the remarks that the rows were read without.
+pub fn survey_with_remarks(
+  lines: [List<u8>],
+  given_offsets: Bool?,
+  given_preview: Bool?,
+) -> (Survey?, List<Remark>) {
   // The first word of a line may be an offset or a group, so the lines are polled both ways.
   numbered = poll_with_offsets(lines, given_preview)
   bare = poll_without_offsets(lines, given_preview)
@@ -36,7 +46,8 @@ pub fn survey(
     none => find_offsets(numbered, bare)
   }
 
-  if has_offsets.value() { numbered.result(has_offsets) } else { bare.result(has_offsets) }
+  poll = if has_offsets.value() { numbered } else { bare }
+  (poll.result(has_offsets), poll.remarks)
 }
 
 fn poll_with_offsets(lines: [List<u8>], given_preview: Bool?) -> Poll {
@@ -47,10 +58,21 @@ fn poll_with_offsets(lines: [List<u8>], given_preview: Bool?) -> Poll {
 
     // A number on its own suits both readings, so it counts here if it does in the other poll.
     if body.is_empty() and Stretch.read(line) is not none { poll.explained += line.size }
-    stretch = Stretch.read(body) else continue
+    var stretch = Stretch.read(body) else continue
     next_line: [u8] = lines[i + 1..].first_where(later => not later.is_empty()) else []
     steps = steps_to_next(offset, next_line, stretch.shape.size)
-    vote = judge(stretch, steps, given_preview) else continue
+    var verdict = judge(stretch, steps, given_preview)
+    if could_have_remark(stretch, steps, verdict)
+        and given_preview != false
+        and find_next(lines[i + 1..], offset) is some(next)
+        and end_before_remark(stretch, offset, next) is some(end)
+        and Stretch.read(line)?.is_good_row() != true {
+      poll.remarks.push(Remark { at: i, row_end: offset.end + end })
+      stretch = Stretch.read(body[..end]) else panic("the groups are left")
+      verdict = judge(stretch, steps, given_preview)
+    }
+
+    vote = verdict else continue
     is_in_step = steps.has(vote.cut.cell_count)
     is_before_end = leading_offset(next_line)?.end == next_line.size
     is_full = next_line == "*" or (is_in_step and not is_before_end)
@@ -65,6 +87,12 @@ fn poll_with_offsets(lines: [List<u8>], given_preview: Bool?) -> Poll {
   }
 
   poll
+}
+
+// It can't if it's sound and in step as it is, or if the next line's offset fits none of its cuts.
+fn could_have_remark(stretch: Stretch, steps: [i128], vote: Vote?) -> Bool {
+  if vote is some(whole) and whole.is_sound() and steps.has(whole.cut.cell_count) { return false }
+  steps.is_empty() or stretch.cuts.any(cut => steps.has(cut.cell_count))
 }
 
 // In "48 65 6c", nothing sets the 48 apart as an offset.
@@ -253,6 +281,7 @@ data Tally {
 data Poll {
   given_preview: Bool?,
   tallies: Map<Candidate, Tally> = Map(),
+  remarks: List<Remark> = [],
   rows: Int = 0,
   rows_that_agree: Int = 0,
   last_agreeing_body: [u8] = [],

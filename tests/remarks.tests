@@ -82,3 +82,17 @@ fn check_remarked(dump: Dump, model: Dump, line: Int) {
   expect dump.runs == model.runs and dump.gaps == model.gaps and dump.conflicts == []
   expect dump.mismatches.map(mismatch => mismatch.line) == [line] and dump.unread_lines == []
 }
+
+test "a remark costs neither the byte order that its preview shows, nor a repeat" {
+  for dump in both_calls("0000: 6261 6463  abcd  <-- here\n*\n0008:   0a       .") {
+    expect dump.runs == [run(0, "abcdabcd\n")] and dump.layout.byte_order == :inferred(:little)
+    expect dump.mismatches == [Mismatch { line: 1, address: 0 }]
+  }
+}
+
+test "a row keeps its prefix if other text, or a remark on every row, stands before the next" {
+  rows = ["10 3132 2061  12 a  <-- this one", "and then", "14 62         b  <-- and this", "15"]
+  [found] = read_all(rows.map(row => "spi: {row}").join("\n")).dumps else panic("there's one")
+  expect found.dump.runs == [run(0x10, "12 ab")] and found.prefix == "spi:".bytes
+  expect found.dump.mismatches.map(mismatch => mismatch.line) == [1, 3]
+}

@@ -1,0 +1,108 @@
+// Finds a remark after a row's correct preview, where the next offset shows the end of the data. It
+// can then be cut off, so that the row is read just as it would be without it.
+import ./groups { Cut, Stretch }
+import ./lines { Offset, blanks, leading_offset, letters_and_digits }
+import ./offsets { Base, distance }
+import ./preview { ByteOrder, Cell, Style, ends_in_zeros, in_address_order, styles }
+
+// The line at this position has a remark after its first `row_end` bytes.
+pub data Remark { at: Size, row_end: Size }
+
+// The offset that follows a row.
+pub data Next { offset: Offset, is_closing: Bool, is_after_mark: Bool }
+
+// Returns none if the line is other text to a row with this offset.
+pub fn Next.of(line: [u8], above: Offset, is_after_mark: Bool) -> Next? {
+  from line
+
+  offset = try leading_offset(line)
+  could_be_row = offset.is_printed_like(above) or Stretch.read(line[offset.end..]) is not none
+  if could_be_row {
+    Next { offset, is_closing: offset.end == line.size, is_after_mark }
+  } else {
+    none
+  }
+}
+
+pub fn find_next(later: [List<u8>], above: Offset) -> Next? {
+  from later
+
+  is_after_mark = later.first_where(line => not line.is_empty()) is some(['*'])
+  for line in later {
+    if Next.of(line, above, is_after_mark) is some(next) { return next }
+  }
+
+  none
+}
+
+// The sizes that the row could have, if it stops after so many cells. `steps` lead to the next
+// offset, each in its own base.
+fn Next.row_sizes(self, steps: [i128], cell_count: Size, group_size: Size) -> List<Size> {
+  require cell_count > 0
+
+  if @is_after_mark {
+    return if steps.any(step => step % cell_count == 0) { [cell_count] } else { [] }
+  }
+
+  max_padding = if @is_closing { group_size - 1 } else { 0 }
+  steps.filter(step => cell_count - max_padding <= step <= cell_count).map(step => Size(step))
+}
+
+// Returns the column of the body at which the preview ends, if a remark follows it.
+pub fn end_before_remark(stretch: Stretch, from: Offset, next: Next) -> Size? {
+  end = try end_of_preview(stretch, from, next)
+  if stretch.agreeing_cut() is some(cut) and stretch.stands_out(cut) { none } else { end }
+}
+
+fn end_of_preview(stretch: Stretch, from: Offset, next: Next) -> Size? {
+  steps = Base.all.filter_map(base => distance(from, next.offset, base)).filter(step => step > 0)
+  var is_longest = true
+  for cut in reverse stretch.cuts {
+    sizes = next.row_sizes(steps, cut.cell_count, stretch.shape.size)
+    least = sizes.min() else continue
+
+    // Text that's no longer than the shortest preview has no room for a remark.
+    has_room = cut.excess() + cut.cell_count > least
+    shown =
+      sizes.filter_map(size => if has_room { preview_size(stretch, cut, size) } else { none }).max()
+    if cut.rest_visible == 0 or shown == stretch.rest(cut).size { return none }
+    if shown is some(end) and end > 0 { return cut.rest_start + end }
+
+    // The preview of a row of spaces can't be seen, so more groups after them may well be data.
+    if shown == 0 and is_longest and (cut == stretch.last_cut() or cut.extra_gap > 2) {
+      return stretch.groups[cut.group_count - 1].end
+    }
+
+    if sizes.has(cut.cell_count) { is_longest = false }
+  }
+
+  none
+}
+
+// How much of the text after a cut is a correct preview. Any cells past `size` have to be padding.
+fn preview_size(stretch: Stretch, cut: Cut, size: Size) -> Size? {
+  ByteOrder.all
+    .flat_map(order => {
+      cells = in_address_order(stretch.cells[..cut.cell_count], stretch.shape.size, order)
+      if not ends_in_zeros(cells, cells.size - size) { return [] }
+      styles.filter_map(style => size_in_style(style, cells[..size], stretch.rest(cut)))
+    })
+    .max()
+}
+
+fn size_in_style(style: Style, cells: [Cell], text: [u8]) -> Size? {
+  if not text.starts_with(style.frame.opener) { return none }
+  frame_size = style.frame.opener.size + style.frame.closer.size
+  var end: Size = 0
+  for _ in 0..frame_size + cells.count(cell => not style.hides(cell)) {
+    end = text.skip(end, blanks) + 1
+    if end > text.size { return none }
+  }
+
+  // More of the same could be the rest of a longer row's preview.
+  goes_on = end > 0
+    and style.frame.closer == ""
+    and text.get(end) is some(next)
+    and (next == '.' or letters_and_digits.has(next))
+  if style.agrees(cells, text[..end]) and not goes_on { end } else { none }
+}

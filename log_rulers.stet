@@ -48,6 +48,7 @@ fn weigh(
   printed: [[u8]],
 ) -> (List<Ruler>, Map<Size, List<Size>>) {
   var rulers = List<Ruler>(), doubted = Map<Size, List<Size>>()
+  var profiles = Map<Int, Profile>()
   whole_log = Landmarks.of(sources)
   for source, lines in sources {
     if candidates[source].is_empty() { continue }
@@ -56,7 +57,11 @@ fn weigh(
       line = lines[candidate.at]
       spot = Spot.of(line.number, own, whole_log)
       has_good_step = spot.allows_step(candidate)
-      numbered = spot.numbered_line(line, candidate, printed)
+      for near in spot.own_neighbors + spot.rows {
+        if not profiles.has(near.number) { profiles[near.number] = Profile.of(near, printed) }
+      }
+
+      numbered = spot.numbered_line(line, candidate, printed, profiles)
       witnesses = if candidate.could_be_key { some(spot.witnesses(numbered)) } else { none }
       if has_good_step { rulers.push(Ruler { number: line.number, witnesses }) }
       could_be_data = candidate.could_be_row or candidate.could_be_key
@@ -119,8 +124,14 @@ fn Spot.allows_step(self, candidate: Candidate) -> Bool {
 }
 
 // Returns a line with an offset that the candidate belongs with, or none if it's likelier to be
-// data.
-fn Spot.numbered_line(self, line: Line, candidate: Candidate, printed: [[u8]]) -> Int? {
+// data. The profiles include those of the spot's landmarks.
+fn Spot.numbered_line(
+  self,
+  line: Line,
+  candidate: Candidate,
+  printed: [[u8]],
+  profiles: Map<Int, Profile>,
+) -> Int? {
   indent = indent_of(printed, @number)
 
   // A label stands before the first of its rows.
@@ -128,8 +139,8 @@ fn Spot.numbered_line(self, line: Line, candidate: Candidate, printed: [[u8]]) -
   closest = @own_neighbors
     .filter(
       near => has_offset(near)
-        or (is_row_of_bytes(near)
-          and indent_of(printed, near.number) >= indent
+        or (profiles[near.number].is_row_of_bytes
+          and profiles[near.number].indent >= indent
           and not (has_label and near.number < @number))
     )
     .min_by(near => ((near.number - @number).abs(), has_offset(near)))
@@ -141,10 +152,24 @@ fn Spot.numbered_line(self, line: Line, candidate: Candidate, printed: [[u8]]) -
   if @neighbors.first_where(near => has_offset(near)) is some(near) { return near.number }
   first_number = position_in(printed, line, candidate.start)
   @rows.first_where(row => {
-    offset = row.offset() else return false
-    indent > indent_of(printed, row.number) + offset.end
-      or first_number == position_in(printed, row, row.text.skip(offset.end, blanks))
+    profile = profiles[row.number]
+    row.role == :numbered_row
+      and (indent > profile.indent + profile.offset_end or first_number == profile.first_group)
   })?.number
+}
+
+// Where the parts of a landmark stand. It's kept, since any number of rulers can share a long one.
+data Profile { indent: Size, offset_end: Size, first_group: Size?, is_row_of_bytes: Bool }
+
+fn Profile.of(line: Line, printed: [[u8]]) -> Profile {
+  offset_end = line.offset()?.end else 0
+  column = line.text.skip(offset_end, blanks)
+  Profile {
+    indent: indent_of(printed, line.number),
+    offset_end,
+    first_group: if column < line.text.size { position_in(printed, line, column) } else { none },
+    is_row_of_bytes: is_row_of_bytes(line),
+  }
 }
 
 // A mangled line may turn out to be a dump's first or last row.

@@ -53,6 +53,8 @@ def main():
         check(demo, "shared rulers and messages", sources_around(shared, 2000), {abc: 2000})
         counts = "".join(f"rx x {words * 100_000}\n" for words in ["0 1 2 ", "0 1 2 3 x ", "0-"])
         check(demo, "long counts", sources_around(counts, 1000), {abc: 1000})
+        keys = " " * 100_000 + "0" * 100_000 + ": 61  a\n" + "up\nkey 00 01 02 03\n" * 100_000
+        check(demo, "many keys", keys, {"1 byte: a": 1})
         remarks = "".join(f"rx {words * 100_000}<-- here\n" for words in ["33 ", "20 ", "10 61 a "])
         check(demo, "long remarks", remarks * 2 + sources_around("", 1000), {abc: 1000})
 

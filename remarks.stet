@@ -3,7 +3,7 @@
 import ./groups { Cut, Stretch }
 import ./lines { Offset, blanks, leading_offset, letters_and_digits }
 import ./offsets { Base, distance }
-import ./preview { ByteOrder, Cell, Style, ends_in_zeros, in_address_order, styles }
+import ./preview { ByteOrder, Cell, Frame, Style, ends_in_zeros, in_address_order, styles }
 
 // The line at this position has a remark after its first `row_end` bytes.
 pub data Remark { at: Size, row_end: Size }
@@ -66,10 +66,11 @@ fn end_of_preview(stretch: Stretch, from: Offset, next: Next) -> Size? {
     shown =
       sizes.filter_map(size => if has_room { preview_size(stretch, cut, size) } else { none }).max()
     if cut.rest_visible == 0 or shown == stretch.rest(cut).size { return none }
-    if shown is some(end) and end > 0 { return cut.rest_start + end }
+    if shown is some(size) and size > 0 and not spells_itself(stretch, cut, size) {
+      return cut.rest_start + size
+    }
 
-    // The preview of a row of spaces can't be seen, so more groups after them may well be data.
-    if shown == 0 and is_longest and (cut == stretch.last_cut() or cut.extra_gap > 2) {
+    if shown == 0 and is_longest and ends_row_of_spaces(stretch, cut) {
       return stretch.groups[cut.group_count - 1].end
     }
 
@@ -77,6 +78,19 @@ fn end_of_preview(stretch: Stretch, from: Offset, next: Next) -> Size? {
   }
 
   none
+}
+
+// In the midst of a row, "33 33" is followed by its own preview.
+fn spells_itself(stretch: Stretch, cut: Cut, preview_size: Size) -> Bool {
+  not cut.is_set_apart()
+    and cut.rest_start + preview_size < stretch.groups[stretch.groups.size - 1].end
+    and stretch.cells[..cut.cell_count].all(cell => cell is some('3'))
+}
+
+// The preview of spaces can't be seen, so what follows may well be more data, or a wrong preview.
+fn ends_row_of_spaces(stretch: Stretch, cut: Cut) -> Bool {
+  (cut == stretch.last_cut() or cut.extra_gap > 2)
+    and Frame.all.all(frame => frame == :bare or not stretch.rest(cut).contains(frame.opener))
 }
 
 // How much of the text after a cut is a correct preview. Any cells past `size` have to be padding.

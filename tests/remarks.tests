@@ -96,3 +96,10 @@ test "a row keeps its prefix if other text, or a remark on every row, stands bef
   expect found.dump.runs == [run(0x10, "12 ab")] and found.prefix == "spi:".bytes
   expect found.dump.mismatches.map(mismatch => mismatch.line) == [1, 3]
 }
+
+test "neither groups that spell those before them nor a wrong preview of spaces are a remark" {
+  threes = "00: 61 62 63 64 65 66 67 68  abcdefgh\n08: 33 33 33 33 33 33 00 00  33333..\n10: 21  !"
+  expect read(threes).runs == [run(0, "abcdefgh333333\u{0}\u{0}!")]
+  spaces = read("00: 20 20 20 20  {each("| 7  |", "|", "0|    |")}\n04: 20 20        |  |")
+  expect spaces.mismatches == [Mismatch { line: 1, address: 0 }]
+}

@@ -182,7 +182,7 @@ pub fn steps_between(entries: [Entry], columns: Columns) -> List<Step> {
 }
 
 // Short rows that keep in step set the columns, so a full row may be longer than those. But so may
-// a damaged one, unless it's borne out by its preview or in hexadecimal, or is the last.
+// a damaged one, unless any preview agrees, and any offset after it bears it out in hexadecimal.
 fn full_row_size(entries: [Entry], columns: Columns) -> Size {
   var size = columns.row_size
   for i, entry in entries {
@@ -190,7 +190,7 @@ fn full_row_size(entries: [Entry], columns: Columns) -> Size {
     if body.cells.size <= size { continue }
     next = entries[i + 1..].first_where(later => later.offset() is not none)?.offset()
     is_in_step = next.map(to => distance(from, to, :hexadecimal) == body.cells.size) else true
-    if is_convincing(body, columns) or (body.preview.is_empty() and is_in_step) {
+    if is_in_step and (body.preview.is_empty() or is_convincing(body, columns)) {
       size = body.cells.size
     }
   }

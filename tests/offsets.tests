@@ -79,4 +79,8 @@ test "full rows and closing offsets still show a base" {
 test "and a row that damage has lengthened doesn't make the others short" {
   text = rows_at(["0000000", "0000020", "0000040", "0000060"]).replace("0000020", "0000020 62")
   expect read(text).layout.offset_base == :inferred(:octal)
+
+  // The end of a broken offset is a space, so this preview agrees.
+  rows = ["43 20", "4330", "4340", "4350", "4360"].map(row => "{row}{" 61".repeat(8)}  aaaaaaaa")
+  expect read(rows.join("\n")).layout.offset_base?.value() == :octal
 }

@@ -66,7 +66,7 @@ None.
 - A `*` that stands for whole rows bears out the size of the row above it.
 - A preview alone shows where a prefix ends only if the offset is unlike an ordinary number or a word. It has a leading zero, or seven digits, or four with a letter or a final 0, or a colon after it and neither a small letter nor a digit before it. Otherwise the next offset has to bear the row out. One that could be a group of a row further left may need both. So a lone `pid 1234: 68 69  hi` makes no dump. Once a source is known, its other lines go by it.
 - Where whole lines are good rows as they stand, no part of them is a prefix, even if a later column keeps in step. Their first words are then like their groups, or are offsets that are whole rows apart. A preview that agrees only without the first words, or a `*` behind them, still shows a prefix.
-- Rows that carry straight on behind one prefix, with previews that agree, are one dump, whatever number the prefix ends in. A lone row such as `port 0: 20 68 69  hi` agrees with `20` as its offset or as a space. It's a space, unless the longer prefix is a known source's, `20` stands further off than the other groups, or the frame has no blank for it.
+- Rows that carry straight on behind one prefix, with previews that agree, are one dump, whatever number the prefix ends in. A lone row such as `port 0: 20 68 69  hi` agrees with `20` as its offset or as a space. It's a space, unless other rows keep in step behind just the longer prefix, `20` stands further off than the other groups, or the frame has no blank for it.
 - Digits that are joined to a word, a time or an address, as in `eth0` or `10:00:00.120`, are never an offset.
 - Names of months and days can be whole or short, in any case. A prefix with a number and one with none there are from different sources.
 - A dump's source also has its prefix removed from other text, though a timestamp there still counts as the start of that text. A line with nothing but that prefix is blank to it. `/*` is other text.

@@ -27,12 +27,7 @@ pub fn find_prefixes(lines: [[u8]]) -> (List<Split>, Size) {
   }
 
   var splits = List.filled_by(lines.size, i => evidence.split(lines[i], readings[i], edit sources))
-  for i, line in lines {
-    if evidence.longer_prefix(line, readings[i], sources) is some(prefix) {
-      splits[i] = :shown(prefix)
-    }
-  }
-
+  evidence.lengthen_prefixes(edit splits, lines, readings, sources)
   var rulers = Set<Int>()
   evidence.drop_rows(edit counts, readings)
   for i, count in counts {
@@ -303,16 +298,31 @@ fn Evidence.split(self, line: [u8], readings: [Reading], edit sources: Sources) 
   if is_sure or as_good == 1 { :shown(sources.add(line[..best.prefix_size])) } else { :unclear }
 }
 
-// A lone row may agree with its preview both behind "port" and behind "port 0:". Returns the longer
-// prefix, if other lines have shown its source.
-fn Evidence.longer_prefix(self, line: [u8], readings: [Reading], sources: Sources) -> Prefix? {
-  if readings.size < 2 { return none }
-  best = try @best(readings)
-  chain = @chains[best.chain]
-  if chain.steps > 0 or not chain.first.could_end_prefix { return none }
-  next = try readings.first_where(reading => reading.column > best.column)
-  known = try sources.prefixes_of(line[..next.prefix_size]).last()
-  if known.size > best.prefix_size { known } else { none }
+// A lone row may agree with its preview both behind "port" and behind "port 0:". It has the longer
+// prefix if that's the only one of the two behind which offsets keep in step.
+fn Evidence.lengthen_prefixes(
+  self,
+  edit splits: [Split],
+  lines: [[u8]],
+  readings: [List<Reading>],
+  sources: Sources,
+) {
+  var in_step = Set<Size>(), lone = List<(Size, Prefix, Reading)>()
+  for i, split in splits {
+    :shown(prefix) = split else continue
+    best = @best(readings[i]) else panic("a reading showed it")
+    if @chains[best.chain].steps > 0 {
+      in_step.add(prefix.source)
+    } else if @chains[best.chain].first.could_end_prefix
+        and readings[i].first_where(reading => reading.column > best.column) is some(next) {
+      lone.push((i, prefix, next))
+    }
+  }
+
+  for (i, shorter, next) in lone {
+    longer = sources.prefixes_of(lines[i][..next.prefix_size]).last() else continue
+    if in_step.has(longer.source) and not in_step.has(shorter.source) { splits[i] = :shown(longer) }
+  }
 }
 
 // Whether a reading passes more checks than it could by chance.

@@ -183,3 +183,14 @@ test "a lone row at 20 goes by its source, or makes no dump if 20 is plainly not
   expect listing("port 0: 20{each("  61 62 63  abc", " 61 62 63  |abc|")}") == []
   expect listing("port 0: 20 61 62 63  {each(" abc", "| abc|")}") == ["1-1  abc"]
 }
+
+test "a first row of spaces doesn't go by the prefix that a damaged row seems to have" {
+  rows = [
+    "0000 2020 2020  |    |",
+    "0004 20720 6162  |ab|",
+    "0008 6162 6364  |abcd|",
+    "000c 65  |e|",
+  ]
+  [found] = read_all(rows.map(row => "rx {row}").join("\n")).dumps else panic("there's one")
+  expect found.first_line == 1 and found.dump.runs[0] == run(0, "    ")
+}

@@ -1,7 +1,7 @@
 // Finds a remark after a row's correct preview, where the next offset shows the end of the data. It
 // can then be cut off, so that the row is read just as it would be without it.
 import ./groups { Cut, Stretch }
-import ./lines { Offset, blanks, leading_offset, letters_and_digits }
+import ./lines { Offset, blanks, hex_digits, leading_offset, letters_and_digits }
 import ./offsets { Base, distance }
 import ./preview { ByteOrder, Cell, Frame, Style, ends_in_zeros, in_address_order, styles }
 
@@ -80,10 +80,10 @@ fn end_of_preview(stretch: Stretch, from: Offset, next: Next) -> Size? {
   none
 }
 
-// In the midst of a row, "33 33" is followed by its own preview.
+// In the midst of a row, "33 33" is followed by its own preview, and then by more digits.
 fn spells_itself(stretch: Stretch, cut: Cut, preview_size: Size) -> Bool {
   not cut.is_set_apart()
-    and cut.rest_start + preview_size < stretch.groups[stretch.groups.size - 1].end
+    and stretch.rest(cut)[preview_size..].trim_start().skip(0, hex_digits) > 0
     and stretch.cells[..cut.cell_count].all(cell => cell is some('3'))
 }
 

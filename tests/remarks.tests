@@ -100,6 +100,8 @@ test "a row keeps its prefix if other text, or a remark on every row, stands bef
 test "neither groups that spell those before them nor a wrong preview of spaces are a remark" {
   threes = "00: 61 62 63 64 65 66 67 68  abcdefgh\n08: 33 33 33 33 33 33 00 00  33333..\n10: 21  !"
   expect read(threes).runs == [run(0, "abcdefgh333333\u{0}\u{0}!")]
+  broken = read("00: 6162 6364 6566 6768  abcdefgh\n08: 3333 3333 3333 3333x  33333333\n*\n20:")
+  expect broken.runs == [run(0, "abcdefgh333333")]
   spaces = read("00: 20 20 20 20  {each("| 7  |", "|", "0|    |")}\n04: 20 20        |  |")
   expect spaces.mismatches == [Mismatch { line: 1, address: 0 }]
 }

@@ -123,6 +123,18 @@ test "a changed byte is reported on its line, if its preview would differ" (
   lines[at / size] = format.row(start, changed[start..end], preview_of(bytes[start..end]))
 
   dump = read(paste(lines))
+
+  // A last space that has become a zero leaves a good dump, in which the zero is padding.
+  could_be_padding = format.offsets != :closed
+    and format.preview != :bare
+    and at == bytes.size - 1
+    and at % format.group_size.bytes > 0
+
+  if could_be_padding and bytes[at] == ' ' and byte == 0 {
+    expect is_only(dump, 0, bytes[..at])
+    return
+  }
+
   is_visible = preview_of([byte]) != preview_of([bytes[at]])
   expect dump.runs == [run(0, changed)] and dump.gaps == []
   expect dump.mismatches

@@ -1,7 +1,7 @@
 # Notes
 
 ## Open questions about the spec
-None.
+- Rule 11 can't hold for a table whose first column keeps in step with the rest of its rows, such as `od -An -tx4` of 0, 3, 6 and so on. It's also a good dump with offsets, and is accepted as one, so README.md gives it as a limit. Should offsets that are printed just like the groups be assumed unless a preview shows them? That would refuse more good dumps.
 
 ## Rules that must always hold
 1. An undamaged dump gives me back its bytes, at their addresses, or tells me what was assumed.

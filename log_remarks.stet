@@ -14,10 +14,12 @@ data Waiting { at: Size, column: Size, is_after_mark: Bool = false }
 pub fn find_remarks(printed: [[u8]], splits: [Split]) -> List<Remark> {
   var remarks = List<Remark>(), sources = Sources.new(), waiting = Map<Size, Waiting>()
   for at, split in splits {
-    if waiting.is_empty() and split is :shown(_) { continue }
+    // A remark that quotes a row makes a prefix of the row that it's about.
+    unexplained = if split is :shown(prefix) { printed[at][..prefix.size] } else { printed[at] }
+    columns = find_row_starts(tidy(unexplained))
+    if waiting.is_empty() and columns.is_empty() { continue }
     line = tidy(printed[at])
-    prefixes = if waiting.is_empty() { [] } else { [no_prefix] + sources.prefixes_of(line) }
-    for prefix in prefixes {
+    for prefix in [no_prefix] + sources.prefixes_of(line) {
       edit row = waiting.get(prefix.source) else continue
       text = line[prefix.size..].trim_start()
       if text == "*" { row.is_after_mark = true }
@@ -26,8 +28,7 @@ pub fn find_remarks(printed: [[u8]], splits: [Split]) -> List<Remark> {
       _ = waiting.swap_remove(prefix.source)
     }
 
-    if split is :shown(_) { continue }
-    for column in find_row_starts(line) {
+    for column in columns {
       waiting[sources.add(line[..column]).source] = Waiting { at, column }
     }
   }

@@ -1,7 +1,7 @@
 // Finds a remark after a row's correct preview, where the next offset shows the end of the data. It
 // can then be cut off, so that the row is read just as it would be without it.
 import ./groups { Cut, Stretch }
-import ./lines { Offset, blanks, hex_digits, leading_offset, letters_and_digits }
+import ./lines { Offset, blanks, leading_offset, letters_and_digits }
 import ./offsets { Base, distance }
 import ./preview { ByteOrder, Cell, Frame, Style, ends_in_zeros, in_address_order, styles }
 
@@ -56,7 +56,7 @@ pub fn end_before_remark(stretch: Stretch, from: Offset, next: Next) -> Size? {
 
 fn end_of_preview(stretch: Stretch, from: Offset, next: Next) -> Size? {
   steps = Base.all.filter_map(base => distance(from, next.offset, base)).filter(step => step > 0)
-  var is_longest = true
+  var is_longest = true  // Whether the next offset fits no longer row.
   for cut in reverse stretch.cuts {
     sizes = next.row_sizes(steps, cut.cell_count, stretch.shape.size)
     least = sizes.min() else continue
@@ -66,7 +66,7 @@ fn end_of_preview(stretch: Stretch, from: Offset, next: Next) -> Size? {
     shown =
       sizes.filter_map(size => if has_room { preview_size(stretch, cut, size) } else { none }).max()
     if cut.rest_visible == 0 or shown == stretch.rest(cut).size { return none }
-    if shown is some(size) and size > 0 and not spells_itself(stretch, cut, size) {
+    if shown is some(size) and size > 0 and not spells_itself(stretch, cut, size, is_longest) {
       return cut.rest_start + size
     }
 
@@ -80,10 +80,11 @@ fn end_of_preview(stretch: Stretch, from: Offset, next: Next) -> Size? {
   none
 }
 
-// In the midst of a row, "33 33" is followed by its own preview, and then by more digits.
-fn spells_itself(stretch: Stretch, cut: Cut, preview_size: Size) -> Bool {
+// In the midst of a row, "33 33" is followed by its own preview. More threes give that away, and so
+// does a longer row that the next offset fits.
+fn spells_itself(stretch: Stretch, cut: Cut, preview_size: Size, is_longest: Bool) -> Bool {
   not cut.is_set_apart()
-    and stretch.rest(cut)[preview_size..].trim_start().skip(0, hex_digits) > 0
+    and (not is_longest or stretch.rest(cut)[preview_size..].trim_start().starts_with("3"))
     and stretch.cells[..cut.cell_count].all(cell => cell is some('3'))
 }
 

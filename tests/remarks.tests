@@ -35,6 +35,7 @@ table Remark | text: Str {
   sentence   | "(this is where the length goes wrong, I think, since it should be 12)"
   label      | "bad length:"
   numbers    | "12 3456 or so"
+  row        | "<-- should be 0010: 61 62  ab"
 }
 
 // What a row holds. Its preview may look like the groups of the dump, or like shorter ones.
@@ -95,6 +96,12 @@ test "a row keeps its prefix if other text, or a remark on every row, stands bef
   [found] = read_all(rows.map(row => "spi: {row}").join("\n")).dumps else panic("there's one")
   expect found.dump.runs == [run(0x10, "12 ab")] and found.prefix == "spi:".bytes
   expect found.dump.mismatches.map(mismatch => mismatch.line) == [1, 3]
+}
+
+test "a row of threes can have a remark that starts with a digit" {
+  for dump in both_calls("2000 33333333 3333 {each("bad length", "12 or so")}\n2004 30 0") {
+    expect dump.runs == [run(0x2000, "33330")] and dump.mismatches.size == 1
+  }
 }
 
 test "neither groups that spell those before them nor a wrong preview of spaces are a remark" {

@@ -1,11 +1,8 @@
 # Notes
 
-## Open questions about the spec
-- Rule 11 can't hold for a table whose first column keeps in step with the rest of its rows, such as `od -An -tx4` of 0, 3, 6 and so on. It's also a good dump with offsets, and is accepted as one, so README.md gives it as a limit. Should offsets that are printed just like the groups be assumed unless a preview shows them? That would refuse more good dumps.
-
 ## Rules that must always hold
-1. An undamaged dump gives me back its bytes, at their addresses, or tells me what was assumed.
-2. Preview text is never read as data once the columns are established, however much it looks like hexadecimal, even on a damaged row.
+1. An undamaged dump gives me back its bytes, at their addresses, or tells me what was assumed. Within the limits that README.md gives, neither call accepts it with wrong or partial bytes, even if its bytes count up or are a table of numbers.
+2. Preview text is never read as data once the columns are established, however much it looks like hexadecimal, even on a damaged row. Nor does a remark turn a correct preview into data where the next offset shows the row's end.
 3. A repeat mark fills exactly up to the next offset.
 4. No byte is made up. Every address that the dump spans is either in a run or in a gap, and never in both.
 5. I'm told of each line whose preview disagrees with its data.
@@ -14,8 +11,6 @@
 8. Nothing is dropped as padding but zeros in a last group, where a closing offset or a whole framed preview shows it.
 9. No line gives bytes to two dumps. Each dump of a log has the runs, gaps and doubts that `read` gives for its own lines and the other text among them, once its prefixes are removed.
 10. No part of a prefix ends up in my bytes or addresses, and a preview that looks like a row is never read as one.
-11. Within the limits that README.md gives, an undamaged dump is never accepted with wrong or partial bytes, by either call, even if its bytes count up or are a table of numbers.
-12. A remark never turns a correct preview into data where the next offset shows the row's end.
 
 ## Other rules
 - A text has one layout, which most of its rows share. If each of those could be the short last row of a stretch, the longest row sets the width. A row that's laid out differently is read by its preview if it can be, and is reported otherwise.
@@ -24,6 +19,7 @@
 - The step from a short row to the next row is no evidence that offsets are decimal or octal. A row is short if a sound one is longer, or if the blanks before its preview have room for the bytes up to the next offset in hexadecimal.
 - That a `*` stands for whole rows can show that offsets are hexadecimal or octal. If it's all that points to decimal, decimal is assumed.
 - If nothing shows the byte order, the one that the digits are printed in is assumed. That's right for `xxd`, and wrong for a bare `hexdump` or `od -x` on most machines.
+- A table whose first column keeps in step is read as having offsets, unless a hint says that it has none.
 - A word on its own that's printed just like the groups above it could be a closing offset or a short last row, so it's no evidence that there are offsets. It can still tip the choice, which is then marked as assumed.
 - A dump with no offsets starts at address 0. A `*` or other text between its rows, even a comment, is unread, and the rows after that follow on directly.
 - With no offsets, these are unread too: a row of placeholders such as `-- --` or `xx xx`; a line with more than half a row of digits behind a label such as `data:`; a short row that stands apart from the rest, unless its preview agrees; and any row of an odd size but a short last one, if there are at least twice as many full rows. Otherwise rows can be of any size.

@@ -1,6 +1,7 @@
 // Undamaged dumps, as various tools print them. Most end in a preview that looks like data.
+import codec
 import hexdump { read }
-import ./helpers { is_only }
+import ./helpers { both_calls, is_only }
 
 const message = "Hello, world!\n\u{0}\u{1}ab cd 12"
 
@@ -91,6 +92,18 @@ test "gdb, with demangled C++ symbols" {
     """)
 
   expect is_only(dump, 0x4050, "Hello, world! ab")
+}
+
+test "WinDbg, with a backtick in each address" {
+  text = """
+    00007ff6`00001000  4d 5a 90 00 03 00 00 00-04 00 00 00 ff ff 00 00  MZ..............
+    00007ff6`00001010  b8 00 00 00                                      ....
+    """
+
+  bytes = codec.from_hex("4d5a90000300000004000000ffff0000b8000000") else panic("not hex")
+  for dump in both_calls(text) {
+    expect is_only(dump, 0x7ff6_0000_1000, bytes) and dump.bytes() == bytes
+  }
 }
 
 test "a dump that starts partway along a row" {

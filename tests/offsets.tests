@@ -26,6 +26,20 @@ test "a lost row doesn't turn hexadecimal into octal" {
   expect read(rows_at(["0000000", "0000020", "0000030"])).gaps == [Gap { start: 16, end: 32 }]
 }
 
+test "given its base, a bare hexdump has a gap where it lost its middle row" {
+  text = """
+    0000000 6854 2065 7571 6369 206b 7262 776f 206e
+    0000020 6568 6c20 7a61
+    0000026
+    """
+
+  for dump in both_calls(text, Hints { byte_order: :little, offset_base: :hexadecimal }) {
+    expect dump.runs == [run(0, "The quick brown "), run(0x20, "he laz")]
+    expect dump.gaps == [Gap { start: 0x10, end: 0x20 }] and dump.bytes() fails :gap(_)
+    expect dump.mismatches == [] and dump.unread_lines == []
+  }
+}
+
 test "octal from a tool other than od takes four rows to be sure of" {
   expect read(rows_at(["0000", "0020", "0040"])).layout.offset_base == :assumed(:octal)
   expect read(rows_at(["0000", "0020", "0040", "0060"])).layout.offset_base == :inferred(:octal)

@@ -1,6 +1,6 @@
 // With no closing offset, a preview that has both ends of its frame shows a last group's padding.
 import hexdump { Mismatch, read }
-import ./helpers { is_only, run }
+import ./helpers { both_calls, is_only, run }
 import ./printer { Chunk, Format, Preview, bytes_of, paste, preview_of }
 
 test "a first group that starts with a space isn't taken for an offset" {
@@ -14,6 +14,23 @@ test "a first group that starts with a space isn't taken for an offset" {
 test "a lone row is found, and keeps the zeros that its preview shows" {
   expect read(" 6568 6c6c 006f                           >hello<").bytes() == "hello".bytes
   expect read(" 6568 6c6c 006f                           >hello.<").bytes() == "hello\u{0}".bytes
+}
+
+test "a last zero after spaces is padding, even if the frame has a blank for it" {
+  text = """
+    00000000: 6162 6364 6566 6768  |abcdefgh|
+    00000008: 6578 2020 2020 2000  |ex      |
+    """
+
+  bytes = "abcdefghex     ".bytes
+  for dump in both_calls(text) { expect is_only(dump, 0, bytes) and dump.bytes() == bytes }
+}
+
+test "square brackets are a whole frame, which shows padding" {
+  for dump in both_calls("0000: 6568 6c6c  [hell]\n0004: 006f       [o]") {
+    expect is_only(dump, 0, "hello") and dump.bytes() == "hello".bytes
+    expect dump.layout.byte_order == :inferred(:little)
+  }
 }
 
 const first_row = "0000000 6568 6c6c 206f 6f77 6c72 2c64 7420 6968  >hello world, thi<\n"

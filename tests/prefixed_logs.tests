@@ -194,3 +194,36 @@ test "a first row of spaces doesn't go by the prefix that a damaged row seems to
   [found] = read_all(rows.map(row => "rx {row}").join("\n")).dumps else panic("there's one")
   expect found.first_line == 1 and found.dump.runs[0] == run(0, "    ")
 }
+
+test "a byte order mark is no part of a prefix, and CR LF is no part of a preview" {
+  text = "\u{feff}rx 0000: 63 61 66 e9  |café|\r\nrx 0004: 21           |!|\r\n"
+  expect listing(text) == ["1-2 636166e921"] and prefixes(text) == ["rx"]
+  expect read_all(text).leftovers == []
+}
+
+test "two sources each judge a shared message, among rulers, a remark and a leftover" {
+  text = """
+    10:00:00 rx:       00 01 02 03
+    10:00:00 rx: 0000: 70 69 6e 67  |ping|  <-- here
+    10:00:01 tx: 0000: 70 6f 6e 67  |pong|
+    10:00:01 retrying after 10 20 40 seconds
+    10:00:02 rx:       00 01 02 03
+    10:00:02 rx: 0004: 20 32        | 2|
+    10:00:03 tx: 0008: 21           |!|
+    10:00:04 code: 48 89 e5 41
+    """
+
+  all = read_all(text)
+  expect all.dumps.map(found => (found.first_line, found.last_line)) == [(2, 6), (3, 7)]
+  expect prefixes(text) == ["10:00:00 rx:", "10:00:01 tx:"] and all.leftovers == [8]
+
+  rx = all.dumps[0].dump
+  expect rx.runs == [run(0, "ping 2")] and rx.gaps == []
+  expect rx.mismatches == [Mismatch { line: 2, address: 0 }] and rx.bytes() fails :mismatch(_)
+  expect rx.unread_lines == [] and rx.ignored_lines == [4, 5]
+
+  tx = all.dumps[1].dump
+  expect tx.runs == [run(0, "pong"), run(8, "!")] and tx.gaps == [Gap { start: 4, end: 8 }]
+  expect tx.mismatches == [] and tx.bytes() fails :unread_line(4)
+  expect tx.unread_lines == [4] and tx.ignored_lines == [5]
+}

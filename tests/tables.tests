@@ -1,6 +1,23 @@
 // Tables of numbers, whose columns can keep in step as offsets do.
 import hexdump { Hints, read, read_all }
+import ./helpers { both_calls, is_only }
 import ./printer { Format, Table, paste }
+
+test "a first column that keeps in step is offsets, unless a hint says that there are none" {
+  text = " 00000000 00000003 00000006 00000009\n 0000000c 0000000f 00000012 00000015"
+  has_offsets: Bool? = each(none, some(false))
+  numbers: List<u32> = if has_offsets is none {
+    [3, 6, 9, 15, 18, 21]
+  } else {
+    [0, 3, 6, 9, 12, 15, 18, 21]
+  }
+
+  bytes = numbers.flat_map(number => number.le_bytes().list())
+  for dump in both_calls(text, Hints { byte_order: :little, has_offsets }) {
+    expect dump.layout.has_offsets.value() == (has_offsets else true)
+    expect is_only(dump, 0, bytes) and dump.bytes() == bytes
+  }
+}
 
 // Whether a row's first number is above the one before by the size of the other groups, in some
 // base. README.md says that this can't be told from a dump with offsets.

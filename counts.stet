@@ -1,11 +1,12 @@
 // Finds numbers that count up from 0 in one line, and tells captions from the other parts of a row.
 import ./entries { starts_with_name }
-import ./groups { GroupShape }
+import ./groups { GroupShape, agrees_as_data }
 import ./leftovers { has_data, joins_numbers }
 import ./lines { Span, blanks, hex_digits, leading_offset, letters_and_digits }
 import ./preview { styles }
 import ./remains { count_strays, is_mistyped_offset }
-import ./starts { agrees_as_data, earliest_preview, find_starts, is_unlike_number, offset_start }
+import ./signs { is_unlike_number }
+import ./starts { earliest_preview, find_starts, offset_start }
 
 const min_numbers = 4
 pub const dividers = ascii_set(" \t|-")
@@ -110,7 +111,8 @@ fn Count.starts_as_ruler(self, line: [u8]) -> Bool {
 
 fn Count.could_be_in_preview(self, line: [u8]) -> Bool {
   earliest_preview(line) <= @start
-    or find_starts(line).any(start => start.item is :row(_, signs) and signs.has_agreeing_preview)
+    or find_starts(line)
+      .any(start => start.item is :row(_, signs) and signs.agreement == :shows_start)
 }
 
 // A word such as "face" passes here, since only the lines around it can show that it's an offset.

@@ -189,6 +189,9 @@ fn Stretch.agrees_at(self, cut: Cut, skipped: Size, skipped_spaces: Size) -> Boo
     and could_show(@cells[skipped..cut.cell_count], @shape.size, @rest(cut))
 }
 
+// Whether a text is groups and their preview, with no offset before them.
+pub fn agrees_as_data(text: [u8]) -> Bool { Stretch.read(text)?.agreeing_cut() is not none }
+
 // How well a line agrees with its preview.
 pub data Fit { needs_padding: Bool = true, keeps_margins: Bool = false }
 

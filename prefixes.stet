@@ -5,8 +5,9 @@ import ./groups { GroupShape }
 import ./lines { Offset, around, is_like_time, leading_offset, position_of, tidy }
 import ./offsets { Base, distance }
 import ./remains { could_begin_offset }
+import ./signs { Agreement, Signs, WholeLine }
 import ./sources { Pattern, Prefix, Sources, no_prefix }
-import ./starts { Item, Signs, WholeLine, find_starts }
+import ./starts { Item, find_starts }
 
 pub type Split =
   // The line's preview, or the offsets around it, show that a row, mark or offset starts there.
@@ -129,26 +130,44 @@ data Chain {
   last_offset: Offset,
   // Whether a mark follows the last row.
   is_repeated: Bool = false,
-  agreeing_previews: Int,
-  fitting_previews: Int,
-  rows_that_need_no_offset: Int,
-  // Whether each row's preview fits or is blank.
-  all_fit: Bool,
+  // How many of its rows have each case of Agreement.
+  agreements: [Int; Agreement.all.size] = [0; Agreement.all.size],
   // Whether its lines are rows of one dump as they stand, with no prefix.
   has_whole_lines: Bool,
   steps: Int = 0,
 }
 
-// A preview that could show its offset as a byte counts too, once the offsets keep in step, unless
-// that goes for every line.
+fn Chain.new(offset: Offset, signs: Signs) -> Chain {
+  var chain = Chain {
+    first: signs,
+    last: signs,
+    last_offset: offset,
+    has_whole_lines: signs.whole_line is not none,
+  }
+
+  chain.add_row(offset, signs)
+  chain
+}
+
+fn Chain.add_row(edit self, offset: Offset, signs: Signs) {
+  from offset, signs
+
+  (@last, @last_offset, @is_repeated) = (signs, offset, false)
+  @agreements[Int(signs.agreement)] += 1
+}
+
+fn Chain.count(self, agreement: Agreement) -> Int { @agreements[Int(agreement)] }
+
+// How many previews speak for the chain. Those that agree without showing the start count too, once
+// the offsets keep in step, unless another is missing or wrong, or no line needs its offset.
 fn Chain.previews(self) -> Int {
-  is_borne_out = @steps > 0 and @all_fit and @rows_that_need_no_offset <= @steps
-  if is_borne_out { @fitting_previews } else { @agreeing_previews }
+  is_borne_out =
+    @steps > 0 and @count(:missing_or_wrong) == 0 and @count(:needs_no_offset) <= @steps
+  doubtful = if is_borne_out { @count(:needs_no_offset) + @count(:leaves_doubt) } else { 0 }
+  @count(:shows_start) + doubtful
 }
 
 fn Chain.checks_passed(self) -> Int { @previews() + @steps }
-
-fn fits(signs: Signs) -> Bool { signs.has_fitting_preview or signs.is_blank }
 
 // Returns false if the item doesn't carry on from the chain.
 fn Chain.extend(edit self, item: Item) -> Bool {
@@ -164,11 +183,7 @@ fn Chain.extend(edit self, item: Item) -> Bool {
     :row(offset, signs) => {
       if not @leads_to(offset, 0) { return false }
       if not could_follow(@last.whole_line, signs.whole_line) { @has_whole_lines = false }
-      (@last, @last_offset, @is_repeated) = (signs, offset, false)
-      @agreeing_previews += Int(signs.has_agreeing_preview)
-      @fitting_previews += Int(signs.has_fitting_preview)
-      @rows_that_need_no_offset += Int(signs.agrees_with_no_offset)
-      if not fits(signs) { @all_fit = false }
+      @add_row(offset, signs)
       @steps += 1
     }
   }
@@ -179,7 +194,7 @@ fn Chain.extend(edit self, item: Item) -> Bool {
 fn Chain.leads_to(self, offset: Offset, max_padding: Int) -> Bool {
   offset.is_printed_like(@last_offset) and Base.all.any(base => {
     step = distance(@last_offset, offset, base) else return false
-    step > 0 and @last.sizes.any(size => {
+    step > 0 and [@last.size, @last.size_if_all_data].any(size => {
       if @is_repeated { step % size == 0 } else { size - max_padding <= step <= size }
     })
   })
@@ -224,13 +239,10 @@ fn Evidence.add_line(edit self, line: [u8], tidied: [u8], count: Count?) -> List
       readings.push(Reading { column: start.column, prefix_size, chain: id })
     }
 
-    if start.item is :row(_, signs) and signs.needs_majority and not could_be_ruler {
+    if start.item is :row(_, signs) and signs.needs_majority() and not could_be_ruler {
       is_in_step = chain is some(id) and @chains[id].steps > 0
-      @leads.get_or_insert(start.column, 0) += if is_in_step or signs.has_agreeing_preview {
-        1
-      } else {
-        -1
-      }
+      passes = is_in_step or signs.agreement == :shows_start
+      @leads.get_or_insert(start.column, 0) += if passes { 1 } else { -1 }
     }
   }
 
@@ -249,25 +261,16 @@ fn Evidence.link(edit self, take pattern: List<u8>, item: Item, is_tentative: Bo
   }
 
   :row(offset, signs) = item else return none
-  if signs.could_be_preview or not (fits(signs) or steps_could_show(signs)) { return none }
+  if signs.could_be_preview { return none }
+  if signs.agreement == :missing_or_wrong and not steps_could_show(signs) { return none }
 
   edit by_pattern = if is_tentative { @tentative } else { @latest }
   by_pattern[pattern] = @chains.size
-  @chains.push(Chain {
-    first: signs,
-    last: signs,
-    last_offset: offset,
-    agreeing_previews: Int(signs.has_agreeing_preview),
-    fitting_previews: Int(signs.has_fitting_preview),
-    rows_that_need_no_offset: Int(signs.agrees_with_no_offset),
-    all_fit: fits(signs),
-    has_whole_lines: signs.whole_line is not none,
-  })
-
+  @chains.push(Chain.new(offset, signs))
   @chains.size - 1
 }
 
-fn steps_could_show(signs: Signs) -> Bool { signs.is_substantial and not signs.is_likely_data }
+fn steps_could_show(signs: Signs) -> Bool { signs.is_substantial and not signs.is_likely_data() }
 
 // Takes the reading that passes the most checks, or the leftmost of those.
 fn Evidence.best(self, readings: [Reading]) -> Reading? {
@@ -292,7 +295,7 @@ fn Evidence.split(self, line: [u8], readings: [Reading], edit sources: Sources) 
   chain = @chains[best.chain]
   is_sure = best.column == 0
     or chain.previews() > 0
-    or (chain.first.is_plain and not chain.first.is_like_group)
+    or (chain.first.is_plain and chain.first.as_group is none)
 
   as_good = readings.count(other => @chains[other.chain].steps >= chain.steps)
   if is_sure or as_good == 1 { :shown(sources.add(line[..best.prefix_size])) } else { :unclear }
@@ -330,14 +333,14 @@ fn Evidence.shows(self, reading: Reading) -> Bool {
   chain = @chains[reading.chain]
 
   // Any column of a table of numbers may keep in step.
-  if chain.has_whole_lines and chain.agreeing_previews == 0 { return false }
+  if chain.has_whole_lines and chain.count(:shows_start) == 0 { return false }
   if chain.previews() > 0 and chain.steps > 0 { return true }
 
   // A few of the groups in a long dump will keep in step, or fit a preview that was cut short.
-  if chain.first.needs_majority and @leads.get(reading.column) is some(lead) and lead < 0 {
+  if chain.first.needs_majority() and @leads.get(reading.column) is some(lead) and lead < 0 {
     return false
   }
 
   if chain.steps > 0 { return steps_could_show(chain.first) }
-  chain.agreeing_previews > 0 and chain.first.is_plain and not chain.first.is_likely_data
+  chain.count(:shows_start) > 0 and chain.first.is_plain and not chain.first.is_likely_data()
 }

@@ -1,3 +1,5 @@
+import ./signs { Agreement }
+
 // The offsets of the rows that could start in a line, of those whose signs pass a test.
 fn offsets_in(line: Str, passes: fn(Signs) -> Bool) -> Text {
   find_starts(line)
@@ -36,4 +38,20 @@ test "a row could be the preview of the groups before it, even damaged ones" {
   expect offsets_in("rx {groups}  00: 41 A", signs => signs.could_be_preview).ends_with("00")
   id = "550e8400-e29b-41d4-a716-446655440000 4bf92f3577b34da6a3ce929d0e0e4736"
   expect offsets_in("{id} 00: 41 A", signs => signs.could_be_preview) == ""
+}
+
+// What the preview says of the first row that could start in a line.
+fn first_agreement(line: Str) -> Agreement? {
+  :row(_, signs) = (try find_starts(line).first()).item else return none
+  signs.agreement
+}
+
+test first_agreement {
+  "rx 0010: 68 69  hi"    => :shows_start
+  "rx 20 68 69  hi"       => :needs_no_offset
+  "rx 2020 68 69  hi"     => :leaves_doubt
+  "port 0: 20  68 69  hi" => :leaves_doubt
+  "rx 0010: 20 20"        => :invisible
+  "rx 0010: 68 69"        => :missing_or_wrong
+  "rx 0010: 68 69  ho"    => :missing_or_wrong
 }

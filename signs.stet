@@ -1,5 +1,5 @@
-// Says what one line shows, for and against a row that may start in it. prefixes.stet weighs
-// those signs across lines.
+// Says what one line shows, for and against a row that may start in it. chains.stet weighs those
+// signs across lines.
 import ./groups { Cut, GroupShape, Stretch, agrees_as_data }
 import ./lines { Offset, blanks }
 

@@ -1,7 +1,8 @@
 // One dump of a log, as a text of its own: its lines without their prefixes, and the other text
 // among them.
 import ./context { Suspicion, suspicion_of }
-import ./hexdump { Draft, Hints }
+import ./drafts { Draft }
+import ./layout { Hints }
 import ./messages { carries_on_across, is_message }
 import ./rulers { Cleared, clear_and_survey }
 import ./survey { Survey }

@@ -6,54 +6,31 @@
 pub module
 
 import system
-import ./columns { Columns }
-import ./context { Suspicion, find_indents, mark_doubtful_lines, mark_suspects }
-import ./entries { Entry, classify, steps_between }
+import ./drafts { Draft, place }
 import ./excerpts { Excerpt, Omitted, Verdicts }
 import ./finding
 import ./image { any_gap_has, any_run_has, any_run_says, are_apart, gaps_between, total_size }
+import ./layout
 import ./lines { tidy_lines }
 import ./log { LogLines }
-import ./messages { carries_on_across, find_messages }
-import ./notation { Notation, find_notation, is_fairly_marked }
-import ./offsets { Step, find_base }
+import ./mismatches { find_mismatches }
+import ./notation { Notation }
+import ./offsets { Step }
 import ./preview
-import ./rows { Outline, Row, any_row_says, expanded_size, lay_out, outline }
+import ./rows { Outline, Row, any_row_says, expanded_size, lay_out }
 import ./rulers { Cleared, clear_and_survey }
-import ./salvage { salvage_rows }
 import ./survey { Survey }
 
+pub type Hints = layout.Hints
+pub type Layout = layout.Layout
+pub type Finding<T: Plain> = finding.Finding<T>
+pub type Base = offsets.Base
+pub type ByteOrder = preview.ByteOrder
 pub type Address = image.Address
 pub type Run = image.Run
 pub type Gap = image.Gap
 pub type Conflict = image.Conflict
-pub type Base = offsets.Base
-pub type ByteOrder = preview.ByteOrder
-pub type Finding<T: Plain> = finding.Finding<T>
-
-// How a dump was printed. Sizes are in bytes.
-pub data Layout {
-  has_offsets: Finding<Bool>,
-  // This is none if there are no offsets, and then the addresses start at 0.
-  offset_base: Finding<Base>?,
-  group_size: Size,
-  row_size: Size,
-  has_preview: Finding<Bool>,
-  // This is none if each group is a single byte.
-  byte_order: Finding<ByteOrder>?,
-}
-
-// What the caller knows about the layout. Whatever is left out is inferred.
-pub data Hints {
-  has_offsets: Bool? = none,
-  offset_base: Base? = none,
-  has_preview: Bool? = none,
-  byte_order: ByteOrder? = none,
-}
-
-// A line whose preview disagrees with its data, or has a remark after it. The runs have what the
-// data says.
-pub data Mismatch { line: Int, address: Address }
+pub type Mismatch = mismatches.Mismatch
 
 // What was recovered from a text. Its lines are numbered from 1.
 pub type Dump {
@@ -246,100 +223,6 @@ fn locate(take dump: Dump, excerpt: Excerpt, omitted: Omitted, take prefix: List
   FoundDump { dump, first_line: excerpt.first_line(), last_line: excerpt.last_line(), prefix }
 }
 
-// A dump whose rows have been read and placed, but whose repeats haven't been expanded.
-internal data Draft { placed: Outline, notation: Notation, layout: Layout, steps: List<Step> }
-
-// Returns none if the lines have no row. `rulers` has the numbers of those that were made blank,
-// and `known_messages` those of messages whose timestamps were removed.
-internal fn Draft.of(
-  lines: [List<u8>],
-  found: Survey,
-  hints: Hints,
-  suspicions: Map<Int, Suspicion> = Map(),
-  rulers: [Int] = [],
-  known_messages: Set<Int> = Set(),
-) -> Draft? {
-  from lines, found
-
-  var entries = classify(lines, found)
-  mark_suspects(edit entries, suspicions, found.columns.row_size, rulers)
-  mark_doubtful_lines(edit entries, lines, found, rulers)
-
-  // The rows have to be placed, as if the messages were ignored, to show which of them can be.
-  messages = find_messages(entries, lines, found, known_messages)
-  if not messages.is_empty() {
-    var lenient = copy entries
-    for at in messages { lenient[at].kind = :other_text }
-    if Draft.of_entries(lenient, lines, found, hints) is some(trial) {
-      harmless = messages.filter(at => carries_on_across(trial.placed.rows, entries[at].line))
-      if harmless.size == messages.size { return trial }
-      for at in harmless { entries[at].kind = :other_text }
-    }
-  }
-
-  Draft.of_entries(entries, lines, found, hints)
-}
-
-fn Draft.of_entries(
-  take entries: List<Entry>,
-  lines: [List<u8>],
-  found: Survey,
-  hints: Hints,
-) -> Draft? {
-  from entries, lines, found
-
-  group_size = found.columns.group.size
-  find_indents(edit entries, lines, found.columns.group)
-  first = try entries.first_where(entry => entry.kind is :row(_, _))
-  steps = steps_between(entries, found.columns)
-  base = first.offset().map(offset => find_base(offset, steps, hints.offset_base))
-  var (placed, notation) =
-    place(entries, base?.value() else :hexadecimal, found.columns, hints.byte_order)
-  mismatches = find_mismatches(placed.rows, notation, found.columns.has_preview, Set())
-  if found.columns.has_preview and not mismatches.is_empty() {
-    mismatched_lines = Set.of(mismatches.map(mismatch => mismatch.line))
-    salvage_rows(edit entries, mismatched_lines, lines, found.columns, placed, notation)
-    (placed, notation) = place(entries, placed.base, found.columns, hints.byte_order)
-  }
-
-  if placed.rows.is_empty() { return none }
-  layout = Layout {
-    has_offsets: found.has_offsets,
-    offset_base: base,
-    group_size,
-    row_size: found.columns.row_size,
-    has_preview: found.has_preview,
-    byte_order: if group_size > 1 { notation.order } else { none },
-  }
-
-  Draft { placed, notation, layout, steps }
-}
-
-// How many bytes count against max_bytes.
-fn Draft.size(self) -> i128 {
-  claim result == expanded_size(@placed.rows, @notation.order.value())
-
-  @placed.rows.sum(row => row.size(@notation.order.value()) + row.repeat_size())
-}
-
-// Gives the rows their addresses, and finds how to read them.
-fn place(
-  entries: [Entry],
-  base: Base,
-  columns: Columns,
-  given_order: ByteOrder?,
-) -> (Outline, Notation) {
-  spec unpadded = outline(entries, base, columns)
-
-  claim is_fairly_marked(result.1.order, unpadded.rows, given_order)
-  claim result.0.is_padded_from(unpadded, result.1.order.value(), result.1.style)
-
-  var placed = outline(entries, base, columns)
-  notation = find_notation(placed.rows, given_order)
-  placed.pad_by_preview(notation.order.value(), notation.style)
-  (placed, notation)
-}
-
 // Overlooks a base that would only move the whole dump, and an order in which no group would
 // differ.
 fn first_guess(layout: Layout, rows: [Row], steps: [Step]) -> Doubt? {
@@ -422,20 +305,6 @@ fn recover(
     ignored_lines: placed.ignored_lines,
     guess: first_guess(layout, placed.rows, steps),
   }
-}
-
-fn find_mismatches(
-  rows: [Row],
-  notation: Notation,
-  has_preview: Bool,
-  remarks: Set<Int>,
-) -> List<Mismatch> {
-  rows.filter_map(row => {
-    is_checked = has_preview or not row.preview.is_empty()
-    passes = not is_checked or notation.style.agrees(row.cells(notation.order.value()), row.preview)
-    if passes and not remarks.has(row.line) { return none }
-    Mismatch { line: row.line, address: row.address }
-  })
 }
 
 // Each row that disagrees with its preview or had a remark is listed, and no other.

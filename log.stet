@@ -1,6 +1,7 @@
 // Picks out the lines of each dump in a log, so that each can be read as a text of its own.
+import ./drafts { Draft }
 import ./excerpts { Excerpt, Verdicts, between, is_among }
-import ./hexdump { Draft, Hints }
+import ./layout { Hints }
 import ./leftovers { has_data }
 import ./lines { split_lines, tidy }
 import ./log_remarks { find_remarks }

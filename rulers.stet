@@ -3,7 +3,7 @@
 import ./counts { Count, count_of_ruler, dividers }
 import ./excerpts { between }
 import ./groups { GroupShape }
-import ./hexdump { Hints }
+import ./layout { Hints }
 import ./lines { Offset, around, find_words, leading_offset }
 import ./offsets { Base }
 import ./survey { Survey, survey_with_remarks }

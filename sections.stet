@@ -1,5 +1,6 @@
 // Cuts the lines of one source where one dump ends and another starts.
-import ./hexdump { Draft, Hints }
+import ./drafts { Draft }
+import ./layout { Hints }
 import ./lines { Offset }
 import ./roles { Line }
 import ./rulers { clear_and_survey }

@@ -1,10 +1,10 @@
 // Revises what each line was taken for, by where it stands among the rows.
 import ./columns { Columns }
 import ./entries { Entry, is_convincing, kind_of, starts_with_name }
-import ./excerpts { between }
 import ./groups { GroupShape }
 import ./lines { Offset, blanks, hex_digits }
 import ./offsets { Base, distance }
+import ./sorted { between }
 import ./survey { Survey }
 
 pub fn mark_doubtful_lines(

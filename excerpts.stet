@@ -5,6 +5,7 @@ import ./drafts { Draft }
 import ./layout { Hints }
 import ./messages { carries_on_across, is_message }
 import ./rulers { Cleared, clear_and_survey }
+import ./sorted { between, is_among }
 import ./survey { Survey }
 
 // Takes the place of a line that mustn't vote on the layout or give bytes, whatever it looks like.
@@ -148,14 +149,4 @@ pub fn Verdicts.judge(edit self, number: Int, text: [u8], layout: Survey) {
 pub fn Verdicts.on(self, number: Int) -> Suspicion {
   if is_among(@unread, number) or is_among(@unread_at_gap, number) { return :anywhere }
   if @remains.has(number) { :beside_rows } else { :nowhere }
-}
-
-pub fn is_among(sorted: [Int], number: Int) -> Bool {
-  not between(sorted, number - 1, number + 1).is_empty()
-}
-
-// The numbers in a sorted list that lie between two others.
-pub fn between(numbers: [Int], above: Int, below: Int) -> [Int] {
-  later = numbers[numbers.partition_point(number => number <= above)..]
-  later[..later.partition_point(number => number < below)]
 }

@@ -177,7 +177,8 @@ pub fn Stretch.agrees_without_first_group(self) -> Bool {
       and 0 < last.cell_count - first.cell_count == last.space_count - first.space_count)
 }
 
-// The same for one cut, leaving out so many cells at the start, of which so many are spaces.
+// Whether the text after a cut is a preview of the cells before it, but for the first `skipped` of
+// them, of which `skipped_spaces` are spaces.
 fn Stretch.agrees_at(self, cut: Cut, skipped: Size, skipped_spaces: Size) -> Bool {
   least = min(3 - @shape.size, 0)  // A framed preview may show just one byte of the last group.
 

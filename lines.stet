@@ -7,6 +7,8 @@ const no_break_space = '\u{a0}'
 const byte_order_mark = "\u{feff}"
 
 pub const blanks = ascii_set(" \t")
+pub const decimal_digits = ascii_set("0123456789")
+pub const letters = ascii_set_where(c => c is 'a'..='z' | 'A'..='Z')
 pub const hex_digits = ascii_set("0123456789abcdefABCDEF")
 pub const letters_and_digits = ascii_set_where(c => c is '0'..='9' | 'a'..='z' | 'A'..='Z')
 

@@ -1,6 +1,6 @@
 // Picks out the lines of each dump in a log, so that each can be read as a text of its own.
 import ./drafts { Draft }
-import ./excerpts { Excerpt, Verdicts, between, is_among }
+import ./excerpts { Excerpt, Verdicts }
 import ./layout { Hints }
 import ./leftovers { has_data }
 import ./lines { split_lines, tidy }
@@ -10,6 +10,7 @@ import ./messages { is_message }
 import ./prefixes { Split, find_prefixes }
 import ./roles { Line }
 import ./sections { find_sections }
+import ./sorted { between, is_among }
 import ./sources { no_prefix, skip_blanks }
 import ./survey { Survey }
 

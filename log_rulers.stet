@@ -4,7 +4,7 @@
 import ./groups { Stretch }
 import ./lines { blanks, letters_and_digits, position_of }
 import ./roles { Line, assign_roles }
-import ./rulers { Candidate, find_candidates }
+import ./rulers { PossibleRuler, find_possible_rulers }
 
 // A line that's a ruler, unless a dump has it as a row.
 pub data Ruler {
@@ -24,7 +24,7 @@ pub fn assign_roles_without_rulers(
   printed: [[u8]],
   given_offsets: Bool?,
 ) -> List<Ruler> {
-  candidates = sources.map(lines => find_candidates(lines.map(line => line.text[..])))
+  candidates = sources.map(lines => find_possible_rulers(lines.map(line => line.text[..])))
   for source, edit lines in sources {
     for candidate in candidates[source] { lines[candidate.at].text = [] }
     assign_roles(edit lines, given_offsets)
@@ -44,7 +44,7 @@ pub fn assign_roles_without_rulers(
 // Also returns the positions, by source, of the lines that mustn't stay blank.
 fn weigh(
   sources: [List<Line>],
-  candidates: [List<Candidate>],
+  candidates: [List<PossibleRuler>],
   printed: [[u8]],
 ) -> (List<Ruler>, Map<Size, List<Size>>) {
   var rulers = List<Ruler>(), doubted = Map<Size, List<Size>>()
@@ -114,7 +114,7 @@ fn Spot.of(number: Int, own: Landmarks, whole_log: Landmarks) -> Spot {
   }
 }
 
-fn Spot.allows_step(self, candidate: Candidate) -> Bool {
+fn Spot.allows_step(self, candidate: PossibleRuler) -> Bool {
   if candidate.step == 1 { return true }
   is_beside_row = @neighbors.any(line => line.role is :numbered_row | :bare_row)
   (candidate.is_common() and not is_beside_row) or @rows.any(row => {
@@ -128,7 +128,7 @@ fn Spot.allows_step(self, candidate: Candidate) -> Bool {
 fn Spot.numbered_line(
   self,
   line: Line,
-  candidate: Candidate,
+  candidate: PossibleRuler,
   printed: [[u8]],
   profiles: Map<Int, Profile>,
 ) -> Int? {

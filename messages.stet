@@ -1,9 +1,9 @@
 // Tells a log's ordinary messages, whose timestamps can make them look like damaged rows.
 import ./entries { Entry, is_convincing }
 import ./leftovers { has_data }
-import ./lines { is_like_time }
+import ./lines { decimal_digits, is_like_time, letters }
 import ./rows { Row }
-import ./sources { digits, letters, names_in_dates }
+import ./sources { names_in_dates }
 import ./survey { Survey }
 
 pub fn is_message(line: [u8]) -> Bool { starts_with_timestamp(line) and not has_data(line) }
@@ -32,16 +32,16 @@ fn starts_like_any(text: [u8], forms: [Str]) -> Bool {
 
 // They're counted from 1970, or from boot with three decimal places or more.
 fn starts_with_seconds(text: [u8]) -> Bool {
-  end = text.skip(0, digits)
+  end = text.skip(0, decimal_digits)
   (is_like_time(text[..end]) and text[0] != '0')
-    or (end > 0 and text.get(end) == '.' and text.skip(end + 1, digits) > end + 3)
+    or (end > 0 and text.get(end) == '.' and text.skip(end + 1, decimal_digits) > end + 3)
 }
 
 // The numbers and names of a date may come first, in any order.
 fn starts_with_time_of_day(text: [u8]) -> Bool {
   var at: Size = 0
   while not starts_like_any(text[at..], times_of_day) {
-    end = max(text.skip(at, digits), text.skip(at, letters))
+    end = max(text.skip(at, decimal_digits), text.skip(at, letters))
     field = text[at..end]
     if not (field.first() is some('0'..='9') or names_in_dates.has(field.lower_ascii())) {
       return false

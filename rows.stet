@@ -342,7 +342,8 @@ fn Outline.add_repeat(edit self, before: Entry, marks: Int, after: Entry) -> Boo
 
 // The claims above are written in these terms.
 
-// The row's cells in address order. Only zeros that are past the end offset are left out.
+// The row's cells in address order. Nothing is left out but zeros that are padding, which either
+// the end offset or the last row's preview has shown.
 pub spec fn Row.content(self, order: ByteOrder) -> [Cell] {
   claim 0 < result.size <= @printed.size
 

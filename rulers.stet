@@ -1,15 +1,15 @@
 // Picks out the rulers that number a dump's columns. A row can look just like one, so that takes
 // the lines around it.
 import ./counts { Count, count_of_ruler, dividers }
-import ./excerpts { between }
 import ./groups { GroupShape }
 import ./layout { Hints }
 import ./lines { Offset, around, find_words, leading_offset }
 import ./offsets { Base }
+import ./sorted { between }
 import ./survey { Survey, survey_with_remarks }
 
 // A line that's a ruler, unless the layout of its dump says otherwise. `at` is its position.
-pub data Candidate {
+pub data PossibleRuler {
   at: Size,
   // The column of its first number.
   start: Size,
@@ -20,7 +20,7 @@ pub data Candidate {
 }
 
 // The lines are those of one source, without their prefixes.
-pub fn find_candidates(lines: [[u8]]) -> List<Candidate> {
+pub fn find_possible_rulers(lines: [[u8]]) -> List<PossibleRuler> {
   var counts = Map<Size, Count>()
   for at, line in lines {
     if count_of_ruler(line) is some(count) and not is_among_like_rows(lines, at, count) {
@@ -35,7 +35,7 @@ pub fn find_candidates(lines: [[u8]]) -> List<Candidate> {
     if offset_of_row(line) is some(offset) and not counts.has(at) { offsets.push((at, offset)) }
   }
 
-  var candidates = List<Candidate>()
+  var candidates = List<PossibleRuler>()
   for at, count in counts {
     line = lines[at]
     below = offsets.partition_point(((position, _)) => position < at)
@@ -49,7 +49,7 @@ pub fn find_candidates(lines: [[u8]]) -> List<Candidate> {
     }
 
     if has_offset { continue }
-    candidates.push(Candidate {
+    candidates.push(PossibleRuler {
       at,
       start: count.start,
       step: count.step,
@@ -104,15 +104,15 @@ fn is_usual(offset: Offset, neighbors: [Offset]) -> Bool {
 }
 
 // A row's only group may be a short one.
-pub fn Candidate.could_number(self, group_size: Size, group_count: Size) -> Bool {
+pub fn PossibleRuler.could_number(self, group_size: Size, group_count: Size) -> Bool {
   @step == 1 or @step == group_size or (group_count == 1 and group_size < @step and @is_common())
 }
 
 // Whether it counts by a size of group that tools commonly print.
-pub fn Candidate.is_common(self) -> Bool { @step is 1 | 2 | 4 | 8 }
+pub fn PossibleRuler.is_common(self) -> Bool { @step is 1 | 2 | 4 | 8 }
 
 // The layout is that of the other lines, if they have a row.
-fn Candidate.is_ruler_of(self, layout: Survey?) -> Bool {
+fn PossibleRuler.is_ruler_of(self, layout: Survey?) -> Bool {
   if @could_be_key { return layout?.has_offsets.value() == true }
   found = layout else return not @could_be_row
   columns = found.columns
@@ -127,7 +127,7 @@ pub data Cleared { layout: Survey? = none, rulers: List<Int> = [], remarks: Set<
 
 // Makes each ruler a blank line, cuts off each remark, and surveys what's left.
 pub fn clear_and_survey(edit lines: List<List<u8>>, hints: Hints) -> Cleared {
-  candidates = find_candidates(lines.map(line => line[..]))
+  candidates = find_possible_rulers(lines.map(line => line[..]))
   texts = candidates.map(candidate => replace(edit lines[candidate.at], []))
   var (layout, remarks) = survey_with_remarks(lines, hints.has_offsets, hints.has_preview)
   var rulers = List<Int>()

@@ -1,8 +1,6 @@
 // Says which prefixes are from one source, and finds those of known sources in other lines.
-import ./lines { blanks }
+import ./lines { blanks, decimal_digits, letters }
 
-pub const digits = ascii_set("0123456789")
-pub const letters = ascii_set_where(c => c is 'a'..='z' | 'A'..='Z')
 const no_break_space = "\u{a0}"
 
 pub const names_in_dates: Set<List<u8>> = Set.of(
@@ -30,7 +28,7 @@ pub data Pattern {
 pub fn Pattern.of(text: [u8]) -> Pattern {
   var pattern = Pattern {}, at = skip_blanks(text, 0)
   while at < text.size {
-    end = max(text.skip(at, digits), max(text.skip(at, letters), at + 1))
+    end = max(text.skip(at, decimal_digits), max(text.skip(at, letters), at + 1))
     if text[at].is_digit() {
       pattern.add(any_number, end)
     } else if text[at].is_letter() and names_in_dates.has(text[at..end].lower_ascii()) {

@@ -239,7 +239,7 @@ pub fn leaves_room_for_preview(stretch: Stretch, cut: Cut) -> Bool {
 }
 
 // A way that a row can be laid out.
-data Candidate {
+data RowShape {
   has_offset_prefix: Bool,
   has_offset_suffix: Bool,
   group: GroupShape,
@@ -247,10 +247,10 @@ data Candidate {
   row_size: Size,
 }
 
-fn Candidate.data_end(self) -> Size { @slots[@slots.size - 1].end }
+fn RowShape.data_end(self) -> Size { @slots[@slots.size - 1].end }
 
 // Whether a row that's laid out this way could be a short row of the other layout.
-fn Candidate.is_start_of(self, other: Candidate) -> Bool {
+fn RowShape.is_start_of(self, other: RowShape) -> Bool {
   if @row_size >= other.row_size or @slots.size > other.slots.size { return false }
   for i, slot in @slots {
     if not stands_in(slot, other.slots[i]) { return false }
@@ -280,7 +280,7 @@ data Tally {
 // What the lines say, when they're all read with an offset or all without one.
 data Poll {
   given_preview: Bool?,
-  tallies: Map<Candidate, Tally> = Map(),
+  tallies: Map<RowShape, Tally> = Map(),
   remarks: List<Remark> = [],
   rows: Int = 0,
   rows_that_agree: Int = 0,
@@ -310,7 +310,7 @@ fn Poll.add(
 
   cut = vote.cut
   slots = stretch.groups[..cut.group_count]
-  candidate = Candidate {
+  shape = RowShape {
     has_offset_prefix: offset?.has_prefix == true,
     has_offset_suffix: offset?.has_suffix == true,
     group: stretch.shape,
@@ -319,7 +319,7 @@ fn Poll.add(
   }
 
   digit_count = offset?.digits.size else 0
-  edit tally = @tallies.get_or_insert(candidate, Tally { min_offset_digits: digit_count })
+  edit tally = @tallies.get_or_insert(shape, Tally { min_offset_digits: digit_count })
   tally.rows += 1
   if is_full { tally.has_full_row = true }
   tally.min_offset_digits = min(tally.min_offset_digits, digit_count)
@@ -360,8 +360,8 @@ fn Poll.rests_on_one_step(self) -> Bool {
 fn Poll.preview_finding(self, row_size: Size) -> Finding<Bool> {
   if @given_preview is some(given) { return :given(given) }
   var in_favor = 0, against = 0
-  for candidate, tally in @tallies {
-    weight = min(candidate.row_size, row_size)
+  for shape, tally in @tallies {
+    weight = min(shape.row_size, row_size)
     in_favor += (if tally.has_agreeing_row { row_size } else { weight }) * tally.with_preview
     against += weight * tally.without_preview
   }

@@ -2,7 +2,7 @@
 // make a chain, and a line goes with the chain that passes the most checks.
 import ./counts { Count, find_count }
 import ./lines { Offset, is_like_time, position_of, tidy }
-import ./offsets { Base, distance }
+import ./offsets { Base, distance, step_fits }
 import ./signs { Agreement, Signs, WholeLine }
 import ./sources { Pattern }
 import ./starts { Item, find_starts }
@@ -102,12 +102,14 @@ fn Chain.extend(edit self, item: Item) -> Bool {
   true
 }
 
-fn Chain.leads_to(self, offset: Offset, max_padding: Int) -> Bool {
+// Any number in a log could be taken for the next offset, so it has to be printed like the last. It
+// isn't known yet whether the rows have previews, so either of a row's sizes will do.
+fn Chain.leads_to(self, offset: Offset, max_padding: Size) -> Bool {
   offset.is_printed_like(@last_offset) and Base.all.any(base => {
     step = distance(@last_offset, offset, base) else return false
-    step > 0 and [@last.size, @last.size_if_all_data].any(size => {
-      if @is_repeated { step % size == 0 } else { size - max_padding <= step <= size }
-    })
+    [@last.size, @last.size_if_all_data].any(
+      size => step_fits(step, size, @is_repeated, max_padding)
+    )
   })
 }
 
@@ -118,8 +120,7 @@ fn could_follow(above: WholeLine?, below: WholeLine?) -> Bool {
   (top.is_like_group and bottom.is_like_group)
     or (not is_like_time(top.first_word.digits) and Base.all.any(base => {
       distance(top.first_word, bottom.first_word, base) is some(step)
-        and step > 0
-        and step % top.size == 0
+        and step_fits(step, top.size, is_repeated: true)
     }))
 }
 

@@ -153,13 +153,14 @@ pub fn Stretch.last_cut(self) -> Cut { @cuts[@cuts.size - 1] }
 // How many of the groups are of the full size, and have nothing but digits.
 pub fn Stretch.full_groups(self) -> Size { @cells.count(cell => cell is not none) / @shape.size }
 
-// Whether the line has nothing but groups.
+// Whether nothing follows the groups, though some of those may be stand-ins such as "??".
 pub fn Stretch.fills_line(self) -> Bool { @last_cut().rest_visible == 0 }
 
+// Whether the line has nothing but groups of digits.
+pub fn Stretch.is_all_data(self) -> Bool { @fills_line() and not @cells.has(none) }
+
 // Whether the line has nothing but groups and any preview of them.
-pub fn Stretch.is_good_row(self) -> Bool {
-  (@fills_line() and not @cells.has(none)) or @agreeing_cut() is not none
-}
+pub fn Stretch.is_good_row(self) -> Bool { @is_all_data() or @agreeing_cut() is not none }
 
 // Whether the text after a cut plainly isn't more groups.
 pub fn Stretch.stands_out(self, cut: Cut) -> Bool {

@@ -13,6 +13,26 @@ pub fn distance(from: Offset, to: Offset, base: Base) -> i128? {
   i128(try to.value(base.radix)) - i128(try from.value(base.radix))
 }
 
+// The distance in each base that both offsets can be read in.
+pub fn distances(from: Offset, to: Offset) -> List<i128> {
+  Base.all.filter_map(base => distance(from, to, base))
+}
+
+// Whether the step from a row's offset to the next one fits the row. After a mark it's some whole
+// rows, and otherwise it's one row, less any padding. The callers differ in what they know: which
+// offset is the next, which bases it could be in, and how much of the row could be padding.
+pub fn step_fits(
+  step: i128,
+  row_size: Size,
+  is_repeated: Bool = false,
+  max_padding: Size = 0,
+) -> Bool {
+  require row_size > 0
+
+  step > 0
+    and if is_repeated { step % row_size == 0 } else { row_size - max_padding <= step <= row_size }
+}
+
 // A stretch of the dump from a row's offset to the next offset.
 pub data Step {
   from: Offset,
@@ -39,13 +59,14 @@ const wrong_digits = -3
 // How well a step fits a base. One that skips bytes says nothing, since rows can be missing.
 fn Step.score(self, base: Base, for_whole_rows: Int) -> Int {
   size = distance(@from, @to, base) else return wrong_digits
-  if @is_repeated {
-    if size <= @row_size { return overlap }
-    return if size % @row_size == 0 { for_whole_rows } else { 0 }
+
+  // A mark that stands for no more rows is no evidence for a base, though it fits.
+  if @is_repeated and size == @row_size { return overlap }
+  if step_fits(size, @row_size, @is_repeated, @max_padding) {
+    return if @is_repeated { for_whole_rows } else { exact }
   }
 
-  if size > @row_size { return 0 }
-  if size >= @row_size - @max_padding { exact } else { overlap }
+  if size > @row_size { 0 } else { overlap }
 }
 
 // A short row may have a gap after it, which would close in a smaller base.

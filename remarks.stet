@@ -2,13 +2,14 @@
 // can then be cut off, so that the row is read just as it would be without it.
 import ./groups { Cut, Stretch }
 import ./lines { Offset, blanks, leading_offset, letters_and_digits }
-import ./offsets { Base, distance }
+import ./offsets { distances, step_fits }
 import ./preview { ByteOrder, Cell, Frame, Style, ends_in_zeros, in_address_order, styles }
 
 // The line at this position has a remark after its first `row_end` bytes.
 pub data Remark { at: Size, row_end: Size }
 
-// The offset that follows a row.
+// The offset that follows a row. Other text or a mark may come between them, since a remark also
+// takes a correct preview to show it.
 pub data Next { offset: Offset, is_closing: Bool, is_after_mark: Bool }
 
 // Returns none if the line is other text to a row with this offset.
@@ -40,12 +41,14 @@ pub fn find_next(later: [List<u8>], above: Offset) -> Next? {
 fn Next.row_sizes(self, steps: [i128], cell_count: Size, group_size: Size) -> List<Size> {
   require cell_count > 0
 
-  if @is_after_mark {
-    return if steps.any(step => step % cell_count == 0) { [cell_count] } else { [] }
-  }
-
+  // Any of the last group could be padding here, since preview_size goes on to check for zeros.
   max_padding = if @is_closing { group_size - 1 } else { 0 }
-  steps.filter(step => cell_count - max_padding <= step <= cell_count).map(step => Size(step))
+  fitting = steps.filter(step => step_fits(step, cell_count, @is_after_mark, max_padding))
+  if @is_after_mark and not fitting.is_empty() {
+    [cell_count]
+  } else {
+    fitting.map(step => Size(step))
+  }
 }
 
 // Returns the column of the body at which the preview ends, if a remark follows it.
@@ -55,7 +58,7 @@ pub fn end_before_remark(stretch: Stretch, from: Offset, next: Next) -> Size? {
 }
 
 fn end_of_preview(stretch: Stretch, from: Offset, next: Next) -> Size? {
-  steps = Base.all.filter_map(base => distance(from, next.offset, base)).filter(step => step > 0)
+  steps = distances(from, next.offset)
   var is_longest = true  // Whether the next offset fits no longer row.
   for cut in reverse stretch.cuts {
     sizes = next.row_sizes(steps, cut.cell_count, stretch.shape.size)

@@ -150,12 +150,8 @@ fn could_be_bare(text: [u8]) -> Bool {
   groups = stretch.full_groups()
   groups >= 4
     or (groups >= 2 and leaves_room_for_preview(stretch, stretch.last_cut()))
-    or (stretch.fills_line() and not stretch.cells.has(none))
+    or stretch.is_all_data()
     or (groups > 0 and stretch.agreeing_cut() is not none)
-}
-
-fn is_all_data(text: [u8]) -> Bool {
-  Stretch.read(text) is some(stretch) and stretch.fills_line() and not stretch.cells.has(none)
 }
 
 fn leading_groups(text: [u8]) -> Size { Stretch.read(text)?.full_groups() else 0 }
@@ -200,7 +196,7 @@ fn find_block(lines: [Line], start: Size, expects_offsets: Bool, given_offsets: 
       and (expects_offsets
         or is_borne_out
         or found.columns.has_preview
-        or voters.all(voter => voter == "*".bytes or is_all_data(voter)))
+        or voters.all(voter => voter == "*".bytes or Stretch.read(voter)?.is_all_data() == true))
     :given(value) => value
   })
 

@@ -4,7 +4,7 @@ import ./counts { Count, count_of_ruler, dividers }
 import ./groups { GroupShape }
 import ./layout { Hints }
 import ./lines { Offset, around, find_words, leading_offset }
-import ./offsets { Base }
+import ./offsets { Base, step_fits }
 import ./sorted { between }
 import ./survey { Survey, survey_with_remarks }
 
@@ -81,7 +81,8 @@ fn offset_of_row(line: [u8]) -> Offset? {
 }
 
 // Whether the next offset shows that a line such as "00 01 02 03 04" is a row at offset 0.
-fn bears_out_row(next: Offset, row_size: Int, has_mark: Bool) -> Bool {
+fn bears_out_row(next: Offset, row_size: Size, has_mark: Bool) -> Bool {
+  // The row's own offset is a bare "0" or "00", which the next may have outgrown.
   if next.has_prefix or next.has_suffix or (next.digits.size > 2 and next.digits[0] == '0') {
     return false
   }
@@ -89,10 +90,9 @@ fn bears_out_row(next: Offset, row_size: Int, has_mark: Bool) -> Bool {
   // Many offsets are multiples of 3 or 7, but few rows are of such a size. A ruler may stand before
   // the mark.
   is_repeated = has_mark and row_size % 2 == 0
-  Base.all.any(base => {
-    end = i128(next.value(base.radix) else return false)
-    end == row_size or (is_repeated and end > 0 and end % row_size == 0)
-  })
+  Base.all.any(
+    base => next.value(base.radix) is some(step) and step_fits(step, row_size, is_repeated)
+  )
 }
 
 // A word such as "face" is an offset, unless those around it are printed differently.

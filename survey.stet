@@ -3,7 +3,7 @@ import ./columns { Columns, stands_in }
 import ./finding { Finding }
 import ./groups { Cut, Fit, GroupShape, Stretch }
 import ./lines { Offset, Span, leading_offset }
-import ./offsets { Base, distance }
+import ./offsets { distances, step_fits }
 import ./remarks { Remark, end_before_remark, find_next }
 
 // How a dump prints its offsets.
@@ -73,7 +73,7 @@ fn poll_with_offsets(lines: [List<u8>], given_preview: Bool?) -> Poll {
     }
 
     vote = verdict else continue
-    is_in_step = steps.has(vote.cut.cell_count)
+    is_in_step = steps.fit(vote.cut)
     is_before_end = leading_offset(next_line)?.end == next_line.size
     is_full = next_line == "*" or (is_in_step and not is_before_end)
     poll.add(offset, stretch, vote, is_in_step, is_full)
@@ -82,7 +82,7 @@ fn poll_with_offsets(lines: [List<u8>], given_preview: Bool?) -> Poll {
     }
 
     if could_be_a_byte(offset, stretch) { poll.rows_led_by_a_byte += 1 }
-    if steps.any(step => step <= 0) { poll.is_rising = false }
+    if steps.sizes.any(step => step <= 0) { poll.is_rising = false }
     if not (line[0] == '0' or body.starts_with("  ")) { poll.looks_like_offsets = false }
   }
 
@@ -90,9 +90,9 @@ fn poll_with_offsets(lines: [List<u8>], given_preview: Bool?) -> Poll {
 }
 
 // It can't if it's sound and in step as it is, or if the next line's offset fits none of its cuts.
-fn could_have_remark(stretch: Stretch, steps: [i128], vote: Vote?) -> Bool {
-  if vote is some(whole) and whole.is_sound() and steps.has(whole.cut.cell_count) { return false }
-  steps.is_empty() or stretch.cuts.any(cut => steps.has(cut.cell_count))
+fn could_have_remark(stretch: Stretch, steps: Steps, vote: Vote?) -> Bool {
+  if vote is some(whole) and whole.is_sound() and steps.fit(whole.cut) { return false }
+  steps.sizes.is_empty() or stretch.cuts.any(cut => steps.fit(cut))
 }
 
 // In "48 65 6c", nothing sets the 48 apart as an offset.
@@ -109,7 +109,7 @@ fn poll_without_offsets(lines: [List<u8>], given_preview: Bool?) -> Poll {
   var poll = Poll { given_preview }
   for line in lines {
     stretch = Stretch.read(line) else continue
-    vote = judge(stretch, [], given_preview) else continue
+    vote = judge(stretch, Steps {}, given_preview) else continue
 
     // With no offset to mark it as a row, a line has to be all data or agree with its preview.
     is_all_data = vote.cut.rest_visible == 0 and not stretch.cells.has(none)
@@ -167,17 +167,34 @@ fn compare_margins(numbered: Poll, bare: Poll) -> Finding<Bool>? {
 
 fn Poll.last_fit(self) -> Fit? { (try Stretch.read(@last_agreeing_body)).fit() }
 
-// The sizes that a row could have, given the offset on the next line and any base.
-fn steps_to_next(offset: Offset, line: [u8], group_size: Size) -> List<i128> {
-  next = leading_offset(line) else return []
+// The steps from a row to the offset on the very next line, one for each base. A step may be all
+// that shows where the data stops, so one across a mark or other text is too weak to count.
+data Steps {
+  sizes: List<i128> = [],
+  // The size of the row's groups, if that offset is on its own and so may follow padding.
+  padded_group: Size? = none,
+}
+
+fn steps_to_next(offset: Offset, line: [u8], group_size: Size) -> Steps {
+  next = leading_offset(line) else return Steps {}
 
   // Offsets don't get shorter, but a last group does.
-  if next.digits.size < offset.digits.size { return [] }
-  steps = Base.all.filter_map(base => distance(offset, next, base))
-  if next.end < line.size { return steps }
+  if next.digits.size < offset.digits.size { return Steps {} }
+  Steps {
+    sizes: distances(offset, next),
+    padded_group: if next.end == line.size { group_size } else { none },
+  }
+}
 
-  // The last group before an end offset may be padded.
-  steps + steps.map(step => (step + group_size - 1) / group_size * group_size)
+// Whether the row could stop at this cut. A short last group hasn't been padded.
+fn Steps.fit(self, cut: Cut) -> Bool {
+  max_padding = if @padded_group is some(size) and cut.cell_count % size == 0 {
+    size - 1
+  } else {
+    0
+  }
+
+  @sizes.any(step => step_fits(step, cut.cell_count, max_padding: max_padding))
 }
 
 // Where one line's data stops, going by that line and the next offset.
@@ -191,7 +208,7 @@ data Vote {
 // Whether nothing in the line is left unexplained.
 fn Vote.is_sound(self) -> Bool { @preview_agrees or @cut.rest_visible == 0 }
 
-fn judge(stretch: Stretch, steps: [i128], given_preview: Bool?) -> Vote? {
+fn judge(stretch: Stretch, steps: Steps, given_preview: Bool?) -> Vote? {
   if stretch.cells.all(cell => cell is none) { return none }
   whole = stretch.last_cut()
   if given_preview == false and stretch.fills_line() { return Vote { cut: whole } }
@@ -201,8 +218,8 @@ fn judge(stretch: Stretch, steps: [i128], given_preview: Bool?) -> Vote? {
   // from the groups, the offsets are heard first.
   if agreeing is some(cut) and stretch.stands_out(cut) { return Vote { cut, preview_agrees: true } }
 
-  is_whole_in_step = stretch.fills_line() and steps.has(whole.cell_count)
-  if agreeing is some(cut) and steps.has(cut.cell_count) {
+  is_whole_in_step = stretch.fills_line() and steps.fit(whole)
+  if agreeing is some(cut) and steps.fit(cut) {
     // Both readings can be in step, each in its own base.
     return Vote { cut, preview_agrees: true, is_doubtful: is_whole_in_step }
   }
@@ -211,7 +228,7 @@ fn judge(stretch: Stretch, steps: [i128], given_preview: Bool?) -> Vote? {
   if agreeing is some(cut) { return Vote { cut, preview_agrees: true, is_doubtful: true } }
 
   stepped = stretch.cuts.last_where(cut => {
-    steps.has(cut.cell_count) and (cut == whole or leaves_room_for_preview(stretch, cut))
+    steps.fit(cut) and (cut == whole or leaves_room_for_preview(stretch, cut))
   })
 
   if stepped is some(cut) { return Vote { cut } }

@@ -85,7 +85,10 @@ fn sort_by_source(printed: [[u8]], hints: Hints) -> List<List<Line>> {
   remarks = if hints.has_preview == false { [] } else { find_remarks(printed, splits) }
   if remarks.is_empty() { return to_sources(printed, printed, splits, source_count) }
   var cleared = copy printed
-  for remark in remarks { cleared[remark.at] = printed[remark.at][..remark.row_end] }
+  for remark in remarks {
+    cleared[remark.line - 1] = printed[remark.line - 1][..remark.row_end]
+  }
+
   (new_splits, new_count) = find_prefixes(cleared)
   to_sources(printed, cleared, new_splits, new_count)
 }

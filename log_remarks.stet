@@ -41,7 +41,7 @@ fn Waiting.remark(self, printed: [u8], below: [u8]) -> Remark? {
   offset = try leading_offset(row[@column..])
   stretch = try Stretch.read(row[@column + offset.end..])
   end = try end_before_remark(stretch, offset, try Next.of(below, offset, @is_after_mark))
-  Remark { at: @at, row_end: position_of(printed, @column + offset.end + end) }
+  Remark { line: @at + 1, row_end: position_of(printed, @column + offset.end + end) }
 }
 
 // Only the first few groups can be of a prefix, so a long line doesn't take quadratic time.
@@ -50,7 +50,9 @@ const max_groups = 8
 const offset_ends = ascii_set("0123456789abcdefABCDEF:|-")
 const plain_data = ascii_set("0123456789abcdefABCDEF ")
 
-// The columns of the offsets whose groups may have a preview and a remark after them.
+// The columns of the offsets whose groups may have a preview and a remark after them. find_starts
+// won't do here, since it passes over groups that have more than a preview after them, and those
+// are just the rows that are wanted.
 fn find_row_starts(line: [u8]) -> List<Size> {
   if not has_group_after_number(line) or line.skip(0, plain_data) == line.size { return [] }
   var columns = List<Size>(), groups = List<Size>()

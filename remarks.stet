@@ -4,9 +4,42 @@ import ./groups { Cut, Stretch }
 import ./lines { Offset, blanks, leading_offset, letters_and_digits }
 import ./offsets { distances, step_fits }
 import ./preview { ByteOrder, Cell, Frame, Style, ends_in_zeros, in_address_order, styles }
+import ./votes { NumberedRow }
 
-// The line at this position has a remark after its first `row_end` bytes.
-pub data Remark { at: Size, row_end: Size }
+// A line has a remark after its first `row_end` bytes. Lines are numbered from 1.
+pub data Remark { line: Int, row_end: Size }
+
+// Reads the line at this position as it would be without its remark, and returns that too. To find
+// remarks in a pass of their own would mean reading every row's groups twice.
+pub fn read_without_remark(
+  lines: [List<u8>],
+  at: Size,
+  given_preview: Bool?,
+) -> (NumberedRow, Remark?)? {
+  later = lines[at + 1..]
+  row = try NumberedRow.read(lines[at], later, given_preview)
+  if given_preview == false { return (row, none) }
+  row_end = find_row_end(row, later) else return (row, none)
+  cleared =
+    NumberedRow.read(lines[at][..row_end], later, given_preview) else panic("the groups are left")
+
+  (cleared, Remark { line: at + 1, row_end })
+}
+
+// Returns none if the row has no remark.
+fn find_row_end(row: NumberedRow, later: [List<u8>]) -> Size? {
+  if not could_have_remark(row) { return none }
+  end = try end_before_remark(row.stretch, row.offset, try find_next(later, row.offset))
+
+  // The line may be a good row with no offset.
+  if Stretch.read(row.line)?.is_good_row() == true { none } else { row.offset.end + end }
+}
+
+// It can't if it's sound and in step as it is, or if the next line's offset fits none of its cuts.
+fn could_have_remark(row: NumberedRow) -> Bool {
+  if row.vote is some(vote) and vote.is_sound() and row.steps.fit(vote.cut) { return false }
+  row.steps.sizes.is_empty() or row.stretch.cuts.any(cut => row.steps.fit(cut))
+}
 
 // The offset that follows a row. Other text or a mark may come between them, since a remark also
 // takes a correct preview to show it.
@@ -25,7 +58,7 @@ pub fn Next.of(line: [u8], above: Offset, is_after_mark: Bool) -> Next? {
   }
 }
 
-pub fn find_next(later: [List<u8>], above: Offset) -> Next? {
+fn find_next(later: [List<u8>], above: Offset) -> Next? {
   from later
 
   is_after_mark = later.first_where(line => not line.is_empty()) is some(['*'])

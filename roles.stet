@@ -3,7 +3,8 @@ import ./groups { Stretch }
 import ./leftovers { has_data }
 import ./lines { Offset, blanks, is_like_time, leading_offset, tidy }
 import ./remains { is_heading, is_mistyped_offset, starts_like_row }
-import ./survey { leaves_room_for_preview, survey }
+import ./survey { survey }
+import ./votes { leaves_room_for_preview }
 
 pub type Role =
   | numbered_row

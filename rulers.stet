@@ -143,6 +143,6 @@ pub fn clear_and_survey(edit lines: List<List<u8>>, hints: Hints) -> Cleared {
     (layout, remarks) = survey_with_remarks(lines, hints.has_offsets, hints.has_preview)
   }
 
-  for remark in remarks { lines[remark.at].truncate(remark.row_end) }
-  Cleared { layout, rulers, remarks: Set.of(remarks.map(remark => remark.at + 1)) }
+  for remark in remarks { lines[remark.line - 1].truncate(remark.row_end) }
+  Cleared { layout, rulers, remarks: Set.of(remarks.map(remark => remark.line)) }
 }

@@ -1,10 +1,10 @@
 // Infers the columns of a dump. Each line that could be a row votes for the way that it's laid out.
 import ./columns { Columns, stands_in }
 import ./finding { Finding }
-import ./groups { Cut, Fit, GroupShape, Stretch }
+import ./groups { Fit, GroupShape, Stretch }
 import ./lines { Offset, Span, leading_offset }
-import ./offsets { distances, step_fits }
-import ./remarks { Remark, end_before_remark, find_next }
+import ./remarks { Remark, read_without_remark }
+import ./votes { NumberedRow, Steps, Vote, judge }
 
 // How a dump prints its offsets.
 pub data OffsetShape { has_prefix: Bool, has_suffix: Bool, min_digits: Size }
@@ -39,60 +39,46 @@ pub fn survey_with_remarks(
   given_preview: Bool?,
 ) -> (Survey?, List<Remark>) {
   // The first word of a line may be an offset or a group, so the lines are polled both ways.
-  numbered = poll_with_offsets(lines, given_preview)
-  bare = poll_without_offsets(lines, given_preview)
+  var numbered = Poll { given_preview }, bare = Poll { given_preview }, remarks = List<Remark>()
+  for at, line in lines {
+    bare.add_without_offset(line)
+    if read_without_remark(lines, at, given_preview) is some((row, remark)) {
+      numbered.add_with_offset(row)
+      if remark is some(found) { remarks.push(found) }
+    } else if is_lone_group(line) {
+      numbered.explained += line.size
+    }
+  }
+
   has_offsets: Finding<Bool> = match given_offsets {
     some(given) => :given(given)
     none => find_offsets(numbered, bare)
   }
 
   poll = if has_offsets.value() { numbered } else { bare }
-  (poll.result(has_offsets), poll.remarks)
+  (poll.result(has_offsets), remarks)
 }
 
-fn poll_with_offsets(lines: [List<u8>], given_preview: Bool?) -> Poll {
-  var poll = Poll { given_preview }
-  for i, line in lines {
-    offset = leading_offset(line) else continue
-    body = line[offset.end..]
+// A number on its own suits both readings, so it counts in one poll if it does in the other.
+fn is_lone_group(line: [u8]) -> Bool {
+  leading_offset(line)?.end == line.size and Stretch.read(line) is not none
+}
 
-    // A number on its own suits both readings, so it counts here if it does in the other poll.
-    if body.is_empty() and Stretch.read(line) is not none { poll.explained += line.size }
-    var stretch = Stretch.read(body) else continue
-    next_line: [u8] = lines[i + 1..].first_where(later => not later.is_empty()) else []
-    steps = steps_to_next(offset, next_line, stretch.shape.size)
-    var verdict = judge(stretch, steps, given_preview)
-    if could_have_remark(stretch, steps, verdict)
-        and given_preview != false
-        and find_next(lines[i + 1..], offset) is some(next)
-        and end_before_remark(stretch, offset, next) is some(end)
-        and Stretch.read(line)?.is_good_row() != true {
-      poll.remarks.push(Remark { at: i, row_end: offset.end + end })
-      stretch = Stretch.read(body[..end]) else panic("the groups are left")
-      verdict = judge(stretch, steps, given_preview)
-    }
+fn Poll.add_with_offset(edit self, row: NumberedRow) {
+  from row
 
-    vote = verdict else continue
-    is_in_step = steps.fit(vote.cut)
-    is_before_end = leading_offset(next_line)?.end == next_line.size
-    is_full = next_line == "*" or (is_in_step and not is_before_end)
-    poll.add(offset, stretch, vote, is_in_step, is_full)
-    if is_in_step and vote.is_sound() and GroupShape.of_digits(next_line) == stretch.shape {
-      poll.steps_to_a_group += 1
-    }
-
-    if could_be_a_byte(offset, stretch) { poll.rows_led_by_a_byte += 1 }
-    if steps.sizes.any(step => step <= 0) { poll.is_rising = false }
-    if not (line[0] == '0' or body.starts_with("  ")) { poll.looks_like_offsets = false }
+  NumberedRow { line, offset, stretch, next_line, steps, vote: some(vote) } = row else return
+  is_in_step = steps.fit(vote.cut)
+  is_before_end = leading_offset(next_line)?.end == next_line.size
+  is_full = next_line == "*" or (is_in_step and not is_before_end)
+  @add(offset, stretch, vote, is_in_step, is_full)
+  if is_in_step and vote.is_sound() and GroupShape.of_digits(next_line) == stretch.shape {
+    @steps_to_a_group += 1
   }
 
-  poll
-}
-
-// It can't if it's sound and in step as it is, or if the next line's offset fits none of its cuts.
-fn could_have_remark(stretch: Stretch, steps: Steps, vote: Vote?) -> Bool {
-  if vote is some(whole) and whole.is_sound() and steps.fit(whole.cut) { return false }
-  steps.sizes.is_empty() or stretch.cuts.any(cut => steps.fit(cut))
+  if could_be_a_byte(offset, stretch) { @rows_led_by_a_byte += 1 }
+  if steps.sizes.any(step => step <= 0) { @is_rising = false }
+  if not (line[0] == '0' or stretch.body.starts_with("  ")) { @looks_like_offsets = false }
 }
 
 // In "48 65 6c", nothing sets the 48 apart as an offset.
@@ -105,18 +91,15 @@ fn could_be_a_byte(offset: Offset, stretch: Stretch) -> Bool {
     and first.start <= gap_after_first
 }
 
-fn poll_without_offsets(lines: [List<u8>], given_preview: Bool?) -> Poll {
-  var poll = Poll { given_preview }
-  for line in lines {
-    stretch = Stretch.read(line) else continue
-    vote = judge(stretch, Steps {}, given_preview) else continue
+fn Poll.add_without_offset(edit self, line: [u8]) {
+  from line
 
-    // With no offset to mark it as a row, a line has to be all data or agree with its preview.
-    is_all_data = vote.cut.rest_visible == 0 and not stretch.cells.has(none)
-    if is_all_data or vote.preview_agrees { poll.add(none, stretch, vote) }
-  }
+  stretch = Stretch.read(line) else return
+  vote = judge(stretch, Steps {}, @given_preview) else return
 
-  poll
+  // With no offset to mark it as a row, a line has to be all data or agree with its preview.
+  is_all_data = vote.cut == stretch.last_cut() and stretch.is_all_data()
+  if is_all_data or vote.preview_agrees { @add(none, stretch, vote) }
 }
 
 // A word on its own that's printed as a group could be a closing offset or a short last row. The
@@ -167,94 +150,6 @@ fn compare_margins(numbered: Poll, bare: Poll) -> Finding<Bool>? {
 
 fn Poll.last_fit(self) -> Fit? { (try Stretch.read(@last_agreeing_body)).fit() }
 
-// The steps from a row to the offset on the very next line, one for each base. A step may be all
-// that shows where the data stops, so one across a mark or other text is too weak to count.
-data Steps {
-  sizes: List<i128> = [],
-  // The size of the row's groups, if that offset is on its own and so may follow padding.
-  padded_group: Size? = none,
-}
-
-fn steps_to_next(offset: Offset, line: [u8], group_size: Size) -> Steps {
-  next = leading_offset(line) else return Steps {}
-
-  // Offsets don't get shorter, but a last group does.
-  if next.digits.size < offset.digits.size { return Steps {} }
-  Steps {
-    sizes: distances(offset, next),
-    padded_group: if next.end == line.size { group_size } else { none },
-  }
-}
-
-// Whether the row could stop at this cut. A short last group hasn't been padded.
-fn Steps.fit(self, cut: Cut) -> Bool {
-  max_padding = if @padded_group is some(size) and cut.cell_count % size == 0 {
-    size - 1
-  } else {
-    0
-  }
-
-  @sizes.any(step => step_fits(step, cut.cell_count, max_padding: max_padding))
-}
-
-// Where one line's data stops, going by that line and the next offset.
-data Vote {
-  cut: Cut,
-  preview_agrees: Bool = false,
-  // Whether the line could also be read as all data.
-  is_doubtful: Bool = false,
-}
-
-// Whether nothing in the line is left unexplained.
-fn Vote.is_sound(self) -> Bool { @preview_agrees or @cut.rest_visible == 0 }
-
-fn judge(stretch: Stretch, steps: Steps, given_preview: Bool?) -> Vote? {
-  if stretch.cells.all(cell => cell is none) { return none }
-  whole = stretch.last_cut()
-  if given_preview == false and stretch.fills_line() { return Vote { cut: whole } }
-  agreeing = stretch.agreeing_cut()
-
-  // Data can pass for its own preview, as "33 33 33" does. So where nothing sets a preview apart
-  // from the groups, the offsets are heard first.
-  if agreeing is some(cut) and stretch.stands_out(cut) { return Vote { cut, preview_agrees: true } }
-
-  is_whole_in_step = stretch.fills_line() and steps.fit(whole)
-  if agreeing is some(cut) and steps.fit(cut) {
-    // Both readings can be in step, each in its own base.
-    return Vote { cut, preview_agrees: true, is_doubtful: is_whole_in_step }
-  }
-
-  if is_whole_in_step { return Vote { cut: whole } }
-  if agreeing is some(cut) { return Vote { cut, preview_agrees: true, is_doubtful: true } }
-
-  stepped = stretch.cuts.last_where(cut => {
-    steps.fit(cut) and (cut == whole or leaves_room_for_preview(stretch, cut))
-  })
-
-  if stepped is some(cut) { return Vote { cut } }
-  likeliest = stretch.likeliest_cut(stretch.cuts.size)
-  if not stretch.fills_line() {
-    // A sentence that happens to start like a row goes on for longer than a preview would.
-    return if leaves_room_for_preview(stretch, likeliest) { Vote { cut: likeliest } } else { none }
-  }
-
-  // Tools put a blank or two between blocks of groups, but a wider gap pads out a short row.
-  if stretch.cuts.first_where(cut => cut.extra_gap > 2) is some(cut) {
-    return Vote { cut, is_doubtful: true }
-  }
-
-  could_be_preview = likeliest.is_set_apart()
-    and likeliest.excess().abs() <= 1
-    and stretch.rest(likeliest).size <= likeliest.cell_count
-
-  if could_be_preview { Vote { cut: likeliest, is_doubtful: true } } else { Vote { cut: whole } }
-}
-
-// A preview has a character for each byte, and may have a frame and a space between its blocks.
-pub fn leaves_room_for_preview(stretch: Stretch, cut: Cut) -> Bool {
-  stretch.rest(cut).size <= cut.cell_count + 2 + (cut.cell_count - 1) / 8
-}
-
 // A way that a row can be laid out.
 data RowShape {
   has_offset_prefix: Bool,
@@ -298,7 +193,6 @@ data Tally {
 data Poll {
   given_preview: Bool?,
   tallies: Map<RowShape, Tally> = Map(),
-  remarks: List<Remark> = [],
   rows: Int = 0,
   rows_that_agree: Int = 0,
   last_agreeing_body: [u8] = [],

@@ -1,4 +1,5 @@
 // Reads and places a dump's rows, once its columns are known. `Draft.of` shows the stages in order.
+import ./cleared { Cleared }
 import ./columns { Columns }
 import ./context { Suspicion, find_indents, mark_doubtful_lines, mark_suspects }
 import ./entries { Entry, classify, steps_between }
@@ -15,18 +16,17 @@ import ./survey { Survey }
 // A dump whose rows have been read and placed, but whose repeats haven't been expanded.
 pub data Draft { placed: Outline, notation: Notation, layout: Layout, steps: List<Step> }
 
-// Returns none if the lines have no row. `rulers` has the numbers of those that were made blank,
-// and `known_messages` those of messages whose timestamps were removed.
+// Returns none if the lines have no row. `known_messages` has the numbers of messages whose
+// timestamps were removed.
 pub fn Draft.of(
-  lines: [List<u8>],
-  found: Survey,
+  cleared: Cleared,
   hints: Hints,
   suspicions: Map<Int, Suspicion> = Map(),
-  rulers: [Int] = [],
   known_messages: Set<Int> = Set(),
 ) -> Draft? {
-  from lines, found
+  from cleared
 
+  Cleared { lines, survey: found, rulers, .. } = cleared
   var entries = classify(lines, found)
   mark_suspects(edit entries, suspicions, found.columns.row_size, rulers)
   mark_doubtful_lines(edit entries, lines, found, rulers)

@@ -1,10 +1,10 @@
 // One dump of a log, as a text of its own: its lines without their prefixes, and the other text
 // among them.
+import ./cleared { Cleared }
 import ./context { Suspicion, suspicion_of }
 import ./drafts { Draft }
 import ./layout { Hints }
 import ./messages { carries_on_across, is_message }
-import ./rulers { Cleared, clear_and_survey }
 import ./sorted { between, is_among }
 import ./survey { Survey }
 
@@ -22,10 +22,8 @@ pub data Excerpt {
   barred: Map<Int, List<u8>> = Map(),
   // Those that are messages in the log, whatever text they have here.
   messages: Set<Int> = Set(),
-  // The survey sets these three. It makes the rulers blank, and cuts off the remarks.
-  layout: Survey? = none,
-  rulers: List<Int> = [],
-  remarks: Set<Int> = Set(),
+  // The survey moves the lines here.
+  cleared: Cleared? = none,
   // The log's lines that the excerpt leaves out or blank, but that its dump has to list.
   more_unread: List<Int> = [],
   more_ignored: List<Int> = [],
@@ -69,24 +67,24 @@ pub fn Excerpt.merge(self, lines: [Int], others: [Int]) -> List<Int> {
 }
 
 pub fn Excerpt.survey(edit self, hints: Hints) {
-  Cleared { layout, rulers, remarks } = clear_and_survey(edit @lines, hints)
-  (@layout, @rulers, @remarks) = (layout, rulers, remarks)
+  @cleared = Cleared.of(replace(edit @lines, []), hints)
 }
 
 // Has the dump list its own rulers, and those of other sources among its lines.
 pub fn Excerpt.list_rulers(edit self, in_log: [Int]) {
   others =
     between(in_log, @first_line(), @last_line()).filter(number => not is_among(@numbers, number))
-  if @rulers.is_empty() and others.is_empty() { return }
-  @more_ignored.append(@merge(@rulers, others))
+  rulers = @cleared?.rulers else return
+  if rulers.is_empty() and others.is_empty() { return }
+  @more_ignored.append(@merge(rulers, others))
   @more_ignored.sort()
 }
 
 pub fn Excerpt.draft(self, hints: Hints) -> Draft? {
-  layout = try @layout
+  cleared = try @cleared
   var suspicions = copy @suspicions
-  for line, text in @barred { suspicions[line] = suspicion_of(text, layout) }
-  Draft.of(@lines, layout, hints, suspicions, @rulers, @messages)
+  for line, text in @barred { suspicions[line] = suspicion_of(text, cleared.survey) }
+  Draft.of(cleared, hints, suspicions, @messages)
 }
 
 // The numbers of the log's lines that a dump has to list, besides those in its draft.

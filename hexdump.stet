@@ -6,6 +6,7 @@
 pub module
 
 import system
+import ./cleared { Cleared }
 import ./drafts { Draft, place }
 import ./excerpts { Excerpt, Omitted, Verdicts }
 import ./finding
@@ -18,7 +19,6 @@ import ./notation { Notation }
 import ./offsets { Step }
 import ./preview
 import ./rows { Outline, Row, any_row_says, expanded_size, lay_out }
-import ./rulers { Cleared, clear_and_survey }
 import ./survey { Survey }
 
 pub type Hints = layout.Hints
@@ -137,14 +137,11 @@ pub fn read(
       and layout.byte_order == if layout.group_size > 1 { some(notation.order) } else { none }
   }
 
-  var lines = tidy_lines(text)
-  Cleared { layout: some(found), rulers, remarks } =
-    clear_and_survey(edit lines, hints) else fail :no_dump
-
-  draft = Draft.of(lines, found, hints, rulers: rulers) else fail :no_dump
+  cleared = Cleared.of(tidy_lines(text), hints) else fail :no_dump
+  draft = Draft.of(cleared, hints) else fail :no_dump
   if draft.size() > max_bytes { fail :too_large(max_bytes) }
-  var dump = recover(draft.placed, draft.notation, draft.layout, draft.steps, remarks)
-  dump.ignored_lines = (dump.ignored_lines + rulers).sorted()
+  var dump = recover(draft.placed, draft.notation, draft.layout, draft.steps, cleared.remarks)
+  dump.ignored_lines = (dump.ignored_lines + cleared.rulers).sorted()
   dump
 }
 
@@ -198,7 +195,13 @@ pub fn read_all(
     if size > max_bytes { fail :too_large(max_bytes) }
     omitted = excerpt.omitted(draft)
     accounted_for.extend(excerpt.lines_heeded_by(draft) + omitted.unread)
-    dump = recover(draft.placed, draft.notation, draft.layout, draft.steps, excerpt.remarks)
+    dump = recover(
+      draft.placed,
+      draft.notation,
+      draft.layout,
+      draft.steps,
+      excerpt.cleared?.remarks else Set(),
+    )
     located = locate(dump, excerpt, omitted, log.prefix(site))
     prove dumps.sum(found => total_size(found.dump.runs)) + total_size(located.dump.runs) <= size
     dumps.push(located)

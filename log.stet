@@ -191,7 +191,7 @@ fn LogLines.own_lines(self, site: Site, hints: Hints) -> List<Int>? {
   lines = @sources[site.source]
   excerpt = @abridged(site, hints)
   var heeded = Set.of(excerpt.lines_heeded_by(try site.draft(excerpt, hints)))
-  for line in excerpt.rulers { _ = heeded.swap_remove(excerpt.number(line)) }
+  for line in (try excerpt.cleared).rulers { _ = heeded.swap_remove(excerpt.number(line)) }
   own = List
     .filled_by(site.end - site.start, i => site.start + i)
     .filter(at => lines[at].role.could_be_in_dump() and heeded.has(lines[at].number))
@@ -221,7 +221,7 @@ fn LogLines.with_verdicts(
 ) -> Excerpt {
   abridged = @abridged(site, hints)
   if abridged.strangers.is_empty() { return abridged }
-  layout = abridged.layout else return abridged
+  layout = abridged.cleared?.survey else return abridged
   edit verdicts = by_layout.get_or_insert(layout, Verdicts {})
   (first, last) = (abridged.first_line(), abridged.last_line())
   for number in between(@other_text, max(first, verdicts.last_judged), last) {

@@ -2,11 +2,10 @@
 // the lines around it.
 import ./counts { Count, count_of_ruler, dividers }
 import ./groups { GroupShape }
-import ./layout { Hints }
 import ./lines { Offset, around, find_words, leading_offset }
 import ./offsets { Base, step_fits }
 import ./sorted { between }
-import ./survey { Survey, survey_with_remarks }
+import ./survey { Survey }
 
 // A line that's a ruler, unless the layout of its dump says otherwise. `at` is its position.
 pub data PossibleRuler {
@@ -112,7 +111,7 @@ pub fn PossibleRuler.could_number(self, group_size: Size, group_count: Size) -> 
 pub fn PossibleRuler.is_common(self) -> Bool { @step is 1 | 2 | 4 | 8 }
 
 // The layout is that of the other lines, if they have a row.
-fn PossibleRuler.is_ruler_of(self, layout: Survey?) -> Bool {
+pub fn PossibleRuler.is_ruler_of(self, layout: Survey?) -> Bool {
   if @could_be_key { return layout?.has_offsets.value() == true }
   found = layout else return not @could_be_row
   columns = found.columns
@@ -120,29 +119,4 @@ fn PossibleRuler.is_ruler_of(self, layout: Survey?) -> Bool {
     and (columns.group == GroupShape { size: 1, has_prefix: false } or columns.row_size < 4)
 
   @could_number(columns.group.size, columns.slots.size) and not (@could_be_row and has_such_rows)
-}
-
-// A text's layout, and the numbers of the lines that are rulers or have remarks.
-pub data Cleared { layout: Survey? = none, rulers: List<Int> = [], remarks: Set<Int> = Set() }
-
-// Makes each ruler a blank line, cuts off each remark, and surveys what's left.
-pub fn clear_and_survey(edit lines: List<List<u8>>, hints: Hints) -> Cleared {
-  candidates = find_possible_rulers(lines.map(line => line[..]))
-  texts = candidates.map(candidate => replace(edit lines[candidate.at], []))
-  var (layout, remarks) = survey_with_remarks(lines, hints.has_offsets, hints.has_preview)
-  var rulers = List<Int>()
-  for i, candidate in candidates {
-    if candidate.is_ruler_of(layout) {
-      rulers.push(candidate.at + 1)
-    } else {
-      lines[candidate.at] = texts[i]
-    }
-  }
-
-  if rulers.size < candidates.size {
-    (layout, remarks) = survey_with_remarks(lines, hints.has_offsets, hints.has_preview)
-  }
-
-  for remark in remarks { lines[remark.line - 1].truncate(remark.row_end) }
-  Cleared { layout, rulers, remarks: Set.of(remarks.map(remark => remark.line)) }
 }

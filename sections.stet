@@ -1,9 +1,9 @@
 // Cuts the lines of one source where one dump ends and another starts.
+import ./cleared { Cleared }
 import ./drafts { Draft }
 import ./layout { Hints }
 import ./lines { Offset }
 import ./roles { Line }
-import ./rulers { clear_and_survey }
 
 // The positions of a dump's lines, from its first row or offset up to the line after its last.
 pub data Section {
@@ -96,11 +96,10 @@ fn Section.carries_on_to(self, line: Line, lines: [Line], hints: Hints) -> Bool 
   offset = line.offset() else return false
   var sample = @numbered_rows.last_items(rows_to_show_base).map(at => copy lines[at].text)
   sample.push(line.text)
-  layout =
-    clear_and_survey(edit sample, Hints { ..hints, has_offsets: true }).layout else return false
-  draft = Draft.of(sample, layout, hints) else return false
+  cleared = Cleared.of(sample, Hints { ..hints, has_offsets: true }) else return false
+  draft = Draft.of(cleared, hints) else return false
   address = offset.value(draft.placed.base.radix) else return false
-  draft.placed.rows.any(row => row.line == sample.size - 1 and row.printed_end() == address)
+  draft.placed.rows.any(row => row.line == cleared.lines.size - 1 and row.printed_end() == address)
 }
 
 // Where the lines start that may be left of rows above the first. None are above offset 0.

@@ -55,8 +55,12 @@ pub fn survey_with_remarks(
     none => find_offsets(numbered, bare)
   }
 
-  poll = if has_offsets.value() { numbered } else { bare }
-  (poll.result(has_offsets), remarks)
+  // It takes the next offset to show a remark, so a dump with no offsets has none.
+  if has_offsets.value() {
+    (numbered.result(has_offsets), remarks)
+  } else {
+    (bare.result(has_offsets), [])
+  }
 }
 
 // A number on its own suits both readings, so it counts in one poll if it does in the other.

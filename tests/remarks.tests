@@ -1,7 +1,7 @@
 // A remark after a correct preview makes its row a mismatch, and costs no bytes.
-import hexdump { Dump, Mismatch, read, read_all }
+import hexdump { Dump, Hints, Mismatch, read, read_all }
 import ./generated_logs { Logger }
-import ./helpers { both_calls, run }
+import ./helpers { both_calls, is_only, run }
 import ./printer { Blanks, Chunk, Format, bytes_of, lookalike, paste }
 
 test "a remark doesn't cost a row whose preview starts like a group" {
@@ -111,4 +111,10 @@ test "neither groups that spell those before them nor a wrong preview of spaces 
   expect broken.runs == [run(0, "abcdefgh333333")]
   spaces = read("00: 20 20 20 20  {each("| 7  |", "|", "0|    |")}\n04: 20 20        |  |")
   expect spaces.mismatches == [Mismatch { line: 1, address: 0 }]
+}
+
+test "no remark is cut off a line of other text, in a dump that has no offsets" {
+  text = "0x2000 - 54 68 65 The |x|\n0x2003 - and so on\n\n61 62 63 64 65 66 67 68"
+  dump = read(text, Hints { has_offsets: false })
+  expect is_only(dump, 0, "abcdefgh") and dump.ignored_lines == [1, 2]
 }

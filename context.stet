@@ -32,15 +32,18 @@ pub fn suspicion_of(line: [u8], survey: Survey) -> Suspicion {
   if could_be_remains(line, survey.columns.row_size) { :beside_rows } else { :nowhere }
 }
 
+// What a log knows of a line, whose text may be missing or cut short when its dump is read.
+pub data Verdict { suspicion: Suspicion = :nowhere, is_message: Bool = false }
+
 pub fn mark_suspects(
   edit entries: [Entry],
-  suspicions: Map<Int, Suspicion>,
+  verdicts: Map<Int, Verdict>,
   row_size: Size,
   rulers: [Int],
 ) {
   for i in 0..entries.size {
-    suspicion = suspicions.get(entries[i].line) else continue
-    is_unread = match suspicion {
+    verdict = verdicts.get(entries[i].line) else continue
+    is_unread = match verdict.suspicion {
       :anywhere => true
       :beside_rows => touches_dump(entries, i, row_size, rulers)
       :nowhere => false

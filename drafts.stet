@@ -1,7 +1,7 @@
 // Reads and places a dump's rows, once its columns are known. `Draft.of` shows the stages in order.
 import ./cleared { Cleared }
 import ./columns { Columns }
-import ./context { Suspicion, find_indents, mark_doubtful_lines, mark_suspects }
+import ./context { Verdict, find_indents, mark_doubtful_lines, mark_suspects }
 import ./entries { Entry, classify, steps_between }
 import ./layout { Hints, Layout }
 import ./messages { carries_on_across, find_messages }
@@ -16,23 +16,17 @@ import ./survey { Survey }
 // A dump whose rows have been read and placed, but whose repeats haven't been expanded.
 pub data Draft { placed: Outline, notation: Notation, layout: Layout, steps: List<Step> }
 
-// Returns none if the lines have no row. `known_messages` has the numbers of messages whose
-// timestamps were removed.
-pub fn Draft.of(
-  cleared: Cleared,
-  hints: Hints,
-  suspicions: Map<Int, Suspicion> = Map(),
-  known_messages: Set<Int> = Set(),
-) -> Draft? {
+// Returns none if the lines have no row. Only an excerpt of a log has verdicts, by line number.
+pub fn Draft.of(cleared: Cleared, hints: Hints, verdicts: Map<Int, Verdict> = Map()) -> Draft? {
   from cleared
 
   Cleared { lines, survey: found, rulers, .. } = cleared
   var entries = classify(lines, found)
-  mark_suspects(edit entries, suspicions, found.columns.row_size, rulers)
+  mark_suspects(edit entries, verdicts, found.columns.row_size, rulers)
   mark_doubtful_lines(edit entries, lines, found, rulers)
 
   // The rows have to be placed, as if the messages were ignored, to show which of them can be.
-  messages = find_messages(entries, lines, found, known_messages)
+  messages = find_messages(entries, lines, found, verdicts)
   if not messages.is_empty() {
     var lenient = copy entries
     for at in messages { lenient[at].kind = :other_text }

@@ -8,7 +8,7 @@ pub module
 import system
 import ./cleared { Cleared }
 import ./drafts { Draft, place }
-import ./excerpts { Excerpt, Omitted, Verdicts }
+import ./excerpts { Excerpt, Omitted }
 import ./finding
 import ./image { any_gap_has, any_run_has, any_run_says, are_apart, gaps_between, total_size }
 import ./layout
@@ -19,7 +19,7 @@ import ./notation { Notation }
 import ./offsets { Step }
 import ./preview
 import ./rows { Outline, Row, any_row_says, expanded_size, lay_out }
-import ./survey { Survey }
+import ./suspects { SuspectCache }
 
 pub type Hints = layout.Hints
 pub type Layout = layout.Layout
@@ -185,23 +185,17 @@ pub fn read_all(
 
   log = LogLines.new(text, hints)
   var dumps = List<FoundDump>(), size: i128 = 0, accounted_for = Set<Int>()
-  var verdicts = Map<Survey, Verdicts>()
+  var cache = SuspectCache.new()
   for site in log.sites {
     invariant dumps.sum(found => total_size(found.dump.runs)) <= size <= max_bytes
 
-    excerpt = log.excerpt(site, hints, edit verdicts)
+    (excerpt, suspects) = log.excerpt(site, hints, edit cache) else continue
     draft = site.draft(excerpt, hints) else continue
     size += draft.size()
     if size > max_bytes { fail :too_large(max_bytes) }
-    omitted = excerpt.omitted(draft)
-    accounted_for.extend(excerpt.lines_heeded_by(draft) + omitted.unread)
-    dump = recover(
-      draft.placed,
-      draft.notation,
-      draft.layout,
-      draft.steps,
-      excerpt.cleared?.remarks else Set(),
-    )
+    omitted = log.omitted(excerpt, draft, suspects)
+    accounted_for.extend(excerpt.numbers_heeded_by(draft) + omitted.unread)
+    dump = recover(draft.placed, draft.notation, draft.layout, draft.steps, excerpt.cleared.remarks)
     located = locate(dump, excerpt, omitted, log.prefix(site))
     prove dumps.sum(found => total_size(found.dump.runs)) + total_size(located.dump.runs) <= size
     dumps.push(located)
@@ -219,11 +213,11 @@ fn locate(take dump: Dump, excerpt: Excerpt, omitted: Omitted, take prefix: List
   claim result.dump.conflicts.size == (old dump).conflicts.size
   claim result.dump.unread_lines.size >= (old dump).unread_lines.size
 
-  for edit mismatch in dump.mismatches { mismatch.line = excerpt.number(mismatch.line) }
-  for edit conflict in dump.conflicts { conflict.line = excerpt.number(conflict.line) }
+  for edit mismatch in dump.mismatches { mismatch.line = excerpt.number_of(mismatch.line) }
+  for edit conflict in dump.conflicts { conflict.line = excerpt.number_of(conflict.line) }
   dump.unread_lines = excerpt.merge(dump.unread_lines, omitted.unread)
   dump.ignored_lines = excerpt.merge(dump.ignored_lines, omitted.ignored)
-  FoundDump { dump, first_line: excerpt.first_line(), last_line: excerpt.last_line(), prefix }
+  FoundDump { dump, first_line: excerpt.first_number(), last_line: excerpt.last_number(), prefix }
 }
 
 // Overlooks a base that would only move the whole dump, and an order in which no group would

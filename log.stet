@@ -1,6 +1,7 @@
 // Picks out the lines of each dump in a log, so that each can be read as a text of its own.
+import ./context { Verdict }
 import ./drafts { Draft }
-import ./excerpts { Excerpt, Verdicts }
+import ./excerpts { Excerpt, ExcerptBuilder, Omitted }
 import ./layout { Hints }
 import ./leftovers { has_data }
 import ./lines { split_lines, tidy }
@@ -12,7 +13,7 @@ import ./roles { Line }
 import ./sections { find_sections }
 import ./sorted { between, is_among }
 import ./sources { no_prefix, skip_blanks }
-import ./survey { Survey }
+import ./suspects { Fate, Suspect, SuspectCache, suspects_between, verdict_on }
 
 // The positions of a dump's lines among those of its source, from start up to end.
 pub data Site { source: Size, start: Size, end: Size }
@@ -189,9 +190,9 @@ fn LogLines.spanned_by_offsets(self) -> List<Bool> {
 // has no dump.
 fn LogLines.own_lines(self, site: Site, hints: Hints) -> List<Int>? {
   lines = @sources[site.source]
-  excerpt = @abridged(site, hints)
-  var heeded = Set.of(excerpt.lines_heeded_by(try site.draft(excerpt, hints)))
-  for line in (try excerpt.cleared).rulers { _ = heeded.swap_remove(excerpt.number(line)) }
+  excerpt = try @abridged(site, hints)
+  var heeded = Set.of(excerpt.numbers_heeded_by(try site.draft(excerpt, hints)))
+  for line in excerpt.cleared.rulers { _ = heeded.swap_remove(excerpt.number_of(line)) }
   own = List
     .filled_by(site.end - site.start, i => site.start + i)
     .filter(at => lines[at].role.could_be_in_dump() and heeded.has(lines[at].number))
@@ -199,94 +200,98 @@ fn LogLines.own_lines(self, site: Site, hints: Hints) -> List<Int>? {
   if own.is_empty() { none } else { own }
 }
 
-// Takes the sites in order. Any number of dumps can span the same other text, so those that have
-// one layout share their verdicts on it, and an excerpt has only the lines that could affect its
-// rows.
+// Takes the sites in order. Also returns the suspects among the other text, of which the excerpt
+// has only the lines that could affect its rows.
 pub fn LogLines.excerpt(
   self,
   site: Site,
   hints: Hints,
-  edit by_layout: Map<Survey, Verdicts>,
-) -> Excerpt {
-  var excerpt = @with_verdicts(site, hints, edit by_layout)
-  excerpt.list_rulers(@rulers)
-  excerpt
-}
-
-fn LogLines.with_verdicts(
-  self,
-  site: Site,
-  hints: Hints,
-  edit by_layout: Map<Survey, Verdicts>,
-) -> Excerpt {
-  abridged = @abridged(site, hints)
-  if abridged.strangers.is_empty() { return abridged }
-  layout = abridged.cleared?.survey else return abridged
-  edit verdicts = by_layout.get_or_insert(layout, Verdicts {})
-  (first, last) = (abridged.first_line(), abridged.last_line())
-  for number in between(@other_text, max(first, verdicts.last_judged), last) {
-    verdicts.judge(number, tidy(@printed[number - 1]), layout)
-  }
+  edit cache: SuspectCache,
+) -> (Excerpt, List<Suspect>)? {
+  abridged = try @abridged(site, hints)
+  if not @has_strangers(site) { return (abridged, []) }
+  suspects = cache.judge(abridged.cleared.survey, abridged.spanned(@other_text), @printed)
 
   // The dumps with no prefix don't overlap, and may lack offsets, so that each line matters.
-  var unread = List<Int>(), ignored = List<Int>(), messages = List<Int>()
-  var excerpt = @gather(site, hints, others => {
-    if site.source == no_prefix.source or others.size <= 2 { return copy others }
-    (top, bottom) = (others[0], others[others.size - 1])
-    damaged = between(verdicts.unread, top, bottom)
-    unread.extend(damaged[min(damaged.size, 1)..])
-    doubtful = between(verdicts.unread_at_gap, top, bottom)
-    messages.extend(doubtful[min(doubtful.size, 1)..])
-    ignored.extend(between(verdicts.ignored, top, bottom))
-    ([top, bottom] + damaged.first_items(1).list() + doubtful.first_items(1).list()).sorted()
+  excerpt = try @gather(site, hints, suspects, others => {
+    if site.source == no_prefix.source { copy others } else { telling_lines(others, suspects) }
   })
 
-  for line in excerpt.strangers {
-    excerpt.suspicions[line] = verdicts.on(excerpt.number(line))
-    if verdicts.messages.has(excerpt.number(line)) { excerpt.messages.add(line) }
+  (excerpt, suspects)
+}
+
+// Whether a site spans other text that isn't from its source.
+fn LogLines.has_strangers(self, site: Site) -> Bool {
+  lines = @sources[site.source]
+  for at in site.start + 1..site.end {
+    if not between(@other_text, lines[at - 1].number, lines[at].number).is_empty() { return true }
   }
 
-  Excerpt { ..excerpt, more_unread: unread, more_ignored: ignored, more_messages: messages }
+  false
+}
+
+// A stretch of other text affects a dump with offsets only by its ends, and by the first of each
+// kind of line between them that may be unread.
+fn telling_lines(others: [Int], suspects: [Suspect]) -> List<Int> {
+  [top, .., bottom] = others else return copy others
+  inner = suspects_between(suspects, top, bottom)
+  firsts = [Fate.unread, Fate.unread_at_gap].filter_map(fate => {
+    inner.first_where(suspect => suspect.fate() == fate)?.number
+  })
+
+  ([top, bottom] + firsts).sorted()
+}
+
+pub fn LogLines.omitted(self, excerpt: Excerpt, draft: Draft, suspects: [Suspect]) -> Omitted {
+  excerpt.omitted(draft, @other_text, suspects, @rulers)
 }
 
 // One line stands for each stretch of other text, and is ignored.
-fn LogLines.abridged(self, site: Site, hints: Hints) -> Excerpt {
-  @gather(site, hints, others => copy others.first_items(1))
+fn LogLines.abridged(self, site: Site, hints: Hints) -> Excerpt? {
+  @gather(site, hints, [], others => copy others.first_items(1))
 }
 
 // Of the other text between two lines of the source, the excerpt gets the lines that are picked.
-fn LogLines.gather(self, site: Site, hints: Hints, pick: fn([Int]) -> List<Int>) -> Excerpt {
-  var excerpt = Excerpt {}
+fn LogLines.gather(
+  self,
+  site: Site,
+  hints: Hints,
+  suspects: [Suspect],
+  pick: pure fn([Int]) -> List<Int>,
+) -> Excerpt? {
+  var builder = ExcerptBuilder.new()
   for line in @sources[site.source][site.start..site.end] {
-    previous = excerpt.numbers.last() else line.number
+    previous = builder.last_number() else line.number
     for number in pick(between(@other_text, previous, line.number)) {
-      @add_blank_lines(edit excerpt, number)
-      excerpt.add_stranger(number)
+      @add_blank_lines(edit builder, number)
+      builder.add_stranger(number, verdict_on(suspects, number))
     }
 
-    @add_blank_lines(edit excerpt, line.number)
-    if line.is_barred() {
-      excerpt.add_barred(line.number, line.text)
-    } else if line.role == :blank or line.has_lost_remark {
-      excerpt.add(line.number, line.text_in(@printed))
-    } else {
-      excerpt.add(line.number, line.text)
-    }
-
-    if line.role.could_be_text() and is_message(tidy(@printed[line.number - 1])) {
-      excerpt.messages.add(excerpt.lines.size)
-    }
+    @add_blank_lines(edit builder, line.number)
+    @add_own_line(edit builder, line)
   }
 
-  excerpt.survey(hints)
-  excerpt
+  builder.finish(hints)
+}
+
+fn LogLines.add_own_line(self, edit builder: ExcerptBuilder, line: Line) {
+  // A message may lose its timestamp with its prefix.
+  was_message = line.role.could_be_text() and is_message(tidy(@printed[line.number - 1]))
+  verdict = if was_message { some(Verdict { is_message: true }) } else { none }
+  if line.is_barred() {
+    builder.add_barred(line.number, line.text)
+  } else if line.role == :blank or line.has_lost_remark {
+    builder.add(line.number, line.text_in(@printed), verdict)
+  } else {
+    builder.add(line.number, line.text, verdict)
+  }
 }
 
 // The source with no prefix has the blank lines among its own. To a dump with offsets, which any
 // other source's is, two of them are as good as more.
-fn LogLines.add_blank_lines(self, edit excerpt: Excerpt, next: Int) {
-  previous = excerpt.numbers.last() else return
-  for number in between(@blank_lines, previous, next).first_items(2) { excerpt.add(number, []) }
+fn LogLines.add_blank_lines(self, edit builder: ExcerptBuilder, next: Int) {
+  previous = builder.last_number() else return
+  for number in between(@blank_lines, previous, next).first_items(2) { builder.add(number, []) }
 }
 
 // The prefix of a dump's first row.

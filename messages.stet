@@ -1,4 +1,5 @@
 // Tells a log's ordinary messages, whose timestamps can make them look like damaged rows.
+import ./context { Verdict }
 import ./entries { Entry, is_convincing }
 import ./leftovers { has_data }
 import ./lines { decimal_digits, is_like_time, letters }
@@ -53,13 +54,13 @@ fn starts_with_time_of_day(text: [u8]) -> Bool {
   true
 }
 
-// The positions of the messages that stand among a dump's rows, and would count against it. `known`
-// has the numbers of lines that are messages, whatever text they have here.
+// The positions of the messages that stand among a dump's rows, and would count against it. A
+// verdict can say that a line is one, whatever text it has here.
 pub fn find_messages(
   entries: [Entry],
   lines: [List<u8>],
   survey: Survey,
-  known: Set<Int>,
+  verdicts: Map<Int, Verdict>,
 ) -> List<Int> {
   shape = survey.offset_shape else return []
   first = entries.find_where(entry => entry.kind is :row(_, _)) else return []
@@ -73,7 +74,8 @@ pub fn find_messages(
       and offset.digits.size == shape.min_digits
       and not offset.could_be_word())
     if entry.kind is :other_text | :end(_) or is_dumps_own { continue }
-    if not (known.has(entry.line) or is_message(lines[entry.line - 1])) { continue }
+    is_known = verdicts.get(entry.line)?.is_message == true
+    if not (is_known or is_message(lines[entry.line - 1])) { continue }
     if not (entry.kind is :row(_, body) and is_convincing(body, survey.columns)) {
       positions.push(at)
     }

@@ -3,7 +3,7 @@ import ./groups { GroupShape, Stretch }
 import ./lines { Span, find_words, leading_offset, letters_and_digits, position_of, tidy }
 import ./prefixes { Split }
 import ./preview { Cell, can_show }
-import ./remarks { Next, Remark, end_before_remark }
+import ./remarks { Next, Remark, could_end_before_remark, end_before_remark }
 import ./sources { Sources, no_prefix }
 import ./starts { offset_start }
 
@@ -15,8 +15,8 @@ pub fn find_remarks(printed: [[u8]], splits: [Split]) -> List<Remark> {
   var remarks = List<Remark>(), sources = Sources.new(), waiting = Map<Size, Waiting>()
   for at, split in splits {
     // A remark that quotes a row makes a prefix of the row that it's about.
-    unexplained = if split is :shown(prefix) { printed[at][..prefix.size] } else { printed[at] }
-    columns = find_row_starts(tidy(unexplained))
+    unexplained = if split is :shown(prefix) { prefix.size } else { printed[at].size }
+    columns = find_row_starts(printed[at], unexplained)
     if waiting.is_empty() and columns.is_empty() { continue }
     line = tidy(printed[at])
     for prefix in [no_prefix] + sources.prefixes_of(line) {
@@ -50,10 +50,11 @@ const max_groups = 8
 const offset_ends = ascii_set("0123456789abcdefABCDEF:|-")
 const plain_data = ascii_set("0123456789abcdefABCDEF ")
 
-// The columns of the offsets whose groups may have a preview and a remark after them. find_starts
-// won't do here, since it passes over groups that have more than a preview after them, and those
-// are just the rows that are wanted.
-fn find_row_starts(line: [u8]) -> List<Size> {
+// The columns of the offsets in a line's first `size` bytes whose groups may have a preview and a
+// remark after them. find_starts won't do here, since it passes over groups that have more than a
+// preview after them, and those are just the rows that are wanted.
+fn find_row_starts(printed: [u8], size: Size) -> List<Size> {
+  line = tidy(printed[..size])
   if not has_group_after_number(line) or line.skip(0, plain_data) == line.size { return [] }
   var columns = List<Size>(), groups = List<Size>()
   words = find_words(line)
@@ -64,7 +65,8 @@ fn find_row_starts(line: [u8]) -> List<Size> {
     groups.push(start)
     if i > 0
         and offset_start(line, words[i - 1]) is some(column)
-        and could_have_preview(line, words[i..]) {
+        and could_have_preview(line, words[i..])
+        and not (line[start..word.end].contains("20") and is_ruled_out(tidy(printed)[column..])) {
       if groups.any(first => Stretch.read(line[first..])?.is_good_row() == true) { break }
       columns.push(column)
     }
@@ -103,4 +105,12 @@ fn could_have_preview(line: [u8], words: [Span]) -> Bool {
   }
 
   false
+}
+
+// A first group that has a space passes the test above, as in "after 10 20 40 seconds". It's much
+// quicker to rule out such a message here than to wait for its next offset.
+fn is_ruled_out(row: [u8]) -> Bool {
+  leading_offset(row) is some(offset)
+    and Stretch.read(row[offset.end..]) is some(stretch)
+    and not could_end_before_remark(stretch)
 }

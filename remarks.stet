@@ -3,7 +3,9 @@
 import ./groups { Cut, Stretch }
 import ./lines { Offset, blanks, leading_offset, letters_and_digits }
 import ./offsets { distances, step_fits }
-import ./preview { ByteOrder, Cell, Frame, Style, ends_in_zeros, in_address_order, styles }
+import ./preview {
+  ByteOrder, Cell, Frame, Style, can_show, ends_in_zeros, in_address_order, styles,
+}
 import ./votes { NumberedRow }
 
 // A line has a remark after its first `row_end` bytes. Lines are numbered from 1.
@@ -90,6 +92,22 @@ pub fn end_before_remark(stretch: Stretch, from: Offset, next: Next) -> Size? {
   if stretch.agreeing_cut() is some(cut) and stretch.stands_out(cut) { none } else { end }
 }
 
+// Returns false only if end_before_remark would find none, whatever the next offset. A preview that
+// can be seen starts with a frame, a dot, or a byte of the first group that isn't all spaces.
+pub fn could_end_before_remark(stretch: Stretch) -> Bool {
+  group_size = stretch.shape.size
+  spaces = stretch.cells.find_where(cell => cell is not some(' ')) else stretch.cells.size
+  first_shown = stretch.cells[spaces - spaces % group_size..].first_items(group_size)
+  stretch.cuts.any(cut => {
+    character = stretch.rest(cut).first() else return false
+    could_be_padded_spaces = cut.cell_count - cut.space_count < group_size
+    character == '.'
+      or Frame.all.any(frame => frame.opener.get(0) == character)
+      or first_shown.any(cell => can_show(cell, character))
+      or (could_be_padded_spaces and ends_groups(stretch, cut))
+  })
+}
+
 fn end_of_preview(stretch: Stretch, from: Offset, next: Next) -> Size? {
   steps = distances(from, next.offset)
   var is_longest = true  // Whether the next offset fits no longer row.
@@ -126,8 +144,12 @@ fn spells_itself(stretch: Stretch, cut: Cut, preview_size: Size, is_longest: Boo
 
 // The preview of spaces can't be seen, so what follows may well be more data, or a wrong preview.
 fn ends_row_of_spaces(stretch: Stretch, cut: Cut) -> Bool {
-  (cut == stretch.last_cut() or cut.extra_gap > 2)
+  ends_groups(stretch, cut)
     and Frame.all.all(frame => frame == :bare or not stretch.rest(cut).contains(frame.opener))
+}
+
+fn ends_groups(stretch: Stretch, cut: Cut) -> Bool {
+  cut == stretch.last_cut() or cut.extra_gap > 2
 }
 
 // How much of the text after a cut is a correct preview. Any cells past `size` have to be padding.

@@ -4,7 +4,7 @@ import ./counts { Count, find_count }
 import ./lines { Offset, is_like_time, position_of, tidy }
 import ./offsets { Base, distance, step_fits }
 import ./signs { Agreement, Signs, WholeLine }
-import ./sources { Pattern }
+import ./sources { pattern_of }
 import ./starts { Item, find_starts }
 
 // Where a line's prefix is likeliest to end, going by its preview and the offsets around it.
@@ -146,7 +146,7 @@ fn Evidence.add_line(edit self, line: [u8], tidied: [u8], count: Count?) -> List
     if count is some(found) and start.column > found.start { break }
     could_be_ruler = start.column == count?.start
     prefix_size = if start.column == 0 { 0 } else { position_of(line, start.column) }
-    chain = @link(Pattern.of(line[..prefix_size]).symbols, start.item, could_be_ruler)
+    chain = @link(pattern_of(line[..prefix_size]), start.item, could_be_ruler)
     if chain is some(id) {
       readings.push(Reading { column: start.column, prefix_size, chain: id })
     }

@@ -5,7 +5,7 @@ import ./counts { Count, count_of_ruler }
 import ./groups { GroupShape }
 import ./lines { is_like_time, leading_offset, position_of, tidy }
 import ./remains { could_begin_offset }
-import ./sources { Pattern, Prefix, Sources, no_prefix }
+import ./sources { Prefix, Sources, no_prefix, pattern_of }
 
 pub type Split =
   // The line's preview, or the offsets around it, show that a row, mark or offset starts there.
@@ -137,7 +137,7 @@ fn has_broken_offset(line: [u8], longer: Prefix, beside: [u8], prefix: Prefix) -
   prefix.source != longer.source
     and prefix.size < longer.size
     and could_begin_offset(tidy(line[prefix.size..longer.size]), tidy(beside[prefix.size..]))
-    and Pattern.of(line[..prefix.size]).symbols == Pattern.of(beside[..prefix.size]).symbols
+    and pattern_of(line[..prefix.size]) == pattern_of(beside[..prefix.size])
 }
 
 // Picks the longest known prefix. But a number or a `*` at its end could as well start a row or be

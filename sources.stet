@@ -18,34 +18,42 @@ const any_number: u8 = '0'
 const any_name: u8 = '1'
 
 // A text without its blanks, and with one symbol for each number and each month or day. Prefixes
-// are from one source if they have the same symbols.
-pub data Pattern {
-  symbols: List<u8> = [],
-  // The position in the text after each symbol.
-  ends: List<Size> = [],
-}
-
-pub fn Pattern.of(text: [u8]) -> Pattern {
-  var pattern = Pattern {}, at = skip_blanks(text, 0)
-  while at < text.size {
-    end = max(text.skip(at, decimal_digits), max(text.skip(at, letters), at + 1))
-    if text[at].is_digit() {
-      pattern.add(any_number, end)
-    } else if text[at].is_letter() and names_in_dates.has(text[at..end].lower_ascii()) {
-      pattern.add(any_name, end)
-    } else {
-      for i in at..end { pattern.add(text[i], i + 1) }
-    }
-
-    at = skip_blanks(text, end)
-  }
-
+// are from one source if they have the same pattern.
+pub fn pattern_of(text: [u8]) -> List<u8> {
+  var pattern = List<u8>()
+  pattern.reserve(text.size)
+  for symbol in Symbols.of(text) { pattern.push(symbol.value) }
   pattern
 }
 
-fn Pattern.add(edit self, symbol: u8, end: Size) {
-  @symbols.push(symbol)
-  @ends.push(end)
+// `end` is the position in the text after the symbol.
+data Symbol { value: u8, end: Size }
+
+// Goes through a text's pattern. Most lines soon part from every known prefix, so that the rest of
+// theirs is never needed.
+type Symbols { text: [u8], at: Size = 0, word_end: Size = 0 }
+
+fn Symbols.of(text: [u8]) -> Symbols { Symbols { text } }
+
+Symbols is Iterator {
+  fn next(edit self) -> Symbol? {
+    if @at >= @word_end {
+      @at = skip_blanks(@text, @at)
+      first = try @text.get(@at)
+      if first.is_digit() { return @advance(any_number, @text.skip(@at, decimal_digits)) }
+      @word_end = @text.skip(@at, letters)
+      if first.is_letter() and names_in_dates.has(@text[@at..@word_end].lower_ascii()) {
+        return @advance(any_name, @word_end)
+      }
+    }
+
+    @advance(@text[@at], @at + 1)
+  }
+}
+
+fn Symbols.advance(edit self, value: u8, end: Size) -> Symbol {
+  @at = end
+  Symbol { value, end }
 }
 
 pub fn skip_blanks(text: [u8], from: Size) -> Size {
@@ -76,22 +84,21 @@ pub fn Sources.count(self) -> Size { @by_node.size }
 
 // Makes the source of a prefix known, if it isn't yet.
 pub fn Sources.add(edit self, prefix: [u8]) -> Prefix {
-  pattern = Pattern.of(prefix)
-  var node: Size = 0
-  for symbol in pattern.symbols {
-    node = @children.get_or_insert((node, symbol), @children.size + 1)
+  var node: Size = 0, size: Size = 0
+  for symbol in Symbols.of(prefix) {
+    node = @children.get_or_insert((node, symbol.value), @children.size + 1)
+    size = symbol.end
   }
 
-  Prefix { source: @by_node.get_or_insert(node, @by_node.size), size: pattern.ends.last() else 0 }
+  Prefix { source: @by_node.get_or_insert(node, @by_node.size), size }
 }
 
 // The prefixes of known sources that a line starts with, shortest first.
 pub fn Sources.prefixes_of(self, line: [u8]) -> List<Prefix> {
   var prefixes = List<Prefix>(), node: Size = 0
-  pattern = Pattern.of(line)
-  for i, symbol in pattern.symbols {
-    node = @children.get((node, symbol)) else break
-    size = pattern.ends[i]
+  for symbol in Symbols.of(line) {
+    node = @children.get((node, symbol.value)) else break
+    size = symbol.end
     ends_word = not (line[size - 1].is_digit() or line[size - 1].is_letter())
       or size == line.size
       or skip_blanks(line, size) > size

@@ -2,6 +2,7 @@
 // there are no columns to go by.
 import ./lines {
   Span, blanks, count_visible, find_words, has_hex_prefix, hex_digits, is_joining_dash,
+  usual_max_words,
 }
 import ./preview { ByteOrder, Cell, in_address_order, styles }
 
@@ -98,6 +99,8 @@ pub fn Stretch.read(body: [u8], known_shape: GroupShape? = none) -> Stretch? {
   first = try words.first()
   shape = known_shape else try GroupShape.of(body[first.start..first.end])
   var groups = List<Span>(), cells = List<Cell>(), cuts = List<Cut>()
+  groups.reserve(min(words.size, usual_max_words))
+  cuts.reserve(min(words.size, usual_max_words))
   var visible = count_visible(body), passed = 0, space_count = 0
   usual_gap = narrowest_gap(words)
   for word in words {

@@ -140,10 +140,14 @@ pub data Span { start: Size, end: Size } where start <= end
 
 pub fn Span.width(self) -> Size { @end - @start }
 
+// Few lines have more. Making room for so many at once is quicker than letting a list grow.
+pub const usual_max_words = 20
+
 // Finds the words of a text. A dash on its own or after a digit, as in "07-08", and a bar on its
 // own only separate them.
 pub fn find_words(text: [u8]) -> List<Span> {
   var spans = List<Span>(), at = text.skip(0, blanks)
+  spans.reserve(min(text.size, usual_max_words))
   while at < text.size {
     start = at
     at += 1

@@ -8,8 +8,8 @@ import ./context { Verdict, suspicion_of }
 import ./drafts { Draft }
 import ./layout { Hints }
 import ./messages { carries_on_across }
-import ./sorted { between, is_among, without }
-import ./suspects { Suspect, suspects_between }
+import ./sorted { between, is_among, merged, without }
+import ./verdicts { Suspect, suspects_between }
 
 pub type Excerpt {
   pub readonly cleared: Cleared,
@@ -35,15 +35,15 @@ pub fn Excerpt.numbers_heeded_by(self, draft: Draft) -> List<Int> {
 // Joins the numbers of some lines with other numbers. Both lists are in order, and so is the
 // result.
 pub fn Excerpt.merge(self, lines: [Int], numbers: [Int]) -> List<Int> {
-  var merged = List<Int>()
-  merged.reserve(lines.size + numbers.size)
+  var joined = List<Int>()
+  joined.reserve(lines.size + numbers.size)
   for line in lines {
-    merged.extend(between(numbers, merged.last() else 0, @number_of(line)))
-    merged.push(@number_of(line))
+    joined.extend(between(numbers, joined.last() else 0, @number_of(line)))
+    joined.push(@number_of(line))
   }
 
-  merged.extend(between(numbers, merged.last() else 0, @last_number()))
-  merged
+  joined.extend(between(numbers, joined.last() else 0, @last_number()))
+  joined
 }
 
 // Those of the numbers that are between the excerpt's first and last.
@@ -53,7 +53,7 @@ pub fn Excerpt.spanned(self, numbers: [Int]) -> [Int] {
   between(numbers, @first_number(), @last_number())
 }
 
-pub fn Excerpt.has(self, number: Int) -> Bool { is_among(@numbers_in_log, number) }
+fn Excerpt.has(self, number: Int) -> Bool { is_among(@numbers_in_log, number) }
 
 // The numbers that a dump has to list besides those in its draft, since its excerpt leaves them out
 // or blank.
@@ -69,11 +69,7 @@ pub fn Excerpt.omitted(
 ) -> Omitted {
   var omitted = @omitted_text(draft, @spanned(other_text), suspects)
   all_rulers = @merge(@cleared.rulers, @spanned(rulers).filter(number => not @has(number)))
-  if not all_rulers.is_empty() {
-    omitted.ignored.append(all_rulers)
-    omitted.ignored.sort()
-  }
-
+  if not all_rulers.is_empty() { omitted.ignored = merged(omitted.ignored, all_rulers) }
   omitted
 }
 
@@ -86,10 +82,8 @@ fn Excerpt.omitted_text(self, draft: Draft, other_text: [Int], suspects: [Suspec
 
     // The excerpt has the first of each stretch of other text, so this line is no row.
     is_at_gap = not carries_on_across(draft.placed.rows, line)
-    unread = suspects_between(suspects, above, below).filter_map(suspect => match suspect.fate() {
-      :unread => suspect.number
-      :unread_at_gap if is_at_gap => suspect.number
-      :unread_at_gap | :ignored => none
+    unread = suspects_between(suspects, above, below).filter_map(suspect => {
+      if is_at_gap or not suspect.is_message { suspect.number } else { none }
     })
 
     omitted.ignored.append(without(left_out, unread))

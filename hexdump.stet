@@ -19,7 +19,8 @@ import ./notation { Notation }
 import ./offsets { Step }
 import ./preview
 import ./rows { Outline, Row, any_row_says, expanded_size, lay_out }
-import ./suspects { SuspectCache }
+import ./survey { Survey }
+import ./verdicts { Verdicts }
 
 pub type Hints = layout.Hints
 pub type Layout = layout.Layout
@@ -184,24 +185,27 @@ pub fn read_all(
   }
 
   log = LogLines.new(text, hints)
-  var dumps = List<FoundDump>(), size: i128 = 0, accounted_for = Set<Int>()
-  var cache = SuspectCache.new()
+  var dumps = List<FoundDump>(), size: i128 = 0, verdicts = Map<Survey, Verdicts>()
+  var is_accounted_for = List.filled(log.line_count(), false)
   for site in log.sites {
     invariant dumps.sum(found => total_size(found.dump.runs)) <= size <= max_bytes
 
-    (excerpt, suspects) = log.excerpt(site, hints, edit cache) else continue
+    (excerpt, suspects) = log.excerpt(site, hints, edit verdicts) else continue
     draft = site.draft(excerpt, hints) else continue
     size += draft.size()
     if size > max_bytes { fail :too_large(max_bytes) }
     omitted = log.omitted(excerpt, draft, suspects)
-    accounted_for.extend(excerpt.numbers_heeded_by(draft) + omitted.unread)
+    for number in excerpt.numbers_heeded_by(draft) + omitted.unread {
+      is_accounted_for[number - 1] = true
+    }
+
     dump = recover(draft.placed, draft.notation, draft.layout, draft.steps, excerpt.cleared.remarks)
     located = locate(dump, excerpt, omitted, log.prefix(site))
     prove dumps.sum(found => total_size(found.dump.runs)) + total_size(located.dump.runs) <= size
     dumps.push(located)
   }
 
-  AllDumps { dumps, leftovers: log.leftovers(accounted_for) }
+  AllDumps { dumps, leftovers: log.leftovers(is_accounted_for) }
 }
 
 // Gives the dump of an excerpt the line numbers of the whole text.

@@ -13,7 +13,8 @@ import ./roles { Line }
 import ./sections { find_sections }
 import ./sorted { between, is_among }
 import ./sources { no_prefix, skip_blanks }
-import ./suspects { Fate, Suspect, SuspectCache, suspects_between, verdict_on }
+import ./survey { Survey }
+import ./verdicts { Suspect, Verdicts, suspects_between }
 
 // The positions of a dump's lines among those of its source, from start up to end.
 pub data Site { source: Size, start: Size, end: Size }
@@ -206,18 +207,20 @@ pub fn LogLines.excerpt(
   self,
   site: Site,
   hints: Hints,
-  edit cache: SuspectCache,
+  edit by_layout: Map<Survey, Verdicts>,
 ) -> (Excerpt, List<Suspect>)? {
   abridged = try @abridged(site, hints)
   if not @has_strangers(site) { return (abridged, []) }
-  suspects = cache.judge(abridged.cleared.survey, abridged.spanned(@other_text), @printed)
+  edit verdicts = by_layout.get_or_insert(abridged.cleared.survey, Verdicts.new())
+  verdicts.judge(abridged.spanned(@other_text), @printed, abridged.cleared.survey)
+  suspects = suspects_between(verdicts.suspects, abridged.first_number(), abridged.last_number())
 
   // The dumps with no prefix don't overlap, and may lack offsets, so that each line matters.
-  excerpt = try @gather(site, hints, suspects, others => {
+  excerpt = try @gather(site, hints, verdicts.by_number, others => {
     if site.source == no_prefix.source { copy others } else { telling_lines(others, suspects) }
   })
 
-  (excerpt, suspects)
+  (excerpt, copy suspects)
 }
 
 // Whether a site spans other text that isn't from its source.
@@ -230,13 +233,13 @@ fn LogLines.has_strangers(self, site: Site) -> Bool {
   false
 }
 
-// A stretch of other text affects a dump with offsets only by its ends, and by the first of each
-// kind of line between them that may be unread.
+// A stretch of other text affects a dump with offsets only by its ends, and by two of the
+// suspects between them: the first that's a message, and the first that isn't.
 fn telling_lines(others: [Int], suspects: [Suspect]) -> List<Int> {
   [top, .., bottom] = others else return copy others
   inner = suspects_between(suspects, top, bottom)
-  firsts = [Fate.unread, Fate.unread_at_gap].filter_map(fate => {
-    inner.first_where(suspect => suspect.fate() == fate)?.number
+  firsts = [true, false].filter_map(wants_message => {
+    inner.first_where(suspect => suspect.is_message == wants_message)?.number
   })
 
   ([top, bottom] + firsts).sorted()
@@ -248,7 +251,7 @@ pub fn LogLines.omitted(self, excerpt: Excerpt, draft: Draft, suspects: [Suspect
 
 // One line stands for each stretch of other text, and is ignored.
 fn LogLines.abridged(self, site: Site, hints: Hints) -> Excerpt? {
-  @gather(site, hints, [], others => copy others.first_items(1))
+  @gather(site, hints, Map(), others => copy others.first_items(1))
 }
 
 // Of the other text between two lines of the source, the excerpt gets the lines that are picked.
@@ -256,7 +259,7 @@ fn LogLines.gather(
   self,
   site: Site,
   hints: Hints,
-  suspects: [Suspect],
+  verdicts: Map<Int, Verdict>,
   pick: pure fn([Int]) -> List<Int>,
 ) -> Excerpt? {
   var builder = ExcerptBuilder.new()
@@ -264,7 +267,7 @@ fn LogLines.gather(
     previous = builder.last_number() else line.number
     for number in pick(between(@other_text, previous, line.number)) {
       @add_blank_lines(edit builder, number)
-      builder.add_stranger(number, verdict_on(suspects, number))
+      builder.add_stranger(number, verdicts.get(number))
     }
 
     @add_blank_lines(edit builder, line.number)
@@ -302,8 +305,10 @@ pub fn LogLines.prefix(self, site: Site) -> List<u8> {
   copy prefix[skip_blanks(prefix, 0)..]
 }
 
-pub fn LogLines.leftovers(self, accounted_for: Set<Int>) -> List<Int> {
+pub fn LogLines.line_count(self) -> Size { @printed.size }
+
+pub fn LogLines.leftovers(self, is_accounted_for: [Bool]) -> List<Int> {
   numbers_where(List.filled_by(@printed.size, i => {
-    not accounted_for.has(i + 1) and has_data(tidy(@printed[i])) and not is_among(@rulers, i + 1)
+    not is_accounted_for[i] and has_data(tidy(@printed[i])) and not is_among(@rulers, i + 1)
   }))
 }

@@ -1,59 +1,8 @@
 // The rules for read_all, tried on generated logs. `read` is the model for each dump.
-import hexdump { Dump, read, read_all }
-import ./printer { Chunk, Format, bytes_of, paste, preview_of }
-
-pub type Logger =
-  | plain
-  | dmesg
-  | syslog
-  | logcat
-  | iso
-  | diff
-  | comment
-  | grep
-  | numbered
-  | epoch
-  | pid
-
-// The prefix of a line, which changes as time goes on.
-fn Logger.prefix(self, line: Int) -> Text {
-  time = "10:{(line / 15 % 60).zero_pad(2)}:{(4 * line % 60).zero_pad(2)}"
-  match self {
-    :plain => ""
-    :dmesg => "[{"{line}".pad_start(5)}.{(16 * line).zero_pad(6)}] eth0 rx: "
-    :syslog => "{if line < 3 { "Jan 31" } else { "Feb  1" }} {time} café[12]: "
-    :logcat => "01-08 {time}.123  1234  1234 D Net : "
-    :iso => "2027-01-08 {time} "
-    :diff => "+"
-    :comment => " * "
-    :grep => "a.log:{line}:"
-    :numbered => "{"{line}".pad_start(6)}\t"
-    :epoch => "{1799402400 + line} dead beef cafe: "
-    :pid => "worker 1234 "
-  }
-}
-
-pub fn Logger.log(self, lines: [Text]) -> Text {
-  paste(List.filled_by(lines.size, i => @prefix(i + 1) + lines[i]))
-}
-
-pub fn verdict(dump: Dump) -> Text {
-  _ = dump.bytes() catch doubt {
-    return "{doubt}".bytes.filter(c => not c.is_digit()).utf8_lossy()
-  }
-
-  "accepted"
-}
-
-// The model has read the lines of the log that have these numbers.
-fn check_same(dump: Dump, model: Dump, numbers: [Int]) {
-  expect dump.layout == model.layout and dump.runs == model.runs and dump.gaps == model.gaps
-  expect verdict(dump) == verdict(model)
-  expect dump.unread_lines == model.unread_lines.map(line => numbers[line - 1])
-  expect dump.ignored_lines == model.ignored_lines.map(line => numbers[line - 1])
-  expect dump.mismatches.map(one => one.line) == model.mismatches.map(one => numbers[one.line - 1])
-  expect dump.conflicts.map(one => one.line) == model.conflicts.map(one => numbers[one.line - 1])
-}
+import hexdump { read, read_all }
+import ./helpers { check_against_model }
+import ./loggers { Logger }
+import ./printer { Chunk, Format, LongDump, bytes_of, paste }
 
 test "an undamaged dump is read as read does, unless it's too short to show its prefix's end" (
   any_format: Format,
@@ -75,29 +24,7 @@ test "an undamaged dump is read as read does, unless it's too short to show its 
 
   expect all.dumps.map(found => (found.first_line, found.last_line)) == [(1, lines.size)]
   expect all.dumps[0].prefix == logger.prefix(1).trim().bytes and all.leftovers == []
-  check_same(all.dumps[0].dump, read(paste(lines)), List.filled_by(lines.size, i => i + 1))
-}
-
-pub type Damage = lost | changed | contradicted | mistyped_offset | broken_group
-
-// Eight rows or more at address 0, of which the third may be damaged.
-pub data Sample { format: Format, tail: [Chunk; 2], damage: Damage? }
-
-pub fn Sample.lines(self) -> List<Text> {
-  format = Format { ..@format.with_offsets(), has_colon: true }
-  size = format.row_size.bytes
-  var lines = format.lines(0, format.opening() + bytes_of(@tail).first_items(4 * size).list())
-  other = List.filled(size, u8('Z'))
-  match @damage {
-    none => {}
-    some(:lost) => { lines.remove(2) }
-    some(:changed) => lines[2] = format.row(2 * size, other, "z".repeat(size))
-    some(:contradicted) => lines.insert(2, format.row(2 * size, other, preview_of(other)))
-    some(:mistyped_offset) => lines[2] = lines[2].replace_first("00", "0O")
-    some(:broken_group) => lines[2] = lines[2].replace_first(" ", " 7")
-  }
-
-  lines
+  check_against_model(all.dumps[0].dump, read(paste(lines)), List.filled_by(lines.size, i => i + 1))
 }
 
 table Remark | text: Str {
@@ -112,7 +39,7 @@ type Turn = line_of(u8) | remark(Remark)
 
 test "interleaved dumps are each read as read does, with the other text among their lines" (
   first_logger: Logger,
-  samples: [[Sample; 2]; 3],
+  samples: [[LongDump; 2]; 3],
   turns: [Turn; 60],
 ) {
   // Each source's lines, from last to first, and which dump has each.
@@ -154,7 +81,11 @@ test "interleaved dumps are each read as read does, with the other text among th
     numbers = List
       .filled_by(found.last_line - found.first_line + 1, i => found.first_line + i)
       .filter(number => stripped[number - 1].0 is none or stripped[number - 1].0 == owner)
-    check_same(found.dump, read(paste(numbers.map(number => copy stripped[number - 1].1))), numbers)
+    check_against_model(
+      found.dump,
+      read(paste(numbers.map(number => copy stripped[number - 1].1))),
+      numbers,
+    )
   }
 }
 
@@ -186,7 +117,7 @@ test "a preview that looks like a row isn't read as one, even if it's all that a
   lines = lines.map(line => paste([line], is_squeezed))
   dumps = read_all(logger.log(lines)).dumps
   expect dumps.size == 1 and bytes.starts_with(dumps[0].dump.runs[0].bytes)
-  check_same(dumps[0].dump, read(paste(lines)), List.filled_by(lines.size, i => i + 1))
+  check_against_model(dumps[0].dump, read(paste(lines)), List.filled_by(lines.size, i => i + 1))
 }
 
 test "a message between two rows of an undamaged dump is ignored" (

@@ -1,8 +1,8 @@
 // The rules for rulers, tried on generated dumps. The model is the same dump without its rulers.
 import hexdump { Dump, Hints, read, read_all }
-import ./generated_logs { Logger, Sample, verdict }
-import ./helpers { is_only }
-import ./printer { Format, paste }
+import ./helpers { check_against_model, is_only, outcome }
+import ./loggers { Logger }
+import ./printer { Format, LongDump, paste }
 
 table Captions | before: Str  | after: Str {
   absent       | ""           | ""
@@ -51,20 +51,13 @@ fn with_rulers(lines: [Text], format: Format, rulers: [(u8, Ruler)]) -> (List<Te
   (all.map(line => copy line.0), List.filled_by(all.size, i => i + 1).filter(n => all[n - 1].1))
 }
 
-// Of the lines from first to last, those that the model lacks have to be ignored.
-fn check_unchanged(dump: Dump, model: Dump, numbers: [Int], first: Int, last: Int) {
-  expect dump.layout == model.layout and dump.runs == model.runs and dump.gaps == model.gaps
-  expect verdict(dump) == verdict(model)
-  expect dump.unread_lines == model.unread_lines.map(line => numbers[line - 1])
-  expect dump.mismatches.map(one => one.line) == model.mismatches.map(one => numbers[one.line - 1])
-  expect dump.conflicts.map(one => one.line) == model.conflicts.map(one => numbers[one.line - 1])
-  rulers = List.filled_by(last - first + 1, i => first + i).filter(line => not numbers.has(line))
-  expect dump.ignored_lines
-    == (model.ignored_lines.map(line => numbers[line - 1]) + rulers).sorted()
+// The lines from first to last that aren't among the old ones.
+fn added_lines(numbers: [Int], first: Int, last: Int) -> List<Int> {
+  List.filled_by(last - first + 1, i => first + i).filter(line => not numbers.has(line))
 }
 
 test "adding rulers to a dump with offsets changes only its line numbers, in both calls" (
-  sample: Sample,
+  sample: LongDump,
   lost_from_top: u8,
   rulers: [(u8, Ruler); 3],
   logger: Logger,
@@ -73,7 +66,8 @@ test "adding rulers to a dump with offsets changes only its line numbers, in bot
   plain = sample.lines()[lost_from_top % 7..].map(line => paste([line], is_squeezed))
   (ruled, numbers) = with_rulers(plain, sample.format, rulers)
   lines = ruled.map(line => paste([line], is_squeezed))
-  check_unchanged(read(paste(lines)), read(paste(plain)), numbers, 1, lines.size)
+  added = added_lines(numbers, 1, lines.size)
+  check_against_model(read(paste(lines)), read(paste(plain)), numbers, added)
 
   (all, models) = (read_all(logger.log(lines)), read_all(logger.log(plain)))
 
@@ -86,7 +80,7 @@ test "adding rulers to a dump with offsets changes only its line numbers, in bot
   for i, model in models.dumps {
     (first, last) = (numbers[model.first_line - 1], numbers[model.last_line - 1])
     expect all.dumps[i].first_line == first and all.dumps[i].last_line == last
-    check_unchanged(all.dumps[i].dump, model.dump, numbers, first, last)
+    check_against_model(all.dumps[i].dump, model.dump, numbers, added_lines(numbers, first, last))
   }
 }
 
@@ -138,7 +132,7 @@ table Note | text: Str {
 // All that a dump says but for its bytes, and how many of those it has.
 fn findings(dump: Dump) -> Text {
   sizes = dump.runs.map(run => run.bytes.size)
-  "{verdict(dump)} {sizes} {dump.mismatches} {dump.unread_lines} {dump.ignored_lines}"
+  "{outcome(dump)} {sizes} {dump.mismatches} {dump.unread_lines} {dump.ignored_lines}"
 }
 
 fn findings_of_both_calls(lines: [Text], hints: Hints) -> List<Text> {

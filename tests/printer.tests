@@ -168,3 +168,25 @@ pub fn Format.opening(self) -> List<u8> {
 pub fn paste(lines: [Text], is_squeezed: Bool = false) -> Text {
   lines.map(line => if is_squeezed { line.words().list().join(" ") } else { copy line }).join("\n")
 }
+
+pub type RowDamage = lost | changed | contradicted | mistyped_offset | broken_group
+
+// Eight rows or more at address 0, of which the third may be damaged.
+pub data LongDump { format: Format, tail: [Chunk; 2], damage: RowDamage? }
+
+pub fn LongDump.lines(self) -> List<Text> {
+  format = Format { ..@format.with_offsets(), has_colon: true }
+  size = format.row_size.bytes
+  var lines = format.lines(0, format.opening() + bytes_of(@tail).first_items(4 * size).list())
+  other = List.filled(size, u8('Z'))
+  match @damage {
+    none => {}
+    some(:lost) => { lines.remove(2) }
+    some(:changed) => lines[2] = format.row(2 * size, other, "z".repeat(size))
+    some(:contradicted) => lines.insert(2, format.row(2 * size, other, preview_of(other)))
+    some(:mistyped_offset) => lines[2] = lines[2].replace_first("00", "0O")
+    some(:broken_group) => lines[2] = lines[2].replace_first(" ", " 7")
+  }
+
+  lines
+}

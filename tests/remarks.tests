@@ -1,7 +1,7 @@
 // A remark after a correct preview makes its row a mismatch, and costs no bytes.
 import hexdump { Dump, Hints, Mismatch, read, read_all }
-import ./generated_logs { Logger }
 import ./helpers { both_calls, is_only, run }
+import ./loggers { Logger }
 import ./printer { Blanks, Chunk, Format, bytes_of, lookalike, paste }
 
 test "a remark doesn't cost a row whose preview starts like a group" {

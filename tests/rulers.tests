@@ -1,18 +1,18 @@
 // Rulers that number a dump's columns are passed over, and rows that look like them aren't.
 import codec
 import hexdump { Mismatch, read, read_all }
-import ./helpers { both_calls, is_only, listing, run }
+import ./helpers { both_calls, is_only, listing, only_dump, run }
 
 // Expects both calls to give these bytes, with these lines ignored.
 fn check_gives(text: Str, address: Int, bytes: [u8], ignored: [Int]) {
-  dump = read(text)
-  expect dump.bytes() == bytes and is_only(dump, address, bytes)
-  expect dump.ignored_lines == ignored
+  for dump in both_calls(text) {
+    expect dump.bytes() == bytes and is_only(dump, address, bytes)
+  }
 
-  all = read_all(text)
-  expect all.dumps.size == 1 and all.leftovers == []
-  found = all.dumps[0]
-  expect found.dump.bytes() == bytes and is_only(found.dump, address, bytes)
+  expect read(text).ignored_lines == ignored
+
+  // A dump in a log lists only the lines between its first and last.
+  found = only_dump(text)
   expect found.dump.ignored_lines
     == ignored.filter(line => found.first_line < line < found.last_line)
 }

@@ -63,7 +63,7 @@ test "a row whose bytes count up is no ruler, even if it's damaged" {
     is none
 }
 
-test "nor is a row whose preview counts up" {
+test "a row whose preview counts up is no ruler" {
   before = each("", "0000: ", "rx 7ff0: ")
   groups = each("78 20 30 20 31 20 32 20 33", "78203020 31203220 33", "7820302031203220 33")
   expect counted("{before}{groups}  {each("x 0 1 2 3", "|x 0 1 2 3|")}") is none

@@ -9,12 +9,12 @@ test "an offset that's unlike its groups needs no other line to show it" {
     == [:heading, :numbered_row, :mark, :blank, :lone_offset, :other_text]
 }
 
-test "otherwise the lines under each heading vote" {
+test "the lines under each heading vote on a first word that's like their groups" {
   expect roles_of("1000 4865 6c6c\n1004 6f21\n1006\nkey:\n2b7e 1516 28ae\nd2a6")
     == [:numbered_row, :numbered_row, :lone_offset, :heading, :bare_row, :bare_row]
 }
 
-test "a hint outranks the vote" {
+test "a hint outranks the vote on whether there are offsets" {
   expect roles_of("0000 4865", false) == [:bare_row]
   expect roles_of("4865 6c6c", true) == [:numbered_row]
 }

@@ -46,7 +46,7 @@ test "offsets that fit both readings of a row, in different bases, settle neithe
   expect surveyed("40: 20 20 34 35 20 31 37 20 45 17\n50:") == (1, 8, :assumed(true))
 }
 
-test "another row can settle it" {
+test "another row can settle which of two readings of a row is right" {
   expect surveyed("40: 20 20 34 35 20 31 37 20 45 17\n50:{" 20".repeat(8)}\n60:")
     == (1, 8, with_preview)
 }

@@ -5,6 +5,9 @@ import subprocess
 import sys
 import tempfile
 
+# The time limit for each log.
+SECONDS = 10
+
 DMESG = """\
 [    9.999998] eth0 rx: 00000000: 68 65 6c 6c 6f 20 77 6f  hello wo
 [    9.999999] eth0 tx: 00000000: 63 61 66 65 20 31 32 33  cafe 123
@@ -22,9 +25,9 @@ def sources_around(middle, count):
 
 
 def check(demo, title, text, runs):
-    """Expects just these runs at address 0, each in so many dumps, within the ticket's time."""
+    """Expects just these runs at address 0, each in so many dumps, within the time limit."""
     report = subprocess.run(
-        [demo, "--all"], input=text, text=True, capture_output=True, check=True, timeout=10
+        [demo, "--all"], input=text, text=True, capture_output=True, check=True, timeout=SECONDS
     ).stdout
     found = {run: report.count(f"\nrun at 0x0, {run}\n\n") for run in runs}
     if found != runs or report.count("run at") != sum(runs.values()):

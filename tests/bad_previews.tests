@@ -36,12 +36,12 @@ test "a squeezed last row is unread if it has a remark after it, or has lost its
   expect dump.bytes() fails :unread_line(3)
 }
 
-test "the next offset shows where the data stops" {
+test "the next offset shows where the data of a row with a bad preview stops" {
   dump = read("{squeezed}\n00000020 61 62 20 63 64 20 ab cd (end)\n00000026")
   expect reads_row(dump, request, "ab cd ")
 }
 
-test "so does the frame" {
+test "the frame shows where the data of a row with a bad preview stops" {
   expect reads_row(read("{framed}\n00000020 61 5a 20 63 64 |ab cd|"), request, "aZ cd")
 }
 
@@ -68,7 +68,7 @@ test "a row's own spacing shows where its data stops" {
   expect reads_row(read("{squeezed}\n00000020 61 62 20 63 64 20{gap}{preview}"), request, "ab cd ")
 }
 
-test "a gap inside the preview or after it doesn't" {
+test "a gap inside the preview or after it doesn't show where the data stops" {
   rest = each("ab  c", "ab cd  (end)", "ab ce   <-- wrong")
   expect leaves_row(read("{squeezed}\n00000020 61 62 20 63 64 20 {rest}"), request)
 }
@@ -163,13 +163,13 @@ fn padding_shown(format: Format, row: [u8], preview_size: Size) -> Size {
 
 expect read("6162 6364  |abcd|\n6162 6364  |abcd|\n7800       |x|").bytes() == "abcdabcdx".bytes
 
-type Damage = cut_off(u8) | first_changed | replaced([(u8, Blanks); 11])
+type BadPreview = cut_off(u8) | first_changed | replaced([(u8, Blanks); 11])
 
 test "whatever became of its preview, a last row gives its own bytes or none" (
   any_format: Format,
   gutter: Blanks?,
   chunks: List<Chunk>,
-  damage: Damage,
+  damage: BadPreview,
   is_squeezed: Bool,
 ) {
   format = any_format.with_preview()

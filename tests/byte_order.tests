@@ -11,7 +11,7 @@ test "the preview shows that xxd -e is little-endian" {
   expect dump.layout.byte_order == :inferred(:little)
 }
 
-test "one printable byte in the whole dump is enough" {
+test "one printable byte in the whole dump is enough to show the byte order" {
   dump = read("00: 0102 0304  ....\n04: 0561 0708  a...")
   expect is_only(dump, 0, [2, 1, 4, 3, 'a', 5, 8, 7])
   expect read("00: 0561  .a").layout.byte_order == :inferred(:big)
@@ -23,7 +23,7 @@ test "without evidence, the printed order is assumed" {
   expect dump.layout.byte_order == :assumed(:big)
 }
 
-test "previews that are split evenly settle nothing" {
+test "previews that are split evenly don't settle the byte order" {
   dump = read("00: 6162  ab\n02: 6364  dc")
   expect dump.layout.byte_order == :assumed(:big)
   expect dump.mismatches == [Mismatch { line: 2, address: 2 }]

@@ -44,7 +44,7 @@ test "a last row with a mistyped offset doesn't vanish" {
   expect dump.runs == [run(0, "abc")] and dump.unread_lines == [2]
 }
 
-test "nor does a last row whose first group is the wrong size" {
+test "a last row whose first group is the wrong size doesn't vanish" {
   dump = read("0000: 6162 6364  abcd\n0004: 6da296a    m)j")
   expect dump.runs == [run(0, "abcd")] and dump.unread_lines == [2]
 }
@@ -80,7 +80,7 @@ test "an end offset that the data runs past is unread" {
   expect dump.runs == [run(0, "abcdef")] and dump.unread_lines == [3]
 }
 
-test "so is one that an earlier row lies past" {
+test "an end offset that an earlier row lies past is unread" {
   expect read("06: 61 62  ab\n02: 63 64  cd\n04: 65 66  ef\n06:").unread_lines == [4]
   expect is_only(read("02: 63 64  cd\n04:\n00: 61 62  ab\n02:"), 0, "abcd")
 }

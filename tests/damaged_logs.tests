@@ -22,7 +22,7 @@ test "a mangled last row is unread" {
   expect listing("{first}\n{last}\n{first}") == ["1-2 {unread(2)}", "3-3 abcd"]
 }
 
-test "even after other text, if only its offset is mistyped" {
+test "a last row whose offset is mistyped is unread, even after other text" {
   expect listing("{first}\nand then\n0O04: 65 66  ef") == ["1-3 {unread(3)}"]
 }
 

@@ -96,9 +96,9 @@ fn row_of(filling: Filling, size: Size) -> List<u8> {
 
 // Eight rows, and perhaps part of a ninth. Three are letters, so that two can outvote a damaged
 // one.
-data Sample { usual: Filling, others: [Filling?; 8], letters_at: u8, tail: List<Chunk> }
+data EightRows { usual: Filling, others: [Filling?; 8], letters_at: u8, tail: List<Chunk> }
 
-fn Sample.bytes(self, size: Size) -> List<u8> {
+fn EightRows.bytes(self, size: Size) -> List<u8> {
   require size > 0
 
   var fillings = @others.map(other => copy (other else @usual))
@@ -108,13 +108,13 @@ fn Sample.bytes(self, size: Size) -> List<u8> {
 
 test "a changed byte is reported on its line, if its preview would differ" (
   any_format: Format,
-  sample: Sample,
+  rows: EightRows,
   pick: u16,
   byte: u8,
 ) {
   format = Format { ..any_format.with_preview(), has_repeat_marks: false }
   size = format.row_size.bytes
-  bytes = sample.bytes(size)
+  bytes = rows.bytes(size)
   at = Int(pick) % bytes.size
   start = at - at % size
   end = min(start + size, bytes.size)
@@ -141,10 +141,10 @@ test "a changed byte is reported on its line, if its preview would differ" (
     == if is_visible { [Mismatch { line: at / size + 1, address: start }] } else { [] }
 }
 
-test "a lost row is a gap of just its addresses" (any_format: Format, sample: Sample, pick: u8) {
+test "a lost row is a gap of just its addresses" (any_format: Format, rows: EightRows, pick: u8) {
   format = Format { ..any_format.with_offsets(), has_repeat_marks: false }
   size = format.row_size.bytes
-  bytes = sample.bytes(size)
+  bytes = rows.bytes(size)
   var lines = format.lines(0, bytes)
 
   // This can be the last row, if there's an end offset to miss it by.

@@ -27,15 +27,15 @@ test "an undamaged dump is read as read does, unless it's too short to show its 
   check_against_model(all.dumps[0].dump, read(paste(lines)), List.filled_by(lines.size, i => i + 1))
 }
 
-table Remark | text: Str {
-  blank      | ""
-  kernel     | "[   10.000001] usb 1-1: new device number 12"
-  code       | "kernel: code: 48 89 e5 41 57 41 56 53"
-  version    | "1.2"
-  sentence   | "and then it hung"
+table OtherText | text: Str {
+  blank         | ""
+  kernel        | "[   10.000001] usb 1-1: new device number 12"
+  code          | "kernel: code: 48 89 e5 41 57 41 56 53"
+  version       | "1.2"
+  sentence      | "and then it hung"
 }
 
-type Turn = line_of(u8) | remark(Remark)
+type Turn = line_of(u8) | other_text(OtherText)
 
 test "interleaved dumps are each read as read does, with the other text among their lines" (
   first_logger: Logger,
@@ -56,10 +56,10 @@ test "interleaved dumps are each read as read does, with the other text among th
   for turn in turns.list() + List.filled_by(120, i => Turn.line_of(u8(i))) {
     match turn {
       // A version beside a dump with no prefix could be what's left of one more row.
-      :remark(remark) => for text in if remark == :version {
-        ["(", remark.text, ")"].list()
+      :other_text(other) => for text in if other == :version {
+        ["(", other.text, ")"].list()
       } else {
-        [remark.text].list()
+        [other.text].list()
       } {
         log.push(text)
         stripped.push((none, copy text))

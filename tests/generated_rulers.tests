@@ -85,9 +85,15 @@ test "adding rulers to a dump with offsets changes only its line numbers, in bot
 }
 
 // Rows that a reader could take for rulers.
-type Lookalike = counts | counts_from_one | counts_by_two | ends_in_count | spells_ruler | letters
+type RulerLikeRow =
+  | counts
+  | counts_from_one
+  | counts_by_two
+  | ends_in_count
+  | spells_ruler
+  | letters
 
-fn Lookalike.bytes(self, size: Size) -> List<u8> {
+fn RulerLikeRow.bytes(self, size: Size) -> List<u8> {
   List.filled_by(size, i => match self {
     :counts => u8(i)
     :counts_from_one => u8(i + 1)
@@ -100,7 +106,7 @@ fn Lookalike.bytes(self, size: Size) -> List<u8> {
 
 test "no row is lost for looking like a ruler" (
   format: Format,
-  ends: [[Lookalike; 2]; 2],
+  ends: [[RulerLikeRow; 2]; 2],
   any_logger: Logger,
   is_squeezed: Bool,
 ) {

@@ -68,13 +68,13 @@ test "a full row keeps its data when its preview is wrong or lost" {
   expect dump.mismatches == [Mismatch { line: 3, address: 16 }]
 }
 
-type Damage = cut_off(u8) | replaced([(u8, Blanks); 11])
+type PreviewChange = cut_off(u8) | replaced([(u8, Blanks); 11])
 
 test "no preview changes the data of a row that has an offset after it" (
   any_format: Format,
   gutter: Blanks,
   chunks: List<Chunk>,
-  damage: Damage,
+  change: PreviewChange,
   is_squeezed: Bool,
 ) {
   format = Format { ..any_format.with_preview(), offsets: :closed }
@@ -83,7 +83,7 @@ test "no preview changes the data of a row that has an offset after it" (
   // No digit shows an "x". Without one, "33 33 33" could be a good row of two bytes.
   tail = concat(["x", bytes_of(chunks).first_items(each(format.row_size.bytes - 2, 100))])
   row = tail.first_items(format.row_size.bytes)
-  preview: Text = match damage {
+  preview: Text = match change {
     :cut_off(pick) => preview_of(row[..Int(pick) % row.size])
     :replaced(words) => lookalike(format, words).first_bytes(row.size)
   }

@@ -14,7 +14,7 @@ test "four groups of one even width are a leftover" {
   expect all.dumps.is_empty() and all.leftovers == [2]
 }
 
-test "other numbers aren't" {
+test "numbers that aren't four groups of one even width are no leftover" {
   numbers = each(
     "48 89 e5",
     "488 9e5 415 741",

@@ -66,7 +66,7 @@ test "any damage leaves runs and gaps that fit together" (
   check_survives(text)
 }
 
-test "so does any text" (tokens: List<Token>, noise: List<u8>) {
+test "any text gives runs and gaps that fit together" (tokens: List<Token>, noise: List<u8>) {
   check_survives(tokens.map(token => token.text).join(""))
   check_survives(noise)
 }

@@ -25,32 +25,32 @@ test "a message is ignored where the offsets carry straight on" {
   expect is_only(dump, 0, "ping 2") and dump.ignored_lines == [2]
 }
 
-test "even if its time could be an offset" {
+test "a message is ignored even if its time could be an offset" {
   dump = dump_of("0000  70 69  pi", "1799402400 12 retries", "0002  6e 67  ng")
   expect dump.bytes() == "ping".bytes and dump.ignored_lines == [2]
 }
 
-test "but a row or a closing offset that could be a time is kept" {
+test "a row or a closing offset that could be a time is kept" {
   dump = read("1000000000  61 62\n1000000010  65\n1000000002  63 64")
   expect dump.runs == [run(0x1000000000, "abcd"), run(0x1000000010, "e")]
   expect read("0000  70 69  pi\n1799402400\n0002  6e 67  ng").gaps.size == 1
 }
 
-test "it's unread at a gap, even one that another base would close" {
+test "a message is unread at a gap, even one that another base would close" {
   (top, row) = ("00000a00  61 61 61 61 61 61 61 61", "00000a10  61 61 61 61 61 61 61 61\n00000a18")
   dump = dump_of(top, message, row)
   expect dump.gaps == [Gap { start: 0xa08, end: 0xa10 }] and dump.unread_lines == [2]
   expect dump_of(top.replace("a", "0"), message, row.replace("a", "0")).unread_lines == [2]
 }
 
-test "and with four groups, before a closing offset or a mark, or with no offsets" {
+test "a message is unread with four groups, before a closing offset or a mark, or with no offsets" {
   expect dump_of(ping, "{message}: 48 89 e5 41", "0004: 20  | |").unread_lines == [2]
   expect dump_of(ping, message, "0004:").unread_lines == [2]
   expect dump_of(ping, message, "*\n0008: 61  |a|").unread_lines == [2, 3]
   expect read("70 69\n{message}\n6e 67").unread_lines == [2]
 }
 
-test "it doesn't keep the next offset from showing where a damaged row stops" {
+test "a message doesn't keep the next offset from showing where a damaged row stops" {
   dump = dump_of("00: 61 62 xy", message, "02: 6f 6b ok")
   expect dump.runs == [run(0, "abok")] and dump.unread_lines == []
   expect dump.mismatches == [Mismatch { line: 1, address: 0 }]
@@ -66,7 +66,7 @@ test "each message goes by its own place, and excuses no other line" {
   expect both.ignored_lines == [2] and both.unread_lines == [4]
 }
 
-test "a message in a log, from the dump's source or another" {
+test "a message in a log is ignored, whether it's from the dump's source or another" {
   text = """
     2027-01-08 10:00:00 DEBUG spi 0000: 70 69 6e 67  |ping|
     {each(message, "2027-01-08 10:00:00 DEBUG spi retrying after 10 20 40 seconds")}

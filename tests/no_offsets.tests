@@ -21,7 +21,7 @@ test "previews and steps tell an offset from a group of the same width" {
   expect is_only(read("1000 4865 6c6c\n1004 6f21"), 0x1000, "Hello!")
 }
 
-test "with neither, it's assumed from how the first column looks" {
+test "with no preview or step, offsets are assumed or not by how the first column looks" {
   expect read("0000 4865 6c6c").layout.has_offsets == :assumed(true)
   expect read(each("4865 6c6c", "00000000")).layout.has_offsets == :assumed(false)
 }
@@ -78,7 +78,7 @@ test "the first groups of a table aren't a prefix, if its previews agree" {
   }
 }
 
-test "nor if it has none" {
+test "the first groups of a table aren't a prefix, if it has no previews" {
   text = " 31584449 00000001 00000003 00000005\n 00000007 00000009 0000000b 0000000d"
   numbers = [1, 3, 5, 7, 9, 11, 13].flat_map(number => [u8(number), 0, 0, 0].list())
   for dump in both_calls(text, Hints { byte_order: :little }) {
@@ -99,7 +99,7 @@ test "a short last row doesn't show that there are offsets" {
   }
 }
 
-test "but it's a closing offset if it's unlike the groups, or something else shows offsets" {
+test "a last word is a closing offset if it's unlike the groups, or something else shows offsets" {
   text = each(
     "0000 6162 6364\n00004",
     "0000: 6162 6364\n0004:",

@@ -50,7 +50,7 @@ test "a lone offset shows its base only by its characters" {
   expect read(rows_at([each("0x0100", "01a0")])).layout.offset_base == :inferred(:hexadecimal)
 }
 
-test "an end offset inside the padding is evidence too" {
+test "an end offset inside the padding is evidence of the base" {
   dump = read("0000000 64636261 68676665 00000069\n0000011")
   expect is_only(dump, 0, "abcdefghi")
   expect dump.layout.offset_base == :assumed(:octal)  // In decimal, two of the zeros would be data.
@@ -78,7 +78,7 @@ test "a gap after a short row isn't closed up by reading the offsets as decimal"
   }
 }
 
-test "full rows and closing offsets still show a base" {
+test "full rows and closing offsets show a base" {
   (ten, four) = (" 61".repeat(10), " 61".repeat(4))
   text = each(
     "0000:{ten}\n0010:{four}",
@@ -90,7 +90,7 @@ test "full rows and closing offsets still show a base" {
   expect read(text).layout.offset_base == :inferred(:decimal) and read(text).runs.size == 1
 }
 
-test "and a row that damage has lengthened doesn't make the others short" {
+test "a row that damage has lengthened doesn't make the others short" {
   text = rows_at(["0000000", "0000020", "0000040", "0000060"]).replace("0000020", "0000020 62")
   expect read(text).layout.offset_base == :inferred(:octal)
 

@@ -41,19 +41,19 @@ test "a row that isn't the size of most others is unread, unless it's a short la
   expect read("{top}\n\n{bottom}\n\n21").bytes() == "{message}!".bytes
 }
 
-table Remark | text: Str {
-  blank      | ""
-  greeting   | "Hi all,"
-  sentence   | "It crashed on this input, which has 12 bad records:"
-  prompt     | "$ xxd -l 256 face.bin"
-  label      | "data:"
-  date       | "Date: Fri, 08 Jan 2027 12:30:45"
-  fence      | "```"
-  ellipsis   | "..."
-  snip       | "[snip]"
-  dashes     | "--"
-  thanks     | "Thanks,"
-  signature  | "Ed"
+table Prose | text: Str {
+  blank     | ""
+  greeting  | "Hi all,"
+  sentence  | "It crashed on this input, which has 12 bad records:"
+  prompt    | "$ xxd -l 256 face.bin"
+  label     | "data:"
+  date      | "Date: Fri, 08 Jan 2027 12:30:45"
+  fence     | "```"
+  ellipsis  | "..."
+  snip      | "[snip]"
+  dashes    | "--"
+  thanks    | "Thanks,"
+  signature | "Ed"
 }
 
 // These could pass for part of a dump.
@@ -67,13 +67,13 @@ table Lookalike | text: Str {
   packet        | "12:00:01.000000 IP 10.0.0.1.53 > 10.0.0.2.4000: UDP, length 24"
 }
 
-fn lines_of(remarks: [Remark]) -> List<Text> { remarks.map(remark => copy remark.text) }
+fn lines_of(texts: [Prose]) -> List<Text> { texts.map(prose => copy prose.text) }
 
 test "ordinary text around a dump is ignored" (
   format: Format,
   chunks: List<Chunk>,
-  before: List<Remark>,
-  after: List<Remark>,
+  before: List<Prose>,
+  after: List<Prose>,
   is_squeezed: Bool,
 ) {
   bytes = format.opening() + bytes_of(chunks)
@@ -85,7 +85,7 @@ test "a line that looks like data is never added to the bytes" (
   format: Format,
   chunks: List<Chunk>,
   stray: Lookalike,
-  between: Remark,
+  between: Prose,
   is_before: Bool,
 ) {
   bytes = format.opening() + bytes_of(chunks)
@@ -95,11 +95,11 @@ test "a line that looks like data is never added to the bytes" (
   expect (dump.bytes() catch _ { return }) == bytes
 }
 
-test "rows that were replaced by a remark are missed" (format: Format, remark: Remark, pick: u8) {
+test "rows that were replaced by other text are reported" (format: Format, prose: Prose, pick: u8) {
   size = format.row_size.bytes
   lost = 1 + Int(pick) % 6
   var lines = format.lines(0, format.opening())
-  lines[lost] = if remark == :blank { "(cut)" } else { remark.text }
+  lines[lost] = if prose == :blank { "(cut)" } else { prose.text }
   dump = read(paste(lines), format.needed_hints())
   if format.offsets == :absent {
     expect dump.unread_lines == [lost + 1]

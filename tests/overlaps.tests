@@ -9,14 +9,14 @@ data Row { address: Small, letters: [Letter; 4], hole: u8?, repeats: Small? }
 // What a line says about an address. Its unbroken stretch of bytes begins at `start`.
 data Statement { line: Int, start: Int, address: Int, byte: u8 }
 
-data Sample {
+data Model {
   lines: List<Text> = [],
   statements: List<Statement> = [],
   start: Int = 99,
   end: Int = 0,
 }
 
-fn Sample.add(edit self, row: Row) {
+fn Model.add(edit self, row: Row) {
   hole = row.hole.map(pick => Int(pick) % 4)
   bytes = row.letters.map(letter => letter.name[0])
   groups = List.filled_by(4, i => if i == hole { "??" } else { bytes[i].hex(2) })
@@ -45,34 +45,34 @@ fn Sample.add(edit self, row: Row) {
   @end = max(@end, end)
 }
 
-fn sample_of(rows: [Row]) -> Sample {
-  var sample = Sample {}
-  for row in rows { sample.add(row) }
-  sample
+fn model_of(rows: [Row]) -> Model {
+  var model = Model {}
+  for row in rows { model.add(row) }
+  model
 }
 
-fn Sample.kept(self, address: Int) -> u8? {
+fn Model.kept(self, address: Int) -> u8? {
   @statements.filter(said => said.address == address).min_by(said => (said.start, said.line))?.byte
 }
 
 type Rows = List<Row> where 1 <= it.size <= 8
 
 test "the stretch that starts lowest is kept, and after that the earlier line" (rows: Rows) {
-  sample = sample_of(rows)
-  dump = read(sample.lines.join("\n"))
+  model = model_of(rows)
+  dump = read(model.lines.join("\n"))
   for address in 0..32 {
     found = dump.runs.filter_map(run => run.bytes.get(Int(address - run.address))).first()
-    expect found == sample.kept(address)
-    is_missing = found is none and sample.start <= address < sample.end
+    expect found == model.kept(address)
+    is_missing = found is none and model.start <= address < model.end
     expect dump.gaps.any(gap => gap.start <= address < gap.end) == is_missing
   }
 }
 
 test "each stretch that differs from what's kept is a conflict, where it first does" (rows: Rows) {
-  sample = sample_of(rows)
-  var losers = sample.statements.filter(said => said.byte != sample.kept(said.address))
+  model = model_of(rows)
+  var losers = model.statements.filter(said => said.byte != model.kept(said.address))
   losers.dedup_by(said => (said.line, said.start))
-  conflicts = read(sample.lines.join("\n")).conflicts
+  conflicts = read(model.lines.join("\n")).conflicts
   expect conflicts.sorted_by(conflict => (conflict.line, conflict.address))
     == losers.map(said => Conflict { line: said.line, address: said.address })
 }

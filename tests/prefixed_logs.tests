@@ -6,7 +6,7 @@ fn prefixes(text: [u8]) -> List<Text> {
   read_all(text).dumps.map(found => found.prefix.utf8_lossy())
 }
 
-test "dmesg, with two sources interleaved" {
+test "two sources that interleave in dmesg each give their own dump" {
   text = """
     [    9.999998] eth0 rx: 00000000: 68 65 6c 6c 6f 20 77 6f  hello wo
     [    9.999999] eth0 tx: 00000000: 63 61 66 65 20 31 32 33  cafe 123
@@ -43,7 +43,7 @@ test "a mark and a closing offset have prefixes too" {
   expect read_all(text, max_bytes: 28) fails :too_large(28)
 }
 
-test "logcat, where damage in one dump doesn't spoil the next" {
+test "in logcat, damage in one dump doesn't spoil the next" {
   text = """
     01-08 10:00:00.123  1234  1234 D Net : 0000: 70 69 6e 67  |ping|
     01-08 10:00:00.125  1234  1234 D Net : 0008: 5a 62        |ab|

@@ -17,7 +17,7 @@ test "a remark doesn't cost a row whose preview starts like a group" {
   }
 }
 
-test "nor does it make such a preview into data" {
+test "a remark doesn't make data of a preview that starts like a group" {
   text = """
     00000000: 3230 3237 2020 2020 2020 2020 2020 2020  2027              <-- here
     00000010: 746f 7461 6c20 6973 2031 3520 4555 522e  total is 15 EUR.
@@ -39,9 +39,9 @@ table Remark | text: Str {
 }
 
 // What a row holds. Its preview may look like the groups of the dump, or like shorter ones.
-type Filling = words([(u8, Blanks); 11]) | number(u8) | chunks([Chunk; 2])
+type RowContent = words([(u8, Blanks); 11]) | number(u8) | chunks([Chunk; 2])
 
-fn Filling.bytes(self, format: Format) -> List<u8> {
+fn RowContent.bytes(self, format: Format) -> List<u8> {
   start = match self {
     :words(words) => copy lookalike(format, words).bytes
     :number(byte) => copy "{byte.hex(2)} apples ".bytes
@@ -53,7 +53,7 @@ fn Filling.bytes(self, format: Format) -> List<u8> {
 
 test "a remark on a row that has an offset after it changes no run, in either call" (
   any_format: Format,
-  fillings: [Filling; 3],
+  contents: [RowContent; 3],
   size: u8,
   pick: u8,
   remark: Remark,
@@ -64,7 +64,7 @@ test "a remark on a row that has an offset after it changes no run, in either ca
   format = any_format.with_offsets().with_preview()
   row_size = format.row_size.bytes
   least = if format.offsets == :closed { 1 } else { row_size + 1 }
-  bytes = fillings.flat_map(filling => filling.bytes(format))[..least + Int(size) % (2 * row_size)]
+  bytes = contents.flat_map(content => content.bytes(format))[..least + Int(size) % (2 * row_size)]
   plain = format.lines(0x2000, bytes).map(line => paste([line], is_squeezed))
   at = Int(pick) % (plain.size - 1)
   if plain[at] == "*" { return }

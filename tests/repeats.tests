@@ -48,7 +48,7 @@ test "a hexadecimal dump that folds a short last row gives its bytes, or assumes
   }
 }
 
-test "whole repeats still show the other bases, and a step between rows shows decimal" {
+test "whole repeats show hexadecimal and octal, and a step between rows shows decimal" {
   zeros = " 00".repeat(16)
   expect read("0000000{zeros}\n*\n0000090").layout.offset_base == :inferred(:hexadecimal)
   expect read("0000000{" 00".repeat(24)}\n*\n0000110").layout.offset_base == :inferred(:octal)

@@ -17,7 +17,7 @@ fn check_gives(text: Str, address: Int, bytes: [u8], ignored: [Int]) {
     == ignored.filter(line => found.first_line < line < found.last_line)
 }
 
-test "a ruler with captions" {
+test "a ruler with captions is passed over" {
   text = """
     Offset(h) 00 01 02 03 04 05 06 07  Decoded text
 
@@ -29,7 +29,7 @@ test "a ruler with captions" {
   expect listing(text) == ["3-4 hello world"]
 }
 
-test "a ruler with none, unless its count goes wrong" {
+test "a ruler with no captions is passed over, unless its count goes wrong" {
   text = """
                00 01 02 03 04 05 06 07
     00000100   68 65 6C 6C 6F 20 77 6F  hello wo
@@ -54,7 +54,7 @@ test "a ruler doesn't stop a mark from filling" {
   check_gives(text, 0, "{"\u{0}".repeat(24)}end", [3])
 }
 
-test "a ruler in decimal" {
+test "a ruler in decimal is passed over" {
   text = """
     Offset(d) 00 01 02 03 04 05 06 07 08 09 10 11
     00000000  68 65 6C 6C 6F 20 77 6F 72 6C 64 2C  hello world,
@@ -64,7 +64,7 @@ test "a ruler in decimal" {
   check_gives(text, 0, "hello world, hi", [1])
 }
 
-test "a ruler that counts by the size of a group" {
+test "a ruler that counts by the size of a group is passed over" {
   text = """
     Offset(h) 00   02   04   06
     00000000  6865 6C6C 6F20 776F  hello wo
@@ -96,13 +96,13 @@ test "with no offsets, a ruler that can't be a row is passed over" {
   check_gives("00   02   04   06\n6162 6364 6566 6768  abcdefgh", 0, "abcdefgh", [1])
 }
 
-test "but a row that counts up keeps its bytes" {
+test "with no offsets, a row that counts up keeps its bytes" {
   check_gives("00 01 02 03", 0, [0, 1, 2, 3], [])
   check_gives("00 01 02 03\n04", 0, [0, 1, 2, 3, 4], [])
   check_gives("09 09 09 09\n00 02 04 06\n00 01 02 03", 0, [9, 9, 9, 9, 0, 2, 4, 6, 0, 1, 2, 3], [])
 }
 
-test "or is reported, if it's damaged" {
+test "a damaged row that counts up is reported" {
   labeled = "data: 00 01 02 03\n04 05 06 07"
   expect read(labeled).unread_lines == [1] and read_all(labeled).dumps[0].dump.unread_lines == [1]
   expect read("Offset 00 01 02 03\n61 62 63 64  abcd").unread_lines == [1]
@@ -110,7 +110,7 @@ test "or is reported, if it's damaged" {
   expect read("00 01 02 03  ....\n0004: 65 66 67 68  efgh").unread_lines == [1]
 }
 
-test "so does one whose offset could be a caption, or the first number" {
+test "a row that counts up keeps its bytes if its offset could be a caption or the first number" {
   check_gives("face: 00 01 02 03", 0xface, [0, 1, 2, 3], [])
   check_gives("fffc  00 01 02 03\n10000  04", 0xfffc, [0, 1, 2, 3, 4], [])
   check_gives("fff8: 09 09 09 09\nfffc: 00 01 02 03", 0xfff8, [9, 9, 9, 9, 0, 1, 2, 3], [])
@@ -121,7 +121,7 @@ test "so does one whose offset could be a caption, or the first number" {
   }
 }
 
-test "rulers behind a prefix" {
+test "rulers behind a prefix are passed over" {
   text = """
     [    3.100000] eeprom:        0  1  2  3  4  5  6  7
     [    3.100001] eeprom: 0040: 68 65 6c 6c 6f 20 77 6f  hello wo
@@ -147,7 +147,7 @@ test "a ruler doesn't come between a heading and its dump" {
   expect listing(text) == ["3-3 ping", "6-6 @40 pong"] and read_all(text).leftovers == []
 }
 
-test "nor is it a heading itself" {
+test "a ruler that ends in a colon is no heading" {
   expect read_all("0000: 61  a\n0 1 2 3  text:\n0008: 62  b").dumps.size == 1
 }
 
@@ -175,7 +175,7 @@ test "a row that counts up keeps its bytes near a dump with offsets" {
   expect listing("{ping}\n0004:\n{row}\nff") == ["1-2 ping", "3-4 00010203ff"]
 }
 
-test "but is that dump's ruler if it's nearer to it, or stands over its groups" {
+test "a line that counts up is a dump's ruler if it's nearer to it, or stands over its groups" {
   (ruler, ping) = ("00 01 02 03", "0000: 70 69 6e 67  ping")
   middle = each("\n{ruler}", "      {ruler}\npage one")
   expect listing("ff ff ff ff\n{middle}\n{ping}") == ["1-1 ffffffff", "4-4 ping"]
@@ -201,7 +201,7 @@ test "a key that counts up doesn't lose its first row to a label" {
   }
 }
 
-test "nor a middle row to a word after it" {
+test "a key that counts up doesn't lose a middle row to a word after it" {
   text = """
     de ad be ef 11 22 33 44
     00 01 02 03 04 05 06 07  payload

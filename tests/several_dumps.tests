@@ -65,7 +65,7 @@ test "any row starts a dump after a closing offset" {
   expect listing("ffe8: 61 62  ab\nffea:\nffea: 63  c") == ["1-2 @ffe8 ab", "3-3 @ffea c"]
 }
 
-test "so does an offset at or below the first, however it's printed" {
+test "an offset at or below the first starts a dump, however it's printed" {
   expect listing("0a: 61 62  ab\n{each("0a:", "0x000A:", "0000000a ")} 63 64  cd")
     == ["1-1 @a ab", "2-2 @a cd"]
   expect listing("0000 6162 6364  abcd\n0000 6566 6768  efgh") == ["1-1 abcd", "2-2 efgh"]

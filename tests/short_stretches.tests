@@ -14,7 +14,7 @@ test "two short stretches don't set the width of a longer one" {
   expect dump.mismatches == []
 }
 
-test "nor do they set the size of its groups" {
+test "two short stretches don't set the size of a longer one's groups" {
   dump = read("0x00: 61\n0x10: 62\n0x20: 6364 6566", Hints { byte_order: :big })
   expect dump.runs == [run(0, "a"), run(0x10, "b"), run(0x20, "cdef")]
 }
